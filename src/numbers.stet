@@ -1,0 +1,42 @@
+// The numbers that provisions go by, such as 4, 4A and 4(2)(a).
+
+// A section's label, and then a label in parentheses for each level below it.
+pub type Number { text: Text }
+
+pub Number is Shown {
+  fn text(self) -> Text { @text }
+}
+
+const label_bytes = ascii_set_where(c => c is '0'..='9' | 'a'..='z' | 'A'..='Z' | '.' | '-')
+
+fn is_label(label: Str) -> Bool {
+  not label.is_empty() and label.bytes.all(byte => label_bytes.has(byte))
+}
+
+pub fn Number.parse(text: Str) -> Number? {
+  parts = text.split('(').list()
+  section = try parts.first()
+  if not is_label(section) or not section[0].is_digit() { return none }
+  for part in parts[1..] {
+    if not is_label(try part.strip_suffix(")")) { return none }
+  }
+
+  Number { text }
+}
+
+// A section's depth is 0.
+pub fn Number.depth(self) -> Size { @text.count("(") }
+
+pub fn Number.parent(self) -> Number? {
+  (parent, some(_)) = @text.cut_last('(') else return none
+  Number { text: parent }
+}
+
+// Returns the last label as it's printed in the margin, such as 4 or (a).
+pub fn Number.label(self) -> Str { @text[(@text.find_last('(') else 0)..] }
+
+// True for `outer` itself and for every number below it.
+pub fn Number.is_within(self, outer: Number) -> Bool {
+  rest = @text.strip_prefix(outer.text) else return false
+  rest.is_empty() or rest.starts_with("(")
+}
