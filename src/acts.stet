@@ -7,3 +7,37 @@ import ./wording { Wording }
 pub data Draft { number: Number, heading: Text = "", wording: Wording = [] }
 
 pub data Statute { title: Text, effective: Date, drafts: List<Draft> }
+
+// How an amendment names a provision. `quote` is its heading or its opening words.
+pub data Target { number: Number, quote: Text? = none }
+
+pub Target is Shown {
+  fn text(self) -> Text {
+    if @quote is some(quote) { "{@number} “{quote}”" } else { "{@number}" }
+  }
+}
+
+// `last_in` is after a provision's last subdivision, and `last` is after the last section.
+pub type Place = after(Target) | before(Target) | last_in(Target) | last
+
+// A provision with its subdivisions.
+pub data Passage { head: Draft, subdivisions: List<Draft> = [] }
+
+pub type Phrase = Wording where not it.is_empty()
+
+pub type Instruction =
+  | insert(Passage, Place)
+  | replace(Target, Passage)
+  | reword(Target, before: Phrase, after: Wording)
+  | retitle(Target, heading: Text)
+  | repeal(Target)
+  | renumber(List<(Target, Number)>)  // All at once, and each under the parent that it has.
+  | move(Target, Number, Place)
+
+pub data Amendment {
+  number: Int,
+  title: Text,
+  passed: Date,
+  effective: Date,
+  instructions: List<Instruction>,
+}

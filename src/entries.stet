@@ -7,7 +7,7 @@ import ./wording { Wording }
 pub data Mistake { line: Int, message: Text }
 
 // `rest` is the part of the line at the margin that hasn't been read yet.
-pub type Entry { line: Int, rest: Text, pub readonly body: Wording = [] }
+pub type Entry { pub readonly line: Int, rest: Text, pub readonly body: Wording = [] }
 
 pub fn split(text: Str) -> List<Entry> {
   var entries = List<Entry>(), follows_blank = false
@@ -80,6 +80,29 @@ pub fn Entry.number(edit self) -> Number {
   number = Number.parse(@peek()) else fail @expected("a number such as 4 or 4(2)(a)")
   @skip_word()
   number
+}
+
+pub fn Entry.serial_number(edit self) -> Int {
+  number = @peek().to_int() else fail @expected("the amendment's number")
+  @skip_word()
+  number
+}
+
+// Reads words in double quotes, among which "" stands for one.
+pub fn Entry.quoted(edit self) -> Wording {
+  if @peek() != "\"" { fail @expected("words in double quotes") }
+  var words = "", rest = @rest[1..]
+  loop {
+    (piece, some(after)) = rest.cut('"') else fail @mistake("a closing quote is missing")
+    words.add(piece)
+    rest = after
+    if not rest.starts_with("\"") { break }
+    words.push('"')
+    rest = rest[1..]
+  }
+
+  @skip(@rest.size - rest.size)
+  parse_wording(words.trim(), @line)
 }
 
 // Reads a colon and the rest of the line.

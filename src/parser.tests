@@ -51,3 +51,76 @@ test "a mistake in a statute is reported with its line" {
   expect mistake_in(opening + "section 1\n  Pay\n  under [2.")
     == "5: [2. isn't a citation like [4(2)]. For a bracket, write [["
 }
+
+const amending = "amendment 7: Dues Act\npassed: 2001-05-06\neffective: 2002-01-01\n"
+
+fn number(text: Str) -> Number { Number.parse(text) else panic("{text} isn't a number") }
+
+fn named(text: Str) -> Target { Target { number: number(text) } }
+
+fn words(text: Str) -> wording.Wording {
+  wording.parse(text) catch _ { panic("bad markup") }
+}
+
+fn instruction(text: Str) -> Instruction { parse(amending + text).amendments[0].instructions[0] }
+
+test "a file can hold a statute and several amendments" {
+  contents =
+    parse(opening + "section 1\n" + amending + "repeal 1\nrepeal 2\n" + amending + "repeal 3")
+  expect contents.statutes.size == 1
+  expect contents.amendments.map(each => each.instructions.size) == [2, 1]
+  first = contents.amendments[0]
+  expect "{first.number} {first.title} {first.passed} {first.effective}"
+    == "7 Dues Act 2001-05-06 2002-01-01"
+}
+
+test "an insertion has a place, and may have subdivisions" {
+  head = Draft { number: number("4A"), heading: "Pilots" }
+  subdivision = Draft { number: number("4A(1)"), wording: words("Pay.") }
+  expect instruction("insert 4A after 4: Pilots\nsection 4A(1)\n  Pay.")
+    == :insert(Passage { head, subdivisions: [subdivision] }, :after(named("4")))
+  expect instruction("insert 4A(1)\n  Pay.")
+    == :insert(Passage { head: subdivision }, :last_in(named("4A")))
+  expect instruction("insert 4A(1) before 4A(2)\n  Pay.")
+    == :insert(Passage { head: subdivision }, :before(named("4A(2)")))
+  expect instruction("insert 9\n  Pay.") is :insert(_, :last)
+}
+
+test "the other instructions are read" {
+  expect instruction("replace 4\n  Pay.")
+    == :replace(named("4"), Passage { head: Draft { number: number("4"), wording: words("Pay.") } })
+  expect instruction(`in 4 replace "a ""ship"": [5]" with ""`)
+    == :reword(named("4"), words(`a "ship": [5]`), [])
+  expect instruction("retitle 4: Fees") == :retitle(named("4"), "Fees")
+  expect instruction(`repeal 4 "Dues"`) == :repeal(Target { number: number("4"), quote: "Dues" })
+  expect instruction("renumber 4 as 5, 5 as 4")
+    == :renumber([(named("4"), number("5")), (named("5"), number("4"))])
+  expect instruction("renumber 4(2) as 5(3)")
+    == :move(named("4(2)"), number("5(3)"), :last_in(named("5")))
+  expect instruction("renumber 4 as 9 after 8")
+    == :move(named("4"), number("9"), :after(named("8")))
+}
+
+test "a mistake in an amendment is reported with its line" {
+  (text, message) = each(
+    ("strike 4", "4: expected an instruction, such as “repeal 4”"),
+    ("repeal 4 and 5", "4: expected the end of the line, but found “and 5”"),
+    ("repeal 4\n  Pay.", "4: this line can't have wording below it"),
+    ("replace 4", "4: expected the new wording, indented below this line"),
+    ("insert 4(2) after 5(1)", "4: 4(2) and 5(1) can't be side by side"),
+    ("insert 4(2) in 5", "4: 4(2) can't be directly under 5"),
+    ("insert 4\nsection 5", "5: 5 isn't a subdivision of 4, so it needs its own “insert”"),
+    ("renumber 4 as 5, 6 as 7(1)", "4: moving 6 to 7(1) needs a line of its own"),
+    (`in 4 replace " " with "a"`, "4: the words to replace can't be empty"),
+    (`in 4 replace "a`, "4: a closing quote is missing"),
+    (`in 4 replace a with b`, "4: expected words in double quotes, but found “a with b”"),
+    (`repeal 4 ""`, "4: the quote after 4 can't be empty"),
+  )
+  expect mistake_in(amending + text) == message
+}
+
+test "an amendment needs a number and both of its dates" {
+  expect mistake_in("amendment: A") == "1: expected the amendment's number, but found “: A”"
+  expect mistake_in("amendment 1: A\npassed: 2001-01-01\nrepeal 4")
+    == "3: expected a line such as “effective: 2001-04-30”"
+}
