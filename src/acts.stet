@@ -20,8 +20,17 @@ pub Target is Shown {
 // `last_in` is after a provision's last subdivision, and `last` is after the last section.
 pub type Place = after(Target) | before(Target) | last_in(Target) | last
 
+pub fn Place.anchor(self) -> Target? {
+  match self {
+    :after(anchor) | :before(anchor) | :last_in(anchor) => anchor
+    :last => none
+  }
+}
+
 // A provision with its subdivisions.
 pub data Passage { head: Draft, subdivisions: List<Draft> = [] }
+
+pub fn Passage.drafts(self) -> List<Draft> { [@head] + @subdivisions }
 
 pub type Phrase = Wording where not it.is_empty()
 

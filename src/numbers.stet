@@ -40,3 +40,15 @@ pub fn Number.is_within(self, outer: Number) -> Bool {
   rest = @text.strip_prefix(outer.text) else return false
   rest.is_empty() or rest.starts_with("(")
 }
+
+// Returns what this number becomes when `outer` is renumbered as `to`.
+pub fn Number.carried(self, outer: Number, to: Number) -> Number {
+  require @is_within(outer)
+
+  Number { text: to.text + @text[outer.text.size..] }
+}
+
+// Returns this number with the last label of `other`, which is at the same depth.
+pub fn Number.relabeled(self, other: Number) -> Number {
+  Number { text: @text.trim_suffix(@label()) + other.label() }
+}

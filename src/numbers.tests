@@ -20,3 +20,9 @@ test "4(2) is within 4, but 40 and 4A aren't" {
   expect number(each("4", "4(2)", "4(2)(a)")).is_within(number("4"))
   expect not number(each("40", "4A", "5(4)")).is_within(number("4"))
 }
+
+test "renumbering carries subdivisions along" {
+  expect number("4(2)(a)").carried(number("4(2)"), number("12")) == number("12(a)")
+  expect number("5(1)").relabeled(number("4(2)")) == number("5(2)")
+  expect number("5").relabeled(number("6")) == number("6")
+}

@@ -85,3 +85,51 @@ fn word_size(chars: [Char]) -> Size {
     }
   }
 }
+
+// Returns the wording with its citations dated to `step`.
+pub fn written_at(tokens: [Token], step: Step) -> Wording {
+  tokens.map(token => match token {
+    :citation(citation) => :citation(Citation { ..citation, written: step })
+    else => token
+  })
+}
+
+// Two tokens may read alike though they were written at different steps.
+pub fn Token.undated(self) -> Token {
+  if self is :citation(citation) { :citation(Citation { number: citation.number }) } else { self }
+}
+
+// Returns each position at which `phrase` starts, even where two overlap.
+pub fn occurrences(tokens: [Token], phrase: [Token]) -> List<Size> {
+  var starts = List<Size>()
+  for start in 0..tokens.size - phrase.size + 1 {
+    if every i in 0..phrase.size { tokens[start + i].undated() == phrase[i].undated() } {
+      starts.push(start)
+    }
+  }
+
+  starts
+}
+
+// Puts `words` in place of the tokens from `start` to `end`, and closes up any gap that's left.
+pub fn spliced(tokens: [Token], start: Size, end: Size, words: [Token]) -> Wording {
+  var before = copy tokens[..start], after = tokens[end..]
+  first = words.first() else after.first()
+  if before.last() is some(:space) and (first is none or first is some(next) and hugs_left(next)) {
+    _ = before.pop()
+  }
+
+  if words.is_empty() and before.last() is none | some(:paragraph_break) {
+    if after.first() is some(:space | :paragraph_break) { after = after[1..] }
+    if after.is_empty() { _ = before.pop() }
+  }
+
+  before.extend(words)
+  before.extend(after)
+  before
+}
+
+// True for a token that no space should come before.
+fn hugs_left(token: Token) -> Bool {
+  token is :space | :paragraph_break | :word("," | "." | ";" | ":" | ")")
+}

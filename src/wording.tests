@@ -24,3 +24,28 @@ test "only white space and markup are lost in reading" (line: Text) {
   visible = line.char_list().filter(char => not char.is_space() and char != '[')
   expect plain_text(parse(line.replace("[", ""))).char_list().filter(char => char != ' ') == visible
 }
+
+fn edited(line: Str, phrase: Str, words: Str) -> Text {
+  tokens = parse(line).map(token => if token is :word("/") { :paragraph_break } else { token })
+  [start] = occurrences(tokens, parse(phrase)) else panic("{phrase} should be there once")
+  plain_text(spliced(tokens, start, start + parse(phrase).size, parse(words)))
+}
+
+test "a phrase is found only as whole words, and each time that it's there" {
+  expect occurrences(parse("tonnage of a ton"), parse("ton")) == [6]
+  expect occurrences(parse("a a a"), parse("a a")) == [0, 2]
+  expect occurrences(parse("a"), parse("a b")) == []
+  expect occurrences(written_at(parse("7 or [7]"), 3), parse("[7]")) == [4]
+}
+
+test "no stray space is left where words are replaced" {
+  expect edited("a red hat", "red", "very blue") == "a very blue hat"
+  expect edited("a red hat", "red", "") == "a hat"
+  expect edited("a red hat", "a", "") == "red hat"
+  expect edited("a red hat", "hat", "") == "a red"
+  expect edited("a red hat.", "hat", "") == "a red."
+  expect edited("cats and dogs", "and", ", or") == "cats, or dogs"
+  expect edited("one/two/three", "two", "") == "one\nthree"
+  expect edited("one/two", "two", "") == "one"
+  expect edited("one", "one", "") == ""
+}

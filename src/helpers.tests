@@ -1,0 +1,27 @@
+// Shorthand for the statutes and amendments in tests.
+import time { Date }
+import ./acts { Amendment, Statute }
+import ./law { Law }
+import ./parser
+import ./wording
+
+pub fn day(text: Str) -> Date { Date.parse(text) else panic("{text} isn't a date") }
+
+pub fn statute(sections: Str) -> Statute {
+  text = "statute: Quay Act\neffective: 2000-01-01\n{sections}"
+  (parser.parse(text) catch e { panic("line {e.line}: {e.message}") }).statutes[0]
+}
+
+pub fn amendment(number: Int, passed: Str, effective: Str, instructions: Str) -> Amendment {
+  text =
+    "amendment {number}: Act {number}\npassed: {passed}\neffective: {effective}\n{instructions}"
+  (parser.parse(text) catch e { panic("line {e.line}: {e.message}") }).amendments[0]
+}
+
+// Returns the provisions in force, as in "1 Pay. | 1(a) Now."
+pub fn outline(law: Law) -> Text {
+  law.provisions
+    .filter(provision => provision.is_in_force)
+    .map(provision => "{provision.number} {wording.plain_text(provision.wording)}")
+    .join(" | ")
+}

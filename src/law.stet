@@ -1,0 +1,208 @@
+// The statute as it stands at one step, and what each instruction does to it.
+import ./acts { Draft, Instruction, Passage, Place, Statute, Target }
+import ./numbers { Number }
+import ./wording { Step, Wording }
+
+// A provision keeps its id for life, whatever happens to its number.
+pub type Id = distinct Size
+
+pub type Change =
+  | enacted
+  | inserted
+  | replaced
+  | reworded
+  | retitled
+  | renumbered(from: Number)
+  | repealed
+
+// `number` is the one that the provision had after the change.
+pub data Mark { step: Step, change: Change, number: Number }
+
+pub data Provision {
+  id: Id,
+  number: Number,
+  heading: Text,
+  wording: Wording,
+  is_in_force: Bool = true,
+  history: List<Mark> = [],
+}
+
+// Provisions are in reading order, with subdivisions after their parent. One that's repealed stays
+// in its place, with no wording. Each is Frozen so that the steps can share it.
+pub type Law { pub readonly provisions: List<Frozen<Provision>> }
+
+// Why an instruction can't be carried out.
+pub type Problem =
+  | missing(Target)
+  | ambiguous(Target, count: Size)
+  | words_missing(Target, words: Text)
+  | words_ambiguous(Target, words: Text, count: Size)
+  | renumbered_twice(Target)
+  | moved_into_itself(Target)
+
+pub fn Law.enacted(statute: Statute) -> Law {
+  var law = Law { provisions: [] }
+  law.add(0, statute.drafts, 0, :enacted)
+  law
+}
+
+pub fn Provision.answers_to(self, target: Target) -> Bool {
+  if not @is_in_force or @number != target.number { return false }
+  quote = target.quote else return true
+  @heading == quote or wording.plain_text(@wording).starts_with(quote)
+}
+
+fn Provision.record(edit self, step: Step, take change: Change) {
+  @history.push(Mark { step, change, number: @number })
+}
+
+// Returns the position just past the last subdivision of the provision at `at`.
+pub fn Law.end_of(self, at: Size) -> Size {
+  require at < @provisions.size
+  claim at < result <= @provisions.size
+
+  depth = @provisions[at].number.depth()
+  var end = at + 1
+  while end < @provisions.size and @provisions[end].number.depth() > depth { end += 1 }
+  end
+}
+
+// Returns the position of the one provision that answers to the target.
+fn Law.find(self, target: Target) -> Size {
+  count = @provisions.count(provision => provision.answers_to(target))
+  if count > 1 { fail Problem.ambiguous(target, count) }
+  @provisions.find_where(provision => provision.answers_to(target))
+    else fail Problem.missing(target)
+}
+
+fn Law.find_place(self, place: Place) -> Size {
+  match place {
+    :after(anchor) | :last_in(anchor) => @end_of(@find(anchor))
+    :before(anchor) => @find(anchor)
+    :last => @provisions.size
+  }
+}
+
+// A failure may leave the instruction half done, so the caller works on a copy.
+pub fn Law.apply(edit self, instruction: Instruction, step: Step) fails Problem {
+  match instruction {
+    :insert(passage, place) => @add(@find_place(place), passage.drafts(), step, :inserted)
+    :replace(target, passage) => @replace(@find(target), passage, step)
+    :reword(target, before, after) => @reword(target, before, after, step)
+    :retitle(target, heading) => @retitle(@find(target), heading, step)
+    :repeal(target) => {
+      at = @find(target)
+      @repeal(at, @end_of(at), step)
+    }
+    :renumber(pairs) => @renumber(pairs, step)
+    :move(target, to, place) => @move(target, to, place, step)
+  }
+}
+
+fn Law.add(edit self, at: Size, drafts: [Draft], step: Step, change: Change) {
+  first_id = @provisions.size
+  following = @provisions.split_off(at)
+  for offset, draft in drafts {
+    @provisions.push(Frozen.of(Provision {
+      id: Id(first_id + offset),
+      number: draft.number,
+      heading: draft.heading,
+      wording: wording.written_at(draft.wording, step),
+      history: [Mark { step, change, number: draft.number }],
+    }))
+  }
+
+  @provisions.append(following)
+}
+
+// The new subdivisions are new provisions, since nothing says that they match the old ones.
+fn Law.replace(edit self, at: Size, passage: Passage, step: Step) {
+  end = @end_of(at)
+  @repeal(at + 1, end, step)
+  @add(end, passage.subdivisions, step, :inserted)
+  @provisions[at].edit_value(provision => {
+    if not passage.head.heading.is_empty() { provision.heading = passage.head.heading }
+    provision.wording = wording.written_at(passage.head.wording, step)
+    provision.record(step, :replaced)
+  })
+}
+
+fn Law.reword(edit self, target: Target, before: Wording, after: Wording, step: Step) {
+  first = @find(target)
+  var found = List<(Size, Size)>()
+  for at in first..@end_of(first) {
+    for start in wording.occurrences(@provisions[at].wording, before) { found.push((at, start)) }
+  }
+
+  words = wording.plain_text(before)
+  if found.size > 1 { fail Problem.words_ambiguous(target, words, found.size) }
+  (at, start) = found.first() else fail Problem.words_missing(target, words)
+  @provisions[at].edit_value(provision => {
+    provision.wording = wording.spliced(
+      provision.wording,
+      start,
+      start + before.size,
+      wording.written_at(after, step),
+    )
+    provision.record(step, :reworded)
+  })
+}
+
+fn Law.retitle(edit self, at: Size, heading: Str, step: Step) {
+  @provisions[at].edit_value(provision => {
+    provision.heading = heading
+    provision.record(step, :retitled)
+  })
+}
+
+fn Law.repeal(edit self, start: Size, end: Size, step: Step) {
+  for at in start..end {
+    if not @provisions[at].is_in_force { continue }
+    @provisions[at].edit_value(provision => {
+      provision.is_in_force = false
+      provision.wording.clear()
+      provision.record(step, :repealed)
+    })
+  }
+}
+
+// Every target is found before any number changes, so that two provisions can swap.
+fn Law.renumber(edit self, pairs: [(Target, Number)], step: Step) {
+  var positions = List<Size>()
+  for (target, _) in pairs {
+    at = @find(target)
+    if positions.has(at) { fail Problem.renumbered_twice(target) }
+    positions.push(at)
+  }
+
+  for index, at in positions {
+    @give_number(at, @end_of(at), @provisions[at].number.relabeled(pairs[index].1), step)
+  }
+}
+
+fn Law.move(edit self, target: Target, to: Number, place: Place, step: Step) {
+  start = @find(target)
+  end = @end_of(start)
+  if place.anchor() is some(anchor) and start <= @find(anchor) < end {
+    fail Problem.moved_into_itself(target)
+  }
+
+  destination = @find_place(place)
+  @give_number(start, end, to, step)
+  moved = copy @provisions[start..end]
+  @provisions.remove_range(start, end)
+  following =
+    @provisions.split_off(if destination >= end { destination - moved.size } else { destination })
+  @provisions.append(moved)
+  @provisions.append(following)
+}
+
+fn Law.give_number(edit self, start: Size, end: Size, to: Number, step: Step) {
+  outer = @provisions[start].number
+  for at in start..end {
+    @provisions[at].edit_value(provision => {
+      from = replace(edit provision.number, provision.number.carried(outer, to))
+      if provision.is_in_force { provision.record(step, :renumbered(from)) }
+    })
+  }
+}

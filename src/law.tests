@@ -1,0 +1,80 @@
+import ./helpers { amendment, outline, statute }
+
+const sections = """
+  section 1: Dues
+    Pay
+  section 1(a)
+    by day
+  section 1(b)
+    by night
+  section 2: Lights
+    Shine
+  """
+
+fn amended(instructions: Str) -> Law {
+  var law = Law.enacted(statute(sections))
+  for instruction in amendment(1, "2001-01-01", "2001-01-01", instructions).instructions {
+    law.apply(instruction, 1)
+  }
+
+  law
+}
+
+test "each instruction changes just what it names" {
+  (instructions, expected) = each(
+    ("insert 1A after 1\n New", "1 Pay | 1(a) by day | 1(b) by night | 1A New | 2 Shine"),
+    ("insert 1(z) before 1(a)\n New", "1 Pay | 1(z) New | 1(a) by day | 1(b) by night | 2 Shine"),
+    ("insert 1(c)\n New", "1 Pay | 1(a) by day | 1(b) by night | 1(c) New | 2 Shine"),
+    (
+      "insert 3\n New\nsection 3(a)\n Too",
+      "1 Pay | 1(a) by day | 1(b) by night | 2 Shine | 3 New | 3(a) Too",
+    ),
+    ("replace 1(a)\n New", "1 Pay | 1(a) New | 1(b) by night | 2 Shine"),
+    ("replace 1\n New\nsection 1(a)\n Too", "1 New | 1(a) Too | 2 Shine"),
+    (`in 1 replace "night" with "dusk"`, "1 Pay | 1(a) by day | 1(b) by dusk | 2 Shine"),
+    ("repeal 1", "2 Shine"),
+    ("repeal 1(a)", "1 Pay | 1(b) by night | 2 Shine"),
+    ("renumber 1 as 2, 2 as 1", "2 Pay | 2(a) by day | 2(b) by night | 1 Shine"),
+    ("renumber 1 as 5, 1(a) as 1(c)", "5 Pay | 5(c) by day | 5(b) by night | 2 Shine"),
+    ("renumber 1(a) as 2(1)", "1 Pay | 1(b) by night | 2 Shine | 2(1) by day"),
+    ("renumber 2 as 1(aa) after 1(a)", "1 Pay | 1(a) by day | 1(aa) Shine | 1(b) by night"),
+    ("renumber 1 as 2(1)", "2 Shine | 2(1) Pay | 2(1)(a) by day | 2(1)(b) by night"),
+  )
+  expect outline(amended(instructions)) == expected
+}
+
+test "a heading stays unless a new one is given" {
+  expect amended("replace 1\n New").provisions[0].heading == "Dues"
+  expect amended("replace 1: Fees\n New").provisions[0].heading == "Fees"
+  expect amended("retitle 1: Fees").provisions[0].heading == "Fees"
+}
+
+test "a missing target is refused" {
+  expect amended(each("repeal 3", "insert 3(a)\n New", "insert 4 after 3\n New")) fails :missing(_)
+  expect amended("repeal 1\nreplace 1(a)\n New") fails :missing(_)
+  expect amended("renumber 2 as 3\nrepeal 2") fails :missing(_)
+  expect amended(`repeal 2 "Dues"`) fails :missing(_)
+  expect amended(`in 2 replace "day" with "dawn"`) fails :words_missing(_, "day")
+}
+
+test "an ambiguous target is refused, unless a quote settles it" {
+  twin = "insert 2: Buoys\n Float free\n"
+  expect amended(twin + "repeal 2") fails :ambiguous(_, 2)
+  expect outline(amended(twin + "repeal 1\nrepeal 2 \"Lights\"")) == "2 Float free"
+  expect outline(amended(twin + "repeal 1\nrepeal 2 \"Float\"")) == "2 Shine"
+  expect amended(`in 1 replace "by" with "at"`) fails :words_ambiguous(_, "by", 2)
+  expect amended(`renumber 2 as 3, 2 "Lights" as 4`) fails :renumbered_twice(_)
+  expect amended(
+    each("renumber 1 as 1(c)", "renumber 1 as 1(c) before 1(b)")
+  ) fails :moved_into_itself(_)
+}
+
+test "a provision remembers what shaped it" {
+  law = amended("in 1 replace \"day\" with \"dawn\"\nrepeal 1(b)\nrenumber 1 as 3\nrepeal 3")
+  one_a = law.provisions[1].history
+  expect one_a.map(mark => mark.change)
+    == [:enacted, :reworded, :renumbered(one_a[0].number), :repealed]
+  expect one_a.map(mark => "{mark.step}:{mark.number}") == ["0:1(a)", "1:1(a)", "1:3(a)", "1:3(a)"]
+  expect law.provisions[2].history.map(mark => mark.change) == [:enacted, :repealed]
+  expect law.provisions[3].history.size == 1
+}
