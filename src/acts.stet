@@ -50,3 +50,29 @@ pub data Amendment {
   effective: Date,
   instructions: List<Instruction>,
 }
+
+// Returns the provisions that the instruction would change.
+pub fn Instruction.subjects(self) -> List<Target> {
+  match self {
+    :insert(_, _) => []
+    :replace(target, _) | :reword(target, _, _) | :retitle(target, _) => [target]
+    :repeal(target) | :move(target, _, _) => [target]
+    :renumber(pairs) => pairs.map(((target, _)) => target)
+  }
+}
+
+// Returns the provision that it names just to say where another goes.
+pub fn Instruction.anchor(self) -> Target? {
+  if self is :insert(_, place) | :move(_, _, place) { place.anchor() } else { none }
+}
+
+// Returns the numbers that it would give out. Those below them are given out too.
+pub fn Instruction.new_numbers(self) -> List<Number> {
+  match self {
+    :insert(passage, _) => [passage.head.number]
+    :replace(_, passage) => passage.subdivisions.map(draft => draft.number)
+    :renumber(pairs) => pairs.map(((_, to)) => to)
+    :move(_, to, _) => [to]
+    :reword(_, _, _) | :retitle(_, _) | :repeal(_) => []
+  }
+}

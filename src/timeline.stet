@@ -1,0 +1,94 @@
+// Applies the amendments in order, and keeps the law as it stood after each.
+import time { Date }
+import ./acts { Amendment, Statute }
+import ./concerns
+import ./law { Id, Law, Problem }
+import ./wording { Step }
+
+// `concerns` has the provisions on which the amendment is to be flagged.
+pub data SetAside { problem: Problem, concerns: Set<Id> }
+
+pub type Timeline {
+  pub readonly title: Text,
+  pub readonly effective: Date,
+  // In the order that they apply, so the one at `i` makes step `i + 1`.
+  pub readonly amendments: List<Amendment>,
+  // For each amendment, none if it was applied.
+  pub readonly set_asides: List<SetAside?>,
+  // For each step.
+  pub readonly laws: List<Law>,
+}
+  claim @set_asides.size == @amendments.size and @laws.size == @amendments.size + 1
+  claim is_in_order(@amendments)
+  // An amendment that's set aside changes nothing.
+  claim every i in 0..@amendments.size {
+    if @set_asides[i] is not none { identical(@laws[i + 1], @laws[i]) }
+  }
+
+// Rule 2 in NOTES.md.
+spec fn may_come_before(a: Amendment, b: Amendment) -> Bool {
+  if a.effective != b.effective { return a.effective < b.effective }
+  if a.passed != b.passed { return a.passed < b.passed }
+  a.number <= b.number
+}
+
+spec fn is_in_order(amendments: [Amendment]) -> Bool {
+  every j in 0..amendments.size {
+    every i in 0..j { may_come_before(amendments[i], amendments[j]) }
+  }
+}
+
+fn put_in_order(edit amendments: List<Amendment>) {
+  claim is_in_order(amendments) and is_permutation(amendments, old amendments)
+
+  amendments.sort_with(
+    (a, b) => (a.effective, a.passed, a.number) < (b.effective, b.passed, b.number)
+  )
+}
+
+pub fn Timeline.new(statute: Statute, take amendments: List<Amendment>) -> Timeline {
+  // No amendment is dropped or repeated.
+  claim is_permutation(result.amendments, old amendments)
+
+  put_in_order(edit amendments)
+  var laws: List<Law> = [Law.enacted(statute)], set_asides = List<SetAside?>()
+  for index, amendment in amendments {
+    (law, set_aside) = take_turn(laws[index], amendment, index + 1)
+    laws.push(law)
+    set_asides.push(set_aside)
+  }
+
+  Timeline { title: statute.title, effective: statute.effective, amendments, set_asides, laws }
+}
+
+// Applies all of the amendment, or none of it.
+fn take_turn(before: Law, amendment: Amendment, step: Step) -> (Law, SetAside?) {
+  claim if result.1 is not none { identical(result.0, before) }
+
+  var after = copy before
+  for instruction in amendment.instructions {
+    after.apply(instruction, step) catch problem {
+      return (before, SetAside { problem, concerns: concerns.of(amendment, before) })
+    }
+  }
+
+  (after, none)
+}
+
+// Returns the step that's in force on a day.
+pub fn Timeline.step_on(self, day: Date) -> Step {
+  claim result <= @amendments.size
+
+  // It has every amendment that has taken effect, and no other.
+  claim every i in 0..@amendments.size { (i < result) == (@amendments[i].effective <= day) }
+
+  @amendments.find_where(amendment => amendment.effective > day) else @amendments.size
+}
+
+// Returns the day that the statute took effect, and each later one on which an amendment did.
+pub fn Timeline.effective_dates(self) -> List<Date> {
+  var dates =
+    [@effective] + @amendments.map(each => each.effective).filter(date => date > @effective)
+  dates.dedup()
+  dates
+}
