@@ -52,6 +52,12 @@ pub fn Provision.answers_to(self, target: Target) -> Bool {
   @heading == quote or wording.plain_text(@wording).starts_with(quote)
 }
 
+// Returns none if it wasn't in force at that step.
+pub fn Provision.number_at(self, step: Step) -> Number? {
+  mark = try @history.last_where(mark => mark.step <= step)
+  if mark.change is :repealed { none } else { mark.number }
+}
+
 fn Provision.record(edit self, step: Step, take change: Change) {
   @history.push(Mark { step, change, number: @number })
 }

@@ -1,0 +1,104 @@
+// Checks each citation in force against the provision that it was written for.
+import ./law { Change, Id, Law, Provision }
+import ./numbers { Number }
+import ./timeline { Timeline }
+import ./wording { Citation, Step }
+
+pub data Reference {
+  // The provision whose wording has it, and how many citations come before it there.
+  from: Id,
+  index: Size,
+  citation: Citation,
+  // The provisions in force that have the number cited.
+  holders: List<Id>,
+  // The provision that it was written for, if that can be told.
+  meant: Id?,
+}
+
+pub type Verdict =
+  | sound(Id)
+  | dangling
+  | ambiguous
+  | shifted(now: Id, meant: Id)
+  | doubtful(now: Id)
+
+pub fn Reference.verdict(self) -> Verdict {
+  // It passes just when it leads to one provision, the one that it was written for.
+  claim (result is :sound(_)) == (@holders.size == 1 and @meant == @holders[0])
+  claim if result is :sound(id) | :shifted(id, _) | :doubtful(id) { @holders == [id] }
+  claim (result is :dangling) == @holders.is_empty()
+
+  now = @holders.first() else return :dangling
+  if @holders.size > 1 { return :ambiguous }
+  meant = @meant else return :doubtful(now)
+  if meant == now { :sound(now) } else { :shifted(now, meant) }
+}
+
+pub fn Reference.is_flagged(self) -> Bool { @verdict() is not :sound(_) }
+
+// For each number, the provisions that have or ever had it.
+type Register { provisions: Map<Number, List<Frozen<Provision>>> }
+
+fn Register.new(law: Law) -> Register {
+  var provisions = Map<Number, List<Frozen<Provision>>>()
+  for provision in law.provisions {
+    for mark in provision.history {
+      edit holders = provisions.get_or_insert(mark.number, [])
+      if holders.last()?.id != provision.id { holders.push(provision) }
+    }
+  }
+
+  Register { provisions }
+}
+
+fn Register.holders(self, number: Number, step: Step) -> List<Id> {
+  candidates = @provisions.get(number) else return []
+  candidates.filter(each => each.number_at(step) == number).map(each => each.id)
+}
+
+fn Register.sole_holder(self, number: Number, step: Step) -> Id? {
+  [id] = @holders(number, step) else return none
+  id
+}
+
+// Returns the step at which the number was first used, and what happened then.
+fn Register.first_use(self, number: Number) -> (Step, Change)? {
+  candidates = try @provisions.get(number)
+  marks = candidates.filter_map(each => each.history.first_where(mark => mark.number == number))
+  first = try marks.min_by(mark => mark.step)
+  (first.step, first.change)
+}
+
+// A number that had never been used looks ahead, to the provision that's first inserted with it.
+// It can't have meant one that came by that number through a renumbering.
+fn Register.meant(self, number: Number, written: Step) -> Id? {
+  (step, change) = try @first_use(number)
+  if step <= written { return @sole_holder(number, written) }
+  if change is not :inserted { return none }
+  if number.parent() is some(parent)
+      and (try @meant(parent, written)) != @sole_holder(parent, step) {
+    return none
+  }
+
+  @sole_holder(number, step)
+}
+
+// Returns every reference in force at a step, in reading order.
+pub fn at_step(timeline: Timeline, step: Step) -> List<Reference> {
+  law = timeline.laws[step]
+  register = Register.new(law)
+  var references = List<Reference>()
+  for provision in law.provisions {
+    for index, citation in wording.citations(provision.wording) {
+      references.push(Reference {
+        from: provision.id,
+        index,
+        citation,
+        holders: register.holders(citation.number, step),
+        meant: register.meant(citation.number, citation.written),
+      })
+    }
+  }
+
+  references
+}
