@@ -5,6 +5,9 @@
   is a text that nobody passed.
 - **What if an amendment gives a provision a number that's in use?** Both provisions are shown and
   flagged, since both were enacted. From then on that number is ambiguous.
+- **Which day's numbers does an amendment use, if a number changes hands between its passing and its
+  taking effect?** It could be either, so that counts as ambiguous. The amendment is set aside unless
+  it quotes its target, and a citation of that number in its wording is flagged.
 
 ## Rules that must always hold
 1. The text that I see for a day has every amendment that had taken effect by then and wasn't set

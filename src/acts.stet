@@ -66,6 +66,10 @@ pub fn Instruction.anchor(self) -> Target? {
   if self is :insert(_, place) | :move(_, _, place) { place.anchor() } else { none }
 }
 
+pub fn Instruction.targets(self) -> List<Target> {
+  if @anchor() is some(anchor) { @subjects() + [anchor] } else { @subjects() }
+}
+
 // Returns the numbers that it would give out. Those below them are given out too.
 pub fn Instruction.new_numbers(self) -> List<Number> {
   match self {
@@ -74,5 +78,24 @@ pub fn Instruction.new_numbers(self) -> List<Number> {
     :renumber(pairs) => pairs.map(((_, to)) => to)
     :move(_, to, _) => [to]
     :reword(_, _, _) | :retitle(_, _) | :repeal(_) => []
+  }
+}
+
+// Returns the wording that it would add.
+pub fn Instruction.new_wording(self) -> Wording {
+  match self {
+    :insert(passage, _) | :replace(_, passage) => passage.drafts().flat_map(draft => draft.wording)
+    :reword(_, _, after) => after
+    :retitle(_, _) | :repeal(_) | :renumber(_) | :move(_, _, _) => []
+  }
+}
+
+// True if it would take this number away from a provision that had it.
+pub fn Instruction.frees(self, number: Number) -> Bool {
+  match self {
+    :replace(target, _) => number != target.number and number.is_within(target.number)
+    :repeal(target) | :move(target, _, _) => number.is_within(target.number)
+    :renumber(pairs) => pairs.any(((target, _)) => number.is_within(target.number))
+    :insert(_, _) | :reword(_, _, _) | :retitle(_, _) => false
   }
 }

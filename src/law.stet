@@ -35,6 +35,7 @@ pub type Law { pub readonly provisions: List<Frozen<Provision>> }
 pub type Problem =
   | missing(Target)
   | ambiguous(Target, count: Size)
+  | crossed(Target, by_amendment: Int)
   | words_missing(Target, words: Text)
   | words_ambiguous(Target, words: Text, count: Size)
   | renumbered_twice(Target)

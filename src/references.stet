@@ -69,14 +69,19 @@ fn Register.first_use(self, number: Number) -> (Step, Change)? {
   (first.step, first.change)
 }
 
+// `is_crossed` says that the number changed hands between the two dates of the citing amendment.
+//
 // A number that had never been used looks ahead, to the provision that's first inserted with it.
 // It can't have meant one that came by that number through a renumbering.
-fn Register.meant(self, number: Number, written: Step) -> Id? {
+fn Register.meant(self, number: Number, written: Step, is_crossed: Bool) -> Id? {
   (step, change) = try @first_use(number)
-  if step <= written { return @sole_holder(number, written) }
+  if step <= written {
+    return if is_crossed { none } else { @sole_holder(number, written) }
+  }
+
   if change is not :inserted { return none }
   if number.parent() is some(parent)
-      and (try @meant(parent, written)) != @sole_holder(parent, step) {
+      and (try @meant(parent, written, false)) != @sole_holder(parent, step) {
     return none
   }
 
@@ -90,12 +95,14 @@ pub fn at_step(timeline: Timeline, step: Step) -> List<Reference> {
   var references = List<Reference>()
   for provision in law.provisions {
     for index, citation in wording.citations(provision.wording) {
+      is_crossed = citation.written > 0
+        and timeline.crossings[citation.written - 1].citations.has(citation.number)
       references.push(Reference {
         from: provision.id,
         index,
         citation,
         holders: register.holders(citation.number, step),
-        meant: register.meant(citation.number, citation.written),
+        meant: register.meant(citation.number, citation.written, is_crossed),
       })
     }
   }

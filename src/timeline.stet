@@ -2,6 +2,7 @@
 import time { Date }
 import ./acts { Amendment, Statute }
 import ./concerns
+import ./crossings { Crossings }
 import ./law { Id, Law, Problem }
 import ./wording { Step }
 
@@ -15,6 +16,8 @@ pub type Timeline {
   pub readonly amendments: List<Amendment>,
   // For each amendment, none if it was applied.
   pub readonly set_asides: List<SetAside?>,
+  // For each amendment.
+  pub readonly crossings: List<Crossings>,
   // For each step.
   pub readonly laws: List<Law>,
 }
@@ -52,22 +55,40 @@ pub fn Timeline.new(statute: Statute, take amendments: List<Amendment>) -> Timel
 
   put_in_order(edit amendments)
   var laws: List<Law> = [Law.enacted(statute)], set_asides = List<SetAside?>()
+  var all_crossings = List<Crossings>()
   for index, amendment in amendments {
-    (law, set_aside) = take_turn(laws[index], amendment, index + 1)
+    crossed = crossings.find(amendments, index, earlier => set_asides[earlier] is none)
+    (law, set_aside) = take_turn(laws[index], amendment, crossed, index + 1)
+    all_crossings.push(crossed)
     laws.push(law)
     set_asides.push(set_aside)
   }
 
-  Timeline { title: statute.title, effective: statute.effective, amendments, set_asides, laws }
+  Timeline {
+    title: statute.title,
+    effective: statute.effective,
+    amendments,
+    set_asides,
+    crossings: all_crossings,
+    laws,
+  }
 }
 
 // Applies all of the amendment, or none of it.
-fn take_turn(before: Law, amendment: Amendment, step: Step) -> (Law, SetAside?) {
+fn take_turn(
+  before: Law,
+  amendment: Amendment,
+  crossed: Crossings,
+  step: Step,
+) -> (Law, SetAside?) {
   claim if result.1 is not none { identical(result.0, before) }
 
   var after = copy before
-  for instruction in amendment.instructions {
-    after.apply(instruction, step) catch problem {
+  for index, instruction in amendment.instructions {
+    {
+      after.apply(instruction, step)
+      if crossed.targets.get(index) is some(problem) { fail problem }
+    } catch problem {
       return (before, SetAside { problem, concerns: concerns.of(amendment, before) })
     }
   }

@@ -1,0 +1,66 @@
+import ./helpers { amendment, outline, statute }
+import ./references
+import ./timeline { Timeline }
+
+const sections = "section 1: Dues\n Pay\nsection 2: Lights\n Shine\nsection 3: Berths\n Moor"
+
+// Amendment 1 swaps sections 1 and 2 in 2005.
+fn beside_a_swap(passed: Str, effective: Str, instructions: Str) -> Timeline {
+  Timeline.new(statute(sections), [
+    amendment(1, "2004-01-01", "2005-01-01", "renumber 1 as 2, 2 as 1"),
+    amendment(2, passed, effective, instructions),
+  ])
+}
+
+fn ending(history: Timeline) -> Text {
+  if history.set_asides.any(each => each?.problem is some(:crossed(_, 1))) { return "crossed" }
+  outline(history.laws[2])
+}
+
+test "a target that changes hands between the two dates is ambiguous" {
+  expect ending(beside_a_swap("2003-01-01", "2006-01-01", "repeal 1")) == "crossed"
+  expect ending(beside_a_swap("2004-06-01", "2005-01-01", "repeal 1")) == "crossed"
+  expect ending(beside_a_swap("2006-01-01", "2003-01-01", "repeal 1")) == "crossed"
+  expect ending(beside_a_swap("2003-01-01", "2006-01-01", "insert 1A after 1\n New")) == "crossed"
+}
+
+test "it isn't if both dates are on one side of the change" {
+  expect ending(beside_a_swap("2003-01-01", "2004-12-31", "replace 1\n New"))
+    == "2 New | 1 Shine | 3 Moor"
+  expect ending(beside_a_swap("2005-01-01", "2005-01-01", "repeal 1")) == "2 Pay | 3 Moor"
+}
+
+test "a quote settles it, and other numbers aren't affected" {
+  expect ending(beside_a_swap("2003-01-01", "2006-01-01", `repeal 1 "Lights"`)) == "2 Pay | 3 Moor"
+  expect ending(beside_a_swap("2003-01-01", "2006-01-01", "repeal 3")) == "2 Pay | 1 Shine"
+}
+
+test "an amendment can go on to use a number that it gave out itself" {
+  instructions = "repeal 1 \"Lights\"\nrenumber 3 as 1\nreplace 1\n See [1]"
+  history = beside_a_swap("2003-01-01", "2006-01-01", instructions)
+  expect ending(history) == "2 Pay | 1 See 1"
+  expect not references.at_step(history, 2)[0].is_flagged()
+}
+
+test "an amendment can be passed before its target exists" {
+  history = Timeline.new(statute(sections), [
+    amendment(1, "2004-01-01", "2005-01-01", "insert 4\n New"),
+    amendment(2, "2003-01-01", "2006-01-01", "replace 4\n Newer"),
+  ])
+  expect ending(history) == "1 Pay | 2 Shine | 3 Moor | 4 Newer"
+}
+
+test "a renumbering that was set aside crosses nothing" {
+  history = Timeline.new(statute(sections), [
+    amendment(1, "2004-01-01", "2005-01-01", "renumber 1 as 2, 9 as 1"),
+    amendment(2, "2003-01-01", "2006-01-01", "repeal 1"),
+  ])
+  expect ending(history) == "2 Shine | 3 Moor"
+}
+
+test "a citation that changes hands between the two dates is in doubt" {
+  (passed, effective) = each(("2003-01-01", "2006-01-01"), ("2006-01-01", "2003-01-01"))
+  history = beside_a_swap(passed, effective, "replace 3\n [1] and [3]")
+  [first, second] = references.at_step(history, 2) else panic("expected two references")
+  expect first.verdict() is :doubtful(_) and second.verdict() is :sound(_)
+}
