@@ -3,6 +3,8 @@ import time { Date }
 import ./acts { Amendment, Statute }
 import ./law { Law }
 import ./parser
+import ./sources { Source }
+import ./timeline { Timeline }
 import ./wording
 
 pub fn day(text: Str) -> Date { Date.parse(text) else panic("{text} isn't a date") }
@@ -24,4 +26,18 @@ pub fn outline(law: Law) -> Text {
     .filter(provision => provision.is_in_force)
     .map(provision => "{provision.number} {wording.plain_text(provision.wording)}")
     .join(" | ")
+}
+
+const act_text: Str = embed "../sample/harbor-act.txt"
+const amendments_text: Str = embed "../sample/amendments.txt"
+
+pub fn sample() -> List<Source> {
+  [
+    Source { name: "harbor-act.txt", text: act_text },
+    Source { name: "amendments.txt", text: amendments_text },
+  ]
+}
+
+pub fn harbor_act() -> Timeline {
+  sources.read(sample()) catch e { panic("{e.message}") }
 }
