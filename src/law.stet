@@ -41,8 +41,10 @@ pub type Problem =
   | renumbered_twice(Target)
   | moved_into_itself(Target)
 
+pub fn Law.empty() -> Law { Law { provisions: [] } }
+
 pub fn Law.enacted(statute: Statute) -> Law {
-  var law = Law { provisions: [] }
+  var law = Law.empty()
   law.add(0, statute.drafts, 0, :enacted)
   law
 }

@@ -3,7 +3,7 @@ import time { Date }
 import ./acts { Amendment, Statute }
 import ./concerns
 import ./crossings { Crossings }
-import ./law { Id, Law, Problem }
+import ./law { Id, Law, Problem, Provision }
 import ./wording { Step }
 
 // `concerns` has the provisions on which the amendment is to be flagged.
@@ -112,4 +112,11 @@ pub fn Timeline.effective_dates(self) -> List<Date> {
     [@effective] + @amendments.map(each => each.effective).filter(date => date > @effective)
   dates.dedup()
   dates
+}
+
+pub fn Timeline.last_law(self) -> read Law { @laws[@amendments.size] }
+
+// Returns a provision as the last amendment leaves it, with all of its history.
+pub fn Timeline.latest(self, id: Id) -> Frozen<Provision> {
+  @last_law().provisions.first_where(each => each.id == id) else panic("no provision is removed")
 }
