@@ -14,6 +14,11 @@ pub fn line(indent: Size, text: Str, style: Style) -> Line {
   Line { indent, runs: [Run { text, style }] }
 }
 
+// The sign in the margin tells a note from the law, even on a screen that has no colors.
+pub fn note(indent: Size, sign: Str, text: Str, style: Style) -> Line {
+  Line { indent, margin: Run { text: "{sign} ", style }, runs: [Run { text, style }] }
+}
+
 // Indents give way on a narrow screen, so that no word is pushed off it.
 pub fn wrap(lines: [Line], columns: Size) -> List<Row> {
   var rows = List<Row>()

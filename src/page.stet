@@ -1,8 +1,9 @@
 // The wording of the selected provision, with the notes that go with it.
 import extra/tui { Run, Style }
 import ./app { App }
+import ./history
 import ./law { Provision }
-import ./lines { Line, line, muted, plain, strong }
+import ./lines { Line, line, muted, note, plain, strong }
 import ./wording { Token }
 
 const indent_per_level = 4
@@ -14,13 +15,14 @@ pub fn title(app: App) -> Text {
 
 pub fn lines_of(app: App) -> List<Line> {
   at = app.edition.position(app.selected) else return [line(0, absence(app), plain)]
+  law = app.edition.law
   var page = List<Line>()
   for position in app.edition.page_positions(at) {
     style = if position < at { muted } else { plain }
-    page.append(provision_lines(app.edition.law.provisions[position], style))
+    page.append(provision_lines(app, law.provisions[position], style))
   }
 
-  page
+  page + history.lines_of(app.timeline, law.provisions[at..law.end_of(at)], app.edition.day)
 }
 
 fn absence(app: App) -> Text {
@@ -29,12 +31,12 @@ fn absence(app: App) -> Text {
   }
 
   first = app.timeline.latest(app.selected).history[0]
-  amendment = app.timeline.amendments[first.step - 1]
-  "Section {first.number} didn't exist on this day. No. {amendment.number}, {amendment.title}, "
+  amendment = app.timeline.maker_of(first.step)
+  "Section {first.number} didn't exist on this day. {history.name(amendment)}, "
     + "inserted it with effect from {amendment.effective}."
 }
 
-fn provision_lines(provision: Provision, style: Style) -> List<Line> {
+fn provision_lines(app: App, provision: Provision, style: Style) -> List<Line> {
   var paragraphs = List<List<Run>>()
   if not provision.heading.is_empty() {
     paragraphs.push([Run { text: provision.heading, style: Style { ..style, bold: true } }])
@@ -50,8 +52,10 @@ fn provision_lines(provision: Provision, style: Style) -> List<Line> {
   indent = provision.number.depth() * indent_per_level
   label = Run { text: "{provision.number.label()} ".pad_end(indent_per_level), style: strong }
   var result: List<Line> = [Line { indent, margin: label, runs: paragraphs.first() else [] }]
-  for runs in paragraphs[min(1, paragraphs.size)..] {
-    result.push(Line { indent: indent + label.text.size, runs })
+  inner = indent + label.text.size
+  for runs in paragraphs[min(1, paragraphs.size)..] { result.push(Line { indent: inner, runs }) }
+  if history.summary(app.timeline, provision) is some(summary) {
+    result.push(note(inner, "↳", summary, muted))
   }
 
   result.push(Line {})

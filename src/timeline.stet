@@ -114,6 +114,13 @@ pub fn Timeline.effective_dates(self) -> List<Date> {
   dates
 }
 
+// Returns the amendment whose turn a step was.
+pub fn Timeline.maker_of(self, step: Step) -> read Amendment {
+  require 1 <= step <= @amendments.size
+
+  @amendments[step - 1]
+}
+
 pub fn Timeline.last_law(self) -> read Law { @laws[@amendments.size] }
 
 // Returns a provision as the last amendment leaves it, with all of its history.

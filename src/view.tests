@@ -105,3 +105,23 @@ test "a long page scrolls, and says so" {
   desk.press(" " + up + down)
   expect desk.page().starts_with("4 Harbor dues")
 }
+
+test "a provision shows the amendments that have shaped it so far" {
+  expect reading("2001-12-31", "4(1)")
+    .page()
+    .ends_with("arrival. History of 4(1) 1998-04-01 Gullhaven Harbor Act, as enacted")
+  page = reading("2019-01-01", "4").page()
+  expect page.contains("arrival. ↳ reworded by No. 1; reworded by No. 7; reworded by No. 8 (2)")
+  expect page.contains(
+    "2002-01-01 No. 1, Harbor Dues Act 2001: reworded 4(1), inserted 4(2)(aa). Passed 2001-09-12."
+  )
+  expect page.contains("No. 7, Harbor Finance Act 2018: reworded 4(1). Passed")
+  expect reading("2013-01-01", "7")
+    .page()
+    .contains("2012: renumbered 8 as 7, reworded 7(2). Passed")
+}
+
+test "the history points out an amendment that hadn't been passed yet" {
+  expect reading("2024-03-18", "4(2)(b)").page().ends_with("Not passed until 2024-03-19.")
+  expect reading("2024-03-19", "4(2)(b)").page().ends_with("Passed 2024-03-19.")
+}
