@@ -16,12 +16,13 @@ pub fn of(amendment: Amendment, law: Law) -> Set<Id> {
   ids
 }
 
-// Adds each provision that has or ever had this number. If there's none, it tries the parent's.
+// Adds each provision that has or ever had this number. If none has it now, the parent's
+// number is tried too, since that's where a clerk would look.
 fn add_nearest(edit ids: Set<Id>, law: Law, number: Number, with_subdivisions: Bool) {
   var is_found = false
   for at, provision in law.provisions {
     if not provision.history.any(mark => mark.number == number) { continue }
-    is_found = true
+    if provision.is_in_force and provision.number == number { is_found = true }
     end = if with_subdivisions { law.end_of(at) } else { at + 1 }
     for concerned in law.provisions[at..end] { ids.add(concerned.id) }
   }

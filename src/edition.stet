@@ -1,6 +1,7 @@
 // All that's known about the law on one day, worked out once for the screen to look up.
 import time { Date }
 import ./law { Id, Law, Provision }
+import ./numbers { Number }
 import ./timeline { Timeline }
 import ./wording { Step }
 
@@ -9,6 +10,12 @@ pub type Edition {
   pub readonly step: Step,
   // It's empty before the statute takes effect.
   pub readonly law: Law,
+  // The steps of the amendments that should have taken effect by this day, but were set aside.
+  pub readonly set_aside: List<Step>,
+  // Those of them that name nothing that the law has a trace of.
+  unplaced: List<Step>,
+  concerns: Map<Id, List<Step>>,
+  twins: Set<Id>,
   positions: Map<Id, Size>,
 }
 
@@ -18,7 +25,15 @@ pub fn Edition.new(timeline: Timeline, day: Date) -> Edition {
   var positions = Map<Id, Size>()
   for at, provision in law.provisions { positions[provision.id] = at }
 
-  Edition { day, step, law, positions }
+  var set_aside = List<Step>(), unplaced = List<Step>(), concerns = Map<Id, List<Step>>()
+  for earlier in 1..=step {
+    found = timeline.set_aside_at(earlier) else continue
+    set_aside.push(earlier)
+    if found.concerns.is_empty() { unplaced.push(earlier) }
+    for id in found.concerns { concerns.get_or_insert(id, []).push(earlier) }
+  }
+
+  Edition { day, step, law, set_aside, unplaced, concerns, twins: twins_in(law), positions }
 }
 
 // Returns none if the provision hadn't been enacted yet.
@@ -43,4 +58,33 @@ pub fn Edition.page_positions(self, at: Size) -> List<Size> {
   var positions = @ancestors(at)
   for below in at..@law.end_of(at) { positions.push(below) }
   positions
+}
+
+// Returns the amendments to flag on a page. One that has no place of its own goes on every page.
+pub fn Edition.set_aside_among(self, positions: [Size]) -> List<Step> {
+  var steps = copy @unplaced
+  for at in positions {
+    if @concerns.get(@law.provisions[at].id) is some(found) { steps.extend(found) }
+  }
+
+  steps.sort()
+  steps.dedup()
+  steps
+}
+
+// True if the tree should mark the provision.
+pub fn Edition.is_flagged(self, id: Id) -> Bool { @concerns.has(id) or @is_twin(id) }
+
+// True if another provision in force has the same number.
+pub fn Edition.is_twin(self, id: Id) -> Bool { @twins.has(id) }
+
+fn twins_in(law: Law) -> Set<Id> {
+  var first_with = Map<Number, Id>(), twins = Set<Id>()
+  for provision in law.provisions {
+    if not provision.is_in_force { continue }
+    first = first_with.get_or_insert(provision.number, provision.id)
+    if first != provision.id { twins.extend([first, provision.id]) }
+  }
+
+  twins
 }

@@ -4,6 +4,7 @@ import extra/tui { Run, Style }
 pub const plain = Style {}
 pub const strong = Style { bold: true }
 pub const muted = Style { dim: true }
+pub const warning = Style { color: :yellow, bold: true }
 
 // `margin` goes before the first row, and the later rows are indented to match.
 pub data Line { indent: Size = 0, margin: Run = Run { text: "" }, runs: List<Run> = [] }

@@ -3,7 +3,8 @@ import extra/tui { Run, Style }
 import ./app { App }
 import ./history
 import ./law { Provision }
-import ./lines { Line, line, muted, note, plain, strong }
+import ./lines { Line, line, muted, note, plain, strong, warning }
+import ./warnings
 import ./wording { Token }
 
 const indent_per_level = 4
@@ -16,8 +17,15 @@ pub fn title(app: App) -> Text {
 pub fn lines_of(app: App) -> List<Line> {
   at = app.edition.position(app.selected) else return [line(0, absence(app), plain)]
   law = app.edition.law
+  positions = app.edition.page_positions(at)
+
+  // These come first, so that they're seen without scrolling.
   var page = List<Line>()
-  for position in app.edition.page_positions(at) {
+  for step in app.edition.set_aside_among(positions) {
+    page.extend([note(0, "!", warnings.set_aside(app.timeline, step), warning), Line {}])
+  }
+
+  for position in positions {
     style = if position < at { muted } else { plain }
     page.append(provision_lines(app, law.provisions[position], style))
   }
@@ -54,6 +62,10 @@ fn provision_lines(app: App, provision: Provision, style: Style) -> List<Line> {
   var result: List<Line> = [Line { indent, margin: label, runs: paragraphs.first() else [] }]
   inner = indent + label.text.size
   for runs in paragraphs[min(1, paragraphs.size)..] { result.push(Line { indent: inner, runs }) }
+  if app.edition.is_twin(provision.id) {
+    result.push(note(inner, "!", "Another provision is also numbered {provision.number}.", warning))
+  }
+
   if history.summary(app.timeline, provision) is some(summary) {
     result.push(note(inner, "↳", summary, muted))
   }

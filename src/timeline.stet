@@ -121,6 +121,12 @@ pub fn Timeline.maker_of(self, step: Step) -> read Amendment {
   @amendments[step - 1]
 }
 
+pub fn Timeline.set_aside_at(self, step: Step) -> read SetAside? {
+  require 1 <= step <= @amendments.size
+
+  @set_asides[step - 1]
+}
+
 pub fn Timeline.last_law(self) -> read Law { @laws[@amendments.size] }
 
 // Returns a provision as the last amendment leaves it, with all of its history.

@@ -54,6 +54,7 @@ test "an amendment that's set aside concerns whatever it might have been meant f
   (instructions, expected) = each(
     ("repeal 1\nrepeal 9", "1 1(a)"),
     ("repeal 1(z)", "1"),
+    ("repeal 3(z)", "4"),
     ("repeal 2", "2"),  // Repealed.
     ("repeal 3", "4"),  // Renumbered.
     ("insert 1A after 1\n New\nrepeal 9", "1"),

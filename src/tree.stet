@@ -2,7 +2,7 @@
 import extra/tui { Run }
 import ./app { App }
 import ./law { Id }
-import ./lines { muted, plain, strong }
+import ./lines { muted, plain, strong, warning }
 import ./wording
 
 // A selected provision that hadn't been enacted yet gets a row too, where it's going to be.
@@ -36,6 +36,11 @@ pub fn Tree.id(self, app: App, row: Size) -> Id {
 const preview_tokens = 40
 
 pub fn Tree.runs(self, app: App, row: Size) -> List<Run> {
+  flag = if app.edition.is_flagged(@id(app, row)) { "!" } else { " " }
+  [Run { text: flag, style: warning }] + @caption(app, row)
+}
+
+fn Tree.caption(self, app: App, row: Size) -> List<Run> {
   at = @position(row) else {
     number = app.timeline.latest(app.selected).history[0].number
     return [Run { text: "{"  ".repeat(number.depth())}{number.label()} [not yet]", style: muted }]

@@ -4,7 +4,7 @@ import zone
 import extra/term_ui as ui
 import extra/tui { Run, Style }
 import ./app { App }
-import ./lines { Line, muted, strong }
+import ./lines { Line, muted, strong, warning }
 import ./page
 import ./tree { Tree }
 
@@ -39,6 +39,14 @@ fn header(app: App) {
     ui.styled_text(date_strip(dates.size, reached), wraps: false, width: :fill)
     ui.label(period(dates, reached))
   })
+
+  ui.row(padding: (1, 0), () => ui.label(tally(app), style: warning))
+}
+
+// This stays in sight on every screen.
+fn tally(app: App) -> Text {
+  count = app.edition.set_aside.size
+  if count == 0 { "" } else { "! {count.with_noun("amendment", "amendments")} set aside" }
 }
 
 // The strip has a dot for each of this many effective dates, around the one in force.

@@ -1,5 +1,5 @@
 // A Session runs the view with no terminal.
-import ./helpers { day, harbor_act }
+import ./helpers { amendment, day, harbor_act, statute }
 import ./timeline { Timeline }
 
 const up = "\x1b[A"
@@ -124,4 +124,46 @@ test "a provision shows the amendments that have shaped it so far" {
 test "the history points out an amendment that hadn't been passed yet" {
   expect reading("2024-03-18", "4(2)(b)").page().ends_with("Not passed until 2024-03-19.")
   expect reading("2024-03-19", "4(2)(b)").page().ends_with("Passed 2024-03-19.")
+}
+
+// Returns a small statute after one amendment, which takes effect in 2001.
+fn amended_by(instructions: Str) -> Desk {
+  act = statute("section 1: Dues\n Pay under [2]\nsection 2: Lights\n Shine")
+  Desk.new(
+    Timeline.new(act, [amendment(1, "2001-01-01", "2001-01-01", instructions)]),
+    "2001-01-01",
+  )
+}
+
+test "an amendment that's set aside is flagged on what it names, from its effective date" {
+  number = each("7", "7(1)", "7(2)")
+  desk = reading("2022-02-01", number)
+  expect desk.page().starts_with(
+    "! Set aside: No. 9, Salvage Act 2021, effective 2022-02-01, because section 7 had “owner” in 2 places."
+  )
+  expect desk.shows("!7 Wrecks") and desk.shows("2 amendments set aside")
+  expect not desk.page().contains("sixty") and not desk.page().contains("charterer")
+  expect not reading("2022-01-31", number).page().contains("Set aside")
+  expect not reading("2022-02-01", "5").page().contains("Set aside")
+}
+
+test "a missing target is flagged under today's number, and on the provision that it used to be" {
+  var desk = reading("2015-09-01", "6")
+  expect desk.page().contains("there was no section 6(2) in force")
+    and desk.page().contains("Pilots")
+  desk.press(up)
+  expect desk.page().contains("Set aside: No. 6") and desk.page().contains("Ferries")
+}
+
+test "one that names nothing known is flagged on every page" {
+  var desk = amended_by("repeal 99")
+  desk.press(each("", down))
+  expect desk.page().contains("there was no section 99 in force")
+}
+
+test "provisions that share a number are both flagged" {
+  var desk = amended_by("insert 2: Buoys\n Float")
+  desk.press(down.repeat(each(1, 2)))
+  expect desk.page().contains("! Another provision is also numbered 2.")
+  expect desk.shows("!2 Lights") and desk.shows("!2 Buoys")
 }
