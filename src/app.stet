@@ -2,13 +2,32 @@
 import time { Date }
 import ./edition { Edition }
 import ./law { Id, Provision }
+import ./references { Reference }
 import ./timeline { Timeline }
+
+pub type Screen = reading | references | amendments
+
+pub data Spot {
+  day: Date,
+  screen: Screen,
+  row: Size,
+  selected: Id,
+  cited: Reference?,
+  scroll: Size?,
+}
 
 pub type App {
   pub readonly timeline: Frozen<Timeline>,
   pub readonly edition: Frozen<Edition>,
+  pub readonly screen: Screen = :reading,
+  // The selected entry, on a screen that's a list.
+  pub row: Size = 0,
   // It stays the same from day to day, even on one when it hadn't been enacted yet.
   pub readonly selected: Id,
+  // The reference on the page that Enter would follow.
+  pub readonly cited: Reference? = none,
+  // The places to come back to, with the latest last.
+  pub readonly trail: List<Spot> = [],
   // The page's top row, once the clerk has scrolled it.
   pub scroll: Size? = none,
   // The answer to the last key, if it needs one.
@@ -23,10 +42,14 @@ pub fn App.new(take timeline: Timeline, day: Date) -> App {
 
 pub fn App.select(edit self, id: Id) {
   @selected = id
+  @cited = none
   @scroll = none
 }
 
-pub fn App.set_day(edit self, day: Date) { @edition = Frozen.of(Edition.new(@timeline, day)) }
+pub fn App.set_day(edit self, day: Date) {
+  @edition = Frozen.of(Edition.new(@timeline, day))
+  @cited = none
+}
 
 pub fn App.step_forward(edit self) {
   day = @edition.day
@@ -44,4 +67,124 @@ pub fn App.step_back(edit self) {
   } else {
     @notice = "Nothing took effect before this day."
   }
+}
+
+fn App.references_on_page(self) -> List<Reference> {
+  at = @edition.position(@selected) else return []
+  @edition.page_positions(at)
+    .flat_map(each => copy @edition.references_from(@edition.law.provisions[each].id))
+}
+
+// Moves to the next reference on the page, or with `is_backward` to the one before, and wraps
+// round.
+pub fn App.cycle_references(edit self, is_backward: Bool) {
+  all = @references_on_page()
+  if all.is_empty() {
+    @notice = "There are no references on this page."
+    return
+  }
+
+  next = if @cited is some(current) and all.find(current) is some(index) {
+    (index + if is_backward { -1 } else { 1 }).floor_mod(all.size)
+  } else if is_backward {
+    all.size - 1
+  } else {
+    0
+  }
+
+  @cited = all[next]
+  @scroll = none
+}
+
+// Returns the reference to act on. If the clerk has yet to choose among several, it offers the
+// first.
+fn App.chosen_reference(edit self) -> Reference? {
+  if @cited is some(reference) { return reference }
+  @cycle_references(false)
+  if @references_on_page().size == 1 { @cited } else { none }
+}
+
+// Goes to the provision that has the number cited, if there's just one.
+pub fn App.follow(edit self) {
+  reference = @chosen_reference() else return
+  match reference.verdict() {
+    :sound(id) => @jump(id)
+    :shifted(id, _) => {
+      @jump(id)
+      @notice = "! This has that number now, but it isn't the provision that was meant."
+    }
+    :doubtful(id) => {
+      @jump(id)
+      @notice = "! This has that number now, but it may not be the provision that was meant."
+    }
+    :dangling => @notice = "! There's no section {reference.citation.number} on this day."
+    :ambiguous => @notice = "! More than one provision is numbered {reference.citation.number}."
+  }
+}
+
+// Goes to the provision that the reference was written for, whatever has become of it.
+pub fn App.follow_to_original(edit self) {
+  reference = @chosen_reference() else return
+  if reference.meant is some(id) {
+    @jump(id)
+  } else {
+    @notice = "! There's no telling which provision this was written for."
+  }
+}
+
+fn App.jump(edit self, id: Id) {
+  @trail.push(Spot {
+    day: @edition.day,
+    screen: @screen,
+    row: @row,
+    selected: @selected,
+    cited: @cited,
+    scroll: @scroll,
+  })
+
+  @screen = :reading
+  @select(id)
+}
+
+pub fn App.go_back(edit self) {
+  spot = @trail.pop() else {
+    @notice = "There's nowhere to go back to."
+    return
+  }
+
+  if spot.day != @edition.day {
+    @set_day(spot.day)
+    @notice = "Back on {spot.day}."
+  }
+
+  (@screen, @row) = (spot.screen, spot.row)
+  (@selected, @cited, @scroll) = (spot.selected, spot.cited, spot.scroll)
+}
+
+// Asking for the screen that's already open returns to the text.
+pub fn App.toggle_screen(edit self, screen: Screen) {
+  @screen = if @screen == screen { :reading } else { screen }
+  @row = if @screen is :amendments { max(@edition.step - 1, 0) } else { 0 }
+}
+
+// Goes to the flagged reference that's selected in their list.
+pub fn App.open_reference(edit self) {
+  reference = copy (@edition.flagged.get(@row) else return)
+  @jump(reference.from)
+  @cited = reference
+}
+
+// Goes to the day of the amendment that's selected in their list, and the first provision it
+// touches.
+pub fn App.open_amendment(edit self) {
+  if @timeline.amendments.is_empty() { return }
+  step = @row + 1
+  set_aside = @timeline.set_aside_at(step)
+  touched = @timeline.laws[step].provisions.first_where(each => match set_aside {
+    some(found) => found.concerns.has(each.id)
+    none => each.history.any(mark => mark.step == step)
+  })?.id
+
+  @jump(touched else @selected)
+  @set_day(max(@timeline.maker_of(step).effective, @timeline.effective))
 }

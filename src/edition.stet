@@ -2,6 +2,7 @@
 import time { Date }
 import ./law { Id, Law, Provision }
 import ./numbers { Number }
+import ./references { Reference, at_step }
 import ./timeline { Timeline }
 import ./wording { Step }
 
@@ -16,12 +17,16 @@ pub type Edition {
   unplaced: List<Step>,
   concerns: Map<Id, List<Step>>,
   twins: Set<Id>,
+  // The references that aren't sound, in reading order.
+  pub readonly flagged: List<Reference>,
+  references: Map<Id, List<Reference>>,
   positions: Map<Id, Size>,
 }
 
 pub fn Edition.new(timeline: Timeline, day: Date) -> Edition {
   step = timeline.step_on(day)
-  law = if day < timeline.effective { Law.empty() } else { timeline.laws[step] }
+  is_in_force = day >= timeline.effective
+  law = if is_in_force { timeline.laws[step] } else { Law.empty() }
   var positions = Map<Id, Size>()
   for at, provision in law.provisions { positions[provision.id] = at }
 
@@ -33,11 +38,22 @@ pub fn Edition.new(timeline: Timeline, day: Date) -> Edition {
     for id in found.concerns { concerns.get_or_insert(id, []).push(earlier) }
   }
 
-  Edition { day, step, law, set_aside, unplaced, concerns, twins: twins_in(law), positions }
+  all_references = if is_in_force { at_step(timeline, step) } else { [] }
+  flagged = all_references.filter(each => each.is_flagged())
+  references = all_references.group_by(each => each.from)
+  twins = twins_in(law)
+  Edition { day, step, law, set_aside, unplaced, concerns, twins, flagged, references, positions }
 }
 
 // Returns none if the provision hadn't been enacted yet.
 pub fn Edition.position(self, id: Id) -> Size? { @positions.get(id) }
+
+pub fn Edition.provision(self, id: Id) -> read Frozen<Provision>? {
+  @law.provisions[try @position(id)]
+}
+
+// Returns one for each citation in the provision's own wording.
+pub fn Edition.references_from(self, id: Id) -> [Reference] { @references.get(id) else [] }
 
 // Returns the positions of the provisions above the one at `at`, from the section down.
 pub fn Edition.ancestors(self, at: Size) -> List<Size> {
@@ -73,7 +89,9 @@ pub fn Edition.set_aside_among(self, positions: [Size]) -> List<Step> {
 }
 
 // True if the tree should mark the provision.
-pub fn Edition.is_flagged(self, id: Id) -> Bool { @concerns.has(id) or @is_twin(id) }
+pub fn Edition.is_flagged(self, id: Id) -> Bool {
+  @concerns.has(id) or @is_twin(id) or @references_from(id).any(each => each.is_flagged())
+}
 
 // True if another provision in force has the same number.
 pub fn Edition.is_twin(self, id: Id) -> Bool { @twins.has(id) }

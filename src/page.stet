@@ -5,7 +5,6 @@ import ./history
 import ./law { Provision }
 import ./lines { Line, line, muted, note, plain, strong, warning }
 import ./warnings
-import ./wording { Token }
 
 const indent_per_level = 4
 
@@ -51,17 +50,18 @@ fn provision_lines(app: App, provision: Provision, style: Style) -> List<Line> {
   }
 
   if not provision.is_in_force { paragraphs.push([Run { text: "[Repealed]", style: muted }]) }
-  if not provision.wording.is_empty() {
-    paragraphs.push([
-      Run { text: wording.plain_text(provision.wording).replace("\n", "\n\n"), style },
-    ])
-  }
+  if not provision.wording.is_empty() { paragraphs.push(wording_runs(app, provision, style)) }
 
   indent = provision.number.depth() * indent_per_level
   label = Run { text: "{provision.number.label()} ".pad_end(indent_per_level), style: strong }
   var result: List<Line> = [Line { indent, margin: label, runs: paragraphs.first() else [] }]
   inner = indent + label.text.size
   for runs in paragraphs[min(1, paragraphs.size)..] { result.push(Line { indent: inner, runs }) }
+  for reference in app.edition.references_from(provision.id) {
+    text = warnings.about_reference(app.timeline, app.edition, reference) else continue
+    result.push(note(inner, "!", text, warning))
+  }
+
   if app.edition.is_twin(provision.id) {
     result.push(note(inner, "!", "Another provision is also numbered {provision.number}.", warning))
   }
@@ -72,4 +72,37 @@ fn provision_lines(app: App, provision: Provision, style: Style) -> List<Line> {
 
   result.push(Line {})
   result
+}
+
+fn wording_runs(app: App, provision: Provision, style: Style) -> List<Run> {
+  references = app.edition.references_from(provision.id)
+  var runs = List<Run>(), cited: Size = 0
+  for token in provision.wording {
+    if token is not :citation(_) {
+      add_run(edit runs, if token is :paragraph_break { "\n\n" } else { token.text() }, style)
+      continue
+    }
+
+    reference = references[cited]
+    cited += 1
+    color: tui.Color = if reference.is_flagged() { :yellow } else { :cyan }
+    add_run(edit runs, token.text(), Style {
+      ..style,
+      color,
+      underline: true,
+      reverse: app.cited == reference,
+    })
+
+    if reference.is_flagged() { add_run(edit runs, "[!]", warning) }
+  }
+
+  runs
+}
+
+fn add_run(edit runs: List<Run>, text: Str, style: Style) {
+  if runs.last()?.style == style {
+    runs[runs.size - 1].text.add(text)
+  } else {
+    runs.push(Run { text, style })
+  }
 }

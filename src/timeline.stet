@@ -131,5 +131,9 @@ pub fn Timeline.last_law(self) -> read Law { @laws[@amendments.size] }
 
 // Returns a provision as the last amendment leaves it, with all of its history.
 pub fn Timeline.latest(self, id: Id) -> Frozen<Provision> {
-  @last_law().provisions.first_where(each => each.id == id) else panic("no provision is removed")
+  @as_at(id, @amendments.size) else panic("no provision is removed")
+}
+
+pub fn Timeline.as_at(self, id: Id, step: Step) -> Frozen<Provision>? {
+  @laws[step].provisions.first_where(each => each.id == id)
 }

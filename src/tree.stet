@@ -54,10 +54,7 @@ fn Tree.caption(self, app: App, row: Size) -> List<Run> {
   }
 
   name = if provision.heading.is_empty() {
-    Run {
-      text: wording.plain_text(provision.wording.first_items(preview_tokens)).replace("\n", " "),
-      style: muted,
-    }
+    Run { text: wording.excerpt(provision.wording, 0, preview_tokens), style: muted }
   } else {
     Run { text: provision.heading }
   }

@@ -3,8 +3,9 @@ import time
 import zone
 import extra/term_ui as ui
 import extra/tui { Run, Style }
-import ./app { App }
-import ./lines { Line, muted, strong, warning }
+import ./app { App, Screen }
+import ./lines { Line, Row, muted, strong, warning }
+import ./listings
 import ./page
 import ./tree { Tree }
 
@@ -12,17 +13,29 @@ const accent = Style { color: :cyan, bold: true }
 
 // This runs again after every key, so change the state only inside a handler.
 pub fn show(edit app: App) {
-  ui.intercept_keys(_ => {
+  // Tab would otherwise move the focus.
+  ui.intercept_keys(event => {
     app.notice.clear()
-    false
+    :key(:tab, mods) = event else return false
+    if app.screen is :reading { app.cycle_references(mods.has_shift) }
+    true
   })
 
   header(app)
-  reading_screen(edit app)
+  match app.screen {
+    :reading => reading_screen(edit app)
+    :references => references_screen(edit app)
+    :amendments => amendments_screen(edit app)
+  }
+
   footer(app)
 
   if ui.is_pressed(:left) { app.step_back() }
   if ui.is_pressed(:right) { app.step_forward() }
+  if ui.is_pressed(:char('r')) { app.toggle_screen(:references) }
+  if ui.is_pressed(:char('a')) { app.toggle_screen(:amendments) }
+  if ui.is_pressed(:escape) { app.toggle_screen(:reading) }
+  if ui.is_pressed(:backspace) { app.go_back() }
   if ui.is_pressed(:char('q')) { ui.quit() }
 }
 
@@ -45,8 +58,17 @@ fn header(app: App) {
 
 // This stays in sight on every screen.
 fn tally(app: App) -> Text {
-  count = app.edition.set_aside.size
-  if count == 0 { "" } else { "! {count.with_noun("amendment", "amendments")} set aside" }
+  (set_aside, flagged) = (app.edition.set_aside.size, app.edition.flagged.size)
+  var parts = List<Text>()
+  if set_aside > 0 {
+    parts.push("! {set_aside.with_noun("amendment", "amendments")} set aside (a)")
+  }
+
+  if flagged > 0 {
+    parts.push("! {flagged.with_noun("reference", "references")} flagged (r)")
+  }
+
+  parts.join("   ")
 }
 
 // The strip has a dot for each of this many effective dates, around the one in force.
@@ -96,6 +118,53 @@ fn reading_screen(edit app: App) {
       )
     })
   })
+
+  if ui.is_pressed(:enter) { app.follow() }
+  if ui.is_pressed(:char('o')) { app.follow_to_original() }
+}
+
+fn references_screen(edit app: App) {
+  count = app.edition.flagged.size
+  ui.panel("References that go wrong on this day", height: :fill, padding: (1, 0), () => {
+    if count == 0 {
+      return ui.text("None. Every reference in force leads to the provision it was written for.")
+    }
+
+    app.row = entry_list(
+      "references",
+      count,
+      app.row,
+      row => listings.flagged_reference(app, app.edition.flagged[row]),
+    )
+  })
+
+  if ui.is_pressed(:enter) { app.open_reference() }
+}
+
+fn amendments_screen(edit app: App) {
+  count = app.timeline.amendments.size
+  ui.panel("Amendments, in the order they apply", height: :fill, padding: (1, 0), () => {
+    if count == 0 { return ui.text("There are none.") }
+    app.row = entry_list("amendments", count, app.row, row => listings.amendment(app, row + 1))
+  })
+
+  if ui.is_pressed(:enter) { app.open_amendment() }
+}
+
+// Returns the selected row.
+fn entry_list(name: Str, count: Size, selected: Size, entry: fn(Size) -> List<Line>) -> Size {
+  ui.list(name, count, selected, row => {
+    for line in entry(row) {
+      ui.row(() => {
+        ui.styled_text(
+          [Run { text: " ".repeat(line.indent) }, line.margin],
+          wraps: false,
+          width: :fit,
+        )
+        ui.styled_text(line.runs, width: :fill)
+      })
+    }
+  })
 }
 
 // If the page doesn't fit, the last row says how much is out of sight.
@@ -104,7 +173,7 @@ fn scrolling_page(edit app: App, content: [Line], columns: Size, height: Size) {
   overflows = rows.size > height and height > 1
   room = if overflows { height - 1 } else { height }
   last_top = max(rows.size - room, 0)
-  top = min(app.scroll else 0, last_top)
+  top = min(app.scroll else top_that_shows_citation(rows, room), last_top)
   ui.canvas((edit frame) => {
     for offset, row in rows[top..].first_items(room) { frame.put_row(row.indent, offset, row.runs) }
     if overflows { frame.put(0, room, scroll_hint(top, last_top - top), accent) }
@@ -123,15 +192,27 @@ fn scrolling_page(edit app: App, content: [Line], columns: Size, height: Size) {
   })
 }
 
+// The chosen citation is the only text that's drawn in reverse.
+fn top_that_shows_citation(rows: [Row], room: Size) -> Size {
+  row = rows.find_where(each => each.runs.any(run => run.style.reverse)) else return 0
+  if row < room { 0 } else { row - room / 2 }
+}
+
 fn scroll_hint(above: Size, below: Size) -> Text {
   up = if above > 0 { "▲ {above} more (PgUp)  " } else { "" }
   if below > 0 { "{up}▼ {below} more (Space)" } else { up }
 }
 
+table key_hints(screen: Screen) -> Str {
+  :reading    => "←→ date  Tab reference  Enter follow  Bksp back  q quit"
+  :references => "←→ date  Enter read it  Esc close  q quit"
+  :amendments => "←→ date  Enter go to its day  Esc close  q quit"
+}
+
 fn footer(app: App) {
   ui.row(padding: (1, 0), () => {
     if app.notice.is_empty() {
-      ui.label("↑↓ section  ←→ date  q quit", style: muted)
+      ui.label(key_hints(app.screen), style: muted)
     } else {
       ui.text(app.notice, style: strong, width: :fill)
     }

@@ -6,6 +6,8 @@ const up = "\x1b[A"
 const down = "\x1b[B"
 const right = "\x1b[C"
 const left = "\x1b[D"
+const backspace = "\x7f"
+const shift_tab = "\x1b[Z"
 const page_up = "\x1b[5~"
 
 type Desk { app: App, session: ui.Session, frame: tui.Frame }
@@ -166,4 +168,112 @@ test "provisions that share a number are both flagged" {
   desk.press(down.repeat(each(1, 2)))
   expect desk.page().contains("! Another provision is also numbered 2.")
   expect desk.shows("!2 Lights") and desk.shows("!2 Buoys")
+}
+
+test "Enter follows a reference, and Backspace comes back, one step at a time" {
+  var desk = reading("2000-01-01", "7")
+  desk.press("\r")
+  expect desk.shows("Section 4(3)")
+  desk.press("\r")
+  expect desk.page().starts_with("9 Detention of vessels")
+  desk.press(right + backspace)
+  expect desk.shows("Section 4(3)") and desk.shows("Back on 2000-01-01.")
+  desk.press(backspace)
+  expect desk.page().starts_with("7 Pilots")
+  desk.press(backspace)
+  expect desk.shows("There's nowhere to go back to.")
+}
+
+test "Tab and Shift-Tab choose among a page's references" {
+  (keys, title) =
+    each(("\t", "5"), ("\r", "5"), ("\t\t", "7"), (shift_tab, "3(2)"), ("\t\t\t\t", "5"))
+  var desk = reading("2000-01-01", "10")
+  desk.press(keys + "\r")
+  expect desk.shows("Section {title} ")
+}
+
+test "the chosen reference is scrolled into sight" {
+  var desk = reading("2000-01-01", "4", (80, 14))
+  desk.press(shift_tab)
+  expect desk.page().contains("under section 9")
+}
+
+test "a dangling reference is flagged, and can't be followed" {
+  var desk = reading("2010-01-01", "4(2)(c)")
+  expect desk.page().contains(
+    "section 6[!]. ! Section 6 leads nowhere. This was written for “Ferries”, which No. 4 repealed from 2009-10-01."
+  )
+  expect desk.shows("!    (c) a ferry") and desk.shows("1 reference flagged")
+  desk.press("\r")
+  expect desk.shows("Section 4(2)(c)") and desk.shows("There's no section 6 on this day.")
+  desk.press("o")
+  expect desk.page().starts_with("6 Ferries [Repealed]")
+}
+
+test "a reference that renumbering has redirected is flagged, and both ends can be reached" {
+  var desk = reading("2013-01-01", "4(3)")
+  expect desk.page().contains(
+    "! Section 9 is now a different provision, “Penalties”. This was written for “Detention of vessels”, which is now section 8."
+  )
+  desk.press("\r")
+  expect desk.page().starts_with("9 Penalties")
+    and desk.shows("it isn't the provision that was meant")
+  desk.press(backspace + "o")
+  expect desk.page().starts_with("8 Detention of vessels")
+}
+
+test "an ambiguous reference isn't followed" {
+  var desk = amended_by("insert 2: Buoys\n Float")
+  desk.press("\r")
+  expect desk.page().contains("! Section 2 could be any of 2 provisions.")
+  expect desk.shows("More than one provision is numbered 2.")
+}
+
+test "a reference dangles until its number is used, and is in doubt if that's by renumbering" {
+  act = statute("section 1\n See [3] and [4].\nsection 2\n The lamps shall be lit at every dusk.")
+  later = amendment(1, "2001-01-01", "2001-01-01", "insert 3: Tugs\n Tow\nrenumber 2 as 4")
+  var desk = Desk.new(Timeline.new(act, [later]), "2000-01-01")
+  expect desk.page().contains("! Section 3 leads nowhere. ! Section 4 leads nowhere. History")
+  desk.press(right)
+  expect desk.page()
+    .contains("See 3 and 4[!]. ! Section 4 is “The lamps shall be lit at…”, which may not")
+  desk.press(shift_tab + "o")
+  expect desk.shows("There's no telling which provision")
+}
+
+test "r gathers the references that go wrong on the day" {
+  var desk = reading("2009-09-30", "1")
+  desk.press("r\r")
+  expect desk.page().starts_with("None.")
+  desk.press(right)
+  expect desk.page().starts_with(
+    "Section 4(2)(c): a ferry that is licensed under section 6. ! Section 6 leads nowhere."
+  )
+  desk.press(right)
+  expect desk.page().count("! Section") == 3
+  desk.press(down.repeat(2) + "\r")
+  expect desk.shows("Section 9(1) ") and desk.app.cited?.index == 2
+  desk.press(backspace)
+  expect desk.app.screen is :references and desk.app.row == 2
+  desk.press(left + "\r")
+  expect desk.shows("Section 4(2)(c) ")
+}
+
+test "a lists the amendments, and Enter goes to one" {
+  var desk = reading("2016-01-01", "1")
+  desk.press("a")
+  expect desk.page()
+    .contains("passed 2004-03-02 2006-01-01 No. 2, Clean Water Act 2003, passed 2003-05-20")
+  expect desk.page().contains("2015-04-14 ! Set aside, because there was no section 6(2) in force.")
+  expect desk.page().ends_with("passed 2024-03-19 (not yet in effect)")
+  desk.press(down + "\r")
+  expect desk.shows("1 January 2019") and desk.shows("Section 4(1) ")
+  desk.press(backspace + "a")
+  expect desk.shows("1 January 2016") and desk.shows("Section 1 ")
+}
+
+test "a statute needn't have any amendments" {
+  var desk = Desk.new(Timeline.new(statute("section 1"), []), "2001-01-01")
+  desk.press("a\r")
+  expect desk.page() == "There are none."
 }

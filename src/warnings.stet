@@ -1,6 +1,8 @@
 // The words in which a clerk is told what's wrong.
+import ./edition { Edition }
 import ./history
-import ./law { Problem }
+import ./law { Id, Problem, Provision }
+import ./references { Reference }
 import ./timeline { Timeline }
 import ./wording { Step }
 
@@ -23,4 +25,49 @@ pub fn set_aside(timeline: Timeline, step: Step) -> Text {
   problem = timeline.set_aside_at(step)?.problem else panic("step {step} was applied")
   "Set aside: {history.name(amendment)}, effective {amendment.effective}, because "
     + "{reason(problem)}. None of it is in this text."
+}
+
+// Returns none for a sound reference.
+pub fn about_reference(timeline: Timeline, edition: Edition, reference: Reference) -> Text? {
+  number = reference.citation.number
+  finding = match reference.verdict() {
+    :sound(_) => return none
+    :dangling => "Section {number} leads nowhere."
+    :ambiguous => "Section {number} could be any of {reference.holders.size} provisions."
+    :shifted(now, _) =>
+      "Section {number} is now a different provision, {nickname(timeline, edition, now)}."
+    :doubtful(now) => return "Section {number} is {nickname(timeline, edition, now)}, which may not be what was meant. "
+      + "When this was written, that number was unused, shared or changing hands."
+  }
+
+  meant = reference.meant else return finding
+  "{finding} This was written for {nickname(timeline, edition, meant)}, {fate(timeline, edition, meant)}."
+}
+
+// This many tokens of wording stand in for a heading.
+const nickname_tokens = 11
+
+fn known(edition: Edition, id: Id) -> Frozen<Provision> {
+  edition.provision(id) else panic("a reference only knows of its own day's provisions")
+}
+
+// A repealed provision is named as it was just before its repeal, unless it lasted for no time.
+fn nickname(timeline: Timeline, edition: Edition, id: Id) -> Text {
+  var provision = known(edition, id)
+  if not provision.is_in_force and timeline.as_at(id, last_step(provision) - 1) is some(earlier) {
+    provision = earlier
+  }
+
+  if not provision.heading.is_empty() { return "“{provision.heading}”" }
+  if provision.wording.is_empty() { return "section {provision.number}" }
+  "“{wording.excerpt(provision.wording, 0, nickname_tokens)}”"
+}
+
+fn last_step(provision: Provision) -> Step { provision.history[provision.history.size - 1].step }
+
+fn fate(timeline: Timeline, edition: Edition, id: Id) -> Text {
+  provision = known(edition, id)
+  if provision.is_in_force { return "which is now section {provision.number}" }
+  repealer = timeline.maker_of(last_step(provision))
+  "which No. {repealer.number} repealed from {repealer.effective}"
 }

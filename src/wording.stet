@@ -26,8 +26,25 @@ pub fn Token.text(self) -> Text {
 
 pub fn plain_text(tokens: [Token]) -> Text { tokens.map(token => token.text()).join("") }
 
+// Returns as much of this range as there is, on one line, with … wherever wording is left out.
+pub fn excerpt(tokens: [Token], start: Int, end: Size) -> Text {
+  text = plain_text(tokens[max(start, 0)..min(end, tokens.size)]).replace("\n", " ")
+  before = if start > 0 { "…" } else { "" }
+  after = if end < tokens.size { "…" } else { "" }
+  "{before}{text.trim()}{after}"
+}
+
 pub fn citations(tokens: [Token]) -> List<Citation> {
   tokens.filter_map(token => if token is :citation(citation) { citation } else { none })
+}
+
+pub fn citation_positions(tokens: [Token]) -> List<Size> {
+  var positions = List<Size>()
+  for at, token in tokens {
+    if token is :citation(_) { positions.push(at) }
+  }
+
+  positions
 }
 
 // Reads one line, in which [4(2)] is a citation and [[ is a bracket.
