@@ -89,7 +89,7 @@ fn take_turn(
       after.apply(instruction, step)
       if crossed.targets.get(index) is some(problem) { fail problem }
     } catch problem {
-      return (before, SetAside { problem, concerns: concerns.of(amendment, before) })
+      return (before, SetAside { problem, concerns: concerns.of(amendment, problem, before) })
     }
   }
 

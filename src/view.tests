@@ -147,6 +147,7 @@ test "an amendment that's set aside is flagged on what it names, from its effect
   expect not desk.page().contains("sixty") and not desk.page().contains("charterer")
   expect not reading("2022-01-31", number).page().contains("Set aside")
   expect not reading("2022-02-01", "5").page().contains("Set aside")
+  expect not reading("2022-02-01", "6").page().contains("No. 9")  // It was section 7 until 2013.
 }
 
 test "a missing target is flagged under today's number, and on the provision that it used to be" {
