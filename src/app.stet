@@ -1,5 +1,6 @@
 // Where the clerk is, and the ways to move. This module knows nothing about the screen.
 import time { Date }
+import ./comparison
 import ./edition { Edition }
 import ./law { Id, Provision }
 import ./references { Reference }
@@ -19,6 +20,10 @@ pub data Spot {
 pub type App {
   pub readonly timeline: Frozen<Timeline>,
   pub readonly edition: Frozen<Edition>,
+  // The earlier day's edition, while changes are being shown.
+  pub readonly baseline: Frozen<Edition>? = none,
+  // The day that the clerk has chosen to compare with.
+  pub readonly marked_day: Date? = none,
   pub readonly screen: Screen = :reading,
   // The selected entry, on a screen that's a list.
   pub row: Size = 0,
@@ -49,6 +54,7 @@ pub fn App.select(edit self, id: Id) {
 pub fn App.set_day(edit self, day: Date) {
   @edition = Frozen.of(Edition.new(@timeline, day))
   @cited = none
+  if @baseline is not none { @show_changes() }
 }
 
 pub fn App.step_forward(edit self) {
@@ -66,6 +72,54 @@ pub fn App.step_back(edit self) {
     @set_day(previous)
   } else {
     @notice = "Nothing took effect before this day."
+  }
+}
+
+// Compares with the marked day if that's earlier, and otherwise with the eve of this version.
+fn App.show_changes(edit self) {
+  day = @edition.day
+  since = @timeline.effective_dates().last_where(date => date <= day) else day
+  eve = since.plus_days(-1) else since  // The calendar's first day has none.
+  base = if @marked_day is some(marked) and marked < day { marked } else { eve }
+  @baseline = Frozen.of(Edition.new(@timeline, base))
+}
+
+pub fn App.toggle_changes(edit self) {
+  if @baseline is none { @show_changes() } else { @baseline = none }
+}
+
+pub fn App.toggle_mark(edit self) {
+  day = @edition.day
+  if @marked_day == day {
+    @marked_day = none
+    @notice = "Each version will be compared with the one before it."
+  } else {
+    @marked_day = day
+    @notice = "Marked. Later days will be compared with {day}. Press m on this day again to stop."
+  }
+
+  @show_changes()
+}
+
+// Selects the next provision that differs from the baseline, and wraps round.
+pub fn App.next_change(edit self, is_backward: Bool) {
+  if @baseline is none { @show_changes() }
+  baseline = copy (@baseline else panic("it was just set"))
+  edition = copy @edition
+  changed = edition.law.provisions
+    .filter(each => comparison.difference(baseline, each) is not :unchanged)
+    .filter_map(each => edition.position(each.id))
+  here = edition.position(@selected) else -1
+  found = if is_backward {
+    changed.last_where(at => at < here) else changed.last()
+  } else {
+    changed.first_where(at => at > here) else changed.first()
+  }
+
+  if found is some(at) {
+    @select(edition.law.provisions[at].id)
+  } else {
+    @notice = "The text hasn't changed since {baseline.day}."
   }
 }
 

@@ -1,10 +1,14 @@
 // The wording of the selected provision, with the notes that go with it.
 import extra/tui { Run, Style }
 import ./app { App }
+import ./comparison
 import ./history
 import ./law { Provision }
 import ./lines { Line, line, muted, note, plain, strong, warning }
+import ./markup { renumbered_style }
+import ./redline { Hunk }
 import ./warnings
+import ./wording
 
 const indent_per_level = 4
 
@@ -44,65 +48,67 @@ fn absence(app: App) -> Text {
 }
 
 fn provision_lines(app: App, provision: Provision, style: Style) -> List<Line> {
-  var paragraphs = List<List<Run>>()
-  if not provision.heading.is_empty() {
-    paragraphs.push([Run { text: provision.heading, style: Style { ..style, bold: true } }])
-  }
-
-  if not provision.is_in_force { paragraphs.push([Run { text: "[Repealed]", style: muted }]) }
-  if not provision.wording.is_empty() { paragraphs.push(wording_runs(app, provision, style)) }
-
   indent = provision.number.depth() * indent_per_level
   label = Run { text: "{provision.number.label()} ".pad_end(indent_per_level), style: strong }
-  var result: List<Line> = [Line { indent, margin: label, runs: paragraphs.first() else [] }]
   inner = indent + label.text.size
-  for runs in paragraphs[min(1, paragraphs.size)..] { result.push(Line { indent: inner, runs }) }
+  var result: List<Line> = [Line { indent, margin: label }]
+  for index, runs in paragraphs(app, provision, style) {
+    if index == 0 { result[0].runs = runs } else { result.push(Line { indent: inner, runs }) }
+  }
+
+  result + notes(app, provision, inner) + [Line {}]
+}
+
+// Returns the heading and the wording, leaving out either if it's empty.
+fn paragraphs(app: App, provision: Provision, style: Style) -> List<List<Run>> {
+  var earlier_heading = provision.heading
+  var hunks: List<Hunk> = [Hunk { removed: [], added: [], kept: provision.wording }]
+  if app.baseline is some(baseline) {
+    was = comparison.counterpart(baseline, provision)
+    if provision.is_in_force or was is not none { earlier_heading = was?.heading else "" }
+    hunks =
+      redline.compare(wording.undated(was?.wording else []), wording.undated(provision.wording))
+  }
+
+  heading = markup.of_heading(earlier_heading, provision.heading, style)
+  status: List<Run> = if provision.is_in_force {
+    []
+  } else {
+    [Run { text: "[Repealed]", style: muted }]
+  }
+
+  body = markup.of_wording(hunks, app.edition.references_from(provision.id), app.cited, style)
+  [heading, status, body].filter(runs => not runs.is_empty())
+}
+
+fn notes(app: App, provision: Provision, indent: Size) -> List<Line> {
+  var result = List<Line>()
   for reference in app.edition.references_from(provision.id) {
     text = warnings.about_reference(app.timeline, app.edition, reference) else continue
-    result.push(note(inner, "!", text, warning))
+    result.push(note(indent, "!", text, warning))
   }
 
   if app.edition.is_twin(provision.id) {
-    result.push(note(inner, "!", "Another provision is also numbered {provision.number}.", warning))
+    result.push(
+      note(indent, "!", "Another provision is also numbered {provision.number}.", warning)
+    )
+  }
+
+  if app.baseline is some(baseline) {
+    if comparison.counterpart(baseline, provision) is some(was) and was.number != provision.number {
+      result.push(note(indent, "#", "This was section {was.number}.", renumbered_style))
+    }
+
+    for (was, now) in comparison.departures(baseline, app.edition, provision) {
+      result.push(
+        note(indent, "#", "Section {was.number} has moved to {now.number}.", renumbered_style)
+      )
+    }
   }
 
   if history.summary(app.timeline, provision) is some(summary) {
-    result.push(note(inner, "↳", summary, muted))
+    result.push(note(indent, "↳", summary, muted))
   }
 
-  result.push(Line {})
   result
-}
-
-fn wording_runs(app: App, provision: Provision, style: Style) -> List<Run> {
-  references = app.edition.references_from(provision.id)
-  var runs = List<Run>(), cited: Size = 0
-  for token in provision.wording {
-    if token is not :citation(_) {
-      add_run(edit runs, if token is :paragraph_break { "\n\n" } else { token.text() }, style)
-      continue
-    }
-
-    reference = references[cited]
-    cited += 1
-    color: tui.Color = if reference.is_flagged() { :yellow } else { :cyan }
-    add_run(edit runs, token.text(), Style {
-      ..style,
-      color,
-      underline: true,
-      reverse: app.cited == reference,
-    })
-
-    if reference.is_flagged() { add_run(edit runs, "[!]", warning) }
-  }
-
-  runs
-}
-
-fn add_run(edit runs: List<Run>, text: Str, style: Style) {
-  if runs.last()?.style == style {
-    runs[runs.size - 1].text.add(text)
-  } else {
-    runs.push(Run { text, style })
-  }
 }

@@ -52,9 +52,35 @@ fn common_runs(before: [Token], after: [Token]) -> List<CommonRun> {
     is_open = change is :same(_, _)
   }
 
-  runs.filter(run => {
-    is_lone_space = run.size == 1 and before[run.old_start] is :space
-    follows_change = run.old_start > 0 or run.new_start > 0
-    not (is_lone_space and follows_change)
-  })
+  runs.retain(run => run.size > 1 or before[run.old_start] is not :space)
+  with_matching_edges(runs, before, after)
+}
+
+// Adds whatever matches at either end of each gap between the runs, such as a lone space beside an
+// insertion.
+fn with_matching_edges(runs: [CommonRun], before: [Token], after: [Token]) -> List<CommonRun> {
+  var result = List<CommonRun>(), old_at: Size = 0, new_at: Size = 0
+  for run in runs + [CommonRun { old_start: before.size, new_start: after.size, size: 0 }] {
+    room = min(run.old_start - old_at, run.new_start - new_at)
+    var head: Size = 0, tail: Size = 0
+    while head < room and before[old_at + head] == after[new_at + head] { head += 1 }
+    while head + tail < room
+        and before[run.old_start - tail - 1] == after[run.new_start - tail - 1] {
+      tail += 1
+    }
+
+    if head > 0 {
+      result.push(CommonRun { old_start: old_at, new_start: new_at, size: head })
+    }
+
+    result.push(CommonRun {
+      old_start: run.old_start - tail,
+      new_start: run.new_start - tail,
+      size: run.size + tail,
+    })
+
+    (old_at, new_at) = (run.old_start + run.size, run.new_start + run.size)
+  }
+
+  result
 }

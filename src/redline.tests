@@ -17,6 +17,10 @@ test "only the words that differ are marked" {
   expect marked("see [8(1)].", "see [7(1)].") == "see <8(1)>(7(1))."
 }
 
+test "a space beside an insertion isn't marked" {
+  expect marked("5 or 200", "5, section 6 or 500") == "5(, section 6) or <200>(500)"
+}
+
 test "a rewritten phrase is one change" {
   expect marked("a big red boat", "a small blue boat") == "a <big red>(small blue) boat"
 }

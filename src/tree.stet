@@ -1,8 +1,10 @@
 // The rows of the tree of sections.
-import extra/tui { Run }
+import extra/tui { Run, Style }
 import ./app { App }
+import ./comparison { Difference }
 import ./law { Id }
 import ./lines { muted, plain, strong, warning }
+import ./markup
 import ./wording
 
 // A selected provision that hadn't been enacted yet gets a row too, where it's going to be.
@@ -37,7 +39,25 @@ const preview_tokens = 40
 
 pub fn Tree.runs(self, app: App, row: Size) -> List<Run> {
   flag = if app.edition.is_flagged(@id(app, row)) { "!" } else { " " }
-  [Run { text: flag, style: warning }] + @caption(app, row)
+  var runs: List<Run> = [Run { text: flag, style: warning }]
+  if app.baseline is some(baseline) {
+    difference = if @position(row) is some(at) {
+      comparison.difference(baseline, app.edition.law.provisions[at])
+    } else {
+      Difference.unchanged
+    }
+
+    runs.push(Run { text: "{difference.sign} ", style: sign_style(difference) })
+  }
+
+  runs + @caption(app, row)
+}
+
+table sign_style(difference: Difference) -> Style {
+  :unchanged         => plain
+  :added or :amended => markup.added_style
+  :removed           => Style { color: :red, bold: true }
+  :renumbered        => markup.renumbered_style
 }
 
 fn Tree.caption(self, app: App, row: Size) -> List<Run> {

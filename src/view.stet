@@ -53,7 +53,10 @@ fn header(app: App) {
     ui.label(period(dates, reached))
   })
 
-  ui.row(padding: (1, 0), () => ui.label(tally(app), style: warning))
+  ui.row(gap: 1, padding: (1, 0), () => {
+    ui.label(tally(app), style: warning, width: :fill)
+    if app.baseline is some(baseline) { ui.label("changes since {baseline.day}", style: accent) }
+  })
 }
 
 // This stays in sight on every screen.
@@ -61,14 +64,14 @@ fn tally(app: App) -> Text {
   (set_aside, flagged) = (app.edition.set_aside.size, app.edition.flagged.size)
   var parts = List<Text>()
   if set_aside > 0 {
-    parts.push("! {set_aside.with_noun("amendment", "amendments")} set aside (a)")
+    parts.push("! {set_aside.with_noun("amendment", "amendments")} set aside")
   }
 
   if flagged > 0 {
-    parts.push("! {flagged.with_noun("reference", "references")} flagged (r)")
+    parts.push("! {flagged.with_noun("reference", "references")} flagged")
   }
 
-  parts.join("   ")
+  parts.join("  ")
 }
 
 // The strip has a dot for each of this many effective dates, around the one in force.
@@ -120,6 +123,10 @@ fn reading_screen(edit app: App) {
   })
 
   if ui.is_pressed(:enter) { app.follow() }
+  if ui.is_pressed(:char('c')) { app.toggle_changes() }
+  if ui.is_pressed(:char('m')) { app.toggle_mark() }
+  if ui.is_pressed(:char('n')) { app.next_change(is_backward: false) }
+  if ui.is_pressed(:char('p')) { app.next_change(is_backward: true) }
   if ui.is_pressed(:char('o')) { app.follow_to_original() }
 }
 
@@ -204,7 +211,7 @@ fn scroll_hint(above: Size, below: Size) -> Text {
 }
 
 table key_hints(screen: Screen) -> Str {
-  :reading    => "←→ date  Tab reference  Enter follow  Bksp back  q quit"
+  :reading    => "←→ date  c changes  Tab/Enter/Bksp references  r/a lists  q quit"
   :references => "←→ date  Enter read it  Esc close  q quit"
   :amendments => "←→ date  Enter go to its day  Esc close  q quit"
 }

@@ -278,3 +278,60 @@ test "a statute needn't have any amendments" {
   desk.press("a\r")
   expect desk.page() == "There are none."
 }
+
+test "c marks what changed since the version before" {
+  var desk = reading("2003-06-30", "4")
+  desk.press("c")
+  expect desk.shows("changes since 2001-12-31")
+  expect desk.page().contains("dues of [-4-]\{+6+} crowns")
+    and desk.page().contains("(aa) \{+a fishing boat")
+  expect desk.shows("~   (1) The owner") and desk.shows("+     (aa) a fishing")
+  desk.press(right)
+  expect desk.page().contains("dues of 6 crowns") and desk.shows("~ 5 Speed and wash")
+  desk.press("n")
+  expect desk.page()
+    .starts_with("5 [-Speed-]\{+Speed and wash+} No vessel shall exceed [-eight-]\{+six+}")
+  desk.press("c")
+  expect desk.page().starts_with("5 Speed and wash No vessel shall exceed six")
+    and not desk.shows("changes since")
+}
+
+test "a repeal shows the words that went, and a renumbering shows the old number" {
+  var desk = reading("2009-10-01", "1")
+  desk.press("p")
+  expect desk.page()
+    .contains("(2) [Repealed] [-A licensed ferry shall carry the mail free of charge.-]")
+  desk.press(right + "n")
+  expect desk.page().contains("# This was section 7.")
+  expect desk.shows("# 6 Pilots") and desk.shows("  6 [repealed] Ferries")
+  desk.press(right + "n")
+  expect desk.shows("The text hasn't changed since 2015-08-31.")
+}
+
+test "m marks a day to compare later ones with" {
+  var desk = reading("2000-05-05", "4(1)")
+  desk.press("m" + right.repeat(7))
+  expect desk.shows("changes since 2000-05-05") and desk.page().contains("[-4-]\{+7+} crowns")
+
+  desk = reading("2019-01-01", "4(1)")
+  desk.press("m" + left)
+  expect desk.shows("changes since 2015-08-31")
+  desk.press(right + "m" + right)
+  expect desk.shows("changes since 2022-01-31")
+}
+
+test "a subdivision that moves away is noted where it was" {
+  act = statute("section 1\nsection 1(a)\n Pay\nsection 2")
+  moved = amendment(1, "2001-01-01", "2001-01-01", "renumber 1(a) as 2(a)")
+  var desk = Desk.new(Timeline.new(act, [moved]), "2001-01-01")
+  desk.press("c")
+  expect desk.page().starts_with("1 # Section 1(a) has moved to 2(a).")
+}
+
+test "references can be followed while changes are shown" {
+  var desk = reading("2006-01-01", "10(1)")
+  desk.press("c\t\t")
+  expect desk.page().contains("section 5\{+, section 5A(1)+} or")
+  desk.press("\r")
+  expect desk.shows("Section 5A(1) ")
+}

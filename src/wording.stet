@@ -116,6 +116,8 @@ pub fn Token.undated(self) -> Token {
   if self is :citation(citation) { :citation(Citation { number: citation.number }) } else { self }
 }
 
+pub fn undated(tokens: [Token]) -> Wording { written_at(tokens, 0) }
+
 // Returns each position at which `phrase` starts, even where two overlap.
 pub fn occurrences(tokens: [Token], phrase: [Token]) -> List<Size> {
   var starts = List<Size>()
