@@ -3,10 +3,13 @@ import time { Date }
 import ./comparison
 import ./edition { Edition }
 import ./law { Id, Provision }
+import ./numbers { Number }
 import ./references { Reference }
 import ./timeline { Timeline }
 
 pub type Screen = reading | references | amendments
+
+pub type Dialog = day | section | help
 
 pub data Spot {
   day: Date,
@@ -24,7 +27,11 @@ pub type App {
   pub readonly baseline: Frozen<Edition>? = none,
   // The day that the clerk has chosen to compare with.
   pub readonly marked_day: Date? = none,
+  pub readonly today: Date,
   pub readonly screen: Screen = :reading,
+  pub readonly dialog: Dialog? = none,
+  // What has been typed in the dialog.
+  pub typed: Text = "",
   // The selected entry, on a screen that's a list.
   pub row: Size = 0,
   // It stays the same from day to day, even on one when it hadn't been enacted yet.
@@ -39,10 +46,10 @@ pub type App {
   pub notice: Text = "",
 }
 
-pub fn App.new(take timeline: Timeline, day: Date) -> App {
+pub fn App.new(take timeline: Timeline, day: Date, today: Date) -> App {
   edition = Frozen.of(Edition.new(timeline, day))
   selected = timeline.laws[0].provisions[0].id
-  App { timeline: Frozen.of(timeline), edition, selected }
+  App { timeline: Frozen.of(timeline), edition, today, selected }
 }
 
 pub fn App.select(edit self, id: Id) {
@@ -241,4 +248,38 @@ pub fn App.open_amendment(edit self) {
 
   @jump(touched else @selected)
   @set_day(max(@timeline.maker_of(step).effective, @timeline.effective))
+}
+
+pub fn App.open_dialog(edit self, dialog: Dialog) {
+  @dialog = dialog
+  @typed.clear()
+}
+
+pub fn App.close_dialog(edit self) { @dialog = none }
+
+pub fn App.go_to_typed_day(edit self) {
+  day = Date.parse(@typed.trim()) else {
+    @notice = "Type a real date as year-month-day, such as 2010-06-30."
+    return
+  }
+
+  @set_day(day)
+  @close_dialog()
+}
+
+// Of two that share the number it goes to the first, whose page says that there's another.
+pub fn App.go_to_typed_section(edit self) {
+  number = Number.parse(@typed.trim()) else {
+    @notice = "Type a number such as 4 or 4(2)(a)."
+    return
+  }
+
+  numbered = @edition.law.provisions.filter(each => each.number == number)
+  found = numbered.first_where(each => each.is_in_force) else numbered.last() else {
+    @notice = "There's no section {number} on this day."
+    return
+  }
+
+  @jump(found.id)
+  @close_dialog()
 }

@@ -64,7 +64,7 @@ fn read_sources(files: [cli.File]) -> List<Source> {
   found
 }
 
-fn today() -> Date { zone.local(system.time_zone()).to_local(Clock.now()).date }
+fn local_date() -> Date { zone.local(system.time_zone()).to_local(Clock.now()).date }
 
 fn main() -> u8 {
   options = cli.read<Options>("lawday") catch e { return cli.report(e) }
@@ -73,11 +73,8 @@ fn main() -> u8 {
     return io.report(1, "lawday: {system.unquoted_line(e.message)}")
   }
 
-  day = options.on else (today() catch e {
-    return io.report(1, "lawday: can't tell today's date, so give one with --on: {e}")
-  })
-
-  var app = App.new(timeline, day)
+  today = local_date() catch e { return io.report(1, "lawday: can't tell today's date: {e}") }
+  var app = App.new(timeline, options.on else today, today)
   ending = run_on_screen(edit app) catch e {
     return io.report(1, "lawday: can't use the terminal: {e}")
   }

@@ -4,6 +4,7 @@ import zone
 import extra/term_ui as ui
 import extra/tui { Run, Style }
 import ./app { App, Screen }
+import ./dialogs
 import ./lines { Line, Row, muted, strong, warning }
 import ./listings
 import ./page
@@ -17,7 +18,7 @@ pub fn show(edit app: App) {
   ui.intercept_keys(event => {
     app.notice.clear()
     :key(:tab, mods) = event else return false
-    if app.screen is :reading { app.cycle_references(mods.has_shift) }
+    if app.screen is :reading and app.dialog is none { app.cycle_references(mods.has_shift) }
     true
   })
 
@@ -36,7 +37,12 @@ pub fn show(edit app: App) {
   if ui.is_pressed(:char('a')) { app.toggle_screen(:amendments) }
   if ui.is_pressed(:escape) { app.toggle_screen(:reading) }
   if ui.is_pressed(:backspace) { app.go_back() }
+  if ui.is_pressed(:char('t')) { app.set_day(app.today) }
+  if ui.is_pressed(:char('d')) { app.open_dialog(:day) }
+  if ui.is_pressed(:char('g')) { app.open_dialog(:section) }
+  if ui.is_pressed(:char('?')) { app.open_dialog(:help) }
   if ui.is_pressed(:char('q')) { ui.quit() }
+  if app.dialog is some(dialog) { dialogs.show(edit app, dialog) }
 }
 
 fn header(app: App) {
@@ -187,6 +193,7 @@ fn scrolling_page(edit app: App, content: [Line], columns: Size, height: Size) {
   })
 
   // These come before the tree, which would take the page keys for itself.
+  if app.dialog is not none { return }
   stride = max(room - 1, 1)
   ui.intercept_keys(event => {
     match event {
@@ -211,14 +218,14 @@ fn scroll_hint(above: Size, below: Size) -> Text {
 }
 
 table key_hints(screen: Screen) -> Str {
-  :reading    => "←→ date  c changes  Tab/Enter/Bksp references  r/a lists  q quit"
+  :reading    => "←→/d date  c changes  Tab/Enter follow  Bksp back  r/a lists  ? help  q quit"
   :references => "←→ date  Enter read it  Esc close  q quit"
   :amendments => "←→ date  Enter go to its day  Esc close  q quit"
 }
 
 fn footer(app: App) {
   ui.row(padding: (1, 0), () => {
-    if app.notice.is_empty() {
+    if app.notice.is_empty() or app.dialog is not none {
       ui.label(key_hints(app.screen), style: muted)
     } else {
       ui.text(app.notice, style: strong, width: :fill)

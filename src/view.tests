@@ -6,6 +6,7 @@ const up = "\x1b[A"
 const down = "\x1b[B"
 const right = "\x1b[C"
 const left = "\x1b[D"
+const escape = "\x1b"
 const backspace = "\x7f"
 const shift_tab = "\x1b[Z"
 const page_up = "\x1b[5~"
@@ -14,7 +15,7 @@ type Desk { app: App, session: ui.Session, frame: tui.Frame }
 
 fn Desk.new(take timeline: Timeline, date: Str, size: (Int, Int) = (100, 50)) -> Desk {
   var desk = Desk {
-    app: App.new(timeline, day(date)),
+    app: App.new(timeline, day(date), day("2027-01-06")),
     session: ui.Session.new(size),
     frame: tui.Frame.new(size),
   }
@@ -334,4 +335,83 @@ test "references can be followed while changes are shown" {
   expect desk.page().contains("section 5\{+, section 5A(1)+} or")
   desk.press("\r")
   expect desk.shows("Section 5A(1) ")
+}
+
+test "d goes to any day, and t to today" {
+  var desk = reading("2000-01-01", "4(1)")
+  desk.press("d 2018-12-31\r")
+  expect desk.shows("on Monday 31 December 2018") and desk.page().contains("6 crowns")
+  desk.press("t")
+  expect desk.shows("6 January 2027") and desk.page().contains("7 crowns")
+  desk.press("cd{each("0000-01-01", "0001-01-01", "9999-12-31")}\rn")
+  expect desk.app.dialog is none and desk.shows("changes since")
+}
+
+test "a day that doesn't exist is refused" {
+  var desk = reading("2000-01-01", "1")
+  desk.press("d{each("2001-02-29", "30/06/2010", "quit", "")}\r")
+  expect desk.shows("Type a real date") and not desk.session.has_quit()
+  desk.press(escape)
+  expect desk.app.dialog is none and desk.shows("1 January 2000")
+}
+
+test "g goes to a section by that day's number" {
+  var desk = reading("2013-01-01", "1")
+  desk.press("g6\r")
+  expect desk.page().starts_with("6 Pilots")
+  desk.press("g6(1)\r")
+  expect desk.page().starts_with("6 Ferries [Repealed]")
+  desk.press("g11\r")
+  expect desk.shows("There's no section 11 on this day.")
+  desk.press("x(\r")
+  expect desk.shows("Type a number")
+}
+
+test "the list of keys fits a small terminal" {
+  var desk = reading("2000-01-01", "1", (80, 24))
+  desk.press("?")
+  expect desk.shows("the effective date before or after") and desk.shows("amended, renumbered")
+  desk.press("q")
+  expect desk.app.dialog is none and not desk.session.has_quit()
+}
+
+const all_keys = [
+  up,
+  down,
+  down.repeat(9),
+  left,
+  right,
+  right.repeat(4),
+  page_up,
+  " ",
+  "\t",
+  shift_tab,
+  "\r",
+  backspace,
+  "o",
+  "c",
+  "m",
+  "n",
+  "p",
+  "r",
+  "a",
+  "t",
+  "?",
+  escape,
+  "d1990-01-01\r",
+  "d2013-01-01\r",
+  "g4\r",
+]
+
+test "no keys break it, on a screen of any size" (choices: List<u8>, columns: u8, rows: u8) {
+  var desk = Desk.new(harbor_act(), "2010-01-01", (Int(columns), Int(rows % 50)))
+  for choice in choices.first_items(40) {
+    desk.press(all_keys[Int(choice) % all_keys.size])
+    if desk.app.cited is some(reference) {
+      expect desk.app.edition.references_from(reference.from).has(reference)
+    }
+
+    expect desk.app.baseline is none
+      or desk.app.baseline?.day is some(base) and base < desk.app.edition.day
+  }
 }
