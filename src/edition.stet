@@ -24,6 +24,18 @@ pub type Edition {
 }
 
 pub fn Edition.new(timeline: Timeline, day: Date) -> Edition {
+  // The text is the one left by the amendments that have taken effect, and by no others.
+  claim result.day == day and result.step <= timeline.amendments.size
+  claim every i, amendment in timeline.amendments {
+    (i < result.step) == (amendment.effective <= day)
+  }
+
+  claim if day >= timeline.effective {
+    identical(result.law, timeline.laws[result.step])
+  } else {
+    result.law.provisions.is_empty()
+  }
+
   step = timeline.step_on(day)
   is_in_force = day >= timeline.effective
   law = if is_in_force { timeline.laws[step] } else { Law.empty() }

@@ -50,6 +50,9 @@ pub fn Law.enacted(statute: Statute) -> Law {
 }
 
 pub fn Provision.answers_to(self, target: Target) -> Bool {
+  claim if result { @is_in_force and @number == target.number }
+  claim if @is_in_force and @number == target.number and target.quote is none { result }
+
   if not @is_in_force or @number != target.number { return false }
   quote = target.quote else return true
   @heading == quote or wording.plain_text(@wording).starts_with(quote)
@@ -76,8 +79,17 @@ pub fn Law.end_of(self, at: Size) -> Size {
   end
 }
 
+pub spec fn Law.has_just_one(self, target: Target) -> Bool {
+  @provisions.count(provision => provision.answers_to(target)) == 1
+}
+
 // Returns the position of the one provision that answers to the target.
 fn Law.find(self, target: Target) -> Size {
+  claim succeeds == @has_just_one(target)
+  claim if succeeds {
+    result < @provisions.size and @provisions[result].answers_to(target)
+  }
+
   count = @provisions.count(provision => provision.answers_to(target))
   if count > 1 { fail Problem.ambiguous(target, count) }
   @provisions.find_where(provision => provision.answers_to(target))
@@ -94,6 +106,11 @@ fn Law.find_place(self, place: Place) -> Size {
 
 // A failure may leave the instruction half done, so the caller works on a copy.
 pub fn Law.apply(edit self, instruction: Instruction, step: Step) fails Problem {
+  // It never guesses: each provision that the instruction names was there, and just once.
+  claim if succeeds {
+    every target in instruction.targets() { (old self).has_just_one(target) }
+  }
+
   match instruction {
     :insert(passage, place) => @add(@find_place(place), passage.drafts(), step, :inserted)
     :replace(target, passage) => @replace(@find(target), passage, step)

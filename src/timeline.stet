@@ -53,6 +53,15 @@ pub fn Timeline.new(statute: Statute, take amendments: List<Amendment>) -> Timel
   // No amendment is dropped or repeated.
   claim is_permutation(result.amendments, old amendments)
 
+  // Each takes its turn on the law that the one before it left.
+  claim result.crossings.size == result.amendments.size
+  claim every i in 0..result.amendments.size {
+    identical(
+      (result.laws[i + 1], result.set_asides[i]),
+      take_turn(result.laws[i], result.amendments[i], result.crossings[i], i + 1),
+    )
+  }
+
   put_in_order(edit amendments)
   var laws: List<Law> = [Law.enacted(statute)], set_asides = List<SetAside?>()
   var all_crossings = List<Crossings>()
