@@ -1,0 +1,44 @@
+#!/usr/bin/env python3
+"""Opens a statute of 10,000 provisions with 2,000 amendments, and tries each screen."""
+import datetime, sys, time
+from terminal import Program
+
+SECTIONS = int(sys.argv[1]) if len(sys.argv) > 1 else 1000
+AMENDMENTS = 2 * SECTIONS
+FILLER = "The master of a vessel shall give notice to the harbormaster before it is moved. " * 3
+FIRST_DAY = datetime.date(1950, 1, 1)
+
+with open("large.txt", "w") as file:
+    print(f"statute: Large Act\neffective: {FIRST_DAY}", file=file)
+    for section in range(1, SECTIONS + 1):
+        print(f"section {section}: Heading {section}", file=file)
+        for part in range(1, 10):
+            cited = section * 7 % SECTIONS + 1
+            print(f"section {section}({part})\n  {FILLER}Pay ten crowns under [{cited}({part})].", file=file)
+
+    for number in range(1, AMENDMENTS + 1):
+        effective = FIRST_DAY + datetime.timedelta(days=3 * number)
+        passed = effective - datetime.timedelta(days=number % 400)
+        print(f"amendment {number}: Act {number}\npassed: {passed}\neffective: {effective}", file=file)
+        section = number % SECTIONS + 1
+        print(f'in {section}({1 + number // SECTIONS}) replace "ten" with "twelve"', file=file)
+        print(f"insert {section}(x{number})\n  {FILLER}", file=file)
+        if number % 10 == 0:
+            print(f"renumber {section}(8) as {section}(9), {section}(9) as {section}(8)", file=file)
+        if number % 10 == 5:
+            print(f"repeal {section}(99)", file=file)
+
+started = time.monotonic()
+with Program("large.txt", "--on", "2020-01-01") as program:
+    for name, keys, until in [
+        ("opening", "", f"{AMENDMENTS // 10} amendments set aside"),
+        ("a step back", "\x1b[D\x1b[D", f"version {AMENDMENTS} of"),
+        ("the next change", "n", "{+twelve+}"),
+        ("the references", "r", "is now a different provision"),
+        ("the amendments", "a", f"Act {AMENDMENTS - 1},"),
+        ("a far section", f"g{SECTIONS}(5)\r", f"Section {SECTIONS}(5)"),
+    ]:
+        program.press(keys, until)
+        print(f"{name}: {time.monotonic() - started:.2f} s")
+        started = time.monotonic()
+    program.quit()
