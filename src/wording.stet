@@ -81,7 +81,10 @@ fn text_of(chars: [Char]) -> Text {
   text
 }
 
-fn is_word_char(char: Char) -> Bool { char.is_digit() or unicode.is_letter(char) }
+// This takes in combining accents as well as letters and digits.
+fn is_word_char(char: Char) -> Bool {
+  not char.is_space() and not unicode.is_punctuation_or_symbol(char)
+}
 
 // "twenty-five", "master's" and "1,500.50" are each one word, so that an amendment of "five",
 // "master" or "500" can't land inside them.

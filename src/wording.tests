@@ -6,7 +6,7 @@ test "a line is split into words, signs, spaces and citations" {
 }
 
 test "compounds and amounts are single words" {
-  word = each("twenty-five", "master's", "1,500.50", "6:30", "Ålesund")
+  word = each("twenty-five", "master's", "1,500.50", "6:30", "Ålesund", "cafe\u{301}s")
   expect texts("{word}, ") == [word, ",", " "]
 }
 
