@@ -59,7 +59,11 @@ pub fn App.select(edit self, id: Id) {
 }
 
 pub fn App.set_day(edit self, day: Date) {
-  @edition = Frozen.of(Edition.new(@timeline, day))
+  edition = Frozen.of(Edition.new(@timeline, day))
+
+  // A newly set-aside amendment is flagged at the top of the page, which has to be in sight.
+  if edition.set_aside.size > @edition.set_aside.size { @scroll = none }
+  @edition = edition
   @cited = none
   if @baseline is not none { @show_changes() }
 }

@@ -151,6 +151,12 @@ test "an amendment that's set aside is flagged on what it names, from its effect
   expect not reading("2022-02-01", "6").page().contains("No. 9")  // It was section 7 until 2013.
 }
 
+test "stepping to a set-aside amendment brings its flag into sight" {
+  var desk = reading("2019-01-01", "7", (80, 14))
+  desk.press("  " + right)
+  expect desk.page().starts_with("! Set aside: No. 9")
+}
+
 test "a missing target is flagged under today's number, and on the provision that it used to be" {
   var desk = reading("2015-09-01", "6")
   expect desk.page().contains("there was no section 6(2) in force")
