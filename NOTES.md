@@ -19,3 +19,23 @@
 5. A reference is flagged unless it leads to exactly one provision, the one it was written for.
 6. A comparison hides nothing: it has all of the earlier wording and all of the later.
 7. The program never changes my files.
+
+## Other rules that a user would notice
+- Before the statute's effective date there's no text. An amendment that takes effect earlier than
+  the statute shows from the statute's first day.
+- A retroactive amendment shows from its effective date. Until the day it was passed, the history
+  says that it hadn't been.
+- A repealed provision keeps its place, its heading and its history, but not its wording.
+- A citation in an amendment uses the numbers as that amendment leaves them. Restating a citation
+  ties it afresh, but changing the words around it doesn't.
+- A citation of a number that has never been used dangles until a provision is inserted with that
+  number. If one comes by it through a renumbering, the reference stays flagged.
+- The subdivisions of a replaced provision are new provisions, so references to the old ones are
+  flagged.
+- "twenty-five", "master's" and "1,500.50" are single words, and capitals matter.
+- A set-aside amendment concerns the provisions that it names. If its target was missing or changed
+  hands, it also concerns those that used to have those numbers, and a missing one's parent.
+- The selection stays on a provision from day to day, whatever its number becomes.
+- A marked day is only compared with later days. On other days the version before is used.
+- A number starts with a digit, and has letters, digits, `.` and `-` in each label. There are no
+  parts or chapters above sections.
