@@ -1,13 +1,7 @@
 # Notes
 
 ## Open questions about the spec
-- **Is an amendment set aside whole, or only the instruction that fails?** Whole. Half an amendment
-  is a text that nobody passed.
-- **What if an amendment gives a provision a number that's in use?** Both provisions are shown and
-  flagged, since both were enacted. From then on that number is ambiguous.
-- **Which day's numbers does an amendment use, if a number changes hands between its passing and its
-  taking effect?** It could be either, so that counts as ambiguous. The amendment is set aside unless
-  it quotes its target, and a citation of that number in its wording is flagged.
+None.
 
 ## Rules that must always hold
 1. The text that I see for a day has every amendment that had taken effect by then and wasn't set
@@ -19,6 +13,12 @@
 5. A reference is flagged unless it leads to exactly one provision, the one it was written for.
 6. A comparison hides nothing: it has all of the earlier wording and all of the later.
 7. The program never changes my files.
+8. An amendment is set aside whole. Half an amendment is a text that nobody passed.
+9. If a number is given out twice, both provisions are shown and flagged, and the number is
+   ambiguous.
+10. A number that changes hands between an amendment's passing and its taking effect is ambiguous.
+    The amendment is set aside unless it quotes its target, and a citation of that number in its
+    wording is flagged.
 
 ## Other rules that a user would notice
 - Before the statute's effective date there's no text. An amendment that takes effect earlier than
