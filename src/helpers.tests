@@ -9,15 +9,23 @@ import ./wording
 
 pub fn day(text: Str) -> Date { Date.parse(text) else panic("{text} isn't a date") }
 
+fn parsed(text: Str) -> parser.Contents {
+  parser.parse(text) catch e { panic("line {e.line}: {e.message}") }
+}
+
 pub fn statute(sections: Str) -> Statute {
-  text = "statute: Quay Act\neffective: 2000-01-01\n{sections}"
-  (parser.parse(text) catch e { panic("line {e.line}: {e.message}") }).statutes[0]
+  parsed("statute: Quay Act\neffective: 2000-01-01\n{sections}").statutes[0]
 }
 
 pub fn amendment(number: Int, passed: Str, effective: Str, instructions: Str) -> Amendment {
   text =
     "amendment {number}: Act {number}\npassed: {passed}\neffective: {effective}\n{instructions}"
-  (parser.parse(text) catch e { panic("line {e.line}: {e.message}") }).amendments[0]
+  parsed(text).amendments[0]
+}
+
+// Returns an amendment that's passed on the day it takes effect.
+pub fn enacted(number: Int, date: Str, instructions: Str) -> Amendment {
+  amendment(number, date, date, instructions)
 }
 
 // Returns the provisions in force, as in "1 Pay. | 1(a) Now."
@@ -38,6 +46,6 @@ pub fn sample() -> List<Source> {
   ]
 }
 
-pub fn harbor_act() -> Timeline {
-  sources.read(sample()) catch e { panic("{e.message}") }
+pub fn harbor_act(adding: [Amendment] = []) -> Timeline {
+  Timeline.new(parsed(act_text).statutes[0], parsed(amendments_text).amendments + adding)
 }

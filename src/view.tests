@@ -1,5 +1,6 @@
 // A Session runs the view with no terminal.
-import ./helpers { amendment, day, harbor_act, statute }
+import ./acts { Amendment }
+import ./helpers { amendment, day, enacted, harbor_act, statute }
 import ./timeline { Timeline }
 
 const up = "\x1b[A"
@@ -30,8 +31,8 @@ fn Desk.press(edit self, keys: Str) {
 }
 
 // Returns the sample on a day, with the first provision that has this number selected.
-fn reading(date: Str, number: Str, size: (Int, Int) = (100, 50)) -> Desk {
-  var desk = Desk.new(harbor_act(), date, size)
+fn reading(date: Str, number: Str, size: (Int, Int) = (100, 50), adding: [Amendment] = []) -> Desk {
+  var desk = Desk.new(harbor_act(adding), date, size)
   at = desk.app.edition.law.provisions.find_where(
     each => "{each.number}" == number and each.is_in_force
   )
@@ -169,6 +170,61 @@ test "one that names nothing known is flagged on every page" {
   var desk = amended_by("repeal 99")
   desk.press(each("", down))
   expect desk.page().contains("there was no section 99 in force")
+}
+
+// It takes effect a year before No. 2 inserts 5A.
+fn spill_reporting_act() -> Amendment {
+  amendment(
+    11,
+    "2003-09-01",
+    "2005-01-01",
+    """
+      in 5A(2) replace "one hour" with "thirty minutes"
+      in 3(1) replace "five years" with "four years"
+      """,
+  )
+}
+
+test "a set-aside amendment is flagged on a target that's inserted later" {
+  adding = [spill_reporting_act()]
+  desk = reading("2007-01-01", each("5A", "5A(2)", "3(1)"), adding: adding)
+  expect desk.page().starts_with("! Set aside: No. 11,") and desk.shows("!  (2) The master")
+  expect desk.page().contains("one hour") or desk.page().contains("five years")
+  expect not reading("2007-01-01", each("4", "5A(1)"), adding: adding).page().contains("No. 11")
+}
+
+test "the flag stays on a late target when it's renumbered" {
+  adding = [spill_reporting_act(), enacted(12, "2008-01-01", "renumber 5A as 5B")]
+  expect reading("2009-01-01", "5B(2)", adding: adding).page().starts_with("! Set aside: No. 11,")
+}
+
+fn short_title_becomes_a_target() -> List<Amendment> {
+  [
+    enacted(11, "2010-01-01", "repeal 12\nin 3(1) replace \"five years\" with \"four years\""),
+    enacted(12, "2011-01-01", "renumber 1 as 12"),
+  ]
+}
+
+test "a provision is flagged from the day that it's given a missing target's number" {
+  var desk = reading("2010-12-31", "1", adding: short_title_becomes_a_target())
+  expect desk.page().starts_with("1 Short title") and desk.shows(" 1 Short title")
+  desk.press(right)
+  expect desk.shows("1 January 2011") and desk.page().starts_with("! Set aside: No. 11,")
+  expect desk.shows("!12 Short title")
+}
+
+test "stepping to the day that a target arrives brings its flag into sight" {
+  var desk = reading("2010-12-31", "1", (80, 10), short_title_becomes_a_target())
+  desk.press("  ")
+  expect desk.shows("more (PgUp)")
+  desk.press(right)
+  expect desk.page().starts_with("! Set aside: No. 11,")
+}
+
+test "one that's flagged on every page still is after its target arrives" {
+  adding = [enacted(11, "2010-01-01", "repeal 12"), enacted(12, "2011-01-01", "renumber 1 as 12")]
+  desk = reading("2011-01-01", each("12", "2"), adding: adding)
+  expect desk.page().starts_with("! Set aside: No. 11,") and desk.shows("!12 Short title")
 }
 
 test "provisions that share a number are both flagged" {
