@@ -47,6 +47,20 @@ fn instruction(order: Order, name: Str) -> Text {
   }
 }
 
+// Returns the provisions that the order changes, or that it puts another under.
+fn Order.targets(self) -> List<List<Int>> {
+  match self {
+    :insert(at, _) => if at.subsection is none { [] } else { [[at.section]] }
+    :replace(at, _) | :reword(at) | :repeal(at) | :renumber(at, _) => [at.path()]
+    :swap(a, b) => [[a], [b]]
+    :move(at, to) => {
+      has_new_parent =
+        to.subsection is not none and (at.subsection is none or at.section != to.section)
+      if has_new_parent { [at.path(), [to.section]] } else { [at.path()] }
+    }
+  }
+}
+
 fn relabeled(path: [Int], label: Int) -> List<Int> { path[..path.size - 1] + [label] }
 
 const statute_text = """
@@ -86,12 +100,17 @@ data Item {
   cites: List<Int>,
   // It's none until the end of the act that writes the citation.
   tie: Tie? = none,
+  // The set-aside acts that were waiting for a number that it has been given.
+  answers: Set<Int> = Set(),
+  // Those acts, and the ones that a provision above it has answered.
+  late_flags: Set<Int> = Set(),
 }
 
 // `waiting` is for a number that nothing had.
 type Tie = to(identity: Text) | waiting | lost
 
-type Model { items: List<Item> }
+// `awaited` has each set-aside act's targets that nothing had at its turn.
+type Model { items: List<Item>, awaited: List<(Int, List<Int>)> = [] }
 
 data Refused {}
 
@@ -159,12 +178,7 @@ fn Model.obey(edit self, order: Order, name: Str) {
     :replace(at, cites) => {
       (start, end) = @span(at.path())
       @items.remove_range(start + 1, end)
-      @items[start] = Item {
-        identity: @items[start].identity,
-        path: at.path(),
-        name,
-        cites: cites.path(),
-      }
+      @items[start] = Item { ..@items[start], name, is_old: true, cites: cites.path(), tie: none }
     }
     :reword(at) => {
       (start, end) = @span(at.path())
@@ -204,12 +218,40 @@ fn Model.move(edit self, from: [Int], to: [Int]) {
 fn Model.enact(edit self, act: Act, index: Int) -> Bool {
   var draft = copy self
   for place, order in act.orders() {
-    draft.obey(order, "n{index}x{place}") catch _ { return false }
+    draft.obey(order, "n{index}x{place}") catch _ {
+      for target in act.orders().flat_map(each => each.targets()) {
+        if @holders(target).is_empty() { @awaited.push((index, target)) }
+      }
+
+      return false
+    }
+
+    draft.note_arrivals()
   }
 
   draft.tie_citations()
+  draft.spread_late_flags()
   self = draft
   true
+}
+
+fn Model.note_arrivals(edit self) {
+  for (act, path) in @awaited {
+    for edit item in @items {
+      if item.path == path { item.answers.add(act) }
+    }
+  }
+}
+
+fn Model.spread_late_flags(edit self) {
+  for at in 0..@items.size {
+    (answers, depth) = (copy @items[at].answers, @items[at].path.size)
+    @items[at].late_flags.add_all(answers)
+    for edit item in @items[at + 1..] {
+      if item.path.size <= depth { break }
+      item.late_flags.add_all(answers)
+    }
+  }
 }
 
 fn Item.text(self) -> Text {
@@ -252,6 +294,44 @@ test "the text, the set-aside amendments and the flagged references match the mo
     edition = Edition.new(history, day("{year}-01-01"))
     expect_agreement(model, edition)
     expect edition.set_aside.map(step => history.maker_of(step).number) == set_aside
+  }
+}
+
+// The flags that an act gets at its own turn are taken from the program, and have their own test
+// below.
+test "later on, a set-aside amendment is flagged on just what has come by a number that it missed" (
+  acts: List<Act>,
+) {
+  history = timeline_of(acts, acts.map(_ => 0))
+  var model = Model.new()
+  for year in 2001..=2004 {
+    for index, act in acts {
+      if act.effective == year { _ = model.enact(act, index) }
+    }
+
+    edition = Edition.new(history, day("{year}-01-01"))
+    for order, provision in edition.law.provisions.filter(each => each.is_in_force) {
+      at = edition.position(provision.id) else panic("it's in force")
+      for step in edition.set_aside {
+        at_turn = history.set_aside_at(step)?.concerns else panic("it was set aside")
+        is_concerned = at_turn.has(provision.id)
+          or model.items[order].late_flags.has(history.maker_of(step).number)
+        expect edition.set_aside_among([at]).has(step) == (is_concerned or at_turn.is_empty())
+        expect not is_concerned or edition.is_flagged(provision.id)
+      }
+    }
+  }
+}
+
+test "a set-aside amendment's flag never leaves a provision" (acts: List<Act>) {
+  history = timeline_of(acts, acts.map(_ => 0))
+  last = Edition.new(history, day("2004-01-01"))
+  for year in 2001..2004 {
+    edition = Edition.new(history, day("{year}-01-01"))
+    for at, provision in edition.law.provisions {
+      flags = last.set_aside_among([last.position(provision.id) else panic("none is removed")])
+      expect edition.set_aside_among([at]).all(step => flags.has(step))
+    }
   }
 }
 
