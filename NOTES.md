@@ -1,7 +1,10 @@
 # Notes
 
 ## Open questions about the spec
-None.
+- **Should a set-aside amendment also be flagged on a later holder of a number that was in use at its
+  turn?** It isn't, since the rule is for unused numbers. But `repeal 9 "Fuel barges"` may be set aside
+  while 9 is something else, and a retroactive amendment may have meant the provision that had the
+  number on the day it was passed. Those are flagged only on the holders up to their turn.
 
 ## Rules that must always hold
 1. The text that I see for a day has every amendment that had taken effect by then and wasn't set
@@ -9,7 +12,8 @@ None.
 2. Amendments apply in the order they take effect, whenever they were passed and however the files
    are arranged. Those that share a day go by the day passed, and then by their number.
 3. The program never guesses. An amendment whose target is missing or ambiguous changes nothing.
-4. If an amendment was set aside, I'm told so on the page that I'm reading.
+4. If an amendment was set aside, I'm told so on the page that I'm reading. It's flagged on every
+   provision that it names, even one that arrives later.
 5. A reference is flagged unless it leads to exactly one provision, the one it was written for.
 6. A comparison hides nothing: it has all of the earlier wording and all of the later.
 7. The program never changes my files.
@@ -35,6 +39,9 @@ None.
 - "twenty-five", "master's" and "1,500.50" are single words, and capitals matter.
 - A set-aside amendment concerns the provisions that it names. If its target was missing or changed
   hands, it also concerns those that used to have those numbers, and a missing one's parent.
+- A late target is flagged even if it had the number only between two instructions of one amendment.
+  So is a subdivision that it gains afterward, and one that's moved out keeps the flag. The provision
+  that an `insert` or a move goes beside or under counts as a target.
 - The selection stays on a provision from day to day, whatever its number becomes.
 - A marked day is only compared with later days. On other days the version before is used.
 - A number starts with a digit, and has letters, digits, `.` and `-` in each label. There are no

@@ -6,6 +6,7 @@ import ./law { Id, Provision }
 import ./numbers { Number }
 import ./references { Reference }
 import ./timeline { Timeline }
+import ./wording { Step }
 
 pub type Screen = reading | references | amendments
 
@@ -61,11 +62,21 @@ pub fn App.select(edit self, id: Id) {
 pub fn App.set_day(edit self, day: Date) {
   edition = Frozen.of(Edition.new(@timeline, day))
 
-  // A newly set-aside amendment is flagged at the top of the page, which has to be in sight.
-  if edition.set_aside.size > @edition.set_aside.size { @scroll = none }
+  // A set-aside amendment is flagged at the top of the page, which has to be in sight if it's new.
+  shown = set_aside_on_page(@edition, @selected)
+  if edition.set_aside.size > @edition.set_aside.size
+      or set_aside_on_page(edition, @selected).any(step => not shown.has(step)) {
+    @scroll = none
+  }
+
   @edition = edition
   @cited = none
   if @baseline is not none { @show_changes() }
+}
+
+fn set_aside_on_page(edition: Edition, id: Id) -> List<Step> {
+  at = edition.position(id) else return []
+  edition.set_aside_among(edition.page_positions(at))
 }
 
 pub fn App.step_forward(edit self) {

@@ -2,11 +2,12 @@
 import ./acts { Amendment }
 import ./law { Id, Law, Problem, Provision }
 import ./numbers { Number }
+import ./wording { Step }
 
 type Search { law: read Law, includes_former: Bool, ids: Set<Id> = Set() }
 
-// Returns every provision that the amendment might have been meant for. It's empty only if the law
-// has no trace of any section that the amendment names.
+// Returns every provision that the amendment might have been meant for, of those there at its turn.
+// It's empty only if the law has no trace of any section that the amendment names.
 pub fn of(amendment: Amendment, problem: Problem, law: Law) -> Set<Id> {
   var search = Search { law, includes_former: suggests_old_numbers(problem) }
   for instruction in amendment.instructions {
@@ -48,4 +49,68 @@ fn Search.add(edit self, number: Number, with_subdivisions: Bool = false) {
 
 fn holds(provision: Provision, number: Number) -> Bool {
   provision.is_in_force and provision.number == number
+}
+
+// The amendment that was set aside at step `turn` concerns a provision from the later step `since`.
+pub data LateConcern { turn: Step, since: Step }
+
+// A target whose number nothing had at the amendment's turn may be yet to come. So this finds each
+// provision that gets such a number later, and all that's ever under it from then on.
+//
+// `laws` has one for each step, and `was_applied` takes a position in `amendments`.
+pub fn late(
+  amendments: [Amendment],
+  laws: [Law],
+  was_applied: fn(Size) -> Bool,
+) -> Map<Id, List<LateConcern>> {
+  var awaited = Map<Number, List<Step>>()
+  for index, amendment in amendments {
+    if was_applied(index) { continue }
+    for target in amendment.instructions.flat_map(each => each.targets()) {
+      if laws[index].provisions.any(provision => holds(provision, target.number)) { continue }
+      awaited.get_or_insert(target.number, []).push(index + 1)
+    }
+  }
+
+  with_subdivisions(arrivals(awaited, laws[amendments.size]), laws)
+}
+
+// `awaited` has the turns of the amendments that found each number unused.
+fn arrivals(awaited: Map<Number, List<Step>>, last_law: Law) -> Map<Id, List<LateConcern>> {
+  var found = Map<Id, List<LateConcern>>()
+  for provision in last_law.provisions {
+    var turns = Set<Step>()
+    for mark in provision.history {
+      for turn in awaited.get(mark.number) else continue {
+        if turn < mark.step and turns.add(turn) {
+          found.get_or_insert(provision.id, []).push(LateConcern { turn, since: mark.step })
+        }
+      }
+    }
+  }
+
+  found
+}
+
+// Every step is searched, since a subdivision may be added later, or moved out again.
+fn with_subdivisions(
+  arrived: Map<Id, List<LateConcern>>,
+  laws: [Law],
+) -> Map<Id, List<LateConcern>> {
+  var found = Map<Id, List<LateConcern>>(), seen = Set<(Id, Step)>()
+  if arrived.is_empty() { return found }
+  for step, law in laws {
+    for at, provision in law.provisions {
+      for concern in arrived.get(provision.id) else continue {
+        if concern.since > step { continue }
+        for member in law.provisions[at..law.end_of(at)] {
+          if seen.add((member.id, concern.turn)) {
+            found.get_or_insert(member.id, []).push(LateConcern { ..concern, since: step })
+          }
+        }
+      }
+    }
+  }
+
+  found
 }

@@ -13,7 +13,7 @@ pub type Edition {
   pub readonly law: Law,
   // The steps of the amendments that should have taken effect by this day, but were set aside.
   pub readonly set_aside: List<Step>,
-  // Those of them that name nothing that the law has a trace of.
+  // Those of them that named nothing that the law had a trace of at their turn.
   unplaced: List<Step>,
   concerns: Map<Id, List<Step>>,
   twins: Set<Id>,
@@ -48,6 +48,12 @@ pub fn Edition.new(timeline: Timeline, day: Date) -> Edition {
     set_aside.push(earlier)
     if found.concerns.is_empty() { unplaced.push(earlier) }
     for id in found.concerns { concerns.get_or_insert(id, []).push(earlier) }
+  }
+
+  for id, late in timeline.late_concerns {
+    for concern in late {
+      if concern.since <= step { concerns.get_or_insert(id, []).push(concern.turn) }
+    }
   }
 
   all_references = if is_in_force { at_step(timeline, step) } else { [] }

@@ -1,12 +1,12 @@
 // Applies the amendments in order, and keeps the law as it stood after each.
 import time { Date }
 import ./acts { Amendment, Statute }
-import ./concerns
+import ./concerns { LateConcern }
 import ./crossings { Crossings }
 import ./law { Id, Law, Problem, Provision }
 import ./wording { Step }
 
-// `concerns` has the provisions on which the amendment is to be flagged.
+// `concerns` has the provisions on which the amendment is flagged from its turn on.
 pub data SetAside { problem: Problem, concerns: Set<Id> }
 
 pub type Timeline {
@@ -16,6 +16,8 @@ pub type Timeline {
   pub readonly amendments: List<Amendment>,
   // For each amendment, none if it was applied.
   pub readonly set_asides: List<SetAside?>,
+  // Where set-aside amendments come to be flagged after their turns.
+  pub readonly late_concerns: Map<Id, List<LateConcern>>,
   // For each amendment.
   pub readonly crossings: List<Crossings>,
   // For each step.
@@ -73,11 +75,13 @@ pub fn Timeline.new(statute: Statute, take amendments: List<Amendment>) -> Timel
     set_asides.push(set_aside)
   }
 
+  late_concerns = concerns.late(amendments, laws, index => set_asides[index] is none)
   Timeline {
     title: statute.title,
     effective: statute.effective,
     amendments,
     set_asides,
+    late_concerns,
     crossings: all_crossings,
     laws,
   }

@@ -221,6 +221,17 @@ test "stepping to the day that a target arrives brings its flag into sight" {
   expect desk.page().starts_with("! Set aside: No. 11,")
 }
 
+test "a late target's subdivisions are flagged, though they're added or moved out afterward" {
+  desk = reading("2013-01-01", "1", adding: [
+    enacted(11, "2010-01-01", "insert 13 after 12\n New\nrepeal 5"),
+    enacted(12, "2011-01-01", "insert 12\nsection 12(a)\n Early"),
+    enacted(13, "2011-06-01", "insert 12(b)\n Late\ninsert 12(c)\n Gone"),
+    enacted(14, "2012-01-01", "renumber 12(c) as 1(c)\ninsert 1(d)\n Other"),
+  ])
+  expect desk.shows(each("!  (a) Early", "!  (b) Late", "!  (c) Gone"))
+  expect desk.shows("(d) Other") and not desk.shows("!  (d) Other")
+}
+
 test "one that's flagged on every page still is after its target arrives" {
   adding = [enacted(11, "2010-01-01", "repeal 12"), enacted(12, "2011-01-01", "renumber 1 as 12")]
   desk = reading("2011-01-01", each("12", "2"), adding: adding)
