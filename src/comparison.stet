@@ -2,7 +2,6 @@
 // renumbered one is compared with itself.
 import ./edition { Edition }
 import ./law { Provision }
-import ./wording
 
 pub table Difference | sign: Str {
   unchanged          | " "
@@ -22,10 +21,7 @@ pub fn difference(earlier: Edition, provision: Provision) -> Difference {
   was = counterpart(earlier, provision)
     else return if provision.is_in_force { :added } else { :unchanged }
   if not provision.is_in_force { return :removed }
-  if was.heading != provision.heading
-      or wording.undated(was.wording) != wording.undated(provision.wording) {
-    return :amended
-  }
+  if was.heading != provision.heading or was.wording != provision.wording { return :amended }
 
   if was.number == provision.number { :unchanged } else { :renumbered }
 }

@@ -39,10 +39,8 @@ pub fn find(amendments: [Amendment], at: Size, was_applied: fn(Size) -> Bool) ->
   }
 
   for cited in own.instructions.flat_map(each => wording.citations(each.new_wording())) {
-    if is_among(cited.number, own_numbers) { continue }
-    if crosser_of(cited.number, unseen, undone) is not none {
-      crossings.citations.add(cited.number)
-    }
+    if is_among(cited, own_numbers) { continue }
+    if crosser_of(cited, unseen, undone) is not none { crossings.citations.add(cited) }
   }
 
   crossings

@@ -18,11 +18,17 @@ pub type Change =
 // `number` is the one that the provision had after the change.
 pub data Mark { step: Step, change: Change, number: Number }
 
+// At `step`, citations of `numbers` took the place of a provision's citations from `start` to
+// `end`.
+pub data Splice { step: Step, start: Size, end: Size, numbers: List<Number> }
+
 pub data Provision {
   id: Id,
   number: Number,
   heading: Text,
   wording: Wording,
+  // How its citations came to be there, since the wording was last written whole.
+  splices: List<Frozen<Splice>>,
   is_in_force: Bool = true,
   history: List<Mark> = [],
 }
@@ -133,12 +139,17 @@ fn Law.add(edit self, at: Size, drafts: [Draft], step: Step, change: Change) {
       id: Id(first_id + offset),
       number: draft.number,
       heading: draft.heading,
-      wording: wording.written_at(draft.wording, step),
+      wording: draft.wording,
+      splices: written_whole(draft.wording, step),
       history: [Mark { step, change, number: draft.number }],
     }))
   }
 
   @provisions.append(following)
+}
+
+fn written_whole(words: Wording, step: Step) -> List<Frozen<Splice>> {
+  [Frozen.of(Splice { step, start: 0, end: 0, numbers: wording.citations(words) })]
 }
 
 // The new subdivisions are new provisions, since nothing says that they match the old ones.
@@ -148,7 +159,8 @@ fn Law.replace(edit self, at: Size, passage: Passage, step: Step) {
   @add(end, passage.subdivisions, step, :inserted)
   @provisions[at].edit_value(provision => {
     if not passage.head.heading.is_empty() { provision.heading = passage.head.heading }
-    provision.wording = wording.written_at(passage.head.wording, step)
+    provision.wording = passage.head.wording
+    provision.splices = written_whole(passage.head.wording, step)
     provision.record(step, :replaced)
   })
 }
@@ -164,12 +176,15 @@ fn Law.reword(edit self, target: Target, before: Wording, after: Wording, step: 
   if found.size > 1 { fail Problem.words_ambiguous(target, words, found.size) }
   (at, start) = found.first() else fail Problem.words_missing(target, words)
   @provisions[at].edit_value(provision => {
-    provision.wording = wording.spliced(
-      provision.wording,
-      start,
-      start + before.size,
-      wording.written_at(after, step),
-    )
+    earlier = wording.citations(provision.wording[..start]).size
+    provision.splices.push(Frozen.of(Splice {
+      step,
+      start: earlier,
+      end: earlier + wording.citations(before).size,
+      numbers: wording.citations(after),
+    }))
+
+    provision.wording = wording.spliced(provision.wording, start, start + before.size, after)
     provision.record(step, :reworded)
   })
 }
@@ -187,6 +202,7 @@ fn Law.repeal(edit self, start: Size, end: Size, step: Step) {
     @provisions[at].edit_value(provision => {
       provision.is_in_force = false
       provision.wording.clear()
+      provision.splices.clear()
       provision.record(step, :repealed)
     })
   }

@@ -8,7 +8,6 @@ import ./lines { Line, line, muted, note, plain, strong, warning }
 import ./markup { renumbered_style }
 import ./redline { Hunk }
 import ./warnings
-import ./wording
 
 const indent_per_level = 4
 
@@ -66,8 +65,7 @@ fn paragraphs(app: App, provision: Provision, style: Style) -> List<List<Run>> {
   if app.baseline is some(baseline) {
     was = comparison.counterpart(baseline, provision)
     if provision.is_in_force or was is not none { earlier_heading = was?.heading else "" }
-    hunks =
-      redline.compare(wording.undated(was?.wording else []), wording.undated(provision.wording))
+    hunks = redline.compare(was?.wording else [], provision.wording)
   }
 
   heading = markup.of_heading(earlier_heading, provision.heading, style)

@@ -2,7 +2,10 @@
 import ./law { Change, Id, Law, Provision }
 import ./numbers { Number }
 import ./timeline { Timeline }
-import ./wording { Citation, Step }
+import ./wording { Step }
+
+// `written` is the step at which the citation entered the law.
+pub data Citation { number: Number, written: Step }
 
 pub data Reference {
   // The provision whose wording has it, and how many citations come before it there.
@@ -88,13 +91,26 @@ fn Register.meant(self, number: Number, written: Step, is_crossed: Bool) -> Id? 
   @sole_holder(number, step)
 }
 
+// Returns one for each citation in the provision's wording.
+fn citations_in(provision: Provision) -> List<Citation> {
+  var citations = List<Citation>()
+  for splice in provision.splices {
+    following = citations.split_off(splice.end)
+    citations.truncate(splice.start)
+    citations.append(splice.numbers.map(number => Citation { number, written: splice.step }))
+    citations.append(following)
+  }
+
+  citations
+}
+
 // Returns every reference in force at a step, in reading order.
 pub fn at_step(timeline: Timeline, step: Step) -> List<Reference> {
   law = timeline.laws[step]
   register = Register.new(law)
   var references = List<Reference>()
   for provision in law.provisions {
-    for index, citation in wording.citations(provision.wording) {
+    for index, citation in citations_in(provision) {
       is_crossed = citation.written > 0
         and timeline.crossings[citation.written - 1].citations.has(citation.number)
       references.push(Reference {

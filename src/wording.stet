@@ -5,11 +5,8 @@ import ./numbers { Number }
 // How many amendments have had their turn. The statute as enacted is step 0.
 pub type Step = Size
 
-// `written` is the step at which the citation entered the law.
-pub data Citation { number: Number, written: Step = 0 }
-
 // A word is a run of letters and digits, or one sign of punctuation.
-pub type Token = word(Text) | space | paragraph_break | citation(Citation)
+pub type Token = word(Text) | space | paragraph_break | citation(Number)
 
 pub type Wording = List<Token>
 
@@ -20,7 +17,7 @@ pub fn Token.text(self) -> Text {
     :word(word) => word
     :space => " "
     :paragraph_break => "\n"
-    :citation(citation) => "{citation.number}"
+    :citation(number) => "{number}"
   }
 }
 
@@ -34,8 +31,8 @@ pub fn excerpt(tokens: [Token], start: Int, end: Size) -> Text {
   "{before}{text.trim()}{after}"
 }
 
-pub fn citations(tokens: [Token]) -> List<Citation> {
-  tokens.filter_map(token => if token is :citation(citation) { citation } else { none })
+pub fn citations(tokens: [Token]) -> List<Number> {
+  tokens.filter_map(token => if token is :citation(number) { number } else { none })
 }
 
 pub fn citation_positions(tokens: [Token]) -> List<Size> {
@@ -63,7 +60,7 @@ pub fn parse(line: Str) -> Wording {
       close = rest.find(']') else fail BadCitation { text: text_of(rest) }
       number = Number.parse(text_of(rest[1..close]))
         else fail BadCitation { text: text_of(rest[..close + 1]) }
-      tokens.push(:citation(Citation { number }))
+      tokens.push(:citation(number))
       at += close + 1
     } else {
       size = word_size(rest)
@@ -106,28 +103,11 @@ fn word_size(chars: [Char]) -> Size {
   }
 }
 
-// Returns the wording with its citations dated to `step`.
-pub fn written_at(tokens: [Token], step: Step) -> Wording {
-  tokens.map(token => match token {
-    :citation(citation) => :citation(Citation { ..citation, written: step })
-    else => token
-  })
-}
-
-// Two tokens may read alike though they were written at different steps.
-pub fn Token.undated(self) -> Token {
-  if self is :citation(citation) { :citation(Citation { number: citation.number }) } else { self }
-}
-
-pub fn undated(tokens: [Token]) -> Wording { written_at(tokens, 0) }
-
 // Returns each position at which `phrase` starts, even where two overlap.
 pub fn occurrences(tokens: [Token], phrase: [Token]) -> List<Size> {
   var starts = List<Size>()
   for start in 0..tokens.size - phrase.size + 1 {
-    if every i in 0..phrase.size { tokens[start + i].undated() == phrase[i].undated() } {
-      starts.push(start)
-    }
+    if every i in 0..phrase.size { tokens[start + i] == phrase[i] } { starts.push(start) }
   }
 
   starts

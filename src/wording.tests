@@ -2,7 +2,7 @@ fn texts(line: Str) -> List<Text> { parse(line).map(token => token.text()) }
 
 test "a line is split into words, signs, spaces and citations" {
   expect texts("See  section\t[4(2)].") == ["See", " ", "section", " ", "4(2)", "."]
-  expect citations(parse("[4] and 5 and [6(a)]")).map(cited => "{cited.number}") == ["4", "6(a)"]
+  expect citations(parse("[4] and 5 and [6(a)]")).map(cited => "{cited}") == ["4", "6(a)"]
 }
 
 test "compounds and amounts are single words" {
@@ -35,7 +35,7 @@ test "a phrase is found only as whole words, and each time that it's there" {
   expect occurrences(parse("tonnage of a ton"), parse("ton")) == [6]
   expect occurrences(parse("a a a"), parse("a a")) == [0, 2]
   expect occurrences(parse("a"), parse("a b")) == []
-  expect occurrences(written_at(parse("7 or [7]"), 3), parse("[7]")) == [4]
+  expect occurrences(parse("7 or [7]"), parse("[7]")) == [4]
 }
 
 test "no stray space is left where words are replaced" {
