@@ -50,6 +50,42 @@ test "changing the words around a stale citation doesn't hide it" {
     == "Lights, Lights instead of Dues"
 }
 
+const swapping = "renumber 2 as 3, 3 as 2"
+const shifting = "renumber 2 as 3, 3 as 4"
+
+fn rewording(before: Str, after: Str) -> Text { "in 1 replace \"{before}\" with \"{after}\"" }
+
+test "quoting a citation doesn't keep a renumbering from flagging it" {
+  expect verdicts("See [2] and [3].", ["{rewording("See [2]", "Read [2]")}\n{swapping}"])
+    == "Lights instead of Dues, Dues instead of Lights"
+}
+
+test "a correction may use a number that the old words cite too" {
+  correcting = rewording("[2] and [3]", "[3] and [4]")
+  expect verdicts("See [2] and [3].", [
+    each("{shifting}\n{correcting}", "{correcting}\n{shifting}"),
+  ]) == "Dues, Lights"
+  expect verdicts("[2] [3]", [swapping, rewording("[2] [3]", "[3] [2]")]) == "Dues, Lights"
+  expect verdicts("[2] [3]", ["repeal 2\nrenumber 3 as 2", rewording("[2] [3]", "[2]")]) == "Lights"
+}
+
+test "repeats of a number pair off in order, and a spare one is tied afresh" {
+  earlier = [swapping, rewording("or", "or [2]")]
+  expect verdicts("[2] or", earlier + [rewording("[2] or [2]", "[2], [2], [2]")])
+    == "Lights instead of Dues, Lights, Lights"
+  expect verdicts("[2] or", earlier + [rewording("[2] or [2]", "[2]")]) == "Lights instead of Dues"
+}
+
+test "a quoted citation keeps a correction, a doubt, or its wait for an insertion" {
+  quoting = rewording("[3]", "see [3]")
+  expect verdicts("[2]", [swapping, rewording("[2]", "[3]"), swapping, quoting])
+    == "Lights instead of Dues"
+  expect verdicts("x", ["repeal 3", "replace 1\n [3]", "insert 3: Tugs\n New", quoting])
+    == "maybe Tugs"
+  expect verdicts("[2(b)]", [swapping, rewording("[2(b)]", "see [2(b)]"), "insert 2(b): Oil\n New"])
+    == "maybe Oil"
+}
+
 test "a citation in an amendment uses the numbers as that amendment leaves them" {
   expect verdicts("x", ["replace 1\n [2]\nrenumber 2 as 3, 3 as 2"]) == "Lights"
 }

@@ -297,6 +297,35 @@ test "a reference that renumbering has redirected is flagged, and both ends can 
   expect desk.page().starts_with("8 Detention of vessels")
 }
 
+test "a stale reference that an amendment only quotes stays flagged" {
+  fines_act = enacted(
+    11,
+    "2016-06-01",
+    """
+      in 9(1) replace "section [7] is liable" with "section [7] is guilty and liable"
+      """,
+  )
+  var desk = reading("2016-05-31", "9(1)", adding: [fines_act])
+  expect desk.shows("3 references flagged")
+  desk.press(right)
+  expect desk.shows("1 June 2016") and desk.shows("3 references flagged")
+  expect desk.page().contains("section 7[!] is guilty and liable")
+  expect desk.page().contains("This was written for “Pilots”, which is now section 6.")
+  desk.press(shift_tab + "o")
+  expect desk.page().starts_with("6 Pilots")
+}
+
+test "correcting a stale reference clears its flag, and so does replacing its provision" {
+  instruction = each(
+    `in 9(1) replace "[7]" with "[6]"`,
+    "replace 9(1)\n A master who breaks section [7] is liable to a fine.",
+  )
+  var desk = reading("2016-06-01", "9(1)", adding: [enacted(11, "2016-06-01", instruction)])
+  expect desk.shows("2 references flagged") and not desk.page().contains("[!]")
+  desk.press("r")
+  expect desk.shows("Section 4(2)(c): ") and desk.shows("Section 4(3): ")
+}
+
 test "an ambiguous reference isn't followed" {
   var desk = amended_by("insert 2: Buoys\n Float")
   desk.press("\r")
