@@ -3,6 +3,8 @@
 // to its provision when it's written. It shares no code with the program.
 import ./edition { Edition }
 import ./helpers { day }
+import ./law { Id }
+import ./references { Verdict }
 import ./sources { Source }
 import ./timeline { Timeline }
 import ./wording
@@ -80,11 +82,12 @@ const statute_text = """
     f old [1(2)]
   """
 
-// Each act is passed `lead` years before it takes effect.
-fn timeline_of(acts: [Act], leads: [Int]) -> Timeline {
-  var files: List<Source> = [Source { name: "statute", text: statute_text }]
+// Each act is passed `lead` years before it takes effect, and starts with the line `opening`.
+fn timeline_of(acts: [Act], leads: [Int], more_sections: Str = "", opening: Str = "") -> Timeline {
+  var files: List<Source> = [Source { name: "statute", text: "{statute_text}\n{more_sections}" }]
   for index, act in acts {
     var text = "amendment {index}: Act\npassed: {act.effective - leads[index]}-01-01\neffective: {act.effective}-01-01"
+    text.add("\n{opening}")
     for place, order in act.orders() { text.add("\n" + instruction(order, "n{index}x{place}")) }
     files.insert(0, Source { name: "act", text })
   }
@@ -369,4 +372,26 @@ test "a set-aside amendment is flagged on the page of each provision that it nam
 
     expect any at in 0..edition.law.provisions.size { edition.set_aside_among([at]).has(step) }
   }
+}
+
+// No act names section 9, so its number is safe to cite beside the others.
+test "quoting citations and leaving them as they were makes no difference to them" (
+  timed: List<(Act, Lead)>,
+  cited: List<Address>,
+) {
+  (acts, leads) = (timed.map(each => each.0), timed.map(each => Int(each.1)))
+  quoted = "see " + cited.map(each => "[{written(each.path())}] ").join("") + "here"
+  section = "section 9\n {quoted} only"
+  unquoted = timeline_of(acts, leads, section, `in 9 replace "only" with "only"`)
+  for words in [quoted, "[9] {quoted}", "{quoted} [9]"] {
+    history = timeline_of(acts, leads, section, "in 9 replace \"{quoted}\" with \"{words}\"")
+    for year in 2001..=2004 { expect findings(history, year) == findings(unquoted, year) }
+  }
+}
+
+// Returns all that's said of each reference, apart from those to section 9.
+fn findings(history: Timeline, year: Int) -> List<(Verdict, Id?)> {
+  references.at_step(history, history.step_on(day("{year}-01-01")))
+    .filter(each => "{each.citation.number}" != "9")
+    .map(each => (each.verdict(), each.meant))
 }
