@@ -1,6 +1,11 @@
 # Notes
 
 ## Open questions about the spec
+- **Can a citation that's left as it was count as a correction?** No. After 2 and 3 swap, an amendment
+  that quotes `[2] and [3]` and leaves them meets the words of the rule for corrections, but that
+  would clear both flags, against rule 5. So a citation isn't a correction if the old and new words
+  have equally many and it keeps its place among them. Nor is it if both it and the one that it would
+  correct are still there, uncorrected and in the same order.
 - **Should a set-aside amendment also be flagged on a later holder of a number that was in use at its
   turn?** It isn't, since the rule is for unused numbers. But `repeal 9 "Fuel barges"` may be set aside
   while 9 is something else, and a retroactive amendment may have meant the provision that had the
@@ -15,14 +20,16 @@
 4. If an amendment was set aside, I'm told so on the page that I'm reading. It's flagged on every
    provision that it names, even one that arrives later.
 5. A reference is flagged unless it leads to exactly one provision, the one it was written for.
+   Quoting a citation and leaving it as it was never clears its flag, and never keeps a renumbering
+   from raising one.
 6. A comparison hides nothing: it has all of the earlier wording and all of the later.
 7. The program never changes my files.
 8. An amendment is set aside whole. Half an amendment is a text that nobody passed.
 9. If a number is given out twice, both provisions are shown and flagged, and the number is
    ambiguous.
 10. A number that changes hands between an amendment's passing and its taking effect is ambiguous.
-    The amendment is set aside unless it quotes its target, and a citation of that number in its
-    wording is flagged.
+    The amendment is set aside unless it quotes its target, and a citation of that number that it
+    ties afresh is flagged.
 
 ## Other rules that a user would notice
 - Before the statute's effective date there's no text. An amendment that takes effect earlier than
@@ -30,8 +37,8 @@
 - A retroactive amendment shows from its effective date. Until the day it was passed, the history
   says that it hadn't been.
 - A repealed provision keeps its place, its heading and its history, but not its wording.
-- A citation in an amendment uses the numbers as that amendment leaves them. Restating a citation
-  ties it afresh, but changing the words around it doesn't.
+- A citation in an amendment uses the numbers as that amendment leaves them. If it leaves a number
+  with two provisions, no citation of that number is a correction.
 - A citation of a number that has never been used dangles until a provision is inserted with that
   number. If one comes by it through a renumbering, the reference stays flagged.
 - The subdivisions of a replaced provision are new provisions, so references to the old ones are

@@ -1,11 +1,9 @@
 // Checks each citation in force against the provision that it was written for.
 import ./law { Change, Id, Law, Provision }
 import ./numbers { Number }
+import ./ties { Citation, Quoted }
 import ./timeline { Timeline }
 import ./wording { Step }
-
-// `written` is the step at which the citation entered the law.
-pub data Citation { number: Number, written: Step }
 
 pub data Reference {
   // The provision whose wording has it, and how many citations come before it there.
@@ -91,13 +89,30 @@ fn Register.meant(self, number: Number, written: Step, is_crossed: Bool) -> Id? 
   @sole_holder(number, step)
 }
 
+fn Register.written_for(self, citation: Citation, timeline: Timeline) -> Id? {
+  is_crossed = citation.written > 0
+    and not citation.is_correction
+    and timeline.crossings[citation.written - 1].citations.has(citation.number)
+  @meant(citation.number, citation.written, is_crossed)
+}
+
+// Returns the number that a citation should have after a step, if it isn't the one that it has.
+fn Register.corrected(self, citation: Citation, step: Step, timeline: Timeline) -> Number? {
+  id = try @written_for(citation, timeline)
+  provision = @provisions.get(citation.number)?.first_where(each => each.id == id)
+    else panic("it has had the number cited")
+  number = try provision.number_at(step)
+  if number != citation.number and @sole_holder(number, step) == id { number } else { none }
+}
+
 // Returns one for each citation in the provision's wording.
-fn citations_in(provision: Provision) -> List<Citation> {
+fn Register.citations_in(self, provision: Provision, timeline: Timeline) -> List<Citation> {
   var citations = List<Citation>()
   for splice in provision.splices {
     following = citations.split_off(splice.end)
-    citations.truncate(splice.start)
-    citations.append(splice.numbers.map(number => Citation { number, written: splice.step }))
+    quoted = citations.split_off(splice.start)
+      .map(citation => Quoted { citation, corrected: @corrected(citation, splice.step, timeline) })
+    citations.append(ties.after_splice(quoted, splice.numbers, splice.step))
     citations.append(following)
   }
 
@@ -110,15 +125,13 @@ pub fn at_step(timeline: Timeline, step: Step) -> List<Reference> {
   register = Register.new(law)
   var references = List<Reference>()
   for provision in law.provisions {
-    for index, citation in citations_in(provision) {
-      is_crossed = citation.written > 0
-        and timeline.crossings[citation.written - 1].citations.has(citation.number)
+    for index, citation in register.citations_in(provision, timeline) {
       references.push(Reference {
         from: provision.id,
         index,
         citation,
         holders: register.holders(citation.number, step),
-        meant: register.meant(citation.number, citation.written, is_crossed),
+        meant: register.written_for(citation, timeline),
       })
     }
   }

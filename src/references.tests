@@ -69,6 +69,26 @@ test "a correction may use a number that the old words cite too" {
   expect verdicts("[2] [3]", ["repeal 2\nrenumber 3 as 2", rewording("[2] [3]", "[2]")]) == "Lights"
 }
 
+test "a citation that's left as it was doesn't pass for a correction of the one beside it" {
+  (before, after, expected) = each(
+    ("[2] [3]", "see [2] [3]", "dangling, Dues instead of Lights"),
+    ("[2] [3]", "[9] [2] [3]", "dangling, dangling, Dues instead of Lights"),
+    ("[2] [3] [9]", "[2] [3]", "dangling, Dues instead of Lights"),
+    ("[2] [3]", "[3] [3]", "Dues, Dues instead of Lights"),
+  )
+  expect verdicts(before, [shifting, rewording(before, after)]) == expected
+  expect verdicts("[2] [3]", ["{rewording("[2] [3]", "see [2] [3]")}\n{swapping}"])
+    == "Lights instead of Dues, Dues instead of Lights"
+}
+
+test "a run of citations can all be corrected, in either direction" {
+  earlier: List<Text> = ["insert 4: Tugs\n New", "renumber 2 as 3, 3 as 4, 4 as 5"]
+  expect verdicts("[2] [3] [4]", earlier + [rewording("[2] [3] [4]", "[3] [4] [5]")])
+    == "Dues, Lights, Tugs"
+  expect verdicts("[4] [3] [2]", earlier + [rewording("[4] [3] [2]", "[5] [4] [3]")])
+    == "Tugs, Lights, Dues"
+}
+
 test "repeats of a number pair off in order, and a spare one is tied afresh" {
   earlier = [swapping, rewording("or", "or [2]")]
   expect verdicts("[2] or", earlier + [rewording("[2] or [2]", "[2], [2], [2]")])

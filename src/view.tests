@@ -312,7 +312,7 @@ test "a stale reference that an amendment only quotes stays flagged" {
   expect desk.page().contains("section 7[!] is guilty and liable")
   expect desk.page().contains("This was written for “Pilots”, which is now section 6.")
   desk.press(shift_tab + "o")
-  expect desk.page().starts_with("6 Pilots")
+  expect desk.shows("Section 6 ") and desk.page().contains("6 Pilots A vessel")
 }
 
 test "correcting a stale reference clears its flag, and so does replacing its provision" {

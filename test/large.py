@@ -21,12 +21,14 @@ with open("large.txt", "w") as file:
         passed = effective - datetime.timedelta(days=number % 400)
         print(f"amendment {number}: Act {number}\npassed: {passed}\neffective: {effective}", file=file)
         section = number % SECTIONS + 1
-        print(f'in {section}({1 + number // SECTIONS}) replace "ten" with "twelve"', file=file)
+        part = 1 + number // SECTIONS
+        rest = f"crowns under [{section * 7 % SECTIONS + 1}({part})]"
+        print(f'in {section}({part}) replace "ten {rest}" with "twelve {rest}"', file=file)
         print(f"insert {section}(x{number})\n  {FILLER}", file=file)
         if number % 10 == 0:
             print(f"renumber {section}(8) as {section}(9), {section}(9) as {section}(8)", file=file)
-        if number % 10 == 5:
-            print(f"repeal {section}(99)", file=file)
+        if number % 10 == 5:  # The next amendment inserts the second of these.
+            print(f"repeal {section}(99)\nrepeal {section + 1}(x{number + 1})", file=file)
 
 started = time.monotonic()
 with Program("large.txt", "--on", "2020-01-01") as program:
@@ -36,6 +38,7 @@ with Program("large.txt", "--on", "2020-01-01") as program:
         ("the next change", "n", "{+twelve+}"),
         ("the references", "r", "is now a different provision"),
         ("the amendments", "a", f"Act {AMENDMENTS - 1},"),
+        ("a late target", "g7(x6)\r", "Set aside: No. 5,"),
         ("a far section", f"g{SECTIONS}(5)\r", f"Section {SECTIONS}(5)"),
     ]:
         program.press(keys, until)
