@@ -4,96 +4,10 @@
 import ./edition { Edition }
 import ./helpers { day }
 import ./law { Id }
+import ./orders { Act, Address, Body, Order, first_provisions, parent, timeline_of, written }
 import ./references { Verdict }
-import ./sources { Source }
 import ./timeline { Timeline }
 import ./wording
-
-// With so few labels, instructions often meet.
-type Label = Int where 1 <= it <= 4
-type Year = Int where 2001 <= it <= 2004
-
-data Address { section: Label, subsection: Label? }
-
-type Order =
-  | insert(Address, cites: Address)
-  | replace(Address, cites: Address)
-  | reword(Address)
-  | repeal(Address)
-  | renumber(Address, to: Label)
-  | swap(Label, Label)
-  | move(Address, to: Address)
-
-data Act { effective: Year, first: Order, second: Order? }
-
-fn Address.path(self) -> List<Int> {
-  if @subsection is some(label) { [@section, label] } else { [@section] }
-}
-
-fn written(path: [Int]) -> Text { "{path[0]}" + path[1..].map(label => "({label})").join("") }
-
-fn Act.orders(self) -> List<Order> {
-  if @second is some(second) { [@first, second] } else { [@first] }
-}
-
-// Every provision reads "NAME old [CITATION]", and has a name of its own.
-fn instruction(order: Order, name: Str) -> Text {
-  match order {
-    :insert(at, cites) => "insert {written(at.path())}\n {name} old [{written(cites.path())}]"
-    :replace(at, cites) => "replace {written(at.path())}\n {name} old [{written(cites.path())}]"
-    :reword(at) => "in {written(at.path())} replace \"old\" with \"new\""
-    :repeal(at) => "repeal {written(at.path())}"
-    :renumber(at, to) => "renumber {written(at.path())} as {written(relabeled(at.path(), to))}"
-    :swap(a, b) => "renumber {a} as {b}, {b} as {a}"
-    :move(at, to) => "renumber {written(at.path())} as {written(to.path())}"
-  }
-}
-
-// Returns the provisions that the order changes, or that it puts another under.
-fn Order.targets(self) -> List<List<Int>> {
-  match self {
-    :insert(at, _) => if at.subsection is none { [] } else { [[at.section]] }
-    :replace(at, _) | :reword(at) | :repeal(at) | :renumber(at, _) => [at.path()]
-    :swap(a, b) => [[a], [b]]
-    :move(at, to) => {
-      has_new_parent =
-        to.subsection is not none and (at.subsection is none or at.section != to.section)
-      if has_new_parent { [at.path(), [to.section]] } else { [at.path()] }
-    }
-  }
-}
-
-fn relabeled(path: [Int], label: Int) -> List<Int> { path[..path.size - 1] + [label] }
-
-const statute_text = """
-  statute: Quay Act
-  effective: 2000-01-01
-  section 1
-    a old [2]
-  section 1(1)
-    b old [3(1)]
-  section 1(2)
-    c old [1(1)]
-  section 2
-    d old [3]
-  section 3
-    e old [4]
-  section 3(1)
-    f old [1(2)]
-  """
-
-// Each act is passed `lead` years before it takes effect, and starts with the line `opening`.
-fn timeline_of(acts: [Act], leads: [Int], more_sections: Str = "", opening: Str = "") -> Timeline {
-  var files: List<Source> = [Source { name: "statute", text: "{statute_text}\n{more_sections}" }]
-  for index, act in acts {
-    var text = "amendment {index}: Act\npassed: {act.effective - leads[index]}-01-01\neffective: {act.effective}-01-01"
-    text.add("\n{opening}")
-    for place, order in act.orders() { text.add("\n" + instruction(order, "n{index}x{place}")) }
-    files.insert(0, Source { name: "act", text })
-  }
-
-  sources.read(files)
-}
 
 data Item {
   identity: Text,
@@ -117,25 +31,16 @@ type Model { items: List<Item>, awaited: List<(Int, List<Int>)> = [] }
 
 data Refused {}
 
-fn Model.new() -> Model {
-  var model = Model { items: [] }
-  for (name, path, cites) in first_items() {
-    model.items.push(Item { identity: name, path, name, cites })
-  }
-
-  model.tie_citations()
-  model
+fn items_of(path: Address, body: Body) -> List<Item> {
+  head = Item { identity: body.name, path, name: body.name, cites: body.cites }
+  if not body.has_part { return [head] }
+  [head] + items_of(path + [1], Body { name: "{body.name}p", cites: body.cites })
 }
 
-fn first_items() -> List<(Text, List<Int>, List<Int>)> {
-  [
-    ("a", [1], [2]),
-    ("b", [1, 1], [3, 1]),
-    ("c", [1, 2], [1, 1]),
-    ("d", [2], [3]),
-    ("e", [3], [4]),
-    ("f", [3, 1], [1, 2]),
-  ]
+fn Model.new() -> Model {
+  var model = Model { items: first_provisions().flat_map(((path, body)) => items_of(path, body)) }
+  model.tie_citations()
+  model
 }
 
 fn Model.holders(self, path: [Int]) -> List<Text> {
@@ -162,7 +67,7 @@ fn Model.span(self, path: [Int]) -> (Int, Int) {
 }
 
 fn Model.end_of_parent(self, path: [Int]) -> Int {
-  if path.size == 1 { @items.size } else { @span(path[..1]).1 }
+  if path.size == 1 { @items.size } else { @span(parent(path)).1 }
 }
 
 fn Model.repath(edit self, span: (Int, Int), to: [Int]) {
@@ -170,43 +75,46 @@ fn Model.repath(edit self, span: (Int, Int), to: [Int]) {
   for edit item in @items[span.0..span.1] { item.path = to + item.path[depth..] }
 }
 
-fn Model.obey(edit self, order: Order, name: Str) {
+fn Model.put(edit self, at: Int, items: [Item]) { @items = @items[..at] + items + @items[at..] }
+
+fn Model.obey(edit self, order: Order) {
   match order {
-    :insert(at, cites) => @items.insert(@end_of_parent(at.path()), Item {
-      identity: name,
-      path: at.path(),
-      name,
-      cites: cites.path(),
-    })
-    :replace(at, cites) => {
-      (start, end) = @span(at.path())
+    :insert(at, body) => @put(@end_of_parent(at), items_of(at, body))
+    :replace(at, body) => {
+      (start, end) = @span(at)
       @items.remove_range(start + 1, end)
-      @items[start] = Item { ..@items[start], name, is_old: true, cites: cites.path(), tie: none }
+      @put(start + 1, items_of(at, body)[1..])
+      @items[start] = Item {
+        ..@items[start],
+        name: body.name,
+        is_old: true,
+        cites: body.cites,
+        tie: none,
+      }
     }
     :reword(at) => {
-      (start, end) = @span(at.path())
+      (start, end) = @span(at)
       if @items[start..end].count(item => item.is_old) != 1 { fail Refused {} }
       for edit item in @items[start..end] { item.is_old = false }
     }
     :repeal(at) => {
-      (start, end) = @span(at.path())
+      (start, end) = @span(at)
       @items.remove_range(start, end)
     }
-    :renumber(at, to) => @repath(@span(at.path()), relabeled(at.path(), to))
-    :swap(a, b) => {
-      (first, second) = (@span([a]), @span([b]))
-      if a == b { fail Refused {} }
-      @repath(first, [b])
-      @repath(second, [a])
+    :renumber(pairs) => {
+      spans = pairs.map(pair => @span(pair.0))
+      if Set.of(spans).size < spans.size { fail Refused {} }
+      for index, (at, label) in pairs {
+        for edit item in @items[spans[index].0..spans[index].1] { item.path[at.size - 1] = label }
+      }
     }
-    :move(at, to) => @move(at.path(), to.path())
+    :move(at, to) => @move(at, to)
   }
 }
 
 fn Model.move(edit self, from: [Int], to: [Int]) {
   (start, end) = @span(from)
-  if from[..from.size - 1] == to[..to.size - 1] { return @repath((start, end), to) }
-  if to.size > 1 and start <= @span(to[..1]).0 < end { fail Refused {} }
+  if to.size > 1 and start <= @span(parent(to)).0 < end { fail Refused {} }
 
   // The parent is found before the move, which may give its number a second holder.
   var destination = @end_of_parent(to)
@@ -214,16 +122,16 @@ fn Model.move(edit self, from: [Int], to: [Int]) {
   if destination >= end { destination -= end - start }
   moved = copy @items[start..end]
   @items.remove_range(start, end)
-  @items = @items[..destination] + moved + @items[destination..]
+  @put(destination, moved)
 }
 
 // Returns false if the act is set aside.
-fn Model.enact(edit self, act: Act, index: Int) -> Bool {
+fn Model.enact(edit self, act: Act) -> Bool {
   var draft = copy self
-  for place, order in act.orders() {
-    draft.obey(order, "n{index}x{place}") catch _ {
-      for target in act.orders().flat_map(each => each.targets()) {
-        if @holders(target).is_empty() { @awaited.push((index, target)) }
+  for order in act.orders {
+    draft.obey(order) catch _ {
+      for target in act.orders.flat_map(each => each.targets()) {
+        if @holders(target).is_empty() { @awaited.push((act.number, target)) }
       }
 
       return false
@@ -257,6 +165,96 @@ fn Model.spread_late_flags(edit self) {
   }
 }
 
+// A random number seldom names anything in a deep statute. So what's generated is a sketch, whose
+// numbers are mostly picked from the provisions that the earlier acts have left.
+pub data Sketch { effective: Year, lead: Lead, strokes: Strokes }
+pub type Sketches = List<Sketch> where it.size <= 12
+
+// With so few labels, instructions often meet.
+type Label = Int where 1 <= it <= 5
+type Year = Int where 2001 <= it <= 2004
+type Lead = Int where 0 <= it <= 3
+type Strokes = List<Stroke> where 1 <= it.size <= 4
+type Stray = List<Label> where 1 <= it.size <= 3
+
+type Kind = insert | replace | reword | repeal | renumber | renumber_two | swap | move
+type Side = last | under
+
+// `other` is the second provision to renumber, or the one that a place is given by.
+data Stroke {
+  kind: Kind,
+  subject: Aim,
+  other: Aim,
+  side: Side,
+  label: Label,
+  cites: Aim,
+  has_part: Bool,
+}
+
+data Aim { pick: Pick, stray: Stray }
+type Pick = Int where 0 <= it <= 23
+
+fn Model.aim(self, aim: Aim) -> Address {
+  if aim.pick > 20 or @items.is_empty() { return aim.stray.map(label => Int(label)) }
+  @items[aim.pick % @items.size].path
+}
+
+fn Model.order_for(self, stroke: Stroke, name: Str) -> Order {
+  (subject, other) = (@aim(stroke.subject), @aim(stroke.other))
+  body = Body { name, cites: @aim(stroke.cites), has_part: stroke.has_part }
+  label = Int(stroke.label)
+  to: Address = match stroke.side {
+    :last => [label]
+    :under => other + [label]
+  }
+
+  own_label = subject[subject.size - 1]
+  match stroke.kind {
+    :insert => :insert(to, body)
+    :replace => :replace(subject, body)
+    :reword => :reword(subject)
+    :repeal => :repeal(subject)
+    :renumber => :renumber([(subject, label)])
+    :renumber_two => :renumber([(subject, label), (other, own_label)])
+    :swap => {
+      sibling = own_label % 2 + 1
+      :renumber([(subject, sibling), (parent(subject) + [sibling], own_label)])
+    }
+    :move => if parent(to) == parent(subject) {
+      :renumber([(subject, label)])
+    } else {
+      :move(subject, to)
+    }
+  }
+}
+
+// Returns the acts in the order that they apply.
+pub fn acts_for(sketches: [Sketch]) -> List<Act> {
+  var acts = List.filled_by(sketches.size, number => {
+    Sketch { effective, lead, .. } = sketches[number]
+    Act { number, passed: effective - lead, effective, orders: [] }
+  })
+
+  acts.sort_by(act => (act.effective, act.passed, act.number))
+  var model = Model.new()
+  for edit act in acts {
+    var draft = copy model
+    for place, stroke in sketches[act.number].strokes {
+      order = draft.order_for(stroke, "n{act.number}x{place}")
+      draft.obey(order) catch _ {}
+      act.orders.push(order)
+    }
+
+    _ = model.enact(act)
+  }
+
+  acts
+}
+
+fn undelayed_acts_for(sketches: [Sketch]) -> List<Act> {
+  acts_for(sketches.map(sketch => Sketch { ..sketch, lead: 0 }))
+}
+
 fn Item.text(self) -> Text {
   "{written(@path)} {@name} {if @is_old { "old" } else { "new" }} {written(@cites)}"
 }
@@ -284,14 +282,15 @@ fn expect_agreement(model: Model, edition: Edition) {
 }
 
 test "the text, the set-aside amendments and the flagged references match the model" (
-  acts: List<Act>,
+  sketches: Sketches,
 ) {
-  history = timeline_of(acts, acts.map(_ => 0))
+  acts = undelayed_acts_for(sketches)
+  history = timeline_of(acts)
   var model = Model.new(), set_aside = List<Int>()
   for year in 2001..=2004 {
     expect_agreement(model, Edition.new(history, day("{year - 1}-12-31")))
-    for index, act in acts {
-      if act.effective == year and not model.enact(act, index) { set_aside.push(index) }
+    for act in acts {
+      if act.effective == year and not model.enact(act) { set_aside.push(act.number) }
     }
 
     edition = Edition.new(history, day("{year}-01-01"))
@@ -303,13 +302,14 @@ test "the text, the set-aside amendments and the flagged references match the mo
 // The flags that an act gets at its own turn are taken from the program, and have their own test
 // below.
 test "later on, a set-aside amendment is flagged on just what has come by a number that it missed" (
-  acts: List<Act>,
+  sketches: Sketches,
 ) {
-  history = timeline_of(acts, acts.map(_ => 0))
+  acts = undelayed_acts_for(sketches)
+  history = timeline_of(acts)
   var model = Model.new()
   for year in 2001..=2004 {
-    for index, act in acts {
-      if act.effective == year { _ = model.enact(act, index) }
+    for act in acts {
+      if act.effective == year { _ = model.enact(act) }
     }
 
     edition = Edition.new(history, day("{year}-01-01"))
@@ -326,8 +326,9 @@ test "later on, a set-aside amendment is flagged on just what has come by a numb
   }
 }
 
-test "a set-aside amendment's flag never leaves a provision" (acts: List<Act>) {
-  history = timeline_of(acts, acts.map(_ => 0))
+test "a set-aside amendment's flag never leaves a provision" (sketches: Sketches) {
+  acts = undelayed_acts_for(sketches)
+  history = timeline_of(acts)
   last = Edition.new(history, day("2004-01-01"))
   for year in 2001..2004 {
     edition = Edition.new(history, day("{year}-01-01"))
@@ -338,12 +339,10 @@ test "a set-aside amendment's flag never leaves a provision" (acts: List<Act>) {
   }
 }
 
-type Lead = Int where 0 <= it <= 3
-
 test "no amendment lands on another provision than its number named when it was passed" (
-  acts: List<(Act, Lead)>,
+  sketches: Sketches,
 ) {
-  history = timeline_of(acts.map(each => each.0), acts.map(each => Int(each.1)))
+  history = timeline_of(acts_for(sketches))
   for index, amendment in history.amendments {
     if history.set_asides[index] is not none { continue }
     at_passing = history.laws[min(history.step_on(amendment.passed), index)]
@@ -358,9 +357,10 @@ test "no amendment lands on another provision than its number named when it was 
 }
 
 test "a set-aside amendment is flagged on the page of each provision that it names" (
-  acts: List<Act>,
+  sketches: Sketches,
 ) {
-  history = timeline_of(acts, acts.map(_ => 0))
+  acts = undelayed_acts_for(sketches)
+  history = timeline_of(acts)
   edition = Edition.new(history, day("2005-01-01"))
   for step in edition.set_aside {
     targets = history.maker_of(step).instructions.flat_map(each => each.targets())
@@ -376,15 +376,15 @@ test "a set-aside amendment is flagged on the page of each provision that it nam
 
 // No act names section 9, so its number is safe to cite beside the others.
 test "quoting citations and leaving them as they were makes no difference to them" (
-  timed: List<(Act, Lead)>,
-  cited: List<Address>,
+  sketches: Sketches,
+  cited: List<Aim>,
 ) {
-  (acts, leads) = (timed.map(each => each.0), timed.map(each => Int(each.1)))
-  quoted = "see " + cited.map(each => "[{written(each.path())}] ").join("") + "here"
+  acts = acts_for(sketches)
+  quoted = "see " + cited.map(each => "[{written(Model.new().aim(each))}] ").join("") + "here"
   section = "section 9\n {quoted} only"
-  unquoted = timeline_of(acts, leads, section, `in 9 replace "only" with "only"`)
+  unquoted = timeline_of(acts, section, `in 9 replace "only" with "only"`)
   for words in [quoted, "[9] {quoted}", "{quoted} [9]"] {
-    history = timeline_of(acts, leads, section, "in 9 replace \"{quoted}\" with \"{words}\"")
+    history = timeline_of(acts, section, "in 9 replace \"{quoted}\" with \"{words}\"")
     for year in 2001..=2004 { expect findings(history, year) == findings(unquoted, year) }
   }
 }
