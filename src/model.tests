@@ -4,7 +4,9 @@
 import ./edition { Edition }
 import ./helpers { day }
 import ./law { Id }
-import ./orders { Act, Address, Body, Order, first_provisions, parent, timeline_of, written }
+import ./orders {
+  Act, Address, Body, Name, Order, Place, first_provisions, parent, timeline_of, written,
+}
 import ./references { Verdict }
 import ./timeline { Timeline }
 import ./wording
@@ -12,6 +14,7 @@ import ./wording
 data Item {
   identity: Text,
   path: List<Int>,
+  heading: Text,
   name: Text,
   is_old: Bool = true,
   cites: List<Int>,
@@ -32,7 +35,14 @@ type Model { items: List<Item>, awaited: List<(Int, List<Int>)> = [] }
 data Refused {}
 
 fn items_of(path: Address, body: Body) -> List<Item> {
-  head = Item { identity: body.name, path, name: body.name, cites: body.cites }
+  head = Item {
+    identity: body.name,
+    path,
+    heading: "Of {body.name}",
+    name: body.name,
+    cites: body.cites,
+  }
+
   if not body.has_part { return [head] }
   [head] + items_of(path + [1], Body { name: "{body.name}p", cites: body.cites })
 }
@@ -58,16 +68,28 @@ fn Model.tie_citations(edit self) {
   }
 }
 
-// Returns the range of the one provision with this path and its subdivisions.
-fn Model.span(self, path: [Int]) -> (Int, Int) {
-  if @holders(path).size != 1 { fail Refused {} }
-  start = @items.find_where(item => item.path == path) else panic("it has a holder")
-  size = @items[start + 1..].find_where(item => item.path.size <= path.size)
+fn Item.words(self) -> Text {
+  "{@name} {if @is_old { "old" } else { "new" }} {written(@cites)}"
+}
+
+fn Item.is_named(self, name: Name) -> Bool {
+  if @path != name.path { return false }
+  quote = name.quote else return true
+  quote == @heading or "{@words()} ".starts_with("{quote} ")
+}
+
+// Returns the range of the one provision with this name and its subdivisions.
+fn Model.span(self, name: Name) -> (Int, Int) {
+  if @items.count(item => item.is_named(name)) != 1 { fail Refused {} }
+  start = @items.find_where(item => item.is_named(name)) else panic("there's one")
+  size = @items[start + 1..].find_where(item => item.path.size <= name.path.size)
   (start, if size is some(n) { start + 1 + n } else { @items.size })
 }
 
-fn Model.end_of_parent(self, path: [Int]) -> Int {
-  if path.size == 1 { @items.size } else { @span(parent(path)).1 }
+// Returns where a provision numbered `path` is to go.
+fn Model.position(self, place: Place, path: [Int]) -> Int {
+  (start, end) = @span(place.anchor(path) else return @items.size)
+  if place is :before(_) { start } else { end }
 }
 
 fn Model.repath(edit self, span: (Int, Int), to: [Int]) {
@@ -79,45 +101,46 @@ fn Model.put(edit self, at: Int, items: [Item]) { @items = @items[..at] + items 
 
 fn Model.obey(edit self, order: Order) {
   match order {
-    :insert(at, body) => @put(@end_of_parent(at), items_of(at, body))
-    :replace(at, body) => {
-      (start, end) = @span(at)
-      @items.remove_range(start + 1, end)
-      @put(start + 1, items_of(at, body)[1..])
-      @items[start] = Item {
-        ..@items[start],
-        name: body.name,
-        is_old: true,
-        cites: body.cites,
-        tie: none,
-      }
+    :insert(at, place, body) => @put(@position(place, at), items_of(at, body))
+    :replace(name, body) => {
+      (start, end) = @span(name)
+      var items = items_of(name.path, body)
+      Item { identity, answers, late_flags, .. } = @items[start]
+      items[0] = Item { ..items[0], identity, answers, late_flags }
+      @items.remove_range(start, end)
+      @put(start, items)
     }
-    :reword(at) => {
-      (start, end) = @span(at)
+    :reword(name) => {
+      (start, end) = @span(name)
       if @items[start..end].count(item => item.is_old) != 1 { fail Refused {} }
       for edit item in @items[start..end] { item.is_old = false }
     }
-    :repeal(at) => {
-      (start, end) = @span(at)
+    :retitle(name, heading) => {
+      at = @span(name).0
+      @items[at].heading = heading
+    }
+    :repeal(name) => {
+      (start, end) = @span(name)
       @items.remove_range(start, end)
     }
     :renumber(pairs) => {
       spans = pairs.map(pair => @span(pair.0))
       if Set.of(spans).size < spans.size { fail Refused {} }
-      for index, (at, label) in pairs {
-        for edit item in @items[spans[index].0..spans[index].1] { item.path[at.size - 1] = label }
+      for index, (name, label) in pairs {
+        (start, end) = spans[index]
+        for edit item in @items[start..end] { item.path[name.path.size - 1] = label }
       }
     }
-    :move(at, to) => @move(at, to)
+    :move(name, to, place) => @move(name, to, place)
   }
 }
 
-fn Model.move(edit self, from: [Int], to: [Int]) {
-  (start, end) = @span(from)
-  if to.size > 1 and start <= @span(parent(to)).0 < end { fail Refused {} }
+fn Model.move(edit self, name: Name, to: [Int], place: Place) {
+  (start, end) = @span(name)
+  if place.anchor(to) is some(anchor) and start <= @span(anchor).0 < end { fail Refused {} }
 
-  // The parent is found before the move, which may give its number a second holder.
-  var destination = @end_of_parent(to)
+  // The place is found before the move, which may give its number a second holder.
+  var destination = @position(place, to)
   @repath((start, end), to)
   if destination >= end { destination -= end - start }
   moved = copy @items[start..end]
@@ -131,7 +154,7 @@ fn Model.enact(edit self, act: Act) -> Bool {
   for order in act.orders {
     draft.obey(order) catch _ {
       for target in act.orders.flat_map(each => each.targets()) {
-        if @holders(target).is_empty() { @awaited.push((act.number, target)) }
+        if @holders(target.path).is_empty() { @awaited.push((act.number, target.path)) }
       }
 
       return false
@@ -177,8 +200,9 @@ type Lead = Int where 0 <= it <= 3
 type Strokes = List<Stroke> where 1 <= it.size <= 4
 type Stray = List<Label> where 1 <= it.size <= 3
 
-type Kind = insert | replace | reword | repeal | renumber | renumber_two | swap | move
-type Side = last | under
+type Kind = insert | replace | reword | retitle | repeal | renumber | renumber_two | swap | move
+type Side = last | under | inside | after | before
+type Quoting = nothing | number_alone | heading | first_word | all_words | wrong
 
 // `other` is the second provision to renumber, or the one that a place is given by.
 data Stroke {
@@ -191,39 +215,52 @@ data Stroke {
   has_part: Bool,
 }
 
-data Aim { pick: Pick, stray: Stray }
+data Aim { pick: Pick, stray: Stray, quoting: Quoting }
 type Pick = Int where 0 <= it <= 23
 
-fn Model.aim(self, aim: Aim) -> Address {
-  if aim.pick > 20 or @items.is_empty() { return aim.stray.map(label => Int(label)) }
-  @items[aim.pick % @items.size].path
+fn Model.aim(self, aim: Aim) -> Name {
+  if aim.pick > 20 or @items.is_empty() { return Name { path: aim.stray.map(label => Int(label)) } }
+  item = @items[aim.pick % @items.size]
+  quote: Text? = match aim.quoting {
+    :nothing | :number_alone => none
+    :heading => item.heading
+    :first_word => item.name
+    :all_words => item.words()
+    :wrong => ["old", "Of", "a"][aim.pick % 3]
+  }
+
+  Name { path: item.path, quote }
 }
 
 fn Model.order_for(self, stroke: Stroke, name: Str) -> Order {
   (subject, other) = (@aim(stroke.subject), @aim(stroke.other))
-  body = Body { name, cites: @aim(stroke.cites), has_part: stroke.has_part }
+  body = Body { name, cites: @aim(stroke.cites).path, has_part: stroke.has_part }
   label = Int(stroke.label)
-  to: Address = match stroke.side {
-    :last => [label]
-    :under => other + [label]
+  (to, place): (Address, Place) = match stroke.side {
+    :last => ([label], :unsaid)
+    :under => (other.path + [label], :unsaid)
+    :inside => (other.path + [label], :inside(other))
+    :after => (parent(other.path) + [label], :after(other))
+    :before => (parent(other.path) + [label], :before(other))
   }
 
-  own_label = subject[subject.size - 1]
+  own_label = subject.path[subject.path.size - 1]
   match stroke.kind {
-    :insert => :insert(to, body)
+    :insert => :insert(to, place, body)
     :replace => :replace(subject, body)
     :reword => :reword(subject)
+    :retitle => :retitle(subject, "On {name}")
     :repeal => :repeal(subject)
     :renumber => :renumber([(subject, label)])
     :renumber_two => :renumber([(subject, label), (other, own_label)])
     :swap => {
       sibling = own_label % 2 + 1
-      :renumber([(subject, sibling), (parent(subject) + [sibling], own_label)])
+      :renumber([(subject, sibling), (Name { path: parent(subject.path) + [sibling] }, own_label)])
     }
-    :move => if parent(to) == parent(subject) {
+    :move => if place is :unsaid and parent(to) == parent(subject.path) {
       :renumber([(subject, label)])
     } else {
-      :move(subject, to)
+      :move(subject, to, place)
     }
   }
 }
@@ -255,14 +292,10 @@ fn undelayed_acts_for(sketches: [Sketch]) -> List<Act> {
   acts_for(sketches.map(sketch => Sketch { ..sketch, lead: 0 }))
 }
 
-fn Item.text(self) -> Text {
-  "{written(@path)} {@name} {if @is_old { "old" } else { "new" }} {written(@cites)}"
-}
-
 fn expect_agreement(model: Model, edition: Edition) {
   in_force = edition.law.provisions.filter(each => each.is_in_force)
-  expect in_force.map(each => "{each.number} {wording.plain_text(each.wording)}")
-    == model.items.map(item => item.text())
+  expect in_force.map(each => "{each.number} {each.heading}: {wording.plain_text(each.wording)}")
+    == model.items.map(item => "{written(item.path)} {item.heading}: {item.words()}")
 
   for at, item in model.items {
     [reference] = edition.references_from(in_force[at].id) else panic("each has one citation")
@@ -380,7 +413,7 @@ test "quoting citations and leaving them as they were makes no difference to the
   cited: List<Aim>,
 ) {
   acts = acts_for(sketches)
-  quoted = "see " + cited.map(each => "[{written(Model.new().aim(each))}] ").join("") + "here"
+  quoted = "see " + cited.map(each => "[{written(Model.new().aim(each).path)}] ").join("") + "here"
   section = "section 9\n {quoted} only"
   unquoted = timeline_of(acts, section, `in 9 replace "only" with "only"`)
   for words in [quoted, "[9] {quoted}", "{quoted} [9]"] {

@@ -5,16 +5,23 @@ import ./timeline { Timeline }
 // A number's labels, so [1, 2] is 1(2).
 pub type Address = List<Int>
 
+// `quote` is meant to be its heading or its opening words.
+pub data Name { path: Address, quote: Text? = none }
+
+// With `unsaid`, a provision goes last under its parent.
+pub type Place = after(Name) | before(Name) | inside(Name) | unsaid
+
 // New wording. With `has_part` it has a subdivision (1), which cites the same number.
 pub data Body { name: Text, cites: Address, has_part: Bool = false }
 
 pub type Order =
-  | insert(Address, Body)
-  | replace(Address, Body)
-  | reword(Address)
-  | repeal(Address)
-  | renumber(List<(Address, Int)>)
-  | move(Address, to: Address)
+  | insert(Address, Place, Body)
+  | replace(Name, Body)
+  | reword(Name)
+  | retitle(Name, heading: Text)
+  | repeal(Name)
+  | renumber(List<(Name, Int)>)
+  | move(Name, to: Address, Place)
 
 pub data Act { number: Int, passed: Int, effective: Int, orders: List<Order> }
 
@@ -22,32 +29,56 @@ pub fn written(path: [Int]) -> Text { "{path[0]}" + path[1..].map(label => "({la
 
 pub fn parent(path: [Int]) -> Address { path[..path.size - 1] }
 
-// Returns the provisions that the order changes, or that it puts another under.
-pub fn Order.targets(self) -> List<Address> {
+// Returns the provision that one numbered `path` is to go beside or under.
+pub fn Place.anchor(self, path: [Int]) -> Name? {
   match self {
-    :insert(at, _) => if at.size == 1 { [] } else { [parent(at)] }
-    :replace(at, _) | :reword(at) | :repeal(at) => [at]
-    :renumber(pairs) => pairs.map(pair => pair.0)
-    :move(at, to) => if to.size == 1 { [at] } else { [at, parent(to)] }
+    :after(name) | :before(name) | :inside(name) => name
+    :unsaid => if path.size == 1 { none } else { Name { path: parent(path) } }
   }
 }
 
-// Every provision reads "NAME old [CITATION]", and has a name of its own.
+// Returns the provisions that the order changes, or that it puts another beside or under.
+pub fn Order.targets(self) -> List<Name> {
+  match self {
+    :insert(at, place, _) => if place.anchor(at) is some(anchor) { [anchor] } else { [] }
+    :replace(name, _) | :reword(name) | :retitle(name, _) | :repeal(name) => [name]
+    :renumber(pairs) => pairs.map(pair => pair.0)
+    :move(name, to, place) => if place.anchor(to) is some(anchor) { [name, anchor] } else { [name] }
+  }
+}
+
+fn Name.text(self) -> Text {
+  if @quote is some(quote) { "{written(@path)} \"{quote}\"" } else { written(@path) }
+}
+
+fn Place.text(self) -> Text {
+  match self {
+    :after(name) => " after {name.text()}"
+    :before(name) => " before {name.text()}"
+    :inside(name) => " in {name.text()}"
+    :unsaid => ""
+  }
+}
+
+// Every provision has a name of its own. It's headed "Of NAME", and reads "NAME old [CITATION]".
 fn Body.text(self, path: [Int]) -> Text {
-  text = "\n {@name} old [{written(@cites)}]"
+  text = ": Of {@name}\n {@name} old [{written(@cites)}]"
   if not @has_part { return text }
-  "{text}\nsection {written(path)}(1)\n {@name}p old [{written(@cites)}]"
+  "{text}\nsection {written(path)}(1): Of {@name}p\n {@name}p old [{written(@cites)}]"
 }
 
 fn Order.text(self) -> Text {
   match self {
-    :insert(at, body) => "insert {written(at)}{body.text(at)}"
-    :replace(at, body) => "replace {written(at)}{body.text(at)}"
-    :reword(at) => "in {written(at)} replace \"old\" with \"new\""
-    :repeal(at) => "repeal {written(at)}"
+    :insert(at, place, body) => "insert {written(at)}{place.text()}{body.text(at)}"
+    :replace(name, body) => "replace {name.text()}{body.text(name.path)}"
+    :reword(name) => "in {name.text()} replace \"old\" with \"new\""
+    :retitle(name, heading) => "retitle {name.text()}: {heading}"
+    :repeal(name) => "repeal {name.text()}"
     :renumber(pairs) => "renumber "
-      + pairs.map(((at, label)) => "{written(at)} as {written(parent(at) + [label])}").join(", ")
-    :move(at, to) => "renumber {written(at)} as {written(to)}"
+      + pairs
+        .map(((name, label)) => "{name.text()} as {written(parent(name.path) + [label])}")
+        .join(", ")
+    :move(name, to, place) => "renumber {name.text()} as {written(to)}{place.text()}"
   }
 }
 
