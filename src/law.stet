@@ -217,9 +217,17 @@ fn Law.renumber(edit self, pairs: [(Target, Number)], step: Step) {
     positions.push(at)
   }
 
-  for index, at in positions {
-    @give_number(at, @end_of(at), @provisions[at].number.relabeled(pairs[index].1), step)
+  // A subdivision that's renumbered along with its parent goes straight to the number it ends with.
+  var numbers = Map<Size, Number>()
+  for index, start in positions {
+    outer = copy (numbers.get(start) else @provisions[start].number)
+    to = outer.relabeled(pairs[index].1)
+    for at in start..@end_of(start) {
+      numbers[at] = (numbers.get(at) else @provisions[at].number).carried(outer, to)
+    }
   }
+
+  for at, number in numbers { @give_number(at, number, step) }
 }
 
 fn Law.move(edit self, target: Target, to: Number, place: Place, step: Step) {
@@ -230,7 +238,10 @@ fn Law.move(edit self, target: Target, to: Number, place: Place, step: Step) {
   }
 
   destination = @find_place(place)
-  @give_number(start, end, to, step)
+  for at in start..end {
+    @give_number(at, @provisions[at].number.carried(target.number, to), step)
+  }
+
   moved = copy @provisions[start..end]
   @provisions.remove_range(start, end)
   following =
@@ -239,12 +250,9 @@ fn Law.move(edit self, target: Target, to: Number, place: Place, step: Step) {
   @provisions.append(following)
 }
 
-fn Law.give_number(edit self, start: Size, end: Size, to: Number, step: Step) {
-  outer = @provisions[start].number
-  for at in start..end {
-    @provisions[at].edit_value(provision => {
-      from = replace(edit provision.number, provision.number.carried(outer, to))
-      if provision.is_in_force { provision.record(step, :renumbered(from)) }
-    })
-  }
+fn Law.give_number(edit self, at: Size, take number: Number, step: Step) {
+  @provisions[at].edit_value(provision => {
+    from = replace(edit provision.number, number)
+    if provision.is_in_force { provision.record(step, :renumbered(from)) }
+  })
 }

@@ -78,3 +78,8 @@ test "a provision remembers what shaped it" {
   expect law.provisions[2].history.map(mark => mark.change) == [:enacted, :repealed]
   expect law.provisions[3].history.size == 1
 }
+
+test "a subdivision that's renumbered along with its parent never has a number in between" {
+  law = amended(each("renumber 1 as 5, 1(a) as 1(c)", "renumber 1(a) as 1(c), 1 as 5"))
+  expect law.provisions[1].history.map(mark => "{mark.number}") == ["1(a)", "5(c)"]
+}

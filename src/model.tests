@@ -5,7 +5,7 @@ import ./edition { Edition }
 import ./helpers { day }
 import ./law { Id }
 import ./orders {
-  Act, Address, Body, Name, Order, Place, first_provisions, parent, timeline_of, written,
+  Act, Address, Body, Name, Order, Place, first_provisions, is_under, parent, timeline_of, written,
 }
 import ./references { Verdict }
 import ./timeline { Timeline }
@@ -30,7 +30,7 @@ data Item {
 type Tie = to(identity: Text) | waiting | lost
 
 // `awaited` has each set-aside act's targets that nothing had at its turn.
-type Model { items: List<Item>, awaited: List<(Int, List<Int>)> = [] }
+type Model { items: List<Item>, awaited: List<(Int, List<Int>)> = [], applied: List<Act> = [] }
 
 data Refused {}
 
@@ -49,7 +49,7 @@ fn items_of(path: Address, body: Body) -> List<Item> {
 
 fn Model.new() -> Model {
   var model = Model { items: first_provisions().flat_map(((path, body)) => items_of(path, body)) }
-  model.tie_citations()
+  model.tie_citations(_ => false)
   model
 }
 
@@ -57,12 +57,12 @@ fn Model.holders(self, path: [Int]) -> List<Text> {
   @items.filter(item => item.path == path).map(item => item.identity)
 }
 
-fn Model.tie_citations(edit self) {
+fn Model.tie_citations(edit self, is_in_doubt: fn(Address) -> Bool) {
   for at in 0..@items.size {
     if @items[at].tie is not none { continue }
     @items[at].tie = match @holders(@items[at].cites) {
       [] => :waiting
-      [identity] => :to(identity)
+      [identity] if not is_in_doubt(@items[at].cites) => :to(identity)
       else => :lost
     }
   }
@@ -148,24 +148,67 @@ fn Model.move(edit self, name: Name, to: [Int], place: Place) {
   @put(destination, moved)
 }
 
-// Returns false if the act is set aside.
-fn Model.enact(edit self, act: Act) -> Bool {
-  var draft = copy self
-  for order in act.orders {
-    draft.obey(order) catch _ {
-      for target in act.orders.flat_map(each => each.targets()) {
-        if @holders(target.path).is_empty() { @awaited.push((act.number, target.path)) }
-      }
+fn Order.takes_away(self, path: [Int]) -> Bool {
+  match self {
+    :replace(name, _) => is_under(path, name.path) and path != name.path
+    :repeal(name) | :move(name, _, _) => is_under(path, name.path)
+    :renumber(pairs) => pairs.any(pair => is_under(path, pair.0.path))
+    :insert(_, _, _) | :reword(_) | :retitle(_, _) => false
+  }
+}
 
-      return false
+fn Order.gives_out(self, path: [Int]) -> Bool {
+  match self {
+    :insert(at, _, _) | :move(_, at, _) => is_under(path, at)
+    :replace(name, body) => body.has_part and is_under(path, name.path + [1])
+    :renumber(pairs) => pairs.any(((name, label)) => is_under(path, parent(name.path) + [label]))
+    :repeal(_) | :reword(_) | :retitle(_, _) => false
+  }
+}
+
+// Rule 10, at the act's turn. Either its drafter didn't know that the number would be taken away,
+// or knew it as given out by an act that's still to come.
+fn Model.changes_hands(self, path: [Int], act: Act, all: [Act]) -> Bool {
+  unknown = @applied.filter(other => not other.is_known_to(act))
+  to_come = all.filter(other => other.effective > act.effective and other.is_known_to(act))
+  unknown.any(other => other.orders.any(order => order.takes_away(path)))
+    or to_come.any(other => other.orders.any(order => order.gives_out(path)))
+}
+
+// `done` has the act's own orders that have been carried out.
+fn Model.is_in_doubt(self, path: [Int], done: [Order], act: Act, all: [Act]) -> Bool {
+  not done.any(order => order.gives_out(path)) and @changes_hands(path, act, all)
+}
+
+fn Model.after(self, act: Act, all: [Act]) -> Model {
+  var draft = copy self
+  for place, order in act.orders {
+    for target in order.targets() {
+      if target.quote is none and @is_in_doubt(target.path, act.orders[..place], act, all) {
+        fail Refused {}
+      }
     }
 
+    draft.obey(order)
     draft.note_arrivals()
   }
 
-  draft.tie_citations()
+  draft.tie_citations(path => @is_in_doubt(path, act.orders, act, all))
   draft.spread_late_flags()
-  self = draft
+  draft.applied.push(act)
+  draft
+}
+
+// Returns false if the act is set aside.
+fn Model.enact(edit self, act: Act, all: [Act]) -> Bool {
+  self = @after(act, all) catch _ {
+    for target in act.orders.flat_map(each => each.targets()) {
+      if @holders(target.path).is_empty() { @awaited.push((act.number, target.path)) }
+    }
+
+    return false
+  }
+
   true
 }
 
@@ -190,13 +233,16 @@ fn Model.spread_late_flags(edit self) {
 
 // A random number seldom names anything in a deep statute. So what's generated is a sketch, whose
 // numbers are mostly picked from the provisions that the earlier acts have left.
-pub data Sketch { effective: Year, lead: Lead, strokes: Strokes }
-pub type Sketches = List<Sketch> where it.size <= 12
+pub data Sketches { acts: ActSketches, has_leads: Bool }
+type ActSketches = List<Sketch> where it.size <= 12
+
+// It's passed `lead` years before it takes effect, so one with a negative lead is retroactive.
+data Sketch { effective: Year, lead: Lead, strokes: Strokes }
 
 // With so few labels, instructions often meet.
 type Label = Int where 1 <= it <= 5
 type Year = Int where 2001 <= it <= 2004
-type Lead = Int where 0 <= it <= 3
+type Lead = Int where -3 <= it <= 3
 type Strokes = List<Stroke> where 1 <= it.size <= 4
 type Stray = List<Label> where 1 <= it.size <= 3
 
@@ -266,30 +312,31 @@ fn Model.order_for(self, stroke: Stroke, name: Str) -> Order {
 }
 
 // Returns the acts in the order that they apply.
-pub fn acts_for(sketches: [Sketch]) -> List<Act> {
-  var acts = List.filled_by(sketches.size, number => {
-    Sketch { effective, lead, .. } = sketches[number]
-    Act { number, passed: effective - lead, effective, orders: [] }
+pub fn Sketches.filled_in(self) -> List<Act> {
+  var acts = List.filled_by(@acts.size, number => {
+    Sketch { effective, lead, .. } = @acts[number]
+    Act {
+      number,
+      passed: if @has_leads { effective - lead } else { effective },
+      effective,
+      orders: [],
+    }
   })
 
   acts.sort_by(act => (act.effective, act.passed, act.number))
   var model = Model.new()
   for edit act in acts {
     var draft = copy model
-    for place, stroke in sketches[act.number].strokes {
+    for place, stroke in @acts[act.number].strokes {
       order = draft.order_for(stroke, "n{act.number}x{place}")
       draft.obey(order) catch _ {}
       act.orders.push(order)
     }
 
-    _ = model.enact(act)
+    _ = model.enact(act, [])
   }
 
   acts
-}
-
-fn undelayed_acts_for(sketches: [Sketch]) -> List<Act> {
-  acts_for(sketches.map(sketch => Sketch { ..sketch, lead: 0 }))
 }
 
 fn expect_agreement(model: Model, edition: Edition) {
@@ -317,13 +364,13 @@ fn expect_agreement(model: Model, edition: Edition) {
 test "the text, the set-aside amendments and the flagged references match the model" (
   sketches: Sketches,
 ) {
-  acts = undelayed_acts_for(sketches)
+  acts = sketches.filled_in()
   history = timeline_of(acts)
   var model = Model.new(), set_aside = List<Int>()
   for year in 2001..=2004 {
     expect_agreement(model, Edition.new(history, day("{year - 1}-12-31")))
     for act in acts {
-      if act.effective == year and not model.enact(act) { set_aside.push(act.number) }
+      if act.effective == year and not model.enact(act, acts) { set_aside.push(act.number) }
     }
 
     edition = Edition.new(history, day("{year}-01-01"))
@@ -337,12 +384,12 @@ test "the text, the set-aside amendments and the flagged references match the mo
 test "later on, a set-aside amendment is flagged on just what has come by a number that it missed" (
   sketches: Sketches,
 ) {
-  acts = undelayed_acts_for(sketches)
+  acts = sketches.filled_in()
   history = timeline_of(acts)
   var model = Model.new()
   for year in 2001..=2004 {
     for act in acts {
-      if act.effective == year { _ = model.enact(act) }
+      if act.effective == year { _ = model.enact(act, acts) }
     }
 
     edition = Edition.new(history, day("{year}-01-01"))
@@ -360,7 +407,7 @@ test "later on, a set-aside amendment is flagged on just what has come by a numb
 }
 
 test "a set-aside amendment's flag never leaves a provision" (sketches: Sketches) {
-  acts = undelayed_acts_for(sketches)
+  acts = sketches.filled_in()
   history = timeline_of(acts)
   last = Edition.new(history, day("2004-01-01"))
   for year in 2001..2004 {
@@ -375,7 +422,7 @@ test "a set-aside amendment's flag never leaves a provision" (sketches: Sketches
 test "no amendment lands on another provision than its number named when it was passed" (
   sketches: Sketches,
 ) {
-  history = timeline_of(acts_for(sketches))
+  history = timeline_of(sketches.filled_in())
   for index, amendment in history.amendments {
     if history.set_asides[index] is not none { continue }
     at_passing = history.laws[min(history.step_on(amendment.passed), index)]
@@ -392,7 +439,7 @@ test "no amendment lands on another provision than its number named when it was 
 test "a set-aside amendment is flagged on the page of each provision that it names" (
   sketches: Sketches,
 ) {
-  acts = undelayed_acts_for(sketches)
+  acts = sketches.filled_in()
   history = timeline_of(acts)
   edition = Edition.new(history, day("2005-01-01"))
   for step in edition.set_aside {
@@ -412,7 +459,7 @@ test "quoting citations and leaving them as they were makes no difference to the
   sketches: Sketches,
   cited: List<Aim>,
 ) {
-  acts = acts_for(sketches)
+  acts = sketches.filled_in()
   quoted = "see " + cited.map(each => "[{written(Model.new().aim(each).path)}] ").join("") + "here"
   section = "section 9\n {quoted} only"
   unquoted = timeline_of(acts, section, `in 9 replace "only" with "only"`)

@@ -29,6 +29,11 @@ pub fn written(path: [Int]) -> Text { "{path[0]}" + path[1..].map(label => "({la
 
 pub fn parent(path: [Int]) -> Address { path[..path.size - 1] }
 
+pub fn is_under(path: [Int], outer: [Int]) -> Bool { path.first_items(outer.size) == outer }
+
+// True if this act was law on the day that the other was passed.
+pub fn Act.is_known_to(self, other: Act) -> Bool { max(@passed, @effective) <= other.passed }
+
 // Returns the provision that one numbered `path` is to go beside or under.
 pub fn Place.anchor(self, path: [Int]) -> Name? {
   match self {
