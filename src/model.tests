@@ -18,19 +18,28 @@ data Item {
   name: Text,
   is_old: Bool = true,
   cites: List<Int>,
-  // It's none until the end of the act that writes the citation.
-  tie: Tie? = none,
+  // One for the section of the number cited, and for each level down to that number itself. There
+  // are none until the end of the act that writes the citation.
+  ties: List<Tie> = [],
   // The set-aside acts that were waiting for a number that it has been given.
   answers: Set<Int> = Set(),
   // Those acts, and the ones that a provision above it has answered.
   late_flags: Set<Int> = Set(),
 }
 
-// `waiting` is for a number that nothing had.
+// `waiting` is for a number that has never been used.
 type Tie = to(identity: Text) | waiting | lost
 
-// `awaited` has each set-aside act's targets that nothing had at its turn.
-type Model { items: List<Item>, awaited: List<(Int, List<Int>)> = [], applied: List<Act> = [] }
+type Model {
+  items: List<Item>,
+  // Each set-aside act's targets that nothing had at its turn.
+  awaited: List<(Int, Address)> = [],
+  applied: List<Act> = [],
+  // Every number that a provision has had.
+  used: Set<Address> = Set(),
+  // Those that a provision has come by through a renumbering.
+  renumbered_to: Set<Address> = Set(),
+}
 
 data Refused {}
 
@@ -49,6 +58,7 @@ fn items_of(path: Address, body: Body) -> List<Item> {
 
 fn Model.new() -> Model {
   var model = Model { items: first_provisions().flat_map(((path, body)) => items_of(path, body)) }
+  model.note_arrivals([])
   model.tie_citations(_ => false)
   model
 }
@@ -57,14 +67,34 @@ fn Model.holders(self, path: [Int]) -> List<Text> {
   @items.filter(item => item.path == path).map(item => item.identity)
 }
 
+fn Model.tie_to_holder(self, path: [Int]) -> Tie {
+  if @holders(path) is [identity] { :to(identity) } else { :lost }
+}
+
+fn Model.ties_for(self, item: Item, is_in_doubt: Bool) -> List<Tie> {
+  var ties = List<Tie>()
+  for level in 0..item.cites.size {
+    path = copy item.cites[..level + 1]
+    ties.push(match item.ties.get(level) {
+      some(:to(_) | :lost) => item.ties[level]
+      _ if not @used.has(path) => :waiting
+      none => if is_in_doubt and path == item.cites { :lost } else { @tie_to_holder(path) }
+      // The wait ends with the first act to use the number, which has to insert it under the parent
+      // that was meant.
+      some(:waiting) => {
+        has_its_parent = level == 0
+          or ties[level - 1] is :to(_) and ties[level - 1] == @tie_to_holder(parent(path))
+        if has_its_parent and not @renumbered_to.has(path) { @tie_to_holder(path) } else { :lost }
+      }
+    })
+  }
+
+  ties
+}
+
 fn Model.tie_citations(edit self, is_in_doubt: fn(Address) -> Bool) {
   for at in 0..@items.size {
-    if @items[at].tie is not none { continue }
-    @items[at].tie = match @holders(@items[at].cites) {
-      [] => :waiting
-      [identity] if not is_in_doubt(@items[at].cites) => :to(identity)
-      else => :lost
-    }
+    @items[at].ties = @ties_for(@items[at], is_in_doubt(@items[at].cites))
   }
 }
 
@@ -189,8 +219,9 @@ fn Model.after(self, act: Act, all: [Act]) -> Model {
       }
     }
 
+    before = copy draft.items
     draft.obey(order)
-    draft.note_arrivals()
+    draft.note_arrivals(before)
   }
 
   draft.tie_citations(path => @is_in_doubt(path, act.orders, act, all))
@@ -212,7 +243,14 @@ fn Model.enact(edit self, act: Act, all: [Act]) -> Bool {
   true
 }
 
-fn Model.note_arrivals(edit self) {
+fn Model.note_arrivals(edit self, before: [Item]) {
+  for item in @items {
+    @used.add(item.path)
+    if before.any(was => was.identity == item.identity and was.path != item.path) {
+      @renumbered_to.add(item.path)
+    }
+  }
+
   for (act, path) in @awaited {
     for edit item in @items {
       if item.path == path { item.answers.add(act) }
@@ -264,9 +302,12 @@ data Stroke {
 data Aim { pick: Pick, stray: Stray, quoting: Quoting }
 type Pick = Int where 0 <= it <= 23
 
-fn Model.aim(self, aim: Aim) -> Name {
+// Some picks go to a number that one of the act's own orders, in `done`, has given out.
+fn Model.aim(self, aim: Aim, done: [Order] = []) -> Name {
   if aim.pick > 20 or @items.is_empty() { return Name { path: aim.stray.map(label => Int(label)) } }
-  item = @items[aim.pick % @items.size]
+  own = @items.filter(item => done.any(order => order.gives_out(item.path)))
+  choices = if aim.pick > 12 and not own.is_empty() { own } else { @items }
+  item = choices[aim.pick % choices.size]
   quote: Text? = match aim.quoting {
     :nothing | :number_alone => none
     :heading => item.heading
@@ -278,9 +319,9 @@ fn Model.aim(self, aim: Aim) -> Name {
   Name { path: item.path, quote }
 }
 
-fn Model.order_for(self, stroke: Stroke, name: Str) -> Order {
-  (subject, other) = (@aim(stroke.subject), @aim(stroke.other))
-  body = Body { name, cites: @aim(stroke.cites).path, has_part: stroke.has_part }
+fn Model.order_for(self, stroke: Stroke, name: Str, done: [Order]) -> Order {
+  (subject, other) = (@aim(stroke.subject, done), @aim(stroke.other, done))
+  body = Body { name, cites: @aim(stroke.cites, done).path, has_part: stroke.has_part }
   label = Int(stroke.label)
   (to, place): (Address, Place) = match stroke.side {
     :last => ([label], :unsaid)
@@ -328,7 +369,7 @@ pub fn Sketches.filled_in(self) -> List<Act> {
   for edit act in acts {
     var draft = copy model
     for place, stroke in @acts[act.number].strokes {
-      order = draft.order_for(stroke, "n{act.number}x{place}")
+      order = draft.order_for(stroke, "n{act.number}x{place}", act.orders)
       draft.obey(order) catch _ {}
       act.orders.push(order)
     }
@@ -344,27 +385,25 @@ fn expect_agreement(model: Model, edition: Edition) {
   expect in_force.map(each => "{each.number} {each.heading}: {wording.plain_text(each.wording)}")
     == model.items.map(item => "{written(item.path)} {item.heading}: {item.words()}")
 
+  var identity_of = Map<Id, Text>()
+  for at, item in model.items { identity_of[in_force[at].id] = item.identity }
   for at, item in model.items {
     [reference] = edition.references_from(in_force[at].id) else panic("each has one citation")
     holders = model.holders(item.cites)
-    expect reference.holders.size == holders.size
+    expect "{reference.citation.number}" == written(item.cites)
+    expect reference.holders.map(id => identity_of[id]) == holders
     expect edition.is_twin(in_force[at].id) == (model.holders(item.path).size > 1)
-    match item.tie else panic("it was tied") {
-      :to(identity) => expect reference.is_flagged() == (holders != [identity])
-      :lost => expect reference.is_flagged()
-      // It may only pass for a provision that was inserted with that number.
-      :waiting => if reference.verdict() is :sound(id) {
-        first = (edition.provision(id) else panic("it's in force")).history[0]
-        expect first.change is :inserted and first.number == reference.citation.number
-      }
+    if item.ties.last() is some(:to(identity)) {
+      expect reference.is_flagged() == (holders != [identity])
+      meant = model.items.find_where(each => each.identity == identity)
+      expect reference.meant is some(id) and in_force.find_where(each => each.id == id) == meant
+    } else {
+      expect reference.is_flagged() and reference.meant is none
     }
   }
 }
 
-test "the text, the set-aside amendments and the flagged references match the model" (
-  sketches: Sketches,
-) {
-  acts = sketches.filled_in()
+pub fn expect_same_as_model(acts: [Act]) {
   history = timeline_of(acts)
   var model = Model.new(), set_aside = List<Int>()
   for year in 2001..=2004 {
@@ -377,6 +416,39 @@ test "the text, the set-aside amendments and the flagged references match the mo
     expect_agreement(model, edition)
     expect edition.set_aside.map(step => history.maker_of(step).number) == set_aside
   }
+}
+
+test "the text, the set-aside amendments and the flagged references match the model" (
+  sketches: Sketches,
+) {
+  expect_same_as_model(sketches.filled_in())
+}
+
+// The statute cites 4 and 2(1), which nothing has yet.
+fn each_contest_for_a_number(name: Str) -> Order {
+  (two, three, four) = (Name { path: [2] }, Name { path: [3] }, Name { path: [4] })
+  body = Body { name, cites: [4, 1] }
+  each(
+    Order.insert([4], :before(three), body),
+    Order.insert([4], :unsaid, Body { ..body, has_part: true }),
+    Order.insert([2, 1], :unsaid, body),
+    Order.repeal(four),
+    Order.renumber([(three, 4)]),
+    Order.renumber([(three, 4), (four, 3)]),
+    Order.renumber([(two, 3), (three, 2)]),
+  )
+}
+
+// Generated acts seldom do several things to one number that's being waited for.
+test "so do any three instructions that contend for a number, in one amendment or two" {
+  all: List<Order> = ["x", "y", "z"].map(name => each_contest_for_a_number(name))
+  split = each(1..=3)
+  var acts: List<Act> = [Act { number: 1, passed: 2001, effective: 2001, orders: all[..split] }]
+  if split < 3 {
+    acts.push(Act { number: 2, passed: 2002, effective: 2002, orders: all[split..] })
+  }
+
+  expect_same_as_model(acts)
 }
 
 // The flags that an act gets at its own turn are taken from the program, and have their own test

@@ -1,5 +1,5 @@
 // Checks each citation in force against the provision that it was written for.
-import ./law { Change, Id, Law, Provision }
+import ./law { Id, Law, Mark, Provision }
 import ./numbers { Number }
 import ./ties { Citation, Quoted }
 import ./timeline { Timeline }
@@ -62,12 +62,10 @@ fn Register.sole_holder(self, number: Number, step: Step) -> Id? {
   id
 }
 
-// Returns the step at which the number was first used, and what happened then.
-fn Register.first_use(self, number: Number) -> (Step, Change)? {
-  candidates = try @provisions.get(number)
-  marks = candidates.filter_map(each => each.history.first_where(mark => mark.number == number))
-  first = try marks.min_by(mark => mark.step)
-  (first.step, first.change)
+// Returns the mark with which each provision first got the number.
+fn Register.arrivals(self, number: Number) -> List<Mark> {
+  candidates = @provisions.get(number) else return []
+  candidates.filter_map(each => each.history.first_where(mark => mark.number == number))
 }
 
 // `is_crossed` says that the number changed hands between the two dates of the citing amendment.
@@ -75,12 +73,13 @@ fn Register.first_use(self, number: Number) -> (Step, Change)? {
 // A number that had never been used looks ahead, to the provision that's first inserted with it.
 // It can't have meant one that came by that number through a renumbering.
 fn Register.meant(self, number: Number, written: Step, is_crossed: Bool) -> Id? {
-  (step, change) = try @first_use(number)
+  arrivals = @arrivals(number)
+  step = (try arrivals.min_by(mark => mark.step)).step
   if step <= written {
     return if is_crossed { none } else { @sole_holder(number, written) }
   }
 
-  if change is not :inserted { return none }
+  if arrivals.any(mark => mark.step == step and mark.change is not :inserted) { return none }
   if number.parent() is some(parent)
       and (try @meant(parent, written, false)) != @sole_holder(parent, step) {
     return none

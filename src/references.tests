@@ -132,4 +132,10 @@ test "a reference can look ahead to an insertion, but not to a renumbering or a 
   expect verdicts("[2(b)]", ["renumber 2 as 3, 3 as 2", "insert 2(b): Oil\n New"]) == "maybe Oil"
 }
 
+test "nor to a renumbering that takes the place of an insertion in the same amendment" {
+  place = each("before 3", "after 3")
+  rest = each("renumber 4 as 3, 3 as 4", "repeal 4\nrenumber 3 as 4")
+  expect verdicts("[4]", ["insert 4 {place}: Tugs\n New\n{rest}"]) == "maybe Lights"
+}
+
 test "a repealed provision's references are gone" { expect verdicts("[9]", ["repeal 1"]) == "" }
