@@ -69,6 +69,13 @@ test "an ambiguous target is refused, unless a quote settles it" {
   ) fails :moved_into_itself(_)
 }
 
+test "a quote has to be whole words, so it can't pick out a provision that only starts alike" {
+  expect amended(each(`repeal 2 "Shin"`, `repeal 2 "Light"`, `repeal 1(a) "by d"`)) fails :missing(
+    _
+  )
+  expect outline(amended("repeal 1\ninsert 2\n Shiners\nrepeal 2 \"Shine\"")) == "2 Shiners"
+}
+
 test "a provision remembers what shaped it" {
   law = amended("in 1 replace \"day\" with \"dawn\"\nrepeal 1(b)\nrenumber 1 as 3\nrepeal 3")
   one_a = law.provisions[1].history

@@ -286,7 +286,7 @@ type Stray = List<Label> where 1 <= it.size <= 3
 
 type Kind = insert | replace | reword | retitle | repeal | renumber | renumber_two | swap | move
 type Side = last | under | inside | after | before
-type Quoting = nothing | number_alone | heading | first_word | all_words | wrong
+type Quoting = nothing | number_alone | heading | first_word | all_words | half_a_word | wrong
 
 // `other` is the second provision to renumber, or the one that a place is given by.
 data Stroke {
@@ -313,6 +313,7 @@ fn Model.aim(self, aim: Aim, done: [Order] = []) -> Name {
     :heading => item.heading
     :first_word => item.name
     :all_words => item.words()
+    :half_a_word => "{item.name} {if item.is_old { "ol" } else { "ne" }}"
     :wrong => ["old", "Of", "a"][aim.pick % 3]
   }
 

@@ -103,6 +103,17 @@ fn word_size(chars: [Char]) -> Size {
   }
 }
 
+// True if `words` is the plain text of the first few tokens, so that it doesn't end inside a word.
+pub fn opens_with(tokens: [Token], words: Str) -> Bool {
+  var rest = words
+  for token in tokens {
+    if rest.is_empty() { return true }
+    rest = rest.strip_prefix(token.text()) else return false
+  }
+
+  rest.is_empty()
+}
+
 // Returns each position at which `phrase` starts, even where two overlap.
 pub fn occurrences(tokens: [Token], phrase: [Token]) -> List<Size> {
   var starts = List<Size>()
