@@ -41,6 +41,11 @@
   with two provisions, no citation of that number is a correction.
 - A citation of a number that has never been used dangles until a provision is inserted with that
   number. If one comes by it through a renumbering, the reference stays flagged.
+- If an amendment renumbers a provision and then names or cites a subdivision by its new number, the
+  subdivision's old number is the one that mustn't have changed hands. If the provision whose
+  number it took over was named by a quote, the new number mustn't have either.
+- A retroactive amendment can cite a provision that's still to come. The reference passes only if
+  that's the first provision to have the number, and it still had it on the day of passing.
 - The subdivisions of a replaced provision are new provisions, so references to the old ones are
   flagged.
 - "twenty-five", "master's" and "1,500.50" are single words, and capitals matter.

@@ -75,3 +75,34 @@ test "a crossed number puts no doubt on a citation that's only quoted, or that's
   expect reference.meant == history.laws[0].provisions[0].id
   expect reference.is_flagged() != is_sound
 }
+
+// Amendment 1 swaps subsections 1(a) and 1(b) in 2005, and amendment 2 was passed before that.
+fn after_an_inner_swap(instructions: Str) -> Timeline {
+  Timeline.new(statute("section 1\n Pay\nsection 1(a)\n Tons\nsection 1(b)\n Days\nsection 2"), [
+    amendment(1, "2004-01-01", "2005-01-01", "renumber 1(a) as 1(b), 1(b) as 1(a)"),
+    amendment(2, "2003-01-01", "2006-01-01", instructions),
+  ])
+}
+
+test "renumbering its parent first doesn't settle a subdivision that changed hands" {
+  first = each("renumber 1 as 7", "renumber 1 as 7 after 2", "renumber 1 as 6\nrenumber 6 as 7")
+  expect ending(after_an_inner_swap("{first}\nrepeal 7(a)")) == "crossed"
+  expect ending(after_an_inner_swap("{first}\nrepeal 7(a) \"Days\"")).contains("7 Pay | 7(b) Tons")
+  history = after_an_inner_swap("{first}\nreplace 2\n [7(a)] of [7]")
+  expect references.at_step(history, 2).map(each => each.is_flagged()) == [true, false]
+}
+
+test "a subdivision isn't in doubt because of the provision that used to have its new number" {
+  history = after_an_inner_swap("insert 2(a)\n New\nrenumber 1 as 2, 2 as 1\nrepeal 1(a)")
+  expect ending(history) == "2 Pay | 2(b) Tons | 2(a) Days | 1 "
+}
+
+test "a retroactive citation of a provision that's still to come waits for the one that it saw" {
+  (meanwhile, is_sound) = each(("repeal 2", true), ("renumber 4 as 5\ninsert 4\n Newer", false))
+  history = Timeline.new(statute(sections), [
+    amendment(1, "2004-01-01", "2001-01-01", "replace 3\n See [4]"),
+    amendment(2, "2002-01-01", "2002-01-01", "insert 4\n New"),
+    amendment(3, "2003-01-01", "2003-01-01", meanwhile),
+  ])
+  expect references.at_step(history, each(2, 3))[0].is_flagged() != is_sound
+}

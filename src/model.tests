@@ -27,8 +27,9 @@ data Item {
   late_flags: Set<Int> = Set(),
 }
 
-// `waiting` is for a number that has never been used.
-type Tie = to(identity: Text) | waiting | lost
+// `waiting` is for a number that has never been used. It may be for one act in particular to
+// insert.
+type Tie = to(identity: Text) | waiting(for_act: Int?) | lost
 
 type Model {
   items: List<Item>,
@@ -59,7 +60,7 @@ fn items_of(path: Address, body: Body) -> List<Item> {
 fn Model.new() -> Model {
   var model = Model { items: first_provisions().flat_map(((path, body)) => items_of(path, body)) }
   model.note_arrivals([])
-  model.tie_citations(_ => false)
+  model.tie_citations(0, _ => none)
   model
 }
 
@@ -71,30 +72,32 @@ fn Model.tie_to_holder(self, path: [Int]) -> Tie {
   if @holders(path) is [identity] { :to(identity) } else { :lost }
 }
 
-fn Model.ties_for(self, item: Item, is_in_doubt: Bool) -> List<Tie> {
+// `doubt` is what a new citation gets if its number has changed hands, and has never been used.
+fn Model.ties_for(self, item: Item, act: Int, doubt: Tie?) -> List<Tie> {
   var ties = List<Tie>()
   for level in 0..item.cites.size {
     path = copy item.cites[..level + 1]
     ties.push(match item.ties.get(level) {
-      some(:to(_) | :lost) => item.ties[level]
-      _ if not @used.has(path) => :waiting
-      none => if is_in_doubt and path == item.cites { :lost } else { @tie_to_holder(path) }
+      none if path == item.cites and doubt is some(tie) => if @used.has(path) { :lost } else { tie }
+      none => if @used.has(path) { @tie_to_holder(path) } else { :waiting(none) }
       // The wait ends with the first act to use the number, which has to insert it under the parent
       // that was meant.
-      some(:waiting) => {
+      some(:waiting(for_act)) if @used.has(path) => {
         has_its_parent = level == 0
           or ties[level - 1] is :to(_) and ties[level - 1] == @tie_to_holder(parent(path))
-        if has_its_parent and not @renumbered_to.has(path) { @tie_to_holder(path) } else { :lost }
+        is_awaited = (for_act else act) == act and not @renumbered_to.has(path)
+        if has_its_parent and is_awaited { @tie_to_holder(path) } else { :lost }
       }
+      some(tie) => tie
     })
   }
 
   ties
 }
 
-fn Model.tie_citations(edit self, is_in_doubt: fn(Address) -> Bool) {
+fn Model.tie_citations(edit self, act: Int, doubt: fn(Address) -> Tie?) {
   for at in 0..@items.size {
-    @items[at].ties = @ties_for(@items[at], is_in_doubt(@items[at].cites))
+    @items[at].ties = @ties_for(@items[at], act, doubt(@items[at].cites))
   }
 }
 
@@ -196,18 +199,65 @@ fn Order.gives_out(self, path: [Int]) -> Bool {
   }
 }
 
+fn known_acts_to_come(act: Act, all: [Act]) -> List<Act> {
+  all.filter(other => other.effective > act.effective and other.is_known_to(act))
+}
+
 // Rule 10, at the act's turn. Either its drafter didn't know that the number would be taken away,
 // or knew it as given out by an act that's still to come.
 fn Model.changes_hands(self, path: [Int], act: Act, all: [Act]) -> Bool {
   unknown = @applied.filter(other => not other.is_known_to(act))
-  to_come = all.filter(other => other.effective > act.effective and other.is_known_to(act))
   unknown.any(other => other.orders.any(order => order.takes_away(path)))
-    or to_come.any(other => other.orders.any(order => order.gives_out(path)))
+    or known_acts_to_come(act, all).any(other => other.orders.any(order => order.gives_out(path)))
 }
 
-// `done` has the act's own orders that have been carried out.
-fn Model.is_in_doubt(self, path: [Int], done: [Order], act: Act, all: [Act]) -> Bool {
-  not done.any(order => order.gives_out(path)) and @changes_hands(path, act, all)
+// Returns what could become `path` when these pairs, which are all at one level, get their numbers.
+fn sources(path: Address, pairs: [(Name, Address)]) -> List<Address> {
+  carried =
+    pairs.filter(pair => is_under(path, pair.1)).map(((name, to)) => name.path + path[to.size..])
+  is_emptied = pairs.any(((name, _)) => name.quote is none and is_under(path, name.path))
+  if is_emptied { carried } else { carried + [path] }
+}
+
+fn Order.sources(self, path: Address) -> List<Address> {
+  var paths: List<Address> = [path]
+  match self {
+    :move(name, to, _) => paths = sources(path, [(name, to)])
+    :renumber(pairs) => for depth in 1..=path.size {
+      level = pairs
+        .filter(pair => pair.0.path.size == depth)
+        .map(((name, label)) => (name, parent(name.path) + [label]))
+      paths = paths.flat_map(each => sources(each, level))
+    }
+    else => if @takes_away(path) and @targets()[0].quote is none { paths.clear() }
+  }
+
+  paths
+}
+
+fn Order.spells_out(self, path: [Int]) -> Bool {
+  match self {
+    :insert(at, _, body) => path == at or body.has_part and path == at + [1]
+    :replace(name, body) => body.has_part and path == name.path + [1]
+    :move(_, to, _) => path == to
+    :renumber(pairs) => not @takes_away(parent(path))
+      and pairs.any(((name, label)) => path == parent(name.path) + [label])
+    :repeal(_) | :reword(_) | :retitle(_, _) => false
+  }
+}
+
+// A number that the act's own orders in `done` have given out is traced back through them, unless
+// the last to touch it spelled it out.
+fn Model.is_in_doubt(self, path: Address, done: [Order], act: Act, all: [Act]) -> Bool {
+  if not done.any(order => order.gives_out(path)) { return @changes_hands(path, act, all) }
+  for order in reverse done {
+    if order.spells_out(path) { return false }
+    if order.takes_away(path) { break }
+  }
+
+  var paths: List<Address> = [path]
+  for order in reverse done { paths = paths.flat_map(each => order.sources(each)) }
+  paths.any(each => @changes_hands(each, act, all))
 }
 
 fn Model.after(self, act: Act, all: [Act]) -> Model {
@@ -224,7 +274,13 @@ fn Model.after(self, act: Act, all: [Act]) -> Model {
     draft.note_arrivals(before)
   }
 
-  draft.tie_citations(path => @is_in_doubt(path, act.orders, act, all))
+  draft.tie_citations(act.number, path => {
+    if not @is_in_doubt(path, act.orders, act, all) { return none }
+    seen = known_acts_to_come(act, all)
+      .filter(other => other.orders.any(order => order.gives_out(path) or order.takes_away(path)))
+    if seen.last() is some(last) { Tie.waiting(last.number) } else { Tie.lost }
+  })
+
   draft.spread_late_flags()
   draft.applied.push(act)
   draft

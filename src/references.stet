@@ -68,31 +68,41 @@ fn Register.arrivals(self, number: Number) -> List<Mark> {
   candidates.filter_map(each => each.history.first_where(mark => mark.number == number))
 }
 
-// `is_crossed` says that the number changed hands between the two dates of the citing amendment.
-//
+// Returns the step at which the number was first used.
+fn Register.first_use(self, number: Number) -> Step? {
+  @arrivals(number).min_by(mark => mark.step)?.step
+}
+
 // A number that had never been used looks ahead, to the provision that's first inserted with it.
 // It can't have meant one that came by that number through a renumbering.
-fn Register.meant(self, number: Number, written: Step, is_crossed: Bool) -> Id? {
-  arrivals = @arrivals(number)
-  step = (try arrivals.min_by(mark => mark.step)).step
-  if step <= written {
-    return if is_crossed { none } else { @sole_holder(number, written) }
+fn Register.meant(self, number: Number, written: Step) -> Id? {
+  step = try @first_use(number)
+  if step <= written { return @sole_holder(number, written) }
+
+  if @arrivals(number).any(mark => mark.step == step and mark.change is not :inserted) {
+    return none
   }
 
-  if arrivals.any(mark => mark.step == step and mark.change is not :inserted) { return none }
   if number.parent() is some(parent)
-      and (try @meant(parent, written, false)) != @sole_holder(parent, step) {
+      and (try @meant(parent, written)) != @sole_holder(parent, step) {
     return none
   }
 
   @sole_holder(number, step)
 }
 
+// If the number changed hands between the two dates of the citing amendment, there's no telling,
+// unless its first holder was still to come and is the one that the drafter saw.
 fn Register.written_for(self, citation: Citation, timeline: Timeline) -> Id? {
-  is_crossed = citation.written > 0
-    and not citation.is_correction
-    and timeline.crossings[citation.written - 1].citations.has(citation.number)
-  @meant(citation.number, citation.written, is_crossed)
+  Citation { number, written, is_correction } = citation
+  if written > 0 and not is_correction {
+    crossed = timeline.crossings[written - 1]
+    if crossed.citations.has(number) and @first_use(number) != (try crossed.foreseen.get(number)) {
+      return none
+    }
+  }
+
+  @meant(number, written)
 }
 
 // Returns the number that a citation should have after a step, if it isn't the one that it has.

@@ -1,0 +1,114 @@
+// Checks for the harm that rule 10 is there to prevent, without looking at how it's worked out.
+// Each amendment is tried on the law that its drafter saw, to find what its numbers stood for.
+import ./acts { Target }
+import ./law { Law, Provision }
+import ./model { Sketches }
+import ./numbers { Number }
+import ./orders { Act, Body, Name, Order, timeline_of }
+import ./references
+import ./timeline { Timeline }
+
+// A provision's id depends on what was inserted before it, but where it came from doesn't.
+data Origin { step: Size, number: Number }
+
+fn origin(provision: Provision) -> Origin {
+  Origin { step: provision.history[0].step, number: provision.history[0].number }
+}
+
+fn named(law: Law, target: Target) -> List<Origin> {
+  law.provisions.filter(each => each.answers_to(target)).map(each => origin(each))
+}
+
+// Returns none if the amendments that the drafter knew of can't be applied by themselves.
+fn law_at_passing(history: Timeline, at: Size) -> Law? {
+  own = history.amendments[at]
+  var law = copy history.laws[0]
+  for index, other in history.amendments {
+    is_known = max(other.passed, other.effective) <= own.passed
+      and (index < at or other.effective > own.effective)
+    if not is_known or history.set_asides[index] is not none { continue }
+    for instruction in other.instructions {
+      law.apply(instruction, index + 1) catch _ { return none }
+    }
+  }
+
+  law
+}
+
+fn expect_meaning_kept(history: Timeline, at: Size) {
+  if history.set_asides[at] is not none { return }
+  var seen = law_at_passing(history, at) else return
+  var actual = copy history.laws[at]
+  for instruction in history.amendments[at].instructions {
+    for target in instruction.targets() {
+      if named(seen, target) is [meant] { expect named(actual, target) == [meant] }
+    }
+
+    seen.apply(instruction, at + 1) catch _ { return }
+    actual.apply(instruction, at + 1)
+  }
+
+  for step in at + 1..=history.amendments.size {
+    for reference in references.at_step(history, step) {
+      :sound(id) = reference.verdict() else continue
+      if reference.citation.written != at + 1 { continue }
+      if named(seen, Target { number: reference.citation.number }) is [meant] {
+        expect origin(history.latest(id)) == meant
+      }
+    }
+  }
+}
+
+test "no instruction lands on, and no reference passes for, what its drafter didn't mean" (
+  sketches: Sketches,
+) {
+  history = timeline_of(sketches.filled_in())
+  for at in 0..history.amendments.size { expect_meaning_kept(history, at) }
+}
+
+fn name(path: [Int]) -> Name { Name { path } }
+
+fn each_shuffle(label: Str) -> Order {
+  body = Body { name: label, cites: [2] }
+  each(
+    Order.renumber([(name([1, 1]), 2), (name([1, 2]), 1)]),
+    Order.renumber([(name([1]), 3), (name([3]), 1)]),
+    Order.renumber([(name([1]), 4)]),
+    Order.renumber([(Name { path: [1], quote: "a" }, 4)]),
+    Order.move(name([1, 1]), [4], :unsaid),
+    Order.insert([1], :unsaid, body),
+    Order.insert([4], :unsaid, Body { ..body, has_part: true }),
+    Order.renumber([(name([4]), 5)]),
+  )
+}
+
+// Generated acts seldom reach the same provision in the same few years.
+test "nor when it renumbers a provision while another amendment is shuffling it too" {
+  (passed, effective) = each((2001, 2004), (2004, 2001))
+  path: List<Int> = each([1, 1], [4], [4, 1])
+  last = each(
+    Order.retitle(name(path), "New"),
+    Order.insert([9], :unsaid, Body { name: "z", cites: path }),
+  )
+  history = timeline_of([
+    Act { number: 1, passed, effective, orders: [each_shuffle("x"), last] },
+    Act { number: 2, passed: 2002, effective: 2002, orders: [each_shuffle("y")] },
+  ])
+  for at in 0..2 { expect_meaning_kept(history, at) }
+}
+
+test "nor when it cites a number that's only used after it takes effect" {
+  citing = Order.replace(name([2]), Body { name: "z", cites: each([4], [4, 1], [1, 3]) })
+  (passed, effective) = each((2001, 2003), (2004, 2001))
+  history = timeline_of([
+    Act { number: 1, passed, effective, orders: [citing] },
+    Act { number: 2, passed: 2002, effective: 2002, orders: [each_shuffle("w")] },
+    Act {
+      number: 3,
+      passed: 2003,
+      effective: 2003,
+      orders: [each_shuffle("x"), each_shuffle("y")],
+    },
+  ])
+  for at in 0..3 { expect_meaning_kept(history, at) }
+}
