@@ -1,7 +1,7 @@
 // The statute as it stands at one step, and what each instruction does to it.
 import ./acts { Draft, Instruction, Passage, Place, Statute, Target }
 import ./numbers { Number }
-import ./wording { Step, Wording }
+import ./wording { Step, Token, Wording }
 
 // A provision keeps its id for life, whatever happens to its number.
 pub type Id = distinct Size
@@ -96,6 +96,8 @@ fn Law.find(self, target: Target) -> Size {
     result < @provisions.size and @provisions[result].answers_to(target)
   }
 
+  claim if succeeds { result == @position_of(target) }
+
   count = @provisions.count(provision => provision.answers_to(target))
   if count > 1 { fail Problem.ambiguous(target, count) }
   @provisions.find_where(provision => provision.answers_to(target))
@@ -110,12 +112,63 @@ fn Law.find_place(self, place: Place) -> Size {
   }
 }
 
+spec fn Law.position_of(self, target: Target) -> Int {
+  @provisions.find_where(provision => provision.answers_to(target)) else -1
+}
+
+// Returns the positions of the provision that answers to the target, and of its subdivisions.
+spec fn Law.extent_of(self, target: Target) -> (Int, Int) {
+  at = @provisions.find_where(provision => provision.answers_to(target)) else return (0, 0)
+  (at, @end_of(at))
+}
+
+spec fn times_among(provisions: [Frozen<Provision>], words: [Token]) -> Int {
+  provisions.sum(provision => wording.times_in(provision.wording, words))
+}
+
+spec fn Law.has_words_once(self, target: Target, words: [Token]) -> Bool {
+  (start, end) = @extent_of(target)
+  times_among(@provisions[start..end], words) == 1
+}
+
+spec fn Law.are_different(self, pairs: [(Target, Number)]) -> Bool {
+  every j in 0..pairs.size {
+    every i in 0..j { @position_of(pairs[i].0) != @position_of(pairs[j].0) }
+  }
+}
+
+spec fn Law.is_outside(self, place: Place, target: Target) -> Bool {
+  (start, end) = @extent_of(target)
+  not (place.anchor() is some(anchor) and start <= @position_of(anchor) < end)
+}
+
+// True if the instruction's targets are sound: nothing that it names is missing or ambiguous.
+pub spec fn Law.allows(self, instruction: Instruction) -> Bool {
+  if not every target in instruction.targets() { @has_just_one(target) } { return false }
+  match instruction {
+    :reword(target, words, _) => @has_words_once(target, words)
+    :renumber(pairs) => @are_different(pairs)
+    :move(target, _, place) => @is_outside(place, target)
+    :insert(_, _) | :replace(_, _) | :retitle(_, _) | :repeal(_) => true
+  }
+}
+
+// Returns none if the instruction is refused. Claims use this, since they can't edit a Law.
+pub fn Law.after(self, instruction: Instruction, step: Step) -> Law? {
+  var law = copy self
+  law.apply(instruction, step) catch _ { return none }
+  law
+}
+
 // A failure may leave the instruction half done, so the caller works on a copy.
 pub fn Law.apply(edit self, instruction: Instruction, step: Step) fails Problem {
   // It never guesses: each provision that the instruction names was there, and just once.
   claim if succeeds {
     every target in instruction.targets() { (old self).has_just_one(target) }
   }
+
+  // An instruction is carried out whenever its targets are sound.
+  claim succeeds == (old self).allows(instruction)
 
   match instruction {
     :insert(passage, place) => @add(@find_place(place), passage.drafts(), step, :inserted)
@@ -166,10 +219,14 @@ fn Law.replace(edit self, at: Size, passage: Passage, step: Step) {
 }
 
 fn Law.reword(edit self, target: Target, before: Wording, after: Wording, step: Step) {
+  claim succeeds == ((old self).has_just_one(target) and (old self).has_words_once(target, before))
+
   first = @find(target)
   var found = List<(Size, Size)>()
   for at in first..@end_of(first) {
-    for start in wording.occurrences(@provisions[at].wording, before) { found.push((at, start)) }
+    invariant found.size == times_among(@provisions[first..at], before)
+
+    found.append(wording.occurrences(@provisions[at].wording, before).map(start => (at, start)))
   }
 
   words = wording.plain_text(before)
@@ -210,6 +267,10 @@ fn Law.repeal(edit self, start: Size, end: Size, step: Step) {
 
 // Every target is found before any number changes, so that two provisions can swap.
 fn Law.renumber(edit self, pairs: [(Target, Number)], step: Step) {
+  claim succeeds
+    == ((every pair in pairs { (old self).has_just_one(pair.0) })
+      and (old self).are_different(pairs))
+
   var positions = List<Size>()
   for (target, _) in pairs {
     at = @find(target)
@@ -231,6 +292,11 @@ fn Law.renumber(edit self, pairs: [(Target, Number)], step: Step) {
 }
 
 fn Law.move(edit self, target: Target, to: Number, place: Place, step: Step) {
+  claim succeeds
+    == ((old self).has_just_one(target)
+      and (if place.anchor() is some(anchor) { (old self).has_just_one(anchor) })
+      and (old self).is_outside(place, target))
+
   start = @find(target)
   end = @end_of(start)
   if place.anchor() is some(anchor) and start <= @find(anchor) < end {

@@ -1,6 +1,6 @@
 // Applies the amendments in order, and keeps the law as it stood after each.
 import time { Date }
-import ./acts { Amendment, Statute }
+import ./acts { Amendment, Instruction, Statute }
 import ./concerns { LateConcern }
 import ./crossings { Crossings }
 import ./law { Id, Law, Problem, Provision }
@@ -55,7 +55,8 @@ pub fn Timeline.new(statute: Statute, take amendments: List<Amendment>) -> Timel
   // No amendment is dropped or repeated.
   claim is_permutation(result.amendments, old amendments)
 
-  // Each takes its turn on the law that the one before it left.
+  // Each takes its turn on the law that the one before it left, starting from the statute.
+  claim result.effective == statute.effective and identical(result.laws[0], Law.enacted(statute))
   claim result.crossings.size == result.amendments.size
   claim every i in 0..result.amendments.size {
     identical(
@@ -87,6 +88,25 @@ pub fn Timeline.new(statute: Statute, take amendments: List<Amendment>) -> Timel
   }
 }
 
+// Returns the law after all of the instructions, or none if one of them is refused.
+pub spec fn carried_out(law: Law, instructions: [Instruction], step: Step) -> Law? {
+  last = instructions.last() else return law
+  (try carried_out(law, instructions[..instructions.size - 1], step)).after(last, step)
+}
+
+// True if the instruction at `index` gets its turn, and has a target that's missing or ambiguous.
+pub spec fn is_refused(
+  amendment: Amendment,
+  index: Int,
+  before: Law,
+  crossed: Crossings,
+  step: Step,
+) -> Bool {
+  if not 0 <= index < amendment.instructions.size { return false }
+  law = carried_out(before, amendment.instructions[..index], step) else return false
+  crossed.targets.has(index) or not law.allows(amendment.instructions[index])
+}
+
 // Applies all of the amendment, or none of it.
 fn take_turn(
   before: Law,
@@ -94,10 +114,25 @@ fn take_turn(
   crossed: Crossings,
   step: Step,
 ) -> (Law, SetAside?) {
-  claim if result.1 is not none { identical(result.0, before) }
+  // It's set aside if an instruction is refused, and for no other reason.
+  claim (result.1 is not none) == any index in 0..amendment.instructions.size {
+    is_refused(amendment, index, before, crossed, step)
+  }
+
+  claim if result.1 is none {
+    carried_out(before, amendment.instructions, step) is some(law) and identical(result.0, law)
+  } else {
+    identical(result.0, before)
+  }
 
   var after = copy before
   for index, instruction in amendment.instructions {
+    invariant carried_out(before, amendment.instructions[..index], step) is some(law)
+      and identical(after, law)
+    invariant every earlier in 0..index {
+      not is_refused(amendment, earlier, before, crossed, step)
+    }
+
     {
       after.apply(instruction, step)
       if crossed.targets.get(index) is some(problem) { fail problem }

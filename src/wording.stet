@@ -114,8 +114,20 @@ pub fn opens_with(tokens: [Token], words: Str) -> Bool {
   rest.is_empty()
 }
 
+// Returns how often `phrase` occurs, counting any that overlap.
+pub spec fn times_in(tokens: [Token], phrase: [Token]) -> Int {
+  range_list(0, tokens.size - phrase.size + 1).count(start => occurs_at(tokens, phrase, start))
+}
+
+pub spec fn occurs_at(tokens: [Token], phrase: [Token], start: Int) -> Bool {
+  0 <= start <= tokens.size - phrase.size and tokens[start..start + phrase.size] == phrase
+}
+
 // Returns each position at which `phrase` starts, even where two overlap.
 pub fn occurrences(tokens: [Token], phrase: [Token]) -> List<Size> {
+  claim result.size == times_in(tokens, phrase)
+  claim every start in result { occurs_at(tokens, phrase, start) }
+
   var starts = List<Size>()
   for start in 0..tokens.size - phrase.size + 1 {
     if every i in 0..phrase.size { tokens[start + i] == phrase[i] } { starts.push(start) }
