@@ -2,8 +2,8 @@
 import time { Date }
 import ./comparison
 import ./edition { Edition }
-import ./law { Id, Provision }
 import ./numbers { Number }
+import ./provisions { Id }
 import ./references { Reference }
 import ./timeline { Timeline }
 import ./wording { Step }

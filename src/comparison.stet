@@ -1,7 +1,7 @@
 // What changed between an earlier day and the day shown. Provisions are matched by identity, so a
 // renumbered one is compared with itself.
 import ./edition { Edition }
-import ./law { Provision }
+import ./provisions { Provision }
 
 pub table Difference | sign: Str {
   unchanged          | " "

@@ -1,7 +1,8 @@
 // Works out where a clerk needs to be told that an amendment was set aside.
 import ./acts { Amendment }
-import ./law { Id, Law, Problem, Provision }
+import ./law { Law, Problem }
 import ./numbers { Number }
+import ./provisions { Id, Provision }
 import ./wording { Step }
 
 type Search { law: read Law, includes_former: Bool, ids: Set<Id> = Set() }

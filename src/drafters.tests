@@ -1,10 +1,11 @@
 // Checks for the harm that rule 10 is there to prevent, without looking at how it's worked out.
 // Each amendment is tried on the law that its drafter saw, to find what its numbers stood for.
 import ./acts { Target }
-import ./law { Law, Provision }
+import ./law { Law }
 import ./model { Sketches }
 import ./numbers { Number }
 import ./orders { Act, Body, Name, Order, timeline_of }
+import ./provisions { Provision }
 import ./references
 import ./timeline { Timeline }
 

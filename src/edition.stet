@@ -1,7 +1,8 @@
 // All that's known about the law on one day, worked out once for the screen to look up.
 import time { Date }
-import ./law { Id, Law, Provision }
+import ./law { Law }
 import ./numbers { Number }
+import ./provisions { Id, Provision }
 import ./references { Reference, at_step }
 import ./timeline { Timeline }
 import ./wording { Step }

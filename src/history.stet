@@ -2,8 +2,8 @@
 import time
 import extra/tui { Run }
 import ./acts { Amendment }
-import ./law { Change, Mark, Provision }
 import ./lines { Line, line, muted, strong }
+import ./provisions { Change, Mark, Provision }
 import ./timeline { Timeline }
 
 pub fn name(amendment: Amendment) -> Text { "No. {amendment.number}, {amendment.title}" }

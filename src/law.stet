@@ -1,37 +1,8 @@
 // The statute as it stands at one step, and what each instruction does to it.
 import ./acts { Draft, Instruction, Passage, Place, Statute, Target }
 import ./numbers { Number }
+import ./provisions { Id, Provision }
 import ./wording { Step, Token, Wording }
-
-// A provision keeps its id for life, whatever happens to its number.
-pub type Id = distinct Size
-
-pub type Change =
-  | enacted
-  | inserted
-  | replaced
-  | reworded
-  | retitled
-  | renumbered(from: Number)
-  | repealed
-
-// `number` is the one that the provision had after the change.
-pub data Mark { step: Step, change: Change, number: Number }
-
-// At `step`, citations of `numbers` took the place of a provision's citations from `start` to
-// `end`.
-pub data Splice { step: Step, start: Size, end: Size, numbers: List<Number> }
-
-pub data Provision {
-  id: Id,
-  number: Number,
-  heading: Text,
-  wording: Wording,
-  // How its citations came to be there, since the wording was last written whole.
-  splices: List<Frozen<Splice>>,
-  is_in_force: Bool = true,
-  history: List<Mark> = [],
-}
 
 // Provisions are in reading order, with subdivisions after their parent. One that's repealed stays
 // in its place, with no wording. Each is Frozen so that the steps can share it.
@@ -51,27 +22,8 @@ pub fn Law.empty() -> Law { Law { provisions: [] } }
 
 pub fn Law.enacted(statute: Statute) -> Law {
   var law = Law.empty()
-  law.add(0, statute.drafts, 0, :enacted)
+  law.add(0, statute.drafts, 0)
   law
-}
-
-pub fn Provision.answers_to(self, target: Target) -> Bool {
-  claim if result { @is_in_force and @number == target.number }
-  claim if @is_in_force and @number == target.number and target.quote is none { result }
-
-  if not @is_in_force or @number != target.number { return false }
-  quote = target.quote else return true
-  @heading == quote or wording.opens_with(@wording, quote)
-}
-
-// Returns none if it wasn't in force at that step.
-pub fn Provision.number_at(self, step: Step) -> Number? {
-  mark = try @history.last_where(mark => mark.step <= step)
-  if mark.change is :repealed { none } else { mark.number }
-}
-
-fn Provision.record(edit self, step: Step, take change: Change) {
-  @history.push(Mark { step, change, number: @number })
 }
 
 // Returns the position just past the last subdivision of the provision at `at`.
@@ -171,7 +123,7 @@ pub fn Law.apply(edit self, instruction: Instruction, step: Step) fails Problem 
   claim succeeds == (old self).allows(instruction)
 
   match instruction {
-    :insert(passage, place) => @add(@find_place(place), passage.drafts(), step, :inserted)
+    :insert(passage, place) => @add(@find_place(place), passage.drafts(), step)
     :replace(target, passage) => @replace(@find(target), passage, step)
     :reword(target, before, after) => @reword(target, before, after, step)
     :retitle(target, heading) => @retitle(@find(target), heading, step)
@@ -184,38 +136,22 @@ pub fn Law.apply(edit self, instruction: Instruction, step: Step) fails Problem 
   }
 }
 
-fn Law.add(edit self, at: Size, drafts: [Draft], step: Step, change: Change) {
+fn Law.add(edit self, at: Size, drafts: [Draft], step: Step) {
   first_id = @provisions.size
   following = @provisions.split_off(at)
   for offset, draft in drafts {
-    @provisions.push(Frozen.of(Provision {
-      id: Id(first_id + offset),
-      number: draft.number,
-      heading: draft.heading,
-      wording: draft.wording,
-      splices: written_whole(draft.wording, step),
-      history: [Mark { step, change, number: draft.number }],
-    }))
+    @provisions.push(Frozen.of(Provision.new(Id(first_id + offset), draft, step)))
   }
 
   @provisions.append(following)
-}
-
-fn written_whole(words: Wording, step: Step) -> List<Frozen<Splice>> {
-  [Frozen.of(Splice { step, start: 0, end: 0, numbers: wording.citations(words) })]
 }
 
 // The new subdivisions are new provisions, since nothing says that they match the old ones.
 fn Law.replace(edit self, at: Size, passage: Passage, step: Step) {
   end = @end_of(at)
   @repeal(at + 1, end, step)
-  @add(end, passage.subdivisions, step, :inserted)
-  @provisions[at].edit_value(provision => {
-    if not passage.head.heading.is_empty() { provision.heading = passage.head.heading }
-    provision.wording = passage.head.wording
-    provision.splices = written_whole(passage.head.wording, step)
-    provision.record(step, :replaced)
-  })
+  @add(end, passage.subdivisions, step)
+  @provisions[at].edit_value(provision => provision.replace(passage.head, step))
 }
 
 fn Law.reword(edit self, target: Target, before: Wording, after: Wording, step: Step) {
@@ -232,36 +168,18 @@ fn Law.reword(edit self, target: Target, before: Wording, after: Wording, step: 
   words = wording.plain_text(before)
   if found.size > 1 { fail Problem.words_ambiguous(target, words, found.size) }
   (at, start) = found.first() else fail Problem.words_missing(target, words)
-  @provisions[at].edit_value(provision => {
-    earlier = wording.citations(provision.wording[..start]).size
-    provision.splices.push(Frozen.of(Splice {
-      step,
-      start: earlier,
-      end: earlier + wording.citations(before).size,
-      numbers: wording.citations(after),
-    }))
-
-    provision.wording = wording.spliced(provision.wording, start, start + before.size, after)
-    provision.record(step, :reworded)
-  })
+  @provisions[at].edit_value(provision => provision.reword(start, start + before.size, after, step))
 }
 
 fn Law.retitle(edit self, at: Size, heading: Str, step: Step) {
-  @provisions[at].edit_value(provision => {
-    provision.heading = heading
-    provision.record(step, :retitled)
-  })
+  @provisions[at].edit_value(provision => provision.retitle(heading, step))
 }
 
 fn Law.repeal(edit self, start: Size, end: Size, step: Step) {
   for at in start..end {
-    if not @provisions[at].is_in_force { continue }
-    @provisions[at].edit_value(provision => {
-      provision.is_in_force = false
-      provision.wording.clear()
-      provision.splices.clear()
-      provision.record(step, :repealed)
-    })
+    if @provisions[at].is_in_force {
+      @provisions[at].edit_value(provision => provision.repeal(step))
+    }
   }
 }
 
@@ -316,9 +234,6 @@ fn Law.move(edit self, target: Target, to: Number, place: Place, step: Step) {
   @provisions.append(following)
 }
 
-fn Law.give_number(edit self, at: Size, take number: Number, step: Step) {
-  @provisions[at].edit_value(provision => {
-    from = replace(edit provision.number, number)
-    if provision.is_in_force { provision.record(step, :renumbered(from)) }
-  })
+fn Law.give_number(edit self, at: Size, number: Number, step: Step) {
+  @provisions[at].edit_value(provision => provision.renumber(number, step))
 }

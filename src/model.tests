@@ -3,10 +3,10 @@
 // to its provision when it's written. It shares no code with the program.
 import ./edition { Edition }
 import ./helpers { day }
-import ./law { Id }
 import ./orders {
   Act, Address, Body, Name, Order, Place, first_provisions, is_under, parent, timeline_of, written,
 }
+import ./provisions { Id }
 import ./references { Verdict }
 import ./timeline { Timeline }
 import ./wording

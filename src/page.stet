@@ -3,9 +3,9 @@ import extra/tui { Run, Style }
 import ./app { App }
 import ./comparison
 import ./history
-import ./law { Provision }
 import ./lines { Line, line, muted, note, plain, strong, warning }
 import ./markup { renumbered_style }
+import ./provisions { Provision }
 import ./redline { Hunk }
 import ./warnings
 

@@ -1,6 +1,7 @@
 // Checks each citation in force against the provision that it was written for.
-import ./law { Id, Law, Mark, Provision }
+import ./law { Law }
 import ./numbers { Number }
+import ./provisions { Id, Mark, Provision }
 import ./ties { Citation, Quoted }
 import ./timeline { Timeline }
 import ./wording { Step }

@@ -1,4 +1,5 @@
 import ./helpers { amendment, statute }
+import ./provisions { Id }
 
 // Applies each group of instructions a year after the last, to a statute whose section 1 has
 // `wording`, and describes the references that are left.

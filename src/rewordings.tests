@@ -1,7 +1,7 @@
 // Tries generated rewordings of a provision that's full of citations, while the sections that they
 // cite change numbers. The model follows README.md, and shares no code with the program.
 import ./helpers { amendment, statute }
-import ./law { Id }
+import ./provisions { Id }
 import ./references { Reference }
 import ./timeline { Timeline }
 

@@ -3,7 +3,8 @@ import time { Date }
 import ./acts { Amendment, Instruction, Statute }
 import ./concerns { LateConcern }
 import ./crossings { Crossings }
-import ./law { Id, Law, Problem, Provision }
+import ./law { Law, Problem }
+import ./provisions { Id, Provision }
 import ./wording { Step }
 
 // `concerns` has the provisions on which the amendment is flagged from its turn on.

@@ -2,9 +2,9 @@
 import extra/tui { Run, Style }
 import ./app { App }
 import ./comparison { Difference }
-import ./law { Id }
 import ./lines { muted, plain, strong, warning }
 import ./markup
+import ./provisions { Id }
 import ./wording
 
 // A selected provision that hadn't been enacted yet gets a row too, where it's going to be.

@@ -1,7 +1,8 @@
 // The words in which a clerk is told what's wrong.
 import ./edition { Edition }
 import ./history
-import ./law { Id, Problem, Provision }
+import ./law { Problem }
+import ./provisions { Id, Provision }
 import ./references { Reference }
 import ./timeline { Timeline }
 import ./wording { Step }

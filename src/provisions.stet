@@ -1,0 +1,107 @@
+// One section or subdivision, and each way that it can be changed.
+import ./acts { Draft, Target }
+import ./numbers { Number }
+import ./wording { Step, Wording }
+
+// A provision keeps its id for life, whatever happens to its number.
+pub type Id = distinct Size
+
+pub type Change =
+  | enacted
+  | inserted
+  | replaced
+  | reworded
+  | retitled
+  | renumbered(from: Number)
+  | repealed
+
+// `number` is the one that the provision had after the change.
+pub data Mark { step: Step, change: Change, number: Number }
+
+// At `step`, citations of `numbers` took the place of a provision's citations from `start` to
+// `end`.
+pub data Splice { step: Step, start: Size, end: Size, numbers: List<Number> }
+
+pub type Provision {
+  pub readonly id: Id,
+  pub readonly number: Number,
+  pub readonly heading: Text,
+  pub readonly wording: Wording,
+  // How its citations came to be there, since the wording was last written whole.
+  pub readonly splices: List<Frozen<Splice>>,
+  pub readonly is_in_force: Bool = true,
+  pub readonly history: List<Mark>,
+}
+
+pub fn Provision.new(id: Id, draft: Draft, step: Step) -> Provision {
+  change: Change = if step == 0 { :enacted } else { :inserted }
+  Provision {
+    id,
+    number: draft.number,
+    heading: draft.heading,
+    wording: draft.wording,
+    splices: written_whole(draft.wording, step),
+    history: [Mark { step, change, number: draft.number }],
+  }
+}
+
+pub fn Provision.answers_to(self, target: Target) -> Bool {
+  claim if result { @is_in_force and @number == target.number }
+  claim if @is_in_force and @number == target.number and target.quote is none { result }
+
+  if not @is_in_force or @number != target.number { return false }
+  quote = target.quote else return true
+  @heading == quote or wording.opens_with(@wording, quote)
+}
+
+// Returns none if it wasn't in force at that step.
+pub fn Provision.number_at(self, step: Step) -> Number? {
+  mark = try @history.last_where(mark => mark.step <= step)
+  if mark.change is :repealed { none } else { mark.number }
+}
+
+// With no heading in the draft, the old one stays.
+pub fn Provision.replace(edit self, draft: Draft, step: Step) {
+  if not draft.heading.is_empty() { @heading = draft.heading }
+  @wording = draft.wording
+  @splices = written_whole(draft.wording, step)
+  @history.push(Mark { step, change: :replaced, number: @number })
+}
+
+// Puts `words` in place of the tokens from `start` to `end`.
+pub fn Provision.reword(edit self, start: Size, end: Size, words: Wording, step: Step) {
+  earlier = wording.citations(@wording[..start]).size
+  @splices.push(Frozen.of(Splice {
+    step,
+    start: earlier,
+    end: earlier + wording.citations(@wording[start..end]).size,
+    numbers: wording.citations(words),
+  }))
+
+  @wording = wording.spliced(@wording, start, end, words)
+  @history.push(Mark { step, change: :reworded, number: @number })
+}
+
+pub fn Provision.retitle(edit self, heading: Str, step: Step) {
+  @heading = heading
+  @history.push(Mark { step, change: :retitled, number: @number })
+}
+
+pub fn Provision.repeal(edit self, step: Step) {
+  @is_in_force = false
+  @wording.clear()
+  @splices.clear()
+  @history.push(Mark { step, change: :repealed, number: @number })
+}
+
+// One that has been repealed goes along with its parent, but its history is over.
+pub fn Provision.renumber(edit self, take number: Number, step: Step) {
+  from = replace(edit @number, number)
+  if @is_in_force {
+    @history.push(Mark { step, change: :renumbered(from), number: @number })
+  }
+}
+
+fn written_whole(words: Wording, step: Step) -> List<Frozen<Splice>> {
+  [Frozen.of(Splice { step, start: 0, end: 0, numbers: wording.citations(words) })]
+}
