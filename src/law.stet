@@ -1,5 +1,5 @@
 // The statute as it stands at one step, and what each instruction does to it.
-import ./acts { Draft, Instruction, Passage, Place, Statute, Target }
+import ./acts { Draft, Instruction, Passage, Phrase, Place, Statute, Target }
 import ./numbers { Number }
 import ./provisions { Id, Provision }
 import ./wording { Step, Token, Wording }
@@ -148,19 +148,24 @@ fn Law.add(edit self, at: Size, drafts: [Draft], step: Step) {
 
 // The new subdivisions are new provisions, since nothing says that they match the old ones.
 fn Law.replace(edit self, at: Size, passage: Passage, step: Step) {
+  proved require at < @provisions.size and @provisions[at].is_in_force
+
   end = @end_of(at)
   @repeal(at + 1, end, step)
   @add(end, passage.subdivisions, step)
   @provisions[at].edit_value(provision => provision.replace(passage.head, step))
 }
 
-fn Law.reword(edit self, target: Target, before: Wording, after: Wording, step: Step) {
+fn Law.reword(edit self, target: Target, before: Phrase, after: Wording, step: Step) {
   claim succeeds == ((old self).has_just_one(target) and (old self).has_words_once(target, before))
 
   first = @find(target)
   var found = List<(Size, Size)>()
   for at in first..@end_of(first) {
     invariant found.size == times_among(@provisions[first..at], before)
+    invariant every each in found {
+      each.0 < @provisions.size and wording.occurs_at(@provisions[each.0].wording, before, each.1)
+    }
 
     found.append(wording.occurrences(@provisions[at].wording, before).map(start => (at, start)))
   }
@@ -172,6 +177,8 @@ fn Law.reword(edit self, target: Target, before: Wording, after: Wording, step: 
 }
 
 fn Law.retitle(edit self, at: Size, heading: Str, step: Step) {
+  proved require at < @provisions.size and @provisions[at].is_in_force
+
   @provisions[at].edit_value(provision => provision.retitle(heading, step))
 }
 

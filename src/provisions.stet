@@ -32,6 +32,24 @@ pub type Provision {
   pub readonly is_in_force: Bool = true,
   pub readonly history: List<Mark>,
 }
+  // The record of its citations never drifts from its wording.
+  claim replayed(@splices) == wording.cited(@wording)
+  // Its history ends where it stands now.
+  claim @history.last() is some(mark)
+    and if @is_in_force {
+      mark.change is not :repealed and mark.number == @number
+    } else {
+      mark.change is :repealed
+    }
+  claim @is_in_force or @wording.is_empty()
+
+// Returns the numbers that the splices leave cited, or none if one of them doesn't fit.
+pub spec fn replayed(splices: [Frozen<Splice>]) -> [Number]? {
+  last = splices.last() else return []
+  numbers = try replayed(splices[..splices.size - 1])
+  if not last.start <= last.end <= numbers.size { return none }
+  numbers[..last.start] + last.numbers + numbers[last.end..]
+}
 
 pub fn Provision.new(id: Id, draft: Draft, step: Step) -> Provision {
   change: Change = if step == 0 { :enacted } else { :inserted }
@@ -62,6 +80,8 @@ pub fn Provision.number_at(self, step: Step) -> Number? {
 
 // With no heading in the draft, the old one stays.
 pub fn Provision.replace(edit self, draft: Draft, step: Step) {
+  proved require @is_in_force
+
   if not draft.heading.is_empty() { @heading = draft.heading }
   @wording = draft.wording
   @splices = written_whole(draft.wording, step)
@@ -70,6 +90,8 @@ pub fn Provision.replace(edit self, draft: Draft, step: Step) {
 
 // Puts `words` in place of the tokens from `start` to `end`.
 pub fn Provision.reword(edit self, start: Size, end: Size, words: Wording, step: Step) {
+  proved require start < end <= @wording.size
+
   earlier = wording.citations(@wording[..start]).size
   @splices.push(Frozen.of(Splice {
     step,
@@ -83,6 +105,8 @@ pub fn Provision.reword(edit self, start: Size, end: Size, words: Wording, step:
 }
 
 pub fn Provision.retitle(edit self, heading: Str, step: Step) {
+  proved require @is_in_force
+
   @heading = heading
   @history.push(Mark { step, change: :retitled, number: @number })
 }

@@ -117,8 +117,13 @@ fn Register.corrected(self, citation: Citation, step: Step, timeline: Timeline) 
 
 // Returns one for each citation in the provision's wording.
 fn Register.citations_in(self, provision: Provision, timeline: Timeline) -> List<Citation> {
+  claim result.map(citation => citation.number) == wording.cited(provision.wording)
+
   var citations = List<Citation>()
-  for splice in provision.splices {
+  for at, splice in provision.splices {
+    invariant provisions.replayed(provision.splices[..at])
+      == citations.map(citation => citation.number)
+
     following = citations.split_off(splice.end)
     quoted = citations.split_off(splice.start)
       .map(citation => Quoted { citation, corrected: @corrected(citation, splice.step, timeline) })

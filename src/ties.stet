@@ -13,6 +13,19 @@ pub data Quoted { citation: Citation, corrected: Number? }
 
 // Returns a citation for each of `numbers`, which the new words cite.
 pub fn after_splice(quoted: [Quoted], numbers: [Number], step: Step) -> List<Citation> {
+  claim result.size == numbers.size
+  claim every at, citation in result { citation.number == numbers[at] }
+
+  // Each is one that was quoted, or else it's tied at this step.
+  claim every citation in result {
+    citation.written == step or any each in quoted { each.citation == citation }
+  }
+
+  // Citations that are quoted and left as they were keep their ties.
+  claim if quoted.map(each => each.citation.number) == numbers {
+    result == quoted.map(each => each.citation)
+  }
+
   if quoted.is_empty() {
     return numbers.map(number => Citation { number, written: step })
   }
@@ -41,17 +54,54 @@ type Rewording {
   successors: List<Size?>,
 }
 
+// Returns the positions of `number` from `start` on, with the first of them last.
+spec fn stacked(numbers: [Number], number: Number, start: Int) -> [Int] {
+  decreases numbers.size - start
+  claim every i in result { 0 <= i < numbers.size and numbers[i] == number }
+
+  if not 0 <= start < numbers.size { return [] }
+  later = stacked(numbers, number, start + 1)
+  if numbers[start] == number { later + [start] } else { later }
+}
+
 // Returns where each of `numbers` is among `others`, with repeats taken in order.
 fn pair_off(numbers: [Number], others: [Number]) -> List<Size?> {
+  claim result.size == numbers.size
+  claim every at, partner in result {
+    if partner is some(i) { i < others.size and others[i] == numbers[at] }
+  }
+
+  claim if numbers == others {
+    every at, partner in result { partner == at }
+  }
+
   var unpaired = Map<Number, List<Size>>(), partners = List<Size?>()
-  for at, number in reverse others { unpaired.get_or_insert(number, []).push(at) }
-  for number in numbers { partners.push(unpaired.get_or_insert(number, []).pop()) }
+  for at, number in reverse others {
+    invariant every each: Number { (unpaired.get(each) else []) == stacked(others, each, at) }
+
+    unpaired.get_or_insert(number, []).push(at)
+  }
+
+  for at, number in numbers {
+    invariant every each: Number {
+      every i in unpaired.get(each) else [] { i < others.size and others[i] == each }
+    }
+
+    invariant if numbers == others {
+      every each: Number { (unpaired.get(each) else []) == stacked(others, each, at) }
+    }
+
+    partners.push(unpaired.get_or_insert(number, []).pop())
+  }
+
   partners
 }
 
 // Returns the positions of the new citations that are corrections. One can reveal another: where
 // "[2] [3] [4]" becomes "[3] [4] [5]", the old [3] has only gone if the new [3] corrects the [2].
 fn Rewording.corrections(self) -> Set<Size> {
+  claim every at in result { not @is_in_place(at) }
+
   positions = List.filled_by(@numbers.size, at => at).group_by(at => @numbers[at])
   var found = Set<Size>()
   loop {

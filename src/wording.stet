@@ -31,7 +31,14 @@ pub fn excerpt(tokens: [Token], start: Int, end: Size) -> Text {
   "{before}{text.trim()}{after}"
 }
 
+// Returns the numbers that are cited, in order.
+pub spec fn cited(tokens: [Token]) -> [Number] {
+  tokens.filter_map(token => if token is :citation(number) { number } else { none })
+}
+
 pub fn citations(tokens: [Token]) -> List<Number> {
+  claim result == cited(tokens)
+
   tokens.filter_map(token => if token is :citation(number) { number } else { none })
 }
 
@@ -138,6 +145,8 @@ pub fn occurrences(tokens: [Token], phrase: [Token]) -> List<Size> {
 
 // Puts `words` in place of the tokens from `start` to `end`, and closes up any gap that's left.
 pub fn spliced(tokens: [Token], start: Size, end: Size, words: [Token]) -> Wording {
+  claim cited(result) == cited(tokens[..start]) + cited(words) + cited(tokens[end..])
+
   var before = copy tokens[..start], after = tokens[end..]
   first = words.first() else after.first()
   if before.last() is some(:space) and (first is none or first is some(next) and hugs_left(next)) {
