@@ -2,7 +2,7 @@
 import ./acts { Amendment }
 import ./law { Law, Problem }
 import ./numbers { Number }
-import ./provisions { Id, Provision }
+import ./provisions { Id }
 import ./wording { Step }
 
 type Search { law: read Law, includes_former: Bool, ids: Set<Id> = Set() }
@@ -32,10 +32,10 @@ fn suggests_old_numbers(problem: Problem) -> Bool {
 // If nothing has the number now, this adds whatever used to, and tries the parent's number too,
 // since that's where a clerk would look.
 fn Search.add(edit self, number: Number, with_subdivisions: Bool = false) {
-  is_used = @law.provisions.any(provision => holds(provision, number))
+  is_used = @law.provisions.any(provision => provision.holds(number))
   for at, provision in @law.provisions {
     is_match = if is_used and not @includes_former {
-      holds(provision, number)
+      provision.holds(number)
     } else {
       provision.history.any(mark => mark.number == number)
     }
@@ -46,10 +46,6 @@ fn Search.add(edit self, number: Number, with_subdivisions: Bool = false) {
   }
 
   if not is_used and number.parent() is some(parent) { @add(parent) }
-}
-
-fn holds(provision: Provision, number: Number) -> Bool {
-  provision.is_in_force and provision.number == number
 }
 
 // The amendment that was set aside at step `turn` concerns a provision from the later step `since`.
@@ -68,7 +64,7 @@ pub fn late(
   for index, amendment in amendments {
     if was_applied(index) { continue }
     for target in amendment.instructions.flat_map(each => each.targets()) {
-      if laws[index].provisions.any(provision => holds(provision, target.number)) { continue }
+      if laws[index].provisions.any(provision => provision.holds(target.number)) { continue }
       awaited.get_or_insert(target.number, []).push(index + 1)
     }
   }

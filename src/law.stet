@@ -7,6 +7,10 @@ import ./wording { Step, Token, Wording }
 // Provisions are in reading order, with subdivisions after their parent. One that's repealed stays
 // in its place, with no wording. Each is Frozen so that the steps can share it.
 pub type Law { pub readonly provisions: List<Frozen<Provision>> }
+  // The ids count up from 0 and none is shared, so a law that's no smaller has lost no provision.
+  claim every id: Id {
+    @provisions.count(each => each.id == id) == if id.value < @provisions.size { 1 } else { 0 }
+  }
 
 // Why an instruction can't be carried out.
 pub type Problem =
@@ -21,9 +25,45 @@ pub type Problem =
 pub fn Law.empty() -> Law { Law { provisions: [] } }
 
 pub fn Law.enacted(statute: Statute) -> Law {
+  claim result.is_as_of(0)
+
   var law = Law.empty()
   law.add(0, statute.drafts, 0)
   law
+}
+
+pub spec fn Law.is_as_of(self, step: Int) -> Bool {
+  every each in @provisions { each.is_as_of(step) }
+}
+
+// True if the provision with this id is in force with this number.
+pub spec fn Law.gives(self, id: Id, number: Number) -> Bool {
+  any each in @provisions { each.id == id and each.holds(number) }
+}
+
+// Returns 1 if the history of the provision with this id says that it had the number at `step`.
+pub spec fn tally(provisions: [Frozen<Provision>], id: Id, number: Number, step: Step) -> Int {
+  provisions.count(each => each.id == id and each.number_at(step) == number)
+}
+
+// True if the changes since `earlier` were all made at `step`. They've removed no provision, and
+// haven't altered the record of who had which number before.
+pub spec fn Law.follows(self, earlier: Law, step: Step) -> Bool {
+  @provisions.size >= earlier.provisions.size
+    and (if earlier.is_as_of(step) { @is_as_of(step) })
+    and every past in 0..step {
+      every id: Id {
+        every number: Number {
+          tally(@provisions, id, number, past) == tally(earlier.provisions, id, number, past)
+        }
+      }
+    }
+}
+
+pub proof fn ids_differ(law: Law) {
+  claim every j in 0..law.provisions.size {
+    every i in 0..j { law.provisions[i].id != law.provisions[j].id }
+  }
 }
 
 // Returns the position just past the last subdivision of the provision at `at`.
@@ -121,6 +161,7 @@ pub fn Law.apply(edit self, instruction: Instruction, step: Step) fails Problem 
 
   // An instruction is carried out whenever its targets are sound.
   claim succeeds == (old self).allows(instruction)
+  claim @follows(old self, step)
 
   match instruction {
     :insert(passage, place) => @add(@find_place(place), passage.drafts(), step)
@@ -137,6 +178,8 @@ pub fn Law.apply(edit self, instruction: Instruction, step: Step) fails Problem 
 }
 
 fn Law.add(edit self, at: Size, drafts: [Draft], step: Step) {
+  claim @follows(old self, step)
+
   first_id = @provisions.size
   following = @provisions.split_off(at)
   for offset, draft in drafts {
@@ -149,6 +192,7 @@ fn Law.add(edit self, at: Size, drafts: [Draft], step: Step) {
 // The new subdivisions are new provisions, since nothing says that they match the old ones.
 fn Law.replace(edit self, at: Size, passage: Passage, step: Step) {
   proved require at < @provisions.size and @provisions[at].is_in_force
+  claim @follows(old self, step)
 
   end = @end_of(at)
   @repeal(at + 1, end, step)
@@ -158,6 +202,7 @@ fn Law.replace(edit self, at: Size, passage: Passage, step: Step) {
 
 fn Law.reword(edit self, target: Target, before: Phrase, after: Wording, step: Step) {
   claim succeeds == ((old self).has_just_one(target) and (old self).has_words_once(target, before))
+  claim @follows(old self, step)
 
   first = @find(target)
   var found = List<(Size, Size)>()
@@ -178,12 +223,17 @@ fn Law.reword(edit self, target: Target, before: Phrase, after: Wording, step: S
 
 fn Law.retitle(edit self, at: Size, heading: Str, step: Step) {
   proved require at < @provisions.size and @provisions[at].is_in_force
+  claim @follows(old self, step)
 
   @provisions[at].edit_value(provision => provision.retitle(heading, step))
 }
 
 fn Law.repeal(edit self, start: Size, end: Size, step: Step) {
+  claim @follows(old self, step)
+
   for at in start..end {
+    invariant @follows(old self, step)
+
     if @provisions[at].is_in_force {
       @provisions[at].edit_value(provision => provision.repeal(step))
     }
@@ -195,6 +245,7 @@ fn Law.renumber(edit self, pairs: [(Target, Number)], step: Step) {
   claim succeeds
     == ((every pair in pairs { (old self).has_just_one(pair.0) })
       and (old self).are_different(pairs))
+  claim @follows(old self, step)
 
   var positions = List<Size>()
   for (target, _) in pairs {
@@ -221,6 +272,7 @@ fn Law.move(edit self, target: Target, to: Number, place: Place, step: Step) {
     == ((old self).has_just_one(target)
       and (if place.anchor() is some(anchor) { (old self).has_just_one(anchor) })
       and (old self).is_outside(place, target))
+  claim @follows(old self, step)
 
   start = @find(target)
   end = @end_of(start)
@@ -230,8 +282,17 @@ fn Law.move(edit self, target: Target, to: Number, place: Place, step: Step) {
 
   destination = @find_place(place)
   for at in start..end {
+    invariant @follows(old self, step)
+
     @give_number(at, @provisions[at].number.carried(target.number, to), step)
   }
+
+  @shift(start, end, destination)
+}
+
+// Takes out the provisions from `start` to `end`, and puts them before the one at `destination`.
+fn Law.shift(edit self, start: Size, end: Size, destination: Size) {
+  claim is_permutation(@provisions, old @provisions)
 
   moved = copy @provisions[start..end]
   @provisions.remove_range(start, end)
@@ -242,5 +303,7 @@ fn Law.move(edit self, target: Target, to: Number, place: Place, step: Step) {
 }
 
 fn Law.give_number(edit self, at: Size, number: Number, step: Step) {
+  claim @follows(old self, step)
+
   @provisions[at].edit_value(provision => provision.renumber(number, step))
 }

@@ -63,6 +63,8 @@ pub fn Provision.new(id: Id, draft: Draft, step: Step) -> Provision {
   }
 }
 
+pub fn Provision.holds(self, number: Number) -> Bool { @is_in_force and @number == number }
+
 pub fn Provision.answers_to(self, target: Target) -> Bool {
   claim if result { @is_in_force and @number == target.number }
   claim if @is_in_force and @number == target.number and target.quote is none { result }
@@ -76,6 +78,13 @@ pub fn Provision.answers_to(self, target: Target) -> Bool {
 pub fn Provision.number_at(self, step: Step) -> Number? {
   mark = try @history.last_where(mark => mark.step <= step)
   if mark.change is :repealed { none } else { mark.number }
+}
+
+// True if its history is in order, and has nothing from after `step`.
+pub spec fn Provision.is_as_of(self, step: Int) -> Bool {
+  every j, mark in @history {
+    mark.step <= step and every i in 0..j { @history[i].step <= mark.step }
+  }
 }
 
 // With no heading in the draft, the old one stays.

@@ -4,6 +4,7 @@ import ./acts { Amendment, Instruction, Statute }
 import ./concerns { LateConcern }
 import ./crossings { Crossings }
 import ./law { Law, Problem }
+import ./numbers { Number }
 import ./provisions { Id, Provision }
 import ./wording { Step }
 
@@ -30,6 +31,30 @@ pub type Timeline {
   claim every i in 0..@amendments.size {
     if @set_asides[i] is not none { identical(@laws[i + 1], @laws[i]) }
   }
+  // No step removes a provision, or rewrites its history.
+  claim every i in 0..@amendments.size { @laws[i + 1].follows(@laws[i], i + 1) }
+  claim every step, law in @laws { law.is_as_of(step) }
+
+// A provision that's there at one step is there at every later one.
+pub proof fn no_provision_is_lost(timeline: Timeline, past: Step, step: Step) {
+  require past <= step <= timeline.amendments.size
+  claim every was in timeline.laws[past].provisions {
+    any provision in timeline.laws[step].provisions { provision.id == was.id }
+  }
+
+  prove every later in past..=step {
+    timeline.laws[later].provisions.size >= timeline.laws[past].provisions.size
+  }
+}
+
+// At any step, the provisions' histories say truly which of them had a number at an earlier one.
+pub proof fn history_is_true(timeline: Timeline, past: Step, step: Step, id: Id, number: Number) {
+  require past <= step <= timeline.amendments.size
+  claim (law.tally(timeline.laws[step].provisions, id, number, past) > 0)
+    == timeline.laws[past].gives(id, number)
+
+  if past < step { history_is_true(timeline, past, step - 1, id, number) }
+}
 
 // Rule 2 in NOTES.md.
 spec fn may_come_before(a: Amendment, b: Amendment) -> Bool {
@@ -126,10 +151,13 @@ fn take_turn(
     identical(result.0, before)
   }
 
+  claim result.0.follows(before, step)
+
   var after = copy before
   for index, instruction in amendment.instructions {
     invariant carried_out(before, amendment.instructions[..index], step) is some(law)
       and identical(after, law)
+    invariant after.follows(before, step)
     invariant every earlier in 0..index {
       not is_refused(amendment, earlier, before, crossed, step)
     }
