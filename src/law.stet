@@ -36,6 +36,11 @@ pub spec fn Law.is_as_of(self, step: Int) -> Bool {
   every each in @provisions { each.is_as_of(step) }
 }
 
+// Returns the provisions in force that have the number.
+pub spec fn Law.holders(self, number: Number) -> [Id] {
+  @provisions.filter(each => each.holds(number)).map(each => each.id)
+}
+
 // True if the provision with this id is in force with this number.
 pub spec fn Law.gives(self, id: Id, number: Number) -> Bool {
   any each in @provisions { each.id == id and each.holds(number) }

@@ -65,6 +65,10 @@ pub fn Provision.new(id: Id, draft: Draft, step: Step) -> Provision {
 
 pub fn Provision.holds(self, number: Number) -> Bool { @is_in_force and @number == number }
 
+pub spec fn Provision.has_had(self, number: Number) -> Bool {
+  any mark in @history { mark.number == number }
+}
+
 pub fn Provision.answers_to(self, target: Target) -> Bool {
   claim if result { @is_in_force and @number == target.number }
   claim if @is_in_force and @number == target.number and target.quote is none { result }

@@ -1,5 +1,7 @@
 // Checks each citation in force against the provision that it was written for.
-import ./law { Law }
+part proofs/references
+
+import ./law { Law, ids_differ }
 import ./numbers { Number }
 import ./provisions { Id, Mark, Provision }
 import ./ties { Citation, Quoted }
@@ -39,21 +41,54 @@ pub fn Reference.verdict(self) -> Verdict {
 pub fn Reference.is_flagged(self) -> Bool { @verdict() is not :sound(_) }
 
 // For each number, the provisions that have or ever had it.
-type Register { provisions: Map<Number, List<Frozen<Provision>>> }
+type Register { law: read Law, provisions: Map<Number, List<Frozen<Provision>>> }
+  claim every number: Number {
+    identical(@provisions.get(number) else [], ever_numbered(@law.provisions, number))
+  }
+
+spec fn ever_numbered(provisions: [Frozen<Provision>], number: Number) -> [Frozen<Provision>] {
+  provisions.filter(each => each.has_had(number))
+}
 
 fn Register.new(law: Law) -> Register {
+  claim identical(result.law, law)
+
+  proof ids_differ(law)
   var provisions = Map<Number, List<Frozen<Provision>>>()
-  for provision in law.provisions {
-    for mark in provision.history {
+  for at, provision in law.provisions {
+    invariant every number: Number {
+      identical(provisions.get(number) else [], ever_numbered(law.provisions[..at], number))
+    }
+
+    for index, mark in provision.history {
+      invariant every number: Number {
+        identical(
+          provisions.get(number) else [],
+          if any i in 0..index { provision.history[i].number == number } {
+            ever_numbered(law.provisions[..at], number) + [provision]
+          } else {
+            ever_numbered(law.provisions[..at], number)
+          },
+        )
+      }
+
       edit holders = provisions.get_or_insert(mark.number, [])
       if holders.last()?.id != provision.id { holders.push(provision) }
     }
   }
 
-  Register { provisions }
+  Register { law, provisions }
+}
+
+// Returns the provisions whose histories say that they had the number at `step`.
+spec fn holders_at(provisions: [Frozen<Provision>], number: Number, step: Step) -> [Id] {
+  provisions.filter(each => each.number_at(step) == number).map(each => each.id)
 }
 
 fn Register.holders(self, number: Number, step: Step) -> List<Id> {
+  claim result == holders_at(@law.provisions, number, step)
+
+  proof others_never_held(@law.provisions, number, step)
   candidates = @provisions.get(number) else return []
   candidates.filter(each => each.number_at(step) == number).map(each => each.id)
 }
@@ -134,21 +169,60 @@ fn Register.citations_in(self, provision: Provision, timeline: Timeline) -> List
   citations
 }
 
+// True if there's one reference for each citation in the provision's wording, in the same order.
+pub spec fn are_all_of(references: [Reference], provision: Provision) -> Bool {
+  references.map(each => each.citation.number) == wording.cited(provision.wording)
+    and every index, each in references { each.index == index and each.from == provision.id }
+}
+
+fn Register.references_in(
+  self,
+  provision: Provision,
+  timeline: Timeline,
+  step: Step,
+) -> List<Reference> {
+  proved require @law.is_as_of(step)
+  claim are_all_of(result, provision)
+  claim every each in result { each.holders == @law.holders(each.citation.number) }
+
+  proof history_ends_now(@law, step)
+  citations = @citations_in(provision, timeline)
+  List.filled_by(citations.size, index => Reference {
+    from: provision.id,
+    index,
+    citation: citations[index],
+    holders: @holders(citations[index].number, step),
+    meant: @written_for(citations[index], timeline),
+  })
+}
+
 // Returns every reference in force at a step, in reading order.
 pub fn at_step(timeline: Timeline, step: Step) -> List<Reference> {
+  require step <= timeline.amendments.size
+
+  // Every citation is checked, and against just the provisions that have its number.
+  claim every provision in timeline.laws[step].provisions {
+    are_all_of(result.filter(each => each.from == provision.id), provision)
+  }
+
+  claim every each in result {
+    each.holders == timeline.laws[step].holders(each.citation.number)
+  }
+
   law = timeline.laws[step]
   register = Register.new(law)
+  proof ids_differ(law)
   var references = List<Reference>()
-  for provision in law.provisions {
-    for index, citation in register.citations_in(provision, timeline) {
-      references.push(Reference {
-        from: provision.id,
-        index,
-        citation,
-        holders: register.holders(citation.number, step),
-        meant: register.written_for(citation, timeline),
-      })
+  for at, provision in law.provisions {
+    invariant every i in 0..at {
+      are_all_of(references.filter(each => each.from == law.provisions[i].id), law.provisions[i])
     }
+
+    invariant every i in at..law.provisions.size {
+      every each in references { each.from != law.provisions[i].id }
+    }
+
+    references.append(register.references_in(provision, timeline, step))
   }
 
   references
