@@ -90,6 +90,11 @@ pub fn Instruction.new_wording(self) -> Wording {
   }
 }
 
+// Returns the numbers that its new wording cites.
+pub fn Amendment.citations(self) -> List<Number> {
+  @instructions.flat_map(each => wording.citations(each.new_wording()))
+}
+
 // True if it would take this number away from a provision that had it.
 pub fn Instruction.frees(self, number: Number) -> Bool {
   match self {

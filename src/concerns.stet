@@ -5,6 +5,9 @@ import ./numbers { Number }
 import ./provisions { Id }
 import ./wording { Step }
 
+// `concerns` has the provisions on which the amendment is flagged from its turn on.
+pub data SetAside { problem: Problem, concerns: Set<Id> }
+
 type Search { law: read Law, includes_former: Bool, ids: Set<Id> = Set() }
 
 // Returns every provision that the amendment might have been meant for, of those there at its turn.
@@ -54,15 +57,15 @@ pub data LateConcern { turn: Step, since: Step }
 // A target whose number nothing had at the amendment's turn may be yet to come. So this finds each
 // provision that gets such a number later, and all that's ever under it from then on.
 //
-// `laws` has one for each step, and `was_applied` takes a position in `amendments`.
+// `laws` has one for each step, and `set_asides` one for each amendment.
 pub fn late(
   amendments: [Amendment],
   laws: [Law],
-  was_applied: fn(Size) -> Bool,
+  set_asides: [SetAside?],
 ) -> Map<Id, List<LateConcern>> {
   var awaited = Map<Number, List<Step>>()
   for index, amendment in amendments {
-    if was_applied(index) { continue }
+    if set_asides[index] is none { continue }
     for target in amendment.instructions.flat_map(each => each.targets()) {
       if laws[index].provisions.any(provision => provision.holds(target.number)) { continue }
       awaited.get_or_insert(target.number, []).push(index + 1)

@@ -2,6 +2,7 @@
 // it takes effect. A number that changes hands between the two is *crossed*. It may have meant
 // either provision, so it's ambiguous.
 import ./acts { Amendment, Instruction, Target }
+import ./concerns { SetAside }
 import ./law { Problem }
 import ./numbers { Number }
 import ./wording { Step }
@@ -16,44 +17,168 @@ pub data Crossings {
   foreseen: Map<Number, Step> = Map(),
 }
 
-// `amendments` is in the order that they apply, and `was_applied` is asked only of those before
-// `at`.
-pub fn find(amendments: [Amendment], at: Size, was_applied: fn(Size) -> Bool) -> Crossings {
-  own = amendments[at]
-  var unseen = List<read Amendment>()
-  for index, other in amendments[..at] {
-    if not was_in_force_at_passing(other, own) and was_applied(index) { unseen.push(other) }
+// Rule 10 in NOTES.md, for the amendment that comes after those in `set_asides`. Either an earlier
+// one that wasn't law at its passing freed the number, or a later one that was law gave it out.
+pub spec fn changes_hands(
+  number: Number,
+  amendments: [Amendment],
+  set_asides: [SetAside?],
+) -> Bool {
+  at = set_asides.size
+  own = amendments.get(at) else return false
+  any index, other in amendments {
+    was_law = other.passed <= own.passed and other.effective <= own.passed
+    if index < at {
+      not was_law
+        and set_asides[index] is none
+        and any each in other.instructions { each.frees(number) }
+    } else {
+      was_law
+        and other.effective > own.effective
+        and any each in other.instructions { is_among(number, each.new_numbers()) }
+    }
   }
+}
 
-  var undone = List<read Amendment>()
-  for other in amendments[at + 1..] {
-    if is_undone_by(other, own) { undone.push(other) }
-  }
+// `amendments` is in the order that they apply. `set_asides` has one for each that has had its
+// turn, and this looks at the next.
+pub fn find(amendments: [Amendment], set_asides: [SetAside?]) -> Crossings {
+  require set_asides.size < amendments.size
 
-  var crossings = Crossings {}
-  if unseen.is_empty() and undone.is_empty() { return crossings }
-  for index, instruction in own.instructions {
-    for target in instruction.targets() {
-      if target.quote is not none { continue }
-      numbers = former_numbers(target.number, own.instructions[..index])
-      crosser = crosser_of(numbers, unseen, undone) else continue
-      crossings.targets[index] = :crossed(target, crosser)
+  // An instruction is crossed just when a target that it doesn't quote has changed hands.
+  spec instructions = amendments[set_asides.size].instructions
+  claim every index, instruction in instructions {
+    result.targets.has(index) == any target in instruction.targets() {
+      target.quote is none
+        and former_numbers(target.number, instructions[..index])
+          .any(number => changes_hands(number, amendments, set_asides))
     }
   }
 
-  for cited in Set.of(own.instructions.flat_map(each => wording.citations(each.new_wording()))) {
-    if crosser_of(former_numbers(cited, own.instructions), unseen, undone) is none { continue }
-    crossings.citations.add(cited)
-    last = amendments.find_last_where(other => is_undone_by(other, own) and moves(other, cited))
-    if last is some(index) { crossings.foreseen[cited] = index + 1 }
+  // So is a number that the amendment cites.
+  claim every cited in amendments[set_asides.size].citations() {
+    result.citations.has(cited) == former_numbers(cited, instructions)
+      .any(number => changes_hands(number, amendments, set_asides))
+  }
+
+  claim every _, step in result.foreseen { step > set_asides.size + 1 }
+
+  at = set_asides.size
+  own = amendments[at]
+  between = Between.new(amendments, set_asides)
+  var crossings = Crossings {}
+  if between.unseen.is_empty() and between.undone.is_empty() { return crossings }
+  for index, instruction in own.instructions {
+    invariant every i: Size {
+      crossings.targets.has(i)
+        == (i < index
+          and between.crossed_target(own.instructions[i], own.instructions[..i]) is not none)
+    }
+
+    if between.crossed_target(instruction, own.instructions[..index]) is some(problem) {
+      crossings.targets[index] = problem
+    }
+  }
+
+  crossings.citations = Set.of(
+    own.citations()
+      .filter(cited => between.crosser_of(former_numbers(cited, own.instructions)) is not none)
+  )
+  for cited in copy crossings.citations {
+    last = amendments[at + 1..].find_last_where(
+      other => is_undone_by(other, own) and moves(other, cited)
+    )
+    if last is some(offset) { crossings.foreseen[cited] = at + offset + 2 }
   }
 
   crossings
 }
 
+// The amendments that come between one's two dates. Its drafter hadn't seen the first kind take
+// effect. The second kind had, but only a retroactive amendment has any of those.
+type Between { unseen: List<read Amendment>, undone: List<read Amendment> }
+
+spec fn Between.crosses(self, number: Number) -> Bool {
+  @unseen.any(other => other.instructions.any(each => each.frees(number)))
+    or @undone.any(other => other.instructions.any(each => is_among(number, each.new_numbers())))
+}
+
+fn Between.new(amendments: [Amendment], set_asides: [SetAside?]) -> Between {
+  require set_asides.size < amendments.size
+  claim every number: Number {
+    result.crosses(number) == changes_hands(number, amendments, set_asides)
+  }
+
+  at = set_asides.size
+  own = amendments[at]
+  var unseen = List<read Amendment>()
+  for index, other in amendments[..at] {
+    invariant every number: Number {
+      unseen.any(seen => seen.instructions.any(each => each.frees(number))) == any i in 0..index {
+        not was_in_force_at_passing(amendments[i], own)
+          and set_asides[i] is none
+          and amendments[i].instructions.any(each => each.frees(number))
+      }
+    }
+
+    if not was_in_force_at_passing(other, own) and set_asides[index] is none { unseen.push(other) }
+  }
+
+  var undone = List<read Amendment>()
+  for index in at + 1..amendments.size {
+    invariant every number: Number {
+      undone.any(seen => seen.instructions.any(each => is_among(number, each.new_numbers())))
+        == any i in at + 1..index {
+          is_undone_by(amendments[i], own)
+            and amendments[i].instructions.any(each => is_among(number, each.new_numbers()))
+        }
+    }
+
+    if is_undone_by(amendments[index], own) { undone.push(amendments[index]) }
+  }
+
+  Between { unseen, undone }
+}
+
+// Returns the number of an amendment that moves one of `numbers` from one provision to another.
+fn Between.crosser_of(self, numbers: [Number]) -> Int? {
+  claim (result is not none) == numbers.any(number => @crosses(number))
+
+  for number in numbers {
+    for other in @unseen {
+      if other.instructions.any(each => each.frees(number)) { return other.number }
+    }
+
+    for other in @undone {
+      if other.instructions.any(each => is_among(number, each.new_numbers())) {
+        return other.number
+      }
+    }
+  }
+
+  none
+}
+
+// `earlier` has the instructions that come before this one in its amendment.
+fn Between.crossed_target(self, instruction: Instruction, earlier: [Instruction]) -> Problem? {
+  claim (result is not none) == any target in instruction.targets() {
+    target.quote is none and former_numbers(target.number, earlier).any(number => @crosses(number))
+  }
+
+  for target in reverse instruction.targets() {
+    if target.quote is not none { continue }
+    crosser = @crosser_of(former_numbers(target.number, earlier)) else continue
+    return :crossed(target, crosser)
+  }
+
+  none
+}
+
 // Returns each number that a provision could have had before an amendment's own `instructions`, if
 // it has `number` after them. There are none if they say outright which provision has it.
 fn former_numbers(number: Number, instructions: [Instruction]) -> List<Number> {
+  claim if not instructions.any(each => is_among(number, each.new_numbers())) { result == [number] }
+
   if not instructions.any(each => is_among(number, each.new_numbers())) { return [number] }
   latest = instructions.last_where(each => assigns(each, number) or each.frees(number))
   if latest is some(instruction) and assigns(instruction, number) { return [] }
@@ -119,21 +244,4 @@ fn was_in_force_at_passing(other: Amendment, own: Amendment) -> Bool {
 
 fn is_among(number: Number, outer_numbers: [Number]) -> Bool {
   outer_numbers.any(outer => number.is_within(outer))
-}
-
-// Returns the number of an amendment that moves one of `numbers` from one provision to another.
-fn crosser_of(numbers: [Number], unseen: [read Amendment], undone: [read Amendment]) -> Int? {
-  for number in numbers {
-    for other in unseen {
-      if other.instructions.any(each => each.frees(number)) { return other.number }
-    }
-
-    for other in undone {
-      if other.instructions.any(each => is_among(number, each.new_numbers())) {
-        return other.number
-      }
-    }
-  }
-
-  none
 }

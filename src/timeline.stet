@@ -1,15 +1,12 @@
 // Applies the amendments in order, and keeps the law as it stood after each.
 import time { Date }
 import ./acts { Amendment, Instruction, Statute }
-import ./concerns { LateConcern }
+import ./concerns { LateConcern, SetAside }
 import ./crossings { Crossings }
 import ./law { Law, Problem }
 import ./numbers { Number }
 import ./provisions { Id, Provision }
 import ./wording { Step }
-
-// `concerns` has the provisions on which the amendment is flagged from its turn on.
-pub data SetAside { problem: Problem, concerns: Set<Id> }
 
 pub type Timeline {
   pub readonly title: Text,
@@ -26,6 +23,10 @@ pub type Timeline {
   pub readonly laws: List<Law>,
 }
   claim @set_asides.size == @amendments.size and @laws.size == @amendments.size + 1
+  claim @crossings.size == @amendments.size
+  claim every i, crossed in @crossings {
+    every _, step in crossed.foreseen { step > i + 1 }
+  }
   claim is_in_order(@amendments)
   // An amendment that's set aside changes nothing.
   claim every i in 0..@amendments.size {
@@ -83,7 +84,6 @@ pub fn Timeline.new(statute: Statute, take amendments: List<Amendment>) -> Timel
 
   // Each takes its turn on the law that the one before it left, starting from the statute.
   claim result.effective == statute.effective and identical(result.laws[0], Law.enacted(statute))
-  claim result.crossings.size == result.amendments.size
   claim every i in 0..result.amendments.size {
     identical(
       (result.laws[i + 1], result.set_asides[i]),
@@ -91,18 +91,22 @@ pub fn Timeline.new(statute: Statute, take amendments: List<Amendment>) -> Timel
     )
   }
 
+  claim every i in 0..result.amendments.size {
+    identical(result.crossings[i], crossings.find(result.amendments, result.set_asides[..i]))
+  }
+
   put_in_order(edit amendments)
   var laws: List<Law> = [Law.enacted(statute)], set_asides = List<SetAside?>()
   var all_crossings = List<Crossings>()
   for index, amendment in amendments {
-    crossed = crossings.find(amendments, index, earlier => set_asides[earlier] is none)
+    crossed = crossings.find(amendments, set_asides)
     (law, set_aside) = take_turn(laws[index], amendment, crossed, index + 1)
     all_crossings.push(crossed)
     laws.push(law)
     set_asides.push(set_aside)
   }
 
-  late_concerns = concerns.late(amendments, laws, index => set_asides[index] is none)
+  late_concerns = concerns.late(amendments, laws, set_asides)
   Timeline {
     title: statute.title,
     effective: statute.effective,
