@@ -69,6 +69,11 @@ pub spec fn Provision.has_had(self, number: Number) -> Bool {
   any mark in @history { mark.number == number }
 }
 
+// Returns the mark with which it first got the number.
+pub fn Provision.arrival(self, number: Number) -> Mark? {
+  @history.first_where(mark => mark.number == number)
+}
+
 pub fn Provision.answers_to(self, target: Target) -> Bool {
   claim if result { @is_in_force and @number == target.number }
   claim if @is_in_force and @number == target.number and target.quote is none { result }
@@ -84,9 +89,9 @@ pub fn Provision.number_at(self, step: Step) -> Number? {
   if mark.change is :repealed { none } else { mark.number }
 }
 
-// True if its history is in order, and has nothing from after `step`.
+// True if its history is in order, and it has nothing from after `step`.
 pub spec fn Provision.is_as_of(self, step: Int) -> Bool {
-  every j, mark in @history {
+  (every splice in @splices { splice.step <= step }) and every j, mark in @history {
     mark.step <= step and every i in 0..j { @history[i].step <= mark.step }
   }
 }

@@ -1,7 +1,7 @@
 // Checks each citation in force against the provision that it was written for.
 part proofs/references
 
-import ./law { Law, ids_differ }
+import ./law { Law, ids_differ, tally }
 import ./numbers { Number }
 import ./provisions { Id, Mark, Provision }
 import ./ties { Citation, Quoted }
@@ -40,8 +40,48 @@ pub fn Reference.verdict(self) -> Verdict {
 
 pub fn Reference.is_flagged(self) -> Bool { @verdict() is not :sound(_) }
 
+// Rule 5 in NOTES.md: `meant` is the provision that the citation was written for.
+pub spec fn is_tied(citation: Citation, meant: Id?, timeline: Timeline, step: Step) -> Bool {
+  Citation { number, written, is_correction } = citation
+  if not written <= step <= timeline.amendments.size { return false }
+  then = timeline.laws[written].holders(number)
+  if then.is_empty() {
+    return if meant is some(id) {
+      was_inserted_after(timeline.laws[step], id, number, written)
+    } else {
+      true
+    }
+  }
+
+  is_in_doubt =
+    written > 0 and not is_correction and timeline.crossings[written - 1].citations.has(number)
+  meant == if is_in_doubt { none } else { sole(then) }
+}
+
+// True if the reference has just the provisions that have its number, and the one it was written
+// for.
+pub spec fn is_checked(reference: Reference, timeline: Timeline, step: Step) -> Bool {
+  is_tied(reference.citation, reference.meant, timeline, step)
+    and reference.holders == timeline.laws[step].holders(reference.citation.number)
+}
+
+spec fn was_inserted_after(law: Law, id: Id, number: Number, step: Step) -> Bool {
+  any each in law.provisions {
+    each.id == id
+      and each.arrival(number) is some(mark)
+      and mark.change is :inserted
+      and mark.step > step
+  }
+}
+
 // For each number, the provisions that have or ever had it.
-type Register { law: read Law, provisions: Map<Number, List<Frozen<Provision>>> }
+type Register {
+  law: read Law,
+  timeline: read Timeline,
+  step: Step,
+  provisions: Map<Number, List<Frozen<Provision>>>,
+}
+  claim @step <= @timeline.amendments.size and identical(@law, @timeline.laws[@step])
   claim every number: Number {
     identical(@provisions.get(number) else [], ever_numbered(@law.provisions, number))
   }
@@ -50,9 +90,11 @@ spec fn ever_numbered(provisions: [Frozen<Provision>], number: Number) -> [Froze
   provisions.filter(each => each.has_had(number))
 }
 
-fn Register.new(law: Law) -> Register {
-  claim identical(result.law, law)
+fn Register.new(timeline: Timeline, step: Step) -> Register {
+  require step <= timeline.amendments.size
+  claim identical(result.timeline, timeline) and result.step == step
 
+  law = timeline.laws[step]
   proof ids_differ(law)
   var provisions = Map<Number, List<Frozen<Provision>>>()
   for at, provision in law.provisions {
@@ -77,7 +119,7 @@ fn Register.new(law: Law) -> Register {
     }
   }
 
-  Register { law, provisions }
+  Register { law, timeline, step, provisions }
 }
 
 // Returns the provisions whose histories say that they had the number at `step`.
@@ -93,25 +135,47 @@ fn Register.holders(self, number: Number, step: Step) -> List<Id> {
   candidates.filter(each => each.number_at(step) == number).map(each => each.id)
 }
 
+spec fn sole(ids: [Id]) -> Id? {
+  if ids.size == 1 { ids[0] } else { none }
+}
+
 fn Register.sole_holder(self, number: Number, step: Step) -> Id? {
+  claim result == sole(holders_at(@law.provisions, number, step))
+
   [id] = @holders(number, step) else return none
   id
 }
 
 // Returns the mark with which each provision first got the number.
 fn Register.arrivals(self, number: Number) -> List<Mark> {
+  claim every each in @law.provisions {
+    if each.arrival(number) is some(mark) { result.has(mark) }
+  }
+
   candidates = @provisions.get(number) else return []
-  candidates.filter_map(each => each.history.first_where(mark => mark.number == number))
+  candidates.filter_map(each => each.arrival(number))
 }
 
 // Returns the step at which the number was first used.
 fn Register.first_use(self, number: Number) -> Step? {
+  claim every each in @law.provisions {
+    if each.arrival(number) is some(mark) { result is some(step) and step <= mark.step }
+  }
+
   @arrivals(number).min_by(mark => mark.step)?.step
 }
 
 // A number that had never been used looks ahead, to the provision that's first inserted with it.
 // It can't have meant one that came by that number through a renumbering.
 fn Register.meant(self, number: Number, written: Step) -> Id? {
+  spec then = holders_at(@law.provisions, number, written)
+  claim if then.is_empty() {
+    if result is some(id) { was_inserted_after(@law, id, number, written) }
+  } else {
+    result == sole(then)
+  }
+
+  proof holders_had_arrived(@law, @step, number, written)
   step = try @first_use(number)
   if step <= written { return @sole_holder(number, written) }
 
@@ -124,15 +188,20 @@ fn Register.meant(self, number: Number, written: Step) -> Id? {
     return none
   }
 
+  proof holders_had_arrived(@law, @step, number, step)
   @sole_holder(number, step)
 }
 
 // If the number changed hands between the two dates of the citing amendment, there's no telling,
 // unless its first holder was still to come and is the one that the drafter saw.
-fn Register.written_for(self, citation: Citation, timeline: Timeline) -> Id? {
+fn Register.written_for(self, citation: Citation) -> Id? {
+  claim if citation.written <= @step { is_tied(citation, result, @timeline, @step) }
+
+  proof same_holders(@timeline, citation.written, @step, citation.number)
+  proof holders_had_arrived(@law, @step, citation.number, citation.written)
   Citation { number, written, is_correction } = citation
   if written > 0 and not is_correction {
-    crossed = timeline.crossings[written - 1]
+    crossed = @timeline.crossings[written - 1]
     if crossed.citations.has(number) and @first_use(number) != (try crossed.foreseen.get(number)) {
       return none
     }
@@ -142,8 +211,8 @@ fn Register.written_for(self, citation: Citation, timeline: Timeline) -> Id? {
 }
 
 // Returns the number that a citation should have after a step, if it isn't the one that it has.
-fn Register.corrected(self, citation: Citation, step: Step, timeline: Timeline) -> Number? {
-  id = try @written_for(citation, timeline)
+fn Register.corrected(self, citation: Citation, step: Step) -> Number? {
+  id = try @written_for(citation)
   provision = @provisions.get(citation.number)?.first_where(each => each.id == id)
     else panic("it has had the number cited")
   number = try provision.number_at(step)
@@ -151,7 +220,11 @@ fn Register.corrected(self, citation: Citation, step: Step, timeline: Timeline) 
 }
 
 // Returns one for each citation in the provision's wording.
-fn Register.citations_in(self, provision: Provision, timeline: Timeline) -> List<Citation> {
+fn Register.citations_in(self, provision: Provision) -> List<Citation> {
+  claim if provision.is_as_of(@step) {
+    every citation in result { citation.written <= @step }
+  }
+
   claim result.map(citation => citation.number) == wording.cited(provision.wording)
 
   var citations = List<Citation>()
@@ -161,7 +234,7 @@ fn Register.citations_in(self, provision: Provision, timeline: Timeline) -> List
 
     following = citations.split_off(splice.end)
     quoted = citations.split_off(splice.start)
-      .map(citation => Quoted { citation, corrected: @corrected(citation, splice.step, timeline) })
+      .map(citation => Quoted { citation, corrected: @corrected(citation, splice.step) })
     citations.append(ties.after_splice(quoted, splice.numbers, splice.step))
     citations.append(following)
   }
@@ -175,24 +248,19 @@ pub spec fn are_all_of(references: [Reference], provision: Provision) -> Bool {
     and every index, each in references { each.index == index and each.from == provision.id }
 }
 
-fn Register.references_in(
-  self,
-  provision: Provision,
-  timeline: Timeline,
-  step: Step,
-) -> List<Reference> {
-  proved require @law.is_as_of(step)
+fn Register.references_in(self, provision: Provision) -> List<Reference> {
+  proved require provision.is_as_of(@step)
   claim are_all_of(result, provision)
-  claim every each in result { each.holders == @law.holders(each.citation.number) }
+  claim every each in result { is_checked(each, @timeline, @step) }
 
-  proof history_ends_now(@law, step)
-  citations = @citations_in(provision, timeline)
+  proof history_ends_now(@law, @step)
+  citations = @citations_in(provision)
   List.filled_by(citations.size, index => Reference {
     from: provision.id,
     index,
     citation: citations[index],
-    holders: @holders(citations[index].number, step),
-    meant: @written_for(citations[index], timeline),
+    holders: @holders(citations[index].number, @step),
+    meant: @written_for(citations[index]),
   })
 }
 
@@ -205,12 +273,10 @@ pub fn at_step(timeline: Timeline, step: Step) -> List<Reference> {
     are_all_of(result.filter(each => each.from == provision.id), provision)
   }
 
-  claim every each in result {
-    each.holders == timeline.laws[step].holders(each.citation.number)
-  }
+  claim every each in result { is_checked(each, timeline, step) }
 
   law = timeline.laws[step]
-  register = Register.new(law)
+  register = Register.new(timeline, step)
   proof ids_differ(law)
   var references = List<Reference>()
   for at, provision in law.provisions {
@@ -222,7 +288,7 @@ pub fn at_step(timeline: Timeline, step: Step) -> List<Reference> {
       every each in references { each.from != law.provisions[i].id }
     }
 
-    references.append(register.references_in(provision, timeline, step))
+    references.append(register.references_in(provision))
   }
 
   references
