@@ -1,5 +1,5 @@
 // Works out where a clerk needs to be told that an amendment was set aside.
-import ./acts { Amendment }
+import ./acts { Amendment, Instruction }
 import ./law { Law, Problem }
 import ./numbers { Number }
 import ./provisions { Id }
@@ -9,18 +9,55 @@ import ./wording { Step }
 pub data SetAside { problem: Problem, concerns: Set<Id> }
 
 type Search { law: read Law, includes_former: Bool, ids: Set<Id> = Set() }
+  claim every id in @ids { id.value < @law.provisions.size }
+
+// True if `ids` has each provision in force whose number the amendment names, and no id that isn't
+// in the law.
+pub spec fn covers_targets(ids: Set<Id>, amendment: Amendment, law: Law) -> Bool {
+  (every id in ids { id.value < law.provisions.size })
+    and every instruction in amendment.instructions {
+      every target in instruction.targets() { has_holders(ids, target.number, law) }
+    }
+}
+
+spec fn has_holders(ids: Set<Id>, number: Number, law: Law) -> Bool {
+  every each in law.provisions {
+    if each.holds(number) { ids.has(each.id) }
+  }
+}
 
 // Returns every provision that the amendment might have been meant for, of those there at its turn.
 // It's empty only if the law has no trace of any section that the amendment names.
 pub fn of(amendment: Amendment, problem: Problem, law: Law) -> Set<Id> {
+  claim covers_targets(result, amendment, law)
+
   var search = Search { law, includes_former: suggests_old_numbers(problem) }
-  for instruction in amendment.instructions {
-    for subject in instruction.subjects() { search.add(subject.number, with_subdivisions: true) }
-    for number in instruction.new_numbers() { search.add(number) }
-    if instruction.anchor() is some(anchor) { search.add(anchor.number) }
+  for index, instruction in amendment.instructions {
+    invariant identical(search.law, law)
+    invariant every earlier in amendment.instructions[..index] {
+      every target in earlier.targets() { has_holders(search.ids, target.number, law) }
+    }
+
+    search.add_named_by(instruction)
   }
 
   search.ids
+}
+
+fn Search.add_named_by(edit self, instruction: Instruction) {
+  claim identical(@law, old @law) and every id in old @ids { @ids.has(id) }
+  claim every target in instruction.targets() { has_holders(@ids, target.number, @law) }
+
+  for number in instruction.new_numbers() { @add(number) }
+  subjects = instruction.subjects()
+  for index, subject in subjects {
+    invariant identical(@law, old @law) and every id in old @ids { @ids.has(id) }
+    invariant every target in subjects[..index] { has_holders(@ids, target.number, @law) }
+
+    @add(subject.number, with_subdivisions: true)
+  }
+
+  if instruction.anchor() is some(anchor) { @add(anchor.number) }
 }
 
 // True if the problem could come of drafting from an out-of-date copy of the statute.
@@ -35,6 +72,9 @@ fn suggests_old_numbers(problem: Problem) -> Bool {
 // If nothing has the number now, this adds whatever used to, and tries the parent's number too,
 // since that's where a clerk would look.
 fn Search.add(edit self, number: Number, with_subdivisions: Bool = false) {
+  claim identical(@law, old @law) and every id in old @ids { @ids.has(id) }
+  claim has_holders(@ids, number, @law)
+
   is_used = @law.provisions.any(provision => provision.holds(number))
   for at, provision in @law.provisions {
     is_match = if is_used and not @includes_former {

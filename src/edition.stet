@@ -1,5 +1,6 @@
 // All that's known about the law on one day, worked out once for the screen to look up.
 import time { Date }
+import ./flags { Flags, is_set_aside_by }
 import ./law { Law }
 import ./numbers { Number }
 import ./provisions { Id, Provision }
@@ -14,9 +15,7 @@ pub type Edition {
   pub readonly law: Law,
   // The steps of the amendments that should have taken effect by this day, but were set aside.
   pub readonly set_aside: List<Step>,
-  // Those of them that named nothing that the law had a trace of at their turn.
-  unplaced: List<Step>,
-  concerns: Map<Id, List<Step>>,
+  pub readonly flags: Flags,
   twins: Set<Id>,
   // The references that aren't sound, in reading order.
   pub readonly flagged: List<Reference>,
@@ -37,31 +36,30 @@ pub fn Edition.new(timeline: Timeline, day: Date) -> Edition {
     result.law.provisions.is_empty()
   }
 
+  // It lists just the amendments that are due but were set aside, and has their flags.
+  claim every turn: Step {
+    result.set_aside.has(turn) == is_set_aside_by(timeline, turn, result.step)
+  }
+
+  claim identical(result.flags, Flags.new(timeline, result.step))
+
   step = timeline.step_on(day)
   is_in_force = day >= timeline.effective
   law = if is_in_force { timeline.laws[step] } else { Law.empty() }
   var positions = Map<Id, Size>()
   for at, provision in law.provisions { positions[provision.id] = at }
 
-  var set_aside = List<Step>(), unplaced = List<Step>(), concerns = Map<Id, List<Step>>()
-  for earlier in 1..=step {
-    found = timeline.set_aside_at(earlier) else continue
-    set_aside.push(earlier)
-    if found.concerns.is_empty() { unplaced.push(earlier) }
-    for id in found.concerns { concerns.get_or_insert(id, []).push(earlier) }
+  var set_aside = List<Step>()
+  for index, each in timeline.set_asides[..step] {
+    if each is not none { set_aside.push(index + 1) }
   }
 
-  for id, late in timeline.late_concerns {
-    for concern in late {
-      if concern.since <= step { concerns.get_or_insert(id, []).push(concern.turn) }
-    }
-  }
-
+  flags = Flags.new(timeline, step)
   all_references = if is_in_force { at_step(timeline, step) } else { [] }
   flagged = all_references.filter(each => each.is_flagged())
   references = all_references.group_by(each => each.from)
   twins = twins_in(law)
-  Edition { day, step, law, set_aside, unplaced, concerns, twins, flagged, references, positions }
+  Edition { day, step, law, set_aside, flags, twins, flagged, references, positions }
 }
 
 // Returns none if the provision hadn't been enacted yet.
@@ -95,21 +93,14 @@ pub fn Edition.page_positions(self, at: Size) -> List<Size> {
   positions
 }
 
-// Returns the amendments to flag on a page. One that has no place of its own goes on every page.
+// Returns the amendments to flag on a page.
 pub fn Edition.set_aside_among(self, positions: [Size]) -> List<Step> {
-  var steps = copy @unplaced
-  for at in positions {
-    if @concerns.get(@law.provisions[at].id) is some(found) { steps.extend(found) }
-  }
-
-  steps.sort()
-  steps.dedup()
-  steps
+  @flags.among(positions.map(at => @law.provisions[at].id))
 }
 
 // True if the tree should mark the provision.
 pub fn Edition.is_flagged(self, id: Id) -> Bool {
-  @concerns.has(id) or @is_twin(id) or @references_from(id).any(each => each.is_flagged())
+  @flags.single_out(id) or @is_twin(id) or @references_from(id).any(each => each.is_flagged())
 }
 
 // True if another provision in force has the same number.

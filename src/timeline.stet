@@ -32,9 +32,24 @@ pub type Timeline {
   claim every i in 0..@amendments.size {
     if @set_asides[i] is not none { identical(@laws[i + 1], @laws[i]) }
   }
+  // Rule 4: it's flagged on each provision that it names.
+  claim every i, each in @set_asides {
+    if each is some(found) {
+      concerns.covers_targets(found.concerns, @amendments[i], @laws[i])
+    }
+  }
   // No step removes a provision, or rewrites its history.
   claim every i in 0..@amendments.size { @laws[i + 1].follows(@laws[i], i + 1) }
   claim every step, law in @laws { law.is_as_of(step) }
+
+pub proof fn sizes_grow(timeline: Timeline, step: Step) {
+  require step <= timeline.amendments.size
+  claim every past in 0..=step {
+    timeline.laws[past].provisions.size <= timeline.laws[step].provisions.size
+  }
+
+  if step > 0 { sizes_grow(timeline, step - 1) }
+}
 
 // A provision that's there at one step is there at every later one.
 pub proof fn no_provision_is_lost(timeline: Timeline, past: Step, step: Step) {
@@ -156,6 +171,7 @@ fn take_turn(
   }
 
   claim result.0.follows(before, step)
+  claim if result.1 is some(found) { concerns.covers_targets(found.concerns, amendment, before) }
 
   var after = copy before
   for index, instruction in amendment.instructions {
