@@ -2,7 +2,7 @@
 import ./acts { Amendment, Instruction }
 import ./law { Law, Problem }
 import ./numbers { Number }
-import ./provisions { Id }
+import ./provisions { Id, Mark, Provision }
 import ./wording { Step }
 
 // `concerns` has the provisions on which the amendment is flagged from its turn on.
@@ -94,6 +94,59 @@ fn Search.add(edit self, number: Number, with_subdivisions: Bool = false) {
 // The amendment that was set aside at step `turn` concerns a provision from the later step `since`.
 pub data LateConcern { turn: Step, since: Step }
 
+pub spec fn is_late_concern(
+  found: Map<Id, List<LateConcern>>,
+  id: Id,
+  turn: Int,
+  step: Int,
+) -> Bool {
+  found.get(id) is some(listed) and any each in listed { each.turn == turn and each.since <= step }
+}
+
+// True if the amendment names this number, and nothing in the law has it.
+pub spec fn misses(amendment: Amendment, number: Number, law: Law) -> Bool {
+  (every each in law.provisions { not each.holds(number) })
+    and any instruction in amendment.instructions {
+      any target in instruction.targets() { target.number == number }
+    }
+}
+
+// True if the history of the provision with this id has the number after `turn`, and by `step`.
+pub spec fn gets_number(law: Law, id: Id, number: Number, turn: Int, step: Int) -> Bool {
+  any each in law.provisions {
+    each.id == id
+      and any mark in each.history { mark.number == number and turn < mark.step <= step }
+  }
+}
+
+// True if `found` has each provision that comes by a number that a set-aside amendment missed.
+pub spec fn covers_late_targets(
+  found: Map<Id, List<LateConcern>>,
+  amendments: [Amendment],
+  laws: [Law],
+  set_asides: [SetAside?],
+) -> Bool {
+  set_asides.size == amendments.size
+    and laws.size == amendments.size + 1
+    and every index, amendment in amendments {
+      every number: Number {
+        if set_asides[index] is not none and misses(amendment, number, laws[index]) {
+          every id: Id {
+            every step: Step {
+              if gets_number(laws[amendments.size], id, number, index + 1, step) {
+                is_late_concern(found, id, index + 1, step)
+              }
+            }
+          }
+        }
+      }
+    }
+}
+
+spec fn is_awaited(awaited: Map<Number, List<Step>>, number: Number, turn: Step) -> Bool {
+  awaited.get(number) is some(turns) and turns.has(turn)
+}
+
 // A target whose number nothing had at the amendment's turn may be yet to come. So this finds each
 // provision that gets such a number later, and all that's ever under it from then on.
 //
@@ -103,33 +156,128 @@ pub fn late(
   laws: [Law],
   set_asides: [SetAside?],
 ) -> Map<Id, List<LateConcern>> {
+  proved require set_asides.size == amendments.size and laws.size == amendments.size + 1
+  claim covers_late_targets(result, amendments, laws, set_asides)
+
   var awaited = Map<Number, List<Step>>()
   for index, amendment in amendments {
-    if set_asides[index] is none { continue }
-    for target in amendment.instructions.flat_map(each => each.targets()) {
-      if laws[index].provisions.any(provision => provision.holds(target.number)) { continue }
-      awaited.get_or_insert(target.number, []).push(index + 1)
+    invariant every earlier in 0..index {
+      every number: Number {
+        if set_asides[earlier] is not none and misses(amendments[earlier], number, laws[earlier]) {
+          is_awaited(awaited, number, earlier + 1)
+        }
+      }
     }
+
+    if set_asides[index] is none { continue }
+    await_all(edit awaited, missed_numbers(amendment, laws[index]), index + 1)
   }
 
   with_subdivisions(arrivals(awaited, laws[amendments.size]), laws)
 }
 
-// `awaited` has the turns of the amendments that found each number unused.
-fn arrivals(awaited: Map<Number, List<Step>>, last_law: Law) -> Map<Id, List<LateConcern>> {
-  var found = Map<Id, List<LateConcern>>()
-  for provision in last_law.provisions {
-    var turns = Set<Step>()
-    for mark in provision.history {
-      for turn in awaited.get(mark.number) else continue {
-        if turn < mark.step and turns.add(turn) {
-          found.get_or_insert(provision.id, []).push(LateConcern { turn, since: mark.step })
-        }
-      }
+fn await_all(edit awaited: Map<Number, List<Step>>, numbers: [Number], turn: Step) {
+  claim every number: Number {
+    every other: Step {
+      if is_awaited(old awaited, number, other) { is_awaited(awaited, number, other) }
     }
   }
 
+  claim every number in numbers { is_awaited(awaited, number, turn) }
+
+  for number in numbers { awaited.get_or_insert(number, []).push(turn) }
+}
+
+fn missed_numbers(amendment: Amendment, law: Law) -> List<Number> {
+  claim every number: Number {
+    if misses(amendment, number, law) { result.has(number) }
+  }
+
+  amendment.instructions
+    .flat_map(each => each.targets())
+    .map(target => target.number)
+    .filter(number => not law.provisions.any(provision => provision.holds(number)))
+}
+
+// `awaited` has the turns of the amendments that found each number unused.
+fn arrivals(awaited: Map<Number, List<Step>>, last_law: Law) -> Map<Id, List<LateConcern>> {
+  claim every provision in last_law.provisions { has_arrivals(result, provision, awaited) }
+
+  var found = Map<Id, List<LateConcern>>()
+  for at, provision in last_law.provisions {
+    invariant every earlier in last_law.provisions[..at] { has_arrivals(found, earlier, awaited) }
+
+    add_arrivals(edit found, provision, awaited)
+  }
+
   found
+}
+
+spec fn has_arrival(
+  found: Map<Id, List<LateConcern>>,
+  id: Id,
+  mark: Mark,
+  awaited: Map<Number, List<Step>>,
+) -> Bool {
+  every turn: Step {
+    if is_awaited(awaited, mark.number, turn) and turn < mark.step {
+      is_late_concern(found, id, turn, mark.step)
+    }
+  }
+}
+
+spec fn has_arrivals(
+  found: Map<Id, List<LateConcern>>,
+  provision: Provision,
+  awaited: Map<Number, List<Step>>,
+) -> Bool {
+  every mark in provision.history { has_arrival(found, provision.id, mark, awaited) }
+}
+
+spec fn keeps(found: Map<Id, List<LateConcern>>, earlier: Map<Id, List<LateConcern>>) -> Bool {
+  every id: Id {
+    every turn: Step {
+      every step: Step {
+        if is_late_concern(earlier, id, turn, step) { is_late_concern(found, id, turn, step) }
+      }
+    }
+  }
+}
+
+fn add_arrivals(
+  edit found: Map<Id, List<LateConcern>>,
+  provision: Provision,
+  awaited: Map<Number, List<Step>>,
+) {
+  claim keeps(found, old found) and has_arrivals(found, provision, awaited)
+
+  for index, mark in provision.history {
+    invariant keeps(found, old found)
+    invariant every earlier in provision.history[..index] {
+      has_arrival(found, provision.id, earlier, awaited)
+    }
+
+    turns = awaited.get(mark.number) else continue
+    spec so_far = found
+    for at, turn in turns {
+      invariant keeps(found, so_far)
+      invariant every done in turns[..at] {
+        if done < mark.step { is_late_concern(found, provision.id, done, mark.step) }
+      }
+
+      if turn < mark.step { note(edit found, provision.id, turn, mark.step) }
+    }
+  }
+}
+
+// Notes that an amendment concerns a provision from `since`, unless it already does by then.
+fn note(edit found: Map<Id, List<LateConcern>>, id: Id, turn: Step, since: Step) {
+  claim keeps(found, old found) and is_late_concern(found, id, turn, since)
+
+  edit listed = found.get_or_insert(id, [])
+  if not listed.any(each => each.turn == turn and each.since <= since) {
+    listed.push(LateConcern { turn, since })
+  }
 }
 
 // Every step is searched, since a subdivision may be added later, or moved out again.
@@ -137,16 +285,16 @@ fn with_subdivisions(
   arrived: Map<Id, List<LateConcern>>,
   laws: [Law],
 ) -> Map<Id, List<LateConcern>> {
-  var found = Map<Id, List<LateConcern>>(), seen = Set<(Id, Step)>()
+  claim keeps(result, arrived)
+
+  var found = copy arrived, seen = Set<(Id, Step)>()
   if arrived.is_empty() { return found }
   for step, law in laws {
     for at, provision in law.provisions {
       for concern in arrived.get(provision.id) else continue {
         if concern.since > step { continue }
-        for member in law.provisions[at..law.end_of(at)] {
-          if seen.add((member.id, concern.turn)) {
-            found.get_or_insert(member.id, []).push(LateConcern { ..concern, since: step })
-          }
+        for member in law.provisions[at + 1..law.end_of(at)] {
+          if seen.add((member.id, concern.turn)) { note(edit found, member.id, concern.turn, step) }
         }
       }
     }

@@ -1,8 +1,11 @@
 // Where a clerk is told of the amendments that have been set aside so far. Each goes by its turn,
 // which is the step that it would have made.
+part proofs/flags
+
 import ./concerns
+import ./numbers { Number }
 import ./provisions { Id }
-import ./timeline { Timeline, sizes_grow }
+import ./timeline { Timeline, history_is_true, sizes_grow }
 import ./wording { Step }
 
 pub type Flags {
@@ -24,6 +27,15 @@ pub spec fn is_set_aside_by(timeline: Timeline, turn: Int, step: Int) -> Bool {
   1 <= turn <= step
     and turn <= timeline.amendments.size
     and timeline.set_asides[turn - 1] is not none
+}
+
+pub spec fn is_late_target(timeline: Timeline, id: Id, turn: Step, step: Step) -> Bool {
+  is_set_aside_by(timeline, turn, step)
+    and step <= timeline.amendments.size
+    and any number: Number {
+      concerns.misses(timeline.amendments[turn - 1], number, timeline.laws[turn - 1])
+        and any later in turn..=step { timeline.laws[later].gives(id, number) }
+    }
 }
 
 pub fn Flags.new(timeline: Timeline, step: Step) -> Flags {
@@ -50,6 +62,13 @@ pub fn Flags.new(timeline: Timeline, step: Step) -> Flags {
     }
   }
 
+  // And on every provision that has since come by a target's number, if nothing had it then.
+  claim every turn in 1..=step {
+    every id: Id {
+      if is_late_target(timeline, id, turn, step) { result.warns(id, turn) }
+    }
+  }
+
   flags = Flags { unplaced: unplaced_by(timeline, step), placed: placed_by(timeline, step) }
   prove every turn in 1..=step {
     if timeline.set_asides[turn - 1] is some(found) {
@@ -72,21 +91,15 @@ pub fn Flags.new(timeline: Timeline, step: Step) -> Flags {
     }
   }
 
+  prove every turn in 1..=step {
+    every id: Id {
+      if is_late_target(timeline, id, turn, step) { flags.warns(id, turn) }
+    }
+  } by {
+    late_targets_are_noted(timeline, turn, step)
+  }
+
   flags
-}
-
-proof fn concerned_are_standing(timeline: Timeline, turn: Step, step: Step) {
-  require 1 <= turn <= step <= timeline.amendments.size
-  claim if timeline.set_asides[turn - 1] is some(found) and not found.concerns.is_empty() {
-    any each in timeline.laws[step].provisions { found.concerns.has(each.id) }
-  }
-
-  sizes_grow(timeline, step)
-  if timeline.set_asides[turn - 1] is some(found) and not found.concerns.is_empty() {
-    id = found.concerns.keys()[0]
-    prove found.concerns.has(id)
-    prove timeline.laws[step].provisions.count(each => each.id == id) == 1
-  }
 }
 
 fn unplaced_by(timeline: Timeline, step: Step) -> List<Step> {
@@ -114,19 +127,55 @@ fn placed_by(timeline: Timeline, step: Step) -> Map<Id, List<Step>> {
     }
   }
 
+  claim every id: Id {
+    every turn: Step {
+      if concerns.is_late_concern(timeline.late_concerns, id, turn, step) {
+        is_listed(result, id, turn)
+      }
+    }
+  }
+
   var turns = Map<Id, List<Step>>()
   for index, each in timeline.set_asides[..step] {
     found = each else continue
     for id in found.concerns { turns.get_or_insert(id, []).push(index + 1) }
   }
 
+  spec at_their_turns = turns
   for id, late in timeline.late_concerns {
-    for concern in late {
-      if concern.since <= step { turns.get_or_insert(id, []).push(concern.turn) }
+    invariant keeps(turns, at_their_turns)
+    invariant every done: Id {
+      every turn: Step {
+        if not _rest.has(done)
+            and concerns.is_late_concern(timeline.late_concerns, done, turn, step) {
+          is_listed(turns, done, turn)
+        }
+      }
     }
+
+    list_due(edit turns, id, late, step)
   }
 
   turns
+}
+
+spec fn keeps(turns: Map<Id, List<Step>>, earlier: Map<Id, List<Step>>) -> Bool {
+  every id: Id {
+    every turn: Step {
+      if is_listed(earlier, id, turn) { is_listed(turns, id, turn) }
+    }
+  }
+}
+
+fn list_due(edit turns: Map<Id, List<Step>>, id: Id, late: [concerns.LateConcern], step: Step) {
+  claim keeps(turns, old turns)
+  claim every concern in late {
+    if concern.since <= step { is_listed(turns, id, concern.turn) }
+  }
+
+  for concern in late {
+    if concern.since <= step { turns.get_or_insert(id, []).push(concern.turn) }
+  }
 }
 
 // Returns the amendments to flag on a page, in order. One that has no place of its own goes on

@@ -38,6 +38,7 @@ pub type Timeline {
       concerns.covers_targets(found.concerns, @amendments[i], @laws[i])
     }
   }
+  claim concerns.covers_late_targets(@late_concerns, @amendments, @laws, @set_asides)
   // No step removes a provision, or rewrites its history.
   claim every i in 0..@amendments.size { @laws[i + 1].follows(@laws[i], i + 1) }
   claim every step, law in @laws { law.is_as_of(step) }
