@@ -46,6 +46,9 @@ pub type App {
   // The answer to the last key, if it needs one.
   pub notice: Text = "",
 }
+  // Whatever keys are pressed, the text and its flags are those of the day that's shown.
+  claim identical(@edition, Edition.new(@timeline, @edition.day))
+  claim if @baseline is some(earlier) { identical(earlier, Edition.new(@timeline, earlier.day)) }
 
 pub fn App.new(take timeline: Timeline, day: Date, today: Date) -> App {
   edition = Frozen.of(Edition.new(timeline, day))

@@ -1,10 +1,10 @@
 // All that's known about the law on one day, worked out once for the screen to look up.
 import time { Date }
 import ./flags { Flags, is_set_aside_by }
-import ./law { Law }
+import ./law { Law, ids_differ }
 import ./numbers { Number }
 import ./provisions { Id, Provision }
-import ./references { Reference, at_step }
+import ./references { Reference, are_all_of, at_step, is_checked }
 import ./timeline { Timeline }
 import ./wording { Step }
 
@@ -21,6 +21,20 @@ pub type Edition {
   pub readonly flagged: List<Reference>,
   references: Map<Id, List<Reference>>,
   positions: Map<Id, Size>,
+}
+  claim every at, provision in @law.provisions { @positions.get(provision.id) == at }
+  // The page draws each citation from these, so they have to match the wording.
+  claim every provision in @law.provisions {
+    are_all_of(@references.get(provision.id) else [], provision)
+  }
+  // Rule 9 in NOTES.md.
+  claim every provision in @law.provisions {
+    @twins.has(provision.id) == shares_number(provision, @law.provisions)
+  }
+
+spec fn shares_number(provision: Provision, provisions: [Frozen<Provision>]) -> Bool {
+  provision.is_in_force
+    and any other in provisions { other.id != provision.id and other.holds(provision.number) }
 }
 
 pub fn Edition.new(timeline: Timeline, day: Date) -> Edition {
@@ -43,12 +57,17 @@ pub fn Edition.new(timeline: Timeline, day: Date) -> Edition {
 
   claim identical(result.flags, Flags.new(timeline, result.step))
 
+  // Each reference has been checked on this day, and it's in the list just when it's flagged.
+  claim every provision in result.law.provisions {
+    every each in result.references_from(provision.id) {
+      is_checked(each, timeline, result.step) and result.flagged.has(each) == each.is_flagged()
+    }
+  }
+
   step = timeline.step_on(day)
   is_in_force = day >= timeline.effective
   law = if is_in_force { timeline.laws[step] } else { Law.empty() }
-  var positions = Map<Id, Size>()
-  for at, provision in law.provisions { positions[provision.id] = at }
-
+  positions = positions_in(law)
   var set_aside = List<Step>()
   for index, each in timeline.set_asides[..step] {
     if each is not none { set_aside.push(index + 1) }
@@ -88,13 +107,28 @@ pub fn Edition.ancestors(self, at: Size) -> List<Size> {
 
 // A page has one provision, with what leads into it and all that's under it.
 pub fn Edition.page_positions(self, at: Size) -> List<Size> {
+  claim result.has(at)
+
   var positions = @ancestors(at)
-  for below in at..@law.end_of(at) { positions.push(below) }
+  for below in at..@law.end_of(at) {
+    invariant below == at or positions.has(at)
+
+    positions.push(below)
+  }
+
   positions
 }
 
 // Returns the amendments to flag on a page.
 pub fn Edition.set_aside_among(self, positions: [Size]) -> List<Step> {
+  claim every at in positions {
+    every turn: Step {
+      if at < @law.provisions.size and @flags.warns(@law.provisions[at].id, turn) {
+        result.has(turn)
+      }
+    }
+  }
+
   @flags.among(positions.map(at => @law.provisions[at].id))
 }
 
@@ -106,9 +140,45 @@ pub fn Edition.is_flagged(self, id: Id) -> Bool {
 // True if another provision in force has the same number.
 pub fn Edition.is_twin(self, id: Id) -> Bool { @twins.has(id) }
 
+fn positions_in(law: Law) -> Map<Id, Size> {
+  claim every at, provision in law.provisions { result.get(provision.id) == at }
+
+  proof ids_differ(law)
+  var positions = Map<Id, Size>()
+  for at, provision in law.provisions { positions[provision.id] = at }
+  positions
+}
+
 fn twins_in(law: Law) -> Set<Id> {
+  claim every provision in law.provisions {
+    result.has(provision.id) == shares_number(provision, law.provisions)
+  }
+
+  proof ids_differ(law)
   var first_with = Map<Number, Id>(), twins = Set<Id>()
-  for provision in law.provisions {
+  for at, provision in law.provisions {
+    invariant every number, id in first_with {
+      any i in 0..at {
+        law.provisions[i].id == id and law.provisions[i].holds(number)
+      }
+    }
+
+    invariant every i, each in law.provisions {
+      if i >= at { not twins.has(each.id) }
+    }
+
+    invariant every i in 0..at {
+      each = law.provisions[i]
+      if each.is_in_force {
+        first_with.get(each.number) is some(first)
+          and (first == each.id or twins.has(first) and twins.has(each.id))
+      }
+    }
+
+    invariant every i in 0..at {
+      if twins.has(law.provisions[i].id) { shares_number(law.provisions[i], law.provisions) }
+    }
+
     if not provision.is_in_force { continue }
     first = first_with.get_or_insert(provision.number, provision.id)
     if first != provision.id { twins.extend([first, provision.id]) }

@@ -67,6 +67,9 @@ fn read_sources(files: [cli.File]) -> List<Source> {
 fn local_date() -> Date { zone.local(system.time_zone()).to_local(Clock.now()).date }
 
 fn main() -> u8 {
+  // Rule 7 in NOTES.md.
+  claim never uses files except [files.read]
+
   options = cli.read<Options>("lawday") catch e { return cli.report(e) }
   files = read_sources(options.files) catch e { return io.report(1, "lawday: {e}") }
   timeline = sources.read(files) catch e {

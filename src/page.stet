@@ -7,7 +7,9 @@ import ./lines { Line, line, muted, note, plain, strong, warning }
 import ./markup { renumbered_style }
 import ./provisions { Provision }
 import ./redline { Hunk }
+import ./timeline { Timeline }
 import ./warnings
+import ./wording { Step }
 
 const indent_per_level = 4
 
@@ -17,6 +19,15 @@ pub fn title(app: App) -> Text {
 }
 
 pub fn lines_of(app: App) -> List<Line> {
+  // Rule 4 in NOTES.md: the page has a warning for each set-aside amendment that concerns it.
+  claim if app.edition.law.provisions.any(each => each.id == app.selected) {
+    every turn: Step {
+      if app.edition.flags.warns(app.selected, turn) {
+        result.has(set_aside_note(app.timeline, turn))
+      }
+    }
+  }
+
   at = app.edition.position(app.selected) else return [line(0, absence(app), plain)]
   law = app.edition.law
   positions = app.edition.page_positions(at)
@@ -24,7 +35,7 @@ pub fn lines_of(app: App) -> List<Line> {
   // These come first, so that they're seen without scrolling.
   var page = List<Line>()
   for step in app.edition.set_aside_among(positions) {
-    page.extend([note(0, "!", warnings.set_aside(app.timeline, step), warning), Line {}])
+    page.extend([set_aside_note(app.timeline, step), Line {}])
   }
 
   for position in positions {
@@ -33,6 +44,10 @@ pub fn lines_of(app: App) -> List<Line> {
   }
 
   page + history.lines_of(app.timeline, law.provisions[at..law.end_of(at)], app.edition.day)
+}
+
+fn set_aside_note(timeline: Timeline, turn: Step) -> Line {
+  note(0, "!", warnings.set_aside(timeline, turn), warning)
 }
 
 fn absence(app: App) -> Text {
