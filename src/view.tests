@@ -1,7 +1,11 @@
 // A Session runs the view with no terminal.
 import ./acts { Amendment }
 import ./helpers { amendment, day, enacted, harbor_act, statute }
+import ./model { Sketches }
+import ./orders { timeline_of }
+import ./provisions { Provision }
 import ./timeline { Timeline }
+import ./wording
 
 const up = "\x1b[A"
 const down = "\x1b[B"
@@ -515,5 +519,86 @@ test "no keys break it, on a screen of any size" (choices: List<u8>, columns: u8
 
     expect desk.app.baseline is none
       or desk.app.baseline?.day is some(base) and base < desk.app.edition.day
+  }
+}
+
+test "nor on a generated statute" (sketches: Sketches, choices: List<u8>) {
+  var desk = Desk.new(timeline_of(sketches.filled_in()), "2003-01-01", (80, 24))
+  for choice in choices.first_items(20) {
+    desk.press(all_keys[Int(choice) % all_keys.size])
+    expect not desk.session.has_quit()
+  }
+}
+
+type Year = Int where 2000 <= it <= 2004
+
+// Returns a generated statute on a screen that's large enough for any of its pages.
+fn generated_desk(sketches: Sketches, year: Year) -> Desk {
+  Desk.new(timeline_of(sketches.filled_in()), "{year}-01-01", (240, 200))
+}
+
+fn Desk.choose(edit self, choice: u8) -> Frozen<Provision> {
+  provisions = copy @app.edition.law.provisions
+  chosen = provisions[Int(choice) % provisions.size]
+  @app.select(chosen.id)
+  @press("")
+  chosen
+}
+
+// Every generated provision has a heading, and wording that ends with its one citation.
+fn heading_and_wording(provision: Provision) -> Text {
+  "{provision.heading} {wording.plain_text(provision.wording)}"
+}
+
+test "the screen has a generated provision's wording, with just the flags that belong there" (
+  sketches: Sketches,
+  year: Year,
+  choice: u8,
+) {
+  var desk = generated_desk(sketches, year)
+  provision = desk.choose(choice)
+  (edition, page) = (desk.app.edition, desk.page())
+  at = edition.position(provision.id) else panic("it was chosen from the edition")
+  turns = edition.set_aside_among(edition.page_positions(at))
+  expect turns.all(turn => edition.set_aside.has(turn))
+  for index, listed in desk.app.timeline.amendments {
+    expect page.contains("! Set aside: No. {listed.number},") == turns.has(index + 1)
+  }
+
+  expect page.starts_with("! Set aside") == not turns.is_empty()
+  for reference in edition.references_from(provision.id) {
+    ending = if reference.is_flagged() { "[!] ! Section {reference.citation.number} " } else { " " }
+    expect page.contains(heading_and_wording(provision) + ending)
+  }
+}
+
+// Returns a comparison's text without the changes of one kind, and without the marks on the rest.
+fn read_back(page: Str, opening: Str, closing: Str) -> Text {
+  var text = ""
+  for piece in page.replace("[!]", "").split_text(opening) {
+    (before, after) = piece.cut_text(closing)
+    text.add(after else before)
+  }
+
+  for mark in ["[-", "-]", "\{+", "+}", "[Repealed]"] { text = text.replace(mark, "") }
+  text.words().list().join(" ")
+}
+
+test "both days' words can be read back from the screen" (
+  sketches: Sketches,
+  years: (Year, Year),
+  choice: u8,
+) {
+  (earlier, later) = (min(years.0, years.1), max(years.0, years.1) + 1)
+  var desk = generated_desk(sketches, earlier)
+  before = copy desk.app.edition.law
+  desk.press("md{later}-01-01\r")
+  provision = desk.choose(choice)
+  if provision.is_in_force {
+    expect read_back(desk.page(), "[-", "-]").contains(heading_and_wording(provision))
+  }
+
+  for was in before.provisions.filter(each => each.id == provision.id and each.is_in_force) {
+    expect read_back(desk.page(), "\{+", "+}").contains(heading_and_wording(was))
   }
 }
