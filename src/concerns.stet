@@ -32,14 +32,7 @@ pub fn of(amendment: Amendment, problem: Problem, law: Law) -> Set<Id> {
   claim covers_targets(result, amendment, law)
 
   var search = Search { law, includes_former: suggests_old_numbers(problem) }
-  for index, instruction in amendment.instructions {
-    invariant identical(search.law, law)
-    invariant every earlier in amendment.instructions[..index] {
-      every target in earlier.targets() { has_holders(search.ids, target.number, law) }
-    }
-
-    search.add_named_by(instruction)
-  }
+  for instruction in amendment.instructions { search.add_named_by(instruction) }
 
   search.ids
 }
@@ -204,11 +197,7 @@ fn arrivals(awaited: Map<Number, List<Step>>, last_law: Law) -> Map<Id, List<Lat
   claim every provision in last_law.provisions { has_arrivals(result, provision, awaited) }
 
   var found = Map<Id, List<LateConcern>>()
-  for at, provision in last_law.provisions {
-    invariant every earlier in last_law.provisions[..at] { has_arrivals(found, earlier, awaited) }
-
-    add_arrivals(edit found, provision, awaited)
-  }
+  for provision in last_law.provisions { add_arrivals(edit found, provision, awaited) }
 
   found
 }
@@ -251,12 +240,7 @@ fn add_arrivals(
 ) {
   claim keeps(found, old found) and has_arrivals(found, provision, awaited)
 
-  for index, mark in provision.history {
-    invariant keeps(found, old found)
-    invariant every earlier in provision.history[..index] {
-      has_arrival(found, provision.id, earlier, awaited)
-    }
-
+  for mark in provision.history {
     turns = awaited.get(mark.number) else continue
     spec so_far = found
     for at, turn in turns {

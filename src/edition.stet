@@ -143,7 +143,6 @@ pub fn Edition.is_twin(self, id: Id) -> Bool { @twins.has(id) }
 fn positions_in(law: Law) -> Map<Id, Size> {
   claim every at, provision in law.provisions { result.get(provision.id) == at }
 
-  proof ids_differ(law)
   var positions = Map<Id, Size>()
   for at, provision in law.provisions { positions[provision.id] = at }
   positions

@@ -141,20 +141,7 @@ fn placed_by(timeline: Timeline, step: Step) -> Map<Id, List<Step>> {
     for id in found.concerns { turns.get_or_insert(id, []).push(index + 1) }
   }
 
-  spec at_their_turns = turns
-  for id, late in timeline.late_concerns {
-    invariant keeps(turns, at_their_turns)
-    invariant every done: Id {
-      every turn: Step {
-        if not _rest.has(done)
-            and concerns.is_late_concern(timeline.late_concerns, done, turn, step) {
-          is_listed(turns, done, turn)
-        }
-      }
-    }
-
-    list_due(edit turns, id, late, step)
-  }
+  for id, late in timeline.late_concerns { list_due(edit turns, id, late, step) }
 
   turns
 }

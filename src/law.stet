@@ -213,9 +213,6 @@ fn Law.reword(edit self, target: Target, before: Phrase, after: Wording, step: S
   var found = List<(Size, Size)>()
   for at in first..@end_of(first) {
     invariant found.size == times_among(@provisions[first..at], before)
-    invariant every each in found {
-      each.0 < @provisions.size and wording.occurs_at(@provisions[each.0].wording, before, each.1)
-    }
 
     found.append(wording.occurrences(@provisions[at].wording, before).map(start => (at, start)))
   }
@@ -287,8 +284,6 @@ fn Law.move(edit self, target: Target, to: Number, place: Place, step: Step) {
 
   destination = @find_place(place)
   for at in start..end {
-    invariant @follows(old self, step)
-
     @give_number(at, @provisions[at].number.carried(target.number, to), step)
   }
 

@@ -58,10 +58,6 @@ pub proof fn no_provision_is_lost(timeline: Timeline, past: Step, step: Step) {
   claim every was in timeline.laws[past].provisions {
     any provision in timeline.laws[step].provisions { provision.id == was.id }
   }
-
-  prove every later in past..=step {
-    timeline.laws[later].provisions.size >= timeline.laws[past].provisions.size
-  }
 }
 
 // At any step, the provisions' histories say truly which of them had a number at an earlier one.

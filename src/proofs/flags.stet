@@ -61,6 +61,5 @@ proof fn concerned_are_standing(timeline: Timeline, turn: Step, step: Step) {
   if timeline.set_asides[turn - 1] is some(found) and not found.concerns.is_empty() {
     id = found.concerns.keys()[0]
     prove found.concerns.has(id)
-    prove timeline.laws[step].provisions.count(each => each.id == id) == 1
   }
 }

@@ -6,7 +6,6 @@ proof fn others_never_held(provisions: [Frozen<Provision>], number: Number, step
     == holders_at(provisions, number, step)
 
   if provisions.last() is some(last) {
-    prove if last.number_at(step) == number { last.has_had(number) }
     others_never_held(provisions[..provisions.size - 1], number, step)
   }
 }
@@ -28,10 +27,6 @@ proof fn holders_had_arrived(law: Law, now: Step, number: Number, step: Step) {
     any each in law.provisions {
       each.id == id and each.arrival(number) is some(mark) and mark.step <= step
     }
-  }
-
-  prove every each in law.provisions {
-    if each.number_at(step) == number { each.arrival(number) is some(mark) and mark.step <= step }
   }
 }
 
@@ -59,7 +54,6 @@ proof fn same_holders(timeline: Timeline, past: Step, step: Step, number: Number
   prove every id: Id {
     holders_at(now.provisions, number, past).count_of(id) == then.holders(number).count_of(id)
   } by {
-    holders_are_tallied(now.provisions, number, past, id)
     holders_are_tallied(then.provisions, number, past, id)
     prove every later in past..=step {
       tally(timeline.laws[later].provisions, id, number, past)
