@@ -81,6 +81,19 @@ pub fn Instruction.new_numbers(self) -> List<Number> {
   }
 }
 
+// True if it would give out this number, or one above it.
+pub fn Instruction.gives_out(self, number: Number) -> Bool {
+  claim result == @new_numbers().any(outer => number.is_within(outer))
+
+  match self {
+    :insert(passage, _) => number.is_within(passage.head.number)
+    :replace(_, passage) => passage.subdivisions.any(draft => number.is_within(draft.number))
+    :renumber(pairs) => pairs.any(((_, to)) => number.is_within(to))
+    :move(_, to, _) => number.is_within(to)
+    :reword(_, _, _) | :retitle(_, _) | :repeal(_) => false
+  }
+}
+
 // Returns the wording that it would add.
 pub fn Instruction.new_wording(self) -> Wording {
   match self {

@@ -35,7 +35,7 @@ pub spec fn changes_hands(
     } else {
       was_law
         and other.effective > own.effective
-        and any each in other.instructions { is_among(number, each.new_numbers()) }
+        and any each in other.instructions { each.gives_out(number) }
     }
   }
 }
@@ -100,7 +100,7 @@ type Between { unseen: List<read Amendment>, undone: List<read Amendment> }
 
 spec fn Between.crosses(self, number: Number) -> Bool {
   @unseen.any(other => other.instructions.any(each => each.frees(number)))
-    or @undone.any(other => other.instructions.any(each => is_among(number, each.new_numbers())))
+    or @undone.any(other => other.instructions.any(each => each.gives_out(number)))
 }
 
 fn Between.new(amendments: [Amendment], set_asides: [SetAside?]) -> Between {
@@ -127,10 +127,10 @@ fn Between.new(amendments: [Amendment], set_asides: [SetAside?]) -> Between {
   var undone = List<read Amendment>()
   for index in at + 1..amendments.size {
     invariant every number: Number {
-      undone.any(seen => seen.instructions.any(each => is_among(number, each.new_numbers())))
+      undone.any(seen => seen.instructions.any(each => each.gives_out(number)))
         == any i in at + 1..index {
           is_undone_by(amendments[i], own)
-            and amendments[i].instructions.any(each => is_among(number, each.new_numbers()))
+            and amendments[i].instructions.any(each => each.gives_out(number))
         }
     }
 
@@ -150,9 +150,7 @@ fn Between.crosser_of(self, numbers: [Number]) -> Int? {
     }
 
     for other in @undone {
-      if other.instructions.any(each => is_among(number, each.new_numbers())) {
-        return other.number
-      }
+      if other.instructions.any(each => each.gives_out(number)) { return other.number }
     }
   }
 
@@ -177,14 +175,15 @@ fn Between.crossed_target(self, instruction: Instruction, earlier: [Instruction]
 // Returns each number that a provision could have had before an amendment's own `instructions`, if
 // it has `number` after them. There are none if they say outright which provision has it.
 fn former_numbers(number: Number, instructions: [Instruction]) -> List<Number> {
-  claim if not instructions.any(each => is_among(number, each.new_numbers())) { result == [number] }
+  claim if not instructions.any(each => each.gives_out(number)) { result == [number] }
 
-  if not instructions.any(each => is_among(number, each.new_numbers())) { return [number] }
+  if not instructions.any(each => each.gives_out(number)) { return [number] }
   latest = instructions.last_where(each => assigns(each, number) or each.frees(number))
   if latest is some(instruction) and assigns(instruction, number) { return [] }
 
   var numbers: List<Number> = [number]
   for instruction in reverse instructions {
+    if not numbers.any(each => instruction.gives_out(each) or instruction.frees(each)) { continue }
     match instruction {
       :renumber(pairs) => {
         outermost_first = pairs.sorted_by(pair => pair.0.number.depth())
@@ -210,7 +209,9 @@ fn assigns(instruction: Instruction, number: Number) -> Bool {
       passage.head.number == number or passage.subdivisions.any(draft => draft.number == number)
     :renumber(pairs) => pairs.any(((_, to)) => to == number)
       and not (number.parent() is some(parent) and instruction.frees(parent))
-    else => instruction.new_numbers().has(number)
+    :replace(_, passage) => passage.subdivisions.any(draft => draft.number == number)
+    :move(_, to, _) => to == number
+    :reword(_, _, _) | :retitle(_, _) | :repeal(_) => false
   }
 }
 
@@ -235,13 +236,9 @@ fn is_undone_by(other: Amendment, own: Amendment) -> Bool {
 }
 
 fn moves(amendment: Amendment, number: Number) -> Bool {
-  amendment.instructions.any(each => each.frees(number) or is_among(number, each.new_numbers()))
+  amendment.instructions.any(each => each.frees(number) or each.gives_out(number))
 }
 
 fn was_in_force_at_passing(other: Amendment, own: Amendment) -> Bool {
   other.passed <= own.passed and other.effective <= own.passed
-}
-
-fn is_among(number: Number, outer_numbers: [Number]) -> Bool {
-  outer_numbers.any(outer => number.is_within(outer))
 }
