@@ -113,3 +113,26 @@ test "nor when it cites a number that's only used after it takes effect" {
   ])
   for at in 0..3 { expect_meaning_kept(history, at) }
 }
+
+// The claims on crossed numbers take these two on trust.
+test "an instruction owns up to each number that it takes away or gives out" (sketches: Sketches) {
+  history = timeline_of(sketches.filled_in())
+  for at, amendment in history.amendments {
+    var law = copy history.laws[at]
+    for instruction in amendment.instructions {
+      after = law.after(instruction, at + 1) else break
+      for provision in after.provisions {
+        was = law.provisions.first_where(each => each.id == provision.id)
+        if was is some(earlier) and earlier.is_in_force and not provision.holds(earlier.number) {
+          expect instruction.frees(earlier.number)
+        }
+
+        if provision.is_in_force and was?.number != provision.number {
+          expect instruction.gives_out(provision.number)
+        }
+      }
+
+      law = after
+    }
+  }
+}
