@@ -10,6 +10,9 @@
   turn?** It isn't, since the rule is for unused numbers. But `repeal 9 "Fuel barges"` may be set aside
   while 9 is something else, and a retroactive amendment may have meant the provision that had the
   number on the day it was passed. Those are flagged only on the holders up to their turn.
+- **Should a renumbering that was set aside make its numbers ambiguous for later amendments?** It
+  doesn't. If No. 1 swaps 2 and 3 but is set aside, a later `repeal 2` repeals the old 2, though its
+  drafter may have believed in the swap. No. 1's own flag is on both provisions.
 
 ## Rules that must always hold
 1. The text that I see for a day has every amendment that had taken effect by then and wasn't set
@@ -44,8 +47,12 @@
 - If an amendment renumbers a provision and then names or cites a subdivision by its new number, the
   subdivision's old number is the one that mustn't have changed hands. If the provision whose
   number it took over was named by a quote, the new number mustn't have either.
+- A number changes hands when the number above it does, and even if it later comes back.
+- A citation of an unused number stays flagged if the number above it changed hands between the
+  amendment's two dates.
 - A retroactive amendment can cite a provision that's still to come. The reference passes only if
   that's the first provision to have the number, and it still had it on the day of passing.
+- A subdivision that one instruction renumbers along with its parent has no number in between.
 - The subdivisions of a replaced provision are new provisions, so references to the old ones are
   flagged.
 - "twenty-five", "master's" and "1,500.50" are single words, and capitals matter.

@@ -106,3 +106,13 @@ test "a retroactive citation of a provision that's still to come waits for the o
   ])
   expect references.at_step(history, each(2, 3))[0].is_flagged() != is_sound
 }
+
+test "a citation of an unused number doesn't wait under a parent that changed hands" {
+  (passed, is_sound) = each(("2003-01-01", false), ("2005-01-01", true))
+  history = Timeline.new(statute(sections), [
+    amendment(1, "2004-01-01", "2005-01-01", "renumber 1 as 2, 2 as 1"),
+    amendment(2, passed, "2006-01-01", "replace 3\n See [1(a)]"),
+    amendment(3, "2007-01-01", "2007-01-01", "insert 1(a)\n New"),
+  ])
+  expect references.at_step(history, 3)[0].is_flagged() != is_sound
+}
