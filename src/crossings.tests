@@ -92,6 +92,24 @@ test "renumbering its parent first doesn't settle a subdivision that changed han
   expect references.at_step(history, 2).map(each => each.is_flagged()) == [true, false]
 }
 
+test "nor does another amendment's renumbering of its parent" {
+  retroactive = each("renumber 2(a) as 2(b), 2(b) as 2(a)", "replace 2\nsection 2(a)\n Oil")
+  (instruction, is_set_aside) = each(("repeal 7(a)", true), ("replace 1\n See [7(a)]", false))
+  history = Timeline.new(
+    statute("section 1\nsection 2\nsection 2(a)\n Tons\nsection 2(b)\n Days"),
+    [
+      amendment(1, "2003-01-01", "2003-01-01", "renumber 2 as 7"),
+      amendment(2, "2004-01-01", "2004-01-01", instruction),
+      amendment(3, "2010-01-01", "2001-01-01", retroactive),
+    ],
+  )
+  if is_set_aside {
+    expect history.set_asides[2]?.problem is some(:crossed(_, 3))
+  } else {
+    expect references.at_step(history, 3)[0].verdict() is :doubtful(_)
+  }
+}
+
 test "a subdivision isn't in doubt because of the provision that used to have its new number" {
   history = after_an_inner_swap("insert 2(a)\n New\nrenumber 1 as 2, 2 as 1\nrepeal 1(a)")
   expect ending(history) == "2 Pay | 2(b) Tons | 2(a) Days | 1 "
