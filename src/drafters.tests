@@ -98,6 +98,29 @@ test "nor when it renumbers a provision while another amendment is shuffling it 
   for at in 0..2 { expect_meaning_kept(history, at) }
 }
 
+// No. 1 names a provision that two others may shuffle. Each of those is law on the day that it's
+// passed or isn't, and applies before it or after.
+fn each_three_way_contest() -> Timeline {
+  path: List<Int> = each([1, 1], [4], [4, 1], [3, 1, 1])
+  order = each(
+    Order.retitle(name(path), "New"),
+    Order.insert([9], :unsaid, Body { name: "z", cites: path }),
+  )
+  (passed, effective) = each((2005, 2007), (2005, 2003))
+  first = each((2001, 2001), (2009, 2001), (2004, 2004))
+  second = each((2002, 2002), (2009, 2002), (2004, 2004), (2004, 2006))
+  timeline_of([
+    Act { number: 1, passed, effective, orders: [order] },
+    Act { number: 2, passed: first.0, effective: first.1, orders: [each_shuffle("x")] },
+    Act { number: 3, passed: second.0, effective: second.1, orders: [each_shuffle("y")] },
+  ])
+}
+
+test "nor when two other amendments shuffle it, whichever of them its drafter knew" {
+  history = each_three_way_contest()
+  for at in 0..3 { expect_meaning_kept(history, at) }
+}
+
 test "nor when it cites a number that's only used after it takes effect" {
   citing = Order.replace(name([2]), Body { name: "z", cites: each([4], [4, 1], [1, 3]) })
   (passed, effective) = each((2001, 2003), (2004, 2001))
