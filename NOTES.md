@@ -48,6 +48,8 @@
   subdivision's old number is the one that mustn't have changed hands. If the provision whose
   number it took over was named by a quote, the new number mustn't have either.
 - A number changes hands when the number above it does, and even if it later comes back.
+- If a retroactive amendment swaps 2(a) and 2(b), and 2 has since become 7, then 7(a) has changed
+  hands for the amendments that were passed before the swap was.
 - A citation of an unused number stays flagged if the number above it changed hands between the
   amendment's two dates.
 - A retroactive amendment can cite a provision that's still to come. The reference passes only if

@@ -18,7 +18,8 @@ pub data Crossings {
 }
 
 // Rule 10 in NOTES.md, for the amendment that comes after those in `set_asides`. Either an earlier
-// one that wasn't law at its passing freed the number, or a later one that was law gave it out.
+// one that wasn't law at its passing freed the number, or the one that it was carried from, or a
+// later one that was law gave it out.
 pub spec fn changes_hands(
   number: Number,
   amendments: [Amendment],
@@ -26,6 +27,7 @@ pub spec fn changes_hands(
 ) -> Bool {
   at = set_asides.size
   own = amendments.get(at) else return false
+  if displacer_of(number, backdated_turns(amendments, set_asides)) is not none { return true }
   any index, other in amendments {
     was_law = other.passed <= own.passed and other.effective <= own.passed
     if index < at {
@@ -67,7 +69,10 @@ pub fn find(amendments: [Amendment], set_asides: [SetAside?]) -> Crossings {
   own = amendments[at]
   between = Between.new(amendments, set_asides)
   var crossings = Crossings {}
-  if between.unseen.is_empty() and between.undone.is_empty() { return crossings }
+  if between.unseen.is_empty() and between.undone.is_empty() and between.backdated.is_empty() {
+    return crossings
+  }
+
   for index, instruction in own.instructions {
     invariant every i: Size {
       crossings.targets.has(i)
@@ -96,11 +101,12 @@ pub fn find(amendments: [Amendment], set_asides: [SetAside?]) -> Crossings {
 
 // The amendments that come between one's two dates. Its drafter hadn't seen the first kind take
 // effect. The second kind had, but only a retroactive amendment has any of those.
-type Between { unseen: List<read Amendment>, undone: List<read Amendment> }
+type Between { unseen: List<read Amendment>, undone: List<read Amendment>, backdated: List<Turn> }
 
 spec fn Between.crosses(self, number: Number) -> Bool {
   @unseen.any(other => other.instructions.any(each => each.frees(number)))
     or @undone.any(other => other.instructions.any(each => each.gives_out(number)))
+    or displacer_of(number, @backdated) is not none
 }
 
 fn Between.new(amendments: [Amendment], set_asides: [SetAside?]) -> Between {
@@ -137,7 +143,46 @@ fn Between.new(amendments: [Amendment], set_asides: [SetAside?]) -> Between {
     if is_undone_by(amendments[index], own) { undone.push(amendments[index]) }
   }
 
-  Between { unseen, undone }
+  Between { unseen, undone, backdated: backdated_turns(amendments, set_asides) }
+}
+
+type Turn { amendment: read Amendment, was_known: Bool }
+
+// A retroactive amendment that the drafter hadn't seen can apply before some that the drafter had.
+// This returns those that were applied from the first such one, up to the day of passing.
+fn backdated_turns(amendments: [Amendment], set_asides: [SetAside?]) -> List<Turn> {
+  require set_asides.size < amendments.size
+
+  own = amendments[set_asides.size]
+  var turns = List<Turn>()
+  for index, amendment in amendments[..set_asides.size] {
+    if amendment.effective > own.passed { break }
+    was_known = was_in_force_at_passing(amendment, own)
+    if set_asides[index] is none and not (was_known and turns.is_empty()) {
+      turns.push(Turn { amendment, was_known })
+    }
+  }
+
+  turns
+}
+
+// A subdivision may have been carried to `number` by its parent's renumbering. This returns the
+// number of an amendment that had already, and unknown to the drafter, freed the one it came from.
+fn displacer_of(number: Number, backdated: [Turn]) -> Int? {
+  if backdated.is_empty() { return none }
+  var numbers = Set.of([number])
+  for turn in reverse backdated {
+    instructions = turn.amendment.instructions
+    if not turn.was_known {
+      if numbers.any(each => instructions.any(instruction => instruction.frees(each))) {
+        return turn.amendment.number
+      }
+    } else if numbers.any(each => instructions.any(instruction => instruction.gives_out(each))) {
+      numbers = Set.of(numbers.keys().flat_map(each => former_numbers(each, instructions)))
+    }
+  }
+
+  none
 }
 
 // Returns the number of an amendment that moves one of `numbers` from one provision to another.
@@ -152,6 +197,8 @@ fn Between.crosser_of(self, numbers: [Number]) -> Int? {
     for other in @undone {
       if other.instructions.any(each => each.gives_out(number)) { return other.number }
     }
+
+    if displacer_of(number, @backdated) is some(other) { return other }
   }
 
   none

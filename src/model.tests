@@ -209,6 +209,18 @@ fn Model.changes_hands(self, path: [Int], act: Act, all: [Act]) -> Bool {
   unknown = @applied.filter(other => not other.is_known_to(act))
   unknown.any(other => other.orders.any(order => order.takes_away(path)))
     or known_acts_to_come(act, all).any(other => other.orders.any(order => order.gives_out(path)))
+    or was_taken_away_earlier(path, @applied, act)
+}
+
+// The same for a number that it had before the acts that the drafter did know of.
+fn was_taken_away_earlier(path: Address, applied: [Act], act: Act) -> Bool {
+  last = applied.last() else return false
+  earlier = applied[..applied.size - 1]
+  if last.is_known_to(act) {
+    traced(path, last.orders).any(each => was_taken_away_earlier(each, earlier, act))
+  } else {
+    last.orders.any(order => order.takes_away(path)) or was_taken_away_earlier(path, earlier, act)
+  }
 }
 
 // Returns what could become `path` when these pairs, which are all at one level, get their numbers.
@@ -246,18 +258,22 @@ fn Order.spells_out(self, path: [Int]) -> Bool {
   }
 }
 
-// A number that the act's own orders in `done` have given out is traced back through them, unless
+// A number that an act's orders in `done` have given out is traced back through them, unless
 // the last to touch it spelled it out.
-fn Model.is_in_doubt(self, path: Address, done: [Order], act: Act, all: [Act]) -> Bool {
-  if not done.any(order => order.gives_out(path)) { return @changes_hands(path, act, all) }
+fn traced(path: Address, done: [Order]) -> List<Address> {
+  if not done.any(order => order.gives_out(path)) { return [path] }
   for order in reverse done {
-    if order.spells_out(path) { return false }
+    if order.spells_out(path) { return [] }
     if order.takes_away(path) { break }
   }
 
   var paths: List<Address> = [path]
   for order in reverse done { paths = paths.flat_map(each => order.sources(each)) }
-  paths.any(each => @changes_hands(each, act, all))
+  paths
+}
+
+fn Model.is_in_doubt(self, path: Address, done: [Order], act: Act, all: [Act]) -> Bool {
+  traced(path, done).any(each => @changes_hands(each, act, all))
 }
 
 fn Model.after(self, act: Act, all: [Act]) -> Model {
