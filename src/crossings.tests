@@ -35,6 +35,14 @@ test "a quote settles it, and other numbers aren't affected" {
   expect ending(beside_a_swap("2003-01-01", "2006-01-01", "repeal 3")) == "2 Pay | 1 Shine"
 }
 
+test "a quote doesn't settle it if it fits both provisions" {
+  (passed, effective) = each(("2003-01-01", "2006-01-01"), ("2006-01-01", "2003-01-01"))
+  alike = statute("section 1\n The owner shall pay\nsection 2\n The owner shall shine")
+  swap = amendment(1, "2004-01-01", "2005-01-01", "renumber 1 as 2, 2 as 1")
+  vague = amendment(2, passed, effective, `repeal 1 "The owner shall"`)
+  expect ending(Timeline.new(alike, [swap, vague])) == "crossed"
+}
+
 test "an amendment can go on to use a number that it gave out itself" {
   instructions = "repeal 1 \"Lights\"\nrenumber 3 as 1\nreplace 1\n See [1]"
   history = beside_a_swap("2003-01-01", "2006-01-01", instructions)
