@@ -75,7 +75,7 @@ fn each_shuffle(label: Str) -> Order {
     Order.renumber([(name([1, 1]), 2), (name([1, 2]), 1)]),
     Order.renumber([(name([1]), 3), (name([3]), 1)]),
     Order.renumber([(name([1]), 4)]),
-    Order.renumber([(Name { path: [1], quote: "a" }, 4)]),
+    Order.renumber([(Name { path: [1], quote: "The a" }, 4)]),
     Order.move(name([1, 1]), [4], :unsaid),
     Order.insert([1], :unsaid, body),
     Order.insert([4], :unsaid, Body { ..body, has_part: true }),
@@ -104,6 +104,7 @@ fn each_three_way_contest() -> Timeline {
   path: List<Int> = each([1, 1], [4], [4, 1], [3, 1, 1])
   order = each(
     Order.retitle(name(path), "New"),
+    Order.retitle(Name { path, quote: "The" }, "New"),
     Order.insert([9], :unsaid, Body { name: "z", cites: path }),
   )
   (passed, effective) = each((2005, 2007), (2005, 2003))

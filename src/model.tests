@@ -102,7 +102,7 @@ fn Model.tie_citations(edit self, act: Int, doubt: fn(Address) -> Tie?) {
 }
 
 fn Item.words(self) -> Text {
-  "{@name} {if @is_old { "old" } else { "new" }} {written(@cites)}"
+  "The {@name} {if @is_old { "old" } else { "new" }} {written(@cites)}"
 }
 
 fn Item.is_named(self, name: Name) -> Bool {
@@ -358,7 +358,16 @@ type Stray = List<Label> where 1 <= it.size <= 3
 
 type Kind = insert | replace | reword | retitle | repeal | renumber | renumber_two | swap | move
 type Side = last | under | inside | after | before
-type Quoting = nothing | number_alone | heading | first_word | all_words | half_a_word | wrong
+
+type Quoting =
+  | nothing
+  | number_alone
+  | heading
+  | shared_word
+  | two_words
+  | all_words
+  | half_a_word
+  | wrong
 
 // `other` is the second provision to renumber, or the one that a place is given by.
 data Stroke {
@@ -383,10 +392,11 @@ fn Model.aim(self, aim: Aim, done: [Order] = []) -> Name {
   quote: Text? = match aim.quoting {
     :nothing | :number_alone => none
     :heading => item.heading
-    :first_word => item.name
+    :shared_word => "The"
+    :two_words => "The {item.name}"
     :all_words => item.words()
-    :half_a_word => "{item.name} {if item.is_old { "ol" } else { "ne" }}"
-    :wrong => ["old", "Of", "a"][aim.pick % 3]
+    :half_a_word => "The {item.name} {if item.is_old { "ol" } else { "ne" }}"
+    :wrong => ["old", "Of", "The a"][aim.pick % 3]
   }
 
   Name { path: item.path, quote }

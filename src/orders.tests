@@ -65,11 +65,11 @@ fn Place.text(self) -> Text {
   }
 }
 
-// Every provision has a name of its own. It's headed "Of NAME", and reads "NAME old [CITATION]".
+// Every provision has its own name. It's headed "Of NAME", and reads "The NAME old [CITATION]".
 fn Body.text(self, path: [Int]) -> Text {
-  text = ": Of {@name}\n {@name} old [{written(@cites)}]"
+  text = ": Of {@name}\n The {@name} old [{written(@cites)}]"
   if not @has_part { return text }
-  "{text}\nsection {written(path)}(1): Of {@name}p\n {@name}p old [{written(@cites)}]"
+  "{text}\nsection {written(path)}(1): Of {@name}p\n The {@name}p old [{written(@cites)}]"
 }
 
 fn Order.text(self) -> Text {
