@@ -31,8 +31,8 @@
 9. If a number is given out twice, both provisions are shown and flagged, and the number is
    ambiguous.
 10. A number that changes hands between an amendment's passing and its taking effect is ambiguous.
-    The amendment is set aside unless it quotes its target, and a citation of that number that it
-    ties afresh is flagged.
+    The amendment is set aside unless it quotes its target in words that tell the two provisions
+    apart, and a citation of that number that it ties afresh is flagged.
 
 ## Other rules that a user would notice
 - Before the statute's effective date there's no text. An amendment that takes effect earlier than

@@ -51,6 +51,15 @@ pub data Amendment {
   instructions: List<Instruction>,
 }
 
+pub fn was_in_force_at_passing(other: Amendment, own: Amendment) -> Bool {
+  other.passed <= own.passed and other.effective <= own.passed
+}
+
+// Only a retroactive amendment undoes another, by taking effect before one that its drafter knew.
+pub fn is_undone_by(other: Amendment, own: Amendment) -> Bool {
+  other.effective > own.effective and was_in_force_at_passing(other, own)
+}
+
 // Returns the provisions that the instruction would change.
 pub fn Instruction.subjects(self) -> List<Target> {
   match self {

@@ -1,16 +1,19 @@
 // An amendment is written with the numbers of the day it's passed, and applied to those of the day
 // it takes effect. A number that changes hands between the two is *crossed*. It may have meant
 // either provision, so it's ambiguous.
-import ./acts { Amendment, Instruction, Target }
+import ./acts { Amendment, Instruction, Target, is_undone_by, was_in_force_at_passing }
 import ./concerns { SetAside }
-import ./law { Problem }
+import ./law { Law, Problem }
 import ./numbers { Number }
+import ./passing
 import ./wording { Step }
 
 // The crossed numbers in one amendment.
 pub data Crossings {
   // By the position of the instruction.
   targets: Map<Size, Problem> = Map(),
+  // A quote settles a crossed number, unless it named another provision for the drafter.
+  redirected: Set<(Size, Target)> = Set(),
   citations: Set<Number> = Set(),
   // A retroactive amendment may cite a provision that's still to come. For a crossed citation, this
   // has the last later step to give out or free its number, of those that the drafter knew of.
@@ -43,15 +46,15 @@ pub spec fn changes_hands(
 }
 
 // `amendments` is in the order that they apply. `set_asides` has one for each that has had its
-// turn, and this looks at the next.
-pub fn find(amendments: [Amendment], set_asides: [SetAside?]) -> Crossings {
+// turn, and this looks at the next. `laws` has each step so far.
+pub fn find(amendments: [Amendment], laws: [Law], set_asides: [SetAside?]) -> Crossings {
   require set_asides.size < amendments.size
 
-  // An instruction is crossed just when a target that it doesn't quote has changed hands.
+  // An instruction is crossed just when a target has changed hands, and no quote settles it.
   spec instructions = amendments[set_asides.size].instructions
   claim every index, instruction in instructions {
     result.targets.has(index) == any target in instruction.targets() {
-      target.quote is none
+      (target.quote is none or result.redirected.has((index, target)))
         and former_numbers(target.number, instructions[..index])
           .any(number => changes_hands(number, amendments, set_asides))
     }
@@ -73,18 +76,11 @@ pub fn find(amendments: [Amendment], set_asides: [SetAside?]) -> Crossings {
     return crossings
   }
 
-  for index, instruction in own.instructions {
-    invariant every i: Size {
-      crossings.targets.has(i)
-        == (i < index
-          and between.crossed_target(own.instructions[i], own.instructions[..i]) is not none)
-    }
-
-    if between.crossed_target(instruction, own.instructions[..index]) is some(problem) {
-      crossings.targets[index] = problem
-    }
+  if between.crosses_a_quoted_target(own.instructions) {
+    crossings.redirected = passing.redirected(amendments, laws, set_asides)
   }
 
+  crossings.targets = between.crossed_targets(own.instructions, crossings.redirected)
   crossings.citations = Set.of(
     own.citations()
       .filter(cited => between.crosser_of(former_numbers(cited, own.instructions)) is not none)
@@ -204,15 +200,52 @@ fn Between.crosser_of(self, numbers: [Number]) -> Int? {
   none
 }
 
-// `earlier` has the instructions that come before this one in its amendment.
-fn Between.crossed_target(self, instruction: Instruction, earlier: [Instruction]) -> Problem? {
-  claim (result is not none) == any target in instruction.targets() {
-    target.quote is none and former_numbers(target.number, earlier).any(number => @crosses(number))
+fn Between.crosses_a_quoted_target(self, instructions: [Instruction]) -> Bool {
+  any index, instruction in instructions {
+    instruction.targets().any(target => {
+      target.quote is not none
+        and @crosser_of(former_numbers(target.number, instructions[..index])) is not none
+    })
+  }
+}
+
+fn Between.crossed_targets(
+  self,
+  instructions: [Instruction],
+  redirected: Set<(Size, Target)>,
+) -> Map<Size, Problem> {
+  claim every index in 0..instructions.size {
+    result.has(index) == any target in instructions[index].targets() {
+      (target.quote is none or redirected.has((index, target)))
+        and former_numbers(target.number, instructions[..index]).any(number => @crosses(number))
+    }
   }
 
-  for target in reverse instruction.targets() {
-    if target.quote is not none { continue }
-    crosser = @crosser_of(former_numbers(target.number, earlier)) else continue
+  var problems = Map<Size, Problem>()
+  for index in 0..instructions.size {
+    if @crossed_target(instructions, index, redirected) is some(problem) {
+      problems[index] = problem
+    }
+  }
+
+  problems
+}
+
+fn Between.crossed_target(
+  self,
+  instructions: [Instruction],
+  index: Size,
+  redirected: Set<(Size, Target)>,
+) -> Problem? {
+  require index < instructions.size
+  claim (result is not none) == any target in instructions[index].targets() {
+    (target.quote is none or redirected.has((index, target)))
+      and former_numbers(target.number, instructions[..index]).any(number => @crosses(number))
+  }
+
+  for target in reverse instructions[index].targets() {
+    if target.quote is not none and not redirected.has((index, target)) { continue }
+    crosser = @crosser_of(former_numbers(target.number, instructions[..index])) else continue
     return :crossed(target, crosser)
   }
 
@@ -277,15 +310,6 @@ fn before_renumbering(numbers: [Number], pairs: [(Target, Number)]) -> List<Numb
   former
 }
 
-// Only a retroactive amendment undoes another, by taking effect before one that its drafter knew.
-fn is_undone_by(other: Amendment, own: Amendment) -> Bool {
-  other.effective > own.effective and was_in_force_at_passing(other, own)
-}
-
 fn moves(amendment: Amendment, number: Number) -> Bool {
   amendment.instructions.any(each => each.frees(number) or each.gives_out(number))
-}
-
-fn was_in_force_at_passing(other: Amendment, own: Amendment) -> Bool {
-  other.passed <= own.passed and other.effective <= own.passed
 }

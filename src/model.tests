@@ -276,13 +276,45 @@ fn Model.is_in_doubt(self, path: Address, done: [Order], act: Act, all: [Act]) -
   traced(path, done).any(each => @changes_hands(each, act, all))
 }
 
+fn statute_with(acts: [Act]) -> Model {
+  var seen = Model.new()
+  for other in acts {
+    var draft = copy seen
+    {
+      for order in other.orders { draft.obey(order) }
+    } catch _ {
+      continue
+    }
+
+    seen = draft
+  }
+
+  seen
+}
+
+// Returns the statute as the act's drafter knew it, at the act's turn and on the day it was passed.
+fn Model.as_seen_by(self, act: Act, all: [Act]) -> List<Model> {
+  known = @applied.filter(each => each.is_known_to(act))
+  [statute_with(known), statute_with(known + known_acts_to_come(act, all))]
+}
+
+fn Model.named(self, name: Name) -> List<Text> {
+  @items.filter(item => item.is_named(name)).map(item => item.identity)
+}
+
 fn Model.after(self, act: Act, all: [Act]) -> Model {
-  var draft = copy self
+  var draft = copy self, views = @as_seen_by(act, all)
   for place, order in act.orders {
     for target in order.targets() {
-      if target.quote is none and @is_in_doubt(target.path, act.orders[..place], act, all) {
+      is_settled = target.quote is not none
+        and views.flat_map(view => view.named(target)).all(meant => draft.named(target) == [meant])
+      if not is_settled and @is_in_doubt(target.path, act.orders[..place], act, all) {
         fail Refused {}
       }
+    }
+
+    for edit view in views {
+      view.obey(order) catch _ {}
     }
 
     before = copy draft.items

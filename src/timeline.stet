@@ -104,14 +104,17 @@ pub fn Timeline.new(statute: Statute, take amendments: List<Amendment>) -> Timel
   }
 
   claim every i in 0..result.amendments.size {
-    identical(result.crossings[i], crossings.find(result.amendments, result.set_asides[..i]))
+    identical(
+      result.crossings[i],
+      crossings.find(result.amendments, result.laws[..i + 1], result.set_asides[..i]),
+    )
   }
 
   put_in_order(edit amendments)
   var laws: List<Law> = [Law.enacted(statute)], set_asides = List<SetAside?>()
   var all_crossings = List<Crossings>()
   for index, amendment in amendments {
-    crossed = crossings.find(amendments, set_asides)
+    crossed = crossings.find(amendments, laws, set_asides)
     (law, set_aside) = take_turn(laws[index], amendment, crossed, index + 1)
     all_crossings.push(crossed)
     laws.push(law)

@@ -170,6 +170,15 @@ test "a missing target is flagged under today's number, and on the provision tha
   expect desk.page().contains("Set aside: No. 6") and desk.page().contains("Ferries")
 }
 
+test "the flag says so if a quote fits both of a number's holders" {
+  vague = amendment(11, "2012-01-01", "2014-01-01", `repeal 7 "A"`)
+  twin =
+    enacted(12, "2000-01-01", "replace 8\n A wreck shall be marked.\nsection 8(2)\n See [8(1)].")
+  expect reading("2014-01-01", "7", adding: [vague, twin])
+    .page()
+    .contains("it took effect, and the quote fits both provisions. None of it is in this text.")
+}
+
 test "one that names nothing known is flagged on every page" {
   var desk = amended_by("repeal 99")
   desk.press(each("", down))

@@ -11,9 +11,11 @@ pub fn reason(problem: Problem) -> Text {
   match problem {
     :missing(target) => "there was no section {target} in force"
     :ambiguous(target, count) => "{count} provisions answered to section {target}"
-    :crossed(target, other) =>
-      "it names section {target}, and No. {other} changed what that number means between the day "
-        + "this one was passed and the day it took effect"
+    :crossed(
+      target, other,
+    ) => "it names section {target}, and No. {other} changed what that number means between the day "
+      + "this one was passed and the day it took effect"
+      + if target.quote is none { "" } else { ", and the quote fits both provisions" }
     :words_missing(target, words) => "section {target} didn't contain the words “{words}”"
     :words_ambiguous(target, words, count) => "section {target} had “{words}” in {count} places"
     :renumbered_twice(target) => "it gives section {target} two numbers at once"
