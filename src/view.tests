@@ -206,6 +206,29 @@ test "a set-aside amendment is flagged on a target that's inserted later" {
   expect not reading("2007-01-01", each("4", "5A(1)"), adding: adding).page().contains("No. 11")
 }
 
+test "so is one whose number was in use, if nothing answered to the quote" {
+  adding = [
+    enacted(11, "2014-01-01", `repeal 10 "Fuel barges"`),
+    enacted(12, "2015-01-01", "renumber 10 as 11\ninsert 10 after 9: Fuel barges\n No smoking"),
+  ]
+  expect reading("2015-01-01", "10", adding: adding).page().starts_with("! Set aside: No. 11,")
+}
+
+// In 2013, Pilots goes from 7 to 6, and Wrecks from 8 to 7.
+test "a retroactive amendment is flagged on the provision that had the number when it was passed" {
+  (date, wrecks) = each(("2011-01-01", "8"), ("2014-01-01", "7"))
+  desk = reading(date, wrecks, adding: [amendment(11, "2014-01-01", "2011-01-01", "repeal 7")])
+  expect desk.page().starts_with("! Set aside: No. 11,") and desk.shows("!{wrecks} Wrecks")
+}
+
+test "a number's former holder is flagged, though another instruction is refused first" {
+  (passed, second) =
+    each(("2012-01-01", "repeal 7"), ("2014-01-01", `in 7 replace "fee" with "due"`))
+  refused = amendment(11, passed, "2014-01-01", "in 5 replace \"a\" with \"one\"\n{second}")
+  desk = reading("2014-01-01", "6", adding: [refused])
+  expect desk.page().starts_with("! Set aside: No. 11,") and desk.shows("!6 Pilots")
+}
+
 test "the flag stays on a late target when it's renumbered" {
   adding = [spill_reporting_act(), enacted(12, "2008-01-01", "renumber 5A as 5B")]
   expect reading("2009-01-01", "5B(2)", adding: adding).page().starts_with("! Set aside: No. 11,")
