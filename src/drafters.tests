@@ -1,6 +1,7 @@
 // Checks for the harm that rule 10 is there to prevent, without looking at how it's worked out.
 // Each amendment is tried on the law that its drafter saw, to find what its numbers stood for.
 import ./acts { Target }
+import ./flags { Flags }
 import ./law { Law }
 import ./model { Sketches }
 import ./numbers { Number }
@@ -136,6 +137,45 @@ test "nor when it cites a number that's only used after it takes effect" {
     },
   ])
   for at in 0..3 { expect_meaning_kept(history, at) }
+}
+
+// Rule 4. A target names what it did for the drafter. If it named nothing then or at its turn, it
+// names whatever comes to answer to it.
+fn expect_flagged_where_meant(history: Timeline, at: Size) {
+  if history.set_asides[at] is none { return }
+  var seen = law_at_passing(history, at) else return
+  var meant = List<Origin>()
+  for target in history.amendments[at].instructions.flat_map(each => each.targets()) {
+    if named(seen, target).is_empty() and named(history.laws[at], target).is_empty() {
+      meant.append(history.laws[at..].flat_map(law => named(law, target)))
+    }
+  }
+
+  for instruction in history.amendments[at].instructions {
+    for target in instruction.targets() {
+      if named(seen, target) is [only] { meant.push(only) }
+    }
+
+    seen = seen.after(instruction, at + 1) else break
+  }
+
+  flags = Flags.new(history, history.amendments.size)
+  for each in meant {
+    bearers = history.last_law().provisions.filter(provision => origin(provision) == each)
+    expect bearers.is_empty() or flags.among(bearers.map(provision => provision.id)).has(at + 1)
+  }
+}
+
+test "a set-aside amendment is flagged on each provision that its drafter meant" (
+  sketches: Sketches,
+) {
+  history = timeline_of(sketches.filled_in())
+  for at in 0..history.amendments.size { expect_flagged_where_meant(history, at) }
+}
+
+test "it is when two other amendments shuffle that provision too" {
+  history = each_three_way_contest()
+  for at in 0..3 { expect_flagged_where_meant(history, at) }
 }
 
 // The claims on crossed numbers take these two on trust.
