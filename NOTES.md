@@ -6,10 +6,9 @@
   would clear both flags, against rule 5. So a citation isn't a correction if the old and new words
   have equally many and it keeps its place among them. Nor is it if both it and the one that it would
   correct are still there, uncorrected and in the same order.
-- **Should a set-aside amendment also be flagged on a later holder of a number that was in use at its
-  turn?** It isn't, since the rule is for unused numbers. But `repeal 9 "Fuel barges"` may be set aside
-  while 9 is something else, and a retroactive amendment may have meant the provision that had the
-  number on the day it was passed. Those are flagged only on the holders up to their turn.
+- **Should an amendment that's set aside for missing words be flagged on a later holder of the
+  number?** It isn't. `in 9 replace "barges" with "tugs"` may be set aside while 9 is something else,
+  and a 9 about barges that arrives later has no flag. It would if the target had a quote.
 - **Should a renumbering that was set aside make its numbers ambiguous for later amendments?** It
   doesn't. If No. 1 swaps 2 and 3 but is set aside, a later `repeal 2` repeals the old 2, though its
   drafter may have believed in the swap. No. 1's own flag is on both provisions.
@@ -58,8 +57,11 @@
 - The subdivisions of a replaced provision are new provisions, so references to the old ones are
   flagged.
 - "twenty-five", "master's" and "1,500.50" are single words, and capitals matter.
-- A set-aside amendment concerns the provisions that it names. If its target was missing or changed
-  hands, it also concerns those that used to have those numbers, and a missing one's parent.
+- A set-aside amendment concerns the provisions that it names. If any of its targets was missing or
+  changed hands, it also concerns those that used to have those numbers, and a missing one's parent.
+- If a target changed hands, the provision that the drafter meant by it is flagged from the
+  amendment's effective date, whatever its number was then. If a retroactive amendment's number is
+  given out before the day of passing, its later holders are flagged as late targets too.
 - A late target is flagged even if it had the number only between two instructions of one amendment.
   So is a subdivision that it gains afterward, and one that's moved out keeps the flag. The provision
   that an `insert` or a move goes beside or under counts as a target.

@@ -1,5 +1,6 @@
 // Works out where a clerk needs to be told that an amendment was set aside.
 import ./acts { Amendment, Instruction }
+import ./crossings { Crossings }
 import ./law { Law, Problem }
 import ./numbers { Number }
 import ./provisions { Id, Mark, Provision }
@@ -28,10 +29,16 @@ spec fn has_holders(ids: Set<Id>, number: Number, law: Law) -> Bool {
 
 // Returns every provision that the amendment might have been meant for, of those there at its turn.
 // It's empty only if the law has no trace of any section that the amendment names.
-pub fn of(amendment: Amendment, problem: Problem, law: Law) -> Set<Id> {
+pub fn of(amendment: Amendment, crossed: Crossings, law: Law, turn: Step) -> Set<Id> {
   claim covers_targets(result, amendment, law)
 
-  var search = Search { law, includes_former: suggests_old_numbers(problem) }
+  includes_former = not crossed.targets.is_empty()
+    or problems_of(amendment, law, turn).any(problem => suggests_old_numbers(problem))
+  var search = Search { law, includes_former }
+  for at in crossed.meant().filter_map(origin => law.position_by(origin)) {
+    for concerned in law.provisions[at..law.end_of(at)] { search.ids.add(concerned.id) }
+  }
+
   for instruction in amendment.instructions { search.add_named_by(instruction) }
 
   search.ids
@@ -51,6 +58,16 @@ fn Search.add_named_by(edit self, instruction: Instruction) {
   }
 
   if instruction.anchor() is some(anchor) { @add(anchor.number) }
+}
+
+// It carries on past an instruction that's refused, so that one fault can't hide another.
+fn problems_of(amendment: Amendment, before: Law, turn: Step) -> List<Problem> {
+  var law = copy before, problems = List<Problem>()
+  for instruction in amendment.instructions {
+    law.apply(instruction, turn) catch problem { problems.push(problem) }
+  }
+
+  problems
 }
 
 // True if the problem could come of drafting from an out-of-date copy of the statute.
@@ -96,18 +113,20 @@ pub spec fn is_late_concern(
   found.get(id) is some(listed) and any each in listed { each.turn == turn and each.since <= step }
 }
 
-// True if the amendment names this number, and nothing in the law has it.
+// True if the amendment has a target with this number, and nothing in the law answers to it.
 pub spec fn misses(amendment: Amendment, number: Number, law: Law) -> Bool {
-  (every each in law.provisions { not each.holds(number) })
-    and any instruction in amendment.instructions {
-      any target in instruction.targets() { target.number == number }
+  any instruction in amendment.instructions {
+    any target in instruction.targets() {
+      target.number == number and every each in law.provisions { not each.answers_to(target) }
     }
+  }
 }
 
-// True if the history of the provision with this id has the number after `turn`, and by `step`.
+// True if the history of the provision with this id gains the number after `turn`, and by `step`.
 pub spec fn gets_number(law: Law, id: Id, number: Number, turn: Int, step: Int) -> Bool {
   any each in law.provisions {
     each.id == id
+      and each.number_at(turn) != number
       and any mark in each.history { mark.number == number and turn < mark.step <= step }
   }
 }
@@ -140,14 +159,16 @@ spec fn is_awaited(awaited: Map<Number, List<Step>>, number: Number, turn: Step)
   awaited.get(number) is some(turns) and turns.has(turn)
 }
 
-// A target whose number nothing had at the amendment's turn may be yet to come. So this finds each
-// provision that gets such a number later, and all that's ever under it from then on.
+// A target that nothing answered to at the amendment's turn may be yet to come, and so may a
+// retroactive amendment's. So this finds each provision that gets such a number later, and all
+// that's ever under it from then on.
 //
-// `laws` has one for each step, and `set_asides` one for each amendment.
+// `laws` has one for each step, and `set_asides` and `crossings` one for each amendment.
 pub fn late(
   amendments: [Amendment],
   laws: [Law],
   set_asides: [SetAside?],
+  crossings: [Crossings],
 ) -> Map<Id, List<LateConcern>> {
   proved require set_asides.size == amendments.size and laws.size == amendments.size + 1
   claim covers_late_targets(result, amendments, laws, set_asides)
@@ -164,6 +185,7 @@ pub fn late(
 
     if set_asides[index] is none { continue }
     await_all(edit awaited, missed_numbers(amendment, laws[index]), index + 1)
+    await_all(edit awaited, crossings[index].awaited, index + 1)
   }
 
   with_subdivisions(arrivals(awaited, laws[amendments.size]), laws)
@@ -188,11 +210,11 @@ fn missed_numbers(amendment: Amendment, law: Law) -> List<Number> {
 
   amendment.instructions
     .flat_map(each => each.targets())
+    .filter(target => not law.provisions.any(provision => provision.answers_to(target)))
     .map(target => target.number)
-    .filter(number => not law.provisions.any(provision => provision.holds(number)))
 }
 
-// `awaited` has the turns of the amendments that found each number unused.
+// `awaited` has the turns of the amendments that missed each number.
 fn arrivals(awaited: Map<Number, List<Step>>, last_law: Law) -> Map<Id, List<LateConcern>> {
   claim every provision in last_law.provisions { has_arrivals(result, provision, awaited) }
 
@@ -202,15 +224,19 @@ fn arrivals(awaited: Map<Number, List<Step>>, last_law: Law) -> Map<Id, List<Lat
   found
 }
 
+fn is_gained_after(provision: Provision, mark: Mark, turn: Step) -> Bool {
+  turn < mark.step and provision.number_at(turn) != mark.number
+}
+
 spec fn has_arrival(
   found: Map<Id, List<LateConcern>>,
-  id: Id,
+  provision: Provision,
   mark: Mark,
   awaited: Map<Number, List<Step>>,
 ) -> Bool {
   every turn: Step {
-    if is_awaited(awaited, mark.number, turn) and turn < mark.step {
-      is_late_concern(found, id, turn, mark.step)
+    if is_awaited(awaited, mark.number, turn) and is_gained_after(provision, mark, turn) {
+      is_late_concern(found, provision.id, turn, mark.step)
     }
   }
 }
@@ -220,7 +246,7 @@ spec fn has_arrivals(
   provision: Provision,
   awaited: Map<Number, List<Step>>,
 ) -> Bool {
-  every mark in provision.history { has_arrival(found, provision.id, mark, awaited) }
+  every mark in provision.history { has_arrival(found, provision, mark, awaited) }
 }
 
 spec fn keeps(found: Map<Id, List<LateConcern>>, earlier: Map<Id, List<LateConcern>>) -> Bool {
@@ -246,10 +272,12 @@ fn add_arrivals(
     for at, turn in turns {
       invariant keeps(found, so_far)
       invariant every done in turns[..at] {
-        if done < mark.step { is_late_concern(found, provision.id, done, mark.step) }
+        if is_gained_after(provision, mark, done) {
+          is_late_concern(found, provision.id, done, mark.step)
+        }
       }
 
-      if turn < mark.step { note(edit found, provision.id, turn, mark.step) }
+      if is_gained_after(provision, mark, turn) { note(edit found, provision.id, turn, mark.step) }
     }
   }
 }

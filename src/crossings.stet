@@ -3,22 +3,29 @@
 // either provision, so it's ambiguous.
 import ./acts { Amendment, Instruction, Target, is_undone_by, was_in_force_at_passing }
 import ./concerns { SetAside }
-import ./law { Law, Problem }
+import ./law { Law, Origin, Problem }
 import ./numbers { Number }
-import ./passing
+import ./passing { Mention }
 import ./wording { Step }
 
 // The crossed numbers in one amendment.
 pub data Crossings {
   // By the position of the instruction.
   targets: Map<Size, Problem> = Map(),
-  // A quote settles a crossed number, unless it named another provision for the drafter.
-  redirected: Set<(Size, Target)> = Set(),
+  // The other provisions that a crossed target named for the drafter. A quote settles a crossed
+  // number unless it's here. An unquoted target is left out if it can only have meant one of its
+  // number's holders so far.
+  redirected: Map<Mention, List<Origin>> = Map(),
+  // A retroactive amendment's targets, where a later one that its drafter knew gives the number
+  // out.
+  awaited: List<Number> = [],
   citations: Set<Number> = Set(),
   // A retroactive amendment may cite a provision that's still to come. For a crossed citation, this
   // has the last later step to give out or free its number, of those that the drafter knew of.
   foreseen: Map<Number, Step> = Map(),
 }
+
+pub fn Crossings.meant(self) -> List<Origin> { @redirected.values().flat_map(origins => origins) }
 
 // Rule 10 in NOTES.md, for the amendment that comes after those in `set_asides`. Either an earlier
 // one that wasn't law at its passing freed the number, or the one that it was carried from, or a
@@ -76,11 +83,10 @@ pub fn find(amendments: [Amendment], laws: [Law], set_asides: [SetAside?]) -> Cr
     return crossings
   }
 
-  if between.crosses_a_quoted_target(own.instructions) {
-    crossings.redirected = passing.redirected(amendments, laws, set_asides)
-  }
-
+  crossings.redirected =
+    passing.redirected(between.suspects(own.instructions), amendments, laws, set_asides)
   crossings.targets = between.crossed_targets(own.instructions, crossings.redirected)
+  crossings.awaited = between.awaited_numbers(own.instructions)
   crossings.citations = Set.of(
     own.citations()
       .filter(cited => between.crosser_of(former_numbers(cited, own.instructions)) is not none)
@@ -200,19 +206,43 @@ fn Between.crosser_of(self, numbers: [Number]) -> Int? {
   none
 }
 
-fn Between.crosses_a_quoted_target(self, instructions: [Instruction]) -> Bool {
-  any index, instruction in instructions {
-    instruction.targets().any(target => {
-      target.quote is not none
-        and @crosser_of(former_numbers(target.number, instructions[..index])) is not none
-    })
+// Returns the crossed targets that have to be tried on the drafter's law, which is slow to build.
+fn Between.suspects(self, instructions: [Instruction]) -> Set<Mention> {
+  var found = Set<Mention>()
+  for index, instruction in instructions {
+    for target in instruction.targets() {
+      numbers = former_numbers(target.number, instructions[..index])
+      if @crosser_of(numbers) is none { continue }
+      if target.quote is not none
+          or numbers != [target.number]
+          or @undone.any(other => moves(other, target.number))
+          or @backdated.any(turn => turn.was_known and moves(turn.amendment, target.number)) {
+        found.add((index, target))
+      }
+    }
   }
+
+  found
+}
+
+fn Between.awaited_numbers(self, instructions: [Instruction]) -> List<Number> {
+  var numbers = List<Number>()
+  if @undone.is_empty() { return numbers }
+  for index, instruction in instructions {
+    for target in instruction.targets() {
+      numbers.append(former_numbers(target.number, instructions[..index]))
+    }
+  }
+
+  numbers.filter(
+    number => @undone.any(other => other.instructions.any(each => each.gives_out(number)))
+  )
 }
 
 fn Between.crossed_targets(
   self,
   instructions: [Instruction],
-  redirected: Set<(Size, Target)>,
+  redirected: Map<Mention, List<Origin>>,
 ) -> Map<Size, Problem> {
   claim every index in 0..instructions.size {
     result.has(index) == any target in instructions[index].targets() {
@@ -235,7 +265,7 @@ fn Between.crossed_target(
   self,
   instructions: [Instruction],
   index: Size,
-  redirected: Set<(Size, Target)>,
+  redirected: Map<Mention, List<Origin>>,
 ) -> Problem? {
   require index < instructions.size
   claim (result is not none) == any target in instructions[index].targets() {

@@ -1,3 +1,4 @@
+import ./flags { Flags }
 import ./helpers { amendment, outline, statute }
 import ./references
 import ./timeline { Timeline }
@@ -141,4 +142,26 @@ test "a citation of an unused number doesn't wait under a parent that changed ha
     amendment(3, "2007-01-01", "2007-01-01", "insert 1(a)\n New"),
   ])
   expect references.at_step(history, 3)[0].is_flagged() != is_sound
+}
+
+test "a retroactive drafter may not have counted on a swap back that's set aside" {
+  swap = "renumber 1 as 2, 2 as 1"
+  history = Timeline.new(statute(sections), [
+    amendment(1, "2001-01-01", "2002-01-01", swap),
+    amendment(2, "2001-01-01", "2002-01-01", swap),
+    amendment(3, "2002-01-01", "2001-01-01", "repeal 1"),
+  ])
+  lights = history.laws[0].provisions[1].id
+  expect history.set_asides[0]?.concerns.has(lights) == true
+}
+
+test "it's flagged on what did get the number, though an earlier swap is set aside" {
+  history = Timeline.new(statute("{sections}\nsection 4"), [
+    amendment(1, "2001-01-01", "2002-01-01", "renumber 1 as 2, 2 as 1"),
+    amendment(2, "2001-01-01", "2003-01-01", "renumber 2 as 3, 3 as 2"),
+    amendment(3, "2004-01-01", "2004-01-01", "renumber 2 as 4, 4 as 2"),
+    amendment(4, "2005-01-01", "2001-01-01", "repeal 4"),
+  ])
+  dues = history.laws[4].provisions[0]
+  expect "{dues.number}" == "4" and Flags.new(history, 4).among([dues.id]).has(1)
 }

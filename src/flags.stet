@@ -34,6 +34,7 @@ pub spec fn is_late_target(timeline: Timeline, id: Id, turn: Step, step: Step) -
     and step <= timeline.amendments.size
     and any number: Number {
       concerns.misses(timeline.amendments[turn - 1], number, timeline.laws[turn - 1])
+        and not timeline.laws[turn - 1].gives(id, number)
         and any later in turn..=step { timeline.laws[later].gives(id, number) }
     }
 }
@@ -62,7 +63,7 @@ pub fn Flags.new(timeline: Timeline, step: Step) -> Flags {
     }
   }
 
-  // And on every provision that has since come by a target's number, if nothing had it then.
+  // And on every provision that has since come by a target's number, if nothing answered then.
   claim every turn in 1..=step {
     every id: Id {
       if is_late_target(timeline, id, turn, step) { result.warns(id, turn) }

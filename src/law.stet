@@ -1,7 +1,7 @@
 // The statute as it stands at one step, and what each instruction does to it.
 import ./acts { Draft, Instruction, Passage, Phrase, Place, Statute, Target }
 import ./numbers { Number }
-import ./provisions { Id, Provision }
+import ./provisions { Id, Mark, Provision }
 import ./wording { Step, Token, Wording }
 
 // Provisions are in reading order, with subdivisions after their parent. One that's repealed stays
@@ -69,6 +69,20 @@ pub proof fn ids_differ(law: Law) {
   claim every j in 0..law.provisions.size {
     every i in 0..j { law.provisions[i].id != law.provisions[j].id }
   }
+}
+
+// A provision's id depends on what was inserted before it, so it may differ in the law that a
+// drafter saw. This doesn't. `rank` tells apart those that one act inserted with the same number.
+pub data Origin { mark: Mark, rank: Size }
+
+pub fn Law.origin_of(self, provision: Provision) -> Origin {
+  mark = provision.history[0]
+  rank = @provisions.count(each => each.id.value < provision.id.value and each.history[0] == mark)
+  Origin { mark, rank }
+}
+
+pub fn Law.position_by(self, origin: Origin) -> Size? {
+  @provisions.find_where(each => each.history[0] == origin.mark and @origin_of(each) == origin)
 }
 
 // Returns the position just past the last subdivision of the provision at `at`.

@@ -33,8 +33,8 @@ type Tie = to(identity: Text) | waiting(for_act: Int?) | lost
 
 type Model {
   items: List<Item>,
-  // Each set-aside act's targets that nothing had at its turn.
-  awaited: List<(Int, Address)> = [],
+  // Each set-aside act's targets that may be still to come, and what had their numbers at its turn.
+  awaited: List<(Int, Address, List<Text>)> = [],
   applied: List<Act> = [],
   // Every number that a provision has had.
   used: Set<Address> = Set(),
@@ -214,13 +214,16 @@ fn Model.changes_hands(self, path: [Int], act: Act, all: [Act]) -> Bool {
 
 // The same for a number that it had before the acts that the drafter did know of.
 fn was_taken_away_earlier(path: Address, applied: [Act], act: Act) -> Bool {
-  last = applied.last() else return false
-  earlier = applied[..applied.size - 1]
-  if last.is_known_to(act) {
-    traced(path, last.orders).any(each => was_taken_away_earlier(each, earlier, act))
-  } else {
-    last.orders.any(order => order.takes_away(path)) or was_taken_away_earlier(path, earlier, act)
+  var paths = Set.of([path])
+  for other in reverse applied {
+    if other.is_known_to(act) {
+      paths = Set.of(paths.keys().flat_map(each => traced(each, other.orders)))
+    } else if paths.any(each => other.orders.any(order => order.takes_away(each))) {
+      return true
+    }
   }
+
+  false
 }
 
 // Returns what could become `path` when these pairs, which are all at one level, get their numbers.
@@ -292,10 +295,11 @@ fn statute_with(acts: [Act]) -> Model {
   seen
 }
 
-// Returns the statute as the act's drafter knew it, at the act's turn and on the day it was passed.
+// Returns the statute as the act's drafter knew it, from the act's turn to the day it was passed.
 fn Model.as_seen_by(self, act: Act, all: [Act]) -> List<Model> {
   known = @applied.filter(each => each.is_known_to(act))
-  [statute_with(known), statute_with(known + known_acts_to_come(act, all))]
+  later = known_acts_to_come(act, all)
+  List.filled_by(later.size + 1, count => statute_with(known + later[..count]))
 }
 
 fn Model.named(self, name: Name) -> List<Text> {
@@ -337,8 +341,14 @@ fn Model.after(self, act: Act, all: [Act]) -> Model {
 // Returns false if the act is set aside.
 fn Model.enact(edit self, act: Act, all: [Act]) -> Bool {
   self = @after(act, all) catch _ {
-    for target in act.orders.flat_map(each => each.targets()) {
-      if @holders(target.path).is_empty() { @awaited.push((act.number, target.path)) }
+    to_come = known_acts_to_come(act, all).flat_map(other => other.orders)
+    for place, order in act.orders {
+      for target in order.targets() {
+        var paths = traced(target.path, act.orders[..place])
+          .filter(path => to_come.any(each => each.gives_out(path)))
+        if @named(target).is_empty() { paths.push(target.path) }
+        for path in paths { @awaited.push((act.number, path, @holders(path))) }
+      }
     }
 
     return false
@@ -355,9 +365,9 @@ fn Model.note_arrivals(edit self, before: [Item]) {
     }
   }
 
-  for (act, path) in @awaited {
+  for (act, path, holders) in @awaited {
     for edit item in @items {
-      if item.path == path { item.answers.add(act) }
+      if item.path == path and not holders.has(item.identity) { item.answers.add(act) }
     }
   }
 }
@@ -568,7 +578,7 @@ test "so do any three instructions that contend for a number, in one amendment o
 
 // The flags that an act gets at its own turn are taken from the program, and have their own test
 // below.
-test "later on, a set-aside amendment is flagged on just what has come by a number that it missed" (
+test "later on, a set-aside amendment is flagged on just the targets that have come since" (
   sketches: Sketches,
 ) {
   acts = sketches.filled_in()

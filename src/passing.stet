@@ -1,73 +1,84 @@
 // Tries an amendment on the law that its drafter saw, to find what its targets stood for.
 import ./acts { Amendment, Target, is_undone_by, was_in_force_at_passing }
 import ./concerns { SetAside }
-import ./law { Law }
-import ./provisions { Mark, Provision }
+import ./law { Law, Origin }
 import ./wording { Step }
 
-// A provision's id depends on what was inserted before it, so it may differ in the law that a
-// drafter saw. This doesn't. `rank` tells apart those that one act inserted with the same number.
-data Origin { mark: Mark, rank: Size }
+// A target, and the position of its instruction in an amendment.
+pub type Mention = (Size, Target)
 
-fn origin(provision: Provision, law: Law) -> Origin {
-  mark = provision.history[0]
-  rank =
-    law.provisions.count(each => each.id.value < provision.id.value and each.history[0] == mark)
-  Origin { mark, rank }
-}
-
-fn named(law: Law, target: Target) -> List<Origin> {
-  law.provisions.filter(each => each.answers_to(target)).map(each => origin(each, law))
-}
-
-// Returns the targets that named another provision for the drafter than they do at the amendment's
-// turn, each with the position of its instruction.
+// Returns those of `suspects` that named other provisions for the drafter than they do at the
+// amendment's turn, each with those provisions.
 //
 // It looks at the amendment that comes after those in `set_asides`. `laws` has each step so far.
 pub fn redirected(
+  suspects: Set<Mention>,
   amendments: [Amendment],
   laws: [Law],
   set_asides: [SetAside?],
-) -> Set<(Size, Target)> {
+) -> Map<Mention, List<Origin>> {
   at = set_asides.size
-  var found = Set<(Size, Target)>()
-  for law in take drafters_laws(amendments, laws, set_asides) {
-    var seen = law, actual = copy laws[at]
-    for index, instruction in amendments[at].instructions {
-      for target in instruction.targets() {
-        now = named(actual, target)
-        if named(seen, target).any(meant => not now.has(meant)) { found.add((index, target)) }
+  own = amendments[at]
+  var found = Map<Mention, List<Origin>>()
+  if suspects.is_empty() { return found }
+  now = named_by(own, suspects, laws[at], at + 1)
+  for_each_drafters_law(amendments, laws, set_asides, law => {
+    for mention, origins in named_by(own, suspects, law, at + 1) {
+      for meant in origins {
+        if not (now.get(mention) else []).has(meant) {
+          found.get_or_insert(mention, []).push_unique(meant)
+        }
       }
-
-      // Whether the amendment is set aside is decided at its turn.
-      seen.apply(instruction, at + 1) catch _ {}
-      actual.apply(instruction, at + 1) catch _ {}
     }
-  }
+  })
 
   found
 }
 
-// Returns the law on the day of passing, with just the amendments that the drafter knew of. If this
-// one is retroactive, the drafter may have gone by its effective date, so that day's is there too.
-fn drafters_laws(amendments: [Amendment], laws: [Law], set_asides: [SetAside?]) -> List<Law> {
+// It carries on past an instruction that's refused, since that's judged at the amendment's turn.
+fn named_by(
+  amendment: Amendment,
+  suspects: Set<Mention>,
+  before: Law,
+  step: Step,
+) -> Map<Mention, List<Origin>> {
+  var law = copy before, named = Map<Mention, List<Origin>>()
+  for index, instruction in amendment.instructions {
+    for target in instruction.targets().filter(each => suspects.has((index, each))) {
+      named[(index, target)] =
+        law.provisions.filter(each => each.answers_to(target)).map(each => law.origin_of(each))
+    }
+
+    law.apply(instruction, step) catch _ {}
+  }
+
+  named
+}
+
+// Visits the law with just the amendments that the drafter knew of. A retroactive drafter knew
+// every version from the effective date to the day of passing, and may have gone by any of them.
+fn for_each_drafters_law(
+  amendments: [Amendment],
+  laws: [Law],
+  set_asides: [SetAside?],
+  visit: fn(Law),
+) {
   at = set_asides.size
   own = amendments[at]
   shared = amendments[..at].find_where(other => not was_in_force_at_passing(other, own)) else at
-  var at_turn = copy laws[shared]
+  var law = copy laws[shared]
   for index in shared..at {
     if was_in_force_at_passing(amendments[index], own) and set_asides[index] is none {
-      amend(edit at_turn, amendments[index], index + 1)
+      amend(edit law, amendments[index], index + 1)
     }
   }
 
-  if own.passed <= own.effective { return [at_turn] }
-  var at_passing = copy at_turn
+  visit(law)
   for index, other in amendments {
-    if is_undone_by(other, own) { amend(edit at_passing, other, index + 1) }
+    if not is_undone_by(other, own) { continue }
+    amend(edit law, other, index + 1)
+    visit(law)
   }
-
-  [at_turn, at_passing]
 }
 
 // It changes nothing if an instruction is refused.

@@ -121,7 +121,7 @@ pub fn Timeline.new(statute: Statute, take amendments: List<Amendment>) -> Timel
     set_asides.push(set_aside)
   }
 
-  late_concerns = concerns.late(amendments, laws, set_asides)
+  late_concerns = concerns.late(amendments, laws, set_asides, all_crossings)
   Timeline {
     title: statute.title,
     effective: statute.effective,
@@ -186,7 +186,7 @@ fn take_turn(
       after.apply(instruction, step)
       if crossed.targets.get(index) is some(problem) { fail problem }
     } catch problem {
-      return (before, SetAside { problem, concerns: concerns.of(amendment, problem, before) })
+      return (before, SetAside { problem, concerns: concerns.of(amendment, crossed, before, step) })
     }
   }
 

@@ -14,6 +14,7 @@ proof fn late_targets_are_noted(timeline: Timeline, turn: Step, step: Step) {
     every number: Number {
       every later in turn..=step {
         if concerns.misses(timeline.amendments[turn - 1], number, timeline.laws[turn - 1])
+            and not timeline.laws[turn - 1].gives(id, number)
             and timeline.laws[later].gives(id, number) {
           concerns.is_late_concern(timeline.late_concerns, id, turn, step)
         }
@@ -35,6 +36,7 @@ proof fn arrival_is_noted(
   require 1 <= turn <= later <= step <= timeline.amendments.size
   require timeline.set_asides[turn - 1] is not none
   require concerns.misses(timeline.amendments[turn - 1], number, timeline.laws[turn - 1])
+  require not timeline.laws[turn - 1].gives(id, number)
   require timeline.laws[later].gives(id, number)
   claim concerns.is_late_concern(timeline.late_concerns, id, turn, step)
 
