@@ -43,6 +43,21 @@ test "each instruction changes just what it names" {
   expect outline(amended(instructions)) == expected
 }
 
+test "replacing a sign never runs two words together" {
+  (before, instruction, after) = each(
+    ("5% more", `"%" with " per cent"`, "5 per cent more"),
+    ("tugs, ferries", `"," with "and"`, "tugs and ferries"),
+    ("[1], [2]", `"," with "or"`, "1 or 2"),
+    ("tugs, ferries", `"," with " (if any),"`, "tugs (if any), ferries"),
+    ("pay $10", `"$" with "USD"`, "pay USD 10"),
+    ("day/night", `"/" with ""`, "day night"),
+    ("a (red hat)", `"red" with ""`, "a (hat)"),
+    ("a red hat.", `" hat " with " cap "`, "a red cap."),
+  )
+  expect outline(amended("repeal 1\nreplace 2\n {before}\nin 2 replace {instruction}"))
+    == "2 {after}"
+}
+
 test "a heading stays unless a new one is given" {
   expect amended("replace 1\n New").provisions[0].heading == "Dues"
   expect amended("replace 1: Fees\n New").provisions[0].heading == "Fees"
