@@ -49,3 +49,26 @@ test "no stray space is left where words are replaced" {
   expect edited("one/two", "two", "") == "one"
   expect edited("one", "one", "") == ""
 }
+
+type Piece = Int where 0 <= it <= 11
+type Pieces = List<Piece> where it.size <= 8
+
+const pieces = ["a", "tug", "5", " ", " ", ",", ".", "-", "/", "(", ")", "%"]
+
+fn line_of(chosen: [Piece]) -> Text { chosen.map(piece => Text(pieces[piece])).join("") }
+
+fn without_spaces(tokens: [Token]) -> Text { plain_text(tokens).replace(" ", "") }
+
+// A later amendment quotes the words as they're shown.
+test "after any replacement, the words are just those that would be read off the screen" (
+  line: Pieces,
+  cuts: (u8, u8),
+  new_words: Pieces,
+) {
+  (tokens, words) = (parse(line_of(line).trim()), parse(line_of(new_words)))
+  (a, b) = (Int(cuts.0) % (tokens.size + 1), Int(cuts.1) % (tokens.size + 1))
+  (start, end) = (min(a, b), max(a, b))
+  result = spliced(tokens, start, end, words)
+  expect result == parse(plain_text(result).trim())
+  expect without_spaces(result) == without_spaces(tokens[..start] + words + tokens[end..])
+}
