@@ -57,6 +57,9 @@
 - The subdivisions of a replaced provision are new provisions, so references to the old ones are
   flagged.
 - "twenty-five", "master's" and "1,500.50" are single words, and capitals matter.
+- New words never run into their neighbors: replacing the comma in "tugs, ferries" with "and" gives
+  "tugs and ferries". So to make "vessel(s)" into "vessels", quote all of it. A space just inside the
+  quotes of the new words is kept, unless it would be a stray one.
 - A set-aside amendment concerns the provisions that it names. If any of its targets was missing or
   changed hands, it also concerns those that used to have those numbers, and a missing one's parent.
 - If a target changed hands, the provision that the drafter meant by it is flagged from the

@@ -89,7 +89,7 @@ pub fn Entry.serial_number(edit self) -> Int {
 }
 
 // Reads words in double quotes, among which "" stands for one.
-pub fn Entry.quoted(edit self) -> Wording {
+pub fn Entry.quoted(edit self, keeps_outer_spaces: Bool = false) -> Wording {
   if @peek() != "\"" { fail @expected("words in double quotes") }
   var words = "", rest = @rest[1..]
   loop {
@@ -102,7 +102,7 @@ pub fn Entry.quoted(edit self) -> Wording {
   }
 
   @skip(@rest.size - rest.size)
-  parse_wording(words.trim(), @line)
+  parse_wording(if keeps_outer_spaces { words[..] } else { unicode.trim(words) }, @line)
 }
 
 // Reads a colon and the rest of the line.

@@ -132,7 +132,7 @@ fn rewording(take entry: Entry) -> Instruction {
   before = entry.quoted()
   if before.is_empty() { fail entry.mistake("the words to replace can't be empty") }
   entry.need("with")
-  after = entry.quoted()
+  after = entry.quoted(keeps_outer_spaces: true)
   entry.finish()
   :reword(scope, before, after)
 }

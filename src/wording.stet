@@ -70,8 +70,8 @@ pub fn parse(line: Str) -> Wording {
       tokens.push(:citation(number))
       at += close + 1
     } else {
-      size = word_size(rest)
-      tokens.push(:word(text_of(rest[..size])))
+      size = max(rest.find_where(char => not is_word_char(char)) else rest.size, 1)
+      push_joined(edit tokens, :word(text_of(rest[..size])))
       at += size
     }
   }
@@ -98,15 +98,31 @@ table joins(before: Char, sign: Char, after: Char) -> Bool {
   _         | _                  | _         => false
 }
 
-fn word_size(chars: [Char]) -> Size {
-  if not is_word_char(chars[0]) { return 1 }
-  var size = 1
-  loop {
-    match chars[size..] {
-      [next, ..] if is_word_char(next) => size += 1
-      [sign, next, ..] if is_word_char(next) and joins(chars[size - 1], sign, next) => size += 2
-      else => return size
-    }
+fn first_char(word: Str) -> Char { (word.bytes.decode_char(0) else panic("no word is empty")).0 }
+
+fn last_char(word: Str) -> Char {
+  word.last_bytes(4).char_list().last() else panic("no word is empty")
+}
+
+// True for a word or a citation, as opposed to a sign or a gap.
+fn is_word(token: Token) -> Bool {
+  token is :citation(_) or token is :word(word) and is_word_char(last_char(word))
+}
+
+// Adds a token, as part of the word before it if the sign between them joins the two.
+fn push_joined(edit tokens: Wording, take token: Token) {
+  claim cited(tokens) == cited(old tokens) + cited([token])
+
+  if token is :word(after)
+      and tokens is [.., :word(before), :word(sign)]
+      and is_word_char(last_char(before))
+      and is_word_char(first_char(after))
+      and joins(last_char(before), first_char(sign), first_char(after)) {
+    joined = "{before}{sign}{after}"
+    tokens.truncate(tokens.size - 2)
+    tokens.push(:word(joined))
+  } else {
+    tokens.push(token)
   }
 }
 
@@ -143,27 +159,38 @@ pub fn occurrences(tokens: [Token], phrase: [Token]) -> List<Size> {
   starts
 }
 
-// Puts `words` in place of the tokens from `start` to `end`, and closes up any gap that's left.
+// Puts `words` in place of the tokens from `start` to `end`.
 pub fn spliced(tokens: [Token], start: Size, end: Size, words: [Token]) -> Wording {
   claim cited(result) == cited(tokens[..start]) + cited(words) + cited(tokens[end..])
 
-  var before = copy tokens[..start], after = tokens[end..]
-  first = words.first() else after.first()
-  if before.last() is some(:space) and (first is none or first is some(next) and hugs_left(next)) {
-    _ = before.pop()
+  var whole = copy tokens[..start]
+  attach(edit whole, words)
+  attach(edit whole, tokens[end..])
+  if whole.last() is some(:space | :paragraph_break) { _ = whole.pop() }
+  whole
+}
+
+// Where the two meet, it closes up a stray gap, and keeps words from running together.
+fn attach(edit tokens: Wording, more: [Token]) {
+  claim cited(tokens) == cited(old tokens) + cited(more)
+
+  first = more.first() else return
+  if tokens.last() is some(:space) and hugs_left(first) { _ = tokens.pop() }
+  if tokens.last() is some(last) and is_word(last) and is_word(first) { tokens.push(:space) }
+  is_stray = match first {
+    :space => tokens.last() is none | some(:paragraph_break | :word("(" | "“"))
+    :paragraph_break => tokens.last() is none | some(:paragraph_break)
+    :word(_) | :citation(_) => false
   }
 
-  if words.is_empty() and before.last() is none | some(:paragraph_break) {
-    if after.first() is some(:space | :paragraph_break) { after = after[1..] }
-    if after.is_empty() { _ = before.pop() }
-  }
+  for at, token in more {
+    invariant cited(tokens) == cited(old tokens) + cited(more[..at])
 
-  before.extend(words)
-  before.extend(after)
-  before
+    if at > 0 or not is_stray { push_joined(edit tokens, token) }
+  }
 }
 
 // True for a token that no space should come before.
 fn hugs_left(token: Token) -> Bool {
-  token is :space | :paragraph_break | :word("," | "." | ";" | ":" | ")")
+  token is :space | :paragraph_break | :word("," | "." | ";" | ":" | ")" | "”")
 }
