@@ -58,6 +58,20 @@ test "replacing a sign never runs two words together" {
     == "2 {after}"
 }
 
+test "words can't be replaced inside a longer word or amount" {
+  (text, words) = each(("twenty\u{2011}five days", "five"), ("1/2 crown", "2"), ("pay .75", "75"))
+  expect amended("replace 2\n {text}\nin 2 replace \"{words}\" with \"9\"") fails :words_missing(
+    _, _,
+  )
+}
+
+test "words and headings that look the same are the same" {
+  twice = "replace 2\n caf\u{e9} or cafe\u{301}\nin 2 replace \"caf\u{e9}\" with \"bar\""
+  expect amended(twice) fails :words_ambiguous(_, _, 2)
+  heading = each("Fuel  barges", "Fuel\u{a0}barges", "Cafe\u{301}s")
+  expect outline(amended("repeal 1\nretitle 2: {heading}\nrepeal 2 \"{heading}\"")) == ""
+}
+
 test "a heading stays unless a new one is given" {
   expect amended("replace 1\n New").provisions[0].heading == "Dues"
   expect amended("replace 1: Fees\n New").provisions[0].heading == "Fees"
