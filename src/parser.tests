@@ -1,3 +1,4 @@
+import unicode
 import ./wording { plain_text }
 
 const opening = "statute: Quay Act\neffective: 2000-01-01\n"
@@ -32,6 +33,16 @@ test "a statute is read with its headings, subdivisions and paragraphs" {
 test "a byte-order mark and CR LF make no difference" {
   text = opening + "section 1: Dues\n  Pay.\n"
   expect parse("\u{feff}" + text.replace("\n", "\r\n")) == parse(text)
+}
+
+test "the way that accents and spaces are encoded makes no difference" (text: Text) {
+  line = unicode.words("é ü {text}".replace("[", "").replace("\"", "")).join(" ")
+  retyped = unicode.nfd(line).replace(" ", each(" ", "  ", "\t", "\u{a0}"))
+  expect parse(file_with(retyped)) == parse(file_with(line))
+}
+
+fn file_with(words: Str) -> Text {
+  "{opening}section 1: {words}\n  {words}\n{amending}in 1 \"{words}\" replace \"{words}\" with \"{words}\""
 }
 
 test "a mistake in a statute is reported with its line" {

@@ -6,8 +6,14 @@ test "a line is split into words, signs, spaces and citations" {
 }
 
 test "compounds and amounts are single words" {
-  word = each("twenty-five", "master's", "1,500.50", "6:30", "Ålesund", "cafe\u{301}s")
+  word =
+    each("twenty-five", "master's", "1,500.50", "6:30", "1/2", ".75", "Ålesund", "cafe\u{301}s")
   expect texts("{word}, ") == [word, ",", " "]
+}
+
+test "every kind of hyphen joins words" {
+  hyphen = each("-", "\u{ad}", "\u{2010}", "\u{2011}")
+  expect parse("{each("twenty", "20")}{hyphen}{each("five", "5")}").size == 1
 }
 
 test "a doubled bracket is just a bracket" {
