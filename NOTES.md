@@ -56,7 +56,8 @@
 - A subdivision that one instruction renumbers along with its parent has no number in between.
 - The subdivisions of a replaced provision are new provisions, so references to the old ones are
   flagged.
-- "twenty-five", "master's" and "1,500.50" are single words, and capitals matter.
+- "twenty-five", "master's", "1,500.50", "1/2" and ".75" are single words. Capitals matter, and so
+  does the shape of an apostrophe or a hyphen, but the encoding of an accent or a space doesn't.
 - New words never run into their neighbors: replacing the comma in "tugs, ferries" with "and" gives
   "tugs and ferries". So to make "vessel(s)" into "vessels", quote all of it. A space just inside the
   quotes of the new words is kept, unless it would be a stray one.

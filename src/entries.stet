@@ -11,7 +11,7 @@ pub type Entry { pub readonly line: Int, rest: Text, pub readonly body: Wording 
 
 pub fn split(text: Str) -> List<Entry> {
   var entries = List<Entry>(), follows_blank = false
-  for index, whole in text.trim_prefix("\u{feff}").lines() {
+  for index, whole in unicode.nfc(text.trim_prefix("\u{feff}")).lines() {
     line = index + 1
     content = unicode.trim(whole)
     if whole.starts_with("#") { continue }
@@ -105,11 +105,12 @@ pub fn Entry.quoted(edit self, keeps_outer_spaces: Bool = false) -> Wording {
   parse_wording(if keeps_outer_spaces { words[..] } else { unicode.trim(words) }, @line)
 }
 
-// Reads a colon and the rest of the line.
+// Reads a colon and the rest of the line, with single spaces as in wording, so that it can be
+// quoted.
 pub fn Entry.title(edit self) -> Text {
   @need(":")
   if @rest.is_empty() { fail @expected("a title") }
-  replace(edit @rest, "")
+  unicode.words(replace(edit @rest, "")).join(" ")
 }
 
 // Reads a title if there's more on the line, and otherwise returns an empty text.

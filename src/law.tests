@@ -60,9 +60,8 @@ test "replacing a sign never runs two words together" {
 
 test "words can't be replaced inside a longer word or amount" {
   (text, words) = each(("twenty\u{2011}five days", "five"), ("1/2 crown", "2"), ("pay .75", "75"))
-  expect amended("replace 2\n {text}\nin 2 replace \"{words}\" with \"9\"") fails :words_missing(
-    _, _,
-  )
+  instructions = "replace 2\n {text}\nin 2 replace \"{words}\" with \"9\""
+  expect amended(instructions) fails :words_missing(_, _)
 }
 
 test "words and headings that look the same are the same" {

@@ -93,9 +93,10 @@ fn is_word_char(char: Char) -> Bool {
 // "twenty-five", "master's" and "1,500.50" are each one word, so that an amendment of "five",
 // "master" or "500" can't land inside them.
 table joins(before: Char, sign: Char, after: Char) -> Bool {
-  _         | '-' or '\'' or '’' | _         => true
-  '0'..='9' | '.' or ',' or ':'  | '0'..='9' => true
-  _         | _                  | _         => false
+  _         | '-' or '\u{2010}' or '\u{2011}' | _         => true
+  _         | '\'' or '’'                     | _         => true
+  '0'..='9' | '.' or ',' or ':' or '/'        | '0'..='9' => true
+  _         | _                               | _         => false
 }
 
 fn first_char(word: Str) -> Char { (word.bytes.decode_char(0) else panic("no word is empty")).0 }
@@ -109,21 +110,27 @@ fn is_word(token: Token) -> Bool {
   token is :citation(_) or token is :word(word) and is_word_char(last_char(word))
 }
 
-// Adds a token, as part of the word before it if the sign between them joins the two.
+// Adds a token, together with any before it that are part of the same word.
 fn push_joined(edit tokens: Wording, take token: Token) {
   claim cited(tokens) == cited(old tokens) + cited([token])
 
-  if token is :word(after)
-      and tokens is [.., :word(before), :word(sign)]
+  :word(after) = token else return tokens.push(token)
+  var word = copy after
+  if tokens is [.., :word(before), :word(sign)]
       and is_word_char(last_char(before))
       and is_word_char(first_char(after))
       and joins(last_char(before), first_char(sign), first_char(after)) {
-    joined = "{before}{sign}{after}"
+    word = "{before}{sign}{after}"
     tokens.truncate(tokens.size - 2)
-    tokens.push(:word(joined))
-  } else {
-    tokens.push(token)
+  } else if tokens.last() is some(:word(".")) and first_char(after).is_digit() {
+    // The point is part of ".75", but not of the number in "No.75".
+    if not (tokens is [.., earlier, _] and is_word(earlier)) {
+      word = ".{after}"
+      _ = tokens.pop()
+    }
   }
+
+  tokens.push(:word(word))
 }
 
 // True if `words` is the plain text of the first few tokens, so that it doesn't end inside a word.

@@ -16,6 +16,8 @@ test "every kind of hyphen joins words" {
   expect parse("{each("twenty", "20")}{hyphen}{each("five", "5")}").size == 1
 }
 
+test "a point after a word isn't a decimal point" { expect texts("No.5") == ["No", ".", "5"] }
+
 test "a doubled bracket is just a bracket" {
   expect plain_text(parse("the [[sic] rule")) == "the [sic] rule"
 }
