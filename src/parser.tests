@@ -35,6 +35,16 @@ test "a byte-order mark and CR LF make no difference" {
   expect parse("\u{feff}" + text.replace("\n", "\r\n")) == parse(text)
 }
 
+test "a page break doesn't turn a section into wording" {
+  [statute] = parse("{opening}section 1\n  Pay.\n\x0csection 2\n  Shine.").statutes
+    else panic("expected one statute")
+  expect statute.drafts.map(each => plain_text(each.wording)) == ["Pay.", "Shine."]
+}
+
+test "a comment ends at a lone CR" {
+  expect parse("# Dues\n{amending}repeal 1".replace("\n", "\r")).amendments.size == 1
+}
+
 test "the way that accents and spaces are encoded makes no difference" (text: Text) {
   line = unicode.words("é ü {text}".replace("[", "").replace("\"", "")).join(" ")
   retyped = unicode.nfd(line).replace(" ", each(" ", "  ", "\t", "\u{a0}"))
