@@ -1,4 +1,5 @@
 import unicode
+import ./helpers { sample }
 import ./wording { plain_text }
 
 const opening = "statute: Quay Act\neffective: 2000-01-01\n"
@@ -43,6 +44,20 @@ test "a page break doesn't turn a section into wording" {
 
 test "a comment ends at a lone CR" {
   expect parse("# Dues\n{amending}repeal 1".replace("\n", "\r")).amendments.size == 1
+}
+
+test "the sample reads the same with any line endings, and a page break before any lines" (
+  breaks: Set<u8>,
+) {
+  ending = each("\n", "\r\n", "\r")
+  for source in sample() {
+    var retyped = ""
+    for index, line in source.text.lines() {
+      retyped.add("{if breaks.has(u8(index)) { "\x0c" } else { "" }}{line}{ending}")
+    }
+
+    expect parse(retyped) == parse(source.text)
+  }
 }
 
 test "the way that accents and spaces are encoded makes no difference" (text: Text) {
