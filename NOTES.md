@@ -71,5 +71,6 @@
   that an `insert` or a move goes beside or under counts as a target.
 - The selection stays on a provision from day to day, whatever its number becomes.
 - A marked day is only compared with later days. On other days the version before is used.
+- Lines may end in LF, CR LF or CR, and a page break at the start of one is ignored.
 - A number starts with a digit, and has letters, digits, `.` and `-` in each label. There are no
   parts or chapters above sections.

@@ -11,8 +11,10 @@ pub type Entry { pub readonly line: Int, rest: Text, pub readonly body: Wording 
 
 pub fn split(text: Str) -> List<Entry> {
   var entries = List<Entry>(), follows_blank = false
-  for index, whole in unicode.nfc(text.trim_prefix("\u{feff}")).lines() {
+  normalized = unicode.nfc(text.trim_prefix("\u{feff}")).replace("\r\n", "\n").replace("\r", "\n")
+  for index, typed in normalized.lines() {
     line = index + 1
+    whole = typed.trim_chars("\x0c")  // A page break isn't an indent.
     content = unicode.trim(whole)
     if whole.starts_with("#") { continue }
     if content.is_empty() {
