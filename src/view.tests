@@ -129,6 +129,13 @@ test "a provision shows the amendments that have shaped it so far" {
     .contains("2012: renumbered 8 as 7, reworded 7(2). Passed")
 }
 
+test "an amendment that moves a subdivision out has shaped the provision that it left" {
+  page =
+    reading("2016-01-01", "3", adding: [enacted(11, "2016-01-01", "renumber 3(2) as 1(2)")]).page()
+  expect page.starts_with("3 The harbormaster ↳ 3(2) moved out by No. 11 (1) The town council")
+  expect page.ends_with("No. 11, Act 11: renumbered 3(2) as 1(2). Passed 2016-01-01.")
+}
+
 test "the history points out an amendment that hadn't been passed yet" {
   expect reading("2024-03-18", "4(2)(b)").page().ends_with("Not passed until 2024-03-19.")
   expect reading("2024-03-19", "4(2)(b)").page().ends_with("Passed 2024-03-19.")
