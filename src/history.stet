@@ -9,13 +9,14 @@ import ./timeline { Timeline }
 pub fn name(amendment: Amendment) -> Text { "No. {amendment.number}, {amendment.title}" }
 
 table verb(change: Change) -> Str {
-  :enacted       => "enacted"
-  :inserted      => "inserted"
-  :replaced      => "replaced"
-  :reworded      => "reworded"
-  :retitled      => "retitled"
-  :renumbered(_) => "renumbered"
-  :repealed      => "repealed"
+  :enacted                => "enacted"
+  :inserted               => "inserted"
+  :replaced               => "replaced"
+  :reworded               => "reworded"
+  :retitled               => "retitled"
+  :renumbered(_)          => "renumbered"
+  :lost_subdivision(_, _) => "moved out"
+  :repealed               => "repealed"
 }
 
 // Returns a note such as "inserted by No. 1; reworded by No. 7", or none if it's as enacted.
@@ -23,8 +24,13 @@ pub fn summary(timeline: Timeline, provision: Provision) -> Text? {
   var notes = List<Text>()
   for mark in provision.history {
     if mark.step == 0 { continue }
-    formerly = if mark.change is :renumbered(from) { " from {from}" } else { "" }
-    notes.push_unique("{verb(mark.change)}{formerly} by No. {timeline.maker_of(mark.step).number}")
+    deed = match mark.change {
+      :renumbered(from) => "{verb(mark.change)} from {from}"
+      :lost_subdivision(from, _) => "{from} {verb(mark.change)}"
+      else => "{verb(mark.change)}"
+    }
+
+    notes.push_unique("{deed} by No. {timeline.maker_of(mark.step).number}")
   }
 
   if notes.is_empty() { none } else { notes.join("; ") }
@@ -69,12 +75,16 @@ fn deeds(marks: [Mark]) -> Text {
     }
   }
 
-  kept
-    .map(mark => match mark.change {
-      :renumbered(from) => "renumbered {from} as {mark.number}"
-      else => "{verb(mark.change)} {mark.number}"
-    })
-    .join(", ")
+  // A move is recorded on both the subdivision and the parent that it left.
+  Set.of(kept.map(mark => described(mark))).keys().join(", ")
+}
+
+fn described(mark: Mark) -> Text {
+  match mark.change {
+    :renumbered(from) => "renumbered {from} as {mark.number}"
+    :lost_subdivision(from, to) => "renumbered {from} as {to}"
+    else => "{verb(mark.change)} {mark.number}"
+  }
 }
 
 fn implies(outer: Mark, mark: Mark) -> Bool {
@@ -82,6 +92,7 @@ fn implies(outer: Mark, mark: Mark) -> Bool {
     (:renumbered(outer_from), :renumbered(from)) =>
       from.is_within(outer_from) and from.carried(outer_from, outer.number) == mark.number
     (:inserted | :repealed, _) => mark.number.is_within(outer.number)
+    (:lost_subdivision(_, _), _) => false
     else => mark.number == outer.number
   }
 }

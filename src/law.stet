@@ -297,11 +297,31 @@ fn Law.move(edit self, target: Target, to: Number, place: Place, step: Step) {
   }
 
   destination = @find_place(place)
+  if @parent_of(start) is some(parent) and not @would_be_under(parent, destination, to) {
+    @lose_subdivision(parent, target.number, to, step)
+  }
+
   for at in start..end {
     @give_number(at, @provisions[at].number.carried(target.number, to), step)
   }
 
   @shift(start, end, destination)
+}
+
+fn Law.parent_of(self, at: Size) -> Size? {
+  depth = @provisions[at].number.depth()
+  @provisions[..at].find_last_where(each => each.number.depth() < depth)
+}
+
+// True if a provision with this number, put at `destination`, would be under the one at `outer`.
+fn Law.would_be_under(self, outer: Size, destination: Size, number: Number) -> Bool {
+  outer < destination <= @end_of(outer) and number.depth() > @provisions[outer].number.depth()
+}
+
+fn Law.lose_subdivision(edit self, at: Size, from: Number, to: Number, step: Step) {
+  claim @follows(old self, step)
+
+  @provisions[at].edit_value(provision => provision.lose_subdivision(from, to, step))
 }
 
 // Takes out the provisions from `start` to `end`, and puts them before the one at `destination`.

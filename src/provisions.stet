@@ -13,6 +13,7 @@ pub type Change =
   | reworded
   | retitled
   | renumbered(from: Number)
+  | lost_subdivision(from: Number, to: Number)
   | repealed
 
 // `number` is the one that the provision had after the change.
@@ -127,6 +128,13 @@ pub fn Provision.retitle(edit self, heading: Str, step: Step) {
 
   @heading = heading
   @history.push(Mark { step, change: :retitled, number: @number })
+}
+
+// A subdivision that's moved out takes its own history with it, so the move is recorded here too.
+pub fn Provision.lose_subdivision(edit self, from: Number, to: Number, step: Step) {
+  if @is_in_force {
+    @history.push(Mark { step, change: :lost_subdivision(from, to), number: @number })
+  }
 }
 
 pub fn Provision.repeal(edit self, step: Step) {

@@ -136,6 +136,15 @@ test "an amendment that moves a subdivision out has shaped the provision that it
   expect page.ends_with("No. 11, Act 11: renumbered 3(2) as 1(2). Passed 2016-01-01.")
 }
 
+test "each move within a section is listed once" {
+  moves = "renumber 4(2)(a) as 4(4)\nrenumber 4(2)(b) as 4(5)\nrenumber 4(1) as 4(6) after 4(5)"
+  desk = reading("2016-01-01", "4", (100, 70), [enacted(11, "2016-01-01", moves)])
+  expect desk.page().contains(
+    "Act 11: renumbered 4(2)(a) as 4(4), renumbered 4(2)(b) as 4(5), renumbered 4(1) as 4(6). Passed"
+  )
+  expect desk.page().count("moved out") == 2
+}
+
 test "the history points out an amendment that hadn't been passed yet" {
   expect reading("2024-03-18", "4(2)(b)").page().ends_with("Not passed until 2024-03-19.")
   expect reading("2024-03-19", "4(2)(b)").page().ends_with("Passed 2024-03-19.")
