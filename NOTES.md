@@ -11,7 +11,13 @@
   and a 9 about barges that arrives later has no flag. It would if the target had a quote.
 - **Should a renumbering that was set aside make its numbers ambiguous for later amendments?** It
   doesn't. If No. 1 swaps 2 and 3 but is set aside, a later `repeal 2` repeals the old 2, though its
-  drafter may have believed in the swap. No. 1's own flag is on both provisions.
+  drafter may have believed in the swap. No. 1's own flag is on both provisions, but a later
+  citation of 2 passes with no warning on its page. The alternative is to set aside every later
+  amendment that names either number without a quote. A retroactive amendment gets that treatment
+  already: a renumbering between its two dates counts, even one that turns out to be set aside.
+- **Should straight and curly apostrophes match each other?** They don't, and nor do quotation marks
+  or hyphens of different shapes. Quoting `master's` is refused if the text has only `master’s`, but
+  if it has one of each, the first is replaced and the amendment isn't called ambiguous.
 
 ## Rules that must always hold
 1. The text that I see for a day has every amendment that had taken effect by then and wasn't set
@@ -72,5 +78,8 @@
 - The selection stays on a provision from day to day, whatever its number becomes.
 - A marked day is only compared with later days. On other days the version before is used.
 - Lines may end in LF, CR LF or CR, and a page break at the start of one is ignored.
+- A move that keeps a provision's number shows in its history, but not in a comparison.
+- "Today" is the day that the program started.
+- An indented line is always wording, even if it reads like an instruction.
 - A number starts with a digit, and has letters, digits, `.` and `-` in each label. There are no
   parts or chapters above sections.

@@ -16,8 +16,7 @@ pub data Crossings {
   // number unless it's here. An unquoted target is left out if it can only have meant one of its
   // number's holders so far.
   redirected: Map<Mention, List<Origin>> = Map(),
-  // A retroactive amendment's targets, where a later one that its drafter knew gives the number
-  // out.
+  // The numbers that a retroactive amendment names, and that one which it undoes gives out.
   awaited: List<Number> = [],
   citations: Set<Number> = Set(),
   // A retroactive amendment may cite a provision that's still to come. For a crossed citation, this
@@ -102,7 +101,8 @@ pub fn find(amendments: [Amendment], laws: [Law], set_asides: [SetAside?]) -> Cr
 }
 
 // The amendments that come between one's two dates. Its drafter hadn't seen the first kind take
-// effect. The second kind had, but only a retroactive amendment has any of those.
+// effect. The second kind had, but only a retroactive amendment has any of those. `backdated` has
+// the turns that a number is traced back through.
 type Between { unseen: List<read Amendment>, undone: List<read Amendment>, backdated: List<Turn> }
 
 spec fn Between.crosses(self, number: Number) -> Bool {
