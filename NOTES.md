@@ -17,7 +17,7 @@
   already: a renumbering between its two dates counts, even one that turns out to be set aside.
 - **Should straight and curly apostrophes match each other?** They don't, and nor do quotation marks
   or hyphens of different shapes. Quoting `master's` is refused if the text has only `master’s`, but
-  if it has one of each, the first is replaced and the amendment isn't called ambiguous.
+  if it has one of each, the straight one is replaced and the amendment isn't called ambiguous.
 
 ## Rules that must always hold
 1. The text that I see for a day has every amendment that had taken effect by then and wasn't set
