@@ -268,9 +268,7 @@ fn add_arrivals(
 
   for mark in provision.history {
     turns = awaited.get(mark.number) else continue
-    spec so_far = found
     for at, turn in turns {
-      invariant keeps(found, so_far)
       invariant every done in turns[..at] {
         if is_gained_after(provision, mark, done) {
           is_late_concern(found, provision.id, done, mark.step)

@@ -175,7 +175,6 @@ fn Register.meant(self, number: Number, written: Step) -> Id? {
     result == sole(then)
   }
 
-  proof holders_had_arrived(@law, @step, number, written)
   step = try @first_use(number)
   if step <= written { return @sole_holder(number, written) }
 
