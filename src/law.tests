@@ -118,3 +118,51 @@ test "a subdivision that's renumbered along with its parent never has a number i
   law = amended(each("renumber 1 as 5, 1(a) as 1(c)", "renumber 1(a) as 1(c), 1 as 5"))
   expect law.provisions[1].history.map(mark => "{mark.number}") == ["1(a)", "5(c)"]
 }
+
+type Piece = Int where 0 <= it <= 5
+type Shape = Int where 0 <= it <= 2
+
+// Each has a shape for the statute, and one for the amendment.
+type Pieces = List<(Piece, Shape, Shape)> where it.size <= 8
+
+const shapes = ["aaa", "sss", "   ", "'‘’", "\"“”", "-\u{2010}\u{2011}"]
+
+fn typed(piece: Piece, shape: Shape) -> Text { "{shapes[piece].char_list()[shape]}" }
+
+// Returns the text with its signs made straight, or none if the instruction is refused. WORDS in it
+// stands for the first `size` pieces.
+fn outcome(pieces: Pieces, size: Size, instructions: Str) -> Text? {
+  text = "a" + pieces.map(each => typed(each.0, each.1)).join("")
+  words = "a" + pieces.first_items(size).map(each => typed(each.0, each.2)).join("")
+  filled_in = instructions.replace("TEXT", text).replace("WORDS", words.replace("\"", "\"\""))
+  var result = outline(amended(filled_in)) catch _ { return none }
+  for piece in 0..=5 {
+    for shape in 1..=2 {
+      result = result.replace(typed(piece, shape), typed(piece, 0))
+    }
+  }
+
+  result
+}
+
+test "the shapes of apostrophes, quotation marks and hyphens never decide what's changed" (
+  pieces: Pieces,
+  size: Piece,
+) {
+  straight: Pieces = pieces.map(each => (each.0, Shape(0), Shape(0)))
+  for instructions in [
+    "replace 2\n TEXT\nin 2 replace \"WORDS\" with \"x\"",
+    "replace 2\n TEXT\nrepeal 2 \"WORDS\"",
+    "retitle 2: TEXT\nrepeal 2 \"WORDS\"",
+  ] {
+    expect outcome(pieces, size, instructions) == outcome(straight, size, instructions)
+  }
+}
+
+test "dashes, capitals and the two kinds of quotation mark stay distinct" {
+  (text, words) = each(("a – b", "a - b"), ("a — b", "a – b"), ("A’s", "a's"), ("“a”", "'a'"))
+  expect amended("replace 2\n {text}\nin 2 replace \"{words}\" with \"x\"") fails :words_missing(
+    _, _,
+  )
+  expect amended("replace 2: {text}\n {text}\nrepeal 2 \"{words}\"") fails :missing(_)
+}

@@ -25,6 +25,10 @@ test "a rewritten phrase is one change" {
   expect marked("a big red boat", "a small blue boat") == "a <big red>(small blue) boat"
 }
 
+test "a change in the shape of an apostrophe is marked" {
+  expect marked("the master’s log", "the master's log") == "the <master’s>(master's) log"
+}
+
 type Piece = ship | quay | space
 
 test "any two wordings can be compared, and equal ones have no changes" (
