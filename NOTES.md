@@ -15,9 +15,6 @@
   citation of 2 passes with no warning on its page. The alternative is to set aside every later
   amendment that names either number without a quote. A retroactive amendment gets that treatment
   already: a renumbering between its two dates counts, even one that turns out to be set aside.
-- **Should straight and curly apostrophes match each other?** They don't, and nor do quotation marks
-  or hyphens of different shapes. Quoting `master's` is refused if the text has only `master’s`, but
-  if it has one of each, the straight one is replaced and the amendment isn't called ambiguous.
 
 ## Rules that must always hold
 1. The text that I see for a day has every amendment that had taken effect by then and wasn't set
@@ -38,6 +35,7 @@
 10. A number that changes hands between an amendment's passing and its taking effect is ambiguous.
     The amendment is set aside unless it quotes its target in words that tell the two provisions
     apart, and a citation of that number that it ties afresh is flagged.
+11. Whether an amendment applies never depends on straight or curly apostrophes.
 
 ## Other rules that a user would notice
 - Before the statute's effective date there's no text. An amendment that takes effect earlier than
@@ -62,8 +60,8 @@
 - A subdivision that one instruction renumbers along with its parent has no number in between.
 - The subdivisions of a replaced provision are new provisions, so references to the old ones are
   flagged.
-- "twenty-five", "master's", "1,500.50", "1/2" and ".75" are single words. Capitals matter, and so
-  does the shape of an apostrophe or a hyphen, but the encoding of an accent or a space doesn't.
+- "twenty-five", "master's", "1,500.50", "1/2" and ".75" are single words. The encoding of an
+  accent or a space doesn't matter.
 - New words never run into their neighbors: replacing the comma in "tugs, ferries" with "and" gives
   "tugs and ferries". So to make "vessel(s)" into "vessels", quote all of it. A space just inside the
   quotes of the new words is kept, unless it would be a stray one.

@@ -81,7 +81,7 @@ pub fn Provision.answers_to(self, target: Target) -> Bool {
 
   if not @is_in_force or @number != target.number { return false }
   quote = target.quote else return true
-  @heading == quote or wording.opens_with(@wording, quote)
+  wording.fits(quote, @heading, @wording)
 }
 
 // Returns none if it wasn't in force at that step.

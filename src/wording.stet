@@ -90,13 +90,44 @@ fn is_word_char(char: Char) -> Bool {
   not char.is_space() and not unicode.is_punctuation_or_symbol(char)
 }
 
+// Signs that read alike match each other, whichever of their shapes was typed.
+table straightened(char: Char) -> Char {
+  '‘' or '’'               => '\''
+  '“' or '”'               => '"'
+  '\u{2010}' or '\u{2011}' => '-'
+  else                     => char
+}
+
+// Returns the rest of `text`, if it starts with something that reads like `start`.
+fn strip_alike(text: Str, start: Str) -> Str? {
+  from text
+
+  var at = 0
+  for wanted in start.chars {
+    (char, size) = try text.bytes.decode_char(at)
+    if straightened(char) != straightened(wanted) { return none }
+    at += size
+  }
+
+  text[at..]
+}
+
+fn read_alike(a: Str, b: Str) -> Bool { strip_alike(a, b) == "" }
+
+pub fn Token.reads_like(self, other: Token) -> Bool {
+  if self is :word(word) and other is :word(other_word) {
+    read_alike(word, other_word)
+  } else {
+    self == other
+  }
+}
+
 // "twenty-five", "master's" and "1,500.50" are each one word, so that an amendment of "five",
 // "master" or "500" can't land inside them.
 table joins(before: Char, sign: Char, after: Char) -> Bool {
-  _         | '-' or '\u{2010}' or '\u{2011}' | _         => true
-  _         | '\'' or '’'                     | _         => true
-  '0'..='9' | '.' or ',' or ':' or '/'        | '0'..='9' => true
-  _         | _                               | _         => false
+  _         | '-' or '\''              | _         => true
+  '0'..='9' | '.' or ',' or ':' or '/' | '0'..='9' => true
+  _         | _                        | _         => false
 }
 
 fn first_char(word: Str) -> Char { (word.bytes.decode_char(0) else panic("no word is empty")).0 }
@@ -119,7 +150,7 @@ fn push_joined(edit tokens: Wording, take token: Token) {
   if tokens is [.., :word(before), :word(sign)]
       and is_word_char(last_char(before))
       and is_word_char(first_char(after))
-      and joins(last_char(before), first_char(sign), first_char(after)) {
+      and joins(last_char(before), straightened(first_char(sign)), first_char(after)) {
     word = "{before}{sign}{after}"
     tokens.truncate(tokens.size - 2)
   } else if tokens.last() is some(:word(".")) and first_char(after).is_digit() {
@@ -133,12 +164,17 @@ fn push_joined(edit tokens: Wording, take token: Token) {
   tokens.push(:word(word))
 }
 
-// True if `words` is the plain text of the first few tokens, so that it doesn't end inside a word.
-pub fn opens_with(tokens: [Token], words: Str) -> Bool {
+// True if a target's quote is this heading, or the opening words of these tokens.
+pub fn fits(quote: Str, heading: Str, tokens: [Token]) -> Bool {
+  read_alike(heading, quote) or opens_with(tokens, quote)
+}
+
+// True if `words` reads like the first few tokens, so that it doesn't end inside a word.
+fn opens_with(tokens: [Token], words: Str) -> Bool {
   var rest = words
   for token in tokens {
     if rest.is_empty() { return true }
-    rest = rest.strip_prefix(token.text()) else return false
+    rest = strip_alike(rest, token.text()) else return false
   }
 
   rest.is_empty()
@@ -150,7 +186,8 @@ pub spec fn times_in(tokens: [Token], phrase: [Token]) -> Int {
 }
 
 pub spec fn occurs_at(tokens: [Token], phrase: [Token], start: Int) -> Bool {
-  0 <= start <= tokens.size - phrase.size and tokens[start..start + phrase.size] == phrase
+  0 <= start <= tokens.size - phrase.size
+    and every i in 0..phrase.size { tokens[start + i].reads_like(phrase[i]) }
 }
 
 // Returns each position at which `phrase` starts, even where two overlap.
@@ -160,7 +197,7 @@ pub fn occurrences(tokens: [Token], phrase: [Token]) -> List<Size> {
 
   var starts = List<Size>()
   for start in 0..tokens.size - phrase.size + 1 {
-    if every i in 0..phrase.size { tokens[start + i] == phrase[i] } { starts.push(start) }
+    if every i in 0..phrase.size { tokens[start + i].reads_like(phrase[i]) } { starts.push(start) }
   }
 
   starts
