@@ -1,0 +1,95 @@
+// Checks that a quote which fits two holders of a number never settles it, by trying every way that
+// the amendments between the two dates could turn out.
+import ./helpers { amendment, enacted, statute }
+import ./timeline { Timeline }
+
+const sections = """
+  section 1: Dues
+    See below.
+  section 2: Lights
+    The owner shines.
+  section 2(a)
+    ships by night.
+  section 3: Berths
+    The owner moors.
+  section 3(a)
+    ships by day.
+  section 3(b)
+    boats.
+  """
+
+const changes = [
+  "renumber 2 as 3, 3 as 2",
+  "renumber 1 as 2, 2 as 1",
+  "renumber 1 as 3, 3 as 1",
+  "renumber 3(a) as 3(b), 3(b) as 3(a)",
+  "renumber 3 as 2, 2 as 3, 3(b) as 3(a), 3(a) as 3(b)",
+  `renumber 3 "Berths" as 2`,
+  `renumber 2 "Berths" as 4`,
+  "renumber 3(b) as 2(a)",
+  "repeal 2",
+  "insert 3: Tugs\n The owner tows.\nsection 3(a)\n ships in tow.",
+  "replace 1\n The owner shines.\nsection 1(a)\n ships.",
+  "retitle 3: Lights",
+  `in 1 replace "See" with "Read"`,
+  `in 1 replace "See" with "The owner"`,
+  `in 3 replace "moors" with "shines"`,
+  `in 3 replace "boats" with "ships"`,
+]
+
+const probes = [
+  `2 "The owner"`,
+  `2 "The owner shines"`,
+  `2 "Lights"`,
+  `2(a) "ships"`,
+  `3(a) "ships"`,
+]
+
+type Change = Int where 0 <= it <= 15
+type Changes = List<Change> where 1 <= it.size <= 3
+type Acts = List<Changes> where it.size <= 5
+
+// Returns the law as it was if an instruction is refused.
+fn amended(before: Law, other: Amendment, step: Step) -> Law {
+  var law = copy before
+  for instruction in other.instructions { law = law.after(instruction, step) else return before }
+  law
+}
+
+fn has_two_holders(laws: [Law], target: Target) -> Bool {
+  holders = laws.flat_map(law => law.provisions.filter(each => each.answers_to(target)))
+  holders.any(each => each.history[0] != holders[0].history[0])
+}
+
+fn with_probe(acts: Acts, probe: Amendment) -> Timeline {
+  others = List.filled_by(acts.size, at => {
+    enacted(at + 1, "{2003 + at}-01-01", acts[at].map(each => Text(changes[each])).join("\n"))
+  })
+
+  Timeline.new(statute(sections), others + [probe])
+}
+
+test "a retroactive quote fits no other holder, whichever amendments are set aside" (acts: Acts) {
+  for target in probes {
+    probe = amendment(9, "2010-01-01", "2002-01-01", "repeal {target}")
+    history = with_probe(acts, probe)
+    var laws: List<Law> = [history.laws[0]]
+    for step in 2..=history.amendments.size {
+      laws.append(laws.map(law => amended(law, history.maker_of(step), step)))
+    }
+
+    if has_two_holders(laws, probe.instructions[0].targets()[0]) {
+      expect history.set_asides[0] is not none
+    }
+  }
+}
+
+test "a delayed quote fits no other holder on any day between its dates" (acts: Acts) {
+  for target in probes {
+    probe = amendment(9, "2002-01-01", "2010-01-01", "repeal {target}")
+    history = with_probe(acts, probe)
+    if has_two_holders(history.laws, probe.instructions[0].targets()[0]) {
+      expect history.set_asides[acts.size] is not none
+    }
+  }
+}
