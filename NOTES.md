@@ -36,6 +36,7 @@
     The amendment is set aside unless it quotes its target in words that tell the two provisions
     apart, and a citation of that number that it ties afresh is flagged.
 11. Whether an amendment applies never depends on straight or curly apostrophes.
+12. A quote that fits both holders of a number never settles it.
 
 ## Other rules that a user would notice
 - Before the statute's effective date there's no text. An amendment that takes effect earlier than

@@ -70,6 +70,36 @@ pub fn Instruction.subjects(self) -> List<Target> {
   }
 }
 
+// True if one of its subjects has this number, or one above it.
+pub fn Instruction.reaches(self, number: Number) -> Bool {
+  claim result == @subjects().any(target => number.is_within(target.number))
+
+  match self {
+    :insert(_, _) => false
+    :replace(target, _) | :reword(target, _, _) | :retitle(target, _) =>
+      number.is_within(target.number)
+    :repeal(_) | :move(_, _, _) | :renumber(_) => @frees(number)
+  }
+}
+
+// Returns the provisions that it would renumber or move, each with its new number.
+pub fn Instruction.renumberings(self) -> List<(Target, Number)> {
+  match self {
+    :renumber(pairs) => pairs
+    :move(target, to, _) => [(target, to)]
+    :insert(_, _) | :replace(_, _) | :reword(_, _, _) | :retitle(_, _) | :repeal(_) => []
+  }
+}
+
+// Returns the new provisions that it would add.
+pub fn Instruction.additions(self) -> List<Draft> {
+  match self {
+    :insert(passage, _) => passage.drafts()
+    :replace(_, passage) => passage.subdivisions
+    :reword(_, _, _) | :retitle(_, _) | :repeal(_) | :renumber(_) | :move(_, _, _) => []
+  }
+}
+
 // Returns the provision that it names just to say where another goes.
 pub fn Instruction.anchor(self) -> Target? {
   if self is :insert(_, place) | :move(_, _, place) { place.anchor() } else { none }

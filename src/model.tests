@@ -302,16 +302,92 @@ fn Model.as_seen_by(self, act: Act, all: [Act]) -> List<Model> {
   List.filled_by(later.size + 1, count => statute_with(known + later[..count]))
 }
 
+// Returns each earlier version of the statute that has been in force since the act was passed.
+fn Model.since_passing(self, act: Act) -> List<Model> {
+  first = @applied.count(each => each.effective <= act.passed)
+  List.filled_by(@applied.size - first, count => statute_with(@applied[..first + count]))
+}
+
 fn Model.named(self, name: Name) -> List<Text> {
   @items.filter(item => item.is_named(name)).map(item => item.identity)
 }
 
+fn Item.may_be_under(self, name: Name) -> Bool {
+  is_under(@path, name.path) and (@path != name.path or @is_named(name))
+}
+
+fn Item.may_escape(self, name: Name) -> Bool { name.quote is not none and @path != name.path }
+
+// Returns what an order could make of one provision, whatever else is in the statute.
+fn Item.fates(self, order: Order) -> List<Item> {
+  if order is :insert(_, _, _) { return [self] }
+  if order is :renumber(pairs) {
+    var paths: List<Address> = [[]]
+    for level, label in @path {
+      here = pairs.filter(((name, _)) => name.path.size == level + 1 and @may_be_under(name))
+      var labels = here.map(pair => pair.1)
+      if here.all(pair => @may_escape(pair.0)) { labels.push(label) }
+      paths = paths.flat_map(path => labels.map(each => path + [each]))
+    }
+
+    return paths.map(path => Item { ..self, path })
+  }
+
+  name = order.targets()[0]
+  if not @may_be_under(name) { return [self] }
+  fates: List<Item> = match order {
+    :replace(_, body) if @path == name.path => [
+      Item { ..items_of(@path, body)[0], identity: @identity },
+    ]
+    :replace(_, _) | :repeal(_) => []
+    :retitle(_, heading) if @path == name.path => [Item { ..self, heading }]
+    :reword(_) => [Item { ..self, is_old: false }]
+    :move(_, to, _) => [Item { ..self, path: to + @path[name.path.size..] }]
+    else => [self]
+  }
+
+  if @may_escape(name) { fates + [self] } else { fates }
+}
+
+fn Order.new_items(self) -> List<Item> {
+  match self {
+    :insert(at, _, body) => items_of(at, body)
+    :replace(name, body) => items_of(name.path, body)[1..]
+    else => []
+  }
+}
+
+fn without_repeats(items: [Item]) -> List<Item> {
+  Map
+    .of(items, item => ("{item.identity} {item.path} {item.heading} {item.words()}", item))
+    .values()
+}
+
+fn fates_of(items: [Item], order: Order) -> List<Item> {
+  without_repeats(items.flat_map(item => item.fates(order)))
+}
+
+// Returns every form that a provision could take, if each of the acts may be set aside.
+fn Model.possibilities(self, acts: [Act]) -> List<Item> {
+  if acts.is_empty() { return [] }
+  var possible = copy @items
+  for act in acts {
+    var items = copy possible
+    for order in act.orders { items = fates_of(items, order) + order.new_items() }
+    possible = without_repeats(possible + items)
+  }
+
+  possible
+}
+
 fn Model.after(self, act: Act, all: [Act]) -> Model {
-  var draft = copy self, views = @as_seen_by(act, all)
+  var draft = copy self, views = @as_seen_by(act, all) + @since_passing(act)
+  var possible = views[0].possibilities(known_acts_to_come(act, all))
   for place, order in act.orders {
     for target in order.targets() {
-      is_settled = target.quote is not none
-        and views.flat_map(view => view.named(target)).all(meant => draft.named(target) == [meant])
+      fitted = views.flat_map(view => view.named(target))
+        + possible.filter(item => item.is_named(target)).map(item => item.identity)
+      is_settled = target.quote is not none and fitted.all(meant => draft.named(target) == [meant])
       if not is_settled and @is_in_doubt(target.path, act.orders[..place], act, all) {
         fail Refused {}
       }
@@ -321,6 +397,7 @@ fn Model.after(self, act: Act, all: [Act]) -> Model {
       view.obey(order) catch _ {}
     }
 
+    possible = fates_of(possible, order)
     before = copy draft.items
     draft.obey(order)
     draft.note_arrivals(before)

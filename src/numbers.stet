@@ -32,6 +32,9 @@ pub fn Number.parent(self) -> Number? {
   Number { text: parent }
 }
 
+// Returns the number of the section that it is, or is in.
+pub fn Number.section(self) -> Number { Number { text: @text.cut('(').0 } }
+
 // Returns the last label as it's printed in the margin, such as 4 or (a).
 pub fn Number.label(self) -> Str { @text[(@text.find_last('(') else 0)..] }
 

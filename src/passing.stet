@@ -2,10 +2,16 @@
 import ./acts { Amendment, Target, is_undone_by, was_in_force_at_passing }
 import ./concerns { SetAside }
 import ./law { Law, Origin }
+import ./numbers { Number }
+import ./prospects { Prospects }
+import ./provisions { Mark }
 import ./wording { Step }
 
 // A target, and the position of its instruction in an amendment.
 pub type Mention = (Size, Target)
+
+// The provisions that each target stands for.
+type Named = Map<Mention, List<Origin>>
 
 // Returns those of `suspects` that named other provisions for the drafter than they do at the
 // amendment's turn, each with those provisions.
@@ -16,33 +22,55 @@ pub fn redirected(
   amendments: [Amendment],
   laws: [Law],
   set_asides: [SetAside?],
-) -> Map<Mention, List<Origin>> {
+) -> Named {
   at = set_asides.size
   own = amendments[at]
-  var found = Map<Mention, List<Origin>>()
+  var found = Named()
   if suspects.is_empty() { return found }
   now = named_by(own, suspects, laws[at], at + 1)
-  for_each_drafters_law(amendments, laws, set_asides, law => {
-    for mention, origins in named_by(own, suspects, law, at + 1) {
-      for meant in origins {
-        if not (now.get(mention) else []).has(meant) {
-          found.get_or_insert(mention, []).push_unique(meant)
-        }
-      }
+
+  // A retroactive drafter knew every version from the effective date to the day of passing, and may
+  // have gone by any of them.
+  first = drafters_law(amendments, laws, set_asides)
+  var law = copy first
+  add_others(edit found, named_by(own, suspects, law, at + 1), now)
+  for index, other in amendments {
+    if not is_undone_by(other, own) { continue }
+    amend(edit law, other, index + 1)
+    add_others(edit found, named_by(own, suspects, law, at + 1), now)
+  }
+
+  // A quote mustn't fit any other provision that had the number in between, or that could have.
+  quoted = suspects.filter(mention => mention.1.quote is not none and not found.has(mention))
+  if quoted.is_empty() { return found }
+  sections = sections_behind(own, amendments)
+  for index, other in amendments[..at] {
+    if other.effective > own.passed and touches(other, sections) {
+      add_others(edit found, named_by(own, quoted, laws[index], at + 1), now)
     }
-  })
+  }
+
+  if amendments.any(other => is_undone_by(other, own)) {
+    add_others(edit found, possibly_named_by(own, quoted, first, amendments, sections), now)
+  }
 
   found
 }
 
+// Adds the provisions in `named` that their targets don't name `now`.
+fn add_others(edit found: Named, named: Named, now: Named) {
+  for mention, origins in named {
+    for meant in origins {
+      if not (now.get(mention) else []).has(meant) {
+        found.get_or_insert(mention, []).push_unique(meant)
+      }
+    }
+  }
+}
+
 // It carries on past an instruction that's refused, since that's judged at the amendment's turn.
-fn named_by(
-  amendment: Amendment,
-  suspects: Set<Mention>,
-  before: Law,
-  step: Step,
-) -> Map<Mention, List<Origin>> {
-  var law = copy before, named = Map<Mention, List<Origin>>()
+fn named_by(amendment: Amendment, suspects: Set<Mention>, before: Law, step: Step) -> Named {
+  var law = copy before, named = Named()
   for index, instruction in amendment.instructions {
     for target in instruction.targets().filter(each => suspects.has((index, each))) {
       named[(index, target)] =
@@ -55,14 +83,8 @@ fn named_by(
   named
 }
 
-// Visits the law with just the amendments that the drafter knew of. A retroactive drafter knew
-// every version from the effective date to the day of passing, and may have gone by any of them.
-fn for_each_drafters_law(
-  amendments: [Amendment],
-  laws: [Law],
-  set_asides: [SetAside?],
-  visit: fn(Law),
-) {
+// Returns the law at the amendment's turn, with just the amendments that its drafter knew of.
+fn drafters_law(amendments: [Amendment], laws: [Law], set_asides: [SetAside?]) -> Law {
   at = set_asides.size
   own = amendments[at]
   shared = amendments[..at].find_where(other => not was_in_force_at_passing(other, own)) else at
@@ -73,12 +95,7 @@ fn for_each_drafters_law(
     }
   }
 
-  visit(law)
-  for index, other in amendments {
-    if not is_undone_by(other, own) { continue }
-    amend(edit law, other, index + 1)
-    visit(law)
-  }
+  law
 }
 
 // It changes nothing if an instruction is refused.
@@ -89,4 +106,96 @@ fn amend(edit law: Law, amendment: Amendment, step: Step) {
   }
 
   law = after
+}
+
+// Returns the sections that the amendment names, and those from which the amendments that it undoes
+// could bring a provision into them.
+fn sections_behind(own: Amendment, amendments: [Amendment]) -> Set<Number> {
+  var sections =
+    Set.of(own.instructions.flat_map(each => each.targets()).map(target => target.number.section()))
+  for other in reverse amendments {
+    if not is_undone_by(other, own) { continue }
+    for instruction in reverse other.instructions {
+      arriving = instruction.renumberings().filter(((_, to)) => sections.has(to.section()))
+      sections.extend(arriving.map(((target, _)) => target.number.section()))
+    }
+  }
+
+  sections
+}
+
+fn touches(amendment: Amendment, sections: Set<Number>) -> Bool {
+  amendment.instructions
+    .flat_map(each => each.subjects().map(target => target.number) + each.new_numbers())
+    .any(number => sections.has(number.section()))
+}
+
+// The amendments that a retroactive one undoes haven't had their turns, so any of them may yet be
+// set aside. This follows each provision of `sections` through them, from `law` or from the
+// amendment that adds it.
+fn possibly_named_by(
+  own: Amendment,
+  suspects: Set<Mention>,
+  law: Law,
+  amendments: [Amendment],
+  sections: Set<Number>,
+) -> Named {
+  var named = Named()
+  for provision in law.provisions {
+    if not provision.is_in_force or not sections.has(provision.number.section()) { continue }
+    for mention in could_name(own, suspects, Prospects.of(provision), amendments) {
+      named.get_or_insert(mention, []).push(law.origin_of(provision))
+    }
+  }
+
+  for index, other in amendments {
+    if not is_undone_by(other, own) { continue }
+    for (origin, added) in added_by(other, index + 1, sections) {
+      for mention in could_name(own, suspects, added, amendments[index + 1..]) {
+        named.get_or_insert(mention, []).push(origin)
+      }
+    }
+  }
+
+  named
+}
+
+// Returns each provision that the amendment would add to the sections, as it would leave it.
+fn added_by(amendment: Amendment, step: Step, sections: Set<Number>) -> List<(Origin, Prospects)> {
+  var added = List<(Origin, Prospects)>()
+  for instruction in amendment.instructions {
+    for edit each in added { each.1.apply(instruction) }
+    for draft in instruction.additions() {
+      if not sections.has(draft.number.section()) { continue }
+      mark = Mark { step, change: :inserted, number: draft.number }
+      rank = added.count(each => each.0.mark == mark)
+      added.push((Origin { mark, rank }, Prospects.new(draft)))
+    }
+  }
+
+  added
+}
+
+// Returns those of `suspects` that could name a provision, after any choice of the amendments in
+// `later` that `own` undoes.
+fn could_name(
+  own: Amendment,
+  suspects: Set<Mention>,
+  take provision: Prospects,
+  later: [Amendment],
+) -> List<Mention> {
+  for other in later {
+    if is_undone_by(other, own) { provision.allow_for(other.instructions) }
+  }
+
+  var mentions = List<Mention>()
+  for index, instruction in own.instructions {
+    for (at, target) in suspects {
+      if at == index and provision.may_answer_to(target) { mentions.push((at, target)) }
+    }
+
+    provision.apply(instruction)
+  }
+
+  mentions
 }

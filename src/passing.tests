@@ -93,3 +93,22 @@ test "a delayed quote fits no other holder on any day between its dates" (acts: 
     }
   }
 }
+
+test "a quote still tells two holders apart after more rewordings than could be tried one by one" {
+  fees = List.filled_by(40, at => "fee{at}")
+  var others = List.filled_by(fees.size, at => {
+    enacted(at + 10, "2004-01-01", "in 3 replace \"{fees[at]}\" with \"due{at}\"")
+  })
+
+  others.push(enacted(1, "2003-01-01", "replace 3\n The owner moors for {fees.join(", ")}."))
+  others.push(enacted(2, "2005-01-01", "renumber 2 as 3, 3 as 2"))
+  (quote, last_change, applies) = each(
+    ("Lights", "retitle 1: Fees", true),
+    ("The owner shines", "retitle 1: Fees", true),
+    ("The owner", "retitle 1: Fees", false),
+    ("The owner shines", "in 2 replace \"moors for {fees.join(", ")}\" with \"shines\"", false),
+  )
+  others.push(enacted(3, "2006-01-01", last_change))
+  probe = amendment(9, "2010-01-01", "2002-01-01", "retitle 2 \"{quote}\": Lamps")
+  expect (Timeline.new(statute(sections), others + [probe]).set_asides[0] is none) == applies
+}

@@ -169,6 +169,11 @@ pub fn fits(quote: Str, heading: Str, tokens: [Token]) -> Bool {
   read_alike(heading, quote) or opens_with(tokens, quote)
 }
 
+// True if the quote starts with all of these tokens.
+pub fn goes_on_from(quote: Str, tokens: [Token]) -> Bool {
+  strip_alike(quote, plain_text(tokens).trim_end()) is not none
+}
+
 // True if `words` reads like the first few tokens, so that it doesn't end inside a word.
 fn opens_with(tokens: [Token], words: Str) -> Bool {
   var rest = words
