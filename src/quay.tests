@@ -3,6 +3,7 @@ import ./acts { Amendment }
 import ./edition { Edition }
 import ./helpers { amendment, day, outline, statute }
 import ./timeline { Timeline }
+import ./warnings
 
 const sections = """
   section 1: Dues
@@ -92,4 +93,116 @@ test "nor does a delayed quote that fits a holder who came and went between its 
     act(3, 2006, "repeal 1 \"{quote}\"", passed: 2003),
   ])
   expect set_aside(history) == expected
+}
+
+// No. 1 would have swapped 2 and 3 in 2005, but is set aside.
+fn after_a_failed_swap(others: List<Amendment>) -> Timeline {
+  quay_act([act(1, 2005, "{the_swap}\n{typo}")] + others)
+}
+
+fn warning(history: Timeline, number: Int) -> Text {
+  at = history.amendments.find_where(each => each.number == number) else panic("no No. {number}")
+  warnings.set_aside(history, at + 1)
+}
+
+test "a number that a set-aside amendment would have given to another provision is ambiguous" {
+  history = after_a_failed_swap([act(2, 2008, "repeal 2", passed: each(2005, 2008, 2010))])
+  expect set_aside(history) == [1, 2]
+  expect flagged(history, 2) == "2 3 3(a) 3(b)"
+  expect warning(history, 2)
+    == "Set aside: No. 2, Act 2, effective 2008-01-01, because it names section 2, and that number "
+      + "is in doubt: No. 1 would have given the number 2 to another provision, but was set aside. "
+      + "It needs a quote that fits only one provision, such as 2 “Lights” or 3 “Berths”. "
+      + "None of it is in this text."
+}
+
+test "it isn't for an amendment that was passed earlier than the set-aside one" {
+  history = after_a_failed_swap([act(2, 2008, "repeal 2", passed: 2004)])
+  expect set_aside(history) == [1] and not outline(history.last_law()).contains("shines")
+}
+
+test "the doubt takes in subdivisions and places, and only a quote that fits nothing else settles it" {
+  (instructions, applies) = each(
+    (`repeal 2 "Lights"`, true),
+    (`repeal 3(a) "ships"`, true),
+    ("repeal 1", true),
+    (`repeal 2 "The owner"`, false),
+    ("retitle 1: Lights\nrepeal 2 \"Lights\"", false),
+    ("repeal 3(a)", false),
+    ("insert 2A after 2\n Buoys.", false),
+    ("insert 3(c)\n rafts.", false),
+    ("insert 3(c) in 3 \"Berths\"\n rafts.\nrepeal 3(c)", false),
+  )
+  expect set_aside(after_a_failed_swap([act(2, 2008, instructions)])).has(2) != applies
+}
+
+test "a drafter who believed in the swap is told of it, and not just that something is missing" {
+  (instruction, reason) = each(
+    (`in 2 replace "moors" with "anchors"`, "it names section 2"),
+    (`repeal 2 "Berths"`, "there was no section 2 “Berths” in force"),
+  )
+  history = after_a_failed_swap([act(2, 2008, instruction)])
+  expect warning(history, 2).contains("because {reason}, and that number is in doubt: No. 1 ")
+  expect flagged(history, 2) == "2 3 3(a) 3(b)"
+}
+
+test "the other claimant is flagged, though another instruction is refused first" {
+  history = after_a_failed_swap([act(2, 2008, "{typo}\nrepeal 2")])
+  expect flagged(history, 2) == "1 2 3 3(a) 3(b)"
+}
+
+test "a set-aside insertion raises a doubt, and a quote mustn't fit what it wrote out" {
+  (target, applies) = each(("2", false), (`2 "The owner"`, false), (`2 "The owner shines"`, true))
+  history = quay_act([
+    act(1, 2005, "repeal 2\ninsert 2 after 1: Tugs\n The owner tows.\n{typo}"),
+    act(2, 2008, "in {target} replace \"owner\" with \"master\""),
+    act(3, 2006, each("retitle 1: Fees", "repeal 3")),  // With Berths, and without.
+  ])
+  expect set_aside(history).has(2) != applies
+}
+
+test "there's a doubt just where a number would have gone to another provision" {
+  (failed, later, applies) = each(
+    ("replace 3\nsection 3(a)\n tugs.", "repeal 3(a)", false),
+    ("replace 3\nsection 3(a)\n tugs.", "repeal 3(b)\nrepeal 3", true),
+    ("renumber 3(a) as 2 after 99", "repeal 2", false),
+    ("renumber 99 as 2", "repeal 2", false),
+    ("repeal 2", "repeal 2", true),
+    ("renumber 2 as 7", "repeal 2", true),
+    ("renumber 2 as 2 after 3", "repeal 2", true),
+    ("renumber 2 as 7\nrenumber 7 as 2", "repeal 2", true),
+    ("renumber 3 as 7, 3(a) as 3(b), 3(b) as 3(a)", "repeal 3(a)", true),
+  )
+  history = quay_act([act(1, 2005, "{typo}\n{failed}"), act(2, 2008, later)])
+  expect set_aside(history).has(2) != applies
+}
+
+const the_quoted_swap = `renumber 2 "Lights" as 3, 3 "Berths" as 2`
+
+test "the doubt ends when the provision is itself renumbered" {
+  history = after_a_failed_swap([
+    act(3, 2007, the_quoted_swap),
+    act(4, 2008, each("repeal 2", "repeal 2(a)\nrepeal 2")),
+  ])
+  expect set_aside(history) == [1]
+  expect outline(history.last_law()) == "1 See 2 and 3. | 3 The owner shines."
+}
+
+test "it doesn't end with a move that keeps the number" {
+  history = after_a_failed_swap([
+    act(2, 2007, `renumber 2 "Lights" as 2 before 1`),
+    act(3, 2008, "repeal 2"),
+  ])
+  expect set_aside(history) == [1, 3]
+}
+
+test "nor when its parent is renumbered" {
+  history = quay_act([
+    act(1, 2005, "renumber 3(a) as 3(b), 3(b) as 3(a)\n{typo}"),
+    act(2, 2006, "renumber 3 as 7"),
+    act(3, 2008, "repeal 7(a)"),
+  ])
+  expect set_aside(history) == [1, 3]
+  expect flagged(history, 3) == "3(a) 3(b)"
+  expect warning(history, 3).contains("such as 7(a) “ships” or 7(b) “boats”.")
 }
