@@ -139,6 +139,39 @@ test "nor when it cites a number that's only used after it takes effect" {
   for at in 0..3 { expect_meaning_kept(history, at) }
 }
 
+// Returns what happens if No. 1 is set aside, and what would if it weren't. No. 3 has the order.
+fn each_failed_shuffle(order: Order) -> (Timeline, Timeline) {
+  shuffle = Act {
+    number: 1,
+    passed: 2001,
+    effective: 2001,
+    orders: [each_shuffle("x"), each_shuffle("y")],
+  }
+
+  meanwhile = each(
+    Order.retitle(name([2]), "Other"),
+    Order.renumber([(Name { path: [1], quote: "The a" }, 7)]),
+  )
+  later: List<Act> = [
+    Act { number: 2, passed: 2002, effective: 2002, orders: [meanwhile] },
+    Act { number: 3, passed: 2003, effective: 2003, orders: [order] },
+  ]
+  failed = Act { ..shuffle, orders: shuffle.orders + [Order.repeal(name([99]))] }
+  (timeline_of([failed] + later), timeline_of([shuffle] + later))
+}
+
+fn each_shuffled_path() -> List<Int> { each([1], [3], [1, 1], [3, 1, 1], [7, 2]) }
+
+test "nor when its drafter believed in an amendment that was set aside" {
+  quote: Text? = each(none, "The")
+  (actual, believed) =
+    each_failed_shuffle(:retitle(Name { path: each_shuffled_path(), quote }, "New"))
+  target = actual.amendments[2].instructions[0].targets()[0]
+  if actual.set_asides[2] is none and named(believed.laws[2], target) is [meant] {
+    expect named(actual.laws[2], target) == [meant]
+  }
+}
+
 // Rule 4. A target names what it did for the drafter. If it named nothing then or at its turn, it
 // names whatever comes to answer to it.
 fn expect_flagged_where_meant(history: Timeline, at: Size) {

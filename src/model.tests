@@ -25,6 +25,8 @@ data Item {
   answers: Set<Int> = Set(),
   // Those acts, and the ones that a provision above it has answered.
   late_flags: Set<Int> = Set(),
+  // The set-aside acts that would have given its number to another.
+  doubts: Set<Int> = Set(),
 }
 
 // `waiting` is for a number that has never been used. It may be for one act in particular to
@@ -36,6 +38,8 @@ type Model {
   // Each set-aside act's targets that may be still to come, and what had their numbers at its turn.
   awaited: List<(Int, Address, List<Text>)> = [],
   applied: List<Act> = [],
+  // The year that each set-aside act was passed, and the provisions that it wrote out.
+  failed: Map<Int, (Int, List<Item>)> = Map(),
   // Every number that a provision has had.
   used: Set<Address> = Set(),
   // Those that a provision has come by through a renumbering.
@@ -105,10 +109,13 @@ fn Item.words(self) -> Text {
   "The {@name} {if @is_old { "old" } else { "new" }} {written(@cites)}"
 }
 
+fn Item.fits(self, quote: Str) -> Bool {
+  quote == @heading or "{@words()} ".starts_with("{quote} ")
+}
+
 fn Item.is_named(self, name: Name) -> Bool {
   if @path != name.path { return false }
-  quote = name.quote else return true
-  quote == @heading or "{@words()} ".starts_with("{quote} ")
+  @fits(name.quote else return true)
 }
 
 // Returns the range of the one provision with this name and its subdivisions.
@@ -138,8 +145,8 @@ fn Model.obey(edit self, order: Order) {
     :replace(name, body) => {
       (start, end) = @span(name)
       var items = items_of(name.path, body)
-      Item { identity, answers, late_flags, .. } = @items[start]
-      items[0] = Item { ..items[0], identity, answers, late_flags }
+      Item { identity, answers, late_flags, doubts, .. } = @items[start]
+      items[0] = Item { ..items[0], identity, answers, late_flags, doubts }
       @items.remove_range(start, end)
       @put(start, items)
     }
@@ -161,6 +168,7 @@ fn Model.obey(edit self, order: Order) {
       if Set.of(spans).size < spans.size { fail Refused {} }
       for index, (name, label) in pairs {
         (start, end) = spans[index]
+        if name.path.last() != label { @items[start].doubts.clear() }
         for edit item in @items[start..end] { item.path[name.path.size - 1] = label }
       }
     }
@@ -174,6 +182,7 @@ fn Model.move(edit self, name: Name, to: [Int], place: Place) {
 
   // The place is found before the move, which may give its number a second holder.
   var destination = @position(place, to)
+  if to != name.path { @items[start].doubts.clear() }
   @repath((start, end), to)
   if destination >= end { destination -= end - start }
   moved = copy @items[start..end]
@@ -275,7 +284,7 @@ fn traced(path: Address, done: [Order]) -> List<Address> {
   paths
 }
 
-fn Model.is_in_doubt(self, path: Address, done: [Order], act: Act, all: [Act]) -> Bool {
+fn Model.is_crossed(self, path: Address, done: [Order], act: Act, all: [Act]) -> Bool {
   traced(path, done).any(each => @changes_hands(each, act, all))
 }
 
@@ -380,6 +389,66 @@ fn Model.possibilities(self, acts: [Act]) -> List<Item> {
   possible
 }
 
+// `selves` is what the provision at `path` could have become by the time of this order.
+fn Order.gives_away(self, path: [Int], selves: [Item]) -> Bool {
+  takers: List<Name> = match self {
+    :insert(at, _, _) => return at == path
+    :replace(name, body) => return body.has_part and name.path + [1] == path
+    :move(name, to, _) => if to == path { [name] } else { [] }
+    :renumber(pairs) => {
+      changes = pairs.filter(((name, label)) => name.path.last() != label)
+      if changes.any(((name, _)) => name.quote is none and is_under(parent(path), name.path)) {
+        return false
+      }
+
+      changes.filter(((name, label)) => parent(name.path) + [label] == path).map(pair => pair.0)
+    }
+    :repeal(_) | :reword(_) | :retitle(_, _) => []
+  }
+
+  takers.any(name => name.path != path and not selves.any(item => item.is_named(name)))
+}
+
+fn Model.raise_doubts(edit self, act: Act) {
+  var items = copy @items, written_out = List<Item>()
+  for order in act.orders {
+    for edit item in @items {
+      selves = items.filter(each => each.identity == item.identity)
+      if order.gives_away(item.path, selves) { item.doubts.add(act.number) }
+    }
+
+    written_out.append(order.new_items())
+    if order is :replace(name, body) {
+      var head = items_of(name.path, body)[0]
+      replaced = Set.of(items.filter(item => item.is_named(name)).map(item => item.identity))
+      if replaced.keys() is [identity] { head.identity = identity }
+      written_out.push(head)
+    }
+
+    items = fates_of(items, order)
+  }
+
+  @failed[act.number] = (act.passed, written_out)
+}
+
+// Returns the set-aside acts that put the provision at `at` in doubt for this one.
+fn Model.doubts_over(self, at: Int, act: Act) -> List<Int> {
+  own = @items[at].doubts.keys().filter(other => @failed[other].0 <= act.passed)
+  above =
+    @items[..at].find_last_where(item => item.path.size < @items[at].path.size) else return own
+  own + @doubts_over(above, act)
+}
+
+fn Model.is_in_doubt(self, name: Name, act: Act) -> Bool {
+  at = @span(name).0
+  @doubts_over(at, act).any(other => {
+    quote = name.quote else return true
+    (@items + @failed[other].1).any(
+      item => item.identity != @items[at].identity and item.fits(quote)
+    )
+  })
+}
+
 fn Model.after(self, act: Act, all: [Act]) -> Model {
   var draft = copy self, views = @as_seen_by(act, all) + @since_passing(act)
   var possible = views[0].possibilities(known_acts_to_come(act, all))
@@ -388,9 +457,11 @@ fn Model.after(self, act: Act, all: [Act]) -> Model {
       fitted = views.flat_map(view => view.named(target))
         + possible.filter(item => item.is_named(target)).map(item => item.identity)
       is_settled = target.quote is not none and fitted.all(meant => draft.named(target) == [meant])
-      if not is_settled and @is_in_doubt(target.path, act.orders[..place], act, all) {
+      if not is_settled and @is_crossed(target.path, act.orders[..place], act, all) {
         fail Refused {}
       }
+
+      if draft.is_in_doubt(target, act) { fail Refused {} }
     }
 
     for edit view in views {
@@ -404,7 +475,7 @@ fn Model.after(self, act: Act, all: [Act]) -> Model {
   }
 
   draft.tie_citations(act.number, path => {
-    if not @is_in_doubt(path, act.orders, act, all) { return none }
+    if not @is_crossed(path, act.orders, act, all) { return none }
     seen = known_acts_to_come(act, all)
       .filter(other => other.orders.any(order => order.gives_out(path) or order.takes_away(path)))
     if seen.last() is some(last) { Tie.waiting(last.number) } else { Tie.lost }
@@ -428,6 +499,7 @@ fn Model.enact(edit self, act: Act, all: [Act]) -> Bool {
       }
     }
 
+    @raise_doubts(act)
     return false
   }
 
