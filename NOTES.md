@@ -9,12 +9,13 @@
 - **Should an amendment that's set aside for missing words be flagged on a later holder of the
   number?** It isn't. `in 9 replace "barges" with "tugs"` may be set aside while 9 is something else,
   and a 9 about barges that arrives later has no flag. It would if the target had a quote.
-- **Should a renumbering that was set aside make its numbers ambiguous for later amendments?** It
-  doesn't. If No. 1 swaps 2 and 3 but is set aside, a later `repeal 2` repeals the old 2, though its
-  drafter may have believed in the swap. No. 1's own flag is on both provisions, but a later
-  citation of 2 passes with no warning on its page. The alternative is to set aside every later
-  amendment that names either number without a quote. A retroactive amendment gets that treatment
-  already: a renumbering between its two dates counts, even one that turns out to be set aside.
+- **Does a subdivision stay in doubt once the provision that put it there is renumbered?** No, even
+  if its own number would have gone to another along with its parent's. After a failed swap of 2 and
+  3 is done again with quotes, `repeal 2(a)` applies. It does stay in doubt if the set-aside amendment
+  gave out its number directly, by renumbering another to it, inserting it or replacing what's above.
+- **Should a quote be tried on headings and words that a set-aside amendment would only have
+  edited?** It isn't, since just `insert` and `replace` write a provision out. So if No. 1 would have
+  swapped 2 and 3 and retitled the new 2 "Lights", `2 "Lights"` still names the old 2.
 
 ## Rules that must always hold
 1. The text that I see for a day has every amendment that had taken effect by then and wasn't set
@@ -37,6 +38,7 @@
     apart, and a citation of that number that it ties afresh is flagged.
 11. Whether an amendment applies never depends on straight or curly apostrophes.
 12. A quote that fits both holders of a number never settles it.
+13. Where a provision is in doubt, its number alone never settles a target.
 
 ## Other rules that a user would notice
 - Before the statute's effective date there's no text. An amendment that takes effect earlier than
@@ -71,6 +73,13 @@
 - If a target changed hands, the provision that the drafter meant by it is flagged from the
   amendment's effective date, whatever its number was then. If a retroactive amendment's number is
   given out before the day of passing, its later holders are flagged as late targets too.
+- A subdivision that's added to a provision in doubt, or moved into it, is in doubt too, even for the
+  amendment that puts it there. One that's moved out no longer shares the doubt.
+- A renumbering or a move that keeps a provision's number neither raises a doubt nor ends one.
+- An amendment that's set aside because of a doubt can raise doubts of its own. A warning names the
+  earliest amendment whose doubt the target leaves unsettled.
+- A doubt is given as the reason ahead of missing words. It's also given if the target's quote fits
+  some other provision, and not the one in doubt that has its number.
 - A late target is flagged even if it had the number only between two instructions of one amendment.
   So is a subdivision that it gains afterward, and one that's moved out keeps the flag. The provision
   that an `insert` or a move goes beside or under counts as a target.

@@ -1,13 +1,14 @@
 // Works out where a clerk needs to be told that an amendment was set aside.
 import ./acts { Amendment, Instruction }
 import ./crossings { Crossings }
+import ./doubts { Doubt, Doubts }
 import ./law { Law, Problem }
 import ./numbers { Number }
 import ./provisions { Id, Mark, Provision }
 import ./wording { Step }
 
 // `concerns` has the provisions on which the amendment is flagged from its turn on.
-pub data SetAside { problem: Problem, concerns: Set<Id> }
+pub data SetAside { problem: Problem, concerns: Set<Id>, doubt: Frozen<Doubt> }
 
 type Search { law: read Law, includes_former: Bool, ids: Set<Id> = Set() }
   claim every id in @ids { id.value < @law.provisions.size }
@@ -29,13 +30,22 @@ spec fn has_holders(ids: Set<Id>, number: Number, law: Law) -> Bool {
 
 // Returns every provision that the amendment might have been meant for, of those there at its turn.
 // It's empty only if the law has no trace of any section that the amendment names.
-pub fn of(amendment: Amendment, crossed: Crossings, law: Law, turn: Step) -> Set<Id> {
+pub fn of(
+  amendment: Amendment,
+  crossed: Crossings,
+  doubts: Doubts,
+  law: Law,
+  turn: Step,
+) -> Set<Id> {
   claim covers_targets(result, amendment, law)
 
-  includes_former = not crossed.targets.is_empty()
-    or problems_of(amendment, law, turn).any(problem => suggests_old_numbers(problem))
+  trial = Trial.new(amendment, doubts, law, turn)
+  includes_former =
+    not crossed.targets.is_empty() or trial.problems.any(problem => suggests_old_numbers(problem))
   var search = Search { law, includes_former }
-  for at in crossed.meant().filter_map(origin => law.position_by(origin)) {
+  others = crossed.meant().filter_map(origin => law.position_by(origin))
+    + trial.claimants.filter_map(id => law.provisions.find_where(each => each.id == id))
+  for at in others {
     for concerned in law.provisions[at..law.end_of(at)] { search.ids.add(concerned.id) }
   }
 
@@ -60,22 +70,26 @@ fn Search.add_named_by(edit self, instruction: Instruction) {
   if instruction.anchor() is some(anchor) { @add(anchor.number) }
 }
 
+// All that's wrong with an amendment. `claimants` would have had the numbers that are in doubt.
+type Trial { problems: List<Problem> = [], claimants: Set<Id> = Set() }
+
 // It carries on past an instruction that's refused, so that one fault can't hide another.
-fn problems_of(amendment: Amendment, before: Law, turn: Step) -> List<Problem> {
-  var law = copy before, problems = List<Problem>()
+fn Trial.new(amendment: Amendment, doubts: Doubts, before: Law, turn: Step) -> Trial {
+  var law = copy before, trial = Trial {}
   for instruction in amendment.instructions {
-    law.apply(instruction, turn) catch problem { problems.push(problem) }
+    trial.claimants.extend(doubts.claimants(instruction, law))
+    law.apply(instruction, turn) catch problem { trial.problems.push(problem) }
   }
 
-  problems
+  trial
 }
 
 // True if the problem could come of drafting from an out-of-date copy of the statute.
 fn suggests_old_numbers(problem: Problem) -> Bool {
   match problem {
     :missing(_) | :words_missing(_, _) | :crossed(_, _) => true
-    :ambiguous(_, _) | :words_ambiguous(_, _, _) | :renumbered_twice(_) | :moved_into_itself(_) =>
-      false
+    :ambiguous(_, _) | :in_doubt(_) | :words_ambiguous(_, _, _) => false
+    :renumbered_twice(_) | :moved_into_itself(_) => false
   }
 }
 

@@ -159,7 +159,7 @@ test "it's flagged on what did get the number, though an earlier swap is set asi
   history = Timeline.new(statute("{sections}\nsection 4"), [
     amendment(1, "2001-01-01", "2002-01-01", "renumber 1 as 2, 2 as 1"),
     amendment(2, "2001-01-01", "2003-01-01", "renumber 2 as 3, 3 as 2"),
-    amendment(3, "2004-01-01", "2004-01-01", "renumber 2 as 4, 4 as 2"),
+    amendment(3, "2004-01-01", "2004-01-01", `renumber 2 "Dues" as 4, 4 as 2`),
     amendment(4, "2005-01-01", "2001-01-01", "repeal 4"),
   ])
   dues = history.laws[4].provisions[0]

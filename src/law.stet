@@ -17,10 +17,23 @@ pub type Problem =
   | missing(Target)
   | ambiguous(Target, count: Size)
   | crossed(Target, by_amendment: Int)
+  | in_doubt(InDoubt)
   | words_missing(Target, words: Text)
   | words_ambiguous(Target, words: Text, count: Size)
   | renumbered_twice(Target)
   | moved_into_itself(Target)
+
+// An amendment that was set aside would have given `number` to another provision. That was the
+// number of the target, or of a provision above it.
+pub data InDoubt {
+  target: Target,
+  // True if the target's quote doesn't fit the provision that has its number.
+  is_missing: Bool,
+  by_amendment: Int,
+  number: Number,
+  // Ways to name the provisions that may have been meant.
+  suggestions: List<Target>,
+}
 
 pub fn Law.empty() -> Law { Law { provisions: [] } }
 
@@ -94,6 +107,29 @@ pub fn Law.end_of(self, at: Size) -> Size {
   var end = at + 1
   while end < @provisions.size and @provisions[end].number.depth() > depth { end += 1 }
   end
+}
+
+// Returns the provision at `at`, and then each one above it.
+pub fn Law.lineage(self, at: Size) -> List<Frozen<Provision>> {
+  var found = List<Frozen<Provision>>(), depth = Int.max_value()
+  for each in reverse @provisions.first_items(at + 1) {
+    if each.number.depth() >= depth { continue }
+    found.push(each)
+    depth = each.number.depth()
+    if depth == 0 { break }
+  }
+
+  found
+}
+
+// Returns the positions of the provisions in force that have the number.
+pub fn Law.positions_of(self, number: Number) -> List<Size> {
+  var positions = List<Size>()
+  for at, provision in @provisions {
+    if provision.holds(number) { positions.push(at) }
+  }
+
+  positions
 }
 
 pub spec fn Law.has_just_one(self, target: Target) -> Bool {
@@ -281,6 +317,9 @@ fn Law.renumber(edit self, pairs: [(Target, Number)], step: Step) {
   }
 
   for at, number in numbers { @give_number(at, number, step) }
+  for index, (target, to) in pairs {
+    if to != target.number { @note_own_renumbering(positions[index], step) }
+  }
 }
 
 fn Law.move(edit self, target: Target, to: Number, place: Place, step: Step) {
@@ -305,6 +344,7 @@ fn Law.move(edit self, target: Target, to: Number, place: Place, step: Step) {
     @give_number(at, @provisions[at].number.carried(target.number, to), step)
   }
 
+  if to != target.number { @note_own_renumbering(start, step) }
   @shift(start, end, destination)
 }
 
@@ -340,4 +380,10 @@ fn Law.give_number(edit self, at: Size, number: Number, step: Step) {
   claim @follows(old self, step)
 
   @provisions[at].edit_value(provision => provision.renumber(number, step))
+}
+
+fn Law.note_own_renumbering(edit self, at: Size, step: Step) {
+  claim @follows(old self, step)
+
+  @provisions[at].edit_value(provision => provision.note_own_renumbering(step))
 }

@@ -28,7 +28,9 @@ pub fn Prospects.may_answer_to(self, target: Target) -> Bool {
   @ways.any(way => way.may_answer_to(target))
 }
 
-fn Prospects.are_reached_by(self, instruction: Instruction) -> Bool {
+pub fn Prospects.numbers(self) -> List<Number> { @ways.map(way => way.number) }
+
+pub fn Prospects.are_reached_by(self, instruction: Instruction) -> Bool {
   @ways.any(way => instruction.reaches(way.number))
 }
 
@@ -80,7 +82,8 @@ fn Prospect.must_be_in(self, target: Target) -> Bool {
 }
 
 fn Prospect.after(self, instruction: Instruction) -> List<Prospect> {
-  if instruction is :renumber(_) | :move(_, _, _) { return @renumbered(instruction.renumberings()) }
+  if instruction is :renumber(pairs) { return @renumbered(pairs) }
+  if instruction is :move(moved, to, _) { return @renumbered([(moved, to)]) }
   [target] = instruction.subjects() else return [self]
   if not @may_be_in(target) { return [self] }
 

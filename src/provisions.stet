@@ -32,6 +32,8 @@ pub type Provision {
   pub readonly splices: List<Frozen<Splice>>,
   pub readonly is_in_force: Bool = true,
   pub readonly history: List<Mark>,
+  // When it was last given a new number itself, as opposed to going along with its parent.
+  pub readonly renumbered_at: Step = 0,
 }
   // The record of its citations never drifts from its wording.
   claim replayed(@splices) == wording.cited(@wording)
@@ -151,6 +153,8 @@ pub fn Provision.renumber(edit self, take number: Number, step: Step) {
     @history.push(Mark { step, change: :renumbered(from), number: @number })
   }
 }
+
+pub fn Provision.note_own_renumbering(edit self, step: Step) { @renumbered_at = step }
 
 fn written_whole(words: Wording, step: Step) -> List<Frozen<Splice>> {
   [Frozen.of(Splice { step, start: 0, end: 0, numbers: wording.citations(words) })]

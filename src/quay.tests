@@ -166,6 +166,7 @@ test "there's a doubt just where a number would have gone to another provision" 
     ("replace 3\nsection 3(a)\n tugs.", "repeal 3(a)", false),
     ("replace 3\nsection 3(a)\n tugs.", "repeal 3(b)\nrepeal 3", true),
     ("renumber 3(a) as 2 after 99", "repeal 2", false),
+    ("renumber 3 as 3(a)", "repeal 3(a)", false),
     ("renumber 99 as 2", "repeal 2", false),
     ("repeal 2", "repeal 2", true),
     ("renumber 2 as 7", "repeal 2", true),

@@ -3,6 +3,7 @@ import time { Date }
 import ./acts { Amendment, Instruction, Statute }
 import ./concerns { LateConcern, SetAside }
 import ./crossings { Crossings }
+import ./doubts { Doubt, Doubts }
 import ./law { Law, Problem }
 import ./numbers { Number }
 import ./provisions { Id, Provision }
@@ -99,7 +100,13 @@ pub fn Timeline.new(statute: Statute, take amendments: List<Amendment>) -> Timel
   claim every i in 0..result.amendments.size {
     identical(
       (result.laws[i + 1], result.set_asides[i]),
-      take_turn(result.laws[i], result.amendments[i], result.crossings[i], i + 1),
+      take_turn(
+        result.laws[i],
+        result.amendments[i],
+        result.crossings[i],
+        Doubts.new(result.amendments[i], result.set_asides[..i]),
+        i + 1,
+      ),
     )
   }
 
@@ -115,7 +122,8 @@ pub fn Timeline.new(statute: Statute, take amendments: List<Amendment>) -> Timel
   var all_crossings = List<Crossings>()
   for index, amendment in amendments {
     crossed = crossings.find(amendments, laws, set_asides)
-    (law, set_aside) = take_turn(laws[index], amendment, crossed, index + 1)
+    doubts = Doubts.new(amendment, set_asides)
+    (law, set_aside) = take_turn(laws[index], amendment, crossed, doubts, index + 1)
     all_crossings.push(crossed)
     laws.push(law)
     set_asides.push(set_aside)
@@ -145,11 +153,13 @@ pub spec fn is_refused(
   index: Int,
   before: Law,
   crossed: Crossings,
+  doubts: Doubts,
   step: Step,
 ) -> Bool {
   if not 0 <= index < amendment.instructions.size { return false }
   law = carried_out(before, amendment.instructions[..index], step) else return false
-  crossed.targets.has(index) or not law.allows(amendment.instructions[index])
+  instruction = amendment.instructions[index]
+  crossed.targets.has(index) or not law.allows(instruction) or not doubts.allow(instruction, law)
 }
 
 // Applies all of the amendment, or none of it.
@@ -157,11 +167,12 @@ fn take_turn(
   before: Law,
   amendment: Amendment,
   crossed: Crossings,
+  doubts: Doubts,
   step: Step,
 ) -> (Law, SetAside?) {
   // It's set aside if an instruction is refused, and for no other reason.
   claim (result.1 is not none) == any index in 0..amendment.instructions.size {
-    is_refused(amendment, index, before, crossed, step)
+    is_refused(amendment, index, before, crossed, doubts, step)
   }
 
   claim if result.1 is none {
@@ -179,14 +190,22 @@ fn take_turn(
       and identical(after, law)
     invariant after.follows(before, step)
     invariant every earlier in 0..index {
-      not is_refused(amendment, earlier, before, crossed, step)
+      not is_refused(amendment, earlier, before, crossed, doubts, step)
     }
 
     {
+      if doubts.objection(instruction, after) is some(problem) { fail problem }
       after.apply(instruction, step)
       if crossed.targets.get(index) is some(problem) { fail problem }
     } catch problem {
-      return (before, SetAside { problem, concerns: concerns.of(amendment, crossed, before, step) })
+      return (
+        before,
+        SetAside {
+          problem,
+          concerns: concerns.of(amendment, crossed, doubts, before, step),
+          doubt: Frozen.of(Doubt.new(amendment, before, step)),
+        },
+      )
     }
   }
 

@@ -1,7 +1,7 @@
 // The words in which a clerk is told what's wrong.
 import ./edition { Edition }
 import ./history
-import ./law { Problem }
+import ./law { InDoubt, Problem }
 import ./provisions { Id, Provision }
 import ./references { Reference }
 import ./timeline { Timeline }
@@ -16,11 +16,26 @@ pub fn reason(problem: Problem) -> Text {
     ) => "it names section {target}, and No. {other} changed what that number means between the day "
       + "this one was passed and the day it took effect"
       + if target.quote is none { "" } else { ", and the quote fits both provisions" }
+    :in_doubt(found) => about_doubt(found)
     :words_missing(target, words) => "section {target} didn't contain the words “{words}”"
     :words_ambiguous(target, words, count) => "section {target} had “{words}” in {count} places"
     :renumbered_twice(target) => "it gives section {target} two numbers at once"
     :moved_into_itself(target) => "it places section {target} in or beside itself"
   }
+}
+
+fn about_doubt(found: InDoubt) -> Text {
+  InDoubt { target, is_missing, by_amendment, number, suggestions } = found
+  opening = if is_missing {
+    "there was no section {target} in force"
+  } else {
+    "it names section {target}"
+  }
+
+  examples = suggestions.map(each => "{each}").join(" or ")
+  "{opening}, and that number is in doubt: No. {by_amendment} would have given the number {number} "
+    + "to another provision, but was set aside. It needs a quote that fits only one provision"
+    + if suggestions.is_empty() { "" } else { ", such as {examples}" }
 }
 
 pub fn set_aside(timeline: Timeline, step: Step) -> Text {

@@ -169,6 +169,17 @@ pub fn fits(quote: Str, heading: Str, tokens: [Token]) -> Bool {
   read_alike(heading, quote) or opens_with(tokens, quote)
 }
 
+// Returns each run of opening words that could be quoted, shortest first.
+pub fn openings(tokens: [Token]) -> List<Text> {
+  var quotes = List<Text>()
+  for at, token in tokens {
+    if token is :paragraph_break { break }
+    if is_word(token) { quotes.push(plain_text(tokens[..at + 1])) }
+  }
+
+  quotes
+}
+
 // True if the quote starts with all of these tokens.
 pub fn goes_on_from(quote: Str, tokens: [Token]) -> Bool {
   strip_alike(quote, plain_text(tokens).trim_end()) is not none

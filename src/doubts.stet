@@ -1,0 +1,230 @@
+// A drafter may have believed in an amendment that was set aside. If that one would have given a
+// provision's number to another, the provision is *in doubt*, with its subdivisions: their numbers
+// alone no longer say which is meant.
+import time { Date }
+import ./acts { Amendment, Draft, Instruction, Target }
+import ./concerns { SetAside }
+import ./law { InDoubt, Law, Problem }
+import ./numbers { Number }
+import ./prospects { Prospects }
+import ./provisions { Id, Provision }
+import ./wording { Step }
+
+// What one set-aside amendment leaves in doubt.
+pub type Doubt {
+  amendment: Int,
+  passed: Date,
+  turn: Step,
+  // Each provision whose number it would have given to another, with that number.
+  numbers: Map<Id, Number> = Map(),
+  // The provisions that it would have renumbered to each number.
+  claimants: Map<Number, List<Id>> = Map(),
+  written: List<Written> = [],
+}
+
+// A provision that it wrote out. That's a new one, unless it's the replacement for `id`.
+data Written { draft: Draft, id: Id? = none }
+
+pub fn Doubt.new(amendment: Amendment, law: Law, turn: Step) -> Doubt {
+  var doubt = Doubt { amendment: amendment.number, passed: amendment.passed, turn }
+  given = Set.of(amendment.instructions.flat_map(each => each.new_numbers()))
+  if not law.provisions.any(each => each.is_in_force and given.has(each.number)) { return doubt }
+
+  involved = law.provisions.filter(provision => {
+    provision.is_in_force
+      and (given.has(provision.number)
+        or amendment.instructions.any(each => each.reaches(provision.number)))
+  })
+
+  var followed = involved.map(provision => Prospects.of(provision))
+  for instruction in amendment.instructions {
+    var replaced = List<Id>()
+    for at, provision in involved {
+      if given.has(provision.number) and gives_away(instruction, provision.number, followed[at]) {
+        doubt.numbers[provision.id] = provision.number
+      }
+
+      if not followed[at].are_reached_by(instruction) { continue }
+      if instruction is :replace(target, _) and followed[at].may_answer_to(target) {
+        replaced.push(provision.id)
+      }
+
+      followed[at].apply(instruction)
+      for number in followed[at].numbers().filter(each => each != provision.number) {
+        doubt.claimants.get_or_insert(number, []).push_unique(provision.id)
+      }
+    }
+
+    doubt.written.append(instruction.additions().map(draft => Written { draft }))
+    if instruction is :replace(_, passage) {
+      doubt.written.push(Written {
+        draft: passage.head,
+        id: if replaced is [id] { id } else { none },
+      })
+    }
+  }
+
+  doubt
+}
+
+// True if the instruction would give the number to some provision other than `holder`.
+fn gives_away(instruction: Instruction, number: Number, holder: Prospects) -> Bool {
+  if not instruction.gives_out(number) { return false }
+  if instruction is :insert(_, _) | :replace(_, _) { return instruction.new_numbers().has(number) }
+  changes = instruction.renumberings().filter(((target, to)) => target.number != to)
+
+  // A subdivision that's renumbered along with its parent has no number in between.
+  if instruction is :renumber(_)
+      and number.parent() is some(parent)
+      and changes.any(((target, _)) => target.quote is none and parent.is_within(target.number)) {
+    return false
+  }
+
+  changes.any(((target, to)) => to == number and not holder.may_answer_to(target))
+}
+
+// True if it's in doubt in its own right, and not just as a subdivision.
+fn Doubt.is_about(self, provision: Provision) -> Bool {
+  @numbers.has(provision.id) and provision.renumbered_at < @turn
+}
+
+// True if the quote fits a provision that the amendment wrote out, other than this one.
+fn Doubt.wrote_another(self, quote: Str, id: Id) -> Bool {
+  @written.any(
+    each => each.id != id and wording.fits(quote, each.draft.heading, each.draft.wording)
+  )
+}
+
+// Returns the provision that puts the one at `at` in doubt, which is that one or is above it.
+fn Doubt.source(self, law: Law, at: Size) -> Frozen<Provision> {
+  law.lineage(at).first_where(each => @is_about(each)) else panic("it's in doubt")
+}
+
+// Returns the provisions that would have had the number of the one at `at`, which is in doubt.
+// A number above them may have changed since.
+fn Doubt.claimants_to(self, law: Law, at: Size) -> List<Id> {
+  number = law.provisions[at].number
+  outer = @source(law, at)
+  former = number.carried(outer.number, @numbers[outer.id])
+  (@claimants.get(former) else []) + (@claimants.get(number) else [])
+}
+
+// The doubts that affect one amendment.
+pub type Doubts { raised: List<Frozen<Doubt>> }
+
+// `earlier` has one for each amendment whose turn came before this one's.
+pub fn Doubts.new(amendment: Amendment, earlier: [SetAside?]) -> Doubts {
+  var raised = List<Frozen<Doubt>>()
+  for each in earlier {
+    doubt = each?.doubt else continue
+    if doubt.passed <= amendment.passed and not doubt.numbers.is_empty() { raised.push(doubt) }
+  }
+
+  Doubts { raised }
+}
+
+// Returns those that the provision at `at` is in.
+fn Doubts.over(self, law: Law, at: Size) -> List<Frozen<Doubt>> {
+  lineage = law.lineage(at)
+  @raised.filter(doubt => lineage.any(each => doubt.is_about(each)))
+}
+
+fn fits_another(quote: Str, id: Id, law: Law) -> Bool {
+  law.provisions.any(each => {
+    each.is_in_force and each.id != id and wording.fits(quote, each.heading, each.wording)
+  })
+}
+
+// Returns those that the provision at `at` is in, and that the target's quote doesn't settle.
+fn Doubts.left_by(self, target: Target, law: Law, at: Size) -> List<Frozen<Doubt>> {
+  (over, id) = (@over(law, at), law.provisions[at].id)
+  quote = target.quote else return over
+  if over.is_empty() or fits_another(quote, id, law) { return over }
+  over.filter(doubt => doubt.wrote_another(quote, id))
+}
+
+// Returns the positions of the provisions that answer to the target. If none does, its quote may be
+// of one that would have had the number, so this returns those that do have it.
+fn candidates(target: Target, law: Law) -> List<Size> {
+  holders = law.positions_of(target.number)
+  answering = holders.filter(at => law.provisions[at].answers_to(target))
+  if answering.is_empty() { holders } else { answering }
+}
+
+// Rule 13 in NOTES.md. True if the provision at `at` isn't in doubt, or the target has a quote that
+// fits no other provision, whether in force or written out in the set-aside amendment.
+spec fn Doubts.are_settled(self, target: Target, law: Law, at: Size) -> Bool {
+  provision = law.provisions.get(at) else return true
+  every doubt in @over(law, at) {
+    target.quote is some(quote)
+      and not fits_another(quote, provision.id, law)
+      and not doubt.wrote_another(quote, provision.id)
+  }
+}
+
+pub spec fn Doubts.allow(self, instruction: Instruction, law: Law) -> Bool {
+  every target in instruction.targets() {
+    every at, provision in law.provisions {
+      if provision.answers_to(target) { @are_settled(target, law, at) }
+    }
+  }
+}
+
+// Returns why the instruction can't be carried out on this law, if that's because of a doubt.
+pub fn Doubts.objection(self, instruction: Instruction, law: Law) -> Problem? {
+  claim if every target in instruction.targets() { law.has_just_one(target) } {
+    (result is none) == @allow(instruction, law)
+  }
+
+  if @raised.is_empty() { return none }
+  for target in instruction.targets() {
+    for at in candidates(target, law) {
+      if @left_by(target, law, at).first() is some(doubt) {
+        return @problem(doubt, target, law, at)
+      }
+    }
+  }
+
+  none
+}
+
+fn Doubts.problem(self, doubt: Doubt, target: Target, law: Law, at: Size) -> Problem {
+  others = doubt.claimants_to(law, at)
+    .filter_map(id => law.provisions.find_where(each => each.id == id and each.is_in_force))
+  :in_doubt(InDoubt {
+    target,
+    is_missing: not law.provisions[at].answers_to(target),
+    by_amendment: doubt.amendment,
+    number: doubt.numbers[doubt.source(law, at).id],
+    suggestions: Set.of([at] + others).filter_map(each => @suggestion(law, each)),
+  })
+}
+
+// A longer quote would do as well, but would swamp the warning.
+const suggested_tokens = 24
+
+// Returns a short way to name the provision at `at`, with a quote that fits nothing else.
+fn Doubts.suggestion(self, law: Law, at: Size) -> Target? {
+  (provision, over) = (law.provisions[at], @over(law, at))
+  quotes = [provision.heading] + wording.openings(provision.wording.first_items(suggested_tokens))
+  quote = try quotes.first_where(each => {
+    not each.is_empty()
+      and not over.any(doubt => doubt.wrote_another(each, provision.id))
+      and not fits_another(each, provision.id, law)
+  })
+
+  Target { number: provision.number, quote }
+}
+
+// Returns the provisions that would have had the numbers of the instruction's unsettled targets.
+pub fn Doubts.claimants(self, instruction: Instruction, law: Law) -> List<Id> {
+  var ids = List<Id>()
+  if @raised.is_empty() { return ids }
+  for target in instruction.targets() {
+    for at in candidates(target, law) {
+      for doubt in @left_by(target, law, at) { ids.append(doubt.claimants_to(law, at)) }
+    }
+  }
+
+  ids
+}
