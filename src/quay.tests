@@ -207,3 +207,53 @@ test "nor when its parent is renumbered" {
   expect flagged(history, 3) == "3(a) 3(b)"
   expect warning(history, 3).contains("such as 7(a) “ships” or 7(b) “boats”.")
 }
+
+// Returns the provision that each flagged reference is in, and the number that it cites.
+fn flagged_references(history: Timeline, date: Str = "2020-01-01") -> List<Text> {
+  Edition.new(history, day(date)).flagged
+    .map(each => "{history.latest(each.from).number} cites {each.citation.number}")
+}
+
+const fines = "insert 4: Fines\n See [2]."
+
+test "a fresh citation of a provision in doubt is flagged, and an older one isn't" {
+  history = after_a_failed_swap([act(2, 2006, fines)])
+  expect set_aside(history) == [1] and flagged_references(history) == ["4 cites 2"]
+  edition = Edition.new(history, day("2020-01-01"))
+  expect warnings.about_reference(history, edition, edition.flagged[0])
+    == "Section 2 is “Lights”, which may not be what was meant. When this was written, that number "
+      + "was in doubt because No. 1 was set aside, so there's no telling which was meant."
+}
+
+test "it stays flagged after the doubt ends" {
+  history = after_a_failed_swap([
+    act(2, 2006, fines),
+    act(3, 2007, the_quoted_swap),
+    act(4, 2008, each("repeal 2", the_swap)),
+  ])
+  expect set_aside(history) == [1]
+  expect flagged_references(history, each("2007-01-01", "2020-01-01")).has("4 cites 2")
+}
+
+test "it passes if its amendment was passed earlier, or ends the doubt" {
+  citing = each(act(2, 2006, fines, passed: 2004), act(2, 2006, "{fines}\n{the_quoted_swap}"))
+  history = after_a_failed_swap([citing])
+  expect set_aside(history) == [1] and not flagged_references(history).has("4 cites 2")
+}
+
+test "a doubt doesn't flag a correction, or a citation that's only quoted" {
+  history = quay_act([
+    act(1, 2004, "renumber 2 as 5"),
+    act(2, 2005, "renumber 5 as 3, 3 as 5\n{typo}"),
+    act(3, 2006, `in 1 replace "[2] and [3]" with "[5] or [3]"`),
+  ])
+  expect set_aside(history) == [2] and flagged_references(history) == []
+}
+
+test "a citation of an unused number doesn't wait under a provision in doubt" {
+  history = after_a_failed_swap([
+    act(2, 2006, "insert 4: Fines\n See [2(a)]."),
+    act(3, 2007, "insert 2(a) in 2 \"Lights\"\n lamps."),
+  ])
+  expect set_aside(history) == [1] and flagged_references(history) == ["4 cites 2(a)"]
+}
