@@ -172,6 +172,17 @@ test "nor when its drafter believed in an amendment that was set aside" {
   }
 }
 
+test "nor does such a drafter's citation pass for another provision" {
+  (actual, believed) =
+    each_failed_shuffle(:insert([9], :unsaid, Body { name: "z", cites: each_shuffled_path() }))
+  for reference in references.at_step(actual, 3).filter(each => each.citation.written == 3) {
+    :sound(id) = reference.verdict() else continue
+    if named(believed.laws[3], Target { number: reference.citation.number }) is [meant] {
+      expect origin(actual.latest(id)) == meant
+    }
+  }
+}
+
 // Rule 4. A target names what it did for the drafter. If it named nothing then or at its turn, it
 // names whatever comes to answer to it.
 fn expect_flagged_where_meant(history: Timeline, at: Size) {

@@ -449,6 +449,12 @@ fn Model.is_in_doubt(self, name: Name, act: Act) -> Bool {
   })
 }
 
+// A number that nothing has goes by the nearest one above it that something does.
+fn Model.leaves_in_doubt(self, path: [Int], act: Act) -> Bool {
+  if @holders(path).is_empty() { return path.size > 1 and @leaves_in_doubt(parent(path), act) }
+  any at, item in @items { item.path == path and not @doubts_over(at, act).is_empty() }
+}
+
 fn Model.after(self, act: Act, all: [Act]) -> Model {
   var draft = copy self, views = @as_seen_by(act, all) + @since_passing(act)
   var possible = views[0].possibilities(known_acts_to_come(act, all))
@@ -474,7 +480,10 @@ fn Model.after(self, act: Act, all: [Act]) -> Model {
     draft.note_arrivals(before)
   }
 
+  doubted =
+    Set.of(draft.items.map(item => item.cites)).filter(path => draft.leaves_in_doubt(path, act))
   draft.tie_citations(act.number, path => {
+    if doubted.has(path) { return Tie.lost }
     if not @is_crossed(path, act.orders, act, all) { return none }
     seen = known_acts_to_come(act, all)
       .filter(other => other.orders.any(order => order.gives_out(path) or order.takes_away(path)))
