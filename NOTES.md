@@ -38,7 +38,7 @@
     apart, and a citation of that number that it ties afresh is flagged.
 11. Whether an amendment applies never depends on straight or curly apostrophes.
 12. A quote that fits both holders of a number never settles it.
-13. Where a provision is in doubt, its number alone never settles a target.
+13. Where a provision is in doubt, its number alone never settles a target or a fresh citation.
 
 ## Other rules that a user would notice
 - Before the statute's effective date there's no text. An amendment that takes effect earlier than
@@ -57,7 +57,7 @@
 - If a retroactive amendment swaps 2(a) and 2(b), and 2 has since become 7, then 7(a) has changed
   hands for the amendments that were passed before the swap was.
 - A citation of an unused number stays flagged if the number above it changed hands between the
-  amendment's two dates.
+  amendment's two dates, or if the amendment leaves that number in doubt.
 - A retroactive amendment can cite a provision that's still to come. The reference passes only if
   that's the first provision to have the number, and it still had it on the day of passing.
 - A subdivision that one instruction renumbers along with its parent has no number in between.

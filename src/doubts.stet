@@ -228,3 +228,42 @@ pub fn Doubts.claimants(self, instruction: Instruction, law: Law) -> List<Id> {
 
   ids
 }
+
+// Returns those of the numbers that lead to a provision in doubt, each with the amendment that
+// raised the doubt.
+pub fn Doubts.among(self, numbers: [Number], law: Law) -> Map<Number, Int> {
+  // Rule 13 in NOTES.md.
+  claim every number in numbers {
+    if law.provisions.any(each => each.holds(number)) {
+      result.has(number) == @are_over(number, law)
+    }
+  }
+
+  var found = Map<Number, Int>()
+  for number in numbers {
+    if @raiser(number, law) is some(amendment) { found[number] = amendment }
+  }
+
+  found
+}
+
+// True if a provision with this number is in doubt.
+pub spec fn Doubts.are_over(self, number: Number, law: Law) -> Bool {
+  any at, provision in law.provisions { provision.holds(number) and not @over(law, at).is_empty() }
+}
+
+// A number that nothing has goes by the one above it, since that's where it would be inserted.
+fn Doubts.raiser(self, number: Number, law: Law) -> Int? {
+  claim if law.provisions.any(each => each.holds(number)) {
+    (result is not none) == @are_over(number, law)
+  }
+
+  if @raised.is_empty() { return none }
+  holders = law.positions_of(number)
+  if holders.is_empty() { return @raiser(try number.parent(), law) }
+  for at in holders {
+    if @over(law, at).first() is some(doubt) { return doubt.amendment }
+  }
+
+  none
+}

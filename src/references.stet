@@ -53,8 +53,10 @@ pub spec fn is_tied(citation: Citation, meant: Id?, timeline: Timeline, step: St
     }
   }
 
-  is_in_doubt =
-    written > 0 and not is_correction and timeline.crossings[written - 1].citations.has(number)
+  is_in_doubt = written > 0
+    and not is_correction
+    and (timeline.crossings[written - 1].citations.has(number)
+      or timeline.doubted_citations[written - 1].has(number))
   meant == if is_in_doubt { none } else { sole(then) }
 }
 
@@ -191,8 +193,9 @@ fn Register.meant(self, number: Number, written: Step) -> Id? {
   @sole_holder(number, step)
 }
 
-// If the number changed hands between the two dates of the citing amendment, there's no telling,
-// unless its first holder was still to come and is the one that the drafter saw.
+// There's no telling if the citing amendment left the number in doubt. Nor is there if it changed
+// hands between that amendment's two dates, unless its first holder was still to come and is the
+// one that the drafter saw.
 fn Register.written_for(self, citation: Citation) -> Id? {
   claim if citation.written <= @step { is_tied(citation, result, @timeline, @step) }
 
@@ -200,6 +203,7 @@ fn Register.written_for(self, citation: Citation) -> Id? {
   proof holders_had_arrived(@law, @step, citation.number, citation.written)
   Citation { number, written, is_correction } = citation
   if written > 0 and not is_correction {
+    if @timeline.doubted_citations[written - 1].has(number) { return none }
     crossed = @timeline.crossings[written - 1]
     if crossed.citations.has(number) and @first_use(number) != (try crossed.foreseen.get(number)) {
       return none

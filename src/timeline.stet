@@ -20,11 +20,14 @@ pub type Timeline {
   pub readonly late_concerns: Map<Id, List<LateConcern>>,
   // For each amendment.
   pub readonly crossings: List<Crossings>,
+  // For each amendment, the numbers that it cites and leaves in doubt, each with the amendment that
+  // raised the doubt.
+  pub readonly doubted_citations: List<Map<Number, Int>>,
   // For each step.
   pub readonly laws: List<Law>,
 }
   claim @set_asides.size == @amendments.size and @laws.size == @amendments.size + 1
-  claim @crossings.size == @amendments.size
+  claim @crossings.size == @amendments.size and @doubted_citations.size == @amendments.size
   claim every i, crossed in @crossings {
     every _, step in crossed.foreseen { step > i + 1 }
   }
@@ -117,14 +120,23 @@ pub fn Timeline.new(statute: Statute, take amendments: List<Amendment>) -> Timel
     )
   }
 
+  claim every i, amendment in result.amendments {
+    identical(
+      result.doubted_citations[i],
+      Doubts.new(amendment, result.set_asides[..i])
+        .among(amendment.citations(), result.laws[i + 1]),
+    )
+  }
+
   put_in_order(edit amendments)
   var laws: List<Law> = [Law.enacted(statute)], set_asides = List<SetAside?>()
-  var all_crossings = List<Crossings>()
+  var all_crossings = List<Crossings>(), doubted_citations = List<Map<Number, Int>>()
   for index, amendment in amendments {
     crossed = crossings.find(amendments, laws, set_asides)
     doubts = Doubts.new(amendment, set_asides)
     (law, set_aside) = take_turn(laws[index], amendment, crossed, doubts, index + 1)
     all_crossings.push(crossed)
+    doubted_citations.push(doubts.among(amendment.citations(), law))
     laws.push(law)
     set_asides.push(set_aside)
   }
@@ -137,6 +149,7 @@ pub fn Timeline.new(statute: Statute, take amendments: List<Amendment>) -> Timel
     set_asides,
     late_concerns,
     crossings: all_crossings,
+    doubted_citations,
     laws,
   }
 }

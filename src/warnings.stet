@@ -4,6 +4,7 @@ import ./history
 import ./law { InDoubt, Problem }
 import ./provisions { Id, Provision }
 import ./references { Reference }
+import ./ties { Citation }
 import ./timeline { Timeline }
 import ./wording { Step }
 
@@ -55,11 +56,17 @@ pub fn about_reference(timeline: Timeline, edition: Edition, reference: Referenc
     :shifted(now, _) =>
       "Section {number} is now a different provision, {nickname(timeline, edition, now)}."
     :doubtful(now) => return "Section {number} is {nickname(timeline, edition, now)}, which may not be what was meant. "
-      + "When this was written, that number was unused, shared or changing hands."
+      + "When this was written, that number was {why_untied(timeline, reference.citation)}."
   }
 
   meant = reference.meant else return finding
   "{finding} This was written for {nickname(timeline, edition, meant)}, {fate(timeline, edition, meant)}."
+}
+
+fn why_untied(timeline: Timeline, citation: Citation) -> Text {
+  raiser = timeline.doubted_citations.get(citation.written - 1)?.get(citation.number)
+    else return "unused, shared or changing hands"
+  "in doubt because No. {raiser} was set aside, so there's no telling which was meant"
 }
 
 // This many tokens of wording stand in for a heading.
