@@ -257,3 +257,12 @@ test "a citation of an unused number doesn't wait under a provision in doubt" {
   ])
   expect set_aside(history) == [1] and flagged_references(history) == ["4 cites 2(a)"]
 }
+
+test "a retroactive amendment's warning says that the renumbering was itself set aside" {
+  history = after_a_failed_swap([act(2, 2003, "repeal 2", passed: 2008)])
+  expect set_aside(history) == [1, 2]
+  expect warning(history, 2)
+    == "Set aside: No. 2, Act 2, effective 2003-01-01, because it names section 2, and No. 1 would "
+      + "have changed what that number means between the day this one was passed and the day it "
+      + "took effect, but was set aside. None of it is in this text."
+}
