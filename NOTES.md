@@ -80,6 +80,8 @@
   earliest amendment whose doubt the target leaves unsettled.
 - A doubt is given as the reason ahead of missing words. It's also given if the target's quote fits
   some other provision, and not the one in doubt that has its number.
+- A retroactive amendment is set aside by a renumbering between its dates, even one that's itself set
+  aside. Its warning then says that the other would have changed the number, but was set aside.
 - A late target is flagged even if it had the number only between two instructions of one amendment.
   So is a subdivision that it gains afterward, and one that's moved out keeps the flag. The provision
   that an `insert` or a move goes beside or under counts as a target.

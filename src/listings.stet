@@ -35,5 +35,13 @@ pub fn amendment(app: App, step: Step) -> List<Line> {
   }
 
   set_aside = app.timeline.set_aside_at(step) else return [heading]
-  [heading, note(12, "!", "Set aside, because {warnings.reason(set_aside.problem)}.", warning)]
+  [
+    heading,
+    note(
+      12,
+      "!",
+      "Set aside, because {warnings.reason(app.timeline, set_aside.problem)}.",
+      warning,
+    ),
+  ]
 }

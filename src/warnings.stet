@@ -7,22 +7,35 @@ import ./references { Reference }
 import ./ties { Citation }
 import ./timeline { Timeline }
 import ./wording { Step }
+import ./acts { Target }
 
-pub fn reason(problem: Problem) -> Text {
+pub fn reason(timeline: Timeline, problem: Problem) -> Text {
   match problem {
     :missing(target) => "there was no section {target} in force"
     :ambiguous(target, count) => "{count} provisions answered to section {target}"
-    :crossed(
-      target, other,
-    ) => "it names section {target}, and No. {other} changed what that number means between the day "
-      + "this one was passed and the day it took effect"
-      + if target.quote is none { "" } else { ", and the quote fits both provisions" }
+    :crossed(target, other) => about_crossing(timeline, target, other)
     :in_doubt(found) => about_doubt(found)
     :words_missing(target, words) => "section {target} didn't contain the words “{words}”"
     :words_ambiguous(target, words, count) => "section {target} had “{words}” in {count} places"
     :renumbered_twice(target) => "it gives section {target} two numbers at once"
     :moved_into_itself(target) => "it places section {target} in or beside itself"
   }
+}
+
+// A retroactive amendment has its turn first, so the one that crosses it may since have been set
+// aside.
+fn about_crossing(timeline: Timeline, target: Target, other: Int) -> Text {
+  at = timeline.amendments.find_where(each => each.number == other)
+    else panic("there's no No. {other}")
+  (changed, outcome) = if timeline.set_asides[at] is none {
+    ("changed", "")
+  } else {
+    ("would have changed", ", but was set aside")
+  }
+
+  "it names section {target}, and No. {other} {changed} what that number means between the day "
+    + "this one was passed and the day it took effect{outcome}"
+    + if target.quote is none { "" } else { ", and the quote fits both provisions" }
 }
 
 fn about_doubt(found: InDoubt) -> Text {
@@ -43,7 +56,7 @@ pub fn set_aside(timeline: Timeline, step: Step) -> Text {
   amendment = timeline.maker_of(step)
   problem = timeline.set_aside_at(step)?.problem else panic("step {step} was applied")
   "Set aside: {history.name(amendment)}, effective {amendment.effective}, because "
-    + "{reason(problem)}. None of it is in this text."
+    + "{reason(timeline, problem)}. None of it is in this text."
 }
 
 // Returns none for a sound reference.
