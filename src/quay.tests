@@ -266,3 +266,27 @@ test "a retroactive amendment's warning says that the renumbering was itself set
       + "have changed what that number means between the day this one was passed and the day it "
       + "took effect, but was set aside. None of it is in this text."
 }
+
+test "an amendment that missed its words is flagged on a later holder that has them" {
+  (words, later) = each(("moors", "2 3 3(a) 3(b)"), ("boats", "2 3 3(a) 3(b)"), ("sails", "2"))
+  history =
+    quay_act([act(1, 2005, "in 2 replace \"{words}\" with \"anchors\""), act(2, 2008, the_swap)])
+  expect set_aside(history) == [1] and flagged(history, 1, "2007-12-31") == "2"
+  expect flagged(history, 1, each("2008-01-01", "2020-01-01")) == later
+}
+
+test "it has to have them when it gets the number" {
+  (words, first, second, is_flagged) = each(
+    ("moors", the_swap, `in 2 replace "moors" with "sails"`, true),
+    ("sails", the_swap, `in 2 replace "moors" with "sails"`, false),
+    ("moors", `in 3 replace "moors" with "sails"`, the_swap, false),
+    ("sails", `in 3 replace "moors" with "sails"`, the_swap, true),
+  )
+  history = quay_act([
+    act(1, 2005, "{each("", "repeal 9\n")}in 2 replace \"{words}\" with \"anchors\""),
+    act(2, 2008, first),
+    act(3, 2009, second),
+  ])
+  expect set_aside(history) == [1]
+  expect flagged(history, 1) == if is_flagged { "2 3 3(a) 3(b)" } else { "2" }
+}
