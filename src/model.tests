@@ -37,6 +37,8 @@ type Model {
   items: List<Item>,
   // Each set-aside act's targets that may be still to come, and what had their numbers at its turn.
   awaited: List<(Int, Address, List<Text>)> = [],
+  // Each set-aside act's targets that lacked the word to replace.
+  wordless: List<(Int, Address)> = [],
   applied: List<Act> = [],
   // The year that each set-aside act was passed, and the provisions that it wrote out.
   failed: Map<Int, (Int, List<Item>)> = Map(),
@@ -457,7 +459,7 @@ fn Model.leaves_in_doubt(self, path: [Int], act: Act) -> Bool {
 
 fn Model.after(self, act: Act, all: [Act]) -> Model {
   var draft = copy self, views = @as_seen_by(act, all) + @since_passing(act)
-  var possible = views[0].possibilities(known_acts_to_come(act, all))
+  var possible = views[0].possibilities(known_acts_to_come(act, all)), arrived = List<Item>()
   for place, order in act.orders {
     for target in order.targets() {
       fitted = views.flat_map(view => view.named(target))
@@ -478,7 +480,12 @@ fn Model.after(self, act: Act, all: [Act]) -> Model {
     before = copy draft.items
     draft.obey(order)
     draft.note_arrivals(before)
+    newly = draft.items.filter(item => not before.any(was => was.stands_as(item)))
+    draft.note_words(newly)
+    arrived.append(newly)
   }
+
+  draft.note_words(arrived)
 
   doubted =
     Set.of(draft.items.map(item => item.cites)).filter(path => draft.leaves_in_doubt(path, act))
@@ -508,11 +515,43 @@ fn Model.enact(edit self, act: Act, all: [Act]) -> Bool {
       }
     }
 
+    @await_words(act)
     @raise_doubts(act)
     return false
   }
 
   true
+}
+
+fn Model.await_words(edit self, act: Act) {
+  var draft = copy self
+  for order in act.orders {
+    {
+      if order is :reword(name) {
+        (start, end) = draft.span(name)
+        if not draft.items[start..end].any(item => item.is_old) {
+          @wordless.push((act.number, name.path))
+        }
+      }
+
+      draft.obey(order)
+    } catch _ {}
+  }
+}
+
+fn Item.stands_as(self, other: Item) -> Bool { @identity == other.identity and @path == other.path }
+
+// `arrived` has provisions with the numbers that they've just been given.
+fn Model.note_words(edit self, arrived: [Item]) {
+  for at, item in copy @items {
+    if not arrived.any(each => each.stands_as(item)) { continue }
+    following = copy @items[at + 1..]
+    size = following.find_where(each => each.path.size <= item.path.size) else following.size
+    if not item.is_old and not following[..size].any(each => each.is_old) { continue }
+    for (act, path) in @wordless {
+      if path == item.path { @items[at].answers.add(act) }
+    }
+  }
 }
 
 fn Model.note_arrivals(edit self, before: [Item]) {
@@ -736,10 +775,7 @@ test "so do any three instructions that contend for a number, in one amendment o
 
 // The flags that an act gets at its own turn are taken from the program, and have their own test
 // below.
-test "later on, a set-aside amendment is flagged on just the targets that have come since" (
-  sketches: Sketches,
-) {
-  acts = sketches.filled_in()
+fn expect_same_late_flags(acts: [Act]) {
   history = timeline_of(acts)
   var model = Model.new()
   for year in 2001..=2004 {
@@ -759,6 +795,39 @@ test "later on, a set-aside amendment is flagged on just the targets that have c
       }
     }
   }
+}
+
+test "later on, a set-aside amendment is flagged on just the targets that have come since" (
+  sketches: Sketches,
+) {
+  expect_same_late_flags(sketches.filled_in())
+}
+
+fn each_contest_for_words(name: Str) -> Order {
+  (two, three) = (Name { path: [2] }, Name { path: [3] })
+  each(
+    Order.renumber([(two, 3), (three, 2)]),
+    Order.renumber([(two, 4)]),
+    Order.move(Name { path: [1, 2] }, [2], :unsaid),
+    Order.insert([2], :unsaid, Body { name, cites: [1] }),
+    Order.replace(two, Body { name, cites: [1], has_part: true }),
+    Order.reword(Name { path: [1, 2] }),
+    Order.reword(two),
+  )
+}
+
+// No. 2 is set aside because No. 1 has already replaced the word.
+test "so it is if it missed its words, whatever then happens to them and to the number" {
+  reword = Order.reword(Name { path: [2] })
+  first = each(Order.reword(Name { path: [1, 2] }), Order.retitle(Name { path: [1] }, "Other"))
+  all: List<Order> = ["x", "y", "z"].map(name => each_contest_for_words(name))
+  split = each(0..=2)
+  expect_same_late_flags([
+    Act { number: 1, passed: 2001, effective: 2001, orders: [reword] },
+    Act { number: 2, passed: 2002, effective: 2002, orders: [reword] },
+    Act { number: 3, passed: 2003, effective: 2003, orders: [first] + all[..split] },
+    Act { number: 4, passed: 2004, effective: 2004, orders: all[split..] },
+  ])
 }
 
 test "a set-aside amendment's flag never leaves a provision" (sketches: Sketches) {
