@@ -1,14 +1,6 @@
 # Notes
 
 ## Open questions about the spec
-- **Can a citation that's left as it was count as a correction?** No. After 2 and 3 swap, an amendment
-  that quotes `[2] and [3]` and leaves them meets the words of the rule for corrections, but that
-  would clear both flags, against rule 5. So a citation isn't a correction if the old and new words
-  have equally many and it keeps its place among them. Nor is it if both it and the one that it would
-  correct are still there, uncorrected and in the same order.
-- **Should an amendment that's set aside for missing words be flagged on a later holder of the
-  number?** It isn't. `in 9 replace "barges" with "tugs"` may be set aside while 9 is something else,
-  and a 9 about barges that arrives later has no flag. It would if the target had a quote.
 - **Does a subdivision stay in doubt once the provision that put it there is renumbered?** No, even
   if its own number would have gone to another along with its parent's. After a failed swap of 2 and
   3 is done again with quotes, `repeal 2(a)` applies. It does stay in doubt if the set-aside amendment
@@ -48,6 +40,9 @@
 - A repealed provision keeps its place, its heading and its history, but not its wording.
 - A citation in an amendment uses the numbers as that amendment leaves them. If it leaves a number
   with two provisions, no citation of that number is a correction.
+- A citation counts as left as it was, and so isn't a correction, if the old and new words have
+  equally many and it keeps its place among them. It also does if both it and the one that it would
+  correct are still there, uncorrected and in the same order.
 - A citation of a number that has never been used dangles until a provision is inserted with that
   number. If one comes by it through a renumbering, the reference stays flagged.
 - If an amendment renumbers a provision and then names or cites a subdivision by its new number, the
@@ -85,6 +80,9 @@
 - A late target is flagged even if it had the number only between two instructions of one amendment.
   So is a subdivision that it gains afterward, and one that's moved out keeps the flag. The provision
   that an `insert` or a move goes beside or under counts as a target.
+- A later holder has the missing words "when it gets the number" if they're there just after that
+  instruction, or as that whole amendment leaves it. Missing words count even if the warning gives
+  another reason for setting the amendment aside.
 - The selection stays on a provision from day to day, whatever its number becomes.
 - A marked day is only compared with later days. On other days the version before is used.
 - Lines may end in LF, CR LF or CR, and a page break at the start of one is ignored.

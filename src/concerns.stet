@@ -3,6 +3,7 @@ import ./acts { Amendment, Instruction }
 import ./crossings { Crossings }
 import ./doubts { Doubt, Doubts }
 import ./law { Law, Problem }
+import ./missed_words
 import ./numbers { Number }
 import ./provisions { Id, Mark, Provision }
 import ./wording { Step }
@@ -174,8 +175,8 @@ spec fn is_awaited(awaited: Map<Number, List<Step>>, number: Number, turn: Step)
 }
 
 // A target that nothing answered to at the amendment's turn may be yet to come, and so may a
-// retroactive amendment's. So this finds each provision that gets such a number later, and all
-// that's ever under it from then on.
+// retroactive amendment's, or one that lacked the words to replace. So this finds each provision
+// that gets such a number later, and all that's ever under it from then on.
 //
 // `laws` has one for each step, and `set_asides` and `crossings` one for each amendment.
 pub fn late(
@@ -202,7 +203,9 @@ pub fn late(
     await_all(edit awaited, crossings[index].awaited, index + 1)
   }
 
-  with_subdivisions(arrivals(awaited, laws[amendments.size]), laws)
+  var arrived = arrivals(awaited, laws[amendments.size])
+  note_all(edit arrived, missed_words.late_targets(amendments, laws, set_asides))
+  with_subdivisions(arrived, laws)
 }
 
 fn await_all(edit awaited: Map<Number, List<Step>>, numbers: [Number], turn: Step) {
@@ -302,6 +305,12 @@ fn note(edit found: Map<Id, List<LateConcern>>, id: Id, turn: Step, since: Step)
   if not listed.any(each => each.turn == turn and each.since <= since) {
     listed.push(LateConcern { turn, since })
   }
+}
+
+fn note_all(edit found: Map<Id, List<LateConcern>>, more: [(Id, LateConcern)]) {
+  claim keeps(found, old found)
+
+  for (id, concern) in more { note(edit found, id, concern.turn, concern.since) }
 }
 
 // Every step is searched, since a subdivision may be added later, or moved out again.
