@@ -27,7 +27,9 @@ with open("large.txt", "w") as file:
         print(f"insert {section}(x{number})\n  {FILLER}", file=file)
         if number % 10 == 0:
             print(f"renumber {section}(8) as {section}(9), {section}(9) as {section}(8)", file=file)
-        if number % 10 == 5:  # The next amendment inserts the second of these.
+        if number % 10 == 5:  # It's set aside. The next amendment inserts its last target.
+            print(f"renumber {section}(6) as {section}(7), {section}(7) as {section}(6)", file=file)
+            print(f'in {section}(8) replace "shillings" with "crowns"', file=file)
             print(f"repeal {section}(99)\nrepeal {section + 1}(x{number + 1})", file=file)
 
 started = time.monotonic()
@@ -39,6 +41,7 @@ with Program("large.txt", "--on", "2020-01-01") as program:
         ("the references", "r", "is now a different provision"),
         ("the amendments", "a", f"Act {AMENDMENTS - 1},"),
         ("a late target", "g7(x6)\r", "Set aside: No. 5,"),
+        ("a target in doubt", "g6(6)\r", "is in doubt"),
         ("a far section", f"g{SECTIONS}(5)\r", f"Section {SECTIONS}(5)"),
     ]:
         program.press(keys, until)
