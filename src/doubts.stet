@@ -88,6 +88,11 @@ fn Doubt.is_about(self, provision: Provision) -> Bool {
   @numbers.has(provision.id) and provision.renumbered_at < @turn
 }
 
+// True if it leaves the provision at `at` in doubt.
+spec fn Doubt.covers(self, law: Law, at: Int) -> Bool {
+  any outer, provision in law.provisions { law.encloses(outer, at) and @is_about(provision) }
+}
+
 // True if the quote fits a provision that the amendment wrote out, other than this one.
 fn Doubt.wrote_another(self, quote: Str, id: Id) -> Bool {
   @written.any(
@@ -97,7 +102,8 @@ fn Doubt.wrote_another(self, quote: Str, id: Id) -> Bool {
 
 // Returns the provision that puts the one at `at` in doubt, which is that one or is above it.
 fn Doubt.source(self, law: Law, at: Size) -> Frozen<Provision> {
-  law.lineage(at).first_where(each => @is_about(each)) else panic("it's in doubt")
+  law.lineage(at).map(outer => law.provisions[outer]).first_where(each => @is_about(each))
+    else panic("it's in doubt")
 }
 
 // Returns the provisions that would have had the number of the one at `at`, which is in doubt.
@@ -125,8 +131,11 @@ pub fn Doubts.new(amendment: Amendment, earlier: [SetAside?]) -> Doubts {
 
 // Returns those that the provision at `at` is in.
 fn Doubts.over(self, law: Law, at: Size) -> List<Frozen<Doubt>> {
+  require at < law.provisions.size
+  claim identical(result, @raised.filter(doubt => doubt.covers(law, at)))
+
   lineage = law.lineage(at)
-  @raised.filter(doubt => lineage.any(each => doubt.is_about(each)))
+  @raised.filter(doubt => lineage.any(outer => doubt.is_about(law.provisions[outer])))
 }
 
 fn fits_another(quote: Str, id: Id, law: Law) -> Bool {
@@ -137,6 +146,9 @@ fn fits_another(quote: Str, id: Id, law: Law) -> Bool {
 
 // Returns those that the provision at `at` is in, and that the target's quote doesn't settle.
 fn Doubts.left_by(self, target: Target, law: Law, at: Size) -> List<Frozen<Doubt>> {
+  require at < law.provisions.size
+  claim result.is_empty() == @are_settled(target, law, at)
+
   (over, id) = (@over(law, at), law.provisions[at].id)
   quote = target.quote else return over
   if over.is_empty() or fits_another(quote, id, law) { return over }
@@ -146,6 +158,11 @@ fn Doubts.left_by(self, target: Target, law: Law, at: Size) -> List<Frozen<Doubt
 // Returns the positions of the provisions that answer to the target. If none does, its quote may be
 // of one that would have had the number, so this returns those that do have it.
 fn candidates(target: Target, law: Law) -> List<Size> {
+  claim every at in result { at < law.provisions.size }
+  claim if law.provisions.any(each => each.answers_to(target)) {
+    every at, provision in law.provisions { result.has(at) == provision.answers_to(target) }
+  }
+
   holders = law.positions_of(target.number)
   answering = holders.filter(at => law.provisions[at].answers_to(target))
   if answering.is_empty() { holders } else { answering }
@@ -155,10 +172,12 @@ fn candidates(target: Target, law: Law) -> List<Size> {
 // fits no other provision, whether in force or written out in the set-aside amendment.
 spec fn Doubts.are_settled(self, target: Target, law: Law, at: Size) -> Bool {
   provision = law.provisions.get(at) else return true
-  every doubt in @over(law, at) {
-    target.quote is some(quote)
-      and not fits_another(quote, provision.id, law)
-      and not doubt.wrote_another(quote, provision.id)
+  every doubt in @raised {
+    if doubt.covers(law, at) {
+      target.quote is some(quote)
+        and not fits_another(quote, provision.id, law)
+        and not doubt.wrote_another(quote, provision.id)
+    }
   }
 }
 
@@ -249,7 +268,9 @@ pub fn Doubts.among(self, numbers: [Number], law: Law) -> Map<Number, Int> {
 
 // True if a provision with this number is in doubt.
 pub spec fn Doubts.are_over(self, number: Number, law: Law) -> Bool {
-  any at, provision in law.provisions { provision.holds(number) and not @over(law, at).is_empty() }
+  any at, provision in law.provisions {
+    provision.holds(number) and any doubt in @raised { doubt.covers(law, at) }
+  }
 }
 
 // A number that nothing has goes by the one above it, since that's where it would be inserted.

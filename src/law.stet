@@ -109,14 +109,30 @@ pub fn Law.end_of(self, at: Size) -> Size {
   end
 }
 
-// Returns the provision at `at`, and then each one above it.
-pub fn Law.lineage(self, at: Size) -> List<Frozen<Provision>> {
-  var found = List<Frozen<Provision>>(), depth = Int.max_value()
-  for each in reverse @provisions.first_items(at + 1) {
-    if each.number.depth() >= depth { continue }
-    found.push(each)
-    depth = each.number.depth()
-    if depth == 0 { break }
+// True if the provision at `at` is the one at `outer`, or a subdivision of it.
+pub spec fn Law.encloses(self, outer: Int, at: Int) -> Bool {
+  0 <= outer <= at < @provisions.size and every i in outer + 1..=at {
+    @provisions[i].number.depth() > @provisions[outer].number.depth()
+  }
+}
+
+// Returns `at`, and then the position of each provision above that one.
+pub fn Law.lineage(self, at: Size) -> List<Size> {
+  require at < @provisions.size
+  claim every outer: Size { result.has(outer) == @encloses(outer, at) }
+
+  var found: List<Size> = [at], depth = @provisions[at].number.depth(), outer = at
+  while outer > 0 and depth > 0 {
+    invariant 0 <= outer <= at
+    invariant every i in outer..=at { @provisions[i].number.depth() >= depth }
+    invariant any i in outer..=at { @provisions[i].number.depth() == depth }
+    invariant every i: Size { found.has(i) == (i >= outer and @encloses(i, at)) }
+
+    outer -= 1
+    if @provisions[outer].number.depth() < depth {
+      found.push(outer)
+      depth = @provisions[outer].number.depth()
+    }
   }
 
   found
@@ -124,6 +140,10 @@ pub fn Law.lineage(self, at: Size) -> List<Frozen<Provision>> {
 
 // Returns the positions of the provisions in force that have the number.
 pub fn Law.positions_of(self, number: Number) -> List<Size> {
+  claim every at: Size {
+    result.has(at) == (at < @provisions.size and @provisions[at].holds(number))
+  }
+
   var positions = List<Size>()
   for at, provision in @provisions {
     if provision.holds(number) { positions.push(at) }
