@@ -64,7 +64,26 @@ pub fn Doubt.new(amendment: Amendment, law: Law, turn: Step) -> Doubt {
     }
   }
 
+  doubt.add_subdivisions(involved, amendment)
   doubt
+}
+
+// A section that's renumbered and then given its number back isn't in doubt, but it may bring back
+// another provision under a subdivision's number.
+fn Doubt.add_subdivisions(edit self, involved: [Frozen<Provision>], amendment: Amendment) {
+  var added = List<Prospects>()
+  for instruction in amendment.instructions {
+    for edit each in added { each.apply(instruction) }
+    added.append(instruction.additions().map(draft => Prospects.new(draft)))
+  }
+
+  taken = Set.of(@claimants.keys() + added.flat_map(each => each.numbers()))
+  for provision in involved {
+    if taken.has(provision.number)
+        and not @numbers.any((_, outer) => provision.number.is_within(outer)) {
+      @numbers[provision.id] = provision.number
+    }
+  }
 }
 
 // True if the instruction would give the number to some provision other than `holder`.

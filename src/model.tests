@@ -413,6 +413,7 @@ fn Order.gives_away(self, path: [Int], selves: [Item]) -> Bool {
 
 fn Model.raise_doubts(edit self, act: Act) {
   var items = copy @items, written_out = List<Item>()
+  var added = List<Item>(), taken = Set<Address>()
   for order in act.orders {
     for edit item in @items {
       selves = items.filter(each => each.identity == item.identity)
@@ -428,6 +429,17 @@ fn Model.raise_doubts(edit self, act: Act) {
     }
 
     items = fates_of(items, order)
+    added = fates_of(added, order) + order.new_items()
+    taken.extend(
+      items.filter(item => not @items.any(was => was.stands_as(item))).map(item => item.path)
+    )
+  }
+
+  // A number can also be taken by a provision that's carried to it.
+  taken.extend(added.map(item => item.path))
+  for at, item in copy @items {
+    is_covered = @items.any(each => each.doubts.has(act.number) and is_under(item.path, each.path))
+    if taken.has(item.path) and not is_covered { @items[at].doubts.add(act.number) }
   }
 
   @failed[act.number] = (act.passed, written_out)

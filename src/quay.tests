@@ -168,6 +168,9 @@ test "there's a doubt just where a number would have gone to another provision" 
     ("renumber 3(a) as 2 after 99", "repeal 2", false),
     ("renumber 3 as 3(a)", "repeal 3(a)", false),
     ("renumber 99 as 2", "repeal 2", false),
+    ("renumber 3 as 7\nrenumber 7(b) as 7(a)\nrenumber 7 as 3", "repeal 3(a)", false),
+    ("renumber 3 as 7\ninsert 7(a)\n tugs.\nrenumber 7 as 3", "repeal 3(a)", false),
+    ("renumber 3 as 7\ninsert 7(a)\n tugs.\nrenumber 7 as 3", "repeal 3(b)", true),
     ("repeal 2", "repeal 2", true),
     ("renumber 2 as 7", "repeal 2", true),
     ("renumber 2 as 2 after 3", "repeal 2", true),

@@ -1,4 +1,5 @@
 // The words in which a clerk is told what's wrong.
+import ./acts { Target }
 import ./edition { Edition }
 import ./history
 import ./law { InDoubt, Problem }
@@ -7,7 +8,6 @@ import ./references { Reference }
 import ./ties { Citation }
 import ./timeline { Timeline }
 import ./wording { Step }
-import ./acts { Target }
 
 pub fn reason(timeline: Timeline, problem: Problem) -> Text {
   match problem {
