@@ -67,12 +67,15 @@
   changed hands, it also concerns those that used to have those numbers, and a missing one's parent.
 - If a target changed hands, the provision that the drafter meant by it is flagged from the
   amendment's effective date, whatever its number was then. If a retroactive amendment's number is
-  given out before the day of passing, its later holders are flagged as late targets too.
+  given out before the day of passing, its later holders are flagged as late targets too. One that
+  only gets the number because an amendment in between is set aside may be flagged just from that day.
 - A subdivision that's added to a provision in doubt, or moved into it, is in doubt too, even for the
   amendment that puts it there. One that's moved out no longer shares the doubt.
 - A renumbering or a move that keeps a provision's number neither raises a doubt nor ends one.
 - An amendment that's set aside because of a doubt can raise doubts of its own. A warning names the
   earliest amendment whose doubt the target leaves unsettled.
+- Each instruction meets the doubts, and its quote meets the provisions in force, as the earlier
+  instructions of its amendment leave them.
 - A doubt is given as the reason ahead of missing words. It's also given if the target's quote fits
   some other provision, and not the one in doubt that has its number.
 - A retroactive amendment is set aside by a renumbering between its dates, even one that's itself set
