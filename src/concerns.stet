@@ -47,13 +47,10 @@ pub fn of(
   others = crossed.meant().filter_map(origin => law.position_by(origin))
     + trial.claimants.filter_map(id => law.provisions.find_where(each => each.id == id))
   for at in others {
-    invariant identical(search.law, law)
-
     for concerned in law.provisions[at..law.end_of(at)] { search.ids.add(concerned.id) }
   }
 
   for index, instruction in amendment.instructions {
-    invariant identical(search.law, law)
     invariant every done in amendment.instructions[..index] {
       every target in done.targets() { has_holders(search.ids, target.number, law) }
     }

@@ -123,7 +123,6 @@ pub fn Law.lineage(self, at: Size) -> List<Size> {
 
   var found: List<Size> = [at], depth = @provisions[at].number.depth(), outer = at
   while outer > 0 and depth > 0 {
-    invariant 0 <= outer <= at
     invariant every i in outer..=at { @provisions[i].number.depth() >= depth }
     invariant any i in outer..=at { @provisions[i].number.depth() == depth }
     invariant every i: Size { found.has(i) == (i >= outer and @encloses(i, at)) }
