@@ -1,13 +1,16 @@
 # Notes
 
 ## Open questions about the spec
-- **Does a subdivision stay in doubt once the provision that put it there is renumbered?** No, even
-  if its own number would have gone to another along with its parent's. After a failed swap of 2 and
-  3 is done again with quotes, `repeal 2(a)` applies. It does stay in doubt if the set-aside amendment
-  gave out its number directly, by renumbering another to it, inserting it or replacing what's above.
-- **Should a quote be tried on headings and words that a set-aside amendment would only have
-  edited?** It isn't, since just `insert` and `replace` write a provision out. So if No. 1 would have
-  swapped 2 and 3 and retitled the new 2 "Lights", `2 "Lights"` still names the old 2.
+- **Has a number changed hands if a restatement is the first to use it?** No, just as with `insert`
+  and `renumber`, unless the number above it has. So an amendment that's passed before a restatement
+  adds 2(2)(d), and takes effect after it, can name 2(2)(d). After `replace` it couldn't.
+- **Is a line of a set-aside restatement "another provision" when a quote is tried on it?** Yes, as
+  with `replace`, even if it has `was` or would have paired. The exception is a line that raises no
+  doubt. So if "ferries." would have gone from (b) to (c), `2(2)(b) "ferries"` settles nothing.
+- **Is a subdivision "unchanged" if only what's under it is rearranged?** It has no mark in a
+  comparison, but it gets a `↳` entry, or its history would miss the amendment. That says "moved out"
+  if `was` takes a subdivision from it, as for a move, and "restated" if its subdivisions change
+  places and keep their numbers.
 
 ## Rules that must always hold
 1. The text that I see for a day has every amendment that had taken effect by then and wasn't set
@@ -31,6 +34,11 @@
 11. Whether an amendment applies never depends on straight or curly apostrophes.
 12. A quote that fits both holders of a number never settles it.
 13. Where a provision is in doubt, its number alone never settles a target or a fresh citation.
+14. A restatement that applies leaves in force the same numbers, headings and wording, in the same
+    order, as `replace` would.
+15. When a provision is restated just as it stands, the comparison shows no change, and no reference
+    gains or loses a flag that day.
+16. A reference that's left as it was is flagged if a restatement gives its provision another number.
 
 ## Other rules that a user would notice
 - Before the statute's effective date there's no text. An amendment that takes effect earlier than
@@ -71,6 +79,9 @@
   only gets the number because an amendment in between is set aside may be flagged just from that day.
 - A subdivision that's added to a provision in doubt, or moved into it, is in doubt too, even for the
   amendment that puts it there. One that's moved out no longer shares the doubt.
+- A subdivision's doubt ends when the provision that put it there is renumbered, even if its own
+  number would have gone to another along with its parent's. It stays if the set-aside amendment gave
+  out its number directly, by renumbering another to it, inserting it or writing it out.
 - A renumbering or a move that keeps a provision's number neither raises a doubt nor ends one.
 - An amendment that's set aside because of a doubt can raise doubts of its own. A warning names the
   earliest amendment whose doubt the target leaves unsettled.
@@ -86,6 +97,18 @@
 - A later holder has the missing words "when it gets the number" if they're there just after that
   instruction, or as that whole amendment leaves it. Missing words count even if the warning gives
   another reason for setting the amendment aside.
+- In a restatement, the closing run is ignored in a heading as well as in wording. A subdivision has
+  "no words of its own" if nothing is then left of either. It goes by its first subdivision in force.
+- A subdivision that `was` has paired still counts as one of its list, for its words and its label.
+- Each `was` uses the numbers from just before the restatement. If it names a subdivision of the
+  target's twin, the amendment is set aside.
+- A paired subdivision's history says "renumbered", "retitled" or "reworded". If it keeps its label
+  and its parent, it has only gone along with that parent, so a doubt of its own doesn't end.
+- A number that a restatement leaves with its provision hasn't changed hands even if the number above
+  it has. If two provisions had it and either loses it, it has.
+- A line of a set-aside restatement does raise a doubt if another line's `was` names that provision,
+  or if an earlier instruction would have taken its number. The words are compared with those in force
+  at the amendment's turn. A subdivision that raises no doubt still shares its parent's.
 - The selection stays on a provision from day to day, whatever its number becomes.
 - A marked day is only compared with later days. On other days the version before is used.
 - Lines may end in LF, CR LF or CR, and a page break at the start of one is ignored.
