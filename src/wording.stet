@@ -122,6 +122,25 @@ pub fn Token.reads_like(self, other: Token) -> Bool {
   }
 }
 
+// Returns the tokens with one shape for each sign, and without the closing run that only joins an
+// item to the next in a list.
+pub fn essence(tokens: [Token]) -> Wording {
+  last = tokens.find_last_where(token => not is_connective(token)) else return []
+  tokens[..last + 1].map(token => {
+    :word(word) = token else return token
+    Token.word(text_of(word.char_list().map(char => straightened(char))))
+  })
+}
+
+fn is_connective(token: Token) -> Bool {
+  token is :space | :paragraph_break | :word("." | "," | ";" | ":" | "and" | "or")
+}
+
+// A heading has no citations, so its brackets are plain ones.
+pub fn of_heading(heading: Str) -> Wording {
+  parse(heading.replace("[", "[[")) catch _ { panic("every bracket is doubled") }
+}
+
 // "twenty-five", "master's" and "1,500.50" are each one word, so that an amendment of "five",
 // "master" or "500" can't land inside them.
 table joins(before: Char, sign: Char, after: Char) -> Bool {
