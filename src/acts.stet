@@ -34,9 +34,12 @@ pub fn Passage.drafts(self) -> List<Draft> { [@head] + @subdivisions }
 
 pub type Phrase = Wording where not it.is_empty()
 
+// What a restatement keeps depends on the law that it meets. The methods here don't see that, so
+// they count it as freeing, giving out and adding all that a replacement would.
 pub type Instruction =
   | insert(Passage, Place)
   | replace(Target, Passage)
+  | restate(Target, Passage)
   | reword(Target, before: Phrase, after: Wording)
   | retitle(Target, heading: Text)
   | repeal(Target)
@@ -65,7 +68,7 @@ pub fn Instruction.subjects(self) -> List<Target> {
   match self {
     :insert(_, _) => []
     :replace(target, _) | :reword(target, _, _) | :retitle(target, _) => [target]
-    :repeal(target) | :move(target, _, _) => [target]
+    :restate(target, _) | :repeal(target) | :move(target, _, _) => [target]
     :renumber(pairs) => pairs.map(((target, _)) => target)
   }
 }
@@ -76,7 +79,7 @@ pub fn Instruction.reaches(self, number: Number) -> Bool {
 
   match self {
     :insert(_, _) => false
-    :replace(target, _) | :reword(target, _, _) | :retitle(target, _) =>
+    :replace(target, _) | :restate(target, _) | :reword(target, _, _) | :retitle(target, _) =>
       number.is_within(target.number)
     :repeal(_) | :move(_, _, _) | :renumber(_) => @frees(number)
   }
@@ -87,7 +90,8 @@ pub fn Instruction.renumberings(self) -> List<(Target, Number)> {
   match self {
     :renumber(pairs) => pairs
     :move(target, to, _) => [(target, to)]
-    :insert(_, _) | :replace(_, _) | :reword(_, _, _) | :retitle(_, _) | :repeal(_) => []
+    :insert(_, _) | :replace(_, _) | :restate(_, _) => []
+    :reword(_, _, _) | :retitle(_, _) | :repeal(_) => []
   }
 }
 
@@ -95,7 +99,7 @@ pub fn Instruction.renumberings(self) -> List<(Target, Number)> {
 pub fn Instruction.additions(self) -> List<Draft> {
   match self {
     :insert(passage, _) => passage.drafts()
-    :replace(_, passage) => passage.subdivisions
+    :replace(_, passage) | :restate(_, passage) => passage.subdivisions
     :reword(_, _, _) | :retitle(_, _) | :repeal(_) | :renumber(_) | :move(_, _, _) => []
   }
 }
@@ -113,7 +117,7 @@ pub fn Instruction.targets(self) -> List<Target> {
 pub fn Instruction.new_numbers(self) -> List<Number> {
   match self {
     :insert(passage, _) => [passage.head.number]
-    :replace(_, passage) => passage.subdivisions.map(draft => draft.number)
+    :replace(_, passage) | :restate(_, passage) => passage.subdivisions.map(draft => draft.number)
     :renumber(pairs) => pairs.map(((_, to)) => to)
     :move(_, to, _) => [to]
     :reword(_, _, _) | :retitle(_, _) | :repeal(_) => []
@@ -126,7 +130,8 @@ pub fn Instruction.gives_out(self, number: Number) -> Bool {
 
   match self {
     :insert(passage, _) => number.is_within(passage.head.number)
-    :replace(_, passage) => passage.subdivisions.any(draft => number.is_within(draft.number))
+    :replace(_, passage) | :restate(_, passage) =>
+      passage.subdivisions.any(draft => number.is_within(draft.number))
     :renumber(pairs) => pairs.any(((_, to)) => number.is_within(to))
     :move(_, to, _) => number.is_within(to)
     :reword(_, _, _) | :retitle(_, _) | :repeal(_) => false
@@ -136,7 +141,8 @@ pub fn Instruction.gives_out(self, number: Number) -> Bool {
 // Returns the wording that it would add.
 pub fn Instruction.new_wording(self) -> Wording {
   match self {
-    :insert(passage, _) | :replace(_, passage) => passage.drafts().flat_map(draft => draft.wording)
+    :insert(passage, _) | :replace(_, passage) | :restate(_, passage) =>
+      passage.drafts().flat_map(draft => draft.wording)
     :reword(_, _, after) => after
     :retitle(_, _) | :repeal(_) | :renumber(_) | :move(_, _, _) => []
   }
@@ -150,7 +156,8 @@ pub fn Amendment.citations(self) -> List<Number> {
 // True if it would take this number away from a provision that had it.
 pub fn Instruction.frees(self, number: Number) -> Bool {
   match self {
-    :replace(target, _) => number != target.number and number.is_within(target.number)
+    :replace(target, _) | :restate(target, _) =>
+      number != target.number and number.is_within(target.number)
     :repeal(target) | :move(target, _, _) => number.is_within(target.number)
     :renumber(pairs) => pairs.any(((target, _)) => number.is_within(target.number))
     :insert(_, _) | :reword(_, _, _) | :retitle(_, _) => false

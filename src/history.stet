@@ -12,6 +12,7 @@ table verb(change: Change) -> Str {
   :enacted                => "enacted"
   :inserted               => "inserted"
   :replaced               => "replaced"
+  :restated               => "restated"
   :reworded               => "reworded"
   :retitled               => "retitled"
   :renumbered(_)          => "renumbered"

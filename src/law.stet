@@ -2,6 +2,7 @@
 import ./acts { Draft, Instruction, Passage, Phrase, Place, Statute, Target }
 import ./numbers { Number }
 import ./provisions { Id, Mark, Provision }
+import ./restating { Fate, Plan }
 import ./wording { Step, Token, Wording }
 
 // Provisions are in reading order, with subdivisions after their parent. One that's repealed stays
@@ -215,7 +216,7 @@ pub spec fn Law.allows(self, instruction: Instruction) -> Bool {
     :reword(target, words, _) => @has_words_once(target, words)
     :renumber(pairs) => @are_different(pairs)
     :move(target, _, place) => @is_outside(place, target)
-    :insert(_, _) | :replace(_, _) | :retitle(_, _) | :repeal(_) => true
+    :insert(_, _) | :replace(_, _) | :restate(_, _) | :retitle(_, _) | :repeal(_) => true
   }
 }
 
@@ -240,6 +241,7 @@ pub fn Law.apply(edit self, instruction: Instruction, step: Step) fails Problem 
   match instruction {
     :insert(passage, place) => @add(@find_place(place), passage.drafts(), step)
     :replace(target, passage) => @replace(@find(target), passage, step)
+    :restate(target, passage) => @restate(@find(target), passage, step)
     :reword(target, before, after) => @reword(target, before, after, step)
     :retitle(target, heading) => @retitle(@find(target), heading, step)
     :repeal(target) => {
@@ -272,6 +274,48 @@ fn Law.replace(edit self, at: Size, passage: Passage, step: Step) {
   @repeal(at + 1, end, step)
   @add(end, passage.subdivisions, step)
   @provisions[at].edit_value(provision => provision.replace(passage.head, step))
+}
+
+fn Law.restate(edit self, at: Size, passage: Passage, step: Step) {
+  proved require at < @provisions.size and @provisions[at].is_in_force
+  claim @follows(old self, step)
+
+  end = @end_of(at)
+  plan = Plan.new(@provisions[at..end], passage)
+  @provisions[at].edit_value(provision => provision.restate(passage.head, step))
+  for (offset, fate) in plan.fates {
+    invariant @follows(old self, step)
+
+    @give_fate(at + offset, fate, step)
+  }
+
+  @add(end, plan.inserted, step)
+  @arrange(at, plan.order)
+}
+
+fn Law.give_fate(edit self, at: Size, fate: Fate, step: Step) {
+  claim @follows(old self, step)
+
+  match fate {
+    :paired(pair) => @provisions[at].edit_value(provision => {
+      provision.conform_to(pair.draft, step)
+      if pair.is_rearranged { provision.note_restatement(step) }
+      if pair.is_renumbered_itself { provision.note_own_renumbering(step) }
+    })
+    :repealed(number) => {
+      @repeal(at, at + 1, step)
+      @give_number(at, number, step)
+    }
+  }
+}
+
+// Reorders the provisions from `start` on. `order` has each one's offset from there.
+fn Law.arrange(edit self, start: Size, order: [Size]) {
+  claim is_permutation(@provisions, old @provisions)
+
+  var ranks = Map<Id, Size>()
+  for rank, offset in order { ranks[@provisions[start + offset].id] = rank }
+  @provisions[start..start + order.size].sort_by(each => ranks[each.id])
 }
 
 fn Law.reword(edit self, target: Target, before: Phrase, after: Wording, step: Step) {

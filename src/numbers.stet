@@ -55,3 +55,6 @@ pub fn Number.carried(self, outer: Number, to: Number) -> Number {
 pub fn Number.relabeled(self, other: Number) -> Number {
   Number { text: @text.trim_suffix(@label()) + other.label() }
 }
+
+// Returns the number that a subdivision with this label has under `parent`.
+pub fn Number.under(self, parent: Number) -> Number { Number { text: parent.text + @label() } }

@@ -98,6 +98,7 @@ fn Reader.amendment(edit self, take opening: Entry) -> Amendment {
 fn Reader.instruction(edit self) -> Instruction? {
   if @next_if("insert") is some(entry) { return @insertion(entry) }
   if @next_if("replace") is some(entry) { return @replacement(entry) }
+  if @next_if("restate") is some(entry) { return @restatement(entry) }
   if @next_if("in") is some(entry) { return rewording(entry) }
   if @next_if("retitle") is some(entry) { return retitling(entry) }
   if @next_if("repeal") is some(entry) { return repeal(entry) }
@@ -114,6 +115,11 @@ fn Reader.insertion(edit self, take entry: Entry) -> Instruction {
 fn Reader.replacement(edit self, take entry: Entry) -> Instruction {
   replaced = target(edit entry)
   :replace(replaced, @passage(replaced.number, entry))
+}
+
+fn Reader.restatement(edit self, take entry: Entry) -> Instruction {
+  restated = target(edit entry)
+  :restate(restated, @passage(restated.number, entry))
 }
 
 fn Reader.passage(edit self, number: Number, take entry: Entry) -> Passage {

@@ -101,11 +101,11 @@ fn Prospects.after(edit self, way: Way, instruction: Instruction) -> List<Way> {
 
   is_named = way.number == target.number
   changed: List<Way> = match instruction {
-    :replace(_, passage) if is_named => {
+    :replace(_, passage) | :restate(_, passage) if is_named => {
       heading = if passage.head.heading.is_empty() { way.heading } else { passage.head.heading }
       [@with_words(Way { ..way, heading, is_cut: false }, passage.head.wording)]
     }
-    :replace(_, _) | :repeal(_) => []
+    :replace(_, _) | :restate(_, _) | :repeal(_) => []
     :retitle(_, heading) if is_named => [Way { ..way, heading }]
     :reword(_, before, after) => @reworded(way, before, after)
     :retitle(_, _) | :insert(_, _) | :renumber(_) | :move(_, _, _) => [way]

@@ -10,6 +10,7 @@ pub type Change =
   | enacted
   | inserted
   | replaced
+  | restated
   | reworded
   | retitled
   | renumbered(from: Number)
@@ -107,6 +108,43 @@ pub fn Provision.replace(edit self, draft: Draft, step: Step) {
   @wording = draft.wording
   @splices = written_whole(draft.wording, step)
   @history.push(Mark { step, change: :replaced, number: @number })
+}
+
+// For the target of a restatement. With no heading in the draft, the old one stays.
+pub fn Provision.restate(edit self, draft: Draft, step: Step) {
+  proved require @is_in_force
+
+  if not draft.heading.is_empty() { @heading = draft.heading }
+  @replace_all_words(draft.wording, step)
+  @note_restatement(step)
+}
+
+// For a subdivision that pairs with the draft. Its history gets just what changes.
+pub fn Provision.conform_to(edit self, draft: Draft, step: Step) {
+  require @is_in_force
+
+  if @number != draft.number { @renumber(draft.number, step) }
+  if @heading != draft.heading { @retitle(draft.heading, step) }
+  if @wording != draft.wording {
+    @replace_all_words(draft.wording, step)
+    @history.push(Mark { step, change: :reworded, number: @number })
+  }
+}
+
+// The old citations count as quoted, so the new ones may keep their ties, or correct them.
+fn Provision.replace_all_words(edit self, words: Wording, step: Step) {
+  proved require @is_in_force
+
+  if @wording == words { return }
+  end = wording.citations(@wording).size
+  @splices.push(Frozen.of(Splice { step, start: 0, end, numbers: wording.citations(words) }))
+  @wording = words
+}
+
+pub fn Provision.note_restatement(edit self, step: Step) {
+  proved require @is_in_force
+
+  @history.push(Mark { step, change: :restated, number: @number })
 }
 
 // Puts `words` in place of the tokens from `start` to `end`.

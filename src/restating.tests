@@ -1,0 +1,148 @@
+// Worked cases of restatements, on one small statute.
+import ./acts { Amendment }
+import ./comparison
+import ./edition { Edition }
+import ./helpers { amendment, day, statute }
+import ./history
+import ./timeline { Timeline }
+
+const dues = """
+  section 2(1)
+    A vessel pays ten crowns under [3].
+  section 2(2)
+    Nothing is due for:
+  """
+
+// Returns the subdivisions of 2, with these under 2(2).
+pub fn exempting(items: [Str]) -> Text {
+  var text = Text(dues)
+  for at, item in items { text.add("\nsection 2(2)({Char("abcd"[at])})\n {item}") }
+  text
+}
+
+pub fn as_enacted() -> Text { exempting(["lifeboats; or", "ferries."]) }
+
+pub fn with_yachts() -> Text { exempting(["lifeboats;", "tugs;", "ferries; or", "yachts."]) }
+
+pub fn with_licenses() -> Text { exempting(["lifeboats;", "tugs; or", "licensed ferries."]) }
+
+pub fn quay_act(amendments: List<Amendment>) -> Timeline {
+  sections = "section 1: Fines\n See [2(1)], [2(2)(a)] and [2(2)(b)].\n"
+    + "section 2: Dues\n{as_enacted()}\n"
+    + "section 3: Lights\n The owner shines.\nsection 4: Berths\n The owner moors."
+  Timeline.new(statute(sections), amendments)
+}
+
+// It takes effect on 1 January, and is passed that day unless another year is given.
+fn act(number: Int, year: Int, instructions: Str, passed: Int? = none) -> Amendment {
+  amendment(number, "{passed else year}-01-01", "{year}-01-01", instructions)
+}
+
+// No. 5 restates section 2 in 2010.
+pub fn restatement(subdivisions: Str, passed: Int = 2010) -> Amendment {
+  act(5, 2010, "restate 2\n{subdivisions}", passed)
+}
+
+// Returns each provision that the comparison marks in 2010, with any other number that it had.
+fn changes(timeline: Timeline) -> Text {
+  earlier = Edition.new(timeline, day("2009-12-31"))
+  var found = List<Text>()
+  for each in Edition.new(timeline, day("2010-01-01")).law.provisions {
+    difference = comparison.difference(earlier, each)
+    if difference is :unchanged { continue }
+    from = comparison.counterpart(earlier, each)?.number else each.number
+    found.push("{difference.sign}{each.number}{if from == each.number { "" } else { "<{from}" }}")
+  }
+
+  found.join(" ")
+}
+
+// Returns the number that each flagged reference cites, and the number of what it was written for.
+fn flagged_references(timeline: Timeline) -> List<Text> {
+  Edition.new(timeline, day("2020-01-01")).flagged.map(each => {
+    meant = timeline.latest(each.meant else return "{each.citation.number} untied")
+    "{each.citation.number} {if meant.is_in_force { "now {meant.number}" } else { "repealed" }}"
+  })
+}
+
+fn summaries(timeline: Timeline) -> List<Text> {
+  timeline.last_law().provisions
+    .filter_map(each => "{each.number} {try history.summary(timeline, each)}")
+}
+
+test "a restatement with no changes shows only in its target's history" {
+  timeline = quay_act([restatement(as_enacted())])
+  expect changes(timeline) == "" and flagged_references(timeline) == []
+  expect summaries(timeline) == ["2 restated by No. 5"]
+}
+
+test "one new word marks one subdivision, where a replacement cuts every tie" {
+  twelve = as_enacted().replace("ten", "twelve")
+  timeline = quay_act([restatement(twelve)])
+  expect changes(timeline) == "~2(1)" and flagged_references(timeline) == []
+  expect summaries(timeline) == ["2 restated by No. 5", "2(1) reworded by No. 5"]
+  expect flagged_references(quay_act([act(5, 2010, "replace 2\n{each(twelve, as_enacted())}")]))
+    == ["2(1) repealed", "2(2)(a) repealed", "2(2)(b) repealed"]
+}
+
+test "the target keeps its heading unless it's given one, but a subdivision doesn't" {
+  (heading, expected) = each(("", "~2(1)"), (": Fees", "~2 ~2(1)"))
+  expect changes(quay_act([
+    act(1, 2005, "retitle 2(1): Rate"),
+    act(5, 2010, "restate 2{heading}\n{as_enacted()}"),
+  ])) == expected
+}
+
+test "the same words pair under another label" {
+  timeline = quay_act([restatement(with_yachts())])
+  expect changes(timeline) == "~2(2)(a) +2(2)(b) ~2(2)(c)<2(2)(b) +2(2)(d)"
+  expect flagged_references(timeline) == ["2(2)(b) now 2(2)(c)"]
+}
+
+test "nothing pairs by resemblance" {
+  timeline = quay_act([restatement(with_licenses())])
+  expect changes(timeline) == "~2(2)(a) -2(2)(b) +2(2)(b) +2(2)(c)"
+  expect flagged_references(timeline) == ["2(2)(b) repealed"]
+}
+
+test "words that occur twice pair only in order, and nothing does once one is out of order" {
+  (subdivisions, expected) = each(
+    (exempting(["ferries.", "ferries."]), "~2(2)(a)"),
+    (exempting(["lifeboats; or", "ferries.", "ferries."]), "-2(2)(b) +2(2)(b) +2(2)(c)"),
+    (exempting(["ferries.", "tugs."]), "-2(2)(a) #2(2)(a)<2(2)(b) +2(2)(b)"),
+  )
+  expect changes(quay_act([restatement(subdivisions)])) == expected
+}
+
+test "subdivisions go along with a renumbered parent, even one that's repealed" {
+  timeline =
+    quay_act([restatement("section 2(1)\n Nothing is due for:\nsection 2(1)(b)\n ferries.")])
+  expect changes(timeline) == "-2(1) #2(1)<2(2) -2(1)(a)<2(2)(a) #2(1)(b)<2(2)(b)"
+}
+
+test "subdivisions that only change places show in their parent's history" {
+  timeline =
+    quay_act([restatement("{dues}\nsection 2(2)(b)\n ferries.\nsection 2(2)(a)\n lifeboats; or")])
+  expect changes(timeline) == ""
+  expect summaries(timeline) == ["2 restated by No. 5", "2(2) restated by No. 5"]
+}
+
+test "a citation keeps its flag unless it's corrected, or is in an inserted subdivision" {
+  twelve = as_enacted().replace("ten", "twelve")
+  (subdivisions, expected): (Text, List<Text>) = each(
+    (as_enacted(), ["3 now 4"]),
+    (twelve, ["3 now 4"]),
+    (twelve.replace("[3]", "[4]"), []),
+    (twelve.replace("2(1)", "2(1A)"), ["2(1) repealed"]),
+  )
+  timeline = quay_act([act(1, 2005, "renumber 3 as 4, 4 as 3"), restatement(subdivisions)])
+  expect flagged_references(timeline) == expected
+}
+
+test "so does a citation in the target's own words" {
+  timeline = quay_act([
+    act(1, 2005, "renumber 3 as 4, 4 as 3"),
+    act(5, 2010, "restate 2(1)\n Under [3], a vessel pays."),
+  ])
+  expect changes(timeline) == "~2(1)" and flagged_references(timeline) == ["3 now 4"]
+}
