@@ -32,6 +32,9 @@ pub data Passage { head: Draft, subdivisions: List<Draft> = [] }
 
 pub fn Passage.drafts(self) -> List<Draft> { [@head] + @subdivisions }
 
+// A restatement's subdivision is the one that `target` names. `at` is its position in `drafts()`.
+pub data Was { at: Size, target: Target }
+
 pub type Phrase = Wording where not it.is_empty()
 
 // What a restatement keeps depends on the law that it meets. The methods here don't see that, so
@@ -39,7 +42,7 @@ pub type Phrase = Wording where not it.is_empty()
 pub type Instruction =
   | insert(Passage, Place)
   | replace(Target, Passage)
-  | restate(Target, Passage)
+  | restate(Target, Passage, List<Was>)
   | reword(Target, before: Phrase, after: Wording)
   | retitle(Target, heading: Text)
   | repeal(Target)
@@ -68,7 +71,8 @@ pub fn Instruction.subjects(self) -> List<Target> {
   match self {
     :insert(_, _) => []
     :replace(target, _) | :reword(target, _, _) | :retitle(target, _) => [target]
-    :restate(target, _) | :repeal(target) | :move(target, _, _) => [target]
+    :restate(target, _, named) => [target] + named.map(was => was.target)
+    :repeal(target) | :move(target, _, _) => [target]
     :renumber(pairs) => pairs.map(((target, _)) => target)
   }
 }
@@ -79,8 +83,10 @@ pub fn Instruction.reaches(self, number: Number) -> Bool {
 
   match self {
     :insert(_, _) => false
-    :replace(target, _) | :restate(target, _) | :reword(target, _, _) | :retitle(target, _) =>
+    :replace(target, _) | :reword(target, _, _) | :retitle(target, _) =>
       number.is_within(target.number)
+    :restate(target, _, named) =>
+      number.is_within(target.number) or named.any(was => number.is_within(was.target.number))
     :repeal(_) | :move(_, _, _) | :renumber(_) => @frees(number)
   }
 }
@@ -90,7 +96,7 @@ pub fn Instruction.renumberings(self) -> List<(Target, Number)> {
   match self {
     :renumber(pairs) => pairs
     :move(target, to, _) => [(target, to)]
-    :insert(_, _) | :replace(_, _) | :restate(_, _) => []
+    :insert(_, _) | :replace(_, _) | :restate(_, _, _) => []
     :reword(_, _, _) | :retitle(_, _) | :repeal(_) => []
   }
 }
@@ -99,7 +105,7 @@ pub fn Instruction.renumberings(self) -> List<(Target, Number)> {
 pub fn Instruction.additions(self) -> List<Draft> {
   match self {
     :insert(passage, _) => passage.drafts()
-    :replace(_, passage) | :restate(_, passage) => passage.subdivisions
+    :replace(_, passage) | :restate(_, passage, _) => passage.subdivisions
     :reword(_, _, _) | :retitle(_, _) | :repeal(_) | :renumber(_) | :move(_, _, _) => []
   }
 }
@@ -117,7 +123,8 @@ pub fn Instruction.targets(self) -> List<Target> {
 pub fn Instruction.new_numbers(self) -> List<Number> {
   match self {
     :insert(passage, _) => [passage.head.number]
-    :replace(_, passage) | :restate(_, passage) => passage.subdivisions.map(draft => draft.number)
+    :replace(_, passage) | :restate(_, passage, _) =>
+      passage.subdivisions.map(draft => draft.number)
     :renumber(pairs) => pairs.map(((_, to)) => to)
     :move(_, to, _) => [to]
     :reword(_, _, _) | :retitle(_, _) | :repeal(_) => []
@@ -130,7 +137,7 @@ pub fn Instruction.gives_out(self, number: Number) -> Bool {
 
   match self {
     :insert(passage, _) => number.is_within(passage.head.number)
-    :replace(_, passage) | :restate(_, passage) =>
+    :replace(_, passage) | :restate(_, passage, _) =>
       passage.subdivisions.any(draft => number.is_within(draft.number))
     :renumber(pairs) => pairs.any(((_, to)) => number.is_within(to))
     :move(_, to, _) => number.is_within(to)
@@ -141,7 +148,7 @@ pub fn Instruction.gives_out(self, number: Number) -> Bool {
 // Returns the wording that it would add.
 pub fn Instruction.new_wording(self) -> Wording {
   match self {
-    :insert(passage, _) | :replace(_, passage) | :restate(_, passage) =>
+    :insert(passage, _) | :replace(_, passage) | :restate(_, passage, _) =>
       passage.drafts().flat_map(draft => draft.wording)
     :reword(_, _, after) => after
     :retitle(_, _) | :repeal(_) | :renumber(_) | :move(_, _, _) => []
@@ -156,7 +163,7 @@ pub fn Amendment.citations(self) -> List<Number> {
 // True if it would take this number away from a provision that had it.
 pub fn Instruction.frees(self, number: Number) -> Bool {
   match self {
-    :replace(target, _) | :restate(target, _) =>
+    :replace(target, _) | :restate(target, _, _) =>
       number != target.number and number.is_within(target.number)
     :repeal(target) | :move(target, _, _) => number.is_within(target.number)
     :renumber(pairs) => pairs.any(((target, _)) => number.is_within(target.number))

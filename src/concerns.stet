@@ -97,6 +97,7 @@ fn suggests_old_numbers(problem: Problem) -> Bool {
     :missing(_) | :words_missing(_, _) | :crossed(_, _) => true
     :ambiguous(_, _) | :in_doubt(_) | :words_ambiguous(_, _, _) => false
     :renumbered_twice(_) | :moved_into_itself(_) => false
+    :paired_twice(_) | :paired_from_outside(_, _) => false
   }
 }
 

@@ -302,7 +302,7 @@ fn former_numbers(number: Number, instructions: [Instruction]) -> List<Number> {
         }
       }
       :move(target, to, _) => numbers = before_renumbering(numbers, [(target, to)])
-      :repeal(target) | :replace(target, _) | :restate(target, _) =>
+      :repeal(target) | :replace(target, _) | :restate(target, _, _) =>
         numbers.retain(each => target.quote is not none or not instruction.frees(each))
       :insert(_, _) | :reword(_, _, _) | :retitle(_, _) => {}
     }
@@ -319,7 +319,7 @@ fn assigns(instruction: Instruction, number: Number) -> Bool {
       passage.head.number == number or passage.subdivisions.any(draft => draft.number == number)
     :renumber(pairs) => pairs.any(((_, to)) => to == number)
       and not (number.parent() is some(parent) and instruction.frees(parent))
-    :replace(_, passage) | :restate(_, passage) =>
+    :replace(_, passage) | :restate(_, passage, _) =>
       passage.subdivisions.any(draft => draft.number == number)
     :move(_, to, _) => to == number
     :reword(_, _, _) | :retitle(_, _) | :repeal(_) => false

@@ -45,7 +45,7 @@ pub fn Doubt.new(amendment: Amendment, law: Law, turn: Step) -> Doubt {
       }
 
       if not followed[at].are_reached_by(instruction) { continue }
-      if instruction is :replace(target, _) | :restate(target, _)
+      if instruction is :replace(target, _) | :restate(target, _, _)
           and followed[at].may_answer_to(target) {
         replaced.push(provision.id)
       }
@@ -57,7 +57,7 @@ pub fn Doubt.new(amendment: Amendment, law: Law, turn: Step) -> Doubt {
     }
 
     doubt.written.append(instruction.additions().map(draft => Written { draft }))
-    if instruction is :replace(_, passage) | :restate(_, passage) {
+    if instruction is :replace(_, passage) | :restate(_, passage, _) {
       doubt.written.push(Written {
         draft: passage.head,
         id: if replaced is [id] { id } else { none },
@@ -90,7 +90,7 @@ fn Doubt.add_subdivisions(edit self, involved: [Frozen<Provision>], amendment: A
 // True if the instruction would give the number to some provision other than `holder`.
 fn gives_away(instruction: Instruction, number: Number, holder: Prospects) -> Bool {
   if not instruction.gives_out(number) { return false }
-  if instruction is :insert(_, _) | :replace(_, _) | :restate(_, _) {
+  if instruction is :insert(_, _) | :replace(_, _) | :restate(_, _, _) {
     return instruction.new_numbers().has(number)
   }
 

@@ -1,5 +1,5 @@
 // The statute as it stands at one step, and what each instruction does to it.
-import ./acts { Draft, Instruction, Passage, Phrase, Place, Statute, Target }
+import ./acts { Draft, Instruction, Passage, Phrase, Place, Statute, Target, Was }
 import ./numbers { Number }
 import ./provisions { Id, Mark, Provision }
 import ./restating { Fate, Plan }
@@ -23,6 +23,8 @@ pub type Problem =
   | words_ambiguous(Target, words: Text, count: Size)
   | renumbered_twice(Target)
   | moved_into_itself(Target)
+  | paired_twice(Target)
+  | paired_from_outside(Target, restated: Target)
 
 // An amendment that was set aside would have given `number` to another provision. That was the
 // number of the target, or of a provision above it.
@@ -209,6 +211,15 @@ spec fn Law.is_outside(self, place: Place, target: Target) -> Bool {
   not (place.anchor() is some(anchor) and start <= @position_of(anchor) < end)
 }
 
+// True if each `was` names a subdivision of the target, and no two name the same one.
+spec fn Law.can_pair(self, target: Target, named: [Was]) -> Bool {
+  (start, end) = @extent_of(target)
+  every j, was in named {
+    start < @position_of(was.target) < end
+      and every i in 0..j { @position_of(named[i].target) != @position_of(was.target) }
+  }
+}
+
 // True if the instruction's targets are sound: nothing that it names is missing or ambiguous.
 pub spec fn Law.allows(self, instruction: Instruction) -> Bool {
   if not every target in instruction.targets() { @has_just_one(target) } { return false }
@@ -216,7 +227,8 @@ pub spec fn Law.allows(self, instruction: Instruction) -> Bool {
     :reword(target, words, _) => @has_words_once(target, words)
     :renumber(pairs) => @are_different(pairs)
     :move(target, _, place) => @is_outside(place, target)
-    :insert(_, _) | :replace(_, _) | :restate(_, _) | :retitle(_, _) | :repeal(_) => true
+    :restate(target, _, named) => @can_pair(target, named)
+    :insert(_, _) | :replace(_, _) | :retitle(_, _) | :repeal(_) => true
   }
 }
 
@@ -241,7 +253,7 @@ pub fn Law.apply(edit self, instruction: Instruction, step: Step) fails Problem 
   match instruction {
     :insert(passage, place) => @add(@find_place(place), passage.drafts(), step)
     :replace(target, passage) => @replace(@find(target), passage, step)
-    :restate(target, passage) => @restate(@find(target), passage, step)
+    :restate(target, passage, named) => @restate(target, passage, named, step)
     :reword(target, before, after) => @reword(target, before, after, step)
     :retitle(target, heading) => @retitle(@find(target), heading, step)
     :repeal(target) => {
@@ -276,12 +288,38 @@ fn Law.replace(edit self, at: Size, passage: Passage, step: Step) {
   @provisions[at].edit_value(provision => provision.replace(passage.head, step))
 }
 
-fn Law.restate(edit self, at: Size, passage: Passage, step: Step) {
-  proved require at < @provisions.size and @provisions[at].is_in_force
+// Returns the position of the provision that each `was` names.
+fn Law.find_named(self, target: Target, named: [Was]) -> List<Size> {
+  claim succeeds
+    == (@has_just_one(target)
+      and (every was in named { @has_just_one(was.target) })
+      and @can_pair(target, named))
+
+  start = @find(target)
+  end = @end_of(start)
+  var positions = List<Size>()
+  for was in named {
+    at = @find(was.target)
+    if not start < at < end { fail Problem.paired_from_outside(was.target, target) }
+    if positions.has(at) { fail Problem.paired_twice(was.target) }
+    positions.push(at)
+  }
+
+  positions
+}
+
+fn Law.restate(edit self, target: Target, passage: Passage, named: [Was], step: Step) {
+  claim succeeds
+    == ((old self).has_just_one(target)
+      and (every was in named { (old self).has_just_one(was.target) })
+      and (old self).can_pair(target, named))
   claim @follows(old self, step)
 
+  at = @find(target)
   end = @end_of(at)
-  plan = Plan.new(@provisions[at..end], passage)
+  positions = @find_named(target, named)
+  stated = List.filled_by(named.size, i => (Size(positions[i] - at), named[i].at))
+  plan = Plan.new(@provisions[at..end], passage, stated)
   @provisions[at].edit_value(provision => provision.restate(passage.head, step))
   for (offset, fate) in plan.fates {
     invariant @follows(old self, step)
@@ -299,6 +337,7 @@ fn Law.give_fate(edit self, at: Size, fate: Fate, step: Step) {
   match fate {
     :paired(pair) => @provisions[at].edit_value(provision => {
       provision.conform_to(pair.draft, step)
+      for (from, to) in pair.departures { provision.lose_subdivision(from, to, step) }
       if pair.is_rearranged { provision.note_restatement(step) }
       if pair.is_renumbered_itself { provision.note_own_renumbering(step) }
     })

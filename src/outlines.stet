@@ -67,3 +67,9 @@ fn Outline.new(take nodes: List<Node>) -> Outline {
 pub fn Outline.list_under(self, at: Size) -> List<Size> {
   @nodes[at].children.filter(child => @nodes[child].is_in_force)
 }
+
+// True if the one at `at` is a subdivision of the one at `outer`, at any depth.
+pub fn Outline.is_under(self, at: Size, outer: Size) -> Bool {
+  parent = @nodes[at].parent else return false
+  parent == outer or @is_under(parent, outer)
+}

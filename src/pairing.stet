@@ -10,9 +10,11 @@ pub type Pairing {
   pub readonly predecessors: Map<Size, Size> = Map(),
 }
 
-pub fn Pairing.new(take before: Outline, take after: Outline) -> Pairing {
+// `stated` has the old and new positions of each pair that a `was` makes.
+pub fn Pairing.new(take before: Outline, take after: Outline, stated: [(Size, Size)]) -> Pairing {
   var pairing = Pairing { before, after }
   pairing.pair(0, 0)
+  for (old_at, new_at) in stated { pairing.pair(old_at, new_at) }
 
   // Parents come first, so each has had its chance to pair by the time that it's reached.
   for new_at in 0..pairing.after.nodes.size {

@@ -1,6 +1,6 @@
 // Reads the file format, which README.md describes.
 import time { Date }
-import ./acts { Amendment, Draft, Instruction, Passage, Place, Statute, Target }
+import ./acts { Amendment, Draft, Instruction, Passage, Place, Statute, Target, Was }
 import ./entries { Entry, Mistake }
 import ./numbers { Number }
 import ./wording
@@ -48,7 +48,7 @@ fn Reader.statute(edit self, take opening: Entry) -> Statute {
   opening.finish()
   effective = @date("effective", opening)
   var drafts = List<Draft>()
-  @add_sections(edit drafts, none)
+  _ = @add_sections(edit drafts, none)
   if drafts.is_empty() {
     fail (@unread.last() else opening).mistake("expected a section")
   }
@@ -56,8 +56,15 @@ fn Reader.statute(edit self, take opening: Entry) -> Statute {
   Statute { title, effective, drafts }
 }
 
-// In an amendment, `owner` is the provision that these have to be subdivisions of.
-fn Reader.add_sections(edit self, edit drafts: List<Draft>, owner: Number?) {
+// In an amendment, `owner` is the provision that these have to be subdivisions of. It returns each
+// `was`, which only a restatement can have.
+fn Reader.add_sections(
+  edit self,
+  edit drafts: List<Draft>,
+  owner: Number?,
+  is_restatement: Bool = false,
+) -> List<Was> {
+  var named = List<Was>()
   while @next_if("section") is some(next) {
     var entry = next
     number = entry.number()
@@ -70,8 +77,25 @@ fn Reader.add_sections(edit self, edit drafts: List<Draft>, owner: Number?) {
       fail entry.mistake("{number} has to come under {parent}")
     }
 
+    if entry.eat("was") {
+      restated = if is_restatement { owner } else { none }
+      named.push(Was { at: drafts.size, target: was_target(edit entry, restated) })
+    }
+
     drafts.push(draft(number, entry))
   }
+
+  named
+}
+
+fn was_target(edit entry: Entry, restated: Number?) -> Target {
+  outer = restated else fail entry.mistake("“was” can only be used under “restate”")
+  former = target(edit entry)
+  if former.number == outer or not former.number.is_within(outer) {
+    fail entry.mistake("“was” has to name a subdivision of {outer}, and {former.number} isn't one")
+  }
+
+  former
 }
 
 fn draft(take number: Number, take entry: Entry) -> Draft {
@@ -109,27 +133,33 @@ fn Reader.instruction(edit self) -> Instruction? {
 fn Reader.insertion(edit self, take entry: Entry) -> Instruction {
   number = entry.number()
   place = written_place(edit entry, number) else last_place(number)
-  :insert(@passage(number, entry), place)
+  :insert(@passage(number, entry).0, place)
 }
 
 fn Reader.replacement(edit self, take entry: Entry) -> Instruction {
   replaced = target(edit entry)
-  :replace(replaced, @passage(replaced.number, entry))
+  :replace(replaced, @passage(replaced.number, entry).0)
 }
 
 fn Reader.restatement(edit self, take entry: Entry) -> Instruction {
   restated = target(edit entry)
-  :restate(restated, @passage(restated.number, entry))
+  (passage, named) = @passage(restated.number, entry, is_restatement: true)
+  :restate(restated, passage, named)
 }
 
-fn Reader.passage(edit self, number: Number, take entry: Entry) -> Passage {
+fn Reader.passage(
+  edit self,
+  number: Number,
+  take entry: Entry,
+  is_restatement: Bool = false,
+) -> (Passage, List<Was>) {
   no_wording = entry.mistake("expected the new wording, indented below this line")
   var drafts: List<Draft> = [draft(number, entry)]
-  @add_sections(edit drafts, number)
+  named = @add_sections(edit drafts, number, is_restatement)
   if drafts.all(each => each.wording.is_empty()) { fail no_wording }
 
   head = drafts.remove(0)
-  Passage { head, subdivisions: drafts }
+  (Passage { head, subdivisions: drafts }, named)
 }
 
 fn rewording(take entry: Entry) -> Instruction {

@@ -82,6 +82,7 @@ test "a mistake in a statute is reported with its line" {
     == "3: expected a number such as 4 or 4(2)(a), but found “one”"
   expect mistake_in(opening + "section 1 Dues") == "3: expected “:”, but found “Dues”"
   expect mistake_in(opening + "section 1\nsection 2\nsection 1(a)") == "5: 1(a) has to come under 1"
+  expect mistake_in(opening + "section 1 was 2") == "3: “was” can only be used under “restate”"
   expect mistake_in(opening + "section 1\nPay.")
     == "4: expected a keyword (wording has to be indented), but found “Pay.”"
   expect mistake_in(opening + "section 1\n  Pay\n  under [2.")
@@ -137,6 +138,18 @@ test "the other instructions are read" {
     == :move(named("4"), number("9"), :after(named("8")))
 }
 
+test "a restatement's subdivision may say which it was, with a quote" {
+  subdivision = Draft { number: number("4(3)"), heading: "Tolls", wording: words("Pay.") }
+  passage = Passage {
+    head: Draft { number: number("4"), heading: "Fees" },
+    subdivisions: [subdivision],
+  }
+
+  was = Was { at: 1, target: Target { number: number("4(2)(b)"), quote: "a ferry" } }
+  expect instruction("restate 4: Fees\nsection 4(3) was 4(2)(b) \"a ferry\": Tolls\n  Pay.")
+    == :restate(named("4"), passage, [was])
+}
+
 test "a mistake in an amendment is reported with its line" {
   (text, message) = each(
     ("strike 4", "4: expected an instruction, such as “repeal 4”"),
@@ -151,6 +164,12 @@ test "a mistake in an amendment is reported with its line" {
     (`in 4 replace "a`, "4: a closing quote is missing"),
     (`in 4 replace a with b`, "4: expected words in double quotes, but found “a with b”"),
     (`repeal 4 ""`, "4: the quote after 4 can't be empty"),
+    ("restate 4", "4: expected the new wording, indented below this line"),
+    ("restate 4 was 4(1)\n Pay.", "4: expected “:”, but found “was 4(1)”"),
+    ("restate 2\nsection 2(1) was 3", "5: “was” has to name a subdivision of 2, and 3 isn't one"),
+    ("restate 2\nsection 2(1) was 2", "5: “was” has to name a subdivision of 2, and 2 isn't one"),
+    ("replace 2\nsection 2(1) was 2(2)", "5: “was” can only be used under “restate”"),
+    ("insert 2\nsection 2(1) was 2(2)", "5: “was” can only be used under “restate”"),
   )
   expect mistake_in(amending + text) == message
 }

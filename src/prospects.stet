@@ -96,16 +96,16 @@ fn Prospects.must_be_in(self, way: Way, target: Target) -> Bool {
 fn Prospects.after(edit self, way: Way, instruction: Instruction) -> List<Way> {
   if instruction is :renumber(pairs) { return @renumbered(way, pairs) }
   if instruction is :move(moved, to, _) { return @renumbered(way, [(moved, to)]) }
-  [target] = instruction.subjects() else return [way]
+  target = instruction.subjects().first() else return [way]
   if not @may_be_in(way, target) { return [way] }
 
   is_named = way.number == target.number
   changed: List<Way> = match instruction {
-    :replace(_, passage) | :restate(_, passage) if is_named => {
+    :replace(_, passage) | :restate(_, passage, _) if is_named => {
       heading = if passage.head.heading.is_empty() { way.heading } else { passage.head.heading }
       [@with_words(Way { ..way, heading, is_cut: false }, passage.head.wording)]
     }
-    :replace(_, _) | :restate(_, _) | :repeal(_) => []
+    :replace(_, _) | :restate(_, _, _) | :repeal(_) => []
     :retitle(_, heading) if is_named => [Way { ..way, heading }]
     :reword(_, before, after) => @reworded(way, before, after)
     :retitle(_, _) | :insert(_, _) | :renumber(_) | :move(_, _, _) => [way]

@@ -15,6 +15,8 @@ pub data Pair {
   // True if subdivisions change places under it and keep their numbers. Their own histories won't
   // show that.
   is_rearranged: Bool,
+  // The old and new numbers of the subdivisions that are moved out from under it.
+  departures: List<(Number, Number)>,
 }
 
 // Positions count from the target, with the inserted subdivisions after all of the old ones.
@@ -25,10 +27,11 @@ pub data Plan {
   order: List<Size> = [0],
 }
 
-// `family` has the target and its subdivisions, even those that were repealed earlier.
-pub fn Plan.new(family: [Frozen<Provision>], passage: Passage) -> Plan {
+// `family` has the target and its subdivisions, even those that were repealed earlier. `stated` has
+// the pairs that `was` makes, as positions there and among the passage's drafts.
+pub fn Plan.new(family: [Frozen<Provision>], passage: Passage, stated: [(Size, Size)]) -> Plan {
   drafts = passage.drafts()
-  pairing = Pairing.new(Outline.of_provisions(family), Outline.of_drafts(drafts))
+  pairing = Pairing.new(Outline.of_provisions(family), Outline.of_drafts(drafts), stated)
   var plan = Plan {}
   plan.add_all_under(0, drafts, pairing)
   plan
@@ -80,7 +83,8 @@ fn Plan.add_repealed(edit self, siblings: [Size], parent: Number, pairing: Pairi
 
 fn Pair.new(old_at: Size, draft: Draft, pairing: Pairing) -> Pair {
   was = pairing.before.nodes[old_at]
-  now = pairing.after.nodes[pairing.successors[old_at]]
+  new_at = pairing.successors[old_at]
+  now = pairing.after.nodes[new_at]
   goes_along = was.number.label() == now.number.label()
     and was.parent is some(parent)
     and pairing.successors.get(parent) == now.parent
@@ -89,6 +93,11 @@ fn Pair.new(old_at: Size, draft: Draft, pairing: Pairing) -> Pair {
     is_renumbered_itself: was.number != now.number and not goes_along,
     is_rearranged: keeping_numbers(was.children, pairing)
       != keeping_numbers(now.children.filter_map(at => pairing.predecessors.get(at)), pairing),
+    departures: was.children.filter_map(child => {
+      successor = try pairing.successors.get(child)
+      if pairing.after.is_under(successor, new_at) { return none }
+      (pairing.before.nodes[child].number, pairing.after.nodes[successor].number)
+    }),
   }
 }
 

@@ -5,6 +5,7 @@ import ./edition { Edition }
 import ./helpers { amendment, day, statute }
 import ./history
 import ./timeline { Timeline }
+import ./warnings
 
 const dues = """
   section 2(1)
@@ -145,4 +146,65 @@ test "so does a citation in the target's own words" {
     act(5, 2010, "restate 2(1)\n Under [3], a vessel pays."),
   ])
   expect changes(timeline) == "~2(1)" and flagged_references(timeline) == ["3 now 4"]
+}
+
+// Returns why each amendment was set aside, in the order of their turns.
+fn reasons(timeline: Timeline) -> List<Text> {
+  timeline.set_asides.filter_map(each => warnings.reason(timeline, try each?.problem))
+}
+
+// Adds a `was` to the line for a subdivision.
+pub fn saying(subdivisions: Str, number: Str, was: Str) -> Text {
+  subdivisions.replace("section {number}\n", "section {number} was {was}\n")
+}
+
+test "was pairs two whose words differ" {
+  was = each("2(2)(b)", `2(2)(b) "ferries"`)
+  timeline = quay_act([restatement(saying(with_licenses(), "2(2)(c)", was))])
+  expect changes(timeline) == "~2(2)(a) +2(2)(b) ~2(2)(c)<2(2)(b)"
+  expect flagged_references(timeline) == ["2(2)(b) now 2(2)(c)"]
+}
+
+pub fn with_half_fares() -> Text {
+  exempting(["lifeboats."]) + "\nsection 2(3) was 2(2)(b)\n Ferries pay half."
+}
+
+test "was pairs across levels" {
+  timeline = quay_act([restatement(with_half_fares())])
+  expect changes(timeline) == "~2(2)(a) ~2(3)<2(2)(b)"
+  expect flagged_references(timeline) == ["2(2)(b) now 2(3)"]
+  expect summaries(timeline) == [
+    "2 restated by No. 5",
+    "2(2) 2(2)(b) moved out by No. 5",
+    "2(2)(a) reworded by No. 5",
+    "2(3) renumbered from 2(2)(b) by No. 5; reworded by No. 5",
+  ]
+}
+
+test "the lists under a pair that was makes are paired too, even below an inserted parent" {
+  timeline = quay_act([
+    restatement(
+      "section 2(A)\n Relief.\nsection 2(A)(1) was 2(2)\n Free:\nsection 2(A)(1)(i)\n ferries."
+    ),
+  ])
+  expect changes(timeline) == "-2(1) +2(A) ~2(A)(1)<2(2) -2(A)(1)(a)<2(2)(a) #2(A)(1)(i)<2(2)(b)"
+}
+
+test "a was that names nothing, or the same provision as another, sets the amendment aside" {
+  expect reasons(quay_act([restatement(saying(with_licenses(), "2(2)(c)", "2(2)(z)"))]))
+    == ["there was no section 2(2)(z) in force"]
+  twice = saying(with_half_fares(), "2(2)(a)", each("2(2)(b)", `2(2)(b) "ferries"`))
+  expect reasons(quay_act([restatement(twice)]))
+    == ["it says of two subdivisions that each was section 2(2)(b)"]
+}
+
+test "so does one that may name a subdivision of the target's twin" {
+  (was, reason) = each(
+    ("2(1)", "2 provisions answered to section 2(1)"),
+    (`2(1) "Tow"`, "section 2(1) “Tow” wasn't under the section 2 “Dues” that it restates"),
+  )
+  expect reasons(quay_act([
+    act(1, 2005, "insert 2: Tugs\nsection 2(1)\n Tow."),
+    act(5, 2010, "restate 2 \"Dues\"\nsection 2(1) was {was}\n Pay."),
+  ])) == [reason]
 }

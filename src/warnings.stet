@@ -19,6 +19,9 @@ pub fn reason(timeline: Timeline, problem: Problem) -> Text {
     :words_ambiguous(target, words, count) => "section {target} had “{words}” in {count} places"
     :renumbered_twice(target) => "it gives section {target} two numbers at once"
     :moved_into_itself(target) => "it places section {target} in or beside itself"
+    :paired_twice(target) => "it says of two subdivisions that each was section {target}"
+    :paired_from_outside(target, restated) =>
+      "section {target} wasn't under the section {restated} that it restates"
   }
 }
 
