@@ -66,6 +66,11 @@ pub fn is_undone_by(other: Amendment, own: Amendment) -> Bool {
   other.effective > own.effective and was_in_force_at_passing(other, own)
 }
 
+// Until a restatement has had its turn, there's no telling what it will pair.
+pub fn Instruction.before_its_turn(self) -> Instruction {
+  if self is :restate(target, passage, _) { :replace(target, passage) } else { self }
+}
+
 // Returns the provisions that the instruction would change.
 pub fn Instruction.subjects(self) -> List<Target> {
   match self {

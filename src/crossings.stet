@@ -26,23 +26,31 @@ pub data Crossings {
 
 pub fn Crossings.meant(self) -> List<Origin> { @redirected.values().flat_map(origins => origins) }
 
+// True if the amendment took the number away when it was applied at `step`, which left the law as
+// `after`. A restatement doesn't take one that stays with its provision.
+fn freed(amendment: Amendment, number: Number, after: Law, step: Step) -> Bool {
+  step > 0 and amendment.instructions.any(each => {
+    each.frees(number) and (each is not :restate(_, _, _) or after.was_freed(number, step))
+  })
+}
+
 // Rule 10 in NOTES.md, for the amendment that comes after those in `set_asides`. Either an earlier
 // one that wasn't law at its passing freed the number, or the one that it was carried from, or a
 // later one that was law gave it out.
 pub spec fn changes_hands(
   number: Number,
   amendments: [Amendment],
+  laws: [Law],
   set_asides: [SetAside?],
 ) -> Bool {
   at = set_asides.size
   own = amendments.get(at) else return false
-  if displacer_of(number, backdated_turns(amendments, set_asides)) is not none { return true }
+  if laws.size <= at { return false }
+  if displacer_of(number, backdated_turns(amendments, laws, set_asides)) is not none { return true }
   any index, other in amendments {
     was_law = other.passed <= own.passed and other.effective <= own.passed
     if index < at {
-      not was_law
-        and set_asides[index] is none
-        and any each in other.instructions { each.frees(number) }
+      not was_law and set_asides[index] is none and freed(other, number, laws[index + 1], index + 1)
     } else {
       was_law
         and other.effective > own.effective
@@ -54,7 +62,7 @@ pub spec fn changes_hands(
 // `amendments` is in the order that they apply. `set_asides` has one for each that has had its
 // turn, and this looks at the next. `laws` has each step so far.
 pub fn find(amendments: [Amendment], laws: [Law], set_asides: [SetAside?]) -> Crossings {
-  require set_asides.size < amendments.size
+  require set_asides.size < amendments.size and set_asides.size < laws.size
 
   // An instruction is crossed just when a target has changed hands, and no quote settles it.
   spec instructions = amendments[set_asides.size].instructions
@@ -62,21 +70,21 @@ pub fn find(amendments: [Amendment], laws: [Law], set_asides: [SetAside?]) -> Cr
     result.targets.has(index) == any target in instruction.targets() {
       (target.quote is none or result.redirected.has((index, target)))
         and former_numbers(target.number, instructions[..index])
-          .any(number => changes_hands(number, amendments, set_asides))
+          .any(number => changes_hands(number, amendments, laws, set_asides))
     }
   }
 
   // So is a number that the amendment cites.
   claim every cited in amendments[set_asides.size].citations() {
     result.citations.has(cited) == former_numbers(cited, instructions)
-      .any(number => changes_hands(number, amendments, set_asides))
+      .any(number => changes_hands(number, amendments, laws, set_asides))
   }
 
   claim every _, step in result.foreseen { step > set_asides.size + 1 }
 
   at = set_asides.size
   own = amendments[at]
-  between = Between.new(amendments, set_asides)
+  between = Between.new(amendments, laws, set_asides)
   var crossings = Crossings {}
   if between.unseen.is_empty() and between.undone.is_empty() and between.backdated.is_empty() {
     return crossings
@@ -103,33 +111,40 @@ pub fn find(amendments: [Amendment], laws: [Law], set_asides: [SetAside?]) -> Cr
 // The amendments that come between one's two dates. Its drafter hadn't seen the first kind take
 // effect. The second kind had, but only a retroactive amendment has any of those. `backdated` has
 // the turns that a number is traced back through.
-type Between { unseen: List<read Amendment>, undone: List<read Amendment>, backdated: List<Turn> }
+type Between { unseen: List<Turn>, undone: List<read Amendment>, backdated: List<Turn> }
 
 spec fn Between.crosses(self, number: Number) -> Bool {
-  @unseen.any(other => other.instructions.any(each => each.frees(number)))
+  @unseen.any(turn => turn.freed(number))
     or @undone.any(other => other.instructions.any(each => each.gives_out(number)))
     or displacer_of(number, @backdated) is not none
 }
 
-fn Between.new(amendments: [Amendment], set_asides: [SetAside?]) -> Between {
-  require set_asides.size < amendments.size
+fn Between.new(amendments: [Amendment], laws: [Law], set_asides: [SetAside?]) -> Between {
+  require set_asides.size < amendments.size and set_asides.size < laws.size
   claim every number: Number {
-    result.crosses(number) == changes_hands(number, amendments, set_asides)
+    result.crosses(number) == changes_hands(number, amendments, laws, set_asides)
   }
 
   at = set_asides.size
   own = amendments[at]
-  var unseen = List<read Amendment>()
+  var unseen = List<Turn>()
   for index, other in amendments[..at] {
     invariant every number: Number {
-      unseen.any(seen => seen.instructions.any(each => each.frees(number))) == any i in 0..index {
+      unseen.any(turn => turn.freed(number)) == any i in 0..index {
         not was_in_force_at_passing(amendments[i], own)
           and set_asides[i] is none
-          and amendments[i].instructions.any(each => each.frees(number))
+          and freed(amendments[i], number, laws[i + 1], i + 1)
       }
     }
 
-    if not was_in_force_at_passing(other, own) and set_asides[index] is none { unseen.push(other) }
+    if not was_in_force_at_passing(other, own) and set_asides[index] is none {
+      unseen.push(Turn {
+        amendment: other,
+        after: laws[index + 1],
+        step: index + 1,
+        was_known: false,
+      })
+    }
   }
 
   var undone = List<read Amendment>()
@@ -145,15 +160,18 @@ fn Between.new(amendments: [Amendment], set_asides: [SetAside?]) -> Between {
     if is_undone_by(amendments[index], own) { undone.push(amendments[index]) }
   }
 
-  Between { unseen, undone, backdated: backdated_turns(amendments, set_asides) }
+  Between { unseen, undone, backdated: backdated_turns(amendments, laws, set_asides) }
 }
 
-type Turn { amendment: read Amendment, was_known: Bool }
+// An amendment that was applied at `step`, and the law that it left.
+type Turn { amendment: read Amendment, after: read Law, step: Step, was_known: Bool }
+
+fn Turn.freed(self, number: Number) -> Bool { freed(@amendment, number, @after, @step) }
 
 // A retroactive amendment that the drafter hadn't seen can apply before some that the drafter had.
 // This returns those that were applied from the first such one, up to the day of passing.
-fn backdated_turns(amendments: [Amendment], set_asides: [SetAside?]) -> List<Turn> {
-  require set_asides.size < amendments.size
+fn backdated_turns(amendments: [Amendment], laws: [Law], set_asides: [SetAside?]) -> List<Turn> {
+  require set_asides.size < amendments.size and set_asides.size < laws.size
 
   own = amendments[set_asides.size]
   var turns = List<Turn>()
@@ -161,7 +179,7 @@ fn backdated_turns(amendments: [Amendment], set_asides: [SetAside?]) -> List<Tur
     if amendment.effective > own.passed { break }
     was_known = was_in_force_at_passing(amendment, own)
     if set_asides[index] is none and not (was_known and turns.is_empty()) {
-      turns.push(Turn { amendment, was_known })
+      turns.push(Turn { amendment, after: laws[index + 1], step: index + 1, was_known })
     }
   }
 
@@ -176,9 +194,7 @@ fn displacer_of(number: Number, backdated: [Turn]) -> Int? {
   for turn in reverse backdated {
     instructions = turn.amendment.instructions
     if not turn.was_known {
-      if numbers.any(each => instructions.any(instruction => instruction.frees(each))) {
-        return turn.amendment.number
-      }
+      if numbers.any(each => turn.freed(each)) { return turn.amendment.number }
     } else if numbers.any(each => instructions.any(instruction => instruction.gives_out(each))) {
       numbers = Set.of(numbers.keys().flat_map(each => former_numbers(each, instructions)))
     }
@@ -192,8 +208,8 @@ fn Between.crosser_of(self, numbers: [Number]) -> Int? {
   claim (result is not none) == numbers.any(number => @crosses(number))
 
   for number in numbers {
-    for other in @unseen {
-      if other.instructions.any(each => each.frees(number)) { return other.number }
+    for turn in @unseen {
+      if turn.freed(number) { return turn.amendment.number }
     }
 
     for other in @undone {

@@ -154,6 +154,20 @@ pub fn Law.positions_of(self, number: Number) -> List<Size> {
   positions
 }
 
+// True if a provision lost the number at `step`. One that nothing had goes by the one above it.
+pub fn Law.was_freed(self, number: Number, step: Step) -> Bool {
+  require step > 0
+  claim if @provisions.any(each => each.lost_number(number, step)) {
+    result
+  } else if @provisions.any(each => each.number_at(step - 1) == number) {
+    not result
+  }
+
+  if @provisions.any(each => each.lost_number(number, step)) { return true }
+  if @provisions.any(each => each.number_at(step - 1) == number) { return false }
+  number.parent() is some(parent) and @was_freed(parent, step)
+}
+
 pub spec fn Law.has_just_one(self, target: Target) -> Bool {
   @provisions.count(provision => provision.answers_to(target)) == 1
 }

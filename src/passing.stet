@@ -1,5 +1,5 @@
 // Tries an amendment on the law that its drafter saw, to find what its targets stood for.
-import ./acts { Amendment, Target, is_undone_by, was_in_force_at_passing }
+import ./acts { Amendment, Instruction, Target, is_undone_by, was_in_force_at_passing }
 import ./concerns { SetAside }
 import ./law { Law, Origin }
 import ./numbers { Number }
@@ -36,7 +36,7 @@ pub fn redirected(
   add_others(edit found, named_by(own, suspects, law, at + 1), now)
   for index, other in amendments {
     if not is_undone_by(other, own) { continue }
-    amend(edit law, other, index + 1)
+    amend(edit law, other.instructions.map(each => each.before_its_turn()), index + 1)
     add_others(edit found, named_by(own, suspects, law, at + 1), now)
   }
 
@@ -77,7 +77,7 @@ fn named_by(amendment: Amendment, suspects: Set<Mention>, before: Law, step: Ste
         law.provisions.filter(each => each.answers_to(target)).map(each => law.origin_of(each))
     }
 
-    law.apply(instruction, step) catch _ {}
+    law.apply(instruction.before_its_turn(), step) catch _ {}
   }
 
   named
@@ -91,7 +91,7 @@ fn drafters_law(amendments: [Amendment], laws: [Law], set_asides: [SetAside?]) -
   var law = copy laws[shared]
   for index in shared..at {
     if was_in_force_at_passing(amendments[index], own) and set_asides[index] is none {
-      amend(edit law, amendments[index], index + 1)
+      amend(edit law, amendments[index].instructions, index + 1)
     }
   }
 
@@ -99,9 +99,9 @@ fn drafters_law(amendments: [Amendment], laws: [Law], set_asides: [SetAside?]) -
 }
 
 // It changes nothing if an instruction is refused.
-fn amend(edit law: Law, amendment: Amendment, step: Step) {
+fn amend(edit law: Law, instructions: [Instruction], step: Step) {
   var after = copy law
-  for instruction in amendment.instructions {
+  for instruction in instructions {
     after.apply(instruction, step) catch _ { return }
   }
 

@@ -208,3 +208,59 @@ test "so does one that may name a subdivision of the target's twin" {
     act(5, 2010, "restate 2 \"Dues\"\nsection 2(1) was {was}\n Pay."),
   ])) == [reason]
 }
+
+// Returns the numbers of the amendments that were set aside, in the order of their turns.
+fn set_aside(timeline: Timeline) -> List<Int> {
+  Edition.new(timeline, day("2020-01-01")).set_aside.map(turn => timeline.maker_of(turn).number)
+}
+
+test "a number that stayed with its provision hasn't changed hands, and nor has a new one" {
+  (number, applies) = each(("2(2)(a)", true), ("2(2)", true), ("2(2)(b)", false), ("2(2)(d)", true))
+  repeal = act(6, 2011, "repeal {number}", passed: 2009)
+  expect set_aside(quay_act([restatement(with_yachts()), repeal])).is_empty() == applies
+  citing = act(6, 2011, "replace 1\n See [{number}].", passed: 2009)
+  expect flagged_references(quay_act([restatement(with_yachts()), citing])).is_empty() == applies
+}
+
+test "under a number that changed hands, just one that stayed with its provision hasn't" {
+  subdivisions = "section 2(2)\n Half is due for:\nsection 2(2)(a) was 2(2)(a)\n lifeboats;\nsection 2(2)(c)\n tugs."
+  (number, applies) = each(("2(2)", false), ("2(2)(a)", true), ("2(2)(c)", false))
+  timeline = quay_act([restatement(subdivisions), act(6, 2011, "repeal {number}", passed: 2009)])
+  expect set_aside(timeline).is_empty() == applies
+}
+
+test "the same goes for a retroactive restatement, though its section has since been renumbered" {
+  (number, applies) = each(("7(2)(a)", true), ("7(2)(b)", false))
+  expect set_aside(quay_act([
+    restatement(with_yachts(), passed: 2015),
+    act(6, 2011, "renumber 2 as 7"),
+    act(7, 2012, "repeal {number}"),
+  ])).is_empty() == applies
+}
+
+test "a was whose number changed hands needs a quote" {
+  (was, applies) = each(("2(2)(a)", false), (`2(2)(a) "ferries"`, true))
+  expect set_aside(quay_act([
+    act(1, 2005, "renumber 2(2)(a) as 2(2)(b), 2(2)(b) as 2(2)(a)"),
+    restatement(saying(with_licenses(), "2(2)(c)", was), passed: 2004),
+  ])).is_empty() == applies
+}
+
+test "for a retroactive amendment, a restatement that's still to come counts as a replacement" {
+  (instruction, applies) = each(
+    ("repeal 2(2)(a)", false),
+    (`repeal 2(2)(a) "lifeboats"`, false),
+    (`repeal 2(2)(a) "lifeboats; or"`, true),
+    ("retitle 2: Fees", true),
+  )
+  expect set_aside(quay_act([
+    act(5, 2010, "{each("restate", "replace")} 2\n{with_yachts()}"),
+    act(6, 2008, instruction, passed: 2012),
+  ])).is_empty() == applies
+}
+
+test "its warning doesn't say that a number changed if it stayed" {
+  (number, verb) = each(("2(2)(a)", "counts as changing"), ("2(2)(b)", "changed"))
+  timeline = quay_act([restatement(with_yachts()), act(6, 2008, "repeal {number}", passed: 2012)])
+  expect reasons(timeline)[0].starts_with("it names section {number}, and No. 5 {verb} what that")
+}

@@ -3,6 +3,7 @@ import ./acts { Target }
 import ./edition { Edition }
 import ./history
 import ./law { InDoubt, Problem }
+import ./numbers { Number }
 import ./provisions { Id, Provision }
 import ./references { Reference }
 import ./ties { Citation }
@@ -26,19 +27,28 @@ pub fn reason(timeline: Timeline, problem: Problem) -> Text {
 }
 
 // A retroactive amendment has its turn first, so the one that crosses it may since have been set
-// aside.
+// aside, or have turned out to leave the number where it was.
 fn about_crossing(timeline: Timeline, target: Target, other: Int) -> Text {
   at = timeline.amendments.find_where(each => each.number == other)
     else panic("there's no No. {other}")
-  (changed, outcome) = if timeline.set_asides[at] is none {
-    ("changed", "")
-  } else {
+  (changed, outcome) = if timeline.set_asides[at] is not none {
     ("would have changed", ", but was set aside")
+  } else if only_restated(timeline, target.number, at + 1) {
+    ("counts as changing", ", since it restates the provision above it")
+  } else {
+    ("changed", "")
   }
 
   "it names section {target}, and No. {other} {changed} what that number means between the day "
     + "this one was passed and the day it took effect{outcome}"
     + if target.quote is none { "" } else { ", and the quote fits both provisions" }
+}
+
+// True if the step restated a provision above the number, and left the number with its provision.
+fn only_restated(timeline: Timeline, number: Number, step: Step) -> Bool {
+  timeline.maker_of(step).instructions.any(each => each is :restate(_, _, _) and each.frees(number))
+    and not timeline.laws[step - 1].positions_of(number).is_empty()
+    and not timeline.laws[step].was_freed(number, step)
 }
 
 fn about_doubt(found: InDoubt) -> Text {
