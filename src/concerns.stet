@@ -1,5 +1,6 @@
 // Works out where a clerk needs to be told that an amendment was set aside.
 import ./acts { Amendment, Instruction }
+import ./ambiguities { Ambiguities }
 import ./crossings { Crossings }
 import ./doubts { Doubt, Doubts }
 import ./law { Law, Problem }
@@ -35,12 +36,13 @@ pub fn of(
   amendment: Amendment,
   crossed: Crossings,
   doubts: Doubts,
+  ambiguities: Ambiguities,
   law: Law,
   turn: Step,
 ) -> Set<Id> {
   claim covers_targets(result, amendment, law)
 
-  trial = Trial.new(amendment, doubts, law, turn)
+  trial = Trial.new(amendment, doubts, ambiguities, law, turn)
   includes_former =
     not crossed.targets.is_empty() or trial.problems.any(problem => suggests_old_numbers(problem))
   var search = Search { law, includes_former }
@@ -81,11 +83,19 @@ fn Search.add_named_by(edit self, instruction: Instruction) {
 type Trial { problems: List<Problem> = [], claimants: Set<Id> = Set() }
 
 // It carries on past an instruction that's refused, so that one fault can't hide another.
-fn Trial.new(amendment: Amendment, doubts: Doubts, before: Law, turn: Step) -> Trial {
+fn Trial.new(
+  amendment: Amendment,
+  doubts: Doubts,
+  ambiguities: Ambiguities,
+  before: Law,
+  turn: Step,
+) -> Trial {
   var law = copy before, trial = Trial {}
-  for instruction in amendment.instructions {
+  for index, instruction in amendment.instructions {
     trial.claimants.extend(doubts.claimants(instruction, law))
-    law.apply(instruction, turn) catch problem { trial.problems.push(problem) }
+    law.apply(instruction, turn, ambiguities.at(index)) catch problem {
+      trial.problems.push(problem)
+    }
   }
 
   trial

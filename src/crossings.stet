@@ -108,6 +108,20 @@ pub fn find(amendments: [Amendment], laws: [Law], set_asides: [SetAside?]) -> Cr
   crossings
 }
 
+// Returns those of the numbers that would be crossed as targets of the instruction at `index`. The
+// other parameters are as for `find`.
+pub fn among(
+  numbers: [Number],
+  index: Size,
+  amendments: [Amendment],
+  laws: [Law],
+  set_asides: [SetAside?],
+) -> List<Number> {
+  between = Between.new(amendments, laws, set_asides)
+  earlier = amendments[set_asides.size].instructions[..index]
+  numbers.filter(number => between.crosser_of(former_numbers(number, earlier)) is not none)
+}
+
 // The amendments that come between one's two dates. Its drafter hadn't seen the first kind take
 // effect. The second kind had, but only a retroactive amendment has any of those. `backdated` has
 // the turns that a number is traced back through.

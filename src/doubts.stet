@@ -161,6 +161,11 @@ fn Doubts.over(self, law: Law, at: Size) -> List<Frozen<Doubt>> {
   @raised.filter(doubt => lineage.any(outer => doubt.is_about(law.provisions[outer])))
 }
 
+// True if the provision at `at` is in doubt.
+pub fn Doubts.cover(self, law: Law, at: Size) -> Bool {
+  not @raised.is_empty() and not @over(law, at).is_empty()
+}
+
 fn fits_another(quote: Str, id: Id, law: Law) -> Bool {
   law.provisions.any(each => {
     each.is_in_force and each.id != id and wording.fits(quote, each.heading, each.wording)

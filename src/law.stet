@@ -154,6 +154,18 @@ pub fn Law.positions_of(self, number: Number) -> List<Size> {
   positions
 }
 
+// Returns the positions of the provisions in force that have the number, or one below it.
+pub fn Law.positions_within(self, number: Number) -> List<Size> {
+  var positions = List<Size>()
+  for start in @positions_of(number) {
+    for at in start..@end_of(start) {
+      if @provisions[at].is_in_force { positions.push(at) }
+    }
+  }
+
+  positions
+}
+
 // True if a provision lost the number at `step`. One that nothing had goes by the one above it.
 pub fn Law.was_freed(self, number: Number, step: Step) -> Bool {
   require step > 0
@@ -247,14 +259,21 @@ pub spec fn Law.allows(self, instruction: Instruction) -> Bool {
 }
 
 // Returns none if the instruction is refused. Claims use this, since they can't edit a Law.
-pub fn Law.after(self, instruction: Instruction, step: Step) -> Law? {
+pub fn Law.after(
+  self,
+  instruction: Instruction,
+  step: Step,
+  ambiguous: Set<Number> = Set(),
+) -> Law? {
   var law = copy self
-  law.apply(instruction, step) catch _ { return none }
+  law.apply(instruction, step, ambiguous) catch _ { return none }
   law
 }
 
-// A failure may leave the instruction half done, so the caller works on a copy.
-pub fn Law.apply(edit self, instruction: Instruction, step: Step) fails Problem {
+// A failure may leave the instruction half done, so the caller works on a copy. A restatement
+// doesn't pair by number alone where the number is `ambiguous`.
+pub fn Law.apply(edit self, instruction: Instruction, step: Step, ambiguous: Set<Number> = Set())
+    fails Problem {
   // It never guesses: each provision that the instruction names was there, and just once.
   claim if succeeds {
     every target in instruction.targets() { (old self).has_just_one(target) }
@@ -267,7 +286,7 @@ pub fn Law.apply(edit self, instruction: Instruction, step: Step) fails Problem 
   match instruction {
     :insert(passage, place) => @add(@find_place(place), passage.drafts(), step)
     :replace(target, passage) => @replace(@find(target), passage, step)
-    :restate(target, passage, named) => @restate(target, passage, named, step)
+    :restate(target, passage, named) => @restate(target, passage, named, ambiguous, step)
     :reword(target, before, after) => @reword(target, before, after, step)
     :retitle(target, heading) => @retitle(@find(target), heading, step)
     :repeal(target) => {
@@ -322,7 +341,14 @@ fn Law.find_named(self, target: Target, named: [Was]) -> List<Size> {
   positions
 }
 
-fn Law.restate(edit self, target: Target, passage: Passage, named: [Was], step: Step) {
+fn Law.restate(
+  edit self,
+  target: Target,
+  passage: Passage,
+  named: [Was],
+  ambiguous: Set<Number>,
+  step: Step,
+) {
   claim succeeds
     == ((old self).has_just_one(target)
       and (every was in named { (old self).has_just_one(was.target) })
@@ -333,7 +359,7 @@ fn Law.restate(edit self, target: Target, passage: Passage, named: [Was], step: 
   end = @end_of(at)
   positions = @find_named(target, named)
   stated = List.filled_by(named.size, i => (Size(positions[i] - at), named[i].at))
-  plan = Plan.new(@provisions[at..end], passage, stated)
+  plan = Plan.new(@provisions[at..end], passage, stated, ambiguous)
   @provisions[at].edit_value(provision => provision.restate(passage.head, step))
   for (offset, fate) in plan.fates {
     invariant @follows(old self, step)

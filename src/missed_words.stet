@@ -1,6 +1,7 @@
 // If a set-aside amendment's target lacked the words to replace, it may have been meant for a
 // provision that has them, and that comes by the target's number later.
 import ./acts { Amendment, Phrase }
+import ./ambiguities { Ambiguities }
 import ./concerns { LateConcern, SetAside }
 import ./law { Law }
 import ./numbers { Number }
@@ -29,7 +30,8 @@ pub fn late_targets(
     given_out =
       misses.filter(miss => amendment.instructions.any(each => each.gives_out(miss.number)))
     if not given_out.is_empty() {
-      found.append(arrivals(given_out, amendment, laws[index], step))
+      ambiguities = Ambiguities.new(amendments, laws[..step], set_asides[..index])
+      found.append(arrivals(given_out, amendment, ambiguities, laws[index], step))
     }
   }
 
@@ -56,14 +58,18 @@ fn misses_of(amendment: Amendment, before: Law, turn: Step) -> List<Miss> {
 fn arrivals(
   misses: [Miss],
   amendment: Amendment,
+  ambiguities: Ambiguities,
   before: Law,
   step: Step,
 ) -> List<(Id, LateConcern)> {
   var law = copy before, arrived = Set<(Id, Number)>(), found = List<(Id, LateConcern)>()
-  for instruction in amendment.instructions {
+  for index, instruction in amendment.instructions {
     due = misses.filter(miss => instruction.gives_out(miss.number))
     held = holders(due, law)
-    law.apply(instruction, step) catch _ { panic("the amendment was applied") }
+    law.apply(instruction, step, ambiguities.at(index)) catch _ {
+      panic("the amendment was applied")
+    }
+
     newcomers = holders(due, law).difference(held)
     found.append(with_words(newcomers, due, law, step))
     arrived.add_all(newcomers)

@@ -1,5 +1,6 @@
 // Decides which of a restatement's written subdivisions are the same provisions as old ones. The
 // rules are in README.md.
+import ./numbers { Number }
 import ./outlines { Outline }
 
 // The maps are between positions in the two outlines.
@@ -10,8 +11,14 @@ pub type Pairing {
   pub readonly predecessors: Map<Size, Size> = Map(),
 }
 
-// `stated` has the old and new positions of each pair that a `was` makes.
-pub fn Pairing.new(take before: Outline, take after: Outline, stated: [(Size, Size)]) -> Pairing {
+// `stated` has the old and new positions of each pair that a `was` makes. `ambiguous` has the old
+// numbers that the amendment couldn't use as targets.
+pub fn Pairing.new(
+  take before: Outline,
+  take after: Outline,
+  stated: [(Size, Size)],
+  ambiguous: Set<Number>,
+) -> Pairing {
   var pairing = Pairing { before, after }
   pairing.pair(0, 0)
   for (old_at, new_at) in stated { pairing.pair(old_at, new_at) }
@@ -21,7 +28,7 @@ pub fn Pairing.new(take before: Outline, take after: Outline, stated: [(Size, Si
     olds = pairing.before.list_under(pairing.predecessors.get(new_at) else continue)
     news = pairing.after.list_under(new_at)
     pairing.pair_by_words(olds, news)
-    pairing.pair_in_order(olds, news)
+    pairing.pair_in_order(olds, news, ambiguous)
   }
 
   pairing
@@ -42,10 +49,13 @@ fn Pairing.pair_by_words(edit self, olds: [Size], news: [Size]) {
   }
 }
 
-fn Pairing.pair_in_order(edit self, olds: [Size], news: [Size]) {
+fn Pairing.pair_in_order(edit self, olds: [Size], news: [Size], ambiguous: Set<Number>) {
   if olds.size != news.size { return }
   if not every i in 0..olds.size { @line_up(olds[i], news[i]) } { return }
-  for i, old_at in olds { @pair(old_at, news[i]) }
+  for i, old_at in olds {
+    (was, now) = (@before.nodes[old_at], @after.nodes[news[i]])
+    if was.words == now.words or not ambiguous.has(was.number) { @pair(old_at, news[i]) }
+  }
 }
 
 // True if the two have the same label, and neither has paired with any but the other.

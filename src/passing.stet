@@ -1,5 +1,6 @@
 // Tries an amendment on the law that its drafter saw, to find what its targets stood for.
 import ./acts { Amendment, Instruction, Target, is_undone_by, was_in_force_at_passing }
+import ./ambiguities { Ambiguities }
 import ./concerns { SetAside }
 import ./law { Law, Origin }
 import ./numbers { Number }
@@ -91,7 +92,8 @@ fn drafters_law(amendments: [Amendment], laws: [Law], set_asides: [SetAside?]) -
   var law = copy laws[shared]
   for index in shared..at {
     if was_in_force_at_passing(amendments[index], own) and set_asides[index] is none {
-      amend(edit law, amendments[index].instructions, index + 1)
+      ambiguities = Ambiguities.new(amendments, laws[..index + 1], set_asides[..index])
+      amend(edit law, amendments[index].instructions, index + 1, ambiguities)
     }
   }
 
@@ -99,10 +101,15 @@ fn drafters_law(amendments: [Amendment], laws: [Law], set_asides: [SetAside?]) -
 }
 
 // It changes nothing if an instruction is refused.
-fn amend(edit law: Law, instructions: [Instruction], step: Step) {
+fn amend(
+  edit law: Law,
+  instructions: [Instruction],
+  step: Step,
+  ambiguities: Ambiguities = Ambiguities {},
+) {
   var after = copy law
-  for instruction in instructions {
-    after.apply(instruction, step) catch _ { return }
+  for index, instruction in instructions {
+    after.apply(instruction, step, ambiguities.at(index)) catch _ { return }
   }
 
   law = after

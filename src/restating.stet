@@ -29,9 +29,14 @@ pub data Plan {
 
 // `family` has the target and its subdivisions, even those that were repealed earlier. `stated` has
 // the pairs that `was` makes, as positions there and among the passage's drafts.
-pub fn Plan.new(family: [Frozen<Provision>], passage: Passage, stated: [(Size, Size)]) -> Plan {
+pub fn Plan.new(
+  family: [Frozen<Provision>],
+  passage: Passage,
+  stated: [(Size, Size)],
+  ambiguous: Set<Number>,
+) -> Plan {
   drafts = passage.drafts()
-  pairing = Pairing.new(Outline.of_provisions(family), Outline.of_drafts(drafts), stated)
+  pairing = Pairing.new(Outline.of_provisions(family), Outline.of_drafts(drafts), stated, ambiguous)
   var plan = Plan {}
   plan.add_all_under(0, drafts, pairing)
   plan

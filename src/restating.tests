@@ -264,3 +264,51 @@ test "its warning doesn't say that a number changed if it stayed" {
   timeline = quay_act([restatement(with_yachts()), act(6, 2008, "repeal {number}", passed: 2012)])
   expect reasons(timeline)[0].starts_with("it names section {number}, and No. 5 {verb} what that")
 }
+
+fn licensed() -> Text { exempting(["lifeboats; or", "licensed ferries."]) }
+
+test "two whose words differ don't pair by a number that changed hands" {
+  (passed, expected) = each((2010, "~2(2)(b)"), (2004, "-2(2)(b) +2(2)(b)"))
+  timeline = quay_act([
+    act(1, 2005, "repeal 2(2)(b)\ninsert 2(2)(b)\n tugs."),
+    restatement(licensed(), passed),
+  ])
+  expect set_aside(timeline) == [] and changes(timeline) == expected
+}
+
+test "nor after the amendment has renumbered their section" {
+  timeline = quay_act([
+    act(1, 2005, "repeal 2(2)(b)\ninsert 2(2)(b)\n tugs."),
+    act(5, 2010, "renumber 2 as 7\nrestate 7\n{licensed().replace("n 2", "n 7")}", passed: 2004),
+  ])
+  expect changes(timeline).ends_with(" #7(2)(a)<2(2)(a) -7(2)(b)<2(2)(b) +7(2)(b)")
+}
+
+test "nor by a number that's in doubt, or that two provisions have" {
+  earlier = each(
+    "renumber 2(2)(a) as 2(2)(b)\nrepeal 9",
+    "insert 2: Tugs\nsection 2(2)\nsection 2(2)(b)\n tugs.",
+  )
+  timeline = quay_act([act(1, 2005, earlier), act(5, 2010, "restate 2 \"Dues\"\n{licensed()}")])
+  expect changes(timeline) == "-2(2)(b) +2(2)(b)"
+}
+
+// Returns the provisions on which an amendment is flagged, by the numbers that they first had.
+fn flagged(timeline: Timeline, number: Int) -> Text {
+  edition = Edition.new(timeline, day("2020-01-01"))
+  edition.law.provisions
+    .filter(
+      each => edition.flags.among([each.id]).any(turn => timeline.maker_of(turn).number == number)
+    )
+    .map(each => "{each.history[0].number}")
+    .join(" ")
+}
+
+test "one that's inserted for that reason is a late target for the words that it brings" {
+  timeline = quay_act([
+    act(1, 2005, "repeal 2(2)(b)\ninsert 2(2)(b)\n tugs."),
+    act(2, 2006, `in 2(2)(b) replace "licensed" with "small"`),
+    restatement(licensed(), passed: 2004),
+  ])
+  expect flagged(timeline, 2) == "2(2)(b) 2(2)(b) 2(2)(b)"
+}

@@ -1,6 +1,7 @@
 // Applies the amendments in order, and keeps the law as it stood after each.
 import time { Date }
 import ./acts { Amendment, Instruction, Statute }
+import ./ambiguities { Ambiguities }
 import ./concerns { LateConcern, SetAside }
 import ./crossings { Crossings }
 import ./doubts { Doubt, Doubts }
@@ -108,6 +109,7 @@ pub fn Timeline.new(statute: Statute, take amendments: List<Amendment>) -> Timel
         result.amendments[i],
         result.crossings[i],
         Doubts.new(result.amendments[i], result.set_asides[..i]),
+        Ambiguities.new(result.amendments, result.laws[..i + 1], result.set_asides[..i]),
         i + 1,
       ),
     )
@@ -134,7 +136,8 @@ pub fn Timeline.new(statute: Statute, take amendments: List<Amendment>) -> Timel
   for index, amendment in amendments {
     crossed = crossings.find(amendments, laws, set_asides)
     doubts = Doubts.new(amendment, set_asides)
-    (law, set_aside) = take_turn(laws[index], amendment, crossed, doubts, index + 1)
+    ambiguities = Ambiguities.new(amendments, laws, set_asides)
+    (law, set_aside) = take_turn(laws[index], amendment, crossed, doubts, ambiguities, index + 1)
     all_crossings.push(crossed)
     doubted_citations.push(doubts.among(amendment.citations(), law))
     laws.push(law)
@@ -155,9 +158,19 @@ pub fn Timeline.new(statute: Statute, take amendments: List<Amendment>) -> Timel
 }
 
 // Returns the law after all of the instructions, or none if one of them is refused.
-pub spec fn carried_out(law: Law, instructions: [Instruction], step: Step) -> Law? {
+pub spec fn carried_out(
+  law: Law,
+  instructions: [Instruction],
+  ambiguities: Ambiguities,
+  step: Step,
+) -> Law? {
   last = instructions.last() else return law
-  (try carried_out(law, instructions[..instructions.size - 1], step)).after(last, step)
+  index = instructions.size - 1
+  (try carried_out(law, instructions[..index], ambiguities, step)).after(
+    last,
+    step,
+    ambiguities.at(index),
+  )
 }
 
 // True if the instruction at `index` gets its turn, and has a target that's missing or ambiguous.
@@ -167,10 +180,11 @@ pub spec fn is_refused(
   before: Law,
   crossed: Crossings,
   doubts: Doubts,
+  ambiguities: Ambiguities,
   step: Step,
 ) -> Bool {
   if not 0 <= index < amendment.instructions.size { return false }
-  law = carried_out(before, amendment.instructions[..index], step) else return false
+  law = carried_out(before, amendment.instructions[..index], ambiguities, step) else return false
   instruction = amendment.instructions[index]
   crossed.targets.has(index) or not law.allows(instruction) or not doubts.allow(instruction, law)
 }
@@ -181,15 +195,17 @@ fn take_turn(
   amendment: Amendment,
   crossed: Crossings,
   doubts: Doubts,
+  ambiguities: Ambiguities,
   step: Step,
 ) -> (Law, SetAside?) {
   // It's set aside if an instruction is refused, and for no other reason.
   claim (result.1 is not none) == any index in 0..amendment.instructions.size {
-    is_refused(amendment, index, before, crossed, doubts, step)
+    is_refused(amendment, index, before, crossed, doubts, ambiguities, step)
   }
 
   claim if result.1 is none {
-    carried_out(before, amendment.instructions, step) is some(law) and identical(result.0, law)
+    carried_out(before, amendment.instructions, ambiguities, step) is some(law)
+      and identical(result.0, law)
   } else {
     identical(result.0, before)
   }
@@ -199,23 +215,23 @@ fn take_turn(
 
   var after = copy before
   for index, instruction in amendment.instructions {
-    invariant carried_out(before, amendment.instructions[..index], step) is some(law)
+    invariant carried_out(before, amendment.instructions[..index], ambiguities, step) is some(law)
       and identical(after, law)
     invariant after.follows(before, step)
     invariant every earlier in 0..index {
-      not is_refused(amendment, earlier, before, crossed, doubts, step)
+      not is_refused(amendment, earlier, before, crossed, doubts, ambiguities, step)
     }
 
     {
       if doubts.objection(instruction, after) is some(problem) { fail problem }
-      after.apply(instruction, step)
+      after.apply(instruction, step, ambiguities.at(index))
       if crossed.targets.get(index) is some(problem) { fail problem }
     } catch problem {
       return (
         before,
         SetAside {
           problem,
-          concerns: concerns.of(amendment, crossed, doubts, before, step),
+          concerns: concerns.of(amendment, crossed, doubts, ambiguities, before, step),
           doubt: Frozen.of(Doubt.new(amendment, before, step)),
         },
       )
