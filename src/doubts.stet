@@ -2,10 +2,11 @@
 // provision's number to another, the provision is *in doubt*, with its subdivisions: their numbers
 // alone no longer say which is meant.
 import time { Date }
-import ./acts { Amendment, Draft, Instruction, Target }
+import ./acts { Amendment, Draft, Instruction, Passage, Target }
 import ./concerns { SetAside }
 import ./law { InDoubt, Law, Problem }
 import ./numbers { Number }
+import ./outlines { Outline, Words }
 import ./prospects { Prospects }
 import ./provisions { Id, Provision }
 import ./wording { Step }
@@ -22,7 +23,7 @@ pub type Doubt {
   written: List<Written> = [],
 }
 
-// A provision that it wrote out. That's a new one, unless it's the replacement for `id`.
+// A provision that it wrote out. That's a new one, unless it replaces or repeats `id`.
 data Written { draft: Draft, id: Id? = none }
 
 pub fn Doubt.new(amendment: Amendment, law: Law, turn: Step) -> Doubt {
@@ -37,16 +38,23 @@ pub fn Doubt.new(amendment: Amendment, law: Law, turn: Step) -> Doubt {
   })
 
   var followed = involved.map(provision => Prospects.of(provision))
-  for instruction in amendment.instructions {
+  var instructions = List<Instruction>()
+  for whole in amendment.instructions {
+    (instruction, repeats) = without_repeats(whole, law, involved, followed)
     var replaced = List<Id>()
     for at, provision in involved {
       if given.has(provision.number) and gives_away(instruction, provision.number, followed[at]) {
         doubt.numbers[provision.id] = provision.number
       }
 
+      if repeats.get(provision.id) is some(draft) {
+        followed[at] = Prospects.new(draft)
+        doubt.written.push(Written { draft, id: provision.id })
+        continue
+      }
+
       if not followed[at].are_reached_by(instruction) { continue }
-      if instruction is :replace(target, _) | :restate(target, _, _)
-          and followed[at].may_answer_to(target) {
+      if instruction is :replace(target, _) and followed[at].may_answer_to(target) {
         replaced.push(provision.id)
       }
 
@@ -57,23 +65,77 @@ pub fn Doubt.new(amendment: Amendment, law: Law, turn: Step) -> Doubt {
     }
 
     doubt.written.append(instruction.additions().map(draft => Written { draft }))
-    if instruction is :replace(_, passage) | :restate(_, passage, _) {
+    if instruction is :replace(_, passage) {
       doubt.written.push(Written {
         draft: passage.head,
         id: if replaced is [id] { id } else { none },
       })
     }
+
+    instructions.push(instruction)
   }
 
-  doubt.add_subdivisions(involved, amendment)
+  doubt.add_subdivisions(involved, instructions)
   doubt
+}
+
+// A restatement raises doubts as a replacement does, but for each line that *repeats* a
+// subdivision: it has its number and the same words, and no `was` is involved. This returns a
+// replacement with just the other lines, and the repeats. Any other instruction is returned as it
+// is.
+//
+// `followed` has what the amendment's earlier instructions would have made of each of `involved`.
+fn without_repeats(
+  instruction: Instruction,
+  law: Law,
+  involved: [Frozen<Provision>],
+  followed: [Prospects],
+) -> (Instruction, Map<Id, Draft>) {
+  :restate(target, passage, named) = instruction else return (instruction, Map())
+  sources = Set.of(named.map(was => was.target.number))
+  var in_place = Set<Id>()
+  for at, provision in involved {
+    if followed[at].numbers().has(provision.number) and not sources.has(provision.number) {
+      in_place.add(provision.id)
+    }
+  }
+
+  var standing = subdivisions_by_words(target, law, in_place)
+  var others = List<Draft>(), repeats = Map<Id, Draft>()
+  (outline, with_was) = (Outline.of_drafts(passage.drafts()), Set.of(named.map(was => was.at)))
+  for index, draft in passage.subdivisions {
+    edit alike = standing.get_or_insert((draft.number, outline.nodes[index + 1].words), [])
+    if not with_was.has(index + 1) and alike.pop() is some(id) {
+      repeats[id] = draft
+    } else {
+      others.push(draft)
+    }
+  }
+
+  (:replace(target, Passage { head: passage.head, subdivisions: others }), repeats)
+}
+
+// Returns those of `ids` that are in the target, by their number and words, with the first last.
+fn subdivisions_by_words(target: Target, law: Law, ids: Set<Id>) -> Map<(Number, Words), List<Id>> {
+  var found = Map<(Number, Words), List<Id>>()
+  for start in reverse candidates(target, law) {
+    family = law.provisions[start..law.end_of(start)]
+    outline = Outline.of_provisions(family)
+    for at, node in reverse outline.nodes {
+      if ids.has(family[at].id) {
+        found.get_or_insert((node.number, node.words), []).push(family[at].id)
+      }
+    }
+  }
+
+  found
 }
 
 // A section that's renumbered and then given its number back isn't in doubt, but it may bring back
 // another provision under a subdivision's number.
-fn Doubt.add_subdivisions(edit self, involved: [Frozen<Provision>], amendment: Amendment) {
+fn Doubt.add_subdivisions(edit self, involved: [Frozen<Provision>], instructions: [Instruction]) {
   var added = List<Prospects>()
-  for instruction in amendment.instructions {
+  for instruction in instructions {
     for edit each in added { each.apply(instruction) }
     added.append(instruction.additions().map(draft => Prospects.new(draft)))
   }
@@ -90,9 +152,7 @@ fn Doubt.add_subdivisions(edit self, involved: [Frozen<Provision>], amendment: A
 // True if the instruction would give the number to some provision other than `holder`.
 fn gives_away(instruction: Instruction, number: Number, holder: Prospects) -> Bool {
   if not instruction.gives_out(number) { return false }
-  if instruction is :insert(_, _) | :replace(_, _) | :restate(_, _, _) {
-    return instruction.new_numbers().has(number)
-  }
+  if instruction is :insert(_, _) | :replace(_, _) { return instruction.new_numbers().has(number) }
 
   changes = instruction.renumberings().filter(((target, to)) => target.number != to)
 

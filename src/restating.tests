@@ -312,3 +312,69 @@ test "one that's inserted for that reason is a late target for the words that it
   ])
   expect flagged(timeline, 2) == "2(2)(b) 2(2)(b) 2(2)(b)"
 }
+
+test "a set-aside restatement raises no doubt where it just repeats a subdivision" {
+  (later, applies) = each(
+    ("in 2(1) replace \"ten\" with \"six\"\nrepeal 2(2)(a)", true),
+    ("repeal 2(2)(b)", false),
+    (`repeal 2(2)(b) "ferries"`, false),
+    (`repeal 2(2)(b) "ferries."`, true),
+  )
+  timeline = quay_act([restatement("{with_yachts()}\nrepeal 9"), act(6, 2012, later)])
+  expect set_aside(timeline).has(5) and set_aside(timeline).has(6) != applies
+  expect applies or reasons(timeline)[1].contains("that number is in doubt: No. 5 ")
+}
+
+test "a repeat has the same words and its own number, and no was is involved" {
+  free = as_enacted().replace("Nothing is due", "No charge")
+  (failed, later, applies) = each(
+    ("restate 2 \"Duse\"\n{as_enacted()}", "2(1)", true),
+    ("restate 2\n{as_enacted().replace("ten", "twelve")}", "2(1)", false),
+    ("restate 2\n{saying(as_enacted(), "2(1)", "2(1)")}", "2(1)", false),
+    ("restate 2\n{as_enacted()}\nsection 2(3) was 2(1)\n Pay.", "2(1)", false),
+    ("renumber 2(1) as 3(1)\nrestate 2\n{as_enacted()}", "2(1)", false),
+    ("restate 2\n{with_half_fares()}", "2(2)(b)", true),
+    ("restate 2\n{free}", "2(2)(a)", false),
+    ("restate 2\n{free}", `2(2)(a) "lifeboats"`, true),
+  )
+  timeline = quay_act([act(5, 2010, "{failed}\nrepeal 9"), act(6, 2012, "repeal {later}")])
+  expect set_aside(timeline).has(6) != applies
+}
+
+test "it's flagged as a replacement is, and on what a was may have meant" {
+  family = "2 2(1) 2(2) 2(2)(a) 2(2)(b)"
+  failed = act(5, 2010, "{each("restate", "replace")} 2\n{with_yachts()}\nrepeal 9")
+  expect flagged(quay_act([failed]), 5) == family
+
+  former = quay_act([act(1, 2005, "renumber 2(2)(b) as 4(1)"), restatement(with_half_fares())])
+  expect flagged(former, 5) == family
+
+  late = quay_act([
+    restatement(saying(as_enacted(), "2(1)", "2(9)")),
+    act(6, 2012, "renumber 4 as 2(9)"),
+  ])
+  expect flagged(late, 5) == "{family} 4"
+}
+
+test "a paired subdivision keeps its warnings, and its doubt until it's itself renumbered" {
+  (subdivisions, later, applies) = each(
+    (as_enacted(), "2(2)(b)", false),
+    (as_enacted().replace("2(2)", "2(3)"), "2(3)(b)", false),
+    (with_yachts(), "2(2)(c)", true),
+  )
+  timeline = quay_act([
+    act(1, 2005, "renumber 2(2)(a) as 2(2)(b)\nrepeal 9"),
+    restatement(subdivisions),
+    act(6, 2012, "repeal {later}"),
+  ])
+  expect flagged(timeline, 1) == "2(2)(a) 2(2)(b)"
+  expect not set_aside(timeline).has(5) and set_aside(timeline).has(6) != applies
+}
+
+test "a was that's in doubt needs a quote" {
+  (was, applies) = each(("2(2)(b)", false), (`2(2)(b) "ferries"`, true))
+  expect set_aside(quay_act([
+    act(1, 2005, "renumber 2(2)(a) as 2(2)(b)\nrepeal 9"),
+    restatement(saying(with_licenses(), "2(2)(c)", was)),
+  ])).has(5) != applies
+}
