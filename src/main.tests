@@ -56,6 +56,10 @@ test "files can be named one by one, and the day is today unless it's given" {
 test "a file that can't be read or understood stops it, since the law would be incomplete" {
   (content, message) = each(
     ("amendment 11: A\nrepeal 4", "act/more.txt:2: expected a line such as “passed: 2001-04-30”"),
+    (
+      "amendment 11: A\npassed: 2010-01-01\neffective: 2010-01-01\nrestate 2\nsection 2(a) was 3",
+      "act/more.txt:5: “was” has to name a subdivision of 2",
+    ),
     ("statute", "act/more.txt:1: expected “:”"),
   )
   Fs.files["act/more.txt"] = copy content.bytes

@@ -4,6 +4,9 @@ import ./helpers { amendment, day, enacted, harbor_act, statute }
 import ./model { Sketches }
 import ./orders { timeline_of }
 import ./provisions { Provision }
+import ./restating {
+  as_enacted, quay_act, restatement, saying, with_half_fares, with_licenses, with_yachts,
+}
 import ./timeline { Timeline }
 import ./wording
 
@@ -649,4 +652,31 @@ test "both days' words can be read back from the screen" (
   for was in before.provisions.filter(each => each.id == provision.id and each.is_in_force) {
     expect read_back(desk.page(), "\{+", "+}").contains(heading_and_wording(was))
   }
+}
+
+// Returns the page for a provision in 2010, compared with the day before No. 5 restated section 2.
+fn restated_page(subdivisions: Str, number: Str) -> Text {
+  var desk = Desk.new(quay_act([restatement(subdivisions)]), "2010-01-01")
+  desk.press("c")
+  desk.press("g{number}\r")
+  desk.page()
+}
+
+test "a restatement's comparison marks just the words that changed" {
+  expect restated_page(as_enacted().replace("ten", "twelve"), "2")
+    == "2 Dues ↳ restated by No. 5 "
+      + "(1) A vessel pays [-ten-]\{+twelve+} crowns under 3. ↳ reworded by No. 5 "
+      + "(2) Nothing is due for: (a) lifeboats; or (b) ferries. "
+      + "History of 2 2000-01-01 Quay Act, as enacted "
+      + "2010-01-01 No. 5, Act 5: restated 2, reworded 2(1). Passed 2010-01-01."
+  expect restated_page(saying(with_licenses(), "2(2)(c)", "2(2)(b)"), "2(2)(c)")
+    .contains("(c) \{+licensed +}ferries. # This was section 2(2)(b).")
+}
+
+test "o follows a reference to the subdivision that a restatement renumbered" {
+  (subdivisions, number) = each((with_yachts(), "2(2)(c)"), (with_half_fares(), "2(3)"))
+  var desk = Desk.new(quay_act([restatement(subdivisions)]), "2020-01-01")
+  expect desk.page().contains("See 2(1), 2(2)(a) and 2(2)(b)[!].")
+  desk.press(shift_tab + "o")
+  expect desk.shows("Section {number}") and desk.page().contains("History of {number} ")
 }
