@@ -56,6 +56,8 @@
 - If an amendment renumbers a provision and then names or cites a subdivision by its new number, the
   subdivision's old number is the one that mustn't have changed hands. If the provision whose
   number it took over was named by a quote, the new number mustn't have either.
+- An amendment can go on to use a number that it gave out itself. But if that makes twins, and the
+  number changed hands, its quote still mustn't fit another holder.
 - A number changes hands when the number above it does, and even if it later comes back.
 - If a retroactive amendment swaps 2(a) and 2(b), and 2 has since become 7, then 7(a) has changed
   hands for the amendments that were passed before the swap was.

@@ -69,7 +69,7 @@ pub fn find(amendments: [Amendment], laws: [Law], set_asides: [SetAside?]) -> Cr
   claim every index, instruction in instructions {
     result.targets.has(index) == any target in instruction.targets() {
       (target.quote is none or result.redirected.has((index, target)))
-        and former_numbers(target.number, instructions[..index])
+        and numbers_behind(target, instructions[..index])
           .any(number => changes_hands(number, amendments, laws, set_asides))
     }
   }
@@ -90,8 +90,12 @@ pub fn find(amendments: [Amendment], laws: [Law], set_asides: [SetAside?]) -> Cr
     return crossings
   }
 
-  crossings.redirected =
-    passing.redirected(between.suspects(own.instructions), amendments, laws, set_asides)
+  crossings.redirected = passing.redirected(
+    between.suspects(own.instructions, laws[at], at + 1),
+    amendments,
+    laws,
+    set_asides,
+  )
   crossings.targets = between.crossed_targets(own.instructions, crossings.redirected)
   crossings.awaited = between.awaited_numbers(own.instructions)
   crossings.citations = Set.of(
@@ -237,12 +241,18 @@ fn Between.crosser_of(self, numbers: [Number]) -> Int? {
 }
 
 // Returns the crossed targets that have to be tried on the drafter's law, which is slow to build.
-fn Between.suspects(self, instructions: [Instruction]) -> Set<Mention> {
+// The amendment meets `law` at its turn, which is `step`.
+fn Between.suspects(self, instructions: [Instruction], law: Law, step: Step) -> Set<Mention> {
   var found = Set<Mention>()
   for index, instruction in instructions {
     for target in instruction.targets() {
-      numbers = former_numbers(target.number, instructions[..index])
+      numbers = numbers_behind(target, instructions[..index])
       if @crosser_of(numbers) is none { continue }
+      if former_numbers(target.number, instructions[..index]).is_empty()
+          and not is_left_shared(target.number, instructions[..index], law, step) {
+        continue
+      }
+
       if target.quote is not none
           or numbers != [target.number]
           or @undone.any(other => moves(other, target.number))
@@ -253,6 +263,16 @@ fn Between.suspects(self, instructions: [Instruction]) -> Set<Mention> {
   }
 
   found
+}
+
+// True if more than one provision has the number after these instructions.
+fn is_left_shared(number: Number, instructions: [Instruction], before: Law, step: Step) -> Bool {
+  var law = copy before
+  for instruction in instructions {
+    law.apply(instruction, step) catch _ {}
+  }
+
+  law.positions_of(number).size > 1
 }
 
 fn Between.awaited_numbers(self, instructions: [Instruction]) -> List<Number> {
@@ -277,7 +297,7 @@ fn Between.crossed_targets(
   claim every index in 0..instructions.size {
     result.has(index) == any target in instructions[index].targets() {
       (target.quote is none or redirected.has((index, target)))
-        and former_numbers(target.number, instructions[..index]).any(number => @crosses(number))
+        and numbers_behind(target, instructions[..index]).any(number => @crosses(number))
     }
   }
 
@@ -300,12 +320,12 @@ fn Between.crossed_target(
   require index < instructions.size
   claim (result is not none) == any target in instructions[index].targets() {
     (target.quote is none or redirected.has((index, target)))
-      and former_numbers(target.number, instructions[..index]).any(number => @crosses(number))
+      and numbers_behind(target, instructions[..index]).any(number => @crosses(number))
   }
 
   for target in reverse instructions[index].targets() {
     if target.quote is not none and not redirected.has((index, target)) { continue }
-    crosser = @crosser_of(former_numbers(target.number, instructions[..index])) else continue
+    crosser = @crosser_of(numbers_behind(target, instructions[..index])) else continue
     return :crossed(target, crosser)
   }
 
@@ -320,7 +340,20 @@ fn former_numbers(number: Number, instructions: [Instruction]) -> List<Number> {
   if not instructions.any(each => each.gives_out(number)) { return [number] }
   latest = instructions.last_where(each => assigns(each, number) or each.frees(number))
   if latest is some(instruction) and assigns(instruction, number) { return [] }
+  traced_back(number, instructions)
+}
 
+// The same for a target. Its quote may be of a twin of the provision that they gave its number to.
+fn numbers_behind(target: Target, instructions: [Instruction]) -> List<Number> {
+  numbers = former_numbers(target.number, instructions)
+  if numbers.is_empty() and target.quote is not none {
+    traced_back(target.number, instructions)
+  } else {
+    numbers
+  }
+}
+
+fn traced_back(number: Number, instructions: [Instruction]) -> List<Number> {
   var numbers: List<Number> = [number]
   for instruction in reverse instructions {
     if not numbers.any(each => instruction.gives_out(each) or instruction.frees(each)) { continue }

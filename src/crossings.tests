@@ -165,3 +165,12 @@ test "it's flagged on what did get the number, though an earlier swap is set asi
   dues = history.laws[4].provisions[0]
   expect "{dues.number}" == "4" and Flags.new(history, 4).among([dues.id]).has(1)
 }
+
+test "giving a number to a twin first doesn't let a quote that fits both of its holders settle it" {
+  (quote, applies) = each(("The owner", false), ("The owner shines", true), ("New", true))
+  history = Timeline.new(statute("section 1\n The owner pays\nsection 2\n The owner shines"), [
+    amendment(1, "2004-01-01", "2005-01-01", "renumber 1 as 2, 2 as 1"),
+    amendment(2, "2003-01-01", "2006-01-01", "insert 1\n New\nrepeal 1 \"{quote}\""),
+  ])
+  expect (ending(history) != "crossed") == applies
+}

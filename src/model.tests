@@ -281,6 +281,10 @@ fn traced(path: Address, done: [Order]) -> List<Address> {
     if order.takes_away(path) { break }
   }
 
+  traced_fully(path, done)
+}
+
+fn traced_fully(path: Address, done: [Order]) -> List<Address> {
   var paths: List<Address> = [path]
   for order in reverse done { paths = paths.flat_map(each => order.sources(each)) }
   paths
@@ -478,6 +482,14 @@ fn Model.after(self, act: Act, all: [Act]) -> Model {
         + possible.filter(item => item.is_named(target)).map(item => item.identity)
       is_settled = target.quote is not none and fitted.all(meant => draft.named(target) == [meant])
       if not is_settled and @is_crossed(target.path, act.orders[..place], act, all) {
+        fail Refused {}
+      }
+
+      // Spelling a number out says nothing of a twin that has it too.
+      if not is_settled
+          and draft.holders(target.path).size > 1
+          and traced_fully(target.path, act.orders[..place])
+            .any(each => @changes_hands(each, act, all)) {
         fail Refused {}
       }
 
