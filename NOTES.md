@@ -107,7 +107,7 @@
 - A paired subdivision's history says "renumbered", "retitled" or "reworded". If it keeps its label
   and its parent, it has only gone along with that parent, so a doubt of its own doesn't end.
 - A number that a restatement leaves with its provision hasn't changed hands even if the number above
-  it has. If two provisions had it and either loses it, it has.
+  it has. If two provisions have it, before or after, it has, so that a quote mustn't fit both.
 - A line of a set-aside restatement does raise a doubt if another line's `was` names that provision,
   or if an earlier instruction would have taken its number. The words are compared with those in force
   at the amendment's turn. A subdivision that raises no doubt still shares its parent's.

@@ -1,9 +1,10 @@
 // Checks for the harm that rule 10 is there to prevent, without looking at how it's worked out.
 // Each amendment is tried on the law that its drafter saw, to find what its numbers stood for.
 import ./acts { Target }
+import ./ambiguities { Ambiguities }
 import ./flags { Flags }
 import ./law { Law }
-import ./model { Sketches }
+import ./model { Restatings, Sketches }
 import ./numbers { Number }
 import ./orders { Act, Body, Name, Order, timeline_of }
 import ./provisions { Provision }
@@ -21,41 +22,75 @@ fn named(law: Law, target: Target) -> List<Origin> {
   law.provisions.filter(each => each.answers_to(target)).map(each => origin(each))
 }
 
-// Returns none if the amendments that the drafter knew of can't be applied by themselves.
-fn law_at_passing(history: Timeline, at: Size) -> Law? {
-  own = history.amendments[at]
-  var law = copy history.laws[0]
+// A restatement's line may pair in one version of the law, and be inserted in another. Whoever goes
+// on to name it means that line in both. So a replay also notes which lines each provision has
+// been, by their step, their instruction and their place in it.
+type Replay { law: Law, lines: Map<(Size, Size, Size), Origin> = Map() }
+
+// Applies one instruction of the amendment at `at`.
+fn Replay.apply(edit self, history: Timeline, at: Size, place: Size) {
+  instruction = history.amendments[at].instructions[place]
+  :restate(target, _, _) = instruction else return @law.apply(instruction, at + 1)
+  found = @law.provisions.find_where(each => each.answers_to(target))
+  ambiguities =
+    Ambiguities.new(history.amendments, history.laws[..at + 1], history.set_asides[..at])
+  @law.apply(instruction, at + 1, ambiguities.at(place))
+  start = found else panic("it was restated")
+  for line, provision in @law.provisions[start..@law.end_of(start)].filter(
+    each => each.is_in_force
+  ) {
+    if line > 0 { @lines[(at + 1, place, line)] = origin(provision) }
+  }
+}
+
+// Returns none if the chosen amendments can't be applied by themselves.
+fn Replay.new(history: Timeline, is_chosen: fn(Size) -> Bool) -> Replay? {
+  var replay = Replay { law: history.laws[0] }
   for index, other in history.amendments {
-    is_known = max(other.passed, other.effective) <= own.passed
-      and (index < at or other.effective > own.effective)
-    if not is_known or history.set_asides[index] is not none { continue }
-    for instruction in other.instructions {
-      law.apply(instruction, index + 1) catch _ { return none }
+    if not is_chosen(index) or history.set_asides[index] is not none { continue }
+    for place in 0..other.instructions.size {
+      replay.apply(history, index, place) catch _ { return none }
     }
   }
 
-  law
+  replay
+}
+
+fn Replay.is_same(self, mine: Origin, other: Replay, theirs: Origin) -> Bool {
+  mine == theirs or @lines.any((line, each) => each == mine and other.lines.get(line) == theirs)
+}
+
+// Replays the amendments that the drafter knew of.
+fn law_at_passing(history: Timeline, at: Size) -> Replay? {
+  own = history.amendments[at]
+  Replay.new(history, index => {
+    other = history.amendments[index]
+    max(other.passed, other.effective) <= own.passed
+      and (index < at or other.effective > own.effective)
+  })
 }
 
 fn expect_meaning_kept(history: Timeline, at: Size) {
   if history.set_asides[at] is not none { return }
   var seen = law_at_passing(history, at) else return
-  var actual = copy history.laws[at]
-  for instruction in history.amendments[at].instructions {
+  var actual = Replay.new(history, index => index < at) else panic("they were applied")
+  for place, instruction in history.amendments[at].instructions {
     for target in instruction.targets() {
-      if named(seen, target) is [meant] { expect named(actual, target) == [meant] }
+      if named(seen.law, target) is [meant] {
+        expect named(actual.law, target) is [found] and seen.is_same(meant, actual, found)
+      }
     }
 
-    seen.apply(instruction, at + 1) catch _ { return }
-    actual.apply(instruction, at + 1)
+    seen.apply(history, at, place) catch _ { return }
+    actual.apply(history, at, place)
   }
 
   for step in at + 1..=history.amendments.size {
     for reference in references.at_step(history, step) {
       :sound(id) = reference.verdict() else continue
       if reference.citation.written != at + 1 { continue }
-      if named(seen, Target { number: reference.citation.number }) is [meant] {
-        expect origin(history.latest(id)) == meant
+      if named(seen.law, Target { number: reference.citation.number }) is [meant] {
+        expect seen.is_same(meant, actual, origin(history.latest(id)))
       }
     }
   }
@@ -66,6 +101,14 @@ test "no instruction lands on, and no reference passes for, what its drafter did
 ) {
   history = timeline_of(sketches.filled_in())
   for at in 0..history.amendments.size { expect_meaning_kept(history, at) }
+}
+
+test "nor when the amendments keep restating one section" (restatings: Restatings) {
+  history = timeline_of(restatings.filled_in())
+  for at in 0..history.amendments.size {
+    expect_meaning_kept(history, at)
+    expect_flagged_where_meant(history, at)
+  }
 }
 
 fn name(path: [Int]) -> Name { Name { path } }
@@ -187,7 +230,7 @@ test "nor does such a drafter's citation pass for another provision" {
 // names whatever comes to answer to it.
 fn expect_flagged_where_meant(history: Timeline, at: Size) {
   if history.set_asides[at] is none { return }
-  var seen = law_at_passing(history, at) else return
+  var seen = law_at_passing(history, at)?.law else return
   var meant = List<Origin>()
   for target in history.amendments[at].instructions.flat_map(each => each.targets()) {
     if named(seen, target).is_empty() and named(history.laws[at], target).is_empty() {
@@ -200,7 +243,8 @@ fn expect_flagged_where_meant(history: Timeline, at: Size) {
       if named(seen, target) is [only] { meant.push(only) }
     }
 
-    seen = seen.after(instruction, at + 1) else break
+    // A set-aside restatement pairs nothing, and is flagged as a replacement is.
+    seen = seen.after(instruction.before_its_turn(), at + 1) else break
   }
 
   flags = Flags.new(history, history.amendments.size)

@@ -166,16 +166,19 @@ pub fn Law.positions_within(self, number: Number) -> List<Size> {
   positions
 }
 
-// True if a provision lost the number at `step`. One that nothing had goes by the one above it.
+// True if a provision lost the number at `step`, or is left sharing it, so that a quote may have
+// come to fit its twin. A number that nothing had goes by the one above it.
 pub fn Law.was_freed(self, number: Number, step: Step) -> Bool {
   require step > 0
-  claim if @provisions.any(each => each.lost_number(number, step)) {
+  claim if @provisions.any(each => each.lost_number(number, step))
+      or @provisions.count(each => each.holds(number)) > 1 {
     result
   } else if @provisions.any(each => each.number_at(step - 1) == number) {
     not result
   }
 
   if @provisions.any(each => each.lost_number(number, step)) { return true }
+  if @provisions.count(each => each.holds(number)) > 1 { return true }
   if @provisions.any(each => each.number_at(step - 1) == number) { return false }
   number.parent() is some(parent) and @was_freed(parent, step)
 }

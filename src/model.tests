@@ -4,8 +4,10 @@
 import ./edition { Edition }
 import ./helpers { day }
 import ./orders {
-  Act, Address, Body, Name, Order, Place, first_provisions, is_under, parent, timeline_of, written,
+  Act, Address, Body, Line, Name, Order, Place, Restatement, first_provisions, is_under, parent,
+  timeline_of, written,
 }
+import ./pairs { Row, pairs_of }
 import ./provisions { Id }
 import ./references { Verdict }
 import ./timeline { Timeline }
@@ -21,6 +23,8 @@ data Item {
   // One for the section of the number cited, and for each level down to that number itself. There
   // are none until the end of the act that writes the citation.
   ties: List<Tie> = [],
+  // What the citation was tied to, if this act has restated it with another number.
+  replaced_tie: Tie? = none,
   // The set-aside acts that were waiting for a number that it has been given.
   answers: Set<Int> = Set(),
   // Those acts, and the ones that a provision above it has answered.
@@ -40,6 +44,10 @@ type Model {
   // Each set-aside act's targets that lacked the word to replace.
   wordless: List<(Int, Address)> = [],
   applied: List<Act> = [],
+  // The numbers that provisions have lost to the restatements in this act, or are left sharing.
+  lost: Set<Address> = Set(),
+  // Those for each applied act, and the numbers that were in use before it.
+  outcomes: Map<Int, (Set<Address>, Set<Address>)> = Map(),
   // The year that each set-aside act was passed, and the provisions that it wrote out.
   failed: Map<Int, (Int, List<Item>)> = Map(),
   // Every number that a provision has had.
@@ -103,7 +111,10 @@ fn Model.ties_for(self, item: Item, act: Int, doubt: Tie?) -> List<Tie> {
 
 fn Model.tie_citations(edit self, act: Int, doubt: fn(Address) -> Tie?) {
   for at in 0..@items.size {
-    @items[at].ties = @ties_for(@items[at], act, doubt(@items[at].cites))
+    replaced = @items[at].replaced_tie.take()
+    is_correction = replaced is some(:to(_)) and replaced == @tie_to_holder(@items[at].cites)
+    @items[at].ties =
+      @ties_for(@items[at], act, if is_correction { none } else { doubt(@items[at].cites) })
   }
 }
 
@@ -152,6 +163,7 @@ fn Model.obey(edit self, order: Order) {
       @items.remove_range(start, end)
       @put(start, items)
     }
+    :restate(name, restatement) => @restate(name, restatement)
     :reword(name) => {
       (start, end) = @span(name)
       if @items[start..end].count(item => item.is_old) != 1 { fail Refused {} }
@@ -178,6 +190,60 @@ fn Model.obey(edit self, order: Order) {
   }
 }
 
+fn Line.item(self) -> Item {
+  Line { identity, path, heading, name, is_old, cites, .. } = self
+  Item { identity, path, heading, name, is_old, cites }
+}
+
+fn Item.row(self) -> Row { Row { path: @path, words: "{@heading}: {@words()}" } }
+
+fn parent_among(items: [Item], at: Int) -> Text? {
+  items[..at].last_where(item => item.path.size < items[at].path.size)?.identity
+}
+
+fn Model.restate(edit self, name: Name, restatement: Restatement) {
+  (start, end) = @span(name)
+  olds = copy @items[start..end]
+  var news = restatement.lines.map(line => line.item()), pairs: List<(Int, Int)> = [(0, 0)]
+  if not restatement.is_to_come {
+    var stated = List<(Int, Int)>()
+    for index, line in restatement.lines {
+      at = @span(line.was else continue).0 - start
+      if not 0 < at < olds.size or stated.any(pair => pair.0 == at) { fail Refused {} }
+      stated.push((at, index))
+    }
+
+    pairs = pairs_of(
+      olds.map(item => item.row()),
+      news.map(item => item.row()),
+      stated,
+      restatement.ambiguous,
+    )
+  }
+
+  for (a, b) in pairs.sorted_by(pair => pair.1) {
+    Item { identity, answers, late_flags, doubts, ties, replaced_tie, .. } = olds[a]
+    news[b] = Item { ..news[b], identity, answers, late_flags, doubts, ties, replaced_tie }
+    if news[b].cites != olds[a].cites {
+      news[b] = Item { ..news[b], ties: [], replaced_tie: ties.last() }
+    }
+
+    goes_along =
+      parent_among(olds, a) == parent_among(news, b) and olds[a].path.last() == news[b].path.last()
+    if olds[a].path != news[b].path and not goes_along { news[b].doubts.clear() }
+  }
+
+  @lost.extend(olds.filter(was => not news.any(item => item.stands_as(was))).map(was => was.path))
+  @items.remove_range(start, end)
+  @put(start, news)
+}
+
+// A restatement whose turn is still to come pairs nothing.
+fn Order.to_come(self) -> Order {
+  :restate(name, restatement) = self else return self
+  :restate(name, Restatement { ..restatement, is_to_come: true })
+}
+
 fn Model.move(edit self, name: Name, to: [Int], place: Place) {
   (start, end) = @span(name)
   if place.anchor(to) is some(anchor) and start <= @span(anchor).0 < end { fail Refused {} }
@@ -194,17 +260,31 @@ fn Model.move(edit self, name: Name, to: [Int], place: Place) {
 
 fn Order.takes_away(self, path: [Int]) -> Bool {
   match self {
-    :replace(name, _) => is_under(path, name.path) and path != name.path
+    :replace(name, _) | :restate(name, _) => is_under(path, name.path) and path != name.path
     :repeal(name) | :move(name, _, _) => is_under(path, name.path)
     :renumber(pairs) => pairs.any(pair => is_under(path, pair.0.path))
     :insert(_, _, _) | :reword(_) | :retitle(_, _) => false
   }
 }
 
+// For an act that has been applied.
+fn Model.took_away(self, act: Act, path: Address) -> Bool {
+  (lost, held) = @outcomes[act.number]
+  var nearest = copy path
+  while not nearest.is_empty() and not lost.has(nearest) and not held.has(nearest) {
+    nearest = parent(nearest)
+  }
+
+  act.orders.any(
+    order => order.takes_away(path) and (order is not :restate(_, _) or lost.has(nearest))
+  )
+}
+
 fn Order.gives_out(self, path: [Int]) -> Bool {
   match self {
     :insert(at, _, _) | :move(_, at, _) => is_under(path, at)
     :replace(name, body) => body.has_part and is_under(path, name.path + [1])
+    :restate(_, _) => @new_items().any(item => is_under(path, item.path))
     :renumber(pairs) => pairs.any(((name, label)) => is_under(path, parent(name.path) + [label]))
     :repeal(_) | :reword(_) | :retitle(_, _) => false
   }
@@ -218,18 +298,18 @@ fn known_acts_to_come(act: Act, all: [Act]) -> List<Act> {
 // or knew it as given out by an act that's still to come.
 fn Model.changes_hands(self, path: [Int], act: Act, all: [Act]) -> Bool {
   unknown = @applied.filter(other => not other.is_known_to(act))
-  unknown.any(other => other.orders.any(order => order.takes_away(path)))
+  unknown.any(other => @took_away(other, path))
     or known_acts_to_come(act, all).any(other => other.orders.any(order => order.gives_out(path)))
-    or was_taken_away_earlier(path, @applied, act)
+    or @was_taken_away_earlier(path, act)
 }
 
 // The same for a number that it had before the acts that the drafter did know of.
-fn was_taken_away_earlier(path: Address, applied: [Act], act: Act) -> Bool {
+fn Model.was_taken_away_earlier(self, path: Address, act: Act) -> Bool {
   var paths = Set.of([path])
-  for other in reverse applied {
+  for other in reverse @applied {
     if other.is_known_to(act) {
       paths = Set.of(paths.keys().flat_map(each => traced(each, other.orders)))
-    } else if paths.any(each => other.orders.any(order => order.takes_away(each))) {
+    } else if paths.any(each => @took_away(other, each)) {
       return true
     }
   }
@@ -265,6 +345,7 @@ fn Order.spells_out(self, path: [Int]) -> Bool {
   match self {
     :insert(at, _, body) => path == at or body.has_part and path == at + [1]
     :replace(name, body) => body.has_part and path == name.path + [1]
+    :restate(_, _) => @new_items().any(item => item.path == path)
     :move(_, to, _) => path == to
     :renumber(pairs) => not @takes_away(parent(path))
       and pairs.any(((name, label)) => path == parent(name.path) + [label])
@@ -314,6 +395,7 @@ fn statute_with(acts: [Act]) -> Model {
 fn Model.as_seen_by(self, act: Act, all: [Act]) -> List<Model> {
   known = @applied.filter(each => each.is_known_to(act))
   later = known_acts_to_come(act, all)
+    .map(other => Act { ..other, orders: other.orders.map(order => order.to_come()) })
   List.filled_by(later.size + 1, count => statute_with(known + later[..count]))
 }
 
@@ -354,7 +436,10 @@ fn Item.fates(self, order: Order) -> List<Item> {
     :replace(_, body) if @path == name.path => [
       Item { ..items_of(@path, body)[0], identity: @identity },
     ]
-    :replace(_, _) | :repeal(_) => []
+    :restate(_, restatement) if @path == name.path => [
+      Item { ..restatement.lines[0].item(), identity: @identity },
+    ]
+    :replace(_, _) | :restate(_, _) | :repeal(_) => []
     :retitle(_, heading) if @path == name.path => [Item { ..self, heading }]
     :reword(_) => [Item { ..self, is_old: false }]
     :move(_, to, _) => [Item { ..self, path: to + @path[name.path.size..] }]
@@ -368,7 +453,16 @@ fn Order.new_items(self) -> List<Item> {
   match self {
     :insert(at, _, body) => items_of(at, body)
     :replace(name, body) => items_of(name.path, body)[1..]
+    :restate(_, restatement) => restatement.lines[1..].map(line => line.item())
     else => []
+  }
+}
+
+fn Order.new_head(self) -> Item {
+  match self {
+    :replace(name, body) => items_of(name.path, body)[0]
+    :restate(_, restatement) => restatement.lines[0].item()
+    else => panic("it doesn't write its target out")
   }
 }
 
@@ -400,6 +494,7 @@ fn Order.gives_away(self, path: [Int], selves: [Item]) -> Bool {
   takers: List<Name> = match self {
     :insert(at, _, _) => return at == path
     :replace(name, body) => return body.has_part and name.path + [1] == path
+    :restate(_, _) => return @spells_out(path)
     :move(name, to, _) => if to == path { [name] } else { [] }
     :renumber(pairs) => {
       changes = pairs.filter(((name, label)) => name.path.last() != label)
@@ -415,24 +510,56 @@ fn Order.gives_away(self, path: [Int], selves: [Item]) -> Bool {
   takers.any(name => name.path != path and not selves.any(item => item.is_named(name)))
 }
 
+// Returns a set-aside order without the lines that repeat a subdivision, and those subdivisions.
+// `selves` is what every provision could have become by the time of this order.
+fn Model.split_repeats(self, order: Order, selves: [Item]) -> (Order, List<Item>) {
+  :restate(name, Restatement { lines, .. }) = order else return (order, [])
+  meant = if @named(name).is_empty() { Name { path: name.path } } else { name }
+  var standing = List<Item>(), is_inside = false
+  for item in @items {
+    if item.path.size <= name.path.size { is_inside = item.is_named(meant) }
+    if is_inside
+        and selves.any(each => each.stands_as(item))
+        and lines.all(line => line.was?.path != item.path) {
+      standing.push(item)
+    }
+  }
+
+  var others: List<Line> = [lines[0]], repeats = List<Item>()
+  for line in lines[1..] {
+    if line.was is none
+        and standing.find_where(item => item.row() == line.item().row()) is some(at) {
+      repeats.push(standing.remove(at))
+    } else {
+      others.push(line)
+    }
+  }
+
+  (:restate(name, Restatement { lines: others }), repeats)
+}
+
 fn Model.raise_doubts(edit self, act: Act) {
   var items = copy @items, written_out = List<Item>()
   var added = List<Item>(), taken = Set<Address>()
-  for order in act.orders {
+  for whole in act.orders {
+    (order, repeats) = @split_repeats(whole, items)
     for edit item in @items {
       selves = items.filter(each => each.identity == item.identity)
       if order.gives_away(item.path, selves) { item.doubts.add(act.number) }
     }
 
-    written_out.append(order.new_items())
-    if order is :replace(name, body) {
-      var head = items_of(name.path, body)[0]
+    written_out.append(order.new_items() + repeats)
+    if order is :replace(name, _) | :restate(name, _) {
+      var head = order.new_head()
       replaced = Set.of(items.filter(item => item.is_named(name)).map(item => item.identity))
       if replaced.keys() is [identity] { head.identity = identity }
       written_out.push(head)
     }
 
-    items = fates_of(items, order)
+    items = fates_of(
+      items.filter(item => repeats.all(each => each.identity != item.identity)),
+      order,
+    ) + repeats
     added = fates_of(added, order) + order.new_items()
     taken.extend(
       items.filter(item => not @items.any(was => was.stands_as(item))).map(item => item.path)
@@ -473,14 +600,32 @@ fn Model.leaves_in_doubt(self, path: [Int], act: Act) -> Bool {
   any at, item in @items { item.path == path and not @doubts_over(at, act).is_empty() }
 }
 
+// Returns the act's order at `place`, with the numbers that it couldn't use as targets. `draft` is
+// the statute as the earlier orders have left it.
+fn Model.with_ambiguous(self, draft: Model, place: Int, act: Act, all: [Act]) -> Order {
+  :restate(name, restatement) = act.orders[place] else return act.orders[place]
+  ambiguous = draft.items.map(item => item.path).filter(path => {
+    draft.holders(path).size > 1
+      or @is_crossed(path, act.orders[..place], act, all)
+      or draft.is_in_doubt(Name { path }, act)
+  })
+
+  :restate(name, Restatement { ..restatement, ambiguous })
+}
+
 fn Model.after(self, act: Act, all: [Act]) -> Model {
   var draft = copy self, views = @as_seen_by(act, all) + @since_passing(act)
   var possible = views[0].possibilities(known_acts_to_come(act, all)), arrived = List<Item>()
+  var done = List<Order>()
+
+  // What the act itself restates is known by its line, whatever that pairs with in each view.
+  var by_lines = copy self
   for place, order in act.orders {
     for target in order.targets() {
       fitted = views.flat_map(view => view.named(target))
         + possible.filter(item => item.is_named(target)).map(item => item.identity)
-      is_settled = target.quote is not none and fitted.all(meant => draft.named(target) == [meant])
+      is_settled =
+        target.quote is not none and fitted.all(meant => by_lines.named(target) == [meant])
       if not is_settled and @is_crossed(target.path, act.orders[..place], act, all) {
         fail Refused {}
       }
@@ -497,12 +642,14 @@ fn Model.after(self, act: Act, all: [Act]) -> Model {
     }
 
     for edit view in views {
-      view.obey(order) catch _ {}
+      view.obey(order.to_come()) catch _ {}
     }
 
+    by_lines.obey(order.to_come())
     possible = fates_of(possible, order)
     before = copy draft.items
-    draft.obey(order)
+    done.push(@with_ambiguous(draft, place, act, all))
+    draft.obey(done[place])
     draft.note_arrivals(before)
     newly = draft.items.filter(item => not before.any(was => was.stands_as(item)))
     draft.note_words(newly)
@@ -522,7 +669,10 @@ fn Model.after(self, act: Act, all: [Act]) -> Model {
   })
 
   draft.spread_late_flags()
-  draft.applied.push(act)
+  draft.lost.extend(draft.items.map(item => item.path).filter(path => draft.holders(path).size > 1))
+  draft.applied.push(Act { ..act, orders: done })
+  draft.outcomes[act.number] =
+    (replace(edit draft.lost, Set()), Set.of(@items.map(item => item.path)))
   draft
 }
 
@@ -619,7 +769,18 @@ type Lead = Int where -3 <= it <= 3
 type Strokes = List<Stroke> where 1 <= it.size <= 4
 type Stray = List<Label> where 1 <= it.size <= 3
 
-type Kind = insert | replace | reword | retitle | repeal | renumber | renumber_two | swap | move
+type Kind =
+  | insert
+  | replace
+  | restate
+  | reword
+  | retitle
+  | repeal
+  | renumber
+  | renumber_two
+  | swap
+  | move
+
 type Side = last | under | inside | after | before
 
 type Quoting =
@@ -641,7 +802,12 @@ data Stroke {
   label: Label,
   cites: Aim,
   has_part: Bool,
+  edits: Edits,
 }
+
+// A restatement starts from the provision as it stands, and makes these changes to its lines.
+type Edits = List<(Edit, Pick)> where it.size <= 3
+type Edit = rename | recite | drop | relabel | repeat | add | say_was | hoist
 
 data Aim { pick: Pick, stray: Stray, quoting: Quoting }
 type Pick = Int where 0 <= it <= 23
@@ -665,6 +831,58 @@ fn Model.aim(self, aim: Aim, done: [Order] = []) -> Name {
   Name { path: item.path, quote }
 }
 
+fn Model.restatement_for(self, stroke: Stroke, subject: Name, body: Body) -> Order {
+  // Most provisions have no subdivisions, so it often takes the whole section.
+  is_whole = stroke.has_part and subject.path.size > 1
+  name = if is_whole { Name { path: [subject.path[0]] } } else { subject }
+  (start, end) = @span(name) catch _ { (0, 0) }
+  items = if start == end { items_of(name.path, body) } else { copy @items[start..end] }
+  var lines = items.map(item => Line {
+    identity: "",
+    path: item.path,
+    heading: item.heading,
+    name: item.name,
+    is_old: item.is_old,
+    cites: item.cites,
+  })
+
+  for (change, pick) in stroke.edits {
+    source = items[max(stroke.other.pick % items.size, min(1, items.size - 1))]
+    quote: Text? = if stroke.other.quoting is :heading | :two_words { source.heading } else { none }
+    was: Name? = if source.path == name.path { none } else { Name { path: source.path, quote } }
+    edit_lines(edit lines, change, (pick + 1) % lines.size, stroke.label, body, was)
+  }
+
+  for at in 0..lines.size { lines[at].identity = "{body.name}r{at}" }
+  :restate(name, Restatement { lines })
+}
+
+fn edit_lines(edit lines: List<Line>, change: Edit, at: Int, label: Int, body: Body, was: Name?) {
+  line = copy lines[at]
+  end = at
+    + 1
+    + (lines[at + 1..].find_where(each => each.path.size <= line.path.size)
+      else lines.size - at - 1)
+  match change {
+    :rename => lines[at].name = body.name
+    :recite => lines[at].cites = body.cites
+    :add =>
+      lines.insert(end, Line { ..line, path: line.path + [label], name: body.name, was: none })
+    _ if at == 0 => {}
+    :drop => lines.remove_range(at, end)
+    :relabel => for edit each in lines[at..end] { each.path[line.path.size - 1] = label }
+    :repeat => lines.insert(end, Line { ..line, path: parent(line.path) + [label] })
+    :say_was => lines[at].was = was
+    :hoist => {
+      lines[at].was = Name { path: line.path }
+      to = lines[0].path + [label]
+      moved = lines[at..end].map(each => Line { ..each, path: to + each.path[line.path.size..] })
+      lines.remove_range(at, end)
+      lines.append(moved)
+    }
+  }
+}
+
 fn Model.order_for(self, stroke: Stroke, name: Str, done: [Order]) -> Order {
   (subject, other) = (@aim(stroke.subject, done), @aim(stroke.other, done))
   body = Body { name, cites: @aim(stroke.cites, done).path, has_part: stroke.has_part }
@@ -681,6 +899,7 @@ fn Model.order_for(self, stroke: Stroke, name: Str, done: [Order]) -> Order {
   match stroke.kind {
     :insert => :insert(to, place, body)
     :replace => :replace(subject, body)
+    :restate => @restatement_for(stroke, subject, body)
     :reword => :reword(subject)
     :retitle => :retitle(subject, "On {name}")
     :repeal => :repeal(subject)
@@ -768,6 +987,41 @@ test "the text, the set-aside amendments and the flagged references match the mo
   sketches: Sketches,
 ) {
   expect_same_as_model(sketches.filled_in())
+}
+
+// Most sketched acts are set aside, and few meet a restatement. These acts are short, about half
+// of their orders are restatements, and they aim at section 1 and its subdivisions.
+pub data Restatings { acts: [Sketch; 4] }
+
+pub fn Restatings.filled_in(self) -> List<Act> {
+  var acts: List<Sketch> = copy @acts[..]
+  for edit act in acts {
+    var strokes: List<Stroke> =
+      copy act.strokes.first_items(if act.strokes.size == 2 { 2 } else { 1 })
+    for edit stroke in strokes {
+      if stroke.has_part { stroke.kind = :restate }
+      stroke.subject = stroke.subject.narrowed()
+      stroke.other = stroke.other.narrowed()
+      stroke.cites = stroke.cites.narrowed()
+    }
+
+    act.strokes = strokes
+  }
+
+  Sketches { acts, has_leads: true }.filled_in()
+}
+
+fn Aim.narrowed(self) -> Aim {
+  quoting = if @quoting is :half_a_word | :all_words { Quoting.nothing } else { @quoting }
+  Aim { ..self, pick: @pick % 5, quoting }
+}
+
+test "so they do, with the late flags, when the amendments keep restating one section" (
+  restatings: Restatings,
+) {
+  acts = restatings.filled_in()
+  expect_same_as_model(acts)
+  expect_same_late_flags(acts)
 }
 
 // The statute cites 4 and 2(1), which nothing has yet.

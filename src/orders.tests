@@ -14,9 +14,24 @@ pub type Place = after(Name) | before(Name) | inside(Name) | unsaid
 // New wording. With `has_part` it has a subdivision (1), which cites the same number.
 pub data Body { name: Text, cites: Address, has_part: Bool = false }
 
+// One provision in a restatement. It has this `identity` if it pairs with none.
+pub data Line {
+  identity: Text,
+  path: Address,
+  heading: Text,
+  name: Text,
+  is_old: Bool = true,
+  cites: Address,
+  was: Name? = none,
+}
+
+// The first line is the target's. The model fills in `ambiguous` at the act's turn.
+pub data Restatement { lines: List<Line>, ambiguous: List<Address> = [], is_to_come: Bool = false }
+
 pub type Order =
   | insert(Address, Place, Body)
   | replace(Name, Body)
+  | restate(Name, Restatement)
   | reword(Name)
   | retitle(Name, heading: Text)
   | repeal(Name)
@@ -47,6 +62,7 @@ pub fn Order.targets(self) -> List<Name> {
   match self {
     :insert(at, place, _) => if place.anchor(at) is some(anchor) { [anchor] } else { [] }
     :replace(name, _) | :reword(name) | :retitle(name, _) | :repeal(name) => [name]
+    :restate(name, restatement) => [name] + restatement.lines.filter_map(line => line.was)
     :renumber(pairs) => pairs.map(pair => pair.0)
     :move(name, to, place) => if place.anchor(to) is some(anchor) { [name, anchor] } else { [name] }
   }
@@ -72,10 +88,18 @@ fn Body.text(self, path: [Int]) -> Text {
   "{text}\nsection {written(path)}(1): Of {@name}p\n The {@name}p old [{written(@cites)}]"
 }
 
+// Returns all that follows its number.
+fn Line.text(self) -> Text {
+  was = if @was is some(name) { " was {name.text()}" } else { "" }
+  "{was}: {@heading}\n The {@name} {if @is_old { "old" } else { "new" }} [{written(@cites)}]"
+}
+
 fn Order.text(self) -> Text {
   match self {
     :insert(at, place, body) => "insert {written(at)}{place.text()}{body.text(at)}"
     :replace(name, body) => "replace {name.text()}{body.text(name.path)}"
+    :restate(name, Restatement { lines, .. }) => "restate {name.text()}{lines[0].text()}"
+      + lines[1..].map(line => "\nsection {written(line.path)}{line.text()}").join("")
     :reword(name) => "in {name.text()} replace \"old\" with \"new\""
     :retitle(name, heading) => "retitle {name.text()}: {heading}"
     :repeal(name) => "repeal {name.text()}"

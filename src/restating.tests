@@ -229,7 +229,16 @@ test "under a number that changed hands, just one that stayed with its provision
   expect set_aside(timeline).is_empty() == applies
 }
 
-test "the same goes for a retroactive restatement, though its section has since been renumbered" {
+test "a quote doesn't pass to a twin that takes over a subdivision's words" {
+  twins = "{dues}\nsection 2(2)(b) was 2(2)(b)\n WORDS\nsection 2(2)(b)\n OTHERS"
+  (words, others, applies) = each(("tugs.", "ferries.", false), ("ferries.", "tugs.", true))
+  expect set_aside(quay_act([
+    restatement(twins.replace("WORDS", words).replace("OTHERS", others)),
+    act(6, 2011, `repeal 2(2)(b) "ferries"`, passed: 2009),
+  ])).is_empty() == applies
+}
+
+test "a retroactive restatement crosses just what it moved, though its section has since been renumbered" {
   (number, applies) = each(("7(2)(a)", true), ("7(2)(b)", false))
   expect set_aside(quay_act([
     restatement(with_yachts(), passed: 2015),
