@@ -5,7 +5,7 @@ import ./concerns { SetAside }
 import ./crossings
 import ./doubts { Doubts }
 import ./law { Law }
-import ./numbers { Number }
+import ./numbers { Number, repeated }
 
 // Those numbers, for each restatement in one amendment, by the position of the instruction.
 pub data Ambiguities { numbers: Map<Size, Set<Number>> = Map() }
@@ -39,13 +39,4 @@ pub fn Ambiguities.new(
   }
 
   found
-}
-
-fn repeated(numbers: [Number]) -> List<Number> {
-  var seen = Set<Number>(), again = List<Number>()
-  for number in numbers {
-    if not seen.add(number) { again.push(number) }
-  }
-
-  again
 }

@@ -28,9 +28,9 @@ pub fn Crossings.meant(self) -> List<Origin> { @redirected.values().flat_map(ori
 
 // True if the amendment took the number away when it was applied at `step`, which left the law as
 // `after`. A restatement doesn't take one that stays with its provision.
-fn freed(amendment: Amendment, number: Number, after: Law, step: Step) -> Bool {
-  step > 0 and amendment.instructions.any(each => {
-    each.frees(number) and (each is not :restate(_, _, _) or after.was_freed(number, step))
+pub fn freed(amendment: Amendment, number: Number, after: Law, step: Step) -> Bool {
+  amendment.instructions.any(each => {
+    each.frees(number) and (each is not :restate(_, _, _) or after.handovers.free(number, step))
   })
 }
 

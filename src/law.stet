@@ -1,5 +1,6 @@
 // The statute as it stands at one step, and what each instruction does to it.
 import ./acts { Draft, Instruction, Passage, Phrase, Place, Statute, Target, Was }
+import ./handovers { Handovers, Holding }
 import ./numbers { Number }
 import ./provisions { Id, Mark, Provision }
 import ./restating { Fate, Plan }
@@ -7,7 +8,11 @@ import ./wording { Step, Token, Wording }
 
 // Provisions are in reading order, with subdivisions after their parent. One that's repealed stays
 // in its place, with no wording. Each is Frozen so that the steps can share it.
-pub type Law { pub readonly provisions: List<Frozen<Provision>> }
+pub type Law {
+  pub readonly provisions: List<Frozen<Provision>>,
+  // For the last step that had a restatement.
+  pub readonly handovers: Frozen<Handovers>,
+}
   // The ids count up from 0 and none is shared, so a law that's no smaller has lost no provision.
   claim every id: Id {
     @provisions.count(each => each.id == id) == if id.value < @provisions.size { 1 } else { 0 }
@@ -38,7 +43,9 @@ pub data InDoubt {
   suggestions: List<Target>,
 }
 
-pub fn Law.empty() -> Law { Law { provisions: [] } }
+pub fn Law.empty() -> Law {
+  Law { provisions: [], handovers: Frozen.of(Handovers.new()) }
+}
 
 pub fn Law.enacted(statute: Statute) -> Law {
   claim result.is_as_of(0)
@@ -166,21 +173,9 @@ pub fn Law.positions_within(self, number: Number) -> List<Size> {
   positions
 }
 
-// True if a provision lost the number at `step`, or is left sharing it, so that a quote may have
-// come to fit its twin. A number that nothing had goes by the one above it.
-pub fn Law.was_freed(self, number: Number, step: Step) -> Bool {
-  require step > 0
-  claim if @provisions.any(each => each.lost_number(number, step))
-      or @provisions.count(each => each.holds(number)) > 1 {
-    result
-  } else if @provisions.any(each => each.number_at(step - 1) == number) {
-    not result
-  }
-
-  if @provisions.any(each => each.lost_number(number, step)) { return true }
-  if @provisions.count(each => each.holds(number)) > 1 { return true }
-  if @provisions.any(each => each.number_at(step - 1) == number) { return false }
-  number.parent() is some(parent) and @was_freed(parent, step)
+fn Law.holdings_within(self, number: Number) -> List<Holding> {
+  @positions_within(number)
+    .map(at => Holding { id: @provisions[at].id, number: @provisions[at].number })
 }
 
 pub spec fn Law.has_just_one(self, target: Target) -> Bool {
@@ -362,6 +357,7 @@ fn Law.restate(
   end = @end_of(at)
   positions = @find_named(target, named)
   stated = List.filled_by(named.size, i => (Size(positions[i] - at), named[i].at))
+  before = @holdings_within(target.number)
   plan = Plan.new(@provisions[at..end], passage, stated, ambiguous)
   @provisions[at].edit_value(provision => provision.restate(passage.head, step))
   for (offset, fate) in plan.fates {
@@ -372,6 +368,8 @@ fn Law.restate(
 
   @add(end, plan.inserted, step)
   @arrange(at, plan.order)
+  after = @holdings_within(target.number)
+  @handovers.edit_value(record => record.note(before, after, step))
 }
 
 fn Law.give_fate(edit self, at: Size, fate: Fate, step: Step) {

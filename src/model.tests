@@ -46,7 +46,9 @@ type Model {
   applied: List<Act> = [],
   // The numbers that provisions have lost to the restatements in this act, or are left sharing.
   lost: Set<Address> = Set(),
-  // Those for each applied act, and the numbers that were in use before it.
+  // The numbers that were in use under those restatements' targets.
+  held: Set<Address> = Set(),
+  // Both of those, for each applied act.
   outcomes: Map<Int, (Set<Address>, Set<Address>)> = Map(),
   // The year that each set-aside act was passed, and the provisions that it wrote out.
   failed: Map<Int, (Int, List<Item>)> = Map(),
@@ -234,8 +236,14 @@ fn Model.restate(edit self, name: Name, restatement: Restatement) {
   }
 
   @lost.extend(olds.filter(was => not news.any(item => item.stands_as(was))).map(was => was.path))
+  @held.extend(@paths_under(name.path))
   @items.remove_range(start, end)
   @put(start, news)
+  @lost.extend(@paths_under(name.path).filter(path => @holders(path).size > 1))
+}
+
+fn Model.paths_under(self, outer: [Int]) -> List<Address> {
+  @items.map(item => item.path).filter(path => is_under(path, outer))
 }
 
 // A restatement whose turn is still to come pairs nothing.
@@ -669,10 +677,8 @@ fn Model.after(self, act: Act, all: [Act]) -> Model {
   })
 
   draft.spread_late_flags()
-  draft.lost.extend(draft.items.map(item => item.path).filter(path => draft.holders(path).size > 1))
   draft.applied.push(Act { ..act, orders: done })
-  draft.outcomes[act.number] =
-    (replace(edit draft.lost, Set()), Set.of(@items.map(item => item.path)))
+  draft.outcomes[act.number] = (replace(edit draft.lost, Set()), replace(edit draft.held, Set()))
   draft
 }
 

@@ -58,3 +58,13 @@ pub fn Number.relabeled(self, other: Number) -> Number {
 
 // Returns the number that a subdivision with this label has under `parent`.
 pub fn Number.under(self, parent: Number) -> Number { Number { text: parent.text + @label() } }
+
+// Returns those that occur more than once.
+pub fn repeated(numbers: [Number]) -> List<Number> {
+  var seen = Set<Number>(), again = List<Number>()
+  for number in numbers {
+    if not seen.add(number) { again.push(number) }
+  }
+
+  again
+}

@@ -93,17 +93,6 @@ pub fn Provision.number_at(self, step: Step) -> Number? {
   if mark.change is :repealed { none } else { mark.number }
 }
 
-// True if it was repealed or renumbered at `step`, when it had this number.
-pub fn Provision.lost_number(self, number: Number, step: Step) -> Bool {
-  @history.any(
-    mark => mark.step == step and match mark.change {
-      :repealed => mark.number == number
-      :renumbered(from) => from == number
-      else => false
-    }
-  )
-}
-
 // True if its history is in order, and it has nothing from after `step`.
 pub spec fn Provision.is_as_of(self, step: Int) -> Bool {
   (every splice in @splices { splice.step <= step }) and every j, mark in @history {

@@ -1,5 +1,6 @@
 // The words in which a clerk is told what's wrong.
 import ./acts { Target }
+import ./crossings
 import ./edition { Edition }
 import ./history
 import ./law { InDoubt, Problem }
@@ -48,7 +49,7 @@ fn about_crossing(timeline: Timeline, target: Target, other: Int) -> Text {
 fn only_restated(timeline: Timeline, number: Number, step: Step) -> Bool {
   timeline.maker_of(step).instructions.any(each => each is :restate(_, _, _) and each.frees(number))
     and not timeline.laws[step - 1].positions_of(number).is_empty()
-    and not timeline.laws[step].was_freed(number, step)
+    and not crossings.freed(timeline.maker_of(step), number, timeline.laws[step], step)
 }
 
 fn about_doubt(found: InDoubt) -> Text {

@@ -1,0 +1,29 @@
+// Which numbers one amendment's restatements took from their provisions, and which they left.
+import ./numbers { Number }
+import ./provisions { Id }
+import ./wording { Step }
+
+pub data Holding { id: Id, number: Number }
+
+pub type Handovers { step: Step = 0, freed: Set<Number> = Set(), held: Set<Number> = Set() }
+
+pub fn Handovers.new() -> Handovers { Handovers {} }
+
+// Notes what's in force under a restatement's target, before it and after. It forgets earlier
+// steps.
+pub fn Handovers.note(edit self, before: [Holding], after: [Holding], step: Step) {
+  if @step != step { self = Handovers { step } }
+  kept = Set.of(after)
+  @held.extend(before.map(each => each.number))
+  @freed.extend(before.filter(each => not kept.has(each)).map(each => each.number))
+
+  // A number that's left shared counts too, since a quote may have come to fit the twin.
+  @freed.extend(numbers.repeated(after.map(each => each.number)))
+}
+
+// A number that nothing had goes by the one above it.
+pub fn Handovers.free(self, number: Number, step: Step) -> Bool {
+  if @step != step { return false }
+  if @freed.has(number) { return true }
+  not @held.has(number) and number.parent() is some(parent) and @free(parent, step)
+}
