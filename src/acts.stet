@@ -35,6 +35,10 @@ pub fn Passage.drafts(self) -> List<Draft> { [@head] + @subdivisions }
 // A restatement's subdivision is the one that `target` names. `at` is its position in `drafts()`.
 pub data Was { at: Size, target: Target }
 
+// No list can be longer than 2^48. This shows the prover that `subjects` has room for the target
+// too.
+pub type WasList = List<Was> where it.size < 1 << 48
+
 pub type Phrase = Wording where not it.is_empty()
 
 // What a restatement keeps depends on the law that it meets. The methods here don't see that, so
@@ -42,7 +46,7 @@ pub type Phrase = Wording where not it.is_empty()
 pub type Instruction =
   | insert(Passage, Place)
   | replace(Target, Passage)
-  | restate(Target, Passage, List<Was>)
+  | restate(Target, Passage, WasList)
   | reword(Target, before: Phrase, after: Wording)
   | retitle(Target, heading: Text)
   | repeal(Target)

@@ -338,8 +338,8 @@ fn former_numbers(number: Number, instructions: [Instruction]) -> List<Number> {
   claim if not instructions.any(each => each.gives_out(number)) { result == [number] }
 
   if not instructions.any(each => each.gives_out(number)) { return [number] }
-  latest = instructions.last_where(each => assigns(each, number) or each.frees(number))
-  if latest is some(instruction) and assigns(instruction, number) { return [] }
+  latest = instructions.find_last_where(each => assigns(each, number) or each.frees(number))
+  if latest is some(at) and assigns(instructions[at], number) { return [] }
   traced_back(number, instructions)
 }
 

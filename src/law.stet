@@ -376,12 +376,17 @@ fn Law.give_fate(edit self, at: Size, fate: Fate, step: Step) {
   claim @follows(old self, step)
 
   match fate {
-    :paired(pair) => @provisions[at].edit_value(provision => {
-      provision.conform_to(pair.draft, step)
-      for (from, to) in pair.departures { provision.lose_subdivision(from, to, step) }
-      if pair.is_rearranged { provision.note_restatement(step) }
-      if pair.is_renumbered_itself { provision.note_own_renumbering(step) }
-    })
+    :paired(pair) => {
+      @conform(at, pair.draft, step)
+      for (from, to) in pair.departures {
+        invariant @follows(old self, step)
+
+        @lose_subdivision(at, from, to, step)
+      }
+
+      if pair.is_rearranged { @note_restatement(at, step) }
+      if pair.is_renumbered_itself { @note_own_renumbering(at, step) }
+    }
     :repealed(number) => {
       @repeal(at, at + 1, step)
       @give_number(at, number, step)
@@ -529,4 +534,16 @@ fn Law.note_own_renumbering(edit self, at: Size, step: Step) {
   claim @follows(old self, step)
 
   @provisions[at].edit_value(provision => provision.note_own_renumbering(step))
+}
+
+fn Law.conform(edit self, at: Size, draft: Draft, step: Step) {
+  claim @follows(old self, step)
+
+  @provisions[at].edit_value(provision => provision.conform_to(draft, step))
+}
+
+fn Law.note_restatement(edit self, at: Size, step: Step) {
+  claim @follows(old self, step)
+
+  @provisions[at].edit_value(provision => provision.note_restatement(step))
 }

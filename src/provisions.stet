@@ -123,6 +123,17 @@ pub fn Provision.restate(edit self, draft: Draft, step: Step) {
 pub fn Provision.conform_to(edit self, draft: Draft, step: Step) {
   require @is_in_force
 
+  // It's the same provision, and reads as it's written.
+  claim @id == old @id and @is_in_force
+  claim @number == draft.number and @heading == draft.heading and @wording == draft.wording
+
+  // If it's written as it stood, neither its history nor its citations' ties are touched.
+  claim if old @number == draft.number
+      and old @heading == draft.heading
+      and old @wording == draft.wording {
+    identical(self, old self)
+  }
+
   if @number != draft.number { @renumber(draft.number, step) }
   if @heading != draft.heading { @retitle(draft.heading, step) }
   if @wording != draft.wording {
@@ -142,7 +153,7 @@ fn Provision.replace_all_words(edit self, words: Wording, step: Step) {
 }
 
 pub fn Provision.note_restatement(edit self, step: Step) {
-  proved require @is_in_force
+  require @is_in_force
 
   @history.push(Mark { step, change: :restated, number: @number })
 }
