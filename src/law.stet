@@ -378,11 +378,7 @@ fn Law.give_fate(edit self, at: Size, fate: Fate, step: Step) {
   match fate {
     :paired(pair) => {
       @conform(at, pair.draft, step)
-      for (from, to) in pair.departures {
-        invariant @follows(old self, step)
-
-        @lose_subdivision(at, from, to, step)
-      }
+      for (from, to) in pair.departures { @lose_subdivision(at, from, to, step) }
 
       if pair.is_rearranged { @note_restatement(at, step) }
       if pair.is_renumbered_itself { @note_own_renumbering(at, step) }

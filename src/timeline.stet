@@ -217,7 +217,6 @@ fn take_turn(
   for index, instruction in amendment.instructions {
     invariant carried_out(before, amendment.instructions[..index], ambiguities, step) is some(law)
       and identical(after, law)
-    invariant after.follows(before, step)
     invariant every earlier in 0..index {
       not is_refused(amendment, earlier, before, crossed, doubts, ambiguities, step)
     }

@@ -44,6 +44,8 @@ proof fn arrival_is_noted(
   history_is_true(timeline, later, last, id, number)
   history_is_true(timeline, turn, last, id, number)
   prove not timeline.laws[turn].gives(id, number)
+
+  // A provision can only have come by the number through a mark in its history.
   prove every each in timeline.laws[last].provisions {
     if each.number_at(later) == number and each.number_at(turn) != number {
       any mark in each.history { mark.number == number and turn < mark.step <= step }
