@@ -11,6 +11,9 @@
   comparison, but it gets a `↳` entry, or its history would miss the amendment. That says "moved out"
   if `was` takes a subdivision from it, as for a move, and "restated" if its subdivisions change
   places and keep their numbers.
+- **Should a number change hands when `insert` or `renumber` gives it a twin?** It doesn't. So if 1
+  is reworded and a second 1 is inserted with its old words, a delayed amendment that quotes those
+  words lands on the twin. That strains rule 12. It can't happen with a twin that `restate` makes.
 
 ## Rules that must always hold
 1. The text that I see for a day has every amendment that had taken effect by then and wasn't set
