@@ -1,19 +1,12 @@
 # Notes
 
 ## Open questions about the spec
-- **Has a number changed hands if a restatement is the first to use it?** No, just as with `insert`
-  and `renumber`, unless the number above it has. So an amendment that's passed before a restatement
-  adds 2(2)(d), and takes effect after it, can name 2(2)(d). After `replace` it couldn't.
-- **Is a line of a set-aside restatement "another provision" when a quote is tried on it?** Yes, as
-  with `replace`, even if it has `was` or would have paired. The exception is a line that raises no
-  doubt. So if "ferries." would have gone from (b) to (c), `2(2)(b) "ferries"` settles nothing.
-- **Is a subdivision "unchanged" if only what's under it is rearranged?** It has no mark in a
-  comparison, but it gets a `↳` entry, or its history would miss the amendment. That says "moved out"
-  if `was` takes a subdivision from it, as for a move, and "restated" if its subdivisions change
-  places and keep their numbers.
-- **Should a number change hands when `insert` or `renumber` gives it a twin?** It doesn't. So if 1
-  is reworded and a second 1 is inserted with its old words, a delayed amendment that quotes those
-  words lands on the twin. That strains rule 12. It can't happen with a twin that `restate` makes.
+- **Should `h` hide a repeal that's being compared?** It doesn't, since rule 6 outranks it. While
+  changes are shown, a provision that was in force on the earlier day keeps its row and its place on
+  the page, and so do those above it. Other repealed ones are hidden.
+- **Should `h` hide a repealed provision that a set-aside amendment is flagged on?** It does, but the
+  warning stays on the pages above it, by rule 4. If the amendment concerns only sections that are
+  hidden whole, the tree has no `!` for it. It's still counted at the top, and `a` leads to its page.
 
 ## Rules that must always hold
 1. The text that I see for a day has every amendment that had taken effect by then and wasn't set
@@ -35,13 +28,17 @@
     The amendment is set aside unless it quotes its target in words that tell the two provisions
     apart, and a citation of that number that it ties afresh is flagged.
 11. Whether an amendment applies never depends on straight or curly apostrophes.
-12. A quote that fits both holders of a number never settles it.
+12. A quote that fits both holders of a number never settles it. README.md has a known fault here,
+    whose mending the owner will ask for separately.
 13. Where a provision is in doubt, its number alone never settles a target or a fresh citation.
 14. A restatement that applies leaves in force the same numbers, headings and wording, in the same
     order, as `replace` would.
 15. When a provision is restated just as it stands, the comparison shows no change, and no reference
     gains or loses a flag that day.
 16. A reference that's left as it was is flagged if a restatement gives its provision another number.
+17. A provision that's in force on the day shown is never hidden.
+18. Pressing `h` never changes the day or the selection, and pressing it twice leaves the same rows
+    and the same page.
 
 ## Other rules that a user would notice
 - Before the statute's effective date there's no text. An amendment that takes effect earlier than
@@ -114,7 +111,17 @@
 - A line of a set-aside restatement does raise a doubt if another line's `was` names that provision,
   or if an earlier instruction would have taken its number. The words are compared with those in force
   at the amendment's turn. A subdivision that raises no doubt still shares its parent's.
+- A number that a restatement is the first to use hasn't changed hands, unless the number above it
+  has. So an amendment that's passed before a restatement adds 2(2)(d), and takes effect after it, can
+  name 2(2)(d). After `replace` it couldn't.
+- A quote is tried on each line of a set-aside restatement as on another provision, even if the line
+  has `was` or would have paired. The exception is a line that raises no doubt.
+- If only what's under a subdivision is rearranged, it has no mark in a comparison, but it gets a `↳`
+  entry: "moved out" if `was` takes a subdivision from it, and "restated" if its subdivisions change
+  places and keep their numbers.
 - The selection stays on a provision from day to day, whatever its number becomes.
+- `h` keeps the chosen reference, and how far the page is scrolled.
+- "repealed hidden" is beside the day, on the lists too. A long title is cut short to make room.
 - A marked day is only compared with later days. On other days the version before is used.
 - Lines may end in LF, CR LF or CR, and a page break at the start of one is ignored.
 - A move that keeps a provision's number shows in its history, but not in a comparison.
