@@ -28,6 +28,7 @@ pub type App {
   pub readonly baseline: Frozen<Edition>? = none,
   // The day that the clerk has chosen to compare with.
   pub readonly marked_day: Date? = none,
+  pub readonly hides_repealed: Bool = false,
   pub readonly today: Date,
   pub readonly screen: Screen = :reading,
   pub readonly dialog: Dialog? = none,
@@ -112,6 +113,8 @@ fn App.show_changes(edit self) {
 pub fn App.toggle_changes(edit self) {
   if @baseline is none { @show_changes() } else { @baseline = none }
 }
+
+pub fn App.toggle_repealed(edit self) { @hides_repealed = not @hides_repealed }
 
 pub fn App.toggle_mark(edit self) {
   day = @edition.day

@@ -39,6 +39,7 @@ const help: List<(Text, Text)> = [
   ("d  t", "type a date; go to today"),
   ("↑ ↓  g", "choose a provision; go to one by its number"),
   ("Space  PgUp", "scroll the wording"),
+  ("h", "hide or show repealed provisions"),
   ("c", "show or hide what changed"),
   ("n  p", "the next or previous change"),
   ("m", "mark this day, to compare later ones with it"),

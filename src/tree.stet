@@ -2,36 +2,47 @@
 import extra/tui { Run, Style }
 import ./app { App }
 import ./comparison { Difference }
+import ./hiding
 import ./lines { muted, plain, strong, warning }
 import ./markup
 import ./provisions { Id }
 import ./wording
 
-// A selected provision that hadn't been enacted yet gets a row too, where it's going to be.
-pub type Tree { pub readonly size: Size, pub readonly selected: Size, has_placeholder: Bool }
+pub type Tree {
+  // Each row's position in the day's law. A selected provision that hadn't been enacted yet has
+  // none, but gets a row too, where it's going to be.
+  positions: List<Size?>,
+  pub readonly selected: Size,
+}
 
 pub fn Tree.new(app: App) -> Tree {
-  size = app.edition.law.provisions.size
-  if app.edition.position(app.selected) is some(at) {
-    return Tree { size, selected: at, has_placeholder: false }
+  is_shown = hiding.shown(app)
+  var positions = List<Size?>()
+  for at in 0..is_shown.size {
+    if is_shown[at] { positions.push(at) }
   }
 
-  var selected: Size = 0
+  position = app.edition.position(app.selected)
+  selected = is_shown[..(position else future_position(app))].count(each => each)
+  if position is none { positions.insert(selected, none) }
+  Tree { positions, selected }
+}
+
+// Returns where the selected provision is going to be, among those of the day.
+fn future_position(app: App) -> Size {
+  var position: Size = 0
   for provision in app.timeline.last_law().provisions {
     if provision.id == app.selected { break }
-    if app.edition.position(provision.id) is some(at) { selected = at + 1 }
+    if app.edition.position(provision.id) is some(at) { position = at + 1 }
   }
 
-  Tree { size: size + 1, selected, has_placeholder: true }
+  position
 }
 
-fn Tree.position(self, row: Size) -> Size? {
-  if not @has_placeholder or row < @selected { return row }
-  if row == @selected { none } else { row - 1 }
-}
+pub fn Tree.size(self) -> Size { @positions.size }
 
 pub fn Tree.id(self, app: App, row: Size) -> Id {
-  if @position(row) is some(at) { app.edition.law.provisions[at].id } else { app.selected }
+  if @positions[row] is some(at) { app.edition.law.provisions[at].id } else { app.selected }
 }
 
 // No row has room for more than this many tokens of wording.
@@ -41,7 +52,7 @@ pub fn Tree.runs(self, app: App, row: Size) -> List<Run> {
   flag = if app.edition.is_flagged(@id(app, row)) { "!" } else { " " }
   var runs: List<Run> = [Run { text: flag, style: warning }]
   if app.baseline is some(baseline) {
-    difference = if @position(row) is some(at) {
+    difference = if @positions[row] is some(at) {
       comparison.difference(baseline, app.edition.law.provisions[at])
     } else {
       Difference.unchanged
@@ -61,7 +72,7 @@ table sign_style(difference: Difference) -> Style {
 }
 
 fn Tree.caption(self, app: App, row: Size) -> List<Run> {
-  at = @position(row) else {
+  at = @positions[row] else {
     number = app.timeline.latest(app.selected).history[0].number
     return [Run { text: "{"  ".repeat(number.depth())}{number.label()} [not yet]", style: muted }]
   }

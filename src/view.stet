@@ -49,6 +49,9 @@ fn header(app: App) {
   day = app.edition.day
   ui.row(gap: 2, padding: (1, 0), () => {
     ui.label(app.timeline.title, style: strong, width: :fill)
+
+    // At 80 columns, dates and counts can fill the other two rows.
+    if app.hides_repealed { ui.label("repealed hidden") }
     ui.label("on {zone.format("%A %-d %B %Y", day.start_of_day())}", style: accent)
   })
 
@@ -114,7 +117,7 @@ fn reading_screen(edit app: App) {
   ui.row(height: :fill, () => {
     ui.panel("Sections", width: :percent(34), () => {
       tree = Tree.new(app)
-      row = ui.list("sections", tree.size, tree.selected, index => {
+      row = ui.list("sections", tree.size(), tree.selected, index => {
         ui.styled_text(tree.runs(app, index), wraps: false)
       })
 
@@ -130,6 +133,7 @@ fn reading_screen(edit app: App) {
 
   if ui.is_pressed(:enter) { app.follow() }
   if ui.is_pressed(:char('c')) { app.toggle_changes() }
+  if ui.is_pressed(:char('h')) { app.toggle_repealed() }
   if ui.is_pressed(:char('m')) { app.toggle_mark() }
   if ui.is_pressed(:char('n')) { app.next_change(is_backward: false) }
   if ui.is_pressed(:char('p')) { app.next_change(is_backward: true) }

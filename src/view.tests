@@ -1,5 +1,5 @@
 // A Session runs the view with no terminal.
-import ./acts { Amendment }
+import ./acts { Amendment, Statute }
 import ./helpers { amendment, day, enacted, harbor_act, statute }
 import ./model { Sketches }
 import ./orders { timeline_of }
@@ -547,6 +547,7 @@ const all_keys = [
   backspace,
   "o",
   "c",
+  "h",
   "m",
   "n",
   "p",
@@ -679,4 +680,131 @@ test "o follows a reference to the subdivision that a restatement renumbered" {
   expect desk.page().contains("See 2(1), 2(2)(a) and 2(2)(b)[!].")
   desk.press(shift_tab + "o")
   expect desk.shows("Section {number}") and desk.page().contains("History of {number} ")
+}
+
+// Returns the number in each of the tree's rows, including those that are scrolled out of sight.
+fn Desk.rows(self) -> List<Text> {
+  tree = Tree.new(@app)
+  List.filled_by(tree.size(), row => {
+    provision = @app.edition.provision(tree.id(@app, row)) else return Text("not yet")
+    "{provision.number}"
+  })
+}
+
+// Until 2013, the sample's section 6 is "Ferries".
+fn Desk.ferry_rows(self) -> Text { @rows().filter(row => row.starts_with("6")).join(" ") }
+
+// True if the tree's highlighted row starts with this text.
+fn Desk.is_on(self, caption: Str) -> Bool {
+  ui.highlighted_text(@frame).trim_chars(ascii_set(" !")).starts_with(caption)
+}
+
+// Returns the sample on 2010-01-01, after one press of h.
+fn hiding_at(number: Str, size: (Int, Int) = (100, 50), adding: [Amendment] = []) -> Desk {
+  var desk = reading("2010-01-01", number, size, adding)
+  desk.press("h")
+  desk
+}
+
+test "h takes repealed provisions out of the tree, and brings them back" {
+  var desk = reading("2010-01-01", "5A(2)")
+  before = desk.frame.text()
+  expect desk.rows().size == 32 and not desk.shows("repealed hidden")
+  desk.press("h")
+  expect desk.rows().size == 29 and desk.ferry_rows() == ""
+  expect desk.shows("repealed hidden") and not desk.shows("[repealed]")
+  desk.press(down)
+  expect desk.is_on("7 Pilots") and desk.shows("Section 7 ")
+  desk.press(up)
+  expect desk.is_on("(2) The master") and desk.shows("Section 5A(2) ")
+  desk.press("h")
+  expect desk.ferry_rows() == "6 6(1) 6(2)" and desk.frame.text() == before
+}
+
+test "o reaches a hidden provision, which has a row until Backspace leaves it" {
+  var desk = hiding_at("4(2)(c)"), unhidden = reading("2010-01-01", "4(2)(c)")
+  expect desk.page() == unhidden.page()
+  desk.press("o")
+  unhidden.press("o")
+  expect desk.is_on("6 [repealed] Ferries") and desk.ferry_rows() == "6"
+  expect desk.page() == unhidden.page() and desk.page().count("[Repealed]") == 3
+  desk.press(backspace)
+  expect desk.shows("Section 4(2)(c) ") and desk.ferry_rows() == ""
+}
+
+test "g gives rows to a hidden provision and to those above it" {
+  var desk = hiding_at("1")
+  desk.press("g6(2)\r")
+  expect desk.is_on("(2) [repealed]") and desk.ferry_rows() == "6 6(2)"
+  desk.press(up)
+  expect desk.is_on("6 [repealed] Ferries") and desk.ferry_rows() == "6"
+  desk.press(down)
+  expect desk.is_on("7 Pilots") and desk.rows().size == 29
+}
+
+test "hiding goes by the day that's shown" {
+  var desk = reading("2006-01-01", "6(1)")
+  desk.press("h")
+  expect desk.ferry_rows() == "6 6(1) 6(2)" and desk.shows("repealed hidden")
+  desk.press(right)
+  expect desk.shows("1 October 2009") and desk.is_on("(1) [repealed]")
+  expect desk.ferry_rows() == "6 6(1)" and desk.shows("repealed hidden")
+  desk.press(left)
+  expect desk.ferry_rows() == "6 6(1) 6(2)" and desk.shows("repealed hidden")
+}
+
+test "a provision that's still to come keeps its place among hidden ones" {
+  var desk = hiding_at("1", adding: [enacted(11, "2011-01-01", "insert 6A before 7: Tugs\n Tow")])
+  desk.press(right + "g6A\r" + left)
+  expect desk.is_on("6A [not yet]") and desk.rows().size == 30
+  (key, neighbor) = each((up, "5A(2)"), (down, "7"))
+  desk.press(key)
+  expect desk.shows("Section {neighbor} ") and desk.rows().size == 29
+}
+
+test "h does nothing in a dialog or a list" {
+  var desk = hiding_at("1")
+  (keys, text) = each(
+    ("g4(h)\r", "There's no section 4(h) on this day."),
+    ("?h", "Keys and signs"),
+    ("ah", "Amendments, in the order they apply"),
+    ("rh", "References that go wrong"),
+  )
+  desk.press(keys)
+  expect desk.shows(text) and desk.shows("repealed hidden")
+  desk.press(escape)
+  expect desk.is_on("1 Short title") and desk.rows().size == 29
+}
+
+test "if all is repealed, just the selected provision has a row" {
+  var desk = amended_by("repeal 1\nrepeal 2")
+  desk.press("h" + each("", down, up))
+  expect desk.rows() == ["1"] and desk.is_on("1 [repealed] Dues")
+}
+
+test "the top lines and the help fit a small terminal while provisions are hidden" {
+  var desk = hiding_at("1", (80, 24))
+  expect desk.shows("Gullhaven Harbor Act") and desk.shows("1 reference flagged")
+  expect desk.shows("repealed hidden  on Friday 1 January 2010")
+  expect desk.shows("from 2009-10-01 to 2012-12-31")
+  desk.press("?")
+  expect desk.shows("h               hide or show repealed provisions")
+  expect desk.shows("the effective date before or after") and desk.shows("amended, renumbered")
+}
+
+test "the top lines keep their dates and counts when they're at their fullest" {
+  act = Statute { ..statute("section 1\n See [8] and [9]"), title: "Very Long ".repeat(9) }
+  amendments = List.filled_by(20, i => enacted(i + 1, "{2001 + i}-01-01", "repeal 7"))
+  var desk = Desk.new(Timeline.new(act, amendments), "2009-09-30", (80, 24))
+  desk.press("hc")
+  top = desk.frame.text().lines()[..3].join("\n")
+  expect top.contains(
+    each(
+      "Very Long",
+      "repealed hidden  on Wednesday 30 September 2009",
+      "version 10 of 21, from 2009-01-01 to 2009-12-31",
+      "! 9 amendments set aside  ! 2 references flagged",
+      "changes since 2008-12-31",
+    )
+  )
 }

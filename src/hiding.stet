@@ -1,0 +1,25 @@
+// Which provisions are left in sight while the clerk hides the repealed ones.
+import ./app { App }
+import ./provisions { Provision }
+
+// True if it stays in sight for its own sake, and not just for a subdivision's.
+fn is_wanted(app: App, provision: Provision) -> Bool {
+  provision.is_in_force or provision.id == app.selected
+}
+
+// Says of each of the day's provisions, in order, whether it's shown. Those above a shown one are
+// shown too, or it would seem to belong to another.
+pub fn shown(app: App) -> List<Bool> {
+  provisions = app.edition.law.provisions
+  var is_shown = List.filled(provisions.size, true)
+  if not app.hides_repealed { return is_shown }
+
+  var next_shown_depth: Size = 0
+  for at, provision in reverse provisions {
+    depth = provision.number.depth()
+    is_shown[at] = is_wanted(app, provision) or depth < next_shown_depth
+    if is_shown[at] { next_shown_depth = depth }
+  }
+
+  is_shown
+}
