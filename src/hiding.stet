@@ -23,3 +23,11 @@ pub fn shown(app: App) -> List<Bool> {
 
   is_shown
 }
+
+// Returns the positions of those on the page of the one at `at`. A repealed one's page is whole.
+pub fn shown_on_page(app: App, at: Size) -> List<Size> {
+  positions = app.edition.page_positions(at)
+  if not app.edition.law.provisions[at].is_in_force { return positions }
+  is_shown = shown(app)
+  positions.filter(position => is_shown[position])
+}

@@ -2,6 +2,7 @@
 import extra/tui { Run, Style }
 import ./app { App }
 import ./comparison
+import ./hiding
 import ./history
 import ./lines { Line, line, muted, note, plain, strong, warning }
 import ./markup { renumbered_style }
@@ -30,15 +31,14 @@ pub fn lines_of(app: App) -> List<Line> {
 
   at = app.edition.position(app.selected) else return [line(0, absence(app), plain)]
   law = app.edition.law
-  positions = app.edition.page_positions(at)
 
-  // These come first, so that they're seen without scrolling.
+  // These come first, so that they're seen without scrolling. A hidden provision's stay too.
   var page = List<Line>()
-  for step in app.edition.set_aside_among(positions) {
+  for step in app.edition.set_aside_among(app.edition.page_positions(at)) {
     page.extend([set_aside_note(app.timeline, step), Line {}])
   }
 
-  for position in positions {
+  for position in hiding.shown_on_page(app, at) {
     style = if position < at { muted } else { plain }
     page.append(provision_lines(app, law.provisions[position], style))
   }

@@ -808,3 +808,48 @@ test "the top lines keep their dates and counts when they're at their fullest" {
     )
   )
 }
+
+fn mayor_act() -> Amendment {
+  enacted(11, "2010-01-01", "replace 3\nsection 3(1)\n The mayor is the harbormaster.")
+}
+
+test "a hidden provision is left off the page above it, but not out of the history" {
+  var desk = hiding_at("3", adding: [mayor_act()])
+  expect desk.page()
+    == "3 The harbormaster ↳ replaced by No. 11 "
+      + "(1) The mayor is the harbormaster. ↳ inserted by No. 11 "
+      + "History of 3 1998-04-01 Gullhaven Harbor Act, as enacted "
+      + "2010-01-01 No. 11, Act 11: replaced 3, repealed 3(1), repealed 3(2), inserted 3(1). "
+      + "Passed 2010-01-01."
+  expect desk.shows("2 references flagged")
+  desk.press("h")
+  expect desk.page().count("[Repealed]") == 2 and desk.shows("2 references flagged")
+}
+
+test "a page still warns of a set-aside amendment that concerns a hidden subdivision" {
+  var desk = hiding_at("3", adding: [
+    enacted(11, "2007-01-01", `in 3(2) replace "swim" with "dive"`),
+    enacted(12, "2008-01-01", "repeal 3(2)"),
+  ])
+  expect desk.page().starts_with("! Set aside: No. 11,") and not desk.shows("[Repealed]")
+  desk.press(down)
+  expect desk.shows("Section 3(1) ") and not desk.page().contains("Set aside")
+}
+
+test "a set-aside amendment that concerns only a hidden section is counted, and can be reached" {
+  var desk = hiding_at("1", adding: [enacted(11, "2010-01-01", "repeal 6")])
+  expect desk.shows("1 amendment set aside") and desk.ferry_rows() == ""
+  desk.press("a\r")
+  expect desk.shows("!6 [repealed] Ferries") and desk.page().starts_with("! Set aside: No. 11,")
+}
+
+test "pressing h twice keeps how far the page is scrolled" {
+  var desk = reading("2010-01-01", "3", (80, 14), [mayor_act()])
+  desk.press("   ")
+  before = desk.page()
+  expect before.contains("more (PgUp)")
+  desk.press("h")
+  expect desk.page() != before
+  desk.press("h")
+  expect desk.page() == before
+}
