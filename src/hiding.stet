@@ -1,10 +1,14 @@
 // Which provisions are left in sight while the clerk hides the repealed ones.
 import ./app { App }
+import ./comparison
 import ./provisions { Provision }
 
-// True if it stays in sight for its own sake, and not just for a subdivision's.
+// True if it stays in sight for its own sake, and not just for a subdivision's. A comparison
+// hides nothing (rule 6 in NOTES.md), so it keeps what has been repealed since the earlier day.
 fn is_wanted(app: App, provision: Provision) -> Bool {
-  provision.is_in_force or provision.id == app.selected
+  provision.is_in_force
+    or provision.id == app.selected
+    or app.baseline is some(earlier) and comparison.counterpart(earlier, provision) is not none
 }
 
 // Says of each of the day's provisions, in order, whether it's shown. Those above a shown one are

@@ -644,7 +644,7 @@ test "both days' words can be read back from the screen" (
   (earlier, later) = (min(years.0, years.1), max(years.0, years.1) + 1)
   var desk = generated_desk(sketches, earlier)
   before = copy desk.app.edition.law
-  desk.press("md{later}-01-01\r")
+  desk.press("{each("", "h")}md{later}-01-01\r")
   provision = desk.choose(choice)
   if provision.is_in_force {
     expect read_back(desk.page(), "[-", "-]").contains(heading_and_wording(provision))
@@ -852,4 +852,32 @@ test "pressing h twice keeps how far the page is scrolled" {
   expect desk.page() != before
   desk.press("h")
   expect desk.page() == before
+}
+
+test "a comparison keeps the rows of the repeals that it covers, and of no others" {
+  var desk = hiding_at("1")
+  desk.press("c")
+  expect desk.ferry_rows() == "6 6(1) 6(2)" and desk.shows("- 6 [repealed] Ferries")
+  desk.press(each("c", right))
+  expect desk.rows().size == 29 and not desk.shows("[repealed]")
+}
+
+test "a comparison keeps the words that were repealed on the page above them" {
+  var desk = hiding_at("3", adding: [mayor_act()])
+  desk.press("c")
+  compared = desk.page()
+  expect compared.contains("(1) [Repealed] [-The town council shall appoint")
+  expect compared.contains("(2) [Repealed] [-The harbormaster may direct")
+  expect desk.ferry_rows() == ""
+  desk.press("h")
+  expect desk.page() == compared
+}
+
+test "a compared repeal is shown under its parent, though that came and went in between" {
+  var desk = reading("2006-01-01", "1", adding: [
+    enacted(11, "2007-01-01", "insert 12: Directions\n Obey\nrenumber 3(2) as 12(1)"),
+    enacted(12, "2008-01-01", "repeal 12"),
+  ])
+  desk.press("hmd2010-01-01\r")
+  expect desk.rows().last_items(3) == ["11", "12", "12(1)"]
 }
