@@ -881,3 +881,67 @@ test "a compared repeal is shown under its parent, though that came and went in 
   desk.press("hmd2010-01-01\r")
   expect desk.rows().last_items(3) == ["11", "12", "12(1)"]
 }
+
+// Returns a generated statute after some keys, back on the reading screen with nothing hidden.
+fn wandered_desk(sketches: Sketches, year: Year, choices: [u8]) -> Desk {
+  var desk = Desk.new(timeline_of(sketches.filled_in()), "{year}-01-01", (80, 24))
+  _ = desk.choose(choices.last() else 0)
+  for choice in choices.first_items(8) { desk.press(all_keys[Int(choice) % all_keys.size]) }
+  for _ in 0..2 { desk.press(escape) }
+  if desk.app.hides_repealed { desk.press("h") }
+  desk
+}
+
+test "h keeps the day and the selection, and a second h undoes the first" (
+  sketches: Sketches,
+  year: Year,
+  choices: List<u8>,
+) {
+  var desk = wandered_desk(sketches, year, choices)
+  desk.press(each("", "h"))
+  (date, selected) = (desk.app.edition.day, desk.app.selected)
+  (rows, text) = (desk.rows(), desk.page())
+  for _ in 0..2 {
+    desk.press("h")
+    expect desk.app.edition.day == date and desk.app.selected == selected
+  }
+
+  expect desk.rows() == rows and desk.page() == text
+}
+
+// A plain model of the rule for hiding. True if the provision at `at` should have a row.
+fn should_stay(app: App, at: Size) -> Bool {
+  law = app.edition.law
+  law.provisions[at..law.end_of(at)].any(each => {
+    is_compared = app.baseline is some(earlier)
+      and earlier.law.provisions.any(was => was.id == each.id and was.is_in_force)
+    each.is_in_force or each.id == app.selected or is_compared
+  })
+}
+
+test "h hides just what it should of a generated statute" (
+  sketches: Sketches,
+  year: Year,
+  choices: List<u8>,
+) {
+  var desk = wandered_desk(sketches, year, choices)
+  whole = page.lines_of(desk.app)
+  desk.press("h")
+  (app, law) = (desk.app, desk.app.edition.law)
+  staying = List.filled_by(law.provisions.size, at => at).filter(at => should_stay(app, at))
+  expect desk.rows().filter(row => row != "not yet")
+    == staying.map(at => "{law.provisions[at].number}")
+
+  at = app.edition.position(app.selected) else return
+  shorter = page.lines_of(app)
+  if not law.provisions[at].is_in_force {
+    expect shorter == whole
+    return
+  }
+
+  // Only a provision's label is strong in the margin.
+  labeled = shorter.filter(line => line.margin.style == strong)
+  expected = app.edition.page_positions(at).filter(each => staying.has(each))
+  expect labeled.map(line => line.margin.text.trim())
+    == expected.map(each => law.provisions[each].number.label())
+}

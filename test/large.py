@@ -42,6 +42,7 @@ with Program("large.txt", "--on", "2020-01-01") as program:
         ("the amendments", "a", f"Act {AMENDMENTS - 1},"),
         ("a late target", "g7(x6)\r", "Set aside: No. 5,"),
         ("a target in doubt", "g6(6)\r", "is in doubt"),
+        ("hiding", "h", "repealed hidden"),
         ("a far section", f"g{SECTIONS}(5)\r", f"Section {SECTIONS}(5)"),
     ]:
         program.press(keys, until)

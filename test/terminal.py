@@ -2,6 +2,7 @@
 import fcntl, os, pty, re, select, struct, subprocess, termios, time
 
 ESCAPES = re.compile(rb"\x1b\[[0-9;?<>=]*[ -/]*[@-~]")
+MOVES = re.compile(rb"\x1b\[[0-9]+;[0-9]+H")  # A plain space may be skipped by moving the cursor.
 
 
 class Program:
@@ -34,7 +35,7 @@ class Program:
         """Types the keys, and waits for a text. Ctrl-L has the whole screen drawn again."""
         os.write(self.terminal, keys.encode() + b"\x0c" if keys else b"")
         output, deadline = b"", time.monotonic() + 60
-        while until.encode() not in ESCAPES.sub(b"", output):
+        while until.encode() not in ESCAPES.sub(b"", MOVES.sub(b" ", output)):
             more = self.read(deadline)
             assert more, f"it ended without showing {until!r}: {output[-500:]!r}"
             output += more
