@@ -120,7 +120,8 @@
   entry: "moved out" if `was` takes a subdivision from it, and "restated" if its subdivisions change
   places and keep their numbers.
 - The selection stays on a provision from day to day, whatever its number becomes.
-- `h` keeps the chosen reference, and how far the page is scrolled.
+- `h` keeps the chosen reference, and how far the page is scrolled. A tree that's taller than the
+  screen may scroll, with the selection still in sight, and a second `h` doesn't scroll it back.
 - "repealed hidden" is beside the day, on the lists too. A long title is cut short to make room.
 - A marked day is only compared with later days. On other days the version before is used.
 - Lines may end in LF, CR LF or CR, and a page break at the start of one is ignored.

@@ -854,6 +854,17 @@ test "pressing h twice keeps how far the page is scrolled" {
   expect desk.page() == before
 }
 
+test "h keeps the selection in sight in a tree that's taller than the screen" {
+  var desk = reading("2010-01-01", "11", (80, 24))
+  desk.press(up.repeat(each(0..32)))
+  caption = Text(ui.highlighted_text(desk.frame).trim_chars(ascii_set(" !")))
+  expect not caption.is_empty()
+  for _ in 0..2 {
+    desk.press("h")
+    expect desk.is_on(caption)
+  }
+}
+
 test "a comparison keeps the rows of the repeals that it covers, and of no others" {
   var desk = hiding_at("1")
   desk.press("c")
