@@ -114,7 +114,12 @@ pub fn App.toggle_changes(edit self) {
   if @baseline is none { @show_changes() } else { @baseline = none }
 }
 
-pub fn App.toggle_repealed(edit self) { @hides_repealed = not @hides_repealed }
+pub fn App.toggle_repealed(edit self) {
+  // Rule 18 in NOTES.md: nothing else changes, so doing it twice changes nothing.
+  claim identical(self, App { ..old self, hides_repealed: not old @hides_repealed })
+
+  @hides_repealed = not @hides_repealed
+}
 
 pub fn App.toggle_mark(edit self) {
   day = @edition.day

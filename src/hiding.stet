@@ -14,15 +14,43 @@ fn is_wanted(app: App, provision: Provision) -> Bool {
 // Says of each of the day's provisions, in order, whether it's shown. Those above a shown one are
 // shown too, or it would seem to belong to another.
 pub fn shown(app: App) -> List<Bool> {
+  claim result.size == app.edition.law.provisions.size
+
+  // Rule 17 in NOTES.md.
+  claim every at, provision in app.edition.law.provisions {
+    if provision.is_in_force or provision.id == app.selected { result[at] }
+  }
+
+  claim every outer in 0..result.size {
+    every at in 0..result.size {
+      if result[at] and app.edition.law.encloses(outer, at) { result[outer] }
+    }
+  }
+
   provisions = app.edition.law.provisions
   var is_shown = List.filled(provisions.size, true)
   if not app.hides_repealed { return is_shown }
 
   var next_shown_depth: Size = 0
+  spec var next_shown = provisions.size
   for at, provision in reverse provisions {
+    invariant at <= next_shown <= provisions.size and every i in at..next_shown { not is_shown[i] }
+    invariant if next_shown < provisions.size {
+      next_shown_depth == provisions[next_shown].number.depth()
+    }
+
+    invariant every outer in at..provisions.size {
+      every inner in at..provisions.size {
+        if is_shown[inner] and app.edition.law.encloses(outer, inner) { is_shown[outer] }
+      }
+    }
+
     depth = provision.number.depth()
     is_shown[at] = is_wanted(app, provision) or depth < next_shown_depth
-    if is_shown[at] { next_shown_depth = depth }
+    if is_shown[at] {
+      next_shown_depth = depth
+      spec next_shown = at
+    }
   }
 
   is_shown
@@ -30,6 +58,13 @@ pub fn shown(app: App) -> List<Bool> {
 
 // Returns the positions of those on the page of the one at `at`. A repealed one's page is whole.
 pub fn shown_on_page(app: App, at: Size) -> List<Size> {
+  // Rule 17 in NOTES.md.
+  claim every position, provision in app.edition.law.provisions {
+    if provision.is_in_force and app.edition.page_positions(at).has(position) {
+      result.has(position)
+    }
+  }
+
   positions = app.edition.page_positions(at)
   if not app.edition.law.provisions[at].is_in_force { return positions }
   is_shown = shown(app)

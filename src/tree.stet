@@ -16,9 +16,27 @@ pub type Tree {
 }
 
 pub fn Tree.new(app: App) -> Tree {
+  // Rule 17 in NOTES.md.
+  claim every at, provision in app.edition.law.provisions {
+    if provision.is_in_force { result.positions.has(at) }
+  }
+
+  // The selected provision has a row, and so does each one above it.
+  claim every at, provision in app.edition.law.provisions {
+    every outer in 0..=at {
+      if provision.id == app.selected and app.edition.law.encloses(outer, at) {
+        result.positions.has(outer)
+      }
+    }
+  }
+
   is_shown = hiding.shown(app)
   var positions = List<Size?>()
   for at in 0..is_shown.size {
+    invariant every i in 0..at {
+      if is_shown[i] { positions.has(i) }
+    }
+
     if is_shown[at] { positions.push(at) }
   }
 
