@@ -1,0 +1,114 @@
+// Worked cases of amendments whose law changes between the day they're passed and their turn.
+import ./acts { Amendment }
+import ./edition { Edition }
+import ./helpers { amendment, day, enacted, harbor_act, outline, statute }
+import ./timeline { Timeline }
+import ./warnings
+
+// It takes effect on 1 January, and is passed that day unless another year is given.
+fn act(number: Int, year: Int, instructions: Str, passed: Int? = none) -> Amendment {
+  amendment(number, "{passed else year}-01-01", "{year}-01-01", instructions)
+}
+
+// Returns none if the amendment with this number was applied.
+fn reason(history: Timeline, number: Int) -> Text? {
+  at = history.amendments.find_where(each => each.number == number) else panic("no No. {number}")
+  warnings.reason(history, try history.set_asides[at]?.problem)
+}
+
+// Returns the provisions in force that have a warning of the amendment, once all have taken effect.
+fn warned(history: Timeline, number: Int) -> Text {
+  edition = Edition.new(history, day("2030-01-01"))
+  edition.law.provisions
+    .filter(each => {
+      each.is_in_force
+        and edition.flags.among([each.id]).any(turn => history.maker_of(turn).number == number)
+    })
+    .map(each => "{each.number}")
+    .join(" ")
+}
+
+// Returns the provision that each flagged reference is in, and the number that it cites.
+fn flagged_references(history: Timeline, year: Int) -> List<Text> {
+  edition = Edition.new(history, day("{year}-01-01"))
+  edition.flagged.map(each => {
+    source = edition.provision(each.from) else panic("a reference in force has a source")
+    "{source.number} cites {each.citation.number}"
+  })
+}
+
+// The sample's 6 is vacant from 2009, until No. 5, which is passed in 2012, gives it to "Pilots".
+test "a number that was vacant on the day of passing needs a quote if it's since been given out" {
+  history = harbor_act([act(11, 2014, "repeal 6", passed: 2011)])
+  expect reason(history, 11)
+    == "it names section 6, and No. 5 changed what that number means between the day this one was "
+      + "passed and the day it took effect"
+  expect warned(history, 11) == "6"
+
+  quoted = harbor_act([act(11, 2014, `repeal 6 "Pilots"`, passed: 2011)])
+  expect reason(quoted, 11) is none and not outline(quoted.last_law()).contains("take a pilot")
+}
+
+test "a fresh citation of such a number is flagged" {
+  citing = act(11, 2014, "insert 4(2)(d)\n a ferry under section [6].", passed: 2011)
+  expect flagged_references(harbor_act([citing]), 2014)
+    == ["4(2)(c) cites 6", "4(2)(d) cites 6", "4(3) cites 9", "9(1) cites 7"]
+}
+
+test "an insertion gives it out too, unless that's the first ever to use the number" {
+  dogs = enacted(12, "2011-06-01", "insert 6 after 5A: Dogs\n No dog shall swim.")
+  expect reason(harbor_act([act(11, 2012, "repeal 6", passed: 2011), dogs]), 11) is not none
+
+  spills = act(11, 2007, `in 5A(2) replace "one hour" with "two hours"`, passed: 2003)
+  expect outline(harbor_act([spills]).last_law()).contains("within two hours")
+}
+
+const dues = """
+  section 1: Dues
+  section 1(a)
+    Tugs pay ten crowns.
+  section 1(b)
+    Barges pay five crowns.
+  section 2: Speed
+    Slow.
+  """
+
+// No. 1 frees 1(b) and 2 before No. 3 is passed. No. 2 comes between No. 3's dates.
+test "just a first insertion leaves a vacant number safe to name, in a restatement too" {
+  tugs = "\n Tugs pay ten crowns."
+  (meanwhile, number, applies) = each(
+    ("renumber 1 as 7", "7", false),
+    ("renumber 1 as 7", "7(a)", false),
+    ("insert 7\nsection 7(a)\n New", "7(a)", true),
+    ("insert 2\nsection 2(a)\n New", "2(a)", false),
+    ("insert 7\n New\nrenumber 7 as 8", "8", false),
+    ("restate 1\nsection 1(a){tugs}\nsection 1(c)\n New", "1(c)", true),
+    ("restate 1\nsection 1(a){tugs}\nsection 1(b)\n New", "1(b)", false),
+    ("restate 1\nsection 1(c){tugs}", "1(c)", false),
+  )
+  history = Timeline.new(statute(dues), [
+    act(1, 2001, "repeal 1(b)\nrepeal 2"),
+    act(2, 2003, meanwhile),
+    act(3, 2005, "repeal {number}", passed: 2002),
+  ])
+  expect reason(history, 2) is none and (reason(history, 3) is none) == applies
+}
+
+test "a retroactive renumbering gives a vacant number out, even under a parent that then moves" {
+  (retroactive, number) = each(("renumber 2 as 3", "3"), ("renumber 2 as 1(c)", "7(c)"))
+  history = Timeline.new(statute(dues), [
+    act(1, 2002, "renumber 1 as 7"),
+    act(2, 2003, "repeal {number}"),
+    act(3, 2001, retroactive, passed: 2004),
+  ])
+  expect reason(history, 2)?.starts_with("it names section {number}, and No. 3 changed") == true
+}
+
+test "a number alone doesn't reach a renumbered twin once the amendment has removed the other" {
+  (removed, applies) = each(("Dues", false), ("Speed", true))
+  history = Timeline.new(statute(dues), [
+    act(1, 2003, "renumber 2 as 1"),
+    act(2, 2005, "renumber 1 \"{removed}\" as 9\nretitle 1: Fees", passed: 2002),
+  ])
+  expect (reason(history, 2) is none) == applies
+}
