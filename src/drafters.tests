@@ -1,6 +1,6 @@
 // Checks for the harm that rule 10 is there to prevent, without looking at how it's worked out.
 // Each amendment is tried on the law that its drafter saw, to find what its numbers stood for.
-import ./acts { Target }
+import ./acts { Instruction, Target }
 import ./ambiguities { Ambiguities }
 import ./flags { Flags }
 import ./law { Law }
@@ -180,6 +180,102 @@ test "nor when it cites a number that's only used after it takes effect" {
     },
   ])
   for at in 0..3 { expect_meaning_kept(history, at) }
+}
+
+// True if an amendment that wasn't law when the one at `at` was passed made `step`, before its
+// turn.
+fn is_unseen(history: Timeline, at: Size, step: Size) -> Bool {
+  if not 1 <= step <= at { return false }
+  other = history.maker_of(step)
+  max(other.passed, other.effective) > history.amendments[at].passed
+}
+
+// Returns the steps at which the provision's number changed.
+fn renumberings(provision: Provision) -> List<Size> {
+  provision.history
+    .filter(mark => mark.change is :renumbered(from) and from != mark.number)
+    .map(mark => mark.step)
+}
+
+// True if no other provision had ever had the number that this one was inserted with.
+fn was_first(history: Timeline, provision: Provision) -> Bool {
+  first = provision.history[0]
+  history.laws[..first.step + 1].all(law => {
+    law.provisions.all(each => each.id == provision.id or not each.holds(first.number))
+  })
+}
+
+fn gives_out(instructions: [Instruction], number: Number) -> Bool {
+  instructions.any(each => each.gives_out(number))
+}
+
+// A number that named nothing for the drafter can only stand for the first provision ever to be
+// inserted with it. And none stands for a provision that was renumbered to it unseen.
+fn expect_no_newcomer(history: Timeline, at: Size) {
+  if history.set_asides[at] is not none { return }
+  instructions = history.amendments[at].instructions
+  seen = Replay.new(history, index => index < at and not is_unseen(history, at, index + 1))
+  var actual = Replay.new(history, index => index < at) else panic("they were applied")
+  var reached = List<(Number, Frozen<Provision>)>()
+  for place, instruction in instructions {
+    for target in instruction.targets() {
+      if target.quote is not none or gives_out(instructions[..place], target.number) { continue }
+      found = actual.law.provisions.first_where(each => each.answers_to(target))
+        else panic("it was applied")
+      expect not (renumberings(found).last() is some(step) and is_unseen(history, at, step))
+      reached.push((target.number, found))
+    }
+
+    actual.apply(history, at, place)
+  }
+
+  for reference in references.at_step(history, at + 1) {
+    :sound(id) = reference.verdict() else continue
+    citation = reference.citation
+    if citation.written != at + 1 or citation.is_correction { continue }
+    if gives_out(instructions, citation.number) { continue }
+    reached.push((citation.number, history.latest(id)))
+  }
+
+  for (number, provision) in reached {
+    if named(seen?.law else return, Target { number }).is_empty() {
+      expect not renumberings(provision).any(step => is_unseen(history, at, step))
+      expect was_first(history, provision)
+    }
+  }
+}
+
+test "a number alone never reaches a provision that came by it unseen, but for a first insertion" (
+  sketches: Sketches,
+  restatings: Restatings,
+) {
+  for acts in [sketches.filled_in(), restatings.filled_in()] {
+    history = timeline_of(acts)
+    for at in 0..history.amendments.size { expect_no_newcomer(history, at) }
+  }
+}
+
+test "it doesn't when two other amendments shuffle it, whichever of them its drafter knew" {
+  history = each_three_way_contest()
+  for at in 0..3 { expect_no_newcomer(history, at) }
+}
+
+test "nor when it was freed before the day of passing, or by the amendment itself" {
+  freeing = Order.repeal(Name { path: [1], quote: "The a" })
+  (before, own): (Order, List<Order>) =
+    each((freeing, []), (Order.retitle(name([2]), "Other"), [freeing]))
+  path: List<Int> = each([1], [1, 1])
+  last = each(
+    Order.retitle(name(path), "New"),
+    Order.insert([9], :unsaid, Body { name: "z", cites: path }),
+  )
+  meanwhile = each(each_shuffle("x"), Order.renumber([(name([3]), 1)]))
+  history = timeline_of([
+    Act { number: 1, passed: 2001, effective: 2001, orders: [before] },
+    Act { number: 2, passed: 2003, effective: 2003, orders: [meanwhile] },
+    Act { number: 3, passed: 2002, effective: 2004, orders: own + [last] },
+  ])
+  expect_no_newcomer(history, 2)
 }
 
 // Returns what happens if No. 1 is set aside, and what would if it weren't. No. 3 has the order.
