@@ -39,6 +39,8 @@
 17. A provision that's in force on the day shown is never hidden.
 18. Pressing `h` never changes the day or the selection, and pressing it twice leaves the same rows
     and the same page.
+19. A number alone never takes an amendment to a provision that was given that number by a
+    renumbering between the amendment's two dates.
 
 ## Other rules that a user would notice
 - Before the statute's effective date there's no text. An amendment that takes effect earlier than
@@ -58,9 +60,12 @@
   number it took over was named by a quote, the new number mustn't have either.
 - An amendment can go on to use a number that it gave out itself. But if that makes twins, and the
   number changed hands, its quote still mustn't fit another holder.
-- A number changes hands when the number above it does, and even if it later comes back.
+- A number changes hands when the number above it does, and even if it later comes back. So if a
+  vacant 6 is inserted again, 6(3) has changed hands, though it's the first 6(3) ever.
+- A number that only gains a twin between an amendment's dates hasn't changed hands. But if the twin
+  came by a renumbering, and the amendment removes the other holder, the twin needs a quote (rule 19).
 - If a retroactive amendment swaps 2(a) and 2(b), and 2 has since become 7, then 7(a) has changed
-  hands for the amendments that were passed before the swap was.
+  hands for the amendments that were passed before the swap was. So has 7(c), if it filled a vacant 2(c).
 - A citation of an unused number stays flagged if the number above it changed hands between the
   amendment's two dates, or if the amendment leaves that number in doubt.
 - A retroactive amendment can cite a provision that's still to come. The reference passes only if
@@ -112,8 +117,8 @@
   or if an earlier instruction would have taken its number. The words are compared with those in force
   at the amendment's turn. A subdivision that raises no doubt still shares its parent's.
 - A number that a restatement is the first to use hasn't changed hands, unless the number above it
-  has. So an amendment that's passed before a restatement adds 2(2)(d), and takes effect after it, can
-  name 2(2)(d). After `replace` it couldn't.
+  has, or a paired subdivision is renumbered to it. So an amendment that's passed before a restatement
+  inserts 2(2)(d), and takes effect after it, can name 2(2)(d). After `replace` it couldn't.
 - A quote is tried on each line of a set-aside restatement as on another provision, even if the line
   has `was` or would have paired. The exception is a line that raises no doubt.
 - If only what's under a subdivision is rearranged, it has no mark in a comparison, but it gets a `↳`

@@ -6,12 +6,15 @@ import ./concerns { SetAside }
 import ./law { Law, Origin, Problem }
 import ./numbers { Number }
 import ./passing { Mention }
+import ./vacancies { Vacancies }
 import ./wording { Step }
 
 // The crossed numbers in one amendment.
 pub data Crossings {
   // By the position of the instruction.
   targets: Map<Size, Problem> = Map(),
+  // The same for those that would go astray even if none of their numbers is crossed.
+  strays: Map<Size, Problem> = Map(),
   // The other provisions that a crossed target named for the drafter. A quote settles a crossed
   // number unless it's here. An unquoted target is left out if it can only have meant one of its
   // number's holders so far.
@@ -35,8 +38,8 @@ pub fn freed(amendment: Amendment, number: Number, after: Law, step: Step) -> Bo
 }
 
 // Rule 10 in NOTES.md, for the amendment that comes after those in `set_asides`. Either an earlier
-// one that wasn't law at its passing freed the number, or the one that it was carried from, or a
-// later one that was law gave it out.
+// one that wasn't law at its passing freed the number, or the one that it was carried from, or
+// filled it while it was vacant, or a later one that was law gave it out.
 pub spec fn changes_hands(
   number: Number,
   amendments: [Amendment],
@@ -47,6 +50,7 @@ pub spec fn changes_hands(
   own = amendments.get(at) else return false
   if laws.size <= at { return false }
   if displacer_of(number, backdated_turns(amendments, laws, set_asides)) is not none { return true }
+  if Vacancies.new(amendments, laws, set_asides).filler_of(number) is not none { return true }
   any index, other in amendments {
     was_law = other.passed <= own.passed and other.effective <= own.passed
     if index < at {
@@ -90,6 +94,7 @@ pub fn find(amendments: [Amendment], laws: [Law], set_asides: [SetAside?]) -> Cr
     return crossings
   }
 
+  crossings.strays = between.vacancies.left_to_twins()
   crossings.redirected = passing.redirected(
     between.suspects(own.instructions, laws[at], at + 1),
     amendments,
@@ -129,12 +134,18 @@ pub fn among(
 // The amendments that come between one's two dates. Its drafter hadn't seen the first kind take
 // effect. The second kind had, but only a retroactive amendment has any of those. `backdated` has
 // the turns that a number is traced back through.
-type Between { unseen: List<Turn>, undone: List<read Amendment>, backdated: List<Turn> }
+type Between {
+  unseen: List<Turn>,
+  undone: List<read Amendment>,
+  backdated: List<Turn>,
+  vacancies: Vacancies,
+}
 
 spec fn Between.crosses(self, number: Number) -> Bool {
   @unseen.any(turn => turn.freed(number))
     or @undone.any(other => other.instructions.any(each => each.gives_out(number)))
     or displacer_of(number, @backdated) is not none
+    or @vacancies.filler_of(number) is not none
 }
 
 fn Between.new(amendments: [Amendment], laws: [Law], set_asides: [SetAside?]) -> Between {
@@ -178,7 +189,12 @@ fn Between.new(amendments: [Amendment], laws: [Law], set_asides: [SetAside?]) ->
     if is_undone_by(amendments[index], own) { undone.push(amendments[index]) }
   }
 
-  Between { unseen, undone, backdated: backdated_turns(amendments, laws, set_asides) }
+  Between {
+    unseen,
+    undone,
+    backdated: backdated_turns(amendments, laws, set_asides),
+    vacancies: Vacancies.new(amendments, laws, set_asides),
+  }
 }
 
 // An amendment that was applied at `step`, and the law that it left.
@@ -235,6 +251,7 @@ fn Between.crosser_of(self, numbers: [Number]) -> Int? {
     }
 
     if displacer_of(number, @backdated) is some(other) { return other }
+    if @vacancies.filler_of(number) is some(other) { return other }
   }
 
   none

@@ -31,7 +31,12 @@ data Item {
   late_flags: Set<Int> = Set(),
   // The set-aside acts that would have given its number to another.
   doubts: Set<Int> = Set(),
+  // How it came by its number, since it was inserted or was last given a label of its own.
+  arrivals: List<Arrival> = [],
 }
+
+// `is_first` is true of an insertion with a number that no other provision had had.
+data Arrival { act: Int, path: Address, is_insertion: Bool, is_first: Bool }
 
 // `waiting` is for a number that has never been used. It may be for one act in particular to
 // insert.
@@ -154,14 +159,20 @@ fn Model.repath(edit self, span: (Int, Int), to: [Int]) {
 
 fn Model.put(edit self, at: Int, items: [Item]) { @items = @items[..at] + items + @items[at..] }
 
+// For a provision that's given a new number itself.
+fn Item.start_afresh(edit self) {
+  @doubts.clear()
+  @arrivals.clear()
+}
+
 fn Model.obey(edit self, order: Order) {
   match order {
     :insert(at, place, body) => @put(@position(place, at), items_of(at, body))
     :replace(name, body) => {
       (start, end) = @span(name)
       var items = items_of(name.path, body)
-      Item { identity, answers, late_flags, doubts, .. } = @items[start]
-      items[0] = Item { ..items[0], identity, answers, late_flags, doubts }
+      Item { identity, answers, late_flags, doubts, arrivals, .. } = @items[start]
+      items[0] = Item { ..items[0], identity, answers, late_flags, doubts, arrivals }
       @items.remove_range(start, end)
       @put(start, items)
     }
@@ -184,7 +195,7 @@ fn Model.obey(edit self, order: Order) {
       if Set.of(spans).size < spans.size { fail Refused {} }
       for index, (name, label) in pairs {
         (start, end) = spans[index]
-        if name.path.last() != label { @items[start].doubts.clear() }
+        if name.path.last() != label { @items[start].start_afresh() }
         for edit item in @items[start..end] { item.path[name.path.size - 1] = label }
       }
     }
@@ -224,15 +235,25 @@ fn Model.restate(edit self, name: Name, restatement: Restatement) {
   }
 
   for (a, b) in pairs.sorted_by(pair => pair.1) {
-    Item { identity, answers, late_flags, doubts, ties, replaced_tie, .. } = olds[a]
-    news[b] = Item { ..news[b], identity, answers, late_flags, doubts, ties, replaced_tie }
+    Item { identity, answers, late_flags, doubts, arrivals, ties, replaced_tie, .. } = olds[a]
+    news[b] = Item {
+      ..news[b],
+      identity,
+      answers,
+      late_flags,
+      doubts,
+      arrivals,
+      ties,
+      replaced_tie,
+    }
+
     if news[b].cites != olds[a].cites {
       news[b] = Item { ..news[b], ties: [], replaced_tie: ties.last() }
     }
 
     goes_along =
       parent_among(olds, a) == parent_among(news, b) and olds[a].path.last() == news[b].path.last()
-    if olds[a].path != news[b].path and not goes_along { news[b].doubts.clear() }
+    if olds[a].path != news[b].path and not goes_along { news[b].start_afresh() }
   }
 
   @lost.extend(olds.filter(was => not news.any(item => item.stands_as(was))).map(was => was.path))
@@ -258,7 +279,7 @@ fn Model.move(edit self, name: Name, to: [Int], place: Place) {
 
   // The place is found before the move, which may give its number a second holder.
   var destination = @position(place, to)
-  if to != name.path { @items[start].doubts.clear() }
+  if to != name.path { @items[start].start_afresh() }
   @repath((start, end), to)
   if destination >= end { destination -= end - start }
   moved = copy @items[start..end]
@@ -303,12 +324,37 @@ fn known_acts_to_come(act: Act, all: [Act]) -> List<Act> {
 }
 
 // Rule 10, at the act's turn. Either its drafter didn't know that the number would be taken away,
-// or knew it as given out by an act that's still to come.
+// or filled, or knew it as given out by an act that's still to come.
 fn Model.changes_hands(self, path: [Int], act: Act, all: [Act]) -> Bool {
   unknown = @applied.filter(other => not other.is_known_to(act))
   unknown.any(other => @took_away(other, path))
     or known_acts_to_come(act, all).any(other => other.orders.any(order => order.gives_out(path)))
     or @was_taken_away_earlier(path, act)
+    or @was_filled(path, act)
+}
+
+fn Model.unseen_arrival(self, item: Item, act: Act) -> Arrival? {
+  item.arrivals.last_where(
+    each => @applied.any(other => other.number == each.act and not other.is_known_to(act))
+  )
+}
+
+// True if the number was vacant for the drafter, and it or one above it has since been given out,
+// other than by its first insertion.
+fn Model.was_filled(self, path: [Int], act: Act) -> Bool {
+  arrivals = @items.filter(item => item.path == path).map(item => @unseen_arrival(item, act))
+  if path.is_empty() or arrivals.has(none) { return false }
+  arrivals.any(each => each?.is_first == false) or @was_filled(parent(path), act)
+}
+
+// Notes how an order of the act has changed the numbers in `before`.
+fn Model.note_numbers(edit self, before: [Item], act: Act) {
+  for edit item in @items {
+    if before.any(was => was.stands_as(item)) { continue }
+    is_insertion = not before.any(was => was.identity == item.identity)
+    is_first = is_insertion and not @used.has(item.path)
+    item.arrivals.push(Arrival { act: act.number, path: item.path, is_insertion, is_first })
+  }
 }
 
 // The same for a number that it had before the acts that the drafter did know of.
@@ -647,6 +693,14 @@ fn Model.after(self, act: Act, all: [Act]) -> Model {
       }
 
       if draft.is_in_doubt(target, act) { fail Refused {} }
+
+      // A number alone never reaches a provision that was renumbered to it unseen.
+      if target.quote is none
+          and @unseen_arrival(by_lines.items[by_lines.span(target).0], act) is some(arrival)
+          and not arrival.is_insertion
+          and arrival.path == target.path {
+        fail Refused {}
+      }
     }
 
     for edit view in views {
@@ -658,6 +712,7 @@ fn Model.after(self, act: Act, all: [Act]) -> Model {
     before = copy draft.items
     done.push(@with_ambiguous(draft, place, act, all))
     draft.obey(done[place])
+    draft.note_numbers(before, act)
     draft.note_arrivals(before)
     newly = draft.items.filter(item => not before.any(was => was.stands_as(item)))
     draft.note_words(newly)

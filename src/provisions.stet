@@ -20,6 +20,11 @@ pub type Change =
 // `number` is the one that the provision had after the change.
 pub data Mark { step: Step, change: Change, number: Number }
 
+// True if an amendment inserted the provision, or gave it another number than it had.
+pub fn Mark.gives_a_number(self) -> Bool {
+  @change is :inserted or @change is :renumbered(from) and from != @number
+}
+
 // At `step`, citations of `numbers` took the place of a provision's citations from `start` to
 // `end`.
 pub data Splice { step: Step, start: Size, end: Size, numbers: List<Number> }

@@ -186,7 +186,10 @@ pub spec fn is_refused(
   if not 0 <= index < amendment.instructions.size { return false }
   law = carried_out(before, amendment.instructions[..index], ambiguities, step) else return false
   instruction = amendment.instructions[index]
-  crossed.targets.has(index) or not law.allows(instruction) or not doubts.allow(instruction, law)
+  crossed.targets.has(index)
+    or crossed.strays.has(index)
+    or not law.allows(instruction)
+    or not doubts.allow(instruction, law)
 }
 
 // Applies all of the amendment, or none of it.
@@ -225,6 +228,7 @@ fn take_turn(
       if doubts.objection(instruction, after) is some(problem) { fail problem }
       after.apply(instruction, step, ambiguities.at(index))
       if crossed.targets.get(index) is some(problem) { fail problem }
+      if crossed.strays.get(index) is some(problem) { fail problem }
     } catch problem {
       return (
         before,

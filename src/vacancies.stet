@@ -1,0 +1,83 @@
+// A number that named nothing for an amendment's drafter changes hands if an amendment that they
+// hadn't seen gives it out. The first provision ever to be inserted with it is the one exception,
+// since an amendment may be written for a provision that's still to come.
+import ./acts { Amendment, was_in_force_at_passing }
+import ./concerns { SetAside }
+import ./law { Law, Problem }
+import ./numbers { Number }
+import ./provisions { Mark, Provision }
+
+// `own` meets `law`, after the amendments in `earlier`. Its drafter saw those before
+// `first_unseen`.
+pub type Vacancies { own: read Amendment, law: read Law, earlier: [Amendment], first_unseen: Size }
+
+// It looks at the amendment that comes after those in `set_asides`. `laws` has each step so far.
+pub fn Vacancies.new(amendments: [Amendment], laws: [Law], set_asides: [SetAside?]) -> Vacancies {
+  require set_asides.size < amendments.size and set_asides.size < laws.size
+
+  at = set_asides.size
+  (own, earlier) = (amendments[at], amendments[..at])
+  first_unseen = earlier.find_where(other => not was_in_force_at_passing(other, own)) else at
+  Vacancies { own, law: laws[at], earlier, first_unseen }
+}
+
+// Returns the number of an amendment that made this number change hands so, or one above it.
+pub fn Vacancies.filler_of(self, number: Number) -> Int? {
+  if not @may_be_given_out(number) { return none }
+  var filler: Int? = none
+  for at in @law.positions_of(number) {
+    // It wasn't vacant if the drafter knew of any holder.
+    mark = try @unseen_arrival(@law.provisions[at])
+    if not @is_first_insertion(@law.provisions[at], mark) { filler = @maker_of(mark).number }
+  }
+
+  filler else @filler_of(try number.parent())
+}
+
+// A number that gains a twin was never vacant, but the amendment may itself take it from the holder
+// that its drafter knew. This returns each instruction, by its position, whose number alone then
+// reaches a provision that was renumbered to it unseen.
+pub fn Vacancies.left_to_twins(self) -> Map<Size, Problem> {
+  var problems = Map<Size, Problem>()
+  last = @own.instructions.find_last_where(instruction => {
+    instruction.targets().any(target => target.quote is none and @may_be_given_out(target.number))
+  }) else return problems
+
+  var law = copy @law
+  for index, instruction in @own.instructions[..last + 1] {
+    for target in instruction.targets().filter(each => each.quote is none) {
+      [at] = law.positions_of(target.number) else continue
+      mark = @unseen_arrival(law.provisions[at]) else continue
+      if mark.change is :renumbered(_) and mark.number == target.number {
+        problems[index] = :crossed(target, @maker_of(mark).number)
+      }
+    }
+
+    law.apply(instruction.before_its_turn(), @earlier.size + 1) catch _ {}
+  }
+
+  problems
+}
+
+// This saves searching the law for most numbers.
+fn Vacancies.may_be_given_out(self, number: Number) -> Bool {
+  @earlier[@first_unseen..].any(other => other.instructions.any(each => each.gives_out(number)))
+}
+
+// Returns the last mark with which an unseen amendment inserted or renumbered the provision, unless
+// another has since given it a number of its own. One that only renumbers its parent hasn't.
+fn Vacancies.unseen_arrival(self, provision: Provision) -> Mark? {
+  provision.history.last_where(mark => {
+    mark.gives_a_number()
+      and provision.renumbered_at <= mark.step <= @earlier.size
+      and not was_in_force_at_passing(@maker_of(mark), @own)
+  })
+}
+
+fn Vacancies.is_first_insertion(self, provision: Provision, mark: Mark) -> Bool {
+  mark.change is :inserted and not @law.provisions.any(other => {
+    other.id != provision.id and other.arrival(mark.number) is some(used) and used.step <= mark.step
+  })
+}
+
+fn Vacancies.maker_of(self, mark: Mark) -> read Amendment { @earlier[mark.step - 1] }
