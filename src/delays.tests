@@ -112,3 +112,57 @@ test "a number alone doesn't reach a renumbered twin once the amendment has remo
   ])
   expect (reason(history, 2) is none) == applies
 }
+
+const rise = "in 1(a) replace \"ten\" with \"twenty\"\nin 1(b) replace \"five\" with \"ten\""
+const relief = `in 1 replace "ten crowns" with "nothing"`
+
+test "words that have turned up in another provision since the day of passing are ambiguous" {
+  history = Timeline.new(statute(dues), [act(1, 2003, rise), act(2, 2005, relief, passed: 2002)])
+  expect reason(history, 2)
+    == "the words “ten crowns” were in section 1(a) on the day this one was passed, but in "
+      + "another provision, section 1(b), on the day it took effect"
+  expect warned(history, 2) == "1 1(a) 1(b)"
+
+  later = Timeline.new(statute(dues), [act(1, 2003, rise), act(2, 2005, relief, passed: 2004)])
+  expect outline(later.last_law()).contains("Barges pay nothing.")
+}
+
+test "words that weren't there on the day of passing are replaced, as by the sample's No. 2" {
+  expect reason(harbor_act(), 2) is none
+  expect outline(harbor_act().last_law()).contains("a fine of 2,000 crowns")
+}
+
+test "it goes by the provision that has the words, whatever its number or its parent's" {
+  as_enacted = "1\nsection 1(a)\n Tugs pay ten crowns.\nsection 1(b)\n Barges pay five crowns."
+  (meanwhile, instructions, applies): (Text, Text, Bool) = each(
+    ("renumber 1(a) as 1(b), 1(b) as 1(a)", relief, true),
+    ("restate {as_enacted}", relief, true),
+    ("replace {as_enacted}", relief, false),
+    ("{rise}\nretitle 1: Fees", relief.replace("in 1", `in 1 "Fees"`), false),
+    ("{rise}\nrenumber 1 as 7", relief.replace("in 1", `in 7 "Dues"`), false),
+    (rise, "renumber 1 as 7\n{relief.replace("in 1", "in 7")}", false),
+    (rise, relief.replace("in 1", "in 1(b)"), true),
+    ("retitle 1: Fees", "{rise}\n{relief}", true),
+    (rise, "restate {as_enacted}\n{relief}", true),
+  )
+  history =
+    Timeline.new(statute(dues), [act(1, 2003, meanwhile), act(2, 2005, instructions, passed: 2002)])
+  expect reason(history, 1) is none and (reason(history, 2) is none) == applies
+}
+
+test "the provision that had the words is warned, even if it has been moved out of the target" {
+  history = Timeline.new(statute(dues), [
+    act(1, 2003, "{rise}\nrenumber 1(a) as 2(a)"),
+    act(2, 2005, relief, passed: 2002),
+  ])
+  expect warned(history, 2) == "1 1(b) 2(a)"
+}
+
+test "the words count as the drafter saw them, without a retroactive amendment that came later" {
+  history = Timeline.new(statute(dues), [
+    act(1, 2002, "renumber 1 as 7"),
+    act(2, 2005, relief.replace("in 1", "in 7"), passed: 2003),
+    act(3, 2001, rise, passed: 2004),
+  ])
+  expect reason(history, 2)?.contains("were in section 7(a) on the day") == true
+}
