@@ -1,6 +1,9 @@
 # Notes
 
 ## Open questions about the spec
+- **Should words that turn up elsewhere also set aside an amendment that isn't delayed?** They don't,
+  since the rule is given for delayed ones. But a retroactive amendment can likewise meet its words in
+  another subdivision than its drafter saw, and so can any that a retroactive one slips in front of.
 - **Should `h` hide a repeal that's being compared?** It doesn't, since rule 6 outranks it. While
   changes are shown, a provision that was in force on the earlier day keeps its row and its place on
   the page, and so do those above it. Other repealed ones are hidden.
@@ -84,6 +87,9 @@
   amendment's effective date, whatever its number was then. If a retroactive amendment's number is
   given out before the day of passing, its later holders are flagged as late targets too. One that
   only gets the number because an amendment in between is set aside may be flagged just from that day.
+- To see whether words have turned up elsewhere, the target is looked at as its drafter saw it, whatever
+  its number and heading were then, and as the amendment's earlier instructions would have left it. The
+  provision that had the words is flagged too, even if it has since been moved out of the target.
 - A subdivision that's added to a provision in doubt, or moved into it, is in doubt too, even for the
   amendment that puts it there. One that's moved out no longer shares the doubt.
 - A subdivision's doubt ends when the provision that put it there is renumbered, even if its own

@@ -105,7 +105,7 @@ fn Trial.new(
 fn suggests_old_numbers(problem: Problem) -> Bool {
   match problem {
     :missing(_) | :words_missing(_, _) | :crossed(_, _) => true
-    :ambiguous(_, _) | :in_doubt(_) | :words_ambiguous(_, _, _) => false
+    :ambiguous(_, _) | :in_doubt(_) | :words_ambiguous(_, _, _) | :words_moved(_) => false
     :renumbered_twice(_) | :moved_into_itself(_) => false
     :paired_twice(_) | :paired_from_outside(_, _) => false
   }

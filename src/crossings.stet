@@ -4,6 +4,7 @@
 import ./acts { Amendment, Instruction, Target, is_undone_by, was_in_force_at_passing }
 import ./concerns { SetAside }
 import ./law { Law, Origin, Problem }
+import ./moved_words
 import ./numbers { Number }
 import ./passing { Mention }
 import ./vacancies { Vacancies }
@@ -27,7 +28,15 @@ pub data Crossings {
   foreseen: Map<Number, Step> = Map(),
 }
 
-pub fn Crossings.meant(self) -> List<Origin> { @redirected.values().flat_map(origins => origins) }
+// Returns the provisions that the drafter meant, and that the amendment would miss.
+pub fn Crossings.meant(self) -> List<Origin> {
+  @redirected.values().flat_map(origins => origins)
+    + @strays.filter_map((_, problem) => if problem is :words_moved(found) {
+      found.meant
+    } else {
+      none
+    })
+}
 
 // True if the amendment took the number away when it was applied at `step`, which left the law as
 // `after`. A restatement doesn't take one that stays with its provision.
@@ -95,6 +104,10 @@ pub fn find(amendments: [Amendment], laws: [Law], set_asides: [SetAside?]) -> Cr
   }
 
   crossings.strays = between.vacancies.left_to_twins()
+  for index, problem in moved_words.find(amendments, laws, set_asides) {
+    crossings.strays[index] = problem
+  }
+
   crossings.redirected = passing.redirected(
     between.suspects(own.instructions, laws[at], at + 1),
     amendments,

@@ -26,6 +26,7 @@ pub type Problem =
   | in_doubt(InDoubt)
   | words_missing(Target, words: Text)
   | words_ambiguous(Target, words: Text, count: Size)
+  | words_moved(MovedWords)
   | renumbered_twice(Target)
   | moved_into_itself(Target)
   | paired_twice(Target)
@@ -42,6 +43,10 @@ pub data InDoubt {
   // Ways to name the provisions that may have been meant.
   suggestions: List<Target>,
 }
+
+// On the day of passing the words to replace were in `meant`, which was numbered `from`. At the
+// amendment's turn they're in another provision, which is numbered `to`.
+pub data MovedWords { words: Text, meant: Origin, from: Number, to: Number }
 
 pub fn Law.empty() -> Law {
   Law { provisions: [], handovers: Frozen.of(Handovers.new()) }

@@ -667,6 +667,21 @@ fn Model.with_ambiguous(self, draft: Model, place: Int, act: Act, all: [Act]) ->
   :restate(name, Restatement { ..restatement, ambiguous })
 }
 
+// Returns those that have the word to replace, of one provision and its subdivisions.
+fn Model.with_old_word(self, identity: Str) -> List<Text> {
+  start = @items.find_where(item => item.identity == identity) else return []
+  following = @items[start + 1..]
+  size = following.find_where(item => item.path.size <= @items[start].path.size) else following.size
+  @items[start..start + 1 + size].filter(item => item.is_old).map(item => item.identity)
+}
+
+// True if the target had the word in `seen`, and now has it in a provision that didn't.
+fn Model.has_moved_its_word(self, name: Name, seen: Model) -> Bool {
+  identity = @items[@span(name).0].identity
+  earlier = seen.with_old_word(identity)
+  not earlier.is_empty() and @with_old_word(identity).any(each => not earlier.has(each))
+}
+
 fn Model.after(self, act: Act, all: [Act]) -> Model {
   var draft = copy self, views = @as_seen_by(act, all) + @since_passing(act)
   var possible = views[0].possibilities(known_acts_to_come(act, all)), arrived = List<Item>()
@@ -701,6 +716,12 @@ fn Model.after(self, act: Act, all: [Act]) -> Model {
           and arrival.path == target.path {
         fail Refused {}
       }
+    }
+
+    if act.passed < act.effective
+        and order is :reword(name)
+        and by_lines.has_moved_its_word(name, views[0]) {
+      fail Refused {}
     }
 
     for edit view in views {

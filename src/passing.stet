@@ -32,7 +32,7 @@ pub fn redirected(
 
   // A retroactive drafter knew every version from the effective date to the day of passing, and may
   // have gone by any of them.
-  first = drafters_law(amendments, laws, set_asides)
+  first = drafters_law(amendments, laws, set_asides, _ => true)
   var law = copy first
   add_others(edit found, named_by(own, suspects, law, at + 1), now)
   for index, other in amendments {
@@ -84,20 +84,52 @@ fn named_by(amendment: Amendment, suspects: Set<Mention>, before: Law, step: Ste
   named
 }
 
-// Returns the law at the amendment's turn, with just the amendments that its drafter knew of.
-fn drafters_law(amendments: [Amendment], laws: [Law], set_asides: [SetAside?]) -> Law {
+// Returns the law at the amendment's turn, with just the amendments that its drafter knew of. Those
+// that come after an unseen one have to be replayed, unless their positions aren't wanted.
+fn drafters_law(
+  amendments: [Amendment],
+  laws: [Law],
+  set_asides: [SetAside?],
+  is_wanted: fn(Size) -> Bool,
+) -> Law {
   at = set_asides.size
   own = amendments[at]
   shared = amendments[..at].find_where(other => not was_in_force_at_passing(other, own)) else at
   var law = copy laws[shared]
   for index in shared..at {
-    if was_in_force_at_passing(amendments[index], own) and set_asides[index] is none {
+    if was_in_force_at_passing(amendments[index], own)
+        and set_asides[index] is none
+        and is_wanted(index) {
       ambiguities = Ambiguities.new(amendments, laws[..index + 1], set_asides[..index])
       amend(edit law, amendments[index].instructions, index + 1, ambiguities)
     }
   }
 
   law
+}
+
+// The same, but it's only right about the sections that the amendment names, which is much quicker.
+// It's none if no unseen amendment bears on them.
+pub fn drafters_sections(amendments: [Amendment], laws: [Law], set_asides: [SetAside?]) -> Law? {
+  bearing = try bearing_on(amendments, set_asides)
+  drafters_law(amendments, laws, set_asides, index => bearing.has(index))
+}
+
+// Returns the positions of the applied amendments on which those sections depend, from the first
+// unseen amendment on. It's none if the drafter knew of them all.
+fn bearing_on(amendments: [Amendment], set_asides: [SetAside?]) -> Set<Size>? {
+  at = set_asides.size
+  own = amendments[at]
+  first = try amendments[..at].find_where(other => not was_in_force_at_passing(other, own))
+  var sections = sections_named_by(own), bearing = Set<Size>()
+  for index in reverse first..at {
+    if set_asides[index] is none and touches(amendments[index], sections) {
+      bearing.add(index)
+      sections.add_all(sections_named_by(amendments[index]))
+    }
+  }
+
+  if bearing.all(index => was_in_force_at_passing(amendments[index], own)) { none } else { bearing }
 }
 
 // It changes nothing if an instruction is refused.
@@ -115,11 +147,14 @@ fn amend(
   law = after
 }
 
+fn sections_named_by(amendment: Amendment) -> Set<Number> {
+  Set.of(amendment.instructions.flat_map(each => each.targets()).map(each => each.number.section()))
+}
+
 // Returns the sections that the amendment names, and those from which the amendments that it undoes
 // could bring a provision into them.
 fn sections_behind(own: Amendment, amendments: [Amendment]) -> Set<Number> {
-  var sections =
-    Set.of(own.instructions.flat_map(each => each.targets()).map(target => target.number.section()))
+  var sections = sections_named_by(own)
   for other in reverse amendments {
     if not is_undone_by(other, own) { continue }
     for instruction in reverse other.instructions {

@@ -3,7 +3,7 @@ import ./acts { Target }
 import ./crossings
 import ./edition { Edition }
 import ./history
-import ./law { InDoubt, Problem }
+import ./law { InDoubt, MovedWords, Problem }
 import ./numbers { Number }
 import ./provisions { Id, Provision }
 import ./references { Reference }
@@ -19,6 +19,9 @@ pub fn reason(timeline: Timeline, problem: Problem) -> Text {
     :in_doubt(found) => about_doubt(found)
     :words_missing(target, words) => "section {target} didn't contain the words “{words}”"
     :words_ambiguous(target, words, count) => "section {target} had “{words}” in {count} places"
+    :words_moved(MovedWords { words, from, to, .. }) =>
+      "the words “{words}” were in section {from} on the day this one was passed, but in another "
+        + "provision, section {to}, on the day it took effect"
     :renumbered_twice(target) => "it gives section {target} two numbers at once"
     :moved_into_itself(target) => "it places section {target} in or beside itself"
     :paired_twice(target) => "it says of two subdivisions that each was section {target}"
