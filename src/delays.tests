@@ -166,3 +166,43 @@ test "the words count as the drafter saw them, without a retroactive amendment t
   ])
   expect reason(history, 2)?.contains("were in section 7(a) on the day") == true
 }
+
+const one_section = "section 1\n Tugs pay."
+const twins = "section 1\n Tugs pay.\nsection 1\n Ferries pay."
+const trading_words = """
+  in 1 "Tugs" replace "Tugs" with "Barges"
+  in 1 "Ferries" replace "Ferries" with "Tugs"
+  """
+
+test "a quote that fitted another holder of the number is ambiguous, whether the twin is new or old" {
+  (sections, meanwhile): (Str, Str) = each(
+    (one_section, "in 1 replace \"Tugs\" with \"Barges\"\ninsert 1\n Tugs wait."),
+    (twins, trading_words),
+  )
+  history = Timeline.new(statute(sections), [
+    act(1, 2003, meanwhile),
+    act(2, 2005, `repeal 1 "Tugs"`, passed: 2002),
+  ])
+  expect reason(history, 2)
+    == "it names section 1 “Tugs”, and that quote could mean another provision that had the number "
+      + "between the day this one was passed and the day it took effect"
+  expect warned(history, 2) == "1 1"
+}
+
+test "so it is for a retroactive amendment, and for a twin that the amendment makes itself" {
+  (sections, meanwhile, quoting): (Str, Str, Amendment) = each(
+    (twins, trading_words, act(2, 2002, `repeal 1 "Tugs"`, passed: 2005)),
+    (
+      one_section,
+      `in 1 replace "Tugs" with "Barges"`,
+      act(2, 2005, "insert 1\n Tugs wait.\nrepeal 1 \"Tugs\"", passed: 2002),
+    ),
+  )
+  expect reason(Timeline.new(statute(sections), [act(1, 2003, meanwhile), quoting]), 2) is not none
+}
+
+test "a quote that has only ever fitted one twin picks it out" {
+  others: List<Amendment> = each([], [act(1, 2003, `in 1 "Ferries" replace "pay" with "wait"`)])
+  history = Timeline.new(statute(twins), others + [act(2, 2005, `repeal 1 "Tugs"`, passed: 2002)])
+  expect outline(history.last_law()).starts_with("1 Ferries ")
+}
