@@ -61,24 +61,34 @@ fn has_two_holders(laws: [Law], target: Target) -> Bool {
   holders.any(each => each.history[0] != holders[0].history[0])
 }
 
-fn with_probe(acts: Acts, probe: Amendment) -> Timeline {
-  others = List.filled_by(acts.size, at => {
-    enacted(at + 1, "{2003 + at}-01-01", acts[at].map(each => Text(changes[each])).join("\n"))
+// Returns an amendment for each year from 2003, with the instructions that it picks from `menu`.
+fn yearly(acts: Acts, menu: [Str]) -> List<Amendment> {
+  List.filled_by(acts.size, at => {
+    instructions = acts[at].map(each => Text(menu[each % menu.size]))
+    enacted(at + 1, "{2003 + at}-01-01", instructions.join("\n"))
   })
+}
 
-  Timeline.new(statute(sections), others + [probe])
+fn with_probe(acts: Acts, probe: Amendment) -> Timeline {
+  Timeline.new(statute(sections), yearly(acts, changes) + [probe])
+}
+
+// Returns every law that could come of the amendments after the one at `at`, if that one isn't
+// made.
+fn outcomes_after(history: Timeline, at: Size) -> List<Law> {
+  var laws: List<Law> = [history.laws[at]]
+  for step in at + 2..=history.amendments.size {
+    laws.append(laws.map(law => amended(law, history.maker_of(step), step)))
+  }
+
+  laws
 }
 
 test "a retroactive quote fits no other holder, whichever amendments are set aside" (acts: Acts) {
   for target in probes {
     probe = amendment(9, "2010-01-01", "2002-01-01", "repeal {target}")
     history = with_probe(acts, probe)
-    var laws: List<Law> = [history.laws[0]]
-    for step in 2..=history.amendments.size {
-      laws.append(laws.map(law => amended(law, history.maker_of(step), step)))
-    }
-
-    if has_two_holders(laws, probe.instructions[0].targets()[0]) {
+    if has_two_holders(outcomes_after(history, 0), probe.instructions[0].targets()[0]) {
       expect history.set_asides[0] is not none
     }
   }
@@ -91,6 +101,36 @@ test "a delayed quote fits no other holder on any day between its dates" (acts: 
     if has_two_holders(history.laws, probe.instructions[0].targets()[0]) {
       expect history.set_asides[acts.size] is not none
     }
+  }
+}
+
+// None of these takes a number from a provision. The last two give it a new twin.
+const twin_changes = [
+  `in 2 "Lights" replace "shines" with "tows"`,
+  `in 2 "Lights" replace "tows" with "shines"`,
+  `in 2 "Tugs" replace "tows" with "shines"`,
+  `in 2 "Tugs" replace "shines" with "tows"`,
+  `in 2 "Lights" replace "ships" with "boats"`,
+  `in 2 "Tugs" replace "boats" with "ships"`,
+  "insert 2: Buoys\n The owner shines.",
+  "insert 2(a) in 2 \"Tugs\"\n ships in tow.",
+]
+
+test "a quote picks out a twin just if it has fitted no other between the two dates" (acts: Acts) {
+  twin = enacted(8, "2001-01-01", "insert 2: Tugs\n The owner tows.\nsection 2(a)\n boats.")
+  others = yearly(acts, twin_changes) + [twin]
+  for quoted in [`2 "The owner shines"`, `2 "The owner tows"`, `2(a) "ships"`] {
+    delayed = amendment(9, "2002-01-01", "2010-01-01", "repeal {quoted}")
+    target = delayed.instructions[0].targets()[0]
+    history = Timeline.new(statute(sections), others + [delayed])
+    is_clear = history.laws[others.size].provisions.any(each => each.answers_to(target))
+      and not has_two_holders(history.laws[1..], target)
+    expect (history.set_asides[others.size] is none) == is_clear
+
+    retroactive = amendment(9, "2010-01-01", "2002-01-01", "repeal {quoted}")
+    undone = Timeline.new(statute(sections), others + [retroactive])
+    expect undone.set_asides[1] is not none
+      or not has_two_holders(outcomes_after(undone, 1), target)
   }
 }
 
