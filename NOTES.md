@@ -31,8 +31,8 @@
     The amendment is set aside unless it quotes its target in words that tell the two provisions
     apart, and a citation of that number that it ties afresh is flagged.
 11. Whether an amendment applies never depends on straight or curly apostrophes.
-12. A quote that fits both holders of a number never settles it. README.md has a known fault here,
-    whose mending the owner will ask for separately.
+12. A quote that fits both holders of a number never settles it, even if they're twins, and it
+    fitted them on different days between the amendment's dates.
 13. Where a provision is in doubt, its number alone never settles a target or a fresh citation.
 14. A restatement that applies leaves in force the same numbers, headings and wording, in the same
     order, as `replace` would.
@@ -61,8 +61,8 @@
 - If an amendment renumbers a provision and then names or cites a subdivision by its new number, the
   subdivision's old number is the one that mustn't have changed hands. If the provision whose
   number it took over was named by a quote, the new number mustn't have either.
-- An amendment can go on to use a number that it gave out itself. But if that makes twins, and the
-  number changed hands, its quote still mustn't fit another holder.
+- An amendment can go on to use a number that it gave out itself. But if that makes twins, its
+  quote still mustn't have fitted another holder.
 - A number changes hands when the number above it does, and even if it later comes back. So if a
   vacant 6 is inserted again, 6(3) has changed hands, though it's the first 6(3) ever.
 - A number that only gains a twin between an amendment's dates hasn't changed hands. But if the twin

@@ -44,7 +44,7 @@ pub fn of(
 
   trial = Trial.new(amendment, doubts, ambiguities, law, turn)
   includes_former =
-    not crossed.targets.is_empty() or trial.problems.any(problem => suggests_old_numbers(problem))
+    (crossed.targets.values() + trial.problems).any(problem => suggests_old_numbers(problem))
   var search = Search { law, includes_former }
   others = crossed.meant().filter_map(origin => law.position_by(origin))
     + trial.claimants.filter_map(id => law.provisions.find_where(each => each.id == id))
@@ -106,7 +106,7 @@ fn suggests_old_numbers(problem: Problem) -> Bool {
   match problem {
     :missing(_) | :words_missing(_, _) | :crossed(_, _) => true
     :ambiguous(_, _) | :in_doubt(_) | :words_ambiguous(_, _, _) | :words_moved(_) => false
-    :renumbered_twice(_) | :moved_into_itself(_) => false
+    :quote_shared(_) | :renumbered_twice(_) | :moved_into_itself(_) => false
     :paired_twice(_) | :paired_from_outside(_, _) => false
   }
 }

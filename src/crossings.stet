@@ -16,9 +16,9 @@ pub data Crossings {
   targets: Map<Size, Problem> = Map(),
   // The same for those that would go astray even if none of their numbers is crossed.
   strays: Map<Size, Problem> = Map(),
-  // The other provisions that a crossed target named for the drafter. A quote settles a crossed
-  // number unless it's here. An unquoted target is left out if it can only have meant one of its
-  // number's holders so far.
+  // The other provisions that a target named for the drafter. A quote settles a number that's
+  // crossed or shared, unless it's here. An unquoted target is left out if it can only have meant
+  // one of its number's holders so far.
   redirected: Map<Mention, List<Origin>> = Map(),
   // The numbers that a retroactive amendment names, and that one which it undoes gives out.
   awaited: List<Number> = [],
@@ -77,13 +77,17 @@ pub spec fn changes_hands(
 pub fn find(amendments: [Amendment], laws: [Law], set_asides: [SetAside?]) -> Crossings {
   require set_asides.size < amendments.size and set_asides.size < laws.size
 
-  // An instruction is crossed just when a target has changed hands, and no quote settles it.
+  // An instruction is crossed just when a number that stands alone has changed hands, or a quote is
+  // found to have named another provision (rule 12 in NOTES.md).
   spec instructions = amendments[set_asides.size].instructions
   claim every index, instruction in instructions {
     result.targets.has(index) == any target in instruction.targets() {
-      (target.quote is none or result.redirected.has((index, target)))
-        and numbers_behind(target, instructions[..index])
+      if target.quote is none {
+        numbers_behind(target, instructions[..index])
           .any(number => changes_hands(number, amendments, laws, set_asides))
+      } else {
+        result.redirected.has((index, target))
+      }
     }
   }
 
@@ -109,7 +113,7 @@ pub fn find(amendments: [Amendment], laws: [Law], set_asides: [SetAside?]) -> Cr
   }
 
   crossings.redirected = passing.redirected(
-    between.suspects(own.instructions, laws[at], at + 1),
+    between.suspects(own.instructions).union(passing.quoted_twins(amendments, laws, set_asides)),
     amendments,
     laws,
     set_asides,
@@ -271,18 +275,13 @@ fn Between.crosser_of(self, numbers: [Number]) -> Int? {
 }
 
 // Returns the crossed targets that have to be tried on the drafter's law, which is slow to build.
-// The amendment meets `law` at its turn, which is `step`.
-fn Between.suspects(self, instructions: [Instruction], law: Law, step: Step) -> Set<Mention> {
+fn Between.suspects(self, instructions: [Instruction]) -> Set<Mention> {
   var found = Set<Mention>()
   for index, instruction in instructions {
     for target in instruction.targets() {
       numbers = numbers_behind(target, instructions[..index])
       if @crosser_of(numbers) is none { continue }
-      if former_numbers(target.number, instructions[..index]).is_empty()
-          and not is_left_shared(target.number, instructions[..index], law, step) {
-        continue
-      }
-
+      if former_numbers(target.number, instructions[..index]).is_empty() { continue }
       if target.quote is not none
           or numbers != [target.number]
           or @undone.any(other => moves(other, target.number))
@@ -293,16 +292,6 @@ fn Between.suspects(self, instructions: [Instruction], law: Law, step: Step) -> 
   }
 
   found
-}
-
-// True if more than one provision has the number after these instructions.
-fn is_left_shared(number: Number, instructions: [Instruction], before: Law, step: Step) -> Bool {
-  var law = copy before
-  for instruction in instructions {
-    law.apply(instruction, step) catch _ {}
-  }
-
-  law.positions_of(number).size > 1
 }
 
 fn Between.awaited_numbers(self, instructions: [Instruction]) -> List<Number> {
@@ -319,6 +308,18 @@ fn Between.awaited_numbers(self, instructions: [Instruction]) -> List<Number> {
   )
 }
 
+spec fn Between.is_unsettled(
+  self,
+  mention: Mention,
+  instructions: [Instruction],
+  redirected: Map<Mention, List<Origin>>,
+) -> Bool {
+  (index, target) = mention
+  if target.quote is not none { return redirected.has(mention) }
+  index <= instructions.size
+    and numbers_behind(target, instructions[..index]).any(number => @crosses(number))
+}
+
 fn Between.crossed_targets(
   self,
   instructions: [Instruction],
@@ -326,8 +327,7 @@ fn Between.crossed_targets(
 ) -> Map<Size, Problem> {
   claim every index in 0..instructions.size {
     result.has(index) == any target in instructions[index].targets() {
-      (target.quote is none or redirected.has((index, target)))
-        and numbers_behind(target, instructions[..index]).any(number => @crosses(number))
+      @is_unsettled((index, target), instructions, redirected)
     }
   }
 
@@ -349,17 +349,19 @@ fn Between.crossed_target(
 ) -> Problem? {
   require index < instructions.size
   claim (result is not none) == any target in instructions[index].targets() {
-    (target.quote is none or redirected.has((index, target)))
-      and numbers_behind(target, instructions[..index]).any(number => @crosses(number))
+    @is_unsettled((index, target), instructions, redirected)
   }
 
-  for target in reverse instructions[index].targets() {
+  targets = instructions[index].targets()
+  for target in reverse targets {
     if target.quote is not none and not redirected.has((index, target)) { continue }
     crosser = @crosser_of(numbers_behind(target, instructions[..index])) else continue
     return :crossed(target, crosser)
   }
 
-  none
+  :quote_shared(
+    try targets.first_where(each => each.quote is not none and redirected.has((index, each)))
+  )
 }
 
 // Returns each number that a provision could have had before an amendment's own `instructions`, if

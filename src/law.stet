@@ -23,6 +23,7 @@ pub type Problem =
   | missing(Target)
   | ambiguous(Target, count: Size)
   | crossed(Target, by_amendment: Int)
+  | quote_shared(Target)
   | in_doubt(InDoubt)
   | words_missing(Target, words: Text)
   | words_ambiguous(Target, words: Text, count: Size)

@@ -667,6 +667,19 @@ fn Model.with_ambiguous(self, draft: Model, place: Int, act: Act, all: [Act]) ->
   :restate(name, Restatement { ..restatement, ambiguous })
 }
 
+// True if it would change a section that the other act names, or give out a number there.
+fn Act.changes_a_section_of(self, other: Act) -> Bool {
+  sections = other.orders.flat_map(order => order.targets()).map(name => name.path[0])
+  @orders.any(order => match order {
+    :insert(at, _, _) => sections.has(at[0])
+    :move(name, to, _) => sections.has(name.path[0]) or sections.has(to[0])
+    :renumber(pairs) => pairs.any(((name, label)) => {
+      sections.has(name.path[0]) or name.path.size == 1 and sections.has(label)
+    })
+    else => sections.has(order.targets()[0].path[0])
+  })
+}
+
 // Returns those that have the word to replace, of one provision and its subdivisions.
 fn Model.with_old_word(self, identity: Str) -> List<Text> {
   start = @items.find_where(item => item.identity == identity) else return []
@@ -684,7 +697,14 @@ fn Model.has_moved_its_word(self, name: Name, seen: Model) -> Bool {
 
 fn Model.after(self, act: Act, all: [Act]) -> Model {
   var draft = copy self, views = @as_seen_by(act, all) + @since_passing(act)
-  var possible = views[0].possibilities(known_acts_to_come(act, all)), arrived = List<Item>()
+  to_come = known_acts_to_come(act, all)
+  var possible = if to_come.any(other => other.changes_a_section_of(act)) {
+    views[0].possibilities(to_come)
+  } else {
+    []
+  }
+
+  var arrived = List<Item>()
   var done = List<Order>()
 
   // What the act itself restates is known by its line, whatever that pairs with in each view.
@@ -699,13 +719,9 @@ fn Model.after(self, act: Act, all: [Act]) -> Model {
         fail Refused {}
       }
 
-      // Spelling a number out says nothing of a twin that has it too.
-      if not is_settled
-          and draft.holders(target.path).size > 1
-          and traced_fully(target.path, act.orders[..place])
-            .any(each => @changes_hands(each, act, all)) {
-        fail Refused {}
-      }
+      // A quote mustn't have fitted a twin, even if the act has spelled the number out.
+      has_twin = draft.holders(target.path).size > 1 or @holders(target.path).size > 1
+      if target.quote is not none and has_twin and not is_settled { fail Refused {} }
 
       if draft.is_in_doubt(target, act) { fail Refused {} }
 

@@ -51,8 +51,36 @@ pub fn redirected(
     }
   }
 
-  if amendments.any(other => is_undone_by(other, own)) {
+  if undoes_changes_to(sections, own, amendments) {
     add_others(edit found, possibly_named_by(own, quoted, first, amendments, sections), now)
+  }
+
+  found
+}
+
+// Returns the quoted targets whose number is shared, at the amendment's turn or as its earlier
+// instructions leave it, if anything between its dates could have changed which twin they fit.
+pub fn quoted_twins(amendments: [Amendment], laws: [Law], set_asides: [SetAside?]) -> Set<Mention> {
+  at = set_asides.size
+  own = amendments[at]
+  var found = Set<Mention>()
+  last = own.instructions.find_last_where(
+    each => each.targets().any(target => target.quote is not none)
+  ) else return found
+  if bearing_on(amendments, set_asides) is none
+      and not undoes_changes_to(sections_named_by(own), own, amendments) {
+    return found
+  }
+
+  var law = copy laws[at]
+  for index, instruction in own.instructions[..last + 1] {
+    for target in instruction.targets().filter(each => each.quote is not none) {
+      if law.positions_of(target.number).size > 1 or laws[at].positions_of(target.number).size > 1 {
+        found.add((index, target))
+      }
+    }
+
+    law.apply(instruction.before_its_turn(), at + 1) catch _ {}
   }
 
   found
@@ -170,6 +198,10 @@ fn touches(amendment: Amendment, sections: Set<Number>) -> Bool {
   amendment.instructions
     .flat_map(each => each.subjects().map(target => target.number) + each.new_numbers())
     .any(number => sections.has(number.section()))
+}
+
+fn undoes_changes_to(sections: Set<Number>, own: Amendment, amendments: [Amendment]) -> Bool {
+  amendments.any(other => is_undone_by(other, own) and touches(other, sections))
 }
 
 // The amendments that a retroactive one undoes haven't had their turns, so any of them may yet be

@@ -16,6 +16,9 @@ pub fn reason(timeline: Timeline, problem: Problem) -> Text {
     :missing(target) => "there was no section {target} in force"
     :ambiguous(target, count) => "{count} provisions answered to section {target}"
     :crossed(target, other) => about_crossing(timeline, target, other)
+    :quote_shared(target) =>
+      "it names section {target}, and that quote could mean another provision that had the number "
+        + "between the day this one was passed and the day it took effect"
     :in_doubt(found) => about_doubt(found)
     :words_missing(target, words) => "section {target} didn't contain the words “{words}”"
     :words_ambiguous(target, words, count) => "section {target} had “{words}” in {count} places"
