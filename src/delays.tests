@@ -206,3 +206,19 @@ test "a quote that has only ever fitted one twin picks it out" {
   history = Timeline.new(statute(twins), others + [act(2, 2005, `repeal 1 "Tugs"`, passed: 2002)])
   expect outline(history.last_law()).starts_with("1 Ferries ")
 }
+
+test "a move that keeps its number doesn't set the Clean Water Act aside" {
+  history = harbor_act([enacted(11, "2003-06-01", "renumber 10 as 10 after 11")])
+  edition = Edition.new(history, day("2007-01-01"))
+  expect edition.set_aside == [] and outline(edition.law).contains("5A(1) No person shall")
+  expect outline(edition.law).contains("a fine of 2,000 crowns")
+}
+
+test "nor does it make that number change hands, or those under it, for a target or a citation" {
+  (passed, year) = each((2002, 2005), (2005, 2002))
+  history = Timeline.new(statute(dues), [
+    act(1, 2003, each("renumber 1 as 1 after 2", "renumber 1 as 1, 2 as 3")),
+    act(2, year, "retitle 1: Fees\nreplace 1(a)\n See [1] and [1(b)].", passed),
+  ])
+  expect history.set_asides.all(each => each is none) and flagged_references(history, 2005) == []
+}
