@@ -7,7 +7,7 @@ import ./law { Law }
 import ./model { Restatings, Sketches }
 import ./numbers { Number }
 import ./orders { Act, Body, Name, Order, timeline_of }
-import ./provisions { Provision }
+import ./provisions { Id, Provision }
 import ./references
 import ./timeline { Timeline }
 
@@ -377,6 +377,34 @@ test "an instruction owns up to each number that it takes away or gives out" (sk
 
         if provision.is_in_force and was?.number != provision.number {
           expect instruction.gives_out(provision.number)
+        }
+      }
+
+      law = after
+    }
+  }
+}
+
+// Returns the provisions that have a number, or one above it.
+fn holders_along(law: Law, number: Number) -> Set<(Id, Number)> {
+  Set.of(
+    law.provisions
+      .filter(each => each.is_in_force and number.is_within(each.number))
+      .map(each => (each.id, each.number))
+  )
+}
+
+// Owning up to more would set sound amendments aside. It can't know which of two twins it's about.
+test "and to none that it leaves with its only holder" (sketches: Sketches) {
+  history = timeline_of(sketches.filled_in())
+  for at, amendment in history.amendments {
+    var law = copy history.laws[at]
+    for instruction in amendment.instructions {
+      after = law.after(instruction.before_its_turn(), at + 1) else break
+      for number in law.provisions.filter(each => each.is_in_force).map(each => each.number) {
+        holders = holders_along(law, number)
+        if holders.size == number.depth() + 1 and holders == holders_along(after, number) {
+          expect not instruction.frees(number) and not instruction.gives_out(number)
         }
       }
 
