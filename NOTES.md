@@ -95,7 +95,8 @@
 - A subdivision's doubt ends when the provision that put it there is renumbered, even if its own
   number would have gone to another along with its parent's. It stays if the set-aside amendment gave
   out its number directly, by renumbering another to it, inserting it or writing it out.
-- A renumbering or a move that keeps a provision's number neither raises a doubt nor ends one.
+- A renumbering or a move that keeps a provision's number neither raises a doubt nor ends one. Nor
+  does it give the number out, so if that's changing hands, later instructions still need their quotes.
 - An amendment that's set aside because of a doubt can raise doubts of its own. A warning names the
   earliest amendment whose doubt the target leaves unsettled.
 - Each instruction meets the doubts, and its quote meets the provisions in force, as the earlier

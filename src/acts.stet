@@ -96,15 +96,17 @@ pub fn Instruction.reaches(self, number: Number) -> Bool {
       number.is_within(target.number)
     :restate(target, _, named) =>
       number.is_within(target.number) or named.any(was => number.is_within(was.target.number))
-    :repeal(_) | :move(_, _, _) | :renumber(_) => @frees(number)
+    :repeal(target) | :move(target, _, _) => number.is_within(target.number)
+    :renumber(pairs) => pairs.any(((target, _)) => number.is_within(target.number))
   }
 }
 
-// Returns the provisions that it would renumber or move, each with its new number.
+// Returns the provisions whose numbers it would change, each with its new one. A provision that
+// keeps its number, as one that's moved may, neither frees it nor is given it.
 pub fn Instruction.renumberings(self) -> List<(Target, Number)> {
   match self {
-    :renumber(pairs) => pairs
-    :move(target, to, _) => [(target, to)]
+    :renumber(pairs) => pairs.filter(((target, to)) => to != target.number)
+    :move(target, to, _) => if to != target.number { [(target, to)] } else { [] }
     :insert(_, _) | :replace(_, _) | :restate(_, _, _) => []
     :reword(_, _, _) | :retitle(_, _) | :repeal(_) => []
   }
@@ -134,8 +136,7 @@ pub fn Instruction.new_numbers(self) -> List<Number> {
     :insert(passage, _) => [passage.head.number]
     :replace(_, passage) | :restate(_, passage, _) =>
       passage.subdivisions.map(draft => draft.number)
-    :renumber(pairs) => pairs.map(((_, to)) => to)
-    :move(_, to, _) => [to]
+    :renumber(_) | :move(_, _, _) => @renumberings().map(((_, to)) => to)
     :reword(_, _, _) | :retitle(_, _) | :repeal(_) => []
   }
 }
@@ -148,8 +149,8 @@ pub fn Instruction.gives_out(self, number: Number) -> Bool {
     :insert(passage, _) => number.is_within(passage.head.number)
     :replace(_, passage) | :restate(_, passage, _) =>
       passage.subdivisions.any(draft => number.is_within(draft.number))
-    :renumber(pairs) => pairs.any(((_, to)) => number.is_within(to))
-    :move(_, to, _) => number.is_within(to)
+    :renumber(pairs) => pairs.any(((target, to)) => number.is_within(to) and to != target.number)
+    :move(target, to, _) => number.is_within(to) and to != target.number
     :reword(_, _, _) | :retitle(_, _) | :repeal(_) => false
   }
 }
@@ -174,8 +175,10 @@ pub fn Instruction.frees(self, number: Number) -> Bool {
   match self {
     :replace(target, _) | :restate(target, _, _) =>
       number != target.number and number.is_within(target.number)
-    :repeal(target) | :move(target, _, _) => number.is_within(target.number)
-    :renumber(pairs) => pairs.any(((target, _)) => number.is_within(target.number))
+    :repeal(target) => number.is_within(target.number)
+    :renumber(pairs) =>
+      pairs.any(((target, to)) => number.is_within(target.number) and to != target.number)
+    :move(target, to, _) => number.is_within(target.number) and to != target.number
     :insert(_, _) | :reword(_, _, _) | :retitle(_, _) => false
   }
 }

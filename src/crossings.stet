@@ -412,11 +412,11 @@ fn assigns(instruction: Instruction, number: Number) -> Bool {
   match instruction {
     :insert(passage, _) =>
       passage.head.number == number or passage.subdivisions.any(draft => draft.number == number)
-    :renumber(pairs) => pairs.any(((_, to)) => to == number)
+    :renumber(pairs) => pairs.any(((target, to)) => to == number and to != target.number)
       and not (number.parent() is some(parent) and instruction.frees(parent))
     :replace(_, passage) | :restate(_, passage, _) =>
       passage.subdivisions.any(draft => draft.number == number)
-    :move(_, to, _) => to == number
+    :move(target, to, _) => to == number and to != target.number
     :reword(_, _, _) | :retitle(_, _) | :repeal(_) => false
   }
 }

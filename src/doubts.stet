@@ -154,7 +154,7 @@ fn gives_away(instruction: Instruction, number: Number, holder: Prospects) -> Bo
   if not instruction.gives_out(number) { return false }
   if instruction is :insert(_, _) | :replace(_, _) { return instruction.new_numbers().has(number) }
 
-  changes = instruction.renumberings().filter(((target, to)) => target.number != to)
+  changes = instruction.renumberings()
 
   // A subdivision that's renumbered along with its parent has no number in between.
   if instruction is :renumber(_)

@@ -287,11 +287,22 @@ fn Model.move(edit self, name: Name, to: [Int], place: Place) {
   @put(destination, moved)
 }
 
+// Returns the old and new numbers of the provisions that it names, where the two differ.
+fn Order.new_paths(self) -> List<(Address, Address)> {
+  paths: List<(Address, Address)> = match self {
+    :move(name, to, _) => [(name.path, to)]
+    :renumber(pairs) => pairs.map(((name, label)) => (name.path, parent(name.path) + [label]))
+    else => []
+  }
+
+  paths.filter(((from, to)) => from != to)
+}
+
 fn Order.takes_away(self, path: [Int]) -> Bool {
   match self {
     :replace(name, _) | :restate(name, _) => is_under(path, name.path) and path != name.path
-    :repeal(name) | :move(name, _, _) => is_under(path, name.path)
-    :renumber(pairs) => pairs.any(pair => is_under(path, pair.0.path))
+    :repeal(name) => is_under(path, name.path)
+    :renumber(_) | :move(_, _, _) => @new_paths().any(((from, _)) => is_under(path, from))
     :insert(_, _, _) | :reword(_) | :retitle(_, _) => false
   }
 }
@@ -311,10 +322,10 @@ fn Model.took_away(self, act: Act, path: Address) -> Bool {
 
 fn Order.gives_out(self, path: [Int]) -> Bool {
   match self {
-    :insert(at, _, _) | :move(_, at, _) => is_under(path, at)
+    :insert(at, _, _) => is_under(path, at)
     :replace(name, body) => body.has_part and is_under(path, name.path + [1])
     :restate(_, _) => @new_items().any(item => is_under(path, item.path))
-    :renumber(pairs) => pairs.any(((name, label)) => is_under(path, parent(name.path) + [label]))
+    :renumber(_) | :move(_, _, _) => @new_paths().any(((_, to)) => is_under(path, to))
     :repeal(_) | :reword(_) | :retitle(_, _) => false
   }
 }
@@ -400,9 +411,8 @@ fn Order.spells_out(self, path: [Int]) -> Bool {
     :insert(at, _, body) => path == at or body.has_part and path == at + [1]
     :replace(name, body) => body.has_part and path == name.path + [1]
     :restate(_, _) => @new_items().any(item => item.path == path)
-    :move(_, to, _) => path == to
-    :renumber(pairs) => not @takes_away(parent(path))
-      and pairs.any(((name, label)) => path == parent(name.path) + [label])
+    :move(_, _, _) => @new_paths().any(((_, to)) => path == to)
+    :renumber(_) => not @takes_away(parent(path)) and @new_paths().any(((_, to)) => path == to)
     :repeal(_) | :reword(_) | :retitle(_, _) => false
   }
 }
