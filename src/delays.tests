@@ -2,6 +2,7 @@
 import ./acts { Amendment }
 import ./edition { Edition }
 import ./helpers { amendment, day, enacted, harbor_act, outline, statute }
+import ./references
 import ./timeline { Timeline }
 import ./warnings
 
@@ -221,4 +222,55 @@ test "nor does it make that number change hands, or those under it, for a target
     act(2, year, "retitle 1: Fees\nreplace 1(a)\n See [1] and [1(b)].", passed),
   ])
   expect history.set_asides.all(each => each is none) and flagged_references(history, 2005) == []
+}
+
+const cross_references = """
+  section 1
+    Sections [2] and [3] apply to tugs.
+  section 2: Dues
+  section 3: Speed
+  """
+const shifting = "renumber 2 as 3, 3 as 4"
+const correcting = `in 1 replace "[2] and [3]" with "[3] and [4]"`
+const speed_alone = "restate 1\n Section [3] applies to tugs."
+
+test "a citation doesn't pass by a renumbering, or a correction, that was passed after it" {
+  history = Timeline.new(statute(cross_references), [
+    act(1, 2003, "{shifting}\n{each(correcting, "")}"),
+    act(2, 2005, speed_alone, passed: 2002),
+  ])
+  expect flagged_references(history, 2005) == ["1 cites 3"]
+}
+
+test "it does if its own amendment was passed later" {
+  history = Timeline.new(statute(cross_references), [
+    act(1, 2003, "{shifting}\n{correcting}"),
+    act(2, 2005, speed_alone, passed: 2004),
+  ])
+  [reference] = references.at_step(history, 2) else panic("expected one reference")
+  expect reference.verdict() is :sound(id) and history.latest(id).heading == "Dues"
+}
+
+test "it's flagged in replaced words, and in a provision that's restated just as it stands" {
+  words = "Sections [3] and [4] apply to tugs."
+  instruction = each(
+    `in 1 replace "[3] and [4]" with "[3] or [4]"`,
+    "restate 1\nsection 1(a)\n {words}",
+    "restate 1(a)\n {words}",
+  )
+  (revision_passed, flagged): (Int, List<Text>) =
+    each((2003, ["1(a) cites 3", "1(a) cites 4"]), (2002, []))
+  history = Timeline.new(statute(cross_references.replace("n 1\n", "n 1\nsection 1(a)\n")), [
+    act(1, 2003, "{shifting}\n{correcting}", revision_passed),
+    act(2, 2005, instruction, passed: 2002),
+  ])
+  expect flagged_references(history, 2004) == [] and flagged_references(history, 2005) == flagged
+}
+
+// No. 5 is passed on 2012-06-05, and renumbers 9 as 8 from 2013.
+test "a citation corrects a renumbering just if that was passed by the day that it was" {
+  (passed, count) = each(("2011-01-01", 3), ("2012-06-04", 3), ("2012-06-05", 2), ("2012-09-01", 2))
+  history = harbor_act([amendment(11, passed, "2014-01-01", `in 4(3) replace "[9]" with "[8]"`)])
+  flagged = flagged_references(history, 2014)
+  expect flagged.size == count and flagged.has("4(3) cites 8") == (count == 3)
 }
