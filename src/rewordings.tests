@@ -11,15 +11,19 @@ type Labels = List<Label> where it.size <= 5
 
 type Shuffle = rotate(by: Label) | swap(Label, Label) | renumber(Label, to: Label) | repeal(Label)
 
-// It quotes all but the first `skip` citations and the last `leave`, as far as there are any.
-data Edit { skip: Margin, leave: Margin, labels: Labels }
+// It quotes all but the first `skip` citations and the last `leave`, as far as there are any. A
+// restatement takes in all of them, and a reprint is one that changes nothing.
+data Edit { kind: Kind, skip: Margin, leave: Margin, labels: Labels }
+type Kind = replacement | restatement | reprint
 type Margin = Int where 0 <= it <= 1
 
-data Act { shuffle: Shuffle, edits: Edits, shuffles_last: Bool }
+// Acts take effect a year apart, and each is passed `delay` years before it does.
+data Act { shuffle: Shuffle, edits: Edits, shuffles_last: Bool, delay: Delay }
+type Delay = Int where 0 <= it <= 3
 type Edits = List<Edit> where it.size <= 2
 
-// `meant` is a section's position in the statute.
-data Cite { label: Int, meant: Int? }
+// `meant` is a section's position in the statute. `set_down_by` is the last act whose words had it.
+data Cite { label: Int, meant: Int?, set_down_by: Int? = none }
 
 type Model {
   // Each section's label, or none once it's repealed.
@@ -113,45 +117,106 @@ fn Model.tie(self, quote: Quote, at: Int) -> Cite {
 }
 
 // Returns the instruction.
-fn Model.reword(edit self, change: Edit, name: Str) -> Text {
-  start = min(change.skip, @cites.size)
-  end = max(@cites.size - change.leave, start)
-  quote = Quote { was: copy @cites[start..end], now: change.labels.map(label => Int(label)) }
-  words = words_around(change.labels, name)
+fn Model.reword(edit self, change: Edit, index: Int, name: Str) -> Text {
+  is_whole = change.kind is not :replacement
+  start = if is_whole { 0 } else { min(change.skip, @cites.size) }
+  end = if is_whole { @cites.size } else { max(@cites.size - change.leave, start) }
+  (now, words): (List<Int>, List<Text>) = if change.kind is :reprint {
+    (@cites.map(cite => cite.label), copy @words)
+  } else {
+    (change.labels.map(label => Int(label)), words_around(change.labels, name))
+  }
+
+  quote = Quote { was: copy @cites[start..end], now }
   before = phrase(@words[start..end + 1], quote.old_labels())
-  @cites = @cites[..start] + List.filled_by(quote.now.size, at => @tie(quote, at)) + @cites[end..]
+  cites = List.filled_by(now.size, at => Cite { ..@tie(quote, at), set_down_by: index })
+  @cites = @cites[..start] + cites + @cites[end..]
   @words = @words[..start] + words + @words[end + 1..]
+  if is_whole { return "restate 9\n {phrase(words, quote.now)}" }
   "in 9 replace \"{before}\" with \"{phrase(words, quote.now)}\""
 }
 
 // Returns the instructions. Citations use the numbers that the act leaves, wherever it shuffles
 // them.
-fn Model.enact(edit self, act: Act, name: Str) -> Text {
+fn Model.enact(edit self, act: Act, index: Int) -> Text {
   var lines: List<Text> = [@shuffle(act.shuffle)]
-  for place, change in act.edits { lines.push(@reword(change, "{name}e{place}")) }
+  for place, change in act.edits { lines.push(@reword(change, index, "a{index}e{place}")) }
   if act.shuffles_last { lines.push(lines.remove(0)) }
   lines.join("\n")
 }
 
-// Returns the references that are left after one amendment for each group of instructions.
-fn references_after(labels: [Label], groups: [Text]) -> List<Reference> {
+// It has one amendment for each group of instructions, with the delay that's given, if any.
+fn timeline_of(labels: [Label], groups: [Text], delays: [Delay] = []) -> Timeline {
   sections = List.filled_by(4, i => "section {i + 1}: S{i}\n").join("")
   citing = phrase(words_around(labels, "w"), labels.map(label => Int(label)))
-  amendments = List.filled_by(groups.size, i => amendment(i, "2001-01-01", "2001-01-01", groups[i]))
+  amendments = List.filled_by(groups.size, i => {
+    amendment(i, "{2010 + i - (delays.get(i) else 0)}-01-01", "{2010 + i}-01-01", groups[i])
+  })
+
   history = Timeline.new(statute("{sections}section 9\n {citing}"), amendments)
   if history.set_asides.any(each => each is not none) { panic("an amendment was set aside") }
-  references.at_step(history, groups.size)
+  history
+}
+
+fn references_after(labels: [Label], groups: [Text]) -> List<Reference> {
+  references.at_step(timeline_of(labels, groups), groups.size)
 }
 
 test "each citation is tied as the model ties it" (labels: Labels, acts: List<Act>) {
   var model = Model.new(labels), groups = List<Text>()
   for index, act in acts.first_items(8) {
-    groups.push(model.enact(act, "a{index}"))
+    groups.push(model.enact(act, index))
     found = references_after(labels, groups)
     expect found.map(each => each.meant) == model.cites.map(cite => cite.meant.map(at => Id(at)))
     expect found.map(each => each.is_flagged())
       == model.cites.map(cite => cite.meant is none or cite.meant != model.holder(cite.label))
   }
+}
+
+// Checks the citations in each act's words as it takes effect. It looks only at who passed what,
+// and at none of the model's ties.
+fn expect_no_hindsight(labels: [Label], acts: [Act]) {
+  var model = Model.new(labels), groups = List<Text>()
+  for index, act in acts {
+    groups.push(model.enact(act, index))
+    history = timeline_of(labels, groups, acts.map(each => each.delay))
+    for at, reference in references.at_step(history, groups.size) {
+      :sound(id) = reference.verdict() else continue
+      if model.cites[at].set_down_by != index { continue }
+      passed = history.amendments[index].passed
+      arrivals = history.latest(id).history.filter(mark => {
+        mark.number == reference.citation.number
+          and mark.change != :renumbered(mark.number)
+          and (mark.step == 0 or history.maker_of(mark.step).passed <= passed)
+      })
+
+      expect not arrivals.is_empty()
+      expect not reference.citation.is_correction or arrivals.any(mark => mark.step > 0)
+    }
+  }
+}
+
+test "a citation never passes by a number that its provision was only given by a later-passed act" (
+  labels: Labels,
+  acts: List<Act>,
+) {
+  expect_no_hindsight(labels, acts.first_items(8))
+}
+
+fn each_act(delay: Delay) -> Act {
+  (kind, labels): (Kind, Labels) =
+    each((:reprint, []), (:restatement, [2]), (:replacement, [2, 3, 4, 1]))
+  Act {
+    shuffle: each(:rotate(1), :swap(1, 2), :renumber(1, 2), :renumber(1, 1), :repeal(2)),
+    edits: [Edit { kind, skip: 0, leave: 0, labels }],
+    shuffles_last: false,
+    delay,
+  }
+}
+
+// Generated acts seldom cite a number while it's changing hands.
+test "nor in any two acts, whether the second was passed before the first, with it or after it" {
+  expect_no_hindsight([1, 2, 3, 4], [each_act(delay: 1), each_act(delay: each(1, 2, 3))])
 }
 
 test "giving every citation its section's new number leaves none flagged" (
