@@ -37,13 +37,15 @@
 14. A restatement that applies leaves in force the same numbers, headings and wording, in the same
     order, as `replace` would.
 15. When a provision is restated just as it stands, the comparison shows no change, and no reference
-    gains or loses a flag that day.
+    gains or loses a flag that day. The one exception is a citation that a later-passed act wrote, and
+    whose number changed hands between the restatement's dates. That one is flagged.
 16. A reference that's left as it was is flagged if a restatement gives its provision another number.
 17. A provision that's in force on the day shown is never hidden.
 18. Pressing `h` never changes the day or the selection, and pressing it twice leaves the same rows
     and the same page.
 19. A number alone never takes an amendment to a provision that was given that number by a
     renumbering between the amendment's two dates.
+20. A citation is never taken as correcting a renumbering that was passed after it.
 
 ## Other rules that a user would notice
 - Before the statute's effective date there's no text. An amendment that takes effect earlier than
@@ -56,6 +58,11 @@
 - A citation counts as left as it was, and so isn't a correction, if the old and new words have
   equally many and it keeps its place among them. It also does if both it and the one that it would
   correct are still there, uncorrected and in the same order.
+- If a provision has been renumbered several times, a correction has to follow from the old number by
+  just the renumberings that were passed in time. A citation that a later-passed act wrote can't be
+  corrected at all, if such an act had by then inserted or renumbered its provision.
+- A number that an amendment writes out or gives out itself doesn't count as changing hands for its
+  citations. So they keep their ties, even those that a later-passed act made.
 - A citation of a number that has never been used dangles until a provision is inserted with that
   number. If one comes by it through a renumbering, the reference stays flagged.
 - If an amendment renumbers a provision and then names or cites a subdivision by its new number, the
@@ -66,7 +73,8 @@
 - A number changes hands when the number above it does, and even if it later comes back. So if a
   vacant 6 is inserted again, 6(3) has changed hands, though it's the first 6(3) ever.
 - A number that only gains a twin between an amendment's dates hasn't changed hands. But if the twin
-  came by a renumbering, and the amendment removes the other holder, the twin needs a quote (rule 19).
+  came by a renumbering, and the amendment removes the other holder, the twin needs a quote (rule 19),
+  and a citation of the number is flagged as if it had changed hands.
 - If a retroactive amendment swaps 2(a) and 2(b), and 2 has since become 7, then 7(a) has changed
   hands for the amendments that were passed before the swap was. So has 7(c), if it filled a vacant 2(c).
 - A citation of an unused number stays flagged if the number above it changed hands between the

@@ -91,10 +91,13 @@ pub fn find(amendments: [Amendment], laws: [Law], set_asides: [SetAside?]) -> Cr
     }
   }
 
-  // So is a number that the amendment cites.
+  // So is a number that the amendment cites, if it has changed hands or is left to a twin.
+  spec twins = Vacancies.new(amendments, laws, set_asides).cited_twins()
   claim every cited in amendments[set_asides.size].citations() {
-    result.citations.has(cited) == former_numbers(cited, instructions)
-      .any(number => changes_hands(number, amendments, laws, set_asides))
+    result.citations.has(cited)
+      == (twins.has(cited)
+        or former_numbers(cited, instructions)
+          .any(number => changes_hands(number, amendments, laws, set_asides)))
   }
 
   claim every _, step in result.foreseen { step > set_asides.size + 1 }
@@ -122,7 +125,8 @@ pub fn find(amendments: [Amendment], laws: [Law], set_asides: [SetAside?]) -> Cr
   crossings.awaited = between.awaited_numbers(own.instructions)
   crossings.citations = Set.of(
     own.citations()
-      .filter(cited => between.crosser_of(former_numbers(cited, own.instructions)) is not none)
+        .filter(cited => between.crosser_of(former_numbers(cited, own.instructions)) is not none)
+      + between.vacancies.cited_twins()
   )
   for cited in copy crossings.citations {
     last = amendments[at + 1..].find_last_where(

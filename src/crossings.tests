@@ -78,7 +78,7 @@ test "a crossed number puts no doubt on a citation that's only quoted, or that's
   (words, is_sound) = each(("see [1]", false), ("[2]", true))
   history = Timeline.new(statute("{sections} under [1]"), [
     amendment(1, "2004-01-01", "2005-01-01", "renumber 1 as 2, 2 as 1"),
-    amendment(2, "2003-01-01", "2006-01-01", "in 3 replace \"[1]\" with \"{words}\""),
+    amendment(2, "2004-01-01", "2006-01-01", "in 3 replace \"[1]\" with \"{words}\""),
   ])
   [reference] = references.at_step(history, 2) else panic("expected one reference")
   expect reference.meant == history.laws[0].provisions[0].id

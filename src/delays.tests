@@ -274,3 +274,27 @@ test "a citation corrects a renumbering just if that was passed by the day that 
   flagged = flagged_references(history, 2014)
   expect flagged.size == count and flagged.has("4(3) cites 8") == (count == 3)
 }
+
+test "nor can it pass as a correction of a citation that a later-passed renumbering called for" {
+  (meanwhile, flagged): (Str, List<Text>) = each(
+    (
+      "renumber 1(a) as 1(b), 1(b) as 1(a)\nin 3 replace \"[1(a)]\" with \"[1(b)]\"",
+      ["3 cites 7(b)"],
+    ),
+    (`in 3 replace "[1(a)]" with "[1(b)]"`, []),
+  )
+  history = Timeline.new(statute("{dues}\nsection 3\n See [1(a)]."), [
+    act(1, 2003, meanwhile),
+    act(2, 2005, "renumber 1 as 7\nrestate 3\n See [7(b)].", passed: 2002),
+  ])
+  expect flagged_references(history, 2005) == flagged
+}
+
+test "nor by reaching a renumbered twin once its amendment has removed the other" {
+  (removed, flagged): (Str, List<Text>) = each(("Dues", ["3 cites 1"]), ("Speed", []))
+  history = Timeline.new(statute(dues), [
+    act(1, 2003, "renumber 2 as 1"),
+    act(2, 2005, "repeal 1 \"{removed}\"\ninsert 3\n See [1].", passed: 2002),
+  ])
+  expect flagged_references(history, 2005) == flagged
+}

@@ -23,8 +23,12 @@ data Item {
   // One for the section of the number cited, and for each level down to that number itself. There
   // are none until the end of the act that writes the citation.
   ties: List<Tie> = [],
-  // What the citation was tied to, if this act has restated it with another number.
-  replaced_tie: Tie? = none,
+  // The act that wrote the citation, by its place among those applied, unless the statute did.
+  writer: Int? = none,
+  // The citation that was there, if this act has restated it with another number.
+  replaced: Replaced? = none,
+  // True if this act has restated it with the same number.
+  is_repeated: Bool = false,
   // The set-aside acts that were waiting for a number that it has been given.
   answers: Set<Int> = Set(),
   // Those acts, and the ones that a provision above it has answered.
@@ -34,6 +38,11 @@ data Item {
   // How it came by its number, since it was inserted or was last given a label of its own.
   arrivals: List<Arrival> = [],
 }
+
+data Replaced { tie: Tie, cites: Address, writer: Int? }
+
+// An applied act, by its place among them, gave a provision a number. An insertion has no `from`.
+data Handout { turn: Int, passed: Int, identity: Text, from: Address?, to: Address }
 
 // `is_first` is true of an insertion with a number that no other provision had had.
 data Arrival { act: Int, path: Address, is_insertion: Bool, is_first: Bool }
@@ -49,6 +58,7 @@ type Model {
   // Each set-aside act's targets that lacked the word to replace.
   wordless: List<(Int, Address)> = [],
   applied: List<Act> = [],
+  handouts: List<Handout> = [],
   // The numbers that provisions have lost to the restatements in this act, or are left sharing.
   lost: Set<Address> = Set(),
   // The numbers that were in use under those restatements' targets.
@@ -81,7 +91,10 @@ fn items_of(path: Address, body: Body) -> List<Item> {
 fn Model.new() -> Model {
   var model = Model { items: first_provisions().flat_map(((path, body)) => items_of(path, body)) }
   model.note_arrivals([])
-  model.tie_citations(0, _ => none)
+  for at in 0..model.items.size {
+    model.items[at].ties = model.ties_for(model.items[at], 0, none)
+  }
+
   model
 }
 
@@ -116,12 +129,40 @@ fn Model.ties_for(self, item: Item, act: Int, doubt: Tie?) -> List<Tie> {
   ties
 }
 
-fn Model.tie_citations(edit self, act: Int, doubt: fn(Address) -> Tie?) {
+fn Model.was_passed_after(self, writer: Int?, act: Act) -> Bool {
+  writer is some(turn) and @applied[turn].passed > act.passed
+}
+
+// True if `path` is where the renumberings that were passed by the time of the act have taken the
+// provision that the replaced citation was written for.
+fn Model.is_correction(self, path: Address, replaced: Replaced, act: Act) -> Bool {
+  :to(identity) = replaced.tie else return false
+  if @holders(path) != [identity] { return false }
+  var known = Set.of([replaced.cites])
+  for each in @handouts.filter(handout => handout.identity == identity) {
+    is_later = each.passed > act.passed
+    if each.turn <= (replaced.writer else -1) {
+      if is_later and @was_passed_after(replaced.writer, act) { return false }
+    } else if not is_later and each.from is some(from) and known.has(from) {
+      known.add(each.to)
+    }
+  }
+
+  known.has(path)
+}
+
+// `crossed` has the numbers cited that changed hands between the act's dates.
+fn Model.tie_citations(edit self, act: Act, crossed: Set<Address>, doubt: fn(Address) -> Tie?) {
   for at in 0..@items.size {
-    replaced = @items[at].replaced_tie.take()
-    is_correction = replaced is some(:to(_)) and replaced == @tie_to_holder(@items[at].cites)
-    @items[at].ties =
-      @ties_for(@items[at], act, if is_correction { none } else { doubt(@items[at].cites) })
+    var item = copy @items[at]
+    if item.is_repeated and crossed.has(item.cites) and @was_passed_after(item.writer, act) {
+      (item.ties, item.writer) = (item.cites.map(_ => Tie.lost), @applied.size)
+    }
+
+    if item.ties.is_empty() { item.writer = @applied.size }
+    is_correction = item.replaced is some(replaced) and @is_correction(item.cites, replaced, act)
+    ties = @ties_for(item, act.number, if is_correction { none } else { doubt(item.cites) })
+    @items[at] = Item { ..item, ties, replaced: none, is_repeated: false }
   }
 }
 
@@ -235,7 +276,7 @@ fn Model.restate(edit self, name: Name, restatement: Restatement) {
   }
 
   for (a, b) in pairs.sorted_by(pair => pair.1) {
-    Item { identity, answers, late_flags, doubts, arrivals, ties, replaced_tie, .. } = olds[a]
+    Item { identity, answers, late_flags, doubts, arrivals, ties, writer, replaced, .. } = olds[a]
     news[b] = Item {
       ..news[b],
       identity,
@@ -244,11 +285,14 @@ fn Model.restate(edit self, name: Name, restatement: Restatement) {
       doubts,
       arrivals,
       ties,
-      replaced_tie,
+      writer,
+      replaced,
+      is_repeated: true,
     }
 
     if news[b].cites != olds[a].cites {
-      news[b] = Item { ..news[b], ties: [], replaced_tie: ties.last() }
+      was = ties.last().map(tie => Replaced { tie, cites: olds[a].cites, writer })
+      news[b] = Item { ..news[b], ties: [], writer: none, replaced: was, is_repeated: false }
     }
 
     goes_along =
@@ -358,11 +402,28 @@ fn Model.was_filled(self, path: [Int], act: Act) -> Bool {
   arrivals.any(each => each?.is_first == false) or @was_filled(parent(path), act)
 }
 
+// True if the number's one holder was renumbered to it by an act that the drafter hadn't seen.
+fn Model.was_renumbered_to(self, path: [Int], act: Act) -> Bool {
+  [holder] = @items.filter(item => item.path == path) else return false
+  @unseen_arrival(holder, act) is some(arrival)
+    and not arrival.is_insertion
+    and arrival.path == path
+}
+
 // Notes how an order of the act has changed the numbers in `before`.
 fn Model.note_numbers(edit self, before: [Item], act: Act) {
   for edit item in @items {
     if before.any(was => was.stands_as(item)) { continue }
-    is_insertion = not before.any(was => was.identity == item.identity)
+    from = before.first_where(was => was.identity == item.identity)?.path
+    @handouts.push(Handout {
+      turn: @applied.size,
+      passed: act.passed,
+      identity: item.identity,
+      from,
+      to: item.path,
+    })
+
+    is_insertion = from is none
     is_first = is_insertion and not @used.has(item.path)
     item.arrivals.push(Arrival { act: act.number, path: item.path, is_insertion, is_first })
   }
@@ -736,12 +797,7 @@ fn Model.after(self, act: Act, all: [Act]) -> Model {
       if draft.is_in_doubt(target, act) { fail Refused {} }
 
       // A number alone never reaches a provision that was renumbered to it unseen.
-      if target.quote is none
-          and @unseen_arrival(by_lines.items[by_lines.span(target).0], act) is some(arrival)
-          and not arrival.is_insertion
-          and arrival.path == target.path {
-        fail Refused {}
-      }
+      if target.quote is none and by_lines.was_renumbered_to(target.path, act) { fail Refused {} }
     }
 
     if act.passed < act.effective
@@ -770,9 +826,12 @@ fn Model.after(self, act: Act, all: [Act]) -> Model {
 
   doubted =
     Set.of(draft.items.map(item => item.cites)).filter(path => draft.leaves_in_doubt(path, act))
-  draft.tie_citations(act.number, path => {
+  crossed = Set.of(draft.items.map(item => item.cites)).filter(
+    path => @is_crossed(path, act.orders, act, all) or by_lines.was_renumbered_to(path, act)
+  )
+  draft.tie_citations(act, crossed, path => {
     if doubted.has(path) { return Tie.lost }
-    if not @is_crossed(path, act.orders, act, all) { return none }
+    if not crossed.has(path) { return none }
     seen = known_acts_to_come(act, all)
       .filter(other => other.orders.any(order => order.gives_out(path) or order.takes_away(path)))
     if seen.last() is some(last) { Tie.waiting(last.number) } else { Tie.lost }

@@ -145,8 +145,13 @@ test "so it does if it keeps every label" (
   expect_restated([], olds, news, is_in_doubt)
 }
 
+// Returns all that's known of each flagged reference, but for which amendment last tied it.
+fn findings(edition: Edition) -> List<(Id, Size, List<Id>, Id?)> {
+  edition.flagged.map(each => (each.from, each.index, each.holders, each.meant))
+}
+
 // Rule 15 in NOTES.md. No. 2 may leave every number crossed, in doubt or shared, or the references
-// flagged.
+// flagged. Its exception doesn't arise, since the restatement writes out each number that's in use.
 test "a provision that's restated as it stands shows no change, and its references keep their flags" (
   sketches: Sketches,
 ) {
@@ -158,7 +163,7 @@ test "a provision that's restated as it stands shows no change, and its referenc
   ])
   (eve, edition) =
     (Edition.new(timeline, day("2002-12-31")), Edition.new(timeline, day("2003-01-01")))
-  expect timeline.set_asides[1] is none and edition.flagged == eve.flagged
+  expect timeline.set_asides[1] is none and findings(edition) == findings(eve)
   expect edition.law.provisions.all(each => comparison.difference(eve, each) is :unchanged)
   expect edition.law.provisions[1..].map(each => each.history)
     == eve.law.provisions[1..].map(each => each.history)

@@ -132,28 +132,32 @@ pub fn Provision.conform_to(edit self, draft: Draft, step: Step) {
   claim @id == old @id and @is_in_force
   claim @number == draft.number and @heading == draft.heading and @wording == draft.wording
 
-  // If it's written as it stood, neither its history nor its citations' ties are touched.
+  // If it's written as it stood, nothing changes but the record of its citations.
   claim if old @number == draft.number
       and old @heading == draft.heading
       and old @wording == draft.wording {
-    identical(self, old self)
+    identical(self, Provision { ..old self, splices: @splices })
   }
 
   if @number != draft.number { @renumber(draft.number, step) }
   if @heading != draft.heading { @retitle(draft.heading, step) }
   if @wording != draft.wording {
-    @replace_all_words(draft.wording, step)
     @history.push(Mark { step, change: :reworded, number: @number })
   }
+
+  @replace_all_words(draft.wording, step)
 }
 
-// The old citations count as quoted, so the new ones may keep their ties, or correct them.
+// The old citations count as quoted, so the new ones may keep their ties, or correct them. That's
+// recorded even if the words are the same, since the drafter may never have seen the old ones.
 fn Provision.replace_all_words(edit self, words: Wording, step: Step) {
   proved require @is_in_force
 
-  if @wording == words { return }
-  end = wording.citations(@wording).size
-  @splices.push(Frozen.of(Splice { step, start: 0, end, numbers: wording.citations(words) }))
+  (end, numbers) = (wording.citations(@wording).size, wording.citations(words))
+  if end > 0 or not numbers.is_empty() {
+    @splices.push(Frozen.of(Splice { step, start: 0, end, numbers }))
+  }
+
   @wording = words
 }
 

@@ -42,8 +42,9 @@ pub fn Reference.is_flagged(self) -> Bool { @verdict() is not :sound(_) }
 
 // Rule 5 in NOTES.md: `meant` is the provision that the citation was written for.
 pub spec fn is_tied(citation: Citation, meant: Id?, timeline: Timeline, step: Step) -> Bool {
-  Citation { number, written, is_correction } = citation
+  Citation { number, written, is_correction, is_untied } = citation
   if not written <= step <= timeline.amendments.size { return false }
+  if is_untied { return meant is none }
   then = timeline.laws[written].holders(number)
   if then.is_empty() {
     return if meant is some(id) {
@@ -201,7 +202,8 @@ fn Register.written_for(self, citation: Citation) -> Id? {
 
   proof same_holders(@timeline, citation.written, @step, citation.number)
   proof holders_had_arrived(@law, @step, citation.number, citation.written)
-  Citation { number, written, is_correction } = citation
+  Citation { number, written, is_correction, is_untied } = citation
+  if is_untied { return none }
   if written > 0 and not is_correction {
     if @timeline.doubted_citations[written - 1].has(number) { return none }
     crossed = @timeline.crossings[written - 1]
@@ -213,13 +215,54 @@ fn Register.written_for(self, citation: Citation) -> Id? {
   @meant(number, written)
 }
 
-// Returns the number that a citation should have after a step, if it isn't the one that it has.
+// True if `step` was made by an amendment that was passed on a later day than the one that made
+// `own`.
+fn Register.was_passed_after(self, step: Step, own: Step) -> Bool {
+  step > 0 and @timeline.maker_of(step).passed > @timeline.maker_of(own).passed
+}
+
+// True if the provision was led from the number cited to `number` by renumberings that were passed
+// no later than the amendment at `step`. Nor may a later-passed act have given it the number cited,
+// if that's how the citation came to be written.
+fn Register.could_be_foreseen(
+  self,
+  number: Number,
+  provision: Provision,
+  citation: Citation,
+  step: Step,
+) -> Bool {
+  is_unseen = @was_passed_after(citation.written, step)
+  var numbers = Set.of([citation.number])
+  for mark in provision.history {
+    if not mark.gives_a_number() or mark.step > step { continue }
+    is_later = @was_passed_after(mark.step, step)
+    if mark.step <= citation.written {
+      if is_later and is_unseen { return false }
+    } else if not is_later and mark.change is :renumbered(from) and numbers.has(from) {
+      numbers.add(mark.number)
+    }
+  }
+
+  numbers.has(number)
+}
+
+// Returns the number that a citation should have after a step, if it isn't the one that it has, and
+// the step's drafter could have known that.
 fn Register.corrected(self, citation: Citation, step: Step) -> Number? {
   id = try @written_for(citation)
   provision = @provisions.get(citation.number)?.first_where(each => each.id == id)
     else panic("it has had the number cited")
   number = try provision.number_at(step)
-  if number != citation.number and @sole_holder(number, step) == id { number } else { none }
+  if number == citation.number or @sole_holder(number, step) != id { return none }
+  if @could_be_foreseen(number, provision, citation, step) { number } else { none }
+}
+
+// Returns what becomes of a citation that's in the new words of `step`. It loses its tie if a
+// later-passed act made that, and the number changed hands between the step's two dates.
+fn Register.as_drafted(self, citation: Citation, step: Step) -> Citation {
+  if not @was_passed_after(citation.written, step) { return citation }
+  if not @timeline.crossings[step - 1].citations.has(citation.number) { return citation }
+  Citation { number: citation.number, written: step, is_untied: true }
 }
 
 // Returns one for each citation in the provision's wording.
@@ -238,7 +281,8 @@ fn Register.citations_in(self, provision: Provision) -> List<Citation> {
     following = citations.split_off(splice.end)
     quoted = citations.split_off(splice.start)
       .map(citation => Quoted { citation, corrected: @corrected(citation, splice.step) })
-    citations.append(ties.after_splice(quoted, splice.numbers, splice.step))
+    spliced = ties.after_splice(quoted, splice.numbers, splice.step)
+    citations.append(spliced.map(citation => @as_drafted(citation, splice.step)))
     citations.append(following)
   }
 

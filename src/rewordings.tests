@@ -22,12 +22,21 @@ data Act { shuffle: Shuffle, edits: Edits, shuffles_last: Bool, delay: Delay }
 type Delay = Int where 0 <= it <= 3
 type Edits = List<Edit> where it.size <= 2
 
-// `meant` is a section's position in the statute. `set_down_by` is the last act whose words had it.
-data Cite { label: Int, meant: Int?, set_down_by: Int? = none }
+// `meant` is a section's position in the statute. Acts go by their positions too: `tied_by` is the
+// one that tied it, and `set_down_by` the last whose words had it.
+data Cite { label: Int, meant: Int?, tied_by: Int = -1, set_down_by: Int? = none }
+
+// An act gave a section another label, or repealed it.
+data Move { act: Int, section: Int, from: Int, to: Int? }
 
 type Model {
   // Each section's label, or none once it's repealed.
   labels: List<Int?> = [1, 2, 3, 4],
+  moves: List<Move> = [],
+  // For each act so far, the position of the last that had taken effect when it was passed.
+  passed: List<Int> = [],
+  // The labels that changed hands between the latest act's dates.
+  crossed: List<Int> = [],
   cites: List<Cite> = [],
   // Section 9 has one of these words on each side of every citation, and no two are alike.
   words: List<Text> = [],
@@ -88,12 +97,42 @@ fn counterpart(labels: [Int], at: Int, others: [Int]) -> Int? {
 
 fn Quote.old_labels(self) -> List<Int> { @was.map(cite => cite.label) }
 
+fn Model.is_later(self, act: Int) -> Bool { act >= 0 and @passed[act] > @passed[@passed.size - 1] }
+
+// True if the latest act's drafter could have known that the citation's section would get the
+// label.
+fn Model.could_foresee(self, cite: Cite, label: Int) -> Bool {
+  var known: List<Int?> = [cite.label]
+  for move in @moves.filter(each => each.section == cite.meant) {
+    if move.act <= cite.tied_by {
+      if @is_later(move.act) and @is_later(cite.tied_by) { return false }
+    } else if not @is_later(move.act) and known.has(move.from) {
+      known.push(move.to)
+    }
+  }
+
+  known.has(label)
+}
+
+// For the latest act, which met the labels in `before`.
+fn Model.changed_hands(self, label: Int, before: [Int?]) -> Bool {
+  own = @passed.size - 1
+  if @moves.any(move => move.act == own and move.to == label) { return false }
+  unseen = @moves.filter(move => @passed[own] < move.act < own)
+  newcomers = unseen.filter(move => move.to == label).map(move => move.section)
+  holders = List.filled_by(before.size, at => at).filter(section => before[section] == label)
+  unseen.any(move => move.from == label)
+    or not holders.is_empty() and holders.all(section => newcomers.has(section))
+    or @holder(label) is some(section) and newcomers.has(section)
+}
+
 // Returns the old citations that the new one at `at` could be correcting.
 fn Model.sources(self, quote: Quote, at: Int) -> List<Int> {
   holder = @holder(quote.now[at]) else return []
   List
     .filled_by(quote.was.size, i => i)
     .filter(i => quote.was[i].label != quote.now[at] and quote.was[i].meant == holder)
+    .filter(i => @could_foresee(quote.was[i], quote.now[at]))
 }
 
 fn Quote.is_in_place(self, at: Int) -> Bool {
@@ -110,10 +149,18 @@ fn Model.is_correction(self, quote: Quote, at: Int, asking: [Int] = []) -> Bool 
 }
 
 fn Model.tie(self, quote: Quote, at: Int) -> Cite {
-  afresh = Cite { label: quote.now[at], meant: @holder(quote.now[at]) }
+  label = quote.now[at]
+  afresh = Cite { label, meant: @holder(label), tied_by: @passed.size - 1 }
   if @is_correction(quote, at) { return afresh }
-  if quote.is_in_place(at) and not @sources(quote, at).is_empty() { return quote.was[at] }
-  if counterpart(quote.now, at, quote.old_labels()) is some(own) { quote.was[own] } else { afresh }
+  stays = quote.is_in_place(at) and not @sources(quote, at).is_empty()
+  own = if stays { at } else { counterpart(quote.now, at, quote.old_labels()) }
+  kept = own.map(i => quote.was[i])
+  if not @crossed.has(label) { return kept else afresh }
+  if kept is some(cite) and not @is_later(cite.tied_by) {
+    cite
+  } else {
+    Cite { ..afresh, meant: none }
+  }
 }
 
 // Returns the instruction.
@@ -139,7 +186,16 @@ fn Model.reword(edit self, change: Edit, index: Int, name: Str) -> Text {
 // Returns the instructions. Citations use the numbers that the act leaves, wherever it shuffles
 // them.
 fn Model.enact(edit self, act: Act, index: Int) -> Text {
+  before = copy @labels
   var lines: List<Text> = [@shuffle(act.shuffle)]
+  @passed.push(index - act.delay)
+  for section, held in before {
+    if held is some(from) and held != @labels[section] {
+      @moves.push(Move { act: index, section, from, to: @labels[section] })
+    }
+  }
+
+  @crossed = [1, 2, 3, 4].filter(label => @changed_hands(label, before))
   for place, change in act.edits { lines.push(@reword(change, index, "a{index}e{place}")) }
   if act.shuffles_last { lines.push(lines.remove(0)) }
   lines.join("\n")
@@ -158,19 +214,24 @@ fn timeline_of(labels: [Label], groups: [Text], delays: [Delay] = []) -> Timelin
   history
 }
 
-fn references_after(labels: [Label], groups: [Text]) -> List<Reference> {
-  references.at_step(timeline_of(labels, groups), groups.size)
+fn references_after(labels: [Label], groups: [Text], delays: [Delay] = []) -> List<Reference> {
+  references.at_step(timeline_of(labels, groups, delays), groups.size)
 }
 
-test "each citation is tied as the model ties it" (labels: Labels, acts: List<Act>) {
+fn expect_same_as_model(labels: [Label], acts: [Act]) {
   var model = Model.new(labels), groups = List<Text>()
-  for index, act in acts.first_items(8) {
+  for index, act in acts {
     groups.push(model.enact(act, index))
-    found = references_after(labels, groups)
+    found = references_after(labels, groups, acts.map(each => each.delay))
     expect found.map(each => each.meant) == model.cites.map(cite => cite.meant.map(at => Id(at)))
     expect found.map(each => each.is_flagged())
       == model.cites.map(cite => cite.meant is none or cite.meant != model.holder(cite.label))
   }
+}
+
+test "each citation is tied as the model ties it" (labels: Labels, acts: List<Act>) {
+  expect_same_as_model(labels, acts.first_items(8).map(act => Act { ..act, delay: 0 }))
+  expect_same_as_model(labels, acts.first_items(8))
 }
 
 // Checks the citations in each act's words as it takes effect. It looks only at who passed what,
@@ -216,7 +277,9 @@ fn each_act(delay: Delay) -> Act {
 
 // Generated acts seldom cite a number while it's changing hands.
 test "nor in any two acts, whether the second was passed before the first, with it or after it" {
-  expect_no_hindsight([1, 2, 3, 4], [each_act(delay: 1), each_act(delay: each(1, 2, 3))])
+  acts = [each_act(delay: 1), each_act(delay: each(1, 2, 3))]
+  expect_no_hindsight([1, 2, 3, 4], acts)
+  expect_same_as_model([1, 2, 3, 4], acts)
 }
 
 test "giving every citation its section's new number leaves none flagged" (

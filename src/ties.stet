@@ -4,8 +4,14 @@ import ./numbers { Number }
 import ./wording { Step }
 
 // A citation is tied to the provision that had its number at step `written`. A correction is known
-// to mean that one, even if the number was changing hands.
-pub data Citation { number: Number, written: Step, is_correction: Bool = false }
+// to mean that one, even if the number was changing hands. There's no telling for one that's
+// untied.
+pub data Citation {
+  number: Number,
+  written: Step,
+  is_correction: Bool = false,
+  is_untied: Bool = false,
+}
 
 // A citation in the old words. If the provision that it was written for is left as the only one
 // with some other number, that's `corrected`.

@@ -46,10 +46,8 @@ pub fn Vacancies.left_to_twins(self) -> Map<Size, Problem> {
   var law = copy @law
   for index, instruction in @own.instructions[..last + 1] {
     for target in instruction.targets().filter(each => each.quote is none) {
-      [at] = law.positions_of(target.number) else continue
-      mark = @unseen_arrival(law.provisions[at]) else continue
-      if mark.change is :renumbered(_) and mark.number == target.number {
-        problems[index] = :crossed(target, @maker_of(mark).number)
+      if @renumberer_of(target.number, law) is some(other) {
+        problems[index] = :crossed(target, other)
       }
     }
 
@@ -57,6 +55,29 @@ pub fn Vacancies.left_to_twins(self) -> Map<Size, Problem> {
   }
 
   problems
+}
+
+// The same for the numbers that it cites, as it leaves them.
+pub fn Vacancies.cited_twins(self) -> List<Number> {
+  cited = @own.citations().filter(number => @may_be_given_out(number))
+  if cited.is_empty() { return cited }
+  var law = copy @law
+  for instruction in @own.instructions {
+    law.apply(instruction.before_its_turn(), @earlier.size + 1) catch _ {}
+  }
+
+  cited.filter(number => @renumberer_of(number, law) is not none)
+}
+
+// Returns the number of an unseen amendment that renumbered the number's one holder in `law` to it.
+fn Vacancies.renumberer_of(self, number: Number, law: Law) -> Int? {
+  [at] = law.positions_of(number) else return none
+  mark = try @unseen_arrival(law.provisions[at])
+  if mark.change is :renumbered(_) and mark.number == number {
+    @maker_of(mark).number
+  } else {
+    none
+  }
 }
 
 // This saves searching the law for most numbers.
