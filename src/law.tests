@@ -166,3 +166,29 @@ test "dashes, capitals and the two kinds of quotation mark stay distinct" {
   )
   expect amended("replace 2: {text}\n {text}\nrepeal 2 \"{words}\"") fails :missing(_)
 }
+
+test "taking out a word beside a quotation mark leaves no stray space, whatever the mark's shape" {
+  (opening, closing) = each(("\"", "\""), ("“", "”"), ("'", "'"), ("‘", "’"))
+  (taken, left) = each(("old", "harbor"), ("harbor", "old"))
+  text = "repeal 1\nreplace 2\n The {opening}old harbor{closing} means the port."
+  expect outline(amended("{text}\nin 2 replace \"{taken}\" with \"\""))
+    == "2 The {opening}{left}{closing} means the port."
+}
+
+test "so a later amendment finds the words as they should read" {
+  instructions = """
+    repeal 1
+    replace 2
+      The "old harbor" means the port.
+    in 2 replace "old" with ""
+    """
+  later = `in 2 replace """harbor"" means" with """harbor"" includes"`
+  expect outline(amended("{instructions}\n{later}")) == `2 The "harbor" includes the port.`
+}
+
+test "part of a word has to be replaced by quoting all of it" {
+  (instruction, after) =
+    each((`"(s)" with "s"`, "vessel s"), (`"vessel(s)" with "vessels"`, "vessels"))
+  expect outline(amended("repeal 1\nreplace 2\n vessel(s)\nin 2 replace {instruction}"))
+    == "2 {after}"
+}
