@@ -80,3 +80,32 @@ test "after any replacement, the words are just those that would be read off the
   expect result == parse(plain_text(result).trim())
   expect without_spaces(result) == without_spaces(tokens[..start] + words + tokens[end..])
 }
+
+// Here < and > stand for the opening and closing marks.
+const phrases = ["tug", "<old>", "<old harbor>", "(<a b>)", "<a b>,", "<a b.>", "x—<(a) b>"]
+const replacements = ["", "x", " x ", "<x y>", ","]
+
+type Phrase = Int where 0 <= it <= 6
+type Phrases = List<Phrase> where 1 <= it.size <= 3
+
+fn with_marks(text: Str, marks: (Str, Str)) -> Text {
+  text.replace("<", marks.0).replace(">", marks.1)
+}
+
+test "a replacement is spaced as it is with curly double marks, whichever marks were typed" (
+  chosen: Phrases,
+) {
+  line = chosen.map(at => Text(phrases[at])).join(" ")
+  curly = ("“", "”")
+  marks = each(("\"", "\""), ("'", "'"), ("‘", "’"))
+  (model, typed) = (parse(with_marks(line, curly)), parse(with_marks(line, marks)))
+  for end in 1..=model.size {
+    for start in 0..end {
+      for words in replacements {
+        expected = plain_text(spliced(model, start, end, parse(with_marks(words, curly))))
+        expect plain_text(spliced(typed, start, end, parse(with_marks(words, marks))))
+          == expected.replace("“", marks.0).replace("”", marks.1)
+      }
+    }
+  }
+}
