@@ -192,3 +192,16 @@ test "part of a word has to be replaced by quoting all of it" {
   expect outline(amended("repeal 1\nreplace 2\n vessel(s)\nin 2 replace {instruction}"))
     == "2 {after}"
 }
+
+test "a mark goes by the side that has words, or else does the opposite of the one before it" {
+  (before, instruction, after) = each(
+    (`a "b c" d`, `"c""" with """"`, `a "b" d`),
+    (`a "b c".`, `"c""" with """"`, `a "b".`),
+    (`a "b c" d`, `"""b" with """"`, `a "c" d`),
+    (`a 6" pipe, " b c "`, `"b" with ""`, `a 6" pipe, "c "`),
+    (`a b c".`, `"c" with ""`, `a b".`),
+    ("the masters' old logs", `"old" with ""`, "the masters' logs"),
+  )
+  expect outline(amended("repeal 1\nreplace 2\n {before}\nin 2 replace {instruction}"))
+    == "2 {after}"
+}
