@@ -836,11 +836,51 @@ test "a page still warns of a set-aside amendment that concerns a hidden subdivi
   expect desk.shows("Section 3(1) ") and not desk.page().contains("Set aside")
 }
 
-test "a set-aside amendment that concerns only a hidden section is counted, and can be reached" {
+test "a set-aside amendment that concerns only a repealed section is counted, and can be reached" {
   var desk = hiding_at("1", adding: [enacted(11, "2010-01-01", "repeal 6")])
-  expect desk.shows("1 amendment set aside") and desk.ferry_rows() == ""
+  expect desk.shows("1 amendment set aside") and desk.ferry_rows() == "6"
   desk.press("a\r")
   expect desk.shows("!6 [repealed] Ferries") and desk.page().starts_with("! Set aside: No. 11,")
+}
+
+test "such a section keeps its row from the amendment's effective date, but its subdivisions don't" {
+  var desk =
+    hiding_at("5A(2)", adding: [enacted(11, "2012-01-01", "replace 6\n No ferry shall run.")])
+  desk.press("d2011-12-31\r")
+  expect desk.rows().size == 29
+  desk.press(right)
+  expect desk.rows().size == 30 and desk.ferry_rows() == "6" and desk.shows("!6 [repealed] Ferries")
+  desk.press(down)
+  expect desk.is_on("6 [repealed] Ferries") and desk.page().starts_with("! Set aside: No. 11,")
+}
+
+test "it has its row and a ! even if the amendment concerns just a subdivision" {
+  var desk =
+    hiding_at("5A(2)", adding: [enacted(11, "2007-01-01", `in 6(2) replace "air" with "sea"`)])
+  expect desk.ferry_rows() == "6" and desk.shows("!6 [repealed] Ferries")
+  desk.press(down)
+  expect desk.page().starts_with("! Set aside: No. 11,")
+  desk.press("h")
+  expect desk.shows(" 6 [repealed] Ferries") and desk.shows("!  (2) [repealed]")
+}
+
+test "a warning that's on every page keeps no row, even for a late target that has been repealed" {
+  late: List<Amendment> =
+    each([], [enacted(12, "2012-02-01", "insert 99\n New"), enacted(13, "2012-03-01", "repeal 99")])
+  var desk = hiding_at("1", adding: [enacted(11, "2012-01-01", "repeal 99")] + late)
+  desk.press("d{each("2011-12-31", "2012-01-01", "2012-12-31")}\r")
+  expect desk.rows().size == 29
+}
+
+test "such a warning can still be read if the only row is for a provision that's still to come" {
+  history = Timeline.new(statute("section 1"), [
+    enacted(1, "2001-01-01", "repeal 1"),
+    enacted(2, "2002-01-01", "repeal 99"),
+    enacted(3, "2003-01-01", "insert 2\n New"),
+  ])
+  var desk = Desk.new(history, "2003-01-01")
+  desk.press("hg2\r" + left)
+  expect desk.rows() == ["not yet"] and desk.page().starts_with("! Set aside: No. 2,")
 }
 
 test "pressing h twice keeps how far the page is scrolled" {
