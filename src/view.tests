@@ -2,7 +2,7 @@
 import ./acts { Amendment, Statute }
 import ./helpers { amendment, day, enacted, harbor_act, statute }
 import ./model { Sketches }
-import ./orders { timeline_of }
+import ./orders { Act, Name, Order, timeline_of }
 import ./provisions { Provision }
 import ./restating {
   as_enacted, quay_act, restatement, saying, with_half_fares, with_licenses, with_yachts,
@@ -995,4 +995,39 @@ test "h hides just what it should of a generated statute" (
   expected = app.edition.page_positions(at).filter(each => staying.has(each))
   expect labeled.map(line => line.margin.text.trim())
     == expected.map(each => law.provisions[each].number.label())
+}
+
+// Returns the lines of each page that the Down key leads to. It doesn't draw them, which is slow.
+fn pages_going_down(edit app: App) -> List<Line> {
+  var found = List<Line>()
+  loop {
+    found.append(page.lines_of(app))
+    tree = Tree.new(app)
+    if tree.selected + 1 == tree.size() { return found }
+    app.select(tree.id(app, tree.selected + 1))
+  }
+}
+
+// Generated statutes seldom lose a whole section, so one more act repeals some.
+test "with h on, the arrows reach a warning of every amendment that has been set aside" (
+  sketches: Sketches,
+  is_repealed: [Bool; 5],
+) {
+  var acts = sketches.filled_in()
+  for index, goes in is_repealed {
+    orders: List<Order> = [:repeal(Name { path: [index + 1] })]
+    if goes {
+      acts.push(Act { number: 20 + index, passed: 2005, effective: 2005, orders })
+    }
+  }
+
+  var app = App.new(timeline_of(acts), day("2005-01-01"), day("2005-01-01"))
+  app.toggle_repealed()
+  top = Tree.new(app).id(app, 0)
+  app.select(top)
+  texts = pages_going_down(edit app).flat_map(line => line.runs.map(run => run.text))
+  for turn in app.edition.set_aside {
+    opening = "Set aside: No. {app.timeline.maker_of(turn).number},"
+    expect texts.any(text => text.starts_with(opening))
+  }
 }
