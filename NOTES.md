@@ -4,12 +4,6 @@
 - **Should words that turn up elsewhere also set aside an amendment that isn't delayed?** They don't,
   since the rule is given for delayed ones. But a retroactive amendment can likewise meet its words in
   another subdivision than its drafter saw, and so can any that a retroactive one slips in front of.
-- **Should `h` hide a repeal that's being compared?** It doesn't, since rule 6 outranks it. While
-  changes are shown, a provision that was in force on the earlier day keeps its row and its place on
-  the page, and so do those above it. Other repealed ones are hidden.
-- **Should `h` hide a repealed provision that a set-aside amendment is flagged on?** It does, but the
-  warning stays on the pages above it, by rule 4. If the amendment concerns only sections that are
-  hidden whole, the tree has no `!` for it. It's still counted at the top, and `a` leads to its page.
 
 ## Rules that must always hold
 1. The text that I see for a day has every amendment that had taken effect by then and wasn't set
@@ -46,6 +40,7 @@
 19. A number alone never takes an amendment to a provision that was given that number by a
     renumbering between the amendment's two dates.
 20. A citation is never taken as correcting a renumbering that was passed after it.
+21. With `h` on, the arrows still reach a warning of every amendment that's been set aside.
 
 ## Other rules that a user would notice
 - Before the statute's effective date there's no text. An amendment that takes effect earlier than
@@ -142,6 +137,9 @@
 - The selection stays on a provision from day to day, whatever its number becomes.
 - `h` keeps the chosen reference, and how far the page is scrolled. A tree that's taller than the
   screen may scroll, with the selection still in sight, and a second `h` doesn't scroll it back.
+- A repealed section that keeps its row for a warning has a `!`, even if the amendment concerns only its
+  subdivisions. A provision that's still to come has no warnings on its page, unless `h` has hidden
+  every other row. Then it has those that are on every page.
 - "repealed hidden" is beside the day, on the lists too. A long title is cut short to make room.
 - A marked day is only compared with later days. On other days the version before is used.
 - Lines may end in LF, CR LF or CR, and a page break at the start of one is ignored.

@@ -11,6 +11,16 @@ fn is_wanted(app: App, provision: Provision) -> Bool {
     or app.baseline is some(earlier) and comparison.counterpart(earlier, provision) is not none
 }
 
+// True if the one at `at` is a repealed section that's left in sight for the warnings on its page,
+// since there's no page above it to give them.
+pub fn keeps_a_warning(app: App, at: Size) -> Bool {
+  (law, flags) = (app.edition.law, app.edition.flags)
+  app.hides_repealed
+    and not law.provisions[at].is_in_force
+    and law.provisions[at].number.depth() == 0
+    and law.provisions[at..law.end_of(at)].any(each => flags.depend_on(each.id))
+}
+
 // Says of each of the day's provisions, in order, whether it's shown. Those above a shown one are
 // shown too, or it would seem to belong to another.
 pub fn shown(app: App) -> List<Bool> {
@@ -24,6 +34,13 @@ pub fn shown(app: App) -> List<Bool> {
   claim every outer in 0..result.size {
     every at in 0..result.size {
       if result[at] and app.edition.law.encloses(outer, at) { result[outer] }
+    }
+  }
+
+  // Rule 21 in NOTES.md: a section is shown if it or a subdivision has a warning of its own.
+  claim every at, section in app.edition.law.provisions {
+    every each in app.edition.law.provisions[at..app.edition.law.end_of(at)] {
+      if section.number.depth() == 0 and app.edition.flags.depend_on(each.id) { result[at] }
     }
   }
 
@@ -46,7 +63,7 @@ pub fn shown(app: App) -> List<Bool> {
     }
 
     depth = provision.number.depth()
-    is_shown[at] = is_wanted(app, provision) or depth < next_shown_depth
+    is_shown[at] = is_wanted(app, provision) or depth < next_shown_depth or keeps_a_warning(app, at)
     if is_shown[at] {
       next_shown_depth = depth
       spec next_shown = at

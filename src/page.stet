@@ -29,7 +29,7 @@ pub fn lines_of(app: App) -> List<Line> {
     }
   }
 
-  at = app.edition.position(app.selected) else return [line(0, absence(app), plain)]
+  at = app.edition.position(app.selected) else return absent_page(app)
   law = app.edition.law
 
   // These come first, so that they're seen without scrolling. A hidden provision's stay too.
@@ -48,6 +48,14 @@ pub fn lines_of(app: App) -> List<Line> {
 
 fn set_aside_note(timeline: Timeline, turn: Step) -> Line {
   note(0, "!", warnings.set_aside(timeline, turn), warning)
+}
+
+// If every other row is hidden, this is the only page left for the warnings that go on every page.
+fn absent_page(app: App) -> List<Line> {
+  is_alone = app.edition.day >= app.timeline.effective and not hiding.shown(app).has(true)
+  turns = if is_alone { app.edition.set_aside_among([]) } else { [] }
+  turns.flat_map(turn => [set_aside_note(app.timeline, turn), Line {}])
+    + [line(0, absence(app), plain)]
 }
 
 fn absence(app: App) -> Text {

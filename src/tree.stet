@@ -67,7 +67,9 @@ pub fn Tree.id(self, app: App, row: Size) -> Id {
 const preview_tokens = 40
 
 pub fn Tree.runs(self, app: App, row: Size) -> List<Run> {
-  flag = if app.edition.is_flagged(@id(app, row)) { "!" } else { " " }
+  is_flagged = app.edition.is_flagged(@id(app, row))
+    or @positions[row] is some(position) and hiding.keeps_a_warning(app, position)
+  flag = if is_flagged { "!" } else { " " }
   var runs: List<Run> = [Run { text: flag, style: warning }]
   if app.baseline is some(baseline) {
     difference = if @positions[row] is some(at) {

@@ -966,7 +966,9 @@ fn should_stay(app: App, at: Size) -> Bool {
   law.provisions[at..law.end_of(at)].any(each => {
     is_compared = app.baseline is some(earlier)
       and earlier.law.provisions.any(was => was.id == each.id and was.is_in_force)
-    each.is_in_force or each.id == app.selected or is_compared
+    is_warned = law.provisions[at].number.parent() is none
+      and app.edition.flags.among([each.id]) != app.edition.flags.among([])
+    each.is_in_force or each.id == app.selected or is_compared or is_warned
   })
 }
 
