@@ -106,28 +106,12 @@ pub fn find(amendments: [Amendment], laws: [Law], set_asides: [SetAside?]) -> Cr
   own = amendments[at]
   between = Between.new(amendments, laws, set_asides)
   var crossings = Crossings {}
-  if between.unseen.is_empty() and between.undone.is_empty() and between.backdated.is_empty() {
-    return crossings
-  }
-
-  crossings.strays = between.vacancies.left_to_twins()
-  for index, problem in moved_words.find(amendments, laws, set_asides) {
-    crossings.strays[index] = problem
-  }
-
-  crossings.redirected = passing.redirected(
-    between.suspects(own.instructions).union(passing.quoted_twins(amendments, laws, set_asides)),
-    amendments,
-    laws,
-    set_asides,
-  )
+  if between.is_empty() { return crossings }
+  crossings.strays = between.strays(amendments, laws, set_asides)
+  crossings.redirected = between.redirected(amendments, laws, set_asides)
   crossings.targets = between.crossed_targets(own.instructions, crossings.redirected)
   crossings.awaited = between.awaited_numbers(own.instructions)
-  crossings.citations = Set.of(
-    own.citations()
-        .filter(cited => between.crosser_of(former_numbers(cited, own.instructions)) is not none)
-      + between.vacancies.cited_twins()
-  )
+  crossings.citations = between.crossed_citations(own)
   for cited in copy crossings.citations {
     last = amendments[at + 1..].find_last_where(
       other => is_undone_by(other, own) and moves(other, cited)
@@ -162,6 +146,10 @@ type Between {
   vacancies: Vacancies,
 }
 
+fn Between.is_empty(self) -> Bool {
+  @unseen.is_empty() and @undone.is_empty() and @backdated.is_empty() and @vacancies.are_all_seen()
+}
+
 spec fn Between.crosses(self, number: Number) -> Bool {
   @unseen.any(turn => turn.freed(number))
     or @undone.any(other => other.instructions.any(each => each.gives_out(number)))
@@ -174,6 +162,8 @@ fn Between.new(amendments: [Amendment], laws: [Law], set_asides: [SetAside?]) ->
   claim every number: Number {
     result.crosses(number) == changes_hands(number, amendments, laws, set_asides)
   }
+
+  claim identical(result.vacancies, Vacancies.new(amendments, laws, set_asides))
 
   at = set_asides.size
   own = amendments[at]
@@ -278,6 +268,28 @@ fn Between.crosser_of(self, numbers: [Number]) -> Int? {
   none
 }
 
+fn Between.strays(
+  self,
+  amendments: [Amendment],
+  laws: [Law],
+  set_asides: [SetAside?],
+) -> Map<Size, Problem> {
+  var problems = @vacancies.left_to_twins()
+  for index, problem in moved_words.find(amendments, laws, set_asides) { problems[index] = problem }
+  problems
+}
+
+fn Between.redirected(
+  self,
+  amendments: [Amendment],
+  laws: [Law],
+  set_asides: [SetAside?],
+) -> Map<Mention, List<Origin>> {
+  suspects = @suspects(amendments[set_asides.size].instructions)
+    .union(passing.quoted_twins(amendments, laws, set_asides))
+  passing.redirected(suspects, amendments, laws, set_asides)
+}
+
 // Returns the crossed targets that have to be tried on the drafter's law, which is slow to build.
 fn Between.suspects(self, instructions: [Instruction]) -> Set<Mention> {
   var found = Set<Mention>()
@@ -312,16 +324,16 @@ fn Between.awaited_numbers(self, instructions: [Instruction]) -> List<Number> {
   )
 }
 
-spec fn Between.is_unsettled(
-  self,
-  mention: Mention,
-  instructions: [Instruction],
-  redirected: Map<Mention, List<Origin>>,
-) -> Bool {
-  (index, target) = mention
-  if target.quote is not none { return redirected.has(mention) }
-  index <= instructions.size
-    and numbers_behind(target, instructions[..index]).any(number => @crosses(number))
+fn Between.crossed_citations(self, own: Amendment) -> Set<Number> {
+  claim every cited in own.citations() {
+    result.has(cited)
+      == (@vacancies.cited_twins().has(cited)
+        or former_numbers(cited, own.instructions).any(number => @crosses(number)))
+  }
+
+  crossed = own.citations()
+    .filter(cited => @crosser_of(former_numbers(cited, own.instructions)) is not none)
+  Set.of(crossed + @vacancies.cited_twins())
 }
 
 fn Between.crossed_targets(
@@ -331,7 +343,11 @@ fn Between.crossed_targets(
 ) -> Map<Size, Problem> {
   claim every index in 0..instructions.size {
     result.has(index) == any target in instructions[index].targets() {
-      @is_unsettled((index, target), instructions, redirected)
+      if target.quote is none {
+        numbers_behind(target, instructions[..index]).any(number => @crosses(number))
+      } else {
+        redirected.has((index, target))
+      }
     }
   }
 
@@ -353,7 +369,11 @@ fn Between.crossed_target(
 ) -> Problem? {
   require index < instructions.size
   claim (result is not none) == any target in instructions[index].targets() {
-    @is_unsettled((index, target), instructions, redirected)
+    if target.quote is none {
+      numbers_behind(target, instructions[..index]).any(number => @crosses(number))
+    } else {
+      redirected.has((index, target))
+    }
   }
 
   targets = instructions[index].targets()

@@ -21,8 +21,14 @@ pub fn Vacancies.new(amendments: [Amendment], laws: [Law], set_asides: [SetAside
   Vacancies { own, law: laws[at], earlier, first_unseen }
 }
 
-// Returns the number of an amendment that made this number change hands so, or one above it.
+// True if the drafter knew of every earlier amendment, so that none can have filled a vacancy
+// unseen.
+pub fn Vacancies.are_all_seen(self) -> Bool { @first_unseen == @earlier.size }
+
+// Returns the number of an unseen amendment that filled this vacant number, or one above it.
 pub fn Vacancies.filler_of(self, number: Number) -> Int? {
+  claim if @are_all_seen() { result is none }
+
   if not @may_be_given_out(number) { return none }
   var filler: Int? = none
   for at in @law.positions_of(number) {
@@ -59,6 +65,8 @@ pub fn Vacancies.left_to_twins(self) -> Map<Size, Problem> {
 
 // The same for the numbers that it cites, as it leaves them.
 pub fn Vacancies.cited_twins(self) -> List<Number> {
+  claim if @are_all_seen() { result.is_empty() }
+
   cited = @own.citations().filter(number => @may_be_given_out(number))
   if cited.is_empty() { return cited }
   var law = copy @law
