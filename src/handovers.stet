@@ -40,3 +40,8 @@ pub fn Handovers.free(self, number: Number, step: Step) -> Bool {
   if @freed.has(number) { return true }
   not @held.has(number) and number.parent() is some(parent) and @free(parent, step)
 }
+
+// True if the number was in use under a restatement's target, and stayed with its provision.
+pub fn Handovers.keep(self, number: Number, step: Step) -> Bool {
+  @step == step and @held.has(number) and not @freed.has(number)
+}

@@ -8,8 +8,14 @@ import ./numbers { Number }
 import ./provisions { Mark, Provision }
 
 // `own` meets `law`, after the amendments in `earlier`. Its drafter saw those before
-// `first_unseen`.
-pub type Vacancies { own: read Amendment, law: read Law, earlier: [Amendment], first_unseen: Size }
+// `first_unseen`. `laws` has each step so far.
+pub type Vacancies {
+  own: read Amendment,
+  law: read Law,
+  earlier: [Amendment],
+  laws: [Law],
+  first_unseen: Size,
+}
 
 // It looks at the amendment that comes after those in `set_asides`. `laws` has each step so far.
 pub fn Vacancies.new(amendments: [Amendment], laws: [Law], set_asides: [SetAside?]) -> Vacancies {
@@ -18,7 +24,7 @@ pub fn Vacancies.new(amendments: [Amendment], laws: [Law], set_asides: [SetAside
   at = set_asides.size
   (own, earlier) = (amendments[at], amendments[..at])
   first_unseen = earlier.find_where(other => not was_in_force_at_passing(other, own)) else at
-  Vacancies { own, law: laws[at], earlier, first_unseen }
+  Vacancies { own, law: laws[at], earlier, laws, first_unseen }
 }
 
 // True if the drafter knew of every earlier amendment, so that none can have filled a vacancy
@@ -31,10 +37,12 @@ pub fn Vacancies.filler_of(self, number: Number) -> Int? {
 
   if not @may_be_given_out(number) { return none }
   var filler: Int? = none
-  for at in @law.positions_of(number) {
+  for provision in @law.provisions {
+    if not provision.holds(number) { continue }
+
     // It wasn't vacant if the drafter knew of any holder.
-    mark = try @unseen_arrival(@law.provisions[at])
-    if not @is_first_insertion(@law.provisions[at], mark) { filler = @maker_of(mark).number }
+    mark = try @unseen_arrival(provision)
+    if not @is_first_insertion(provision, mark) { filler = @maker_of(mark).number }
   }
 
   filler else @filler_of(try number.parent())
@@ -88,9 +96,18 @@ fn Vacancies.renumberer_of(self, number: Number, law: Law) -> Int? {
   }
 }
 
-// This saves searching the law for most numbers.
+// This saves searching the law for most numbers, such as those that a restatement only repeats.
 fn Vacancies.may_be_given_out(self, number: Number) -> Bool {
-  @earlier[@first_unseen..].any(other => other.instructions.any(each => each.gives_out(number)))
+  for index in @first_unseen..@earlier.size {
+    instructions = @earlier[index].instructions
+    givers = instructions.count(each => each.gives_out(number))
+    is_repeated = givers == 1
+      and instructions.any(each => each is :restate(_, _, _) and each.gives_out(number))
+      and @laws[index + 1].handovers.keep(number, index + 1)
+    if givers > 0 and not is_repeated { return true }
+  }
+
+  false
 }
 
 // Returns the last mark with which an unseen amendment inserted or renumbered the provision, unless
