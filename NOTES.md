@@ -4,6 +4,9 @@
 - **Should words that turn up elsewhere also set aside an amendment that isn't delayed?** They don't,
   since the rule is given for delayed ones. But a retroactive amendment can likewise meet its words in
   another subdivision than its drafter saw, and so can any that a retroactive one slips in front of.
+- **Should a citation lose a later-passed act's tie if its own amendment writes that number out?** It
+  doesn't. If a restatement of 2 has a line for 2(b) and cites [2(b)], the drafter meant that line,
+  whatever became of the number in between. The citation is still flagged if it's tied to another.
 
 ## Rules that must always hold
 1. The text that I see for a day has every amendment that had taken effect by then and wasn't set
@@ -56,8 +59,6 @@
 - If a provision has been renumbered several times, a correction has to follow from the old number by
   just the renumberings that were passed in time. A citation that a later-passed act wrote can't be
   corrected at all, if such an act had by then inserted or renumbered its provision.
-- A number that an amendment writes out or gives out itself doesn't count as changing hands for its
-  citations. So they keep their ties, even those that a later-passed act made.
 - A citation of a number that has never been used dangles until a provision is inserted with that
   number. If one comes by it through a renumbering, the reference stays flagged.
 - If an amendment renumbers a provision and then names or cites a subdivision by its new number, the
