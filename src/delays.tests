@@ -86,6 +86,7 @@ test "just a first insertion leaves a vacant number safe to name, in a restateme
     ("restate 1\nsection 1(a){tugs}\nsection 1(c)\n New", "1(c)", true),
     ("restate 1\nsection 1(a){tugs}\nsection 1(b)\n New", "1(b)", false),
     ("restate 1\nsection 1(c){tugs}", "1(c)", false),
+    ("restate 1\nsection 1(c){tugs}\nrestate 1(c)\n New", "1(c)", false),
     ("insert 2\n New\nrestate 2\n New", "2", false),
     ("insert 1(b)\n New\nrestate 1\nsection 1(a){tugs}\nsection 1(b)\n New", "1(b)", false),
   )

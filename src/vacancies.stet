@@ -100,11 +100,13 @@ fn Vacancies.renumberer_of(self, number: Number, law: Law) -> Int? {
 fn Vacancies.may_be_given_out(self, number: Number) -> Bool {
   for index in @first_unseen..@earlier.size {
     instructions = @earlier[index].instructions
-    givers = instructions.count(each => each.gives_out(number))
-    is_repeated = givers == 1
-      and instructions.any(each => each is :restate(_, _, _) and each.gives_out(number))
+    if not instructions.any(each => each.gives_out(number)) { continue }
+
+    // A later restatement would find in use a number that its own amendment gave out.
+    is_repeated = instructions.count(each => each is :restate(_, _, _)) == 1
+      and instructions.all(each => each is :restate(_, _, _) or not each.gives_out(number))
       and @laws[index + 1].handovers.keep(number, index + 1)
-    if givers > 0 and not is_repeated { return true }
+    if not is_repeated { return true }
   }
 
   false
