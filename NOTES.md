@@ -1,49 +1,39 @@
 # Notes
 
-## Open questions about the spec
-- **Should words that turn up elsewhere also set aside an amendment that isn't delayed?** They don't,
-  since the rule is given for delayed ones. But a retroactive amendment can likewise meet its words in
-  another subdivision than its drafter saw, and so can any that a retroactive one slips in front of.
-- **Should a citation lose a later-passed act's tie if its own amendment writes that number out?** It
-  doesn't. If a restatement of 2 has a line for 2(b) and cites [2(b)], the drafter meant that line,
-  whatever became of the number in between. The citation is still flagged if it's tied to another.
-
 ## Rules that must always hold
 1. The text that I see for a day has every amendment that had taken effect by then and wasn't set
    aside, and none that took effect later.
 2. Amendments apply in the order they take effect, whenever they were passed and however the files
    are arranged. Those that share a day go by the day passed, and then by their number.
-3. The program never guesses. An amendment whose target is missing or ambiguous changes nothing.
+3. The program never guesses. An amendment whose target is missing or ambiguous is set aside whole,
+   and changes nothing. Half an amendment is a text that nobody passed.
 4. If an amendment was set aside, I'm told so on the page that I'm reading. It's flagged on every
-   provision that it names, even one that arrives later.
+   provision that it names, even one that arrives later. With `h` on, the arrows still reach a warning
+   of every such amendment.
 5. A reference is flagged unless it leads to exactly one provision, the one it was written for.
-   Quoting a citation and leaving it as it was never clears its flag, and never keeps a renumbering
-   from raising one.
+   Quoting or restating a citation and leaving it as it was never clears its flag, and never keeps a
+   renumbering from raising one, even a renumbering that a restatement makes. A citation is never
+   taken as correcting a renumbering that was passed after it.
 6. A comparison hides nothing: it has all of the earlier wording and all of the later.
 7. The program never changes my files.
-8. An amendment is set aside whole. Half an amendment is a text that nobody passed.
-9. If a number is given out twice, both provisions are shown and flagged, and the number is
+8. If a number is given out twice, both provisions are shown and flagged, and the number is
    ambiguous.
-10. A number that changes hands between an amendment's passing and its taking effect is ambiguous.
-    The amendment is set aside unless it quotes its target in words that tell the two provisions
-    apart, and a citation of that number that it ties afresh is flagged.
-11. Whether an amendment applies never depends on straight or curly apostrophes.
-12. A quote that fits both holders of a number never settles it, even if they're twins, and it
-    fitted them on different days between the amendment's dates.
-13. Where a provision is in doubt, its number alone never settles a target or a fresh citation.
-14. A restatement that applies leaves in force the same numbers, headings and wording, in the same
+9. A number that changes hands between an amendment's passing and its taking effect is ambiguous. A
+   citation of it that the amendment ties afresh is flagged, and the amendment is set aside unless it
+   quotes its target in words that tell the two provisions apart. So a number alone never takes it to
+   a provision that was renumbered to that number between its dates. And a quote that fits both
+   holders never settles it, even if they're twins, and it fitted them on different days between
+   those dates.
+10. Whether an amendment applies never depends on straight or curly apostrophes.
+11. Where a provision is in doubt, its number alone never settles a target or a fresh citation.
+12. A restatement that applies leaves in force the same numbers, headings and wording, in the same
     order, as `replace` would.
-15. When a provision is restated just as it stands, the comparison shows no change, and no reference
+13. When a provision is restated just as it stands, the comparison shows no change, and no reference
     gains or loses a flag that day. The one exception is a citation that a later-passed act wrote, and
     whose number changed hands between the restatement's dates. That one is flagged.
-16. A reference that's left as it was is flagged if a restatement gives its provision another number.
-17. A provision that's in force on the day shown is never hidden.
-18. Pressing `h` never changes the day or the selection, and pressing it twice leaves the same rows
+14. A provision that's in force on the day shown is never hidden.
+15. Pressing `h` never changes the day or the selection, and pressing it twice leaves the same rows
     and the same page.
-19. A number alone never takes an amendment to a provision that was given that number by a
-    renumbering between the amendment's two dates.
-20. A citation is never taken as correcting a renumbering that was passed after it.
-21. With `h` on, the arrows still reach a warning of every amendment that's been set aside.
 
 ## Other rules that a user would notice
 - Before the statute's effective date there's no text. An amendment that takes effect earlier than
@@ -59,6 +49,9 @@
 - If a provision has been renumbered several times, a correction has to follow from the old number by
   just the renumberings that were passed in time. A citation that a later-passed act wrote can't be
   corrected at all, if such an act had by then inserted or renumbered its provision.
+- A citation keeps a later-passed act's tie if its own amendment writes that number out. If a
+  restatement of 2 has a line for 2(b) and cites [2(b)], the drafter meant that line, whatever became of
+  the number in between. The citation is still flagged if it's tied to another.
 - A citation of a number that has never been used dangles until a provision is inserted with that
   number. If one comes by it through a renumbering, the reference stays flagged.
 - If an amendment renumbers a provision and then names or cites a subdivision by its new number, the
@@ -69,7 +62,7 @@
 - A number changes hands when the number above it does, and even if it later comes back. So if a
   vacant 6 is inserted again, 6(3) has changed hands, though it's the first 6(3) ever.
 - A number that only gains a twin between an amendment's dates hasn't changed hands. But if the twin
-  came by a renumbering, and the amendment removes the other holder, the twin needs a quote (rule 19),
+  came by a renumbering, and the amendment removes the other holder, the twin needs a quote (rule 9),
   and a citation of the number is flagged as if it had changed hands.
 - If a retroactive amendment swaps 2(a) and 2(b), and 2 has since become 7, then 7(a) has changed
   hands for the amendments that were passed before the swap was. So has 7(c), if it filled a vacant 2(c).

@@ -115,7 +115,7 @@ pub fn App.toggle_changes(edit self) {
 }
 
 pub fn App.toggle_repealed(edit self) {
-  // Rule 18 in NOTES.md: nothing else changes, so doing it twice changes nothing.
+  // Rule 15 in NOTES.md: nothing else changes, so doing it twice changes nothing.
   claim identical(self, App { ..old self, hides_repealed: not old @hides_repealed })
 
   @hides_repealed = not @hides_repealed

@@ -46,7 +46,7 @@ pub fn freed(amendment: Amendment, number: Number, after: Law, step: Step) -> Bo
   })
 }
 
-// Rule 10 in NOTES.md, for the amendment that comes after those in `set_asides`. Either an earlier
+// Rule 9 in NOTES.md, for the amendment that comes after those in `set_asides`. Either an earlier
 // one that wasn't law at its passing freed the number, or the one that it was carried from, or
 // filled it while it was vacant, or a later one that was law gave it out.
 pub spec fn changes_hands(
@@ -78,7 +78,7 @@ pub fn find(amendments: [Amendment], laws: [Law], set_asides: [SetAside?]) -> Cr
   require set_asides.size < amendments.size and set_asides.size < laws.size
 
   // An instruction is crossed just when a number that stands alone has changed hands, or a quote is
-  // found to have named another provision (rule 12 in NOTES.md).
+  // found to have named another provision (rule 9 in NOTES.md).
   spec instructions = amendments[set_asides.size].instructions
   claim every index, instruction in instructions {
     result.targets.has(index) == any target in instruction.targets() {

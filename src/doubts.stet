@@ -256,7 +256,7 @@ fn candidates(target: Target, law: Law) -> List<Size> {
   if answering.is_empty() { holders } else { answering }
 }
 
-// Rule 13 in NOTES.md. True if the provision at `at` isn't in doubt, or the target has a quote that
+// Rule 11 in NOTES.md. True if the provision at `at` isn't in doubt, or the target has a quote that
 // fits no other provision, whether in force or written out in the set-aside amendment.
 spec fn Doubts.are_settled(self, target: Target, law: Law, at: Size) -> Bool {
   provision = law.provisions.get(at) else return true
@@ -339,7 +339,7 @@ pub fn Doubts.claimants(self, instruction: Instruction, law: Law) -> List<Id> {
 // Returns those of the numbers that lead to a provision in doubt, each with the amendment that
 // raised the doubt.
 pub fn Doubts.among(self, numbers: [Number], law: Law) -> Map<Number, Int> {
-  // Rule 13 in NOTES.md.
+  // Rule 11 in NOTES.md.
   claim every number in numbers {
     if law.provisions.any(each => each.holds(number)) {
       result.has(number) == @are_over(number, law)

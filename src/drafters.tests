@@ -1,4 +1,4 @@
-// Checks for the harm that rule 10 is there to prevent, without looking at how it's worked out.
+// Checks for the harm that rule 9 is there to prevent, without looking at how it's worked out.
 // Each amendment is tried on the law that its drafter saw, to find what its numbers stood for.
 import ./acts { Instruction, Target }
 import ./ambiguities { Ambiguities }

@@ -27,7 +27,7 @@ pub type Edition {
   claim every provision in @law.provisions {
     are_all_of(@references.get(provision.id) else [], provision)
   }
-  // Rule 9 in NOTES.md.
+  // Rule 8 in NOTES.md.
   claim every provision in @law.provisions {
     @twins.has(provision.id) == shares_number(provision, @law.provisions)
   }

@@ -26,7 +26,7 @@ pub fn keeps_a_warning(app: App, at: Size) -> Bool {
 pub fn shown(app: App) -> List<Bool> {
   claim result.size == app.edition.law.provisions.size
 
-  // Rule 17 in NOTES.md.
+  // Rule 14 in NOTES.md.
   claim every at, provision in app.edition.law.provisions {
     if provision.is_in_force or provision.id == app.selected { result[at] }
   }
@@ -37,7 +37,7 @@ pub fn shown(app: App) -> List<Bool> {
     }
   }
 
-  // Rule 21 in NOTES.md: a section is shown if it or a subdivision has a warning of its own.
+  // Rule 4 in NOTES.md: a section is shown if it or a subdivision has a warning of its own.
   claim every at, section in app.edition.law.provisions {
     every each in app.edition.law.provisions[at..app.edition.law.end_of(at)] {
       if section.number.depth() == 0 and app.edition.flags.depend_on(each.id) { result[at] }
@@ -75,7 +75,7 @@ pub fn shown(app: App) -> List<Bool> {
 
 // Returns the positions of those on the page of the one at `at`. A repealed one's page is whole.
 pub fn shown_on_page(app: App, at: Size) -> List<Size> {
-  // Rule 17 in NOTES.md.
+  // Rule 14 in NOTES.md.
   claim every position, provision in app.edition.law.provisions {
     if provision.is_in_force and app.edition.page_positions(at).has(position) {
       result.has(position)

@@ -378,7 +378,7 @@ fn known_acts_to_come(act: Act, all: [Act]) -> List<Act> {
   all.filter(other => other.effective > act.effective and other.is_known_to(act))
 }
 
-// Rule 10, at the act's turn. Either its drafter didn't know that the number would be taken away,
+// Rule 9, at the act's turn. Either its drafter didn't know that the number would be taken away,
 // or filled, or knew it as given out by an act that's still to come.
 fn Model.changes_hands(self, path: [Int], act: Act, all: [Act]) -> Bool {
   unknown = @applied.filter(other => not other.is_known_to(act))

@@ -105,7 +105,7 @@ fn expect_restated(first: [Sketch], olds: [Sketch], news: [Sketch], is_in_doubt:
   expect timeline.set_asides[2] is none
   expect_repealed_in_place(timeline.laws[2], timeline.laws[3])
 
-  // Rule 14 in NOTES.md.
+  // Rule 12 in NOTES.md.
   replaced = timeline_of(first, olds, is_in_doubt, "replace 1 \"Dues\"{text_of(news)}")
   expect after.map(each => (each.number, each.heading, each.wording))
     == in_force(replaced.laws[3]).map(each => (each.number, each.heading, each.wording))
@@ -116,7 +116,7 @@ fn expect_restated(first: [Sketch], olds: [Sketch], news: [Sketch], is_in_doubt:
     successor = pairs.first_where(pair => pair.0 == at)?.1
     expect after.find_where(each => each.id == before[at].id).map(found => Int(found)) == successor
 
-    // Rule 16.
+    // Rule 5.
     expect reference.is_flagged() or timeline.latest(before[at].id).holds(before[at].number)
   }
 }
@@ -150,7 +150,7 @@ fn findings(edition: Edition) -> List<(Id, Size, List<Id>, Id?)> {
   edition.flagged.map(each => (each.from, each.index, each.holders, each.meant))
 }
 
-// Rule 15 in NOTES.md. No. 2 may leave every number crossed, in doubt or shared, or the references
+// Rule 13 in NOTES.md. No. 2 may leave every number crossed, in doubt or shared, or the references
 // flagged. Its exception doesn't arise, since the restatement writes out each number that's in use.
 test "a provision that's restated as it stands shows no change, and its references keep their flags" (
   sketches: Sketches,

@@ -16,7 +16,7 @@ pub type Tree {
 }
 
 pub fn Tree.new(app: App) -> Tree {
-  // Rule 17 in NOTES.md.
+  // Rule 14 in NOTES.md.
   claim every at, provision in app.edition.law.provisions {
     if provision.is_in_force { result.positions.has(at) }
   }

@@ -295,7 +295,7 @@ fn ends_a_phrase(token: Token) -> Bool {
 }
 
 // True for a quotation mark whose shape doesn't say whether it opens or closes. A single one's
-// never does, since it may be an apostrophe, whose shape mustn't matter (rule 11 in NOTES.md).
+// never does, since it may be an apostrophe, whose shape mustn't matter (rule 10 in NOTES.md).
 fn is_undirected(token: Token) -> Bool { token is :word("\"" | "'" | "‘" | "’") }
 
 // True if such a mark opens a quotation. That's plain if it leans on words on just one side.
