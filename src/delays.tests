@@ -171,6 +171,35 @@ test "the words count as the drafter saw them, without a retroactive amendment t
   expect reason(history, 2)?.contains("were in section 7(a) on the day") == true
 }
 
+test "words are replaced unwarned if they moved within a provision, or just one that had them is left" {
+  (sections, meanwhile, expected) = each(
+    (
+      "section 1\n Tugs pay ten crowns. Barges pay five crowns.",
+      "in 1 replace \"ten\" with \"twenty\"\nin 1 replace \"five\" with \"ten\"",
+      "1 Tugs pay twenty crowns. Barges pay nothing.",
+    ),
+    (
+      "section 1\nsection 1(a)\n Tugs pay ten crowns.\nsection 1(b)\n Barges pay ten crowns.",
+      `in 1(a) replace "ten" with "twenty"`,
+      "1  | 1(a) Tugs pay twenty crowns. | 1(b) Barges pay nothing.",
+    ),
+  )
+  timeline =
+    Timeline.new(statute(sections), [act(1, 2003, meanwhile), act(2, 2005, relief, passed: 2002)])
+  expect timeline.set_asides.all(each => each is none) and outline(timeline.last_law()) == expected
+}
+
+test "a retroactive amendment replaces its words where they are at its turn, unwarned" {
+  sections =
+    "section 1\nsection 1(a)\n Tugs pay five crowns.\nsection 1(b)\n Barges pay ten crowns."
+  timeline = Timeline.new(statute(sections), [
+    act(1, 2003, "replace 1(a)\n Tugs pay ten crowns.\nreplace 1(b)\n Barges pay twenty crowns."),
+    act(2, 2002, relief, passed: 2004),
+  ])
+  expect timeline.set_asides.all(each => each is none)
+  expect outline(Edition.new(timeline, day("2002-01-01")).law).ends_with("1(b) Barges pay nothing.")
+}
+
 const one_section = "section 1\n Tugs pay."
 const twins = "section 1\n Tugs pay.\nsection 1\n Ferries pay."
 const trading_words = """
@@ -300,4 +329,21 @@ test "nor by reaching a renumbered twin once its amendment has removed the other
     act(2, 2005, "repeal 1 \"{removed}\"\ninsert 3\n See [1].", passed: 2002),
   ])
   expect flagged_references(history, 2005) == flagged
+}
+
+test "a citation keeps a later-passed act's tie if its own amendment writes that number out" {
+  (instruction, flagged): (Str, List<Text>) = each(
+    ("restate 2\n Dues, but see [2(b)]:\nsection 2(a)\n barges.\nsection 2(b)\n tugs;", []),
+    (`in 2 replace "Dues, but see [2(b)]" with "Tolls, but see [2(b)]"`, ["2 cites 2(b)"]),
+  )
+  swap = "renumber 2(a) as 2(b), 2(b) as 2(a)"
+  timeline = Timeline.new(
+    statute("section 2\n Dues:\nsection 2(a)\n tugs;\nsection 2(b)\n barges."),
+    [
+      act(1, 2003, "{swap}\nin 2 replace \"Dues\" with \"Dues, but see [2(b)]\""),
+      act(2, 2005, instruction, passed: 2002),
+    ],
+  )
+  expect timeline.set_asides.all(each => each is none)
+  expect flagged_references(timeline, 2005) == flagged
 }

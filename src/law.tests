@@ -43,6 +43,11 @@ test "each instruction changes just what it names" {
   expect outline(amended(instructions)) == expected
 }
 
+test "a label with a point in it isn't a subdivision, so 4.1 outlasts 4" {
+  insertions = "insert 4\n Moor\nsection 4(a)\n ships\ninsert 4.1\n Tow"
+  expect outline(amended("repeal 1\n{insertions}\nrepeal 4")) == "2 Shine | 4.1 Tow"
+}
+
 test "replacing a sign never runs two words together" {
   (before, instruction, after) = each(
     ("5% more", `"%" with " per cent"`, "5 per cent more"),

@@ -53,6 +53,22 @@ test "files can be named one by one, and the day is today unless it's given" {
   expect Stdout.out.contains(zone.format("%-d %B %Y", Clock.now()))
 }
 
+test "a folder stands for the .txt files directly in it, but not for hidden ones" {
+  run_as_written()
+  sections = List.filled_by(4, at => "section {at + 1}: Part {at + 1}\n").join("")
+  Fs.files["quay/act.txt"] = concat(["statute: Quay Act\neffective: 2000-01-01\n", sections])
+  for at, name in ["ONE.TXT", ".two.txt", "old/three.txt", "four.text"] {
+    dates = "passed: 2001-01-01\neffective: 2001-01-01"
+    Fs.files["quay/{name}"] = concat(["amendment {at + 1}: Act\n{dates}\nrepeal {at + 1}"])
+  }
+
+  Env.arguments = ["quay", "--on", "2002-01-01"]
+  Stdin.after(1s, "q")
+  expect main() == 0 and not Stdout.out.contains("aside")
+  screen = Stdout.out.utf8_lossy()
+  expect screen.contains("1 [repealed] Part 1") and screen.count("[repealed]") == 1
+}
+
 test "a file that can't be read or understood stops it, since the law would be incomplete" {
   (content, message) = each(
     ("amendment 11: A\nrepeal 4", "act/more.txt:2: expected a line such as “passed: 2001-04-30”"),

@@ -2,7 +2,7 @@
 import ./acts { Amendment }
 import ./comparison
 import ./edition { Edition }
-import ./helpers { amendment, day, statute }
+import ./helpers { amendment, day, outline, statute }
 import ./history
 import ./timeline { Timeline }
 import ./warnings
@@ -92,6 +92,16 @@ test "the target keeps its heading unless it's given one, but a subdivision does
     act(1, 2005, "retitle 2(1): Rate"),
     act(5, 2010, "restate 2{heading}\n{as_enacted()}"),
   ])) == expected
+}
+
+test "a delayed restatement undoes a rewording that was made between its dates, unwarned" {
+  timeline = Timeline.new(statute("section 1\n Tugs pay ten crowns."), [
+    act(1, 2003, `in 1 replace "ten" with "twenty"`),
+    act(2, 2005, "restate 1\n Tugs and barges pay ten crowns.", passed: 2002),
+  ])
+  expect outline(timeline.last_law()) == "1 Tugs and barges pay ten crowns."
+  expect summaries(timeline) == ["1 reworded by No. 1; restated by No. 2"]
+  expect set_aside(timeline) == []
 }
 
 test "the same words pair under another label" {

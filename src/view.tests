@@ -79,6 +79,17 @@ test "Left and Right step between effective dates, and stop at the ends" {
   expect desk.shows("from 2023-11-01 onward") and desk.shows("Nothing takes effect after this day.")
 }
 
+test "the strip of dates has thirteen dots, around the version in force" {
+  amendments = List.filled_by(19, i => enacted(i + 1, "{2001 + i}-01-01", "retitle 1: Dues {i}"))
+  (date, strip, version) = each(
+    ("2000-06-30", "●─○─○─○─○─○─○─○─○─○─○─○─○…", "1 of 20, from 2000-01-01 to 2000-12-31"),
+    ("2010-06-30", "…○─○─○─○─○─○─●─○─○─○─○─○─○…", "11 of 20, from 2010-01-01 to 2010-12-31"),
+    ("2020-06-30", "…○─○─○─○─○─○─○─○─○─○─○─○─●", "20 of 20, from 2019-01-01 onward"),
+  )
+  desk = Desk.new(Timeline.new(statute("section 1"), amendments), date)
+  expect desk.frame.text().lines()[1].words().list().join(" ") == "{strip} version {version}"
+}
+
 test "the selection follows a provision through its renumbering and its repeal" {
   var desk = reading("2010-01-01", "7")
   desk.press(right)
@@ -429,6 +440,17 @@ test "a lists the amendments, and Enter goes to one" {
   expect desk.shows("1 January 2019") and desk.shows("Section 4(1) ")
   desk.press(backspace + "a")
   expect desk.shows("1 January 2016") and desk.shows("Section 1 ")
+}
+
+test "Enter on a set-aside amendment goes to its warning, and Backspace returns to the list" {
+  var desk = Desk.new(harbor_act(), "2027-01-07")
+  desk.press("a")
+  desk.press(up.repeat(4) + "\r")
+  expect desk.app.edition.day == day("2015-09-01") and desk.shows("Section 6 ")
+  expect desk.page().starts_with("! Set aside: No. 6,")
+  expect desk.page().contains("6 Ferries [Repealed]")
+  desk.press(backspace)
+  expect desk.shows("Amendments, in the order they apply") and desk.shows("Back on 2027-01-07.")
 }
 
 test "a statute needn't have any amendments" {
