@@ -1,13 +1,13 @@
 // An amendment is written with the numbers of the day it's passed, and applied to those of the day
 // it takes effect. A number that changes hands between the two is *crossed*. It may have meant
 // either provision, so it's ambiguous.
-import ./acts { Amendment, Instruction, Target, is_undone_by, was_in_force_at_passing }
-import ./concerns { SetAside }
+import ./acts { Amendment, Instruction, Target, is_undone_by }
 import ./law { Law, Origin, Problem }
 import ./moved_words
 import ./numbers { Number }
 import ./passing { Mention }
-import ./vacancies { Vacancies }
+import ./turns { Turn }
+import ./vacancies
 import ./wording { Step }
 
 // The crossed numbers in one amendment.
@@ -46,24 +46,19 @@ pub fn freed(amendment: Amendment, number: Number, after: Law, step: Step) -> Bo
   })
 }
 
-// Rule 9 in NOTES.md, for the amendment that comes after those in `set_asides`. Either an earlier
-// one that wasn't law at its passing freed the number, or the one that it was carried from, or
-// filled it while it was vacant, or a later one that was law gave it out.
-pub spec fn changes_hands(
-  number: Number,
-  amendments: [Amendment],
-  laws: [Law],
-  set_asides: [SetAside?],
-) -> Bool {
-  at = set_asides.size
-  own = amendments.get(at) else return false
-  if laws.size <= at { return false }
-  if displacer_of(number, backdated_turns(amendments, laws, set_asides)) is not none { return true }
-  if Vacancies.new(amendments, laws, set_asides).filler_of(number) is not none { return true }
-  any index, other in amendments {
+// Rule 9 in NOTES.md. Either an earlier amendment that wasn't law at this one's passing freed the
+// number, or the one that it was carried from, or filled it while it was vacant, or a later one
+// that was law gave it out.
+pub spec fn changes_hands(number: Number, turn: Turn) -> Bool {
+  own = turn.own()
+  if displacer_of(number, backdated_amendments(turn)) is not none { return true }
+  if vacancies.filler_of(number, turn) is not none { return true }
+  any index, other in turn.amendments {
     was_law = other.passed <= own.passed and other.effective <= own.passed
-    if index < at {
-      not was_law and set_asides[index] is none and freed(other, number, laws[index + 1], index + 1)
+    if index < turn.at {
+      not was_law
+        and turn.set_asides[index] is none
+        and freed(other, number, turn.laws[index + 1], index + 1)
     } else {
       was_law
         and other.effective > own.effective
@@ -72,19 +67,14 @@ pub spec fn changes_hands(
   }
 }
 
-// `amendments` is in the order that they apply. `set_asides` has one for each that has had its
-// turn, and this looks at the next. `laws` has each step so far.
-pub fn find(amendments: [Amendment], laws: [Law], set_asides: [SetAside?]) -> Crossings {
-  require set_asides.size < amendments.size and set_asides.size < laws.size
-
+pub fn find(turn: Turn) -> Crossings {
   // An instruction is crossed just when a number that stands alone has changed hands, or a quote is
   // found to have named another provision (rule 9 in NOTES.md).
-  spec instructions = amendments[set_asides.size].instructions
+  spec instructions = turn.own().instructions
   claim every index, instruction in instructions {
     result.targets.has(index) == any target in instruction.targets() {
       if target.quote is none {
-        numbers_behind(target, instructions[..index])
-          .any(number => changes_hands(number, amendments, laws, set_asides))
+        numbers_behind(target, instructions[..index]).any(number => changes_hands(number, turn))
       } else {
         result.redirected.has((index, target))
       }
@@ -92,98 +82,80 @@ pub fn find(amendments: [Amendment], laws: [Law], set_asides: [SetAside?]) -> Cr
   }
 
   // So is a number that the amendment cites, if it has changed hands or is left to a twin.
-  spec twins = Vacancies.new(amendments, laws, set_asides).cited_twins()
-  claim every cited in amendments[set_asides.size].citations() {
+  spec twins = vacancies.cited_twins(turn)
+  claim every cited in turn.own().citations() {
     result.citations.has(cited)
       == (twins.has(cited)
-        or former_numbers(cited, instructions)
-          .any(number => changes_hands(number, amendments, laws, set_asides)))
+        or former_numbers(cited, instructions).any(number => changes_hands(number, turn)))
   }
 
-  claim every _, step in result.foreseen { step > set_asides.size + 1 }
+  claim every _, step in result.foreseen { step > turn.step() }
 
-  at = set_asides.size
-  own = amendments[at]
-  between = Between.new(amendments, laws, set_asides)
+  own = turn.own()
+  between = Between.new(turn)
   var crossings = Crossings {}
   if between.is_empty() { return crossings }
-  crossings.strays = between.strays(amendments, laws, set_asides)
-  crossings.redirected = between.redirected(amendments, laws, set_asides)
+  crossings.strays = strays(turn)
+  crossings.redirected = between.redirected()
   crossings.targets = between.crossed_targets(own.instructions, crossings.redirected)
   crossings.awaited = between.awaited_numbers(own.instructions)
   crossings.citations = between.crossed_citations(own)
   for cited in copy crossings.citations {
-    last = amendments[at + 1..].find_last_where(
+    last = turn.amendments[turn.at + 1..].find_last_where(
       other => is_undone_by(other, own) and moves(other, cited)
     )
-    if last is some(offset) { crossings.foreseen[cited] = at + offset + 2 }
+    if last is some(offset) { crossings.foreseen[cited] = turn.step() + offset + 1 }
   }
 
   crossings
 }
 
-// Returns those of the numbers that would be crossed as targets of the instruction at `index`. The
-// other parameters are as for `find`.
-pub fn among(
-  numbers: [Number],
-  index: Size,
-  amendments: [Amendment],
-  laws: [Law],
-  set_asides: [SetAside?],
-) -> List<Number> {
-  between = Between.new(amendments, laws, set_asides)
-  earlier = amendments[set_asides.size].instructions[..index]
+// Returns those of the numbers that would be crossed as targets of the instruction at `index`.
+pub fn among(numbers: [Number], index: Size, turn: Turn) -> List<Number> {
+  between = Between.new(turn)
+  earlier = turn.own().instructions[..index]
   numbers.filter(number => between.crosser_of(former_numbers(number, earlier)) is not none)
 }
 
 // The amendments that come between one's two dates. Its drafter hadn't seen the first kind take
 // effect. The second kind had, but only a retroactive amendment has any of those. `backdated` has
-// the turns that a number is traced back through.
+// those that a number is traced back through.
 type Between {
-  unseen: List<Turn>,
+  turn: read Turn,
+  unseen: List<Applied>,
   undone: List<read Amendment>,
-  backdated: List<Turn>,
-  vacancies: Vacancies,
+  backdated: List<Applied>,
 }
 
 fn Between.is_empty(self) -> Bool {
-  @unseen.is_empty() and @undone.is_empty() and @backdated.is_empty() and @vacancies.are_all_seen()
+  @unseen.is_empty() and @undone.is_empty() and @backdated.is_empty() and not @turn.has_unseen()
 }
 
 spec fn Between.crosses(self, number: Number) -> Bool {
-  @unseen.any(turn => turn.freed(number))
+  @unseen.any(each => each.freed(number))
     or @undone.any(other => other.instructions.any(each => each.gives_out(number)))
     or displacer_of(number, @backdated) is not none
-    or @vacancies.filler_of(number) is not none
+    or vacancies.filler_of(number, @turn) is not none
 }
 
-fn Between.new(amendments: [Amendment], laws: [Law], set_asides: [SetAside?]) -> Between {
-  require set_asides.size < amendments.size and set_asides.size < laws.size
-  claim every number: Number {
-    result.crosses(number) == changes_hands(number, amendments, laws, set_asides)
-  }
+fn Between.new(turn: Turn) -> Between {
+  claim every number: Number { result.crosses(number) == changes_hands(number, turn) }
 
-  claim identical(result.vacancies, Vacancies.new(amendments, laws, set_asides))
+  claim identical(result.turn, turn)
 
-  at = set_asides.size
-  own = amendments[at]
-  var unseen = List<Turn>()
-  for index, other in amendments[..at] {
+  (amendments, at, own) = (turn.amendments, turn.at, turn.own())
+  var unseen = List<Applied>()
+  for index in turn.first_unseen..at {
     invariant every number: Number {
-      unseen.any(turn => turn.freed(number)) == any i in 0..index {
-        not was_in_force_at_passing(amendments[i], own)
-          and set_asides[i] is none
-          and freed(amendments[i], number, laws[i + 1], i + 1)
+      unseen.any(each => each.freed(number)) == any i in 0..index {
+        not turn.has_seen(i)
+          and turn.was_applied(i)
+          and freed(amendments[i], number, turn.laws[i + 1], i + 1)
       }
     }
 
-    if not was_in_force_at_passing(other, own) and set_asides[index] is none {
-      unseen.push(Turn {
-        amendment: other,
-        after: laws[index + 1],
-        step: index + 1,
-        was_known: false,
-      })
+    if not turn.has_seen(index) and turn.was_applied(index) {
+      unseen.push(Applied.new(turn, index))
     }
   }
 
@@ -200,46 +172,48 @@ fn Between.new(amendments: [Amendment], laws: [Law], set_asides: [SetAside?]) ->
     if is_undone_by(amendments[index], own) { undone.push(amendments[index]) }
   }
 
-  Between {
-    unseen,
-    undone,
-    backdated: backdated_turns(amendments, laws, set_asides),
-    vacancies: Vacancies.new(amendments, laws, set_asides),
+  Between { turn, unseen, undone, backdated: backdated_amendments(turn) }
+}
+
+// An earlier amendment that was applied at `step`, and the law that it left.
+type Applied { amendment: read Amendment, after: read Law, step: Step, was_known: Bool }
+
+fn Applied.new(turn: Turn, index: Size) -> Applied {
+  require index < turn.at
+
+  Applied {
+    amendment: turn.amendments[index],
+    after: turn.laws[index + 1],
+    step: index + 1,
+    was_known: turn.has_seen(index),
   }
 }
 
-// An amendment that was applied at `step`, and the law that it left.
-type Turn { amendment: read Amendment, after: read Law, step: Step, was_known: Bool }
-
-fn Turn.freed(self, number: Number) -> Bool { freed(@amendment, number, @after, @step) }
+fn Applied.freed(self, number: Number) -> Bool { freed(@amendment, number, @after, @step) }
 
 // A retroactive amendment that the drafter hadn't seen can apply before some that the drafter had.
 // This returns those that were applied from the first such one, up to the day of passing.
-fn backdated_turns(amendments: [Amendment], laws: [Law], set_asides: [SetAside?]) -> List<Turn> {
-  require set_asides.size < amendments.size and set_asides.size < laws.size
-
-  own = amendments[set_asides.size]
-  var turns = List<Turn>()
-  for index, amendment in amendments[..set_asides.size] {
-    if amendment.effective > own.passed { break }
-    was_known = was_in_force_at_passing(amendment, own)
-    if set_asides[index] is none and not (was_known and turns.is_empty()) {
-      turns.push(Turn { amendment, after: laws[index + 1], step: index + 1, was_known })
+fn backdated_amendments(turn: Turn) -> List<Applied> {
+  var found = List<Applied>()
+  for index in turn.first_unseen..turn.at {
+    if turn.amendments[index].effective > turn.own().passed { break }
+    if turn.was_applied(index) and not (turn.has_seen(index) and found.is_empty()) {
+      found.push(Applied.new(turn, index))
     }
   }
 
-  turns
+  found
 }
 
 // A subdivision may have been carried to `number` by its parent's renumbering. This returns the
 // number of an amendment that had already, and unknown to the drafter, freed the one it came from.
-fn displacer_of(number: Number, backdated: [Turn]) -> Int? {
+fn displacer_of(number: Number, backdated: [Applied]) -> Int? {
   if backdated.is_empty() { return none }
   var numbers = Set.of([number])
-  for turn in reverse backdated {
-    instructions = turn.amendment.instructions
-    if not turn.was_known {
-      if numbers.any(each => turn.freed(each)) { return turn.amendment.number }
+  for applied in reverse backdated {
+    instructions = applied.amendment.instructions
+    if not applied.was_known {
+      if numbers.any(each => applied.freed(each)) { return applied.amendment.number }
     } else if numbers.any(each => instructions.any(instruction => instruction.gives_out(each))) {
       numbers = Set.of(numbers.keys().flat_map(each => former_numbers(each, instructions)))
     }
@@ -253,8 +227,8 @@ fn Between.crosser_of(self, numbers: [Number]) -> Int? {
   claim (result is not none) == numbers.any(number => @crosses(number))
 
   for number in numbers {
-    for turn in @unseen {
-      if turn.freed(number) { return turn.amendment.number }
+    for each in @unseen {
+      if each.freed(number) { return each.amendment.number }
     }
 
     for other in @undone {
@@ -262,32 +236,21 @@ fn Between.crosser_of(self, numbers: [Number]) -> Int? {
     }
 
     if displacer_of(number, @backdated) is some(other) { return other }
-    if @vacancies.filler_of(number) is some(other) { return other }
+    if vacancies.filler_of(number, @turn) is some(other) { return other }
   }
 
   none
 }
 
-fn Between.strays(
-  self,
-  amendments: [Amendment],
-  laws: [Law],
-  set_asides: [SetAside?],
-) -> Map<Size, Problem> {
-  var problems = @vacancies.left_to_twins()
-  for index, problem in moved_words.find(amendments, laws, set_asides) { problems[index] = problem }
+fn strays(turn: Turn) -> Map<Size, Problem> {
+  var problems = vacancies.left_to_twins(turn)
+  for index, problem in moved_words.find(turn) { problems[index] = problem }
   problems
 }
 
-fn Between.redirected(
-  self,
-  amendments: [Amendment],
-  laws: [Law],
-  set_asides: [SetAside?],
-) -> Map<Mention, List<Origin>> {
-  suspects = @suspects(amendments[set_asides.size].instructions)
-    .union(passing.quoted_twins(amendments, laws, set_asides))
-  passing.redirected(suspects, amendments, laws, set_asides)
+fn Between.redirected(self) -> Map<Mention, List<Origin>> {
+  suspects = @suspects(@turn.own().instructions).union(passing.quoted_twins(@turn))
+  passing.redirected(suspects, @turn)
 }
 
 // Returns the crossed targets that have to be tried on the drafter's law, which is slow to build.
@@ -301,7 +264,7 @@ fn Between.suspects(self, instructions: [Instruction]) -> Set<Mention> {
       if target.quote is not none
           or numbers != [target.number]
           or @undone.any(other => moves(other, target.number))
-          or @backdated.any(turn => turn.was_known and moves(turn.amendment, target.number)) {
+          or @backdated.any(each => each.was_known and moves(each.amendment, target.number)) {
         found.add((index, target))
       }
     }
@@ -327,13 +290,13 @@ fn Between.awaited_numbers(self, instructions: [Instruction]) -> List<Number> {
 fn Between.crossed_citations(self, own: Amendment) -> Set<Number> {
   claim every cited in own.citations() {
     result.has(cited)
-      == (@vacancies.cited_twins().has(cited)
+      == (vacancies.cited_twins(@turn).has(cited)
         or former_numbers(cited, own.instructions).any(number => @crosses(number)))
   }
 
   crossed = own.citations()
     .filter(cited => @crosser_of(former_numbers(cited, own.instructions)) is not none)
-  Set.of(crossed + @vacancies.cited_twins())
+  Set.of(crossed + vacancies.cited_twins(@turn))
 }
 
 fn Between.crossed_targets(

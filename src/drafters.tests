@@ -32,8 +32,7 @@ fn Replay.apply(edit self, history: Timeline, at: Size, place: Size) {
   instruction = history.amendments[at].instructions[place]
   :restate(target, _, _) = instruction else return @law.apply(instruction, at + 1)
   found = @law.provisions.find_where(each => each.answers_to(target))
-  ambiguities =
-    Ambiguities.new(history.amendments, history.laws[..at + 1], history.set_asides[..at])
+  ambiguities = Ambiguities.new(history.turn(at))
   @law.apply(instruction, at + 1, ambiguities.at(place))
   start = found else panic("it was restated")
   for line, provision in @law.provisions[start..@law.end_of(start)].filter(

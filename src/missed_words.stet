@@ -6,6 +6,7 @@ import ./concerns { LateConcern, SetAside }
 import ./law { Law }
 import ./numbers { Number }
 import ./provisions { Id }
+import ./turns { Turn }
 import ./wording { Step }
 
 // The amendment that was set aside at `turn` didn't find `words` under `number`.
@@ -30,7 +31,7 @@ pub fn late_targets(
     given_out =
       misses.filter(miss => amendment.instructions.any(each => each.gives_out(miss.number)))
     if not given_out.is_empty() {
-      ambiguities = Ambiguities.new(amendments, laws[..step], set_asides[..index])
+      ambiguities = Ambiguities.new(Turn.new(index, amendments, laws, set_asides))
       found.append(arrivals(given_out, amendment, ambiguities, laws[index], step))
     }
   }

@@ -1,31 +1,28 @@
 // A delayed amendment's words to replace may have left the provision that had them on the day of
 // passing, and turned up in another under the same target. Either may have been meant.
-import ./acts { Amendment, Phrase, Target }
-import ./concerns { SetAside }
+import ./acts { Phrase, Target }
 import ./law { Law, MovedWords, Problem }
 import ./passing
 import ./provisions { Provision }
+import ./turns { Turn }
 import ./wording { Step }
 
 // Returns each instruction whose words have moved, by its position.
-//
-// It looks at the amendment that comes after those in `set_asides`. `laws` has each step so far.
-pub fn find(amendments: [Amendment], laws: [Law], set_asides: [SetAside?]) -> Map<Size, Problem> {
-  at = set_asides.size
-  own = amendments[at]
+pub fn find(turn: Turn) -> Map<Size, Problem> {
+  own = turn.own()
   var problems = Map<Size, Problem>()
   if own.effective <= own.passed { return problems }
   last = own.instructions.find_last_where(each => each is :reword(_, _, _)) else return problems
-  var seen = passing.drafters_sections(amendments, laws, set_asides) else return problems
-  var law = copy laws[at]
+  var seen = passing.drafters_sections(turn) else return problems
+  var law = copy turn.law()
   for index, instruction in own.instructions[..last + 1] {
     if instruction is :reword(target, words, _)
-        and moved(target, words, seen, law, at) is some(found) {
+        and moved(target, words, seen, law, turn.at) is some(found) {
       problems[index] = :words_moved(found)
     }
 
-    seen.apply(instruction.before_its_turn(), at + 1) catch _ {}
-    law.apply(instruction.before_its_turn(), at + 1) catch _ {}
+    seen.apply(instruction.before_its_turn(), turn.step()) catch _ {}
+    law.apply(instruction.before_its_turn(), turn.step()) catch _ {}
   }
 
   problems

@@ -1,11 +1,11 @@
 // Tries an amendment on the law that its drafter saw, to find what its targets stood for.
-import ./acts { Amendment, Instruction, Target, is_undone_by, was_in_force_at_passing }
+import ./acts { Amendment, Instruction, Target, is_undone_by }
 import ./ambiguities { Ambiguities }
-import ./concerns { SetAside }
 import ./law { Law, Origin }
 import ./numbers { Number }
 import ./prospects { Prospects }
 import ./provisions { Mark }
+import ./turns { Turn }
 import ./wording { Step }
 
 // A target, and the position of its instruction in an amendment.
@@ -16,43 +16,35 @@ type Named = Map<Mention, List<Origin>>
 
 // Returns those of `suspects` that named other provisions for the drafter than they do at the
 // amendment's turn, each with those provisions.
-//
-// It looks at the amendment that comes after those in `set_asides`. `laws` has each step so far.
-pub fn redirected(
-  suspects: Set<Mention>,
-  amendments: [Amendment],
-  laws: [Law],
-  set_asides: [SetAside?],
-) -> Named {
-  at = set_asides.size
-  own = amendments[at]
+pub fn redirected(suspects: Set<Mention>, turn: Turn) -> Named {
+  own = turn.own()
   var found = Named()
   if suspects.is_empty() { return found }
-  now = named_by(own, suspects, laws[at], at + 1)
+  now = named_by(own, suspects, turn.law(), turn.step())
 
   // A retroactive drafter knew every version from the effective date to the day of passing, and may
   // have gone by any of them.
-  first = drafters_law(amendments, laws, set_asides, _ => true)
+  first = drafters_law(turn, _ => true)
   var law = copy first
-  add_others(edit found, named_by(own, suspects, law, at + 1), now)
-  for index, other in amendments {
+  add_others(edit found, named_by(own, suspects, law, turn.step()), now)
+  for index, other in turn.amendments {
     if not is_undone_by(other, own) { continue }
     amend(edit law, other.instructions.map(each => each.before_its_turn()), index + 1)
-    add_others(edit found, named_by(own, suspects, law, at + 1), now)
+    add_others(edit found, named_by(own, suspects, law, turn.step()), now)
   }
 
   // A quote mustn't fit any other provision that had the number in between, or that could have.
   quoted = suspects.filter(mention => mention.1.quote is not none and not found.has(mention))
   if quoted.is_empty() { return found }
-  sections = sections_behind(own, amendments)
-  for index, other in amendments[..at] {
+  sections = sections_behind(turn)
+  for index, other in turn.amendments[..turn.at] {
     if other.effective > own.passed and touches(other, sections) {
-      add_others(edit found, named_by(own, quoted, laws[index], at + 1), now)
+      add_others(edit found, named_by(own, quoted, turn.laws[index], turn.step()), now)
     }
   }
 
-  if undoes_changes_to(sections, own, amendments) {
-    add_others(edit found, possibly_named_by(own, quoted, first, amendments, sections), now)
+  if undoes_changes_to(sections, turn) {
+    add_others(edit found, possibly_named_by(turn, quoted, first, sections), now)
   }
 
   found
@@ -60,27 +52,26 @@ pub fn redirected(
 
 // Returns the quoted targets whose number is shared, at the amendment's turn or as its earlier
 // instructions leave it, if anything between its dates could have changed which twin they fit.
-pub fn quoted_twins(amendments: [Amendment], laws: [Law], set_asides: [SetAside?]) -> Set<Mention> {
-  at = set_asides.size
-  own = amendments[at]
+pub fn quoted_twins(turn: Turn) -> Set<Mention> {
+  own = turn.own()
   var found = Set<Mention>()
   last = own.instructions.find_last_where(
     each => each.targets().any(target => target.quote is not none)
   ) else return found
-  if bearing_on(amendments, set_asides) is none
-      and not undoes_changes_to(sections_named_by(own), own, amendments) {
+  if bearing_on(turn) is none and not undoes_changes_to(sections_named_by(own), turn) {
     return found
   }
 
-  var law = copy laws[at]
+  var law = copy turn.law()
   for index, instruction in own.instructions[..last + 1] {
     for target in instruction.targets().filter(each => each.quote is not none) {
-      if law.positions_of(target.number).size > 1 or laws[at].positions_of(target.number).size > 1 {
+      if law.positions_of(target.number).size > 1
+          or turn.law().positions_of(target.number).size > 1 {
         found.add((index, target))
       }
     }
 
-    law.apply(instruction.before_its_turn(), at + 1) catch _ {}
+    law.apply(instruction.before_its_turn(), turn.step()) catch _ {}
   }
 
   found
@@ -114,22 +105,16 @@ fn named_by(amendment: Amendment, suspects: Set<Mention>, before: Law, step: Ste
 
 // Returns the law at the amendment's turn, with just the amendments that its drafter knew of. Those
 // that come after an unseen one have to be replayed, unless their positions aren't wanted.
-fn drafters_law(
-  amendments: [Amendment],
-  laws: [Law],
-  set_asides: [SetAside?],
-  is_wanted: fn(Size) -> Bool,
-) -> Law {
-  at = set_asides.size
-  own = amendments[at]
-  shared = amendments[..at].find_where(other => not was_in_force_at_passing(other, own)) else at
-  var law = copy laws[shared]
-  for index in shared..at {
-    if was_in_force_at_passing(amendments[index], own)
-        and set_asides[index] is none
-        and is_wanted(index) {
-      ambiguities = Ambiguities.new(amendments, laws[..index + 1], set_asides[..index])
-      amend(edit law, amendments[index].instructions, index + 1, ambiguities)
+fn drafters_law(turn: Turn, is_wanted: fn(Size) -> Bool) -> Law {
+  var law = copy turn.laws[turn.first_unseen]
+  for index in turn.first_unseen..turn.at {
+    if turn.has_seen(index) and turn.was_applied(index) and is_wanted(index) {
+      amend(
+        edit law,
+        turn.amendments[index].instructions,
+        index + 1,
+        Ambiguities.of_earlier(turn, index),
+      )
     }
   }
 
@@ -138,26 +123,24 @@ fn drafters_law(
 
 // The same, but it's only right about the sections that the amendment names, which is much quicker.
 // It's none if no unseen amendment bears on them.
-pub fn drafters_sections(amendments: [Amendment], laws: [Law], set_asides: [SetAside?]) -> Law? {
-  bearing = try bearing_on(amendments, set_asides)
-  drafters_law(amendments, laws, set_asides, index => bearing.has(index))
+pub fn drafters_sections(turn: Turn) -> Law? {
+  bearing = try bearing_on(turn)
+  drafters_law(turn, index => bearing.has(index))
 }
 
 // Returns the positions of the applied amendments on which those sections depend, from the first
 // unseen amendment on. It's none if the drafter knew of them all.
-fn bearing_on(amendments: [Amendment], set_asides: [SetAside?]) -> Set<Size>? {
-  at = set_asides.size
-  own = amendments[at]
-  first = try amendments[..at].find_where(other => not was_in_force_at_passing(other, own))
-  var sections = sections_named_by(own), bearing = Set<Size>()
-  for index in reverse first..at {
-    if set_asides[index] is none and touches(amendments[index], sections) {
+fn bearing_on(turn: Turn) -> Set<Size>? {
+  if not turn.has_unseen() { return none }
+  var sections = sections_named_by(turn.own()), bearing = Set<Size>()
+  for index in reverse turn.first_unseen..turn.at {
+    if turn.was_applied(index) and touches(turn.amendments[index], sections) {
       bearing.add(index)
-      sections.add_all(sections_named_by(amendments[index]))
+      sections.add_all(sections_named_by(turn.amendments[index]))
     }
   }
 
-  if bearing.all(index => was_in_force_at_passing(amendments[index], own)) { none } else { bearing }
+  if bearing.all(index => turn.has_seen(index)) { none } else { bearing }
 }
 
 // It changes nothing if an instruction is refused.
@@ -181,10 +164,10 @@ fn sections_named_by(amendment: Amendment) -> Set<Number> {
 
 // Returns the sections that the amendment names, and those from which the amendments that it undoes
 // could bring a provision into them.
-fn sections_behind(own: Amendment, amendments: [Amendment]) -> Set<Number> {
-  var sections = sections_named_by(own)
-  for other in reverse amendments {
-    if not is_undone_by(other, own) { continue }
+fn sections_behind(turn: Turn) -> Set<Number> {
+  var sections = sections_named_by(turn.own())
+  for other in reverse turn.amendments {
+    if not is_undone_by(other, turn.own()) { continue }
     for instruction in reverse other.instructions {
       arriving = instruction.renumberings().filter(((_, to)) => sections.has(to.section()))
       sections.extend(arriving.map(((target, _)) => target.number.section()))
@@ -200,20 +183,16 @@ fn touches(amendment: Amendment, sections: Set<Number>) -> Bool {
     .any(number => sections.has(number.section()))
 }
 
-fn undoes_changes_to(sections: Set<Number>, own: Amendment, amendments: [Amendment]) -> Bool {
-  amendments.any(other => is_undone_by(other, own) and touches(other, sections))
+fn undoes_changes_to(sections: Set<Number>, turn: Turn) -> Bool {
+  own = turn.own()
+  turn.amendments.any(other => is_undone_by(other, own) and touches(other, sections))
 }
 
 // The amendments that a retroactive one undoes haven't had their turns, so any of them may yet be
 // set aside. This follows each provision of `sections` through them, from `law` or from the
 // amendment that adds it.
-fn possibly_named_by(
-  own: Amendment,
-  suspects: Set<Mention>,
-  law: Law,
-  amendments: [Amendment],
-  sections: Set<Number>,
-) -> Named {
+fn possibly_named_by(turn: Turn, suspects: Set<Mention>, law: Law, sections: Set<Number>) -> Named {
+  (own, amendments) = (turn.own(), turn.amendments)
   var named = Named()
   for provision in law.provisions {
     if not provision.is_in_force or not sections.has(provision.number.section()) { continue }

@@ -8,6 +8,7 @@ import ./doubts { Doubt, Doubts }
 import ./law { Law, Problem }
 import ./numbers { Number }
 import ./provisions { Id, Provision }
+import ./turns { Turn }
 import ./wording { Step }
 
 pub type Timeline {
@@ -109,17 +110,14 @@ pub fn Timeline.new(statute: Statute, take amendments: List<Amendment>) -> Timel
         result.amendments[i],
         result.crossings[i],
         Doubts.new(result.amendments[i], result.set_asides[..i]),
-        Ambiguities.new(result.amendments, result.laws[..i + 1], result.set_asides[..i]),
+        Ambiguities.new(result.turn(i)),
         i + 1,
       ),
     )
   }
 
   claim every i in 0..result.amendments.size {
-    identical(
-      result.crossings[i],
-      crossings.find(result.amendments, result.laws[..i + 1], result.set_asides[..i]),
-    )
+    identical(result.crossings[i], crossings.find(result.turn(i)))
   }
 
   claim every i, amendment in result.amendments {
@@ -134,9 +132,10 @@ pub fn Timeline.new(statute: Statute, take amendments: List<Amendment>) -> Timel
   var laws: List<Law> = [Law.enacted(statute)], set_asides = List<SetAside?>()
   var all_crossings = List<Crossings>(), doubted_citations = List<Map<Number, Int>>()
   for index, amendment in amendments {
-    crossed = crossings.find(amendments, laws, set_asides)
+    turn = Turn.new(index, amendments, laws, set_asides)
+    crossed = crossings.find(turn)
     doubts = Doubts.new(amendment, set_asides)
-    ambiguities = Ambiguities.new(amendments, laws, set_asides)
+    ambiguities = Ambiguities.new(turn)
     (law, set_aside) = take_turn(laws[index], amendment, crossed, doubts, ambiguities, index + 1)
     all_crossings.push(crossed)
     doubted_citations.push(doubts.among(amendment.citations(), law))
@@ -260,6 +259,13 @@ pub fn Timeline.effective_dates(self) -> List<Date> {
     [@effective] + @amendments.map(each => each.effective).filter(date => date > @effective)
   dates.dedup()
   dates
+}
+
+// Returns the turn that the amendment at `at` had.
+pub fn Timeline.turn(self, at: Size) -> Turn {
+  require at < @amendments.size
+
+  Turn.new(at, @amendments, @laws, @set_asides)
 }
 
 // Returns the amendment whose turn a step was.
