@@ -165,6 +165,8 @@ pub fn Instruction.new_wording(self) -> Wording {
   }
 }
 
+pub fn Amendment.restates(self) -> Bool { @instructions.any(each => each is :restate(_, _, _)) }
+
 // Returns the numbers that its new wording cites.
 pub fn Amendment.citations(self) -> List<Number> {
   @instructions.flat_map(each => wording.citations(each.new_wording()))

@@ -13,22 +13,20 @@ pub fn Ambiguities.at(self, index: Int) -> Set<Number> { @numbers.get(index) els
 pub fn Ambiguities.new(turn: Turn) -> Ambiguities {
   own = turn.own()
   var found = Ambiguities {}
-  last = own.instructions.find_last_where(each => each is :restate(_, _, _)) else return found
+  if not own.restates() { return found }
   doubts = Doubts.new(own, turn.set_asides)
-  var law = copy turn.law()
+  var trial = turn.trial()
   for index, instruction in own.instructions {
-    if instruction is :restate(target, _, _) {
-      positions = law.positions_within(target.number)
-      numbers = positions.map(at => law.provisions[at].number)
-      found.numbers[index] = Set.of(
-        repeated(numbers)
-          + crossings.among(numbers, index, turn)
-          + positions.filter(at => doubts.cover(law, at)).map(at => law.provisions[at].number)
-      )
-    }
-
-    if index == last { break }
-    law.apply(instruction, turn.step(), found.at(index)) catch _ {}
+    :restate(target, _, _) = instruction else continue
+    trial.run_paired(index, found)
+    law = trial.law()
+    positions = law.positions_within(target.number)
+    numbers = positions.map(at => law.provisions[at].number)
+    found.numbers[index] = Set.of(
+      repeated(numbers)
+        + crossings.among(numbers, index, turn)
+        + positions.filter(at => doubts.cover(law, at)).map(at => law.provisions[at].number)
+    )
   }
 
   found
@@ -37,6 +35,9 @@ pub fn Ambiguities.new(turn: Turn) -> Ambiguities {
 // Returns those that the amendment at `index` met. Finding its turn means searching the amendments,
 // so that's left out for the many that restate nothing.
 pub fn Ambiguities.of_earlier(turn: Turn, index: Size) -> Ambiguities {
-  restates = turn.amendments[index].instructions.any(each => each is :restate(_, _, _))
-  if restates { Ambiguities.new(turn.earlier(index)) } else { Ambiguities {} }
+  if turn.amendments[index].restates() {
+    Ambiguities.new(turn.earlier(index))
+  } else {
+    Ambiguities {}
+  }
 }

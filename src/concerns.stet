@@ -4,13 +4,20 @@ import ./ambiguities { Ambiguities }
 import ./crossings { Crossings }
 import ./doubts { Doubt, Doubts }
 import ./law { Law, Problem }
-import ./missed_words
+import ./missed_words { Miss }
 import ./numbers { Number }
 import ./provisions { Id, Mark, Provision }
+import ./trials { Trial }
 import ./wording { Step }
 
-// `concerns` has the provisions on which the amendment is flagged from its turn on.
-pub data SetAside { problem: Problem, concerns: Set<Id>, doubt: Frozen<Doubt> }
+pub data SetAside {
+  problem: Problem,
+  // The provisions on which the amendment is flagged from its turn on.
+  concerns: Set<Id>,
+  // The words to replace that it didn't find.
+  misses: List<Miss>,
+  doubt: Frozen<Doubt>,
+}
 
 type Search { law: read Law, includes_former: Bool, ids: Set<Id> = Set() }
   claim every id in @ids { id.value < @law.provisions.size }
@@ -32,22 +39,15 @@ spec fn has_holders(ids: Set<Id>, number: Number, law: Law) -> Bool {
 
 // Returns every provision that the amendment might have been meant for, of those there at its turn.
 // It's empty only if the law has no trace of any section that the amendment names.
-pub fn of(
-  amendment: Amendment,
-  crossed: Crossings,
-  doubts: Doubts,
-  ambiguities: Ambiguities,
-  law: Law,
-  turn: Step,
-) -> Set<Id> {
+pub fn of(amendment: Amendment, crossed: Crossings, faults: Faults, law: Law) -> Set<Id> {
   claim covers_targets(result, amendment, law)
 
-  trial = Trial.new(amendment, doubts, ambiguities, law, turn)
-  includes_former =
-    (crossed.targets.values() + trial.problems).any(problem => suggests_old_numbers(problem))
+  includes_former = (crossed.targets.values() + faults.refusals.values()).any(
+    problem => suggests_old_numbers(problem)
+  )
   var search = Search { law, includes_former }
   others = crossed.meant().filter_map(origin => law.position_by(origin))
-    + trial.claimants.filter_map(id => law.provisions.find_where(each => each.id == id))
+    + faults.claimants.filter_map(id => law.provisions.find_where(each => each.id == id))
   for at in others {
     for concerned in law.provisions[at..law.end_of(at)] { search.ids.add(concerned.id) }
   }
@@ -79,26 +79,24 @@ fn Search.add_named_by(edit self, instruction: Instruction) {
   if instruction.anchor() is some(anchor) { @add(anchor.number) }
 }
 
-// All that's wrong with an amendment. `claimants` would have had the numbers that are in doubt.
-type Trial { problems: List<Problem> = [], claimants: Set<Id> = Set() }
+// All that's wrong with an amendment on the law that it meets, and not just what's found first.
+// `claimants` would have had the numbers that are in doubt.
+pub data Faults { refusals: Map<Size, Problem>, claimants: Set<Id> }
 
-// It carries on past an instruction that's refused, so that one fault can't hide another.
-fn Trial.new(
+pub fn Faults.new(
   amendment: Amendment,
   doubts: Doubts,
   ambiguities: Ambiguities,
   before: Law,
   turn: Step,
-) -> Trial {
-  var law = copy before, trial = Trial {}
+) -> Faults {
+  var trial = Trial.new(amendment, before, turn), claimants = Set<Id>()
   for index, instruction in amendment.instructions {
-    trial.claimants.extend(doubts.claimants(instruction, law))
-    law.apply(instruction, turn, ambiguities.at(index)) catch problem {
-      trial.problems.push(problem)
-    }
+    claimants.extend(doubts.claimants(instruction, trial.law()))
+    trial.run_paired(index + 1, ambiguities)
   }
 
-  trial
+  Faults { refusals: trial.refusals, claimants }
 }
 
 // True if the problem could come of drafting from an out-of-date copy of the statute.

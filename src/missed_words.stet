@@ -3,14 +3,22 @@
 import ./acts { Amendment, Phrase }
 import ./ambiguities { Ambiguities }
 import ./concerns { LateConcern, SetAside }
-import ./law { Law }
+import ./law { Law, Problem }
 import ./numbers { Number }
 import ./provisions { Id }
 import ./turns { Turn }
 import ./wording { Step }
 
 // The amendment that was set aside at `turn` didn't find `words` under `number`.
-data Miss { turn: Step, number: Number, words: Phrase }
+pub data Miss { turn: Step, number: Number, words: Phrase }
+
+// `refusals` has why the law refused each instruction, by its position.
+pub fn misses_of(amendment: Amendment, refusals: Map<Size, Problem>, turn: Step) -> List<Miss> {
+  refusals.filter_map((index, problem) => {
+    :reword(target, words, _) = amendment.instructions[index] else return none
+    if problem is :words_missing(_, _) { Miss { turn, number: target.number, words } } else { none }
+  })
+}
 
 // Returns each provision that had the missing words when it got the number.
 //
@@ -22,61 +30,37 @@ pub fn late_targets(
 ) -> List<(Id, LateConcern)> {
   var misses = List<Miss>(), found = List<(Id, LateConcern)>()
   for index, amendment in amendments {
-    step = index + 1
-    if set_asides[index] is not none {
-      misses.append(misses_of(amendment, laws[index], step))
+    if set_asides[index] is some(set_aside) {
+      misses.extend(set_aside.misses)
       continue
     }
 
     given_out =
       misses.filter(miss => amendment.instructions.any(each => each.gives_out(miss.number)))
     if not given_out.is_empty() {
-      ambiguities = Ambiguities.new(Turn.new(index, amendments, laws, set_asides))
-      found.append(arrivals(given_out, amendment, ambiguities, laws[index], step))
+      found.append(arrivals(given_out, Turn.new(index, amendments, laws, set_asides)))
     }
   }
 
   found
 }
 
-// It carries on past an instruction that's refused, so that one fault can't hide another.
-fn misses_of(amendment: Amendment, before: Law, turn: Step) -> List<Miss> {
-  last = amendment.instructions.find_last_where(each => each is :reword(_, _, _)) else return []
-  var law = copy before, misses = List<Miss>()
-  for instruction in amendment.instructions[..last + 1] {
-    law.apply(instruction, turn) catch problem {
-      if problem is :words_missing(_, _) and instruction is :reword(target, words, _) {
-        misses.push(Miss { turn, number: target.number, words })
-      }
-    }
-  }
-
-  misses
-}
-
 // The words count if they're there just after the instruction that gives the number, or as the
 // whole amendment leaves the provision, which is how a clerk first sees it.
-fn arrivals(
-  misses: [Miss],
-  amendment: Amendment,
-  ambiguities: Ambiguities,
-  before: Law,
-  step: Step,
-) -> List<(Id, LateConcern)> {
-  var law = copy before, arrived = Set<(Id, Number)>(), found = List<(Id, LateConcern)>()
-  for index, instruction in amendment.instructions {
+fn arrivals(misses: [Miss], turn: Turn) -> List<(Id, LateConcern)> {
+  ambiguities = Ambiguities.new(turn)
+  var trial = turn.trial(), arrived = Set<(Id, Number)>(), found = List<(Id, LateConcern)>()
+  for index, instruction in turn.own().instructions {
     due = misses.filter(miss => instruction.gives_out(miss.number))
-    held = holders(due, law)
-    law.apply(instruction, step, ambiguities.at(index)) catch _ {
-      panic("the amendment was applied")
-    }
-
-    newcomers = holders(due, law).difference(held)
-    found.append(with_words(newcomers, due, law, step))
+    held = holders(due, trial.law())
+    trial.run_paired(index + 1, ambiguities)
+    newcomers = holders(due, trial.law()).difference(held)
+    found.append(with_words(newcomers, due, trial.law(), turn.step()))
     arrived.add_all(newcomers)
   }
 
-  found + with_words(arrived, misses, law, step)
+  if not trial.refusals.is_empty() { panic("the amendment was applied") }
+  found + with_words(arrived, misses, trial.law(), turn.step())
 }
 
 fn holders(misses: [Miss], law: Law) -> Set<(Id, Number)> {

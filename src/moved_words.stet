@@ -4,6 +4,7 @@ import ./acts { Phrase, Target }
 import ./law { Law, MovedWords, Problem }
 import ./passing
 import ./provisions { Provision }
+import ./trials { Trial }
 import ./turns { Turn }
 import ./wording { Step }
 
@@ -12,17 +13,16 @@ pub fn find(turn: Turn) -> Map<Size, Problem> {
   own = turn.own()
   var problems = Map<Size, Problem>()
   if own.effective <= own.passed { return problems }
-  last = own.instructions.find_last_where(each => each is :reword(_, _, _)) else return problems
-  var seen = passing.drafters_sections(turn) else return problems
-  var law = copy turn.law()
-  for index, instruction in own.instructions[..last + 1] {
-    if instruction is :reword(target, words, _)
-        and moved(target, words, seen, law, turn.at) is some(found) {
+  if not own.instructions.any(each => each is :reword(_, _, _)) { return problems }
+  drafters_law = passing.drafters_sections(turn) else return problems
+  var seen = Trial.new(own, drafters_law, turn.step()), actual = turn.trial()
+  for index, instruction in own.instructions {
+    :reword(target, words, _) = instruction else continue
+    seen.run_unpaired(index)
+    actual.run_unpaired(index)
+    if moved(target, words, seen.law(), actual.law(), turn.at) is some(found) {
       problems[index] = :words_moved(found)
     }
-
-    seen.apply(instruction.before_its_turn(), turn.step()) catch _ {}
-    law.apply(instruction.before_its_turn(), turn.step()) catch _ {}
   }
 
   problems

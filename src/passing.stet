@@ -5,6 +5,7 @@ import ./law { Law, Origin }
 import ./numbers { Number }
 import ./prospects { Prospects }
 import ./provisions { Mark }
+import ./trials { Trial }
 import ./turns { Turn }
 import ./wording { Step }
 
@@ -20,17 +21,17 @@ pub fn redirected(suspects: Set<Mention>, turn: Turn) -> Named {
   own = turn.own()
   var found = Named()
   if suspects.is_empty() { return found }
-  now = named_by(own, suspects, turn.law(), turn.step())
+  now = named_by(turn, suspects, turn.law())
 
   // A retroactive drafter knew every version from the effective date to the day of passing, and may
   // have gone by any of them.
   first = drafters_law(turn, _ => true)
   var law = copy first
-  add_others(edit found, named_by(own, suspects, law, turn.step()), now)
+  add_others(edit found, named_by(turn, suspects, law), now)
   for index, other in turn.amendments {
     if not is_undone_by(other, own) { continue }
     amend(edit law, other.instructions.map(each => each.before_its_turn()), index + 1)
-    add_others(edit found, named_by(own, suspects, law, turn.step()), now)
+    add_others(edit found, named_by(turn, suspects, law), now)
   }
 
   // A quote mustn't fit any other provision that had the number in between, or that could have.
@@ -39,7 +40,7 @@ pub fn redirected(suspects: Set<Mention>, turn: Turn) -> Named {
   sections = sections_behind(turn)
   for index, other in turn.amendments[..turn.at] {
     if other.effective > own.passed and touches(other, sections) {
-      add_others(edit found, named_by(own, quoted, turn.laws[index], turn.step()), now)
+      add_others(edit found, named_by(turn, quoted, turn.laws[index]), now)
     }
   }
 
@@ -55,23 +56,23 @@ pub fn redirected(suspects: Set<Mention>, turn: Turn) -> Named {
 pub fn quoted_twins(turn: Turn) -> Set<Mention> {
   own = turn.own()
   var found = Set<Mention>()
-  last = own.instructions.find_last_where(
-    each => each.targets().any(target => target.quote is not none)
-  ) else return found
+  if not own.instructions.any(each => each.targets().any(target => target.quote is not none)) {
+    return found
+  }
+
   if bearing_on(turn) is none and not undoes_changes_to(sections_named_by(own), turn) {
     return found
   }
 
-  var law = copy turn.law()
-  for index, instruction in own.instructions[..last + 1] {
+  var trial = turn.trial()
+  for index, instruction in own.instructions {
     for target in instruction.targets().filter(each => each.quote is not none) {
-      if law.positions_of(target.number).size > 1
+      trial.run_unpaired(index)
+      if trial.law().positions_of(target.number).size > 1
           or turn.law().positions_of(target.number).size > 1 {
         found.add((index, target))
       }
     }
-
-    law.apply(instruction.before_its_turn(), turn.step()) catch _ {}
   }
 
   found
@@ -88,16 +89,16 @@ fn add_others(edit found: Named, named: Named, now: Named) {
   }
 }
 
-// It carries on past an instruction that's refused, since that's judged at the amendment's turn.
-fn named_by(amendment: Amendment, suspects: Set<Mention>, before: Law, step: Step) -> Named {
-  var law = copy before, named = Named()
-  for index, instruction in amendment.instructions {
+// Returns what the suspects would name if the amendment met `before`.
+fn named_by(turn: Turn, suspects: Set<Mention>, before: Law) -> Named {
+  var trial = Trial.new(turn.own(), before, turn.step()), named = Named()
+  for index, instruction in turn.own().instructions {
     for target in instruction.targets().filter(each => suspects.has((index, each))) {
+      trial.run_unpaired(index)
+      law = trial.law()
       named[(index, target)] =
         law.provisions.filter(each => each.answers_to(target)).map(each => law.origin_of(each))
     }
-
-    law.apply(instruction.before_its_turn(), step) catch _ {}
   }
 
   named
@@ -143,7 +144,7 @@ fn bearing_on(turn: Turn) -> Set<Size>? {
   if bearing.all(index => turn.has_seen(index)) { none } else { bearing }
 }
 
-// It changes nothing if an instruction is refused.
+// Replays another amendment. Unlike a trial, it changes nothing if an instruction is refused.
 fn amend(
   edit law: Law,
   instructions: [Instruction],

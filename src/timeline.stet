@@ -2,10 +2,11 @@
 import time { Date }
 import ./acts { Amendment, Instruction, Statute }
 import ./ambiguities { Ambiguities }
-import ./concerns { LateConcern, SetAside }
+import ./concerns { Faults, LateConcern, SetAside }
 import ./crossings { Crossings }
 import ./doubts { Doubt, Doubts }
 import ./law { Law, Problem }
+import ./missed_words
 import ./numbers { Number }
 import ./provisions { Id, Provision }
 import ./turns { Turn }
@@ -229,11 +230,13 @@ fn take_turn(
       if crossed.targets.get(index) is some(problem) { fail problem }
       if crossed.strays.get(index) is some(problem) { fail problem }
     } catch problem {
+      faults = Faults.new(amendment, doubts, ambiguities, before, step)
       return (
         before,
         SetAside {
           problem,
-          concerns: concerns.of(amendment, crossed, doubts, ambiguities, before, step),
+          concerns: concerns.of(amendment, crossed, faults, before),
+          misses: missed_words.misses_of(amendment, faults.refusals, step),
           doubt: Frozen.of(Doubt.new(amendment, before, step)),
         },
       )

@@ -5,6 +5,7 @@ import ./concerns { SetAside }
 import ./law { Law }
 import ./numbers { Number }
 import ./provisions { Mark, Provision }
+import ./trials { Trial }
 import ./wording { Step }
 
 pub type Turn {
@@ -53,6 +54,9 @@ pub fn Turn.law(self) -> read Law { @laws[@at] }
 
 // Returns the step that it would make.
 pub fn Turn.step(self) -> Step { @at + 1 }
+
+// Returns a trial of the amendment on the law that it meets.
+pub fn Turn.trial(self) -> Trial { Trial.new(@own(), @law(), @step()) }
 
 pub fn Turn.has_unseen(self) -> Bool { @first_unseen < @at }
 

@@ -27,21 +27,15 @@ pub fn filler_of(number: Number, turn: Turn) -> Int? {
 // that its drafter knew. This returns each instruction, by its position, whose number alone then
 // reaches a provision that was renumbered to it unseen.
 pub fn left_to_twins(turn: Turn) -> Map<Size, Problem> {
-  var problems = Map<Size, Problem>()
-  last = turn.own().instructions.find_last_where(instruction => {
-    instruction.targets()
-      .any(target => target.quote is none and turn.may_be_given_out_unseen(target.number))
-  }) else return problems
-
-  var law = copy turn.law()
-  for index, instruction in turn.own().instructions[..last + 1] {
+  var trial = turn.trial(), problems = Map<Size, Problem>()
+  for index, instruction in turn.own().instructions {
     for target in instruction.targets().filter(each => each.quote is none) {
-      if renumberer_of(target.number, law, turn) is some(other) {
+      if not turn.may_be_given_out_unseen(target.number) { continue }
+      trial.run_unpaired(index)
+      if renumberer_of(target.number, trial.law(), turn) is some(other) {
         problems[index] = :crossed(target, other)
       }
     }
-
-    law.apply(instruction.before_its_turn(), turn.step()) catch _ {}
   }
 
   problems
@@ -53,12 +47,9 @@ pub fn cited_twins(turn: Turn) -> List<Number> {
 
   cited = turn.own().citations().filter(number => turn.may_be_given_out_unseen(number))
   if cited.is_empty() { return cited }
-  var law = copy turn.law()
-  for instruction in turn.own().instructions {
-    law.apply(instruction.before_its_turn(), turn.step()) catch _ {}
-  }
-
-  cited.filter(number => renumberer_of(number, law, turn) is not none)
+  var trial = turn.trial()
+  trial.run_unpaired(turn.own().instructions.size)
+  cited.filter(number => renumberer_of(number, trial.law(), turn) is not none)
 }
 
 // Returns the number of an unseen amendment that renumbered the number's one holder in `law` to it.
