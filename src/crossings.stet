@@ -8,6 +8,7 @@ import ./numbers { Number }
 import ./passing { Mention }
 import ./tracing { former_numbers, numbers_behind }
 import ./turns { Turn }
+import ./twins
 import ./vacancies
 import ./wording { Step }
 
@@ -83,10 +84,10 @@ pub fn find(turn: Turn) -> Crossings {
   }
 
   // So is a number that the amendment cites, if it has changed hands or is left to a twin.
-  spec twins = vacancies.cited_twins(turn)
+  spec left_to_twins = twins.cited(turn)
   claim every cited in turn.own().citations() {
     result.citations.has(cited)
-      == (twins.has(cited)
+      == (left_to_twins.has(cited)
         or former_numbers(cited, instructions).any(number => changes_hands(number, turn)))
   }
 
@@ -244,13 +245,13 @@ fn Between.crosser_of(self, numbers: [Number]) -> Int? {
 }
 
 fn strays(turn: Turn) -> Map<Size, Problem> {
-  var problems = vacancies.left_to_twins(turn)
+  var problems = twins.refusals(turn)
   for index, problem in moved_words.find(turn) { problems[index] = problem }
   problems
 }
 
 fn Between.redirected(self) -> Map<Mention, List<Origin>> {
-  suspects = @suspects(@turn.own().instructions).union(passing.quoted_twins(@turn))
+  suspects = @suspects(@turn.own().instructions).union(twins.quoted(@turn))
   passing.redirected(suspects, @turn)
 }
 
@@ -291,13 +292,13 @@ fn Between.awaited_numbers(self, instructions: [Instruction]) -> List<Number> {
 fn Between.crossed_citations(self, own: Amendment) -> Set<Number> {
   claim every cited in own.citations() {
     result.has(cited)
-      == (vacancies.cited_twins(@turn).has(cited)
+      == (twins.cited(@turn).has(cited)
         or former_numbers(cited, own.instructions).any(number => @crosses(number)))
   }
 
   crossed = own.citations()
     .filter(cited => @crosser_of(former_numbers(cited, own.instructions)) is not none)
-  Set.of(crossed + vacancies.cited_twins(@turn))
+  Set.of(crossed + twins.cited(@turn))
 }
 
 fn Between.crossed_targets(

@@ -51,31 +51,9 @@ pub fn redirected(suspects: Set<Mention>, turn: Turn) -> Named {
   found
 }
 
-// Returns the quoted targets whose number is shared, at the amendment's turn or as its earlier
-// instructions leave it, if anything between its dates could have changed which twin they fit.
-pub fn quoted_twins(turn: Turn) -> Set<Mention> {
-  own = turn.own()
-  var found = Set<Mention>()
-  if not own.instructions.any(each => each.targets().any(target => target.quote is not none)) {
-    return found
-  }
-
-  if bearing_on(turn) is none and not undoes_changes_to(sections_named_by(own), turn) {
-    return found
-  }
-
-  var trial = turn.trial()
-  for index, instruction in own.instructions {
-    for target in instruction.targets().filter(each => each.quote is not none) {
-      trial.run_unpaired(index)
-      if trial.law().positions_of(target.number).size > 1
-          or turn.law().positions_of(target.number).size > 1 {
-        found.add((index, target))
-      }
-    }
-  }
-
-  found
+// True if an amendment between this one's dates could have changed the sections that it names.
+pub fn may_have_changed(turn: Turn) -> Bool {
+  bearing_on(turn) is not none or undoes_changes_to(sections_named_by(turn.own()), turn)
 }
 
 // Adds the provisions in `named` that their targets don't name `now`.
