@@ -1,12 +1,12 @@
 // Works out where a clerk needs to be told that an amendment was set aside.
 import ./acts { Amendment, Instruction }
 import ./ambiguities { Ambiguities }
-import ./crossings { Crossings }
 import ./doubts { Doubt, Doubts }
 import ./law { Law, Problem }
 import ./missed_words { Miss }
 import ./numbers { Number }
 import ./provisions { Id, Mark, Provision }
+import ./timing { Timing }
 import ./trials { Trial }
 import ./wording { Step }
 
@@ -39,14 +39,14 @@ spec fn has_holders(ids: Set<Id>, number: Number, law: Law) -> Bool {
 
 // Returns every provision that the amendment might have been meant for, of those there at its turn.
 // It's empty only if the law has no trace of any section that the amendment names.
-pub fn of(amendment: Amendment, crossed: Crossings, faults: Faults, law: Law) -> Set<Id> {
+pub fn of(amendment: Amendment, timing: Timing, faults: Faults, law: Law) -> Set<Id> {
   claim covers_targets(result, amendment, law)
 
-  includes_former = (crossed.targets.values() + faults.refusals.values()).any(
+  includes_former = (timing.refusals.by_target.values() + faults.refusals.values()).any(
     problem => suggests_old_numbers(problem)
   )
   var search = Search { law, includes_former }
-  others = crossed.meant().filter_map(origin => law.position_by(origin))
+  others = timing.meant().filter_map(origin => law.position_by(origin))
     + faults.claimants.filter_map(id => law.provisions.find_where(each => each.id == id))
   for at in others {
     for concerned in law.provisions[at..law.end_of(at)] { search.ids.add(concerned.id) }
@@ -193,12 +193,12 @@ spec fn is_awaited(awaited: Map<Number, List<Step>>, number: Number, turn: Step)
 // retroactive amendment's, or one that lacked the words to replace. So this finds each provision
 // that gets such a number later, and all that's ever under it from then on.
 //
-// `laws` has one for each step, and `set_asides` and `crossings` one for each amendment.
+// `laws` has one for each step, and `set_asides` and `timings` one for each amendment.
 pub fn late(
   amendments: [Amendment],
   laws: [Law],
   set_asides: [SetAside?],
-  crossings: [Crossings],
+  timings: [Timing],
 ) -> Map<Id, List<LateConcern>> {
   proved require set_asides.size == amendments.size and laws.size == amendments.size + 1
   claim covers_late_targets(result, amendments, laws, set_asides)
@@ -215,7 +215,7 @@ pub fn late(
 
     if set_asides[index] is none { continue }
     await_all(edit awaited, missed_numbers(amendment, laws[index]), index + 1)
-    await_all(edit awaited, crossings[index].awaited, index + 1)
+    await_all(edit awaited, timings[index].awaited, index + 1)
   }
 
   var arrived = arrivals(awaited, laws[amendments.size])

@@ -1,44 +1,13 @@
-// An amendment is written with the numbers of the day it's passed, and applied to those of the day
-// it takes effect. A number that changes hands between the two is *crossed*. It may have meant
-// either provision, so it's ambiguous.
-import ./acts { Amendment, Instruction, is_undone_by }
-import ./law { Law, Origin, Problem }
-import ./moved_words
+// Finds the numbers that change hands between the day an amendment is passed and the day it takes
+// effect. Such a number is *crossed*, and may have meant either provision.
+import ./acts { Amendment, is_undone_by }
+import ./law { Law }
 import ./numbers { Number }
 import ./passing { Mention }
 import ./tracing { former_numbers, numbers_behind }
 import ./turns { Turn }
-import ./twins
 import ./vacancies
 import ./wording { Step }
-
-// The crossed numbers in one amendment.
-pub data Crossings {
-  // By the position of the instruction.
-  targets: Map<Size, Problem> = Map(),
-  // The same for those that would go astray even if none of their numbers is crossed.
-  strays: Map<Size, Problem> = Map(),
-  // The other provisions that a target named for the drafter. A quote settles a number that's
-  // crossed or shared, unless it's here. An unquoted target is left out if it can only have meant
-  // one of its number's holders so far.
-  redirected: Map<Mention, List<Origin>> = Map(),
-  // The numbers that a retroactive amendment names, and that one which it undoes gives out.
-  awaited: List<Number> = [],
-  citations: Set<Number> = Set(),
-  // A retroactive amendment may cite a provision that's still to come. For a crossed citation, this
-  // has the last later step to give out or free its number, of those that the drafter knew of.
-  foreseen: Map<Number, Step> = Map(),
-}
-
-// Returns the provisions that the drafter meant, and that the amendment would miss.
-pub fn Crossings.meant(self) -> List<Origin> {
-  @redirected.values().flat_map(origins => origins)
-    + @strays.filter_map((_, problem) => if problem is :words_moved(found) {
-      found.meant
-    } else {
-      none
-    })
-}
 
 // True if the amendment took the number away when it was applied at `step`, which left the law as
 // `after`. A restatement doesn't take one that stays with its provision.
@@ -69,49 +38,6 @@ pub spec fn changes_hands(number: Number, turn: Turn) -> Bool {
   }
 }
 
-pub fn find(turn: Turn) -> Crossings {
-  // An instruction is crossed just when a number that stands alone has changed hands, or a quote is
-  // found to have named another provision (rule 9 in NOTES.md).
-  spec instructions = turn.own().instructions
-  claim every index, instruction in instructions {
-    result.targets.has(index) == any target in instruction.targets() {
-      if target.quote is none {
-        numbers_behind(target, instructions[..index]).any(number => changes_hands(number, turn))
-      } else {
-        result.redirected.has((index, target))
-      }
-    }
-  }
-
-  // So is a number that the amendment cites, if it has changed hands or is left to a twin.
-  spec left_to_twins = twins.cited(turn)
-  claim every cited in turn.own().citations() {
-    result.citations.has(cited)
-      == (left_to_twins.has(cited)
-        or former_numbers(cited, instructions).any(number => changes_hands(number, turn)))
-  }
-
-  claim every _, step in result.foreseen { step > turn.step() }
-
-  own = turn.own()
-  between = Between.new(turn)
-  var crossings = Crossings {}
-  if between.is_empty() { return crossings }
-  crossings.strays = strays(turn)
-  crossings.redirected = between.redirected()
-  crossings.targets = between.crossed_targets(own.instructions, crossings.redirected)
-  crossings.awaited = between.awaited_numbers(own.instructions)
-  crossings.citations = between.crossed_citations(own)
-  for cited in copy crossings.citations {
-    last = turn.amendments[turn.at + 1..].find_last_where(
-      other => is_undone_by(other, own) and moves(other, cited)
-    )
-    if last is some(offset) { crossings.foreseen[cited] = turn.step() + offset + 1 }
-  }
-
-  crossings
-}
-
 // Returns those of the numbers that would be crossed as targets of the instruction at `index`.
 pub fn among(numbers: [Number], index: Size, turn: Turn) -> List<Number> {
   between = Between.new(turn)
@@ -122,27 +48,26 @@ pub fn among(numbers: [Number], index: Size, turn: Turn) -> List<Number> {
 // The amendments that come between one's two dates. Its drafter hadn't seen the first kind take
 // effect. The second kind had, but only a retroactive amendment has any of those. `backdated` has
 // those that a number is traced back through.
-type Between {
+pub type Between {
   turn: read Turn,
   unseen: List<Applied>,
   undone: List<read Amendment>,
   backdated: List<Applied>,
 }
 
-fn Between.is_empty(self) -> Bool {
+pub fn Between.is_empty(self) -> Bool {
   @unseen.is_empty() and @undone.is_empty() and @backdated.is_empty() and not @turn.has_unseen()
 }
 
-spec fn Between.crosses(self, number: Number) -> Bool {
+pub spec fn Between.crosses(self, number: Number) -> Bool {
   @unseen.any(each => each.freed(number))
     or @undone.any(other => other.instructions.any(each => each.gives_out(number)))
     or displacer_of(number, @backdated) is not none
     or vacancies.filler_of(number, @turn) is not none
 }
 
-fn Between.new(turn: Turn) -> Between {
+pub fn Between.new(turn: Turn) -> Between {
   claim every number: Number { result.crosses(number) == changes_hands(number, turn) }
-
   claim identical(result.turn, turn)
 
   (amendments, at, own) = (turn.amendments, turn.at, turn.own())
@@ -225,7 +150,7 @@ fn displacer_of(number: Number, backdated: [Applied]) -> Int? {
 }
 
 // Returns the number of an amendment that moves one of `numbers` from one provision to another.
-fn Between.crosser_of(self, numbers: [Number]) -> Int? {
+pub fn Between.crosser_of(self, numbers: [Number]) -> Int? {
   claim (result is not none) == numbers.any(number => @crosses(number))
 
   for number in numbers {
@@ -244,19 +169,9 @@ fn Between.crosser_of(self, numbers: [Number]) -> Int? {
   none
 }
 
-fn strays(turn: Turn) -> Map<Size, Problem> {
-  var problems = twins.refusals(turn)
-  for index, problem in moved_words.find(turn) { problems[index] = problem }
-  problems
-}
-
-fn Between.redirected(self) -> Map<Mention, List<Origin>> {
-  suspects = @suspects(@turn.own().instructions).union(twins.quoted(@turn))
-  passing.redirected(suspects, @turn)
-}
-
 // Returns the crossed targets that have to be tried on the drafter's law, which is slow to build.
-fn Between.suspects(self, instructions: [Instruction]) -> Set<Mention> {
+pub fn Between.suspects(self) -> Set<Mention> {
+  instructions = @turn.own().instructions
   var found = Set<Mention>()
   for index, instruction in instructions {
     for target in instruction.targets() {
@@ -275,7 +190,9 @@ fn Between.suspects(self, instructions: [Instruction]) -> Set<Mention> {
   found
 }
 
-fn Between.awaited_numbers(self, instructions: [Instruction]) -> List<Number> {
+// Returns the numbers that the amendment names, and that one which it undoes gives out.
+pub fn Between.awaited_numbers(self) -> List<Number> {
+  instructions = @turn.own().instructions
   var numbers = List<Number>()
   if @undone.is_empty() { return numbers }
   for index, instruction in instructions {
@@ -289,68 +206,20 @@ fn Between.awaited_numbers(self, instructions: [Instruction]) -> List<Number> {
   )
 }
 
-fn Between.crossed_citations(self, own: Amendment) -> Set<Number> {
-  claim every cited in own.citations() {
-    result.has(cited)
-      == (twins.cited(@turn).has(cited)
-        or former_numbers(cited, own.instructions).any(number => @crosses(number)))
+// Returns, for each number, the last step to give it out or free it, of those that the amendment
+// undoes.
+pub fn foreseen(numbers: Set<Number>, turn: Turn) -> Map<Number, Step> {
+  claim every _, step in result { step > turn.step() }
+
+  var steps = Map<Number, Step>()
+  for number in numbers {
+    last = turn.amendments[turn.at + 1..].find_last_where(
+      other => is_undone_by(other, turn.own()) and moves(other, number)
+    )
+    if last is some(offset) { steps[number] = turn.step() + offset + 1 }
   }
 
-  crossed = own.citations()
-    .filter(cited => @crosser_of(former_numbers(cited, own.instructions)) is not none)
-  Set.of(crossed + twins.cited(@turn))
-}
-
-fn Between.crossed_targets(
-  self,
-  instructions: [Instruction],
-  redirected: Map<Mention, List<Origin>>,
-) -> Map<Size, Problem> {
-  claim every index in 0..instructions.size {
-    result.has(index) == any target in instructions[index].targets() {
-      if target.quote is none {
-        numbers_behind(target, instructions[..index]).any(number => @crosses(number))
-      } else {
-        redirected.has((index, target))
-      }
-    }
-  }
-
-  var problems = Map<Size, Problem>()
-  for index in 0..instructions.size {
-    if @crossed_target(instructions, index, redirected) is some(problem) {
-      problems[index] = problem
-    }
-  }
-
-  problems
-}
-
-fn Between.crossed_target(
-  self,
-  instructions: [Instruction],
-  index: Size,
-  redirected: Map<Mention, List<Origin>>,
-) -> Problem? {
-  require index < instructions.size
-  claim (result is not none) == any target in instructions[index].targets() {
-    if target.quote is none {
-      numbers_behind(target, instructions[..index]).any(number => @crosses(number))
-    } else {
-      redirected.has((index, target))
-    }
-  }
-
-  targets = instructions[index].targets()
-  for target in reverse targets {
-    if target.quote is not none and not redirected.has((index, target)) { continue }
-    crosser = @crosser_of(numbers_behind(target, instructions[..index])) else continue
-    return :crossed(target, crosser)
-  }
-
-  :quote_shared(
-    try targets.first_where(each => each.quote is not none and redirected.has((index, each)))
-  )
+  steps
 }
 
 fn moves(amendment: Amendment, number: Number) -> Bool {

@@ -8,8 +8,8 @@ import ./trials { Trial }
 import ./turns { Turn }
 import ./wording { Step }
 
-// Returns each instruction whose words have moved, by its position.
-pub fn find(turn: Turn) -> Map<Size, Problem> {
+// Refuses each instruction whose words have moved, by its position.
+pub fn refusals(turn: Turn) -> Map<Size, Problem> {
   own = turn.own()
   var problems = Map<Size, Problem>()
   if own.effective <= own.passed { return problems }

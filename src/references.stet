@@ -56,7 +56,7 @@ pub spec fn is_tied(citation: Citation, meant: Id?, timeline: Timeline, step: St
 
   is_in_doubt = written > 0
     and not is_correction
-    and (timeline.crossings[written - 1].citations.has(number)
+    and (timeline.timings[written - 1].crossed_citations.has(number)
       or timeline.doubted_citations[written - 1].has(number))
   meant == if is_in_doubt { none } else { sole(then) }
 }
@@ -206,8 +206,9 @@ fn Register.written_for(self, citation: Citation) -> Id? {
   if is_untied { return none }
   if written > 0 and not is_correction {
     if @timeline.doubted_citations[written - 1].has(number) { return none }
-    crossed = @timeline.crossings[written - 1]
-    if crossed.citations.has(number) and @first_use(number) != (try crossed.foreseen.get(number)) {
+    timing = @timeline.timings[written - 1]
+    if timing.crossed_citations.has(number)
+        and @first_use(number) != (try timing.foreseen.get(number)) {
       return none
     }
   }
@@ -261,7 +262,7 @@ fn Register.corrected(self, citation: Citation, step: Step) -> Number? {
 // later-passed act made that, and the number changed hands between the step's two dates.
 fn Register.as_drafted(self, citation: Citation, step: Step) -> Citation {
   if not @was_passed_after(citation.written, step) { return citation }
-  if not @timeline.crossings[step - 1].citations.has(citation.number) { return citation }
+  if not @timeline.timings[step - 1].crossed_citations.has(citation.number) { return citation }
   Citation { number: citation.number, written: step, is_untied: true }
 }
 

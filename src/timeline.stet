@@ -3,12 +3,12 @@ import time { Date }
 import ./acts { Amendment, Instruction, Statute }
 import ./ambiguities { Ambiguities }
 import ./concerns { Faults, LateConcern, SetAside }
-import ./crossings { Crossings }
 import ./doubts { Doubt, Doubts }
 import ./law { Law, Problem }
 import ./missed_words
 import ./numbers { Number }
 import ./provisions { Id, Provision }
+import ./timing { Timing }
 import ./turns { Turn }
 import ./wording { Step }
 
@@ -22,7 +22,7 @@ pub type Timeline {
   // Where set-aside amendments come to be flagged after their turns.
   pub readonly late_concerns: Map<Id, List<LateConcern>>,
   // For each amendment.
-  pub readonly crossings: List<Crossings>,
+  pub readonly timings: List<Timing>,
   // For each amendment, the numbers that it cites and leaves in doubt, each with the amendment that
   // raised the doubt.
   pub readonly doubted_citations: List<Map<Number, Int>>,
@@ -30,9 +30,9 @@ pub type Timeline {
   pub readonly laws: List<Law>,
 }
   claim @set_asides.size == @amendments.size and @laws.size == @amendments.size + 1
-  claim @crossings.size == @amendments.size and @doubted_citations.size == @amendments.size
-  claim every i, crossed in @crossings {
-    every _, step in crossed.foreseen { step > i + 1 }
+  claim @timings.size == @amendments.size and @doubted_citations.size == @amendments.size
+  claim every i, timing in @timings {
+    every _, step in timing.foreseen { step > i + 1 }
   }
   claim is_in_order(@amendments)
   // An amendment that's set aside changes nothing.
@@ -109,7 +109,7 @@ pub fn Timeline.new(statute: Statute, take amendments: List<Amendment>) -> Timel
       take_turn(
         result.laws[i],
         result.amendments[i],
-        result.crossings[i],
+        result.timings[i],
         Doubts.new(result.amendments[i], result.set_asides[..i]),
         Ambiguities.new(result.turn(i)),
         i + 1,
@@ -118,7 +118,7 @@ pub fn Timeline.new(statute: Statute, take amendments: List<Amendment>) -> Timel
   }
 
   claim every i in 0..result.amendments.size {
-    identical(result.crossings[i], crossings.find(result.turn(i)))
+    identical(result.timings[i], Timing.new(result.turn(i)))
   }
 
   claim every i, amendment in result.amendments {
@@ -131,27 +131,27 @@ pub fn Timeline.new(statute: Statute, take amendments: List<Amendment>) -> Timel
 
   put_in_order(edit amendments)
   var laws: List<Law> = [Law.enacted(statute)], set_asides = List<SetAside?>()
-  var all_crossings = List<Crossings>(), doubted_citations = List<Map<Number, Int>>()
+  var timings = List<Timing>(), doubted_citations = List<Map<Number, Int>>()
   for index, amendment in amendments {
     turn = Turn.new(index, amendments, laws, set_asides)
-    crossed = crossings.find(turn)
+    timing = Timing.new(turn)
     doubts = Doubts.new(amendment, set_asides)
     ambiguities = Ambiguities.new(turn)
-    (law, set_aside) = take_turn(laws[index], amendment, crossed, doubts, ambiguities, index + 1)
-    all_crossings.push(crossed)
+    (law, set_aside) = take_turn(laws[index], amendment, timing, doubts, ambiguities, index + 1)
+    timings.push(timing)
     doubted_citations.push(doubts.among(amendment.citations(), law))
     laws.push(law)
     set_asides.push(set_aside)
   }
 
-  late_concerns = concerns.late(amendments, laws, set_asides, all_crossings)
+  late_concerns = concerns.late(amendments, laws, set_asides, timings)
   Timeline {
     title: statute.title,
     effective: statute.effective,
     amendments,
     set_asides,
     late_concerns,
-    crossings: all_crossings,
+    timings,
     doubted_citations,
     laws,
   }
@@ -178,7 +178,7 @@ pub spec fn is_refused(
   amendment: Amendment,
   index: Int,
   before: Law,
-  crossed: Crossings,
+  timing: Timing,
   doubts: Doubts,
   ambiguities: Ambiguities,
   step: Step,
@@ -186,24 +186,21 @@ pub spec fn is_refused(
   if not 0 <= index < amendment.instructions.size { return false }
   law = carried_out(before, amendment.instructions[..index], ambiguities, step) else return false
   instruction = amendment.instructions[index]
-  crossed.targets.has(index)
-    or crossed.strays.has(index)
-    or not law.allows(instruction)
-    or not doubts.allow(instruction, law)
+  timing.refusals.has(index) or not law.allows(instruction) or not doubts.allow(instruction, law)
 }
 
 // Applies all of the amendment, or none of it.
 fn take_turn(
   before: Law,
   amendment: Amendment,
-  crossed: Crossings,
+  timing: Timing,
   doubts: Doubts,
   ambiguities: Ambiguities,
   step: Step,
 ) -> (Law, SetAside?) {
   // It's set aside if an instruction is refused, and for no other reason.
   claim (result.1 is not none) == any index in 0..amendment.instructions.size {
-    is_refused(amendment, index, before, crossed, doubts, ambiguities, step)
+    is_refused(amendment, index, before, timing, doubts, ambiguities, step)
   }
 
   claim if result.1 is none {
@@ -221,21 +218,20 @@ fn take_turn(
     invariant carried_out(before, amendment.instructions[..index], ambiguities, step) is some(law)
       and identical(after, law)
     invariant every earlier in 0..index {
-      not is_refused(amendment, earlier, before, crossed, doubts, ambiguities, step)
+      not is_refused(amendment, earlier, before, timing, doubts, ambiguities, step)
     }
 
     {
       if doubts.objection(instruction, after) is some(problem) { fail problem }
       after.apply(instruction, step, ambiguities.at(index))
-      if crossed.targets.get(index) is some(problem) { fail problem }
-      if crossed.strays.get(index) is some(problem) { fail problem }
+      if timing.refusals.at(index) is some(problem) { fail problem }
     } catch problem {
       faults = Faults.new(amendment, doubts, ambiguities, before, step)
       return (
         before,
         SetAside {
           problem,
-          concerns: concerns.of(amendment, crossed, faults, before),
+          concerns: concerns.of(amendment, timing, faults, before),
           misses: missed_words.misses_of(amendment, faults.refusals, step),
           doubt: Frozen.of(Doubt.new(amendment, before, step)),
         },
