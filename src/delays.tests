@@ -1,42 +1,12 @@
 // Worked cases of amendments whose law changes between the day they're passed and their turn.
 import ./acts { Amendment }
 import ./edition { Edition }
-import ./helpers { amendment, day, enacted, harbor_act, outline, statute }
+import ./helpers {
+  act, amendment, day, enacted, flagged_references, harbor_act, outline, reason, set_aside, statute,
+  warned,
+}
 import ./references
 import ./timeline { Timeline }
-import ./warnings
-
-// It takes effect on 1 January, and is passed that day unless another year is given.
-fn act(number: Int, year: Int, instructions: Str, passed: Int? = none) -> Amendment {
-  amendment(number, "{passed else year}-01-01", "{year}-01-01", instructions)
-}
-
-// Returns none if the amendment with this number was applied.
-fn reason(history: Timeline, number: Int) -> Text? {
-  at = history.amendments.find_where(each => each.number == number) else panic("no No. {number}")
-  warnings.reason(history, try history.set_asides[at]?.problem)
-}
-
-// Returns the provisions in force that have a warning of the amendment, once all have taken effect.
-fn warned(history: Timeline, number: Int) -> Text {
-  edition = Edition.new(history, day("2030-01-01"))
-  edition.law.provisions
-    .filter(each => {
-      each.is_in_force
-        and edition.flags.among([each.id]).any(turn => history.maker_of(turn).number == number)
-    })
-    .map(each => "{each.number}")
-    .join(" ")
-}
-
-// Returns the provision that each flagged reference is in, and the number that it cites.
-fn flagged_references(history: Timeline, year: Int) -> List<Text> {
-  edition = Edition.new(history, day("{year}-01-01"))
-  edition.flagged.map(each => {
-    source = edition.provision(each.from) else panic("a reference in force has a source")
-    "{source.number} cites {each.citation.number}"
-  })
-}
 
 // The sample's 6 is vacant from 2009, until No. 5, which is passed in 2012, gives it to "Pilots".
 test "a number that was vacant on the day of passing needs a quote if it's since been given out" {
@@ -44,7 +14,7 @@ test "a number that was vacant on the day of passing needs a quote if it's since
   expect reason(history, 11)
     == "it names section 6, and No. 5 changed what that number means between the day this one was "
       + "passed and the day it took effect"
-  expect warned(history, 11) == "6"
+  expect warned(history, 11) == "6 6(1) 6(2) 7"
 
   quoted = harbor_act([act(11, 2014, `repeal 6 "Pilots"`, passed: 2011)])
   expect reason(quoted, 11) is none and not outline(quoted.last_law()).contains("take a pilot")
@@ -52,8 +22,12 @@ test "a number that was vacant on the day of passing needs a quote if it's since
 
 test "a fresh citation of such a number is flagged" {
   citing = act(11, 2014, "insert 4(2)(d)\n a ferry under section [6].", passed: 2011)
-  expect flagged_references(harbor_act([citing]), 2014)
-    == ["4(2)(c) cites 6", "4(2)(d) cites 6", "4(3) cites 9", "9(1) cites 7"]
+  expect flagged_references(harbor_act([citing]), "2014-01-01") == [
+    "4(2)(c) cites 6, repealed",
+    "4(2)(d) cites 6, untied",
+    "4(3) cites 9, now 8",
+    "9(1) cites 7, now 6",
+  ]
 }
 
 test "an insertion gives it out too, unless that's the first ever to use the number" {
@@ -159,7 +133,7 @@ test "the provision that had the words is warned, even if it has been moved out 
     act(1, 2003, "{rise}\nrenumber 1(a) as 2(a)"),
     act(2, 2005, relief, passed: 2002),
   ])
-  expect warned(history, 2) == "1 1(b) 2(a)"
+  expect warned(history, 2) == "1 1(b) 1(a)"
 }
 
 test "the words count as the drafter saw them, without a retroactive amendment that came later" {
@@ -186,7 +160,7 @@ test "words are replaced unwarned if they moved within a provision, or just one 
   )
   timeline =
     Timeline.new(statute(sections), [act(1, 2003, meanwhile), act(2, 2005, relief, passed: 2002)])
-  expect timeline.set_asides.all(each => each is none) and outline(timeline.last_law()) == expected
+  expect set_aside(timeline) == [] and outline(timeline.last_law()) == expected
 }
 
 test "a retroactive amendment replaces its words where they are at its turn, unwarned" {
@@ -196,7 +170,7 @@ test "a retroactive amendment replaces its words where they are at its turn, unw
     act(1, 2003, "replace 1(a)\n Tugs pay ten crowns.\nreplace 1(b)\n Barges pay twenty crowns."),
     act(2, 2002, relief, passed: 2004),
   ])
-  expect timeline.set_asides.all(each => each is none)
+  expect set_aside(timeline) == []
   expect outline(Edition.new(timeline, day("2002-01-01")).law).ends_with("1(b) Barges pay nothing.")
 }
 
@@ -253,7 +227,7 @@ test "nor does it make that number change hands, or those under it, for a target
     act(1, 2003, each("renumber 1 as 1 after 2", "renumber 1 as 1, 2 as 3")),
     act(2, year, "retitle 1: Fees\nreplace 1(a)\n See [1] and [1(b)].", passed),
   ])
-  expect history.set_asides.all(each => each is none) and flagged_references(history, 2005) == []
+  expect set_aside(history) == [] and flagged_references(history, "2005-01-01") == []
 }
 
 const cross_references = """
@@ -267,11 +241,12 @@ const correcting = `in 1 replace "[2] and [3]" with "[3] and [4]"`
 const speed_alone = "restate 1\n Section [3] applies to tugs."
 
 test "a citation doesn't pass by a renumbering, or a correction, that was passed after it" {
+  (rewording, fate): (Str, Str) = each((correcting, "untied"), ("", "now 4"))
   history = Timeline.new(statute(cross_references), [
-    act(1, 2003, "{shifting}\n{each(correcting, "")}"),
+    act(1, 2003, "{shifting}\n{rewording}"),
     act(2, 2005, speed_alone, passed: 2002),
   ])
-  expect flagged_references(history, 2005) == ["1 cites 3"]
+  expect flagged_references(history, "2005-01-01") == ["1 cites 3, {fate}"]
 }
 
 test "it does if its own amendment was passed later" {
@@ -291,27 +266,28 @@ test "it's flagged in replaced words, and in a provision that's restated just as
     "restate 1(a)\n {words}",
   )
   (revision_passed, flagged): (Int, List<Text>) =
-    each((2003, ["1(a) cites 3", "1(a) cites 4"]), (2002, []))
+    each((2003, ["1(a) cites 3, untied", "1(a) cites 4, untied"]), (2002, []))
   history = Timeline.new(statute(cross_references.replace("n 1\n", "n 1\nsection 1(a)\n")), [
     act(1, 2003, "{shifting}\n{correcting}", revision_passed),
     act(2, 2005, instruction, passed: 2002),
   ])
-  expect flagged_references(history, 2004) == [] and flagged_references(history, 2005) == flagged
+  expect flagged_references(history, "2004-01-01") == []
+    and flagged_references(history, "2005-01-01") == flagged
 }
 
 // No. 5 is passed on 2012-06-05, and renumbers 9 as 8 from 2013.
 test "a citation corrects a renumbering just if that was passed by the day that it was" {
   (passed, count) = each(("2011-01-01", 3), ("2012-06-04", 3), ("2012-06-05", 2), ("2012-09-01", 2))
   history = harbor_act([amendment(11, passed, "2014-01-01", `in 4(3) replace "[9]" with "[8]"`)])
-  flagged = flagged_references(history, 2014)
-  expect flagged.size == count and flagged.has("4(3) cites 8") == (count == 3)
+  flagged = flagged_references(history, "2014-01-01")
+  expect flagged.size == count and flagged.has("4(3) cites 8, untied") == (count == 3)
 }
 
 test "nor can it pass as a correction of a citation that a later-passed renumbering called for" {
   (meanwhile, flagged): (Str, List<Text>) = each(
     (
       "renumber 1(a) as 1(b), 1(b) as 1(a)\nin 3 replace \"[1(a)]\" with \"[1(b)]\"",
-      ["3 cites 7(b)"],
+      ["3 cites 7(b), untied"],
     ),
     (`in 3 replace "[1(a)]" with "[1(b)]"`, []),
   )
@@ -319,22 +295,22 @@ test "nor can it pass as a correction of a citation that a later-passed renumber
     act(1, 2003, meanwhile),
     act(2, 2005, "renumber 1 as 7\nrestate 3\n See [7(b)].", passed: 2002),
   ])
-  expect flagged_references(history, 2005) == flagged
+  expect flagged_references(history, "2005-01-01") == flagged
 }
 
 test "nor by reaching a renumbered twin once its amendment has removed the other" {
-  (removed, flagged): (Str, List<Text>) = each(("Dues", ["3 cites 1"]), ("Speed", []))
+  (removed, flagged): (Str, List<Text>) = each(("Dues", ["3 cites 1, untied"]), ("Speed", []))
   history = Timeline.new(statute(dues), [
     act(1, 2003, "renumber 2 as 1"),
     act(2, 2005, "repeal 1 \"{removed}\"\ninsert 3\n See [1].", passed: 2002),
   ])
-  expect flagged_references(history, 2005) == flagged
+  expect flagged_references(history, "2005-01-01") == flagged
 }
 
 test "a citation keeps a later-passed act's tie if its own amendment writes that number out" {
   (instruction, flagged): (Str, List<Text>) = each(
     ("restate 2\n Dues, but see [2(b)]:\nsection 2(a)\n barges.\nsection 2(b)\n tugs;", []),
-    (`in 2 replace "Dues, but see [2(b)]" with "Tolls, but see [2(b)]"`, ["2 cites 2(b)"]),
+    (`in 2 replace "Dues, but see [2(b)]" with "Tolls, but see [2(b)]"`, ["2 cites 2(b), untied"]),
   )
   swap = "renumber 2(a) as 2(b), 2(b) as 2(a)"
   timeline = Timeline.new(
@@ -344,6 +320,6 @@ test "a citation keeps a later-passed act's tie if its own amendment writes that
       act(2, 2005, instruction, passed: 2002),
     ],
   )
-  expect timeline.set_asides.all(each => each is none)
-  expect flagged_references(timeline, 2005) == flagged
+  expect set_aside(timeline) == []
+  expect flagged_references(timeline, "2005-01-01") == flagged
 }

@@ -1,10 +1,12 @@
-// Shorthand for the statutes and amendments in tests.
+// Shorthand for the statutes and amendments in tests, and for what becomes of them.
 import time { Date }
 import ./acts { Amendment, Statute }
+import ./edition { Edition }
 import ./law { Law }
 import ./parser
 import ./sources { Source }
 import ./timeline { Timeline }
+import ./warnings
 import ./wording
 
 pub fn day(text: Str) -> Date { Date.parse(text) else panic("{text} isn't a date") }
@@ -28,6 +30,11 @@ pub fn enacted(number: Int, date: Str, instructions: Str) -> Amendment {
   amendment(number, date, date, instructions)
 }
 
+// It takes effect on 1 January, and is passed that day unless another year is given.
+pub fn act(number: Int, year: Int, instructions: Str, passed: Int? = none) -> Amendment {
+  amendment(number, "{passed else year}-01-01", "{year}-01-01", instructions)
+}
+
 // Returns the provisions in force, as in "1 Pay. | 1(a) Now."
 pub fn outline(law: Law) -> Text {
   law.provisions
@@ -48,4 +55,45 @@ pub fn sample() -> List<Source> {
 
 pub fn harbor_act(adding: [Amendment] = []) -> Timeline {
   Timeline.new(parsed(act_text).statutes[0], parsed(amendments_text).amendments + adding)
+}
+
+// Every amendment in a worked case has taken effect by this day.
+const last_day = "2030-01-01"
+
+// Returns the numbers of the amendments that were set aside, lowest first.
+pub fn set_aside(timeline: Timeline) -> List<Int> {
+  Edition.new(timeline, day(last_day)).set_aside
+    .map(turn => timeline.maker_of(turn).number)
+    .sorted()
+}
+
+// Returns why the amendment with this number was set aside, or none if it was applied.
+pub fn reason(timeline: Timeline, number: Int) -> Text? {
+  at = timeline.amendments.find_where(each => each.number == number) else panic("no No. {number}")
+  warnings.reason(timeline, try timeline.set_asides[at]?.problem)
+}
+
+// Returns the provisions that have a warning of an amendment, by the numbers that they first had.
+pub fn warned(timeline: Timeline, number: Int, date: Str = last_day) -> Text {
+  edition = Edition.new(timeline, day(date))
+  edition.law.provisions
+    .filter(
+      each => edition.flags.among([each.id]).any(turn => timeline.maker_of(turn).number == number)
+    )
+    .map(each => "{each.history[0].number}")
+    .join(" ")
+}
+
+// Describes each as in "4(3) cites 9, now 8". The ending is what has become of the provision that
+// it was written for, which may also be "repealed", or "untied" if there's no telling which that
+// was.
+pub fn flagged_references(timeline: Timeline, date: Str = last_day) -> List<Text> {
+  edition = Edition.new(timeline, day(date))
+  edition.flagged.map(each => {
+    source = edition.provision(each.from) else panic("a reference in force has a source")
+    opening = "{source.number} cites {each.citation.number}"
+    meant =
+      edition.provision(each.meant else return "{opening}, untied") else panic("it's the day's")
+    if meant.is_in_force { "{opening}, now {meant.number}" } else { "{opening}, repealed" }
+  })
 }

@@ -1,7 +1,7 @@
 // Worked cases on one small statute: what's set aside, and where the clerk is told of it.
 import ./acts { Amendment }
 import ./edition { Edition }
-import ./helpers { amendment, day, outline, statute }
+import ./helpers { act, day, flagged_references, outline, set_aside, statute, warned }
 import ./timeline { Timeline }
 import ./warnings
 
@@ -20,32 +20,6 @@ const sections = """
 
 fn quay_act(amendments: List<Amendment>, more_sections: Str = "") -> Timeline {
   Timeline.new(statute("{sections}\n{more_sections}"), amendments)
-}
-
-// It takes effect on 1 January, and is passed that day unless another year is given.
-fn act(number: Int, year: Int, instructions: Str, passed: Int? = none) -> Amendment {
-  amendment(number, "{passed else year}-01-01", "{year}-01-01", instructions)
-}
-
-// Returns the numbers of the amendments that were set aside, lowest first.
-fn set_aside(history: Timeline) -> List<Int> {
-  var numbers = List<Int>()
-  for index, each in history.amendments {
-    if history.set_asides[index] is not none { numbers.push(each.number) }
-  }
-
-  numbers.sorted()
-}
-
-// Returns the provisions on which an amendment is flagged, by the numbers that they first had.
-fn flagged(history: Timeline, number: Int, date: Str = "2020-01-01") -> Text {
-  edition = Edition.new(history, day(date))
-  edition.law.provisions
-    .filter(
-      each => edition.flags.among([each.id]).any(turn => history.maker_of(turn).number == number)
-    )
-    .map(each => "{each.history[0].number}")
-    .join(" ")
 }
 
 const the_swap = "renumber 2 as 3, 3 as 2"
@@ -74,7 +48,7 @@ test "a retroactive quote that fits both holders settles nothing, though No. 2 w
     act(4, 2002, `in 2 "The owner" replace "owner" with "master"`, passed: 2010),
   ])
   expect set_aside(history) == [2, 4]
-  expect flagged(history, 4, each("2002-01-01", "2020-01-01")) == "2 3 3(a) 3(b)"
+  expect warned(history, 4, each("2002-01-01", "2020-01-01")) == "2 3 3(a) 3(b)"
 }
 
 test "nor does one that fits the holder that a set-aside amendment would have made" {
@@ -108,7 +82,7 @@ fn warning(history: Timeline, number: Int) -> Text {
 test "a number that a set-aside amendment would have given to another provision is ambiguous" {
   history = after_a_failed_swap([act(2, 2008, "repeal 2", passed: each(2005, 2008, 2010))])
   expect set_aside(history) == [1, 2]
-  expect flagged(history, 2) == "2 3 3(a) 3(b)"
+  expect warned(history, 2) == "2 3 3(a) 3(b)"
   expect warning(history, 2)
     == "Set aside: No. 2, Act 2, effective 2008-01-01, because it names section 2, and that number "
       + "is in doubt: No. 1 would have given the number 2 to another provision, but was set aside. "
@@ -137,18 +111,18 @@ test "the doubt takes in subdivisions and places, and only a quote that fits not
 }
 
 test "a drafter who believed in the swap is told of it, and not just that something is missing" {
-  (instruction, reason) = each(
+  (instruction, opening) = each(
     (`in 2 replace "moors" with "anchors"`, "it names section 2"),
     (`repeal 2 "Berths"`, "there was no section 2 “Berths” in force"),
   )
   history = after_a_failed_swap([act(2, 2008, instruction)])
-  expect warning(history, 2).contains("because {reason}, and that number is in doubt: No. 1 ")
-  expect flagged(history, 2) == "2 3 3(a) 3(b)"
+  expect warning(history, 2).contains("because {opening}, and that number is in doubt: No. 1 ")
+  expect warned(history, 2) == "2 3 3(a) 3(b)"
 }
 
 test "the other claimant is flagged, though another instruction is refused first" {
   history = after_a_failed_swap([act(2, 2008, "{typo}\nrepeal 2")])
-  expect flagged(history, 2) == "1 2 3 3(a) 3(b)"
+  expect warned(history, 2) == "1 2 3 3(a) 3(b)"
 }
 
 test "a set-aside insertion raises a doubt, and a quote mustn't fit what it wrote out" {
@@ -207,21 +181,15 @@ test "nor when its parent is renumbered" {
     act(3, 2008, "repeal 7(a)"),
   ])
   expect set_aside(history) == [1, 3]
-  expect flagged(history, 3) == "3(a) 3(b)"
+  expect warned(history, 3) == "3(a) 3(b)"
   expect warning(history, 3).contains("such as 7(a) “ships” or 7(b) “boats”.")
-}
-
-// Returns the provision that each flagged reference is in, and the number that it cites.
-fn flagged_references(history: Timeline, date: Str = "2020-01-01") -> List<Text> {
-  Edition.new(history, day(date)).flagged
-    .map(each => "{history.latest(each.from).number} cites {each.citation.number}")
 }
 
 const fines = "insert 4: Fines\n See [2]."
 
 test "a fresh citation of a provision in doubt is flagged, and an older one isn't" {
   history = after_a_failed_swap([act(2, 2006, fines)])
-  expect set_aside(history) == [1] and flagged_references(history) == ["4 cites 2"]
+  expect set_aside(history) == [1] and flagged_references(history) == ["4 cites 2, untied"]
   edition = Edition.new(history, day("2020-01-01"))
   expect warnings.about_reference(history, edition, edition.flagged[0])
     == "Section 2 is “Lights”, which may not be what was meant. When this was written, that number "
@@ -235,13 +203,14 @@ test "it stays flagged after the doubt ends" {
     act(4, 2008, each("repeal 2", the_swap)),
   ])
   expect set_aside(history) == [1]
-  expect flagged_references(history, each("2007-01-01", "2020-01-01")).has("4 cites 2")
+  expect flagged_references(history, each("2007-01-01", "2020-01-01")).has("4 cites 2, untied")
 }
 
 test "it passes if its amendment was passed earlier, or ends the doubt" {
   citing = each(act(2, 2006, fines, passed: 2004), act(2, 2006, "{fines}\n{the_quoted_swap}"))
   history = after_a_failed_swap([citing])
-  expect set_aside(history) == [1] and not flagged_references(history).has("4 cites 2")
+  expect set_aside(history) == [1]
+    and not flagged_references(history).any(each => each.starts_with("4 cites 2"))
 }
 
 test "a doubt doesn't flag a correction, or a citation that's only quoted" {
@@ -258,7 +227,7 @@ test "a citation of an unused number doesn't wait under a provision in doubt" {
     act(2, 2006, "insert 4: Fines\n See [2(a)]."),
     act(3, 2007, "insert 2(a) in 2 \"Lights\"\n lamps."),
   ])
-  expect set_aside(history) == [1] and flagged_references(history) == ["4 cites 2(a)"]
+  expect set_aside(history) == [1] and flagged_references(history) == ["4 cites 2(a), untied"]
 }
 
 test "a retroactive amendment's warning says that the renumbering was itself set aside" {
@@ -274,8 +243,8 @@ test "an amendment that missed its words is flagged on a later holder that has t
   (words, later) = each(("moors", "2 3 3(a) 3(b)"), ("boats", "2 3 3(a) 3(b)"), ("sails", "2"))
   history =
     quay_act([act(1, 2005, "in 2 replace \"{words}\" with \"anchors\""), act(2, 2008, the_swap)])
-  expect set_aside(history) == [1] and flagged(history, 1, "2007-12-31") == "2"
-  expect flagged(history, 1, each("2008-01-01", "2020-01-01")) == later
+  expect set_aside(history) == [1] and warned(history, 1, "2007-12-31") == "2"
+  expect warned(history, 1, each("2008-01-01", "2020-01-01")) == later
 }
 
 test "it has to have them when it gets the number" {
@@ -291,5 +260,5 @@ test "it has to have them when it gets the number" {
     act(3, 2009, second),
   ])
   expect set_aside(history) == [1]
-  expect flagged(history, 1) == if is_flagged { "2 3 3(a) 3(b)" } else { "2" }
+  expect warned(history, 1) == if is_flagged { "2 3 3(a) 3(b)" } else { "2" }
 }

@@ -2,10 +2,9 @@
 import ./acts { Amendment }
 import ./comparison
 import ./edition { Edition }
-import ./helpers { amendment, day, outline, statute }
+import ./helpers { act, day, flagged_references, outline, reason, set_aside, statute, warned }
 import ./history
 import ./timeline { Timeline }
-import ./warnings
 
 const dues = """
   section 2(1)
@@ -34,11 +33,6 @@ pub fn quay_act(amendments: List<Amendment>) -> Timeline {
   Timeline.new(statute(sections), amendments)
 }
 
-// It takes effect on 1 January, and is passed that day unless another year is given.
-fn act(number: Int, year: Int, instructions: Str, passed: Int? = none) -> Amendment {
-  amendment(number, "{passed else year}-01-01", "{year}-01-01", instructions)
-}
-
 // No. 5 restates section 2 in 2010.
 pub fn restatement(subdivisions: Str, passed: Int = 2010) -> Amendment {
   act(5, 2010, "restate 2\n{subdivisions}", passed)
@@ -58,14 +52,6 @@ fn changes(timeline: Timeline) -> Text {
   found.join(" ")
 }
 
-// Returns the number that each flagged reference cites, and the number of what it was written for.
-fn flagged_references(timeline: Timeline) -> List<Text> {
-  Edition.new(timeline, day("2020-01-01")).flagged.map(each => {
-    meant = timeline.latest(each.meant else return "{each.citation.number} untied")
-    "{each.citation.number} {if meant.is_in_force { "now {meant.number}" } else { "repealed" }}"
-  })
-}
-
 fn summaries(timeline: Timeline) -> List<Text> {
   timeline.last_law().provisions
     .filter_map(each => "{each.number} {try history.summary(timeline, each)}")
@@ -83,7 +69,7 @@ test "one new word marks one subdivision, where a replacement cuts every tie" {
   expect changes(timeline) == "~2(1)" and flagged_references(timeline) == []
   expect summaries(timeline) == ["2 restated by No. 5", "2(1) reworded by No. 5"]
   expect flagged_references(quay_act([act(5, 2010, "replace 2\n{each(twelve, as_enacted())}")]))
-    == ["2(1) repealed", "2(2)(a) repealed", "2(2)(b) repealed"]
+    == ["1 cites 2(1), repealed", "1 cites 2(2)(a), repealed", "1 cites 2(2)(b), repealed"]
 }
 
 test "the target keeps its heading unless it's given one, but a subdivision doesn't" {
@@ -107,13 +93,13 @@ test "a delayed restatement undoes a rewording that was made between its dates, 
 test "the same words pair under another label" {
   timeline = quay_act([restatement(with_yachts())])
   expect changes(timeline) == "~2(2)(a) +2(2)(b) ~2(2)(c)<2(2)(b) +2(2)(d)"
-  expect flagged_references(timeline) == ["2(2)(b) now 2(2)(c)"]
+  expect flagged_references(timeline) == ["1 cites 2(2)(b), now 2(2)(c)"]
 }
 
 test "nothing pairs by resemblance" {
   timeline = quay_act([restatement(with_licenses())])
   expect changes(timeline) == "~2(2)(a) -2(2)(b) +2(2)(b) +2(2)(c)"
-  expect flagged_references(timeline) == ["2(2)(b) repealed"]
+  expect flagged_references(timeline) == ["1 cites 2(2)(b), repealed"]
 }
 
 test "words that occur twice pair only in order, and nothing does once one is out of order" {
@@ -141,10 +127,10 @@ test "subdivisions that only change places show in their parent's history" {
 test "a citation keeps its flag unless it's corrected, or is in an inserted subdivision" {
   twelve = as_enacted().replace("ten", "twelve")
   (subdivisions, expected): (Text, List<Text>) = each(
-    (as_enacted(), ["3 now 4"]),
-    (twelve, ["3 now 4"]),
+    (as_enacted(), ["2(1) cites 3, now 4"]),
+    (twelve, ["2(1) cites 3, now 4"]),
     (twelve.replace("[3]", "[4]"), []),
-    (twelve.replace("2(1)", "2(1A)"), ["2(1) repealed"]),
+    (twelve.replace("2(1)", "2(1A)"), ["1 cites 2(1), repealed"]),
   )
   timeline = quay_act([act(1, 2005, "renumber 3 as 4, 4 as 3"), restatement(subdivisions)])
   expect flagged_references(timeline) == expected
@@ -155,12 +141,12 @@ test "so does a citation in the target's own words" {
     act(1, 2005, "renumber 3 as 4, 4 as 3"),
     act(5, 2010, "restate 2(1)\n Under [3], a vessel pays."),
   ])
-  expect changes(timeline) == "~2(1)" and flagged_references(timeline) == ["3 now 4"]
+  expect changes(timeline) == "~2(1)" and flagged_references(timeline) == ["2(1) cites 3, now 4"]
 }
 
-// Returns why each amendment was set aside, in the order of their turns.
+// Returns why each amendment was set aside, lowest number first.
 fn reasons(timeline: Timeline) -> List<Text> {
-  timeline.set_asides.filter_map(each => warnings.reason(timeline, try each?.problem))
+  set_aside(timeline).filter_map(number => reason(timeline, number))
 }
 
 // Adds a `was` to the line for a subdivision.
@@ -172,7 +158,7 @@ test "was pairs two whose words differ" {
   was = each("2(2)(b)", `2(2)(b) "ferries"`)
   timeline = quay_act([restatement(saying(with_licenses(), "2(2)(c)", was))])
   expect changes(timeline) == "~2(2)(a) +2(2)(b) ~2(2)(c)<2(2)(b)"
-  expect flagged_references(timeline) == ["2(2)(b) now 2(2)(c)"]
+  expect flagged_references(timeline) == ["1 cites 2(2)(b), now 2(2)(c)"]
 }
 
 pub fn with_half_fares() -> Text {
@@ -182,7 +168,7 @@ pub fn with_half_fares() -> Text {
 test "was pairs across levels" {
   timeline = quay_act([restatement(with_half_fares())])
   expect changes(timeline) == "~2(2)(a) ~2(3)<2(2)(b)"
-  expect flagged_references(timeline) == ["2(2)(b) now 2(3)"]
+  expect flagged_references(timeline) == ["1 cites 2(2)(b), now 2(3)"]
   expect summaries(timeline) == [
     "2 restated by No. 5",
     "2(2) 2(2)(b) moved out by No. 5",
@@ -209,19 +195,14 @@ test "a was that names nothing, or the same provision as another, sets the amend
 }
 
 test "so does one that may name a subdivision of the target's twin" {
-  (was, reason) = each(
+  (was, expected) = each(
     ("2(1)", "2 provisions answered to section 2(1)"),
     (`2(1) "Tow"`, "section 2(1) “Tow” wasn't under the section 2 “Dues” that it restates"),
   )
   expect reasons(quay_act([
     act(1, 2005, "insert 2: Tugs\nsection 2(1)\n Tow."),
     act(5, 2010, "restate 2 \"Dues\"\nsection 2(1) was {was}\n Pay."),
-  ])) == [reason]
-}
-
-// Returns the numbers of the amendments that were set aside, in the order of their turns.
-fn set_aside(timeline: Timeline) -> List<Int> {
-  Edition.new(timeline, day("2020-01-01")).set_aside.map(turn => timeline.maker_of(turn).number)
+  ])) == [expected]
 }
 
 test "a number that stayed with its provision hasn't changed hands, and nor has a new one" {
@@ -312,24 +293,13 @@ test "nor by a number that's in doubt, or that two provisions have" {
   expect changes(timeline) == "-2(2)(b) +2(2)(b)"
 }
 
-// Returns the provisions on which an amendment is flagged, by the numbers that they first had.
-fn flagged(timeline: Timeline, number: Int) -> Text {
-  edition = Edition.new(timeline, day("2020-01-01"))
-  edition.law.provisions
-    .filter(
-      each => edition.flags.among([each.id]).any(turn => timeline.maker_of(turn).number == number)
-    )
-    .map(each => "{each.history[0].number}")
-    .join(" ")
-}
-
 test "one that's inserted for that reason is a late target for the words that it brings" {
   timeline = quay_act([
     act(1, 2005, "repeal 2(2)(b)\ninsert 2(2)(b)\n tugs."),
     act(2, 2006, `in 2(2)(b) replace "licensed" with "small"`),
     restatement(licensed(), passed: 2004),
   ])
-  expect flagged(timeline, 2) == "2(2)(b) 2(2)(b) 2(2)(b)"
+  expect warned(timeline, 2) == "2(2)(b) 2(2)(b) 2(2)(b)"
 }
 
 test "a set-aside restatement raises no doubt where it just repeats a subdivision" {
@@ -363,16 +333,16 @@ test "a repeat has the same words and its own number, and no was is involved" {
 test "it's flagged as a replacement is, and on what a was may have meant" {
   family = "2 2(1) 2(2) 2(2)(a) 2(2)(b)"
   failed = act(5, 2010, "{each("restate", "replace")} 2\n{with_yachts()}\nrepeal 9")
-  expect flagged(quay_act([failed]), 5) == family
+  expect warned(quay_act([failed]), 5) == family
 
   former = quay_act([act(1, 2005, "renumber 2(2)(b) as 4(1)"), restatement(with_half_fares())])
-  expect flagged(former, 5) == family
+  expect warned(former, 5) == family
 
   late = quay_act([
     restatement(saying(as_enacted(), "2(1)", "2(9)")),
     act(6, 2012, "renumber 4 as 2(9)"),
   ])
-  expect flagged(late, 5) == "{family} 4"
+  expect warned(late, 5) == "{family} 4"
 }
 
 test "a paired subdivision keeps its warnings, and its doubt until it's itself renumbered" {
@@ -386,7 +356,7 @@ test "a paired subdivision keeps its warnings, and its doubt until it's itself r
     restatement(subdivisions),
     act(6, 2012, "repeal {later}"),
   ])
-  expect flagged(timeline, 1) == "2(2)(a) 2(2)(b)"
+  expect warned(timeline, 1) == "2(2)(a) 2(2)(b)"
   expect not set_aside(timeline).has(5) and set_aside(timeline).has(6) != applies
 }
 

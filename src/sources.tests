@@ -1,5 +1,4 @@
-import ./helpers { day, harbor_act, outline, sample }
-import ./references
+import ./helpers { day, flagged_references, harbor_act, outline, sample }
 
 fn refusal(sources: [Source]) -> Text {
   _ = read(sources) catch e { return e.message }
@@ -9,13 +8,6 @@ fn refusal(sources: [Source]) -> Text {
 fn text_on(date: Str) -> Text {
   history = harbor_act()
   outline(history.laws[history.step_on(day(date))])
-}
-
-fn flagged_on(date: Str) -> List<Text> {
-  history = harbor_act()
-  references.at_step(history, history.step_on(day(date)))
-    .filter(each => each.is_flagged())
-    .map(each => "{each.citation.number}")
 }
 
 test "the order of the files makes no difference" {
@@ -46,7 +38,8 @@ test "the sample's amendments apply in the order they take effect, and two are s
 }
 
 test "the sample's references go wrong on the days that it says" {
-  expect flagged_on("2009-09-30") == []
-  expect flagged_on("2009-10-01") == ["6"]
-  expect flagged_on("2013-01-01") == ["6", "9", "7"]
+  expect flagged_references(harbor_act(), "2009-09-30") == []
+  expect flagged_references(harbor_act(), "2009-10-01") == ["4(2)(c) cites 6, repealed"]
+  expect flagged_references(harbor_act(), "2013-01-01")
+    == ["4(2)(c) cites 6, repealed", "4(3) cites 9, now 8", "9(1) cites 7, now 6"]
 }
