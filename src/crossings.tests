@@ -13,9 +13,9 @@ fn beside_a_swap(passed: Str, effective: Str, instructions: Str) -> Timeline {
   ])
 }
 
-fn ending(history: Timeline) -> Text {
-  if history.set_asides.any(each => each?.problem is some(:crossed(_, 1))) { return "crossed" }
-  outline(history.laws[2])
+fn ending(timeline: Timeline) -> Text {
+  if timeline.set_asides.any(each => each?.problem is some(:crossed(_, 1))) { return "crossed" }
+  outline(timeline.laws[2])
 }
 
 test "a target that changes hands between the two dates is ambiguous" {
@@ -46,42 +46,42 @@ test "a quote doesn't settle it if it fits both provisions" {
 
 test "an amendment can go on to use a number that it gave out itself" {
   instructions = "repeal 1 \"Lights\"\nrenumber 3 as 1\nreplace 1\n See [1]"
-  history = beside_a_swap("2003-01-01", "2006-01-01", instructions)
-  expect ending(history) == "2 Pay | 1 See 1"
-  expect not references.at_step(history, 2)[0].is_flagged()
+  timeline = beside_a_swap("2003-01-01", "2006-01-01", instructions)
+  expect ending(timeline) == "2 Pay | 1 See 1"
+  expect not references.at_step(timeline, 2)[0].is_flagged()
 }
 
 test "an amendment can be passed before its target exists" {
-  history = Timeline.new(statute(sections), [
+  timeline = Timeline.new(statute(sections), [
     amendment(1, "2004-01-01", "2005-01-01", "insert 4\n New"),
     amendment(2, "2003-01-01", "2006-01-01", "replace 4\n Newer"),
   ])
-  expect ending(history) == "1 Pay | 2 Shine | 3 Moor | 4 Newer"
+  expect ending(timeline) == "1 Pay | 2 Shine | 3 Moor | 4 Newer"
 }
 
 test "a renumbering that was set aside crosses nothing" {
-  history = Timeline.new(statute(sections), [
+  timeline = Timeline.new(statute(sections), [
     amendment(1, "2004-01-01", "2005-01-01", "renumber 1 as 2, 9 as 1"),
     amendment(2, "2003-01-01", "2006-01-01", "repeal 1"),
   ])
-  expect ending(history) == "2 Shine | 3 Moor"
+  expect ending(timeline) == "2 Shine | 3 Moor"
 }
 
 test "a citation that changes hands between the two dates is in doubt" {
   (passed, effective) = each(("2003-01-01", "2006-01-01"), ("2006-01-01", "2003-01-01"))
-  history = beside_a_swap(passed, effective, "replace 3\n [1] and [3]")
-  [first, second] = references.at_step(history, 2) else panic("expected two references")
+  timeline = beside_a_swap(passed, effective, "replace 3\n [1] and [3]")
+  [first, second] = references.at_step(timeline, 2) else panic("expected two references")
   expect first.verdict() is :doubtful(_) and second.verdict() is :sound(_)
 }
 
 test "a crossed number puts no doubt on a citation that's only quoted, or that's a correction" {
   (words, is_sound) = each(("see [1]", false), ("[2]", true))
-  history = Timeline.new(statute("{sections} under [1]"), [
+  timeline = Timeline.new(statute("{sections} under [1]"), [
     amendment(1, "2004-01-01", "2005-01-01", "renumber 1 as 2, 2 as 1"),
     amendment(2, "2004-01-01", "2006-01-01", "in 3 replace \"[1]\" with \"{words}\""),
   ])
-  [reference] = references.at_step(history, 2) else panic("expected one reference")
-  expect reference.meant == history.laws[0].provisions[0].id
+  [reference] = references.at_step(timeline, 2) else panic("expected one reference")
+  expect reference.meant == timeline.laws[0].provisions[0].id
   expect reference.is_flagged() != is_sound
 }
 
@@ -97,14 +97,14 @@ test "renumbering its parent first doesn't settle a subdivision that changed han
   first = each("renumber 1 as 7", "renumber 1 as 7 after 2", "renumber 1 as 6\nrenumber 6 as 7")
   expect ending(after_an_inner_swap("{first}\nrepeal 7(a)")) == "crossed"
   expect ending(after_an_inner_swap("{first}\nrepeal 7(a) \"Days\"")).contains("7 Pay | 7(b) Tons")
-  history = after_an_inner_swap("{first}\nreplace 2\n [7(a)] of [7]")
-  expect references.at_step(history, 2).map(each => each.is_flagged()) == [true, false]
+  timeline = after_an_inner_swap("{first}\nreplace 2\n [7(a)] of [7]")
+  expect references.at_step(timeline, 2).map(each => each.is_flagged()) == [true, false]
 }
 
 test "nor does another amendment's renumbering of its parent" {
   retroactive = each("renumber 2(a) as 2(b), 2(b) as 2(a)", "replace 2\nsection 2(a)\n Oil")
   (instruction, is_set_aside) = each(("repeal 7(a)", true), ("replace 1\n See [7(a)]", false))
-  history = Timeline.new(
+  timeline = Timeline.new(
     statute("section 1\nsection 2\nsection 2(a)\n Tons\nsection 2(b)\n Days"),
     [
       amendment(1, "2003-01-01", "2003-01-01", "renumber 2 as 7"),
@@ -113,64 +113,64 @@ test "nor does another amendment's renumbering of its parent" {
     ],
   )
   if is_set_aside {
-    expect history.set_asides[2]?.problem is some(:crossed(_, 3))
+    expect timeline.set_asides[2]?.problem is some(:crossed(_, 3))
   } else {
-    expect references.at_step(history, 3)[0].verdict() is :doubtful(_)
+    expect references.at_step(timeline, 3)[0].verdict() is :doubtful(_)
   }
 }
 
 test "a subdivision isn't in doubt because of the provision that used to have its new number" {
-  history = after_an_inner_swap("insert 2(a)\n New\nrenumber 1 as 2, 2 as 1\nrepeal 1(a)")
-  expect ending(history) == "2 Pay | 2(b) Tons | 2(a) Days | 1 "
+  timeline = after_an_inner_swap("insert 2(a)\n New\nrenumber 1 as 2, 2 as 1\nrepeal 1(a)")
+  expect ending(timeline) == "2 Pay | 2(b) Tons | 2(a) Days | 1 "
 }
 
 test "a retroactive citation of a provision that's still to come waits for the one that it saw" {
   (meanwhile, is_sound) = each(("repeal 2", true), ("renumber 4 as 5\ninsert 4\n Newer", false))
-  history = Timeline.new(statute(sections), [
+  timeline = Timeline.new(statute(sections), [
     amendment(1, "2004-01-01", "2001-01-01", "replace 3\n See [4]"),
     amendment(2, "2002-01-01", "2002-01-01", "insert 4\n New"),
     amendment(3, "2003-01-01", "2003-01-01", meanwhile),
   ])
-  expect references.at_step(history, each(2, 3))[0].is_flagged() != is_sound
+  expect references.at_step(timeline, each(2, 3))[0].is_flagged() != is_sound
 }
 
 test "a citation of an unused number doesn't wait under a parent that changed hands" {
   (passed, is_sound) = each(("2003-01-01", false), ("2005-01-01", true))
-  history = Timeline.new(statute(sections), [
+  timeline = Timeline.new(statute(sections), [
     amendment(1, "2004-01-01", "2005-01-01", "renumber 1 as 2, 2 as 1"),
     amendment(2, passed, "2006-01-01", "replace 3\n See [1(a)]"),
     amendment(3, "2007-01-01", "2007-01-01", "insert 1(a)\n New"),
   ])
-  expect references.at_step(history, 3)[0].is_flagged() != is_sound
+  expect references.at_step(timeline, 3)[0].is_flagged() != is_sound
 }
 
 test "a retroactive drafter may not have counted on a swap back that's set aside" {
   swap = "renumber 1 as 2, 2 as 1"
-  history = Timeline.new(statute(sections), [
+  timeline = Timeline.new(statute(sections), [
     amendment(1, "2001-01-01", "2002-01-01", swap),
     amendment(2, "2001-01-01", "2002-01-01", swap),
     amendment(3, "2002-01-01", "2001-01-01", "repeal 1"),
   ])
-  lights = history.laws[0].provisions[1].id
-  expect history.set_asides[0]?.concerns.has(lights) == true
+  lights = timeline.laws[0].provisions[1].id
+  expect timeline.set_asides[0]?.concerns.has(lights) == true
 }
 
 test "it's flagged on what did get the number, though an earlier swap is set aside" {
-  history = Timeline.new(statute("{sections}\nsection 4"), [
+  timeline = Timeline.new(statute("{sections}\nsection 4"), [
     amendment(1, "2001-01-01", "2002-01-01", "renumber 1 as 2, 2 as 1"),
     amendment(2, "2001-01-01", "2003-01-01", "renumber 2 as 3, 3 as 2"),
     amendment(3, "2004-01-01", "2004-01-01", `renumber 2 "Dues" as 4, 4 as 2`),
     amendment(4, "2005-01-01", "2001-01-01", "repeal 4"),
   ])
-  dues = history.laws[4].provisions[0]
-  expect "{dues.number}" == "4" and Flags.new(history, 4).among([dues.id]).has(1)
+  dues = timeline.laws[4].provisions[0]
+  expect "{dues.number}" == "4" and Flags.new(timeline, 4).among([dues.id]).has(1)
 }
 
 test "giving a number to a twin first doesn't let a quote that fits both of its holders settle it" {
   (quote, applies) = each(("The owner", false), ("The owner shines", true), ("New", true))
-  history = Timeline.new(statute("section 1\n The owner pays\nsection 2\n The owner shines"), [
+  timeline = Timeline.new(statute("section 1\n The owner pays\nsection 2\n The owner shines"), [
     amendment(1, "2004-01-01", "2005-01-01", "renumber 1 as 2, 2 as 1"),
     amendment(2, "2003-01-01", "2006-01-01", "insert 1\n New\nrepeal 1 \"{quote}\""),
   ])
-  expect (ending(history) != "crossed") == applies
+  expect (ending(timeline) != "crossed") == applies
 }

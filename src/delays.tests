@@ -10,11 +10,11 @@ import ./timeline { Timeline }
 
 // The sample's 6 is vacant from 2009, until No. 5, which is passed in 2012, gives it to "Pilots".
 test "a number that was vacant on the day of passing needs a quote if it's since been given out" {
-  history = harbor_act([act(11, 2014, "repeal 6", passed: 2011)])
-  expect reason(history, 11)
+  timeline = harbor_act([act(11, 2014, "repeal 6", passed: 2011)])
+  expect reason(timeline, 11)
     == "it names section 6, and No. 5 changed what that number means between the day this one was "
       + "passed and the day it took effect"
-  expect warned(history, 11) == "6 6(1) 6(2) 7"
+  expect warned(timeline, 11) == "6 6(1) 6(2) 7"
 
   quoted = harbor_act([act(11, 2014, `repeal 6 "Pilots"`, passed: 2011)])
   expect reason(quoted, 11) is none and not outline(quoted.last_law()).contains("take a pilot")
@@ -64,42 +64,42 @@ test "just a first insertion leaves a vacant number safe to name, in a restateme
     ("insert 2\n New\nrestate 2\n New", "2", false),
     ("insert 1(b)\n New\nrestate 1\nsection 1(a){tugs}\nsection 1(b)\n New", "1(b)", false),
   )
-  history = Timeline.new(statute(dues), [
+  timeline = Timeline.new(statute(dues), [
     act(1, 2001, "repeal 1(b)\nrepeal 2"),
     act(2, 2003, meanwhile),
     act(3, 2005, "repeal {number}", passed: 2002),
   ])
-  expect reason(history, 2) is none and (reason(history, 3) is none) == applies
+  expect reason(timeline, 2) is none and (reason(timeline, 3) is none) == applies
 }
 
 test "a retroactive renumbering gives a vacant number out, even under a parent that then moves" {
   (retroactive, number) = each(("renumber 2 as 3", "3"), ("renumber 2 as 1(c)", "7(c)"))
-  history = Timeline.new(statute(dues), [
+  timeline = Timeline.new(statute(dues), [
     act(1, 2002, "renumber 1 as 7"),
     act(2, 2003, "repeal {number}"),
     act(3, 2001, retroactive, passed: 2004),
   ])
-  expect reason(history, 2)?.starts_with("it names section {number}, and No. 3 changed") == true
+  expect reason(timeline, 2)?.starts_with("it names section {number}, and No. 3 changed") == true
 }
 
 test "a number alone doesn't reach a renumbered twin once the amendment has removed the other" {
   (removed, applies) = each(("Dues", false), ("Speed", true))
-  history = Timeline.new(statute(dues), [
+  timeline = Timeline.new(statute(dues), [
     act(1, 2003, "renumber 2 as 1"),
     act(2, 2005, "renumber 1 \"{removed}\" as 9\nretitle 1: Fees", passed: 2002),
   ])
-  expect (reason(history, 2) is none) == applies
+  expect (reason(timeline, 2) is none) == applies
 }
 
 const rise = "in 1(a) replace \"ten\" with \"twenty\"\nin 1(b) replace \"five\" with \"ten\""
 const relief = `in 1 replace "ten crowns" with "nothing"`
 
 test "words that have turned up in another provision since the day of passing are ambiguous" {
-  history = Timeline.new(statute(dues), [act(1, 2003, rise), act(2, 2005, relief, passed: 2002)])
-  expect reason(history, 2)
+  timeline = Timeline.new(statute(dues), [act(1, 2003, rise), act(2, 2005, relief, passed: 2002)])
+  expect reason(timeline, 2)
     == "the words “ten crowns” were in section 1(a) on the day this one was passed, but in "
       + "another provision, section 1(b), on the day it took effect"
-  expect warned(history, 2) == "1 1(a) 1(b)"
+  expect warned(timeline, 2) == "1 1(a) 1(b)"
 
   later = Timeline.new(statute(dues), [act(1, 2003, rise), act(2, 2005, relief, passed: 2004)])
   expect outline(later.last_law()).contains("Barges pay nothing.")
@@ -123,26 +123,26 @@ test "it goes by the provision that has the words, whatever its number or its pa
     ("retitle 1: Fees", "{rise}\n{relief}", true),
     (rise, "restate {as_enacted}\n{relief}", true),
   )
-  history =
+  timeline =
     Timeline.new(statute(dues), [act(1, 2003, meanwhile), act(2, 2005, instructions, passed: 2002)])
-  expect reason(history, 1) is none and (reason(history, 2) is none) == applies
+  expect reason(timeline, 1) is none and (reason(timeline, 2) is none) == applies
 }
 
 test "the provision that had the words is warned, even if it has been moved out of the target" {
-  history = Timeline.new(statute(dues), [
+  timeline = Timeline.new(statute(dues), [
     act(1, 2003, "{rise}\nrenumber 1(a) as 2(a)"),
     act(2, 2005, relief, passed: 2002),
   ])
-  expect warned(history, 2) == "1 1(b) 1(a)"
+  expect warned(timeline, 2) == "1 1(b) 1(a)"
 }
 
 test "the words count as the drafter saw them, without a retroactive amendment that came later" {
-  history = Timeline.new(statute(dues), [
+  timeline = Timeline.new(statute(dues), [
     act(1, 2002, "renumber 1 as 7"),
     act(2, 2005, relief.replace("in 1", "in 7"), passed: 2003),
     act(3, 2001, rise, passed: 2004),
   ])
-  expect reason(history, 2)?.contains("were in section 7(a) on the day") == true
+  expect reason(timeline, 2)?.contains("were in section 7(a) on the day") == true
 }
 
 test "words are replaced unwarned if they moved within a provision, or just one that had them is left" {
@@ -186,14 +186,14 @@ test "a quote that fitted another holder of the number is ambiguous, whether the
     (one_section, "in 1 replace \"Tugs\" with \"Barges\"\ninsert 1\n Tugs wait."),
     (twins, trading_words),
   )
-  history = Timeline.new(statute(sections), [
+  timeline = Timeline.new(statute(sections), [
     act(1, 2003, meanwhile),
     act(2, 2005, `repeal 1 "Tugs"`, passed: 2002),
   ])
-  expect reason(history, 2)
+  expect reason(timeline, 2)
     == "it names section 1 “Tugs”, and that quote could mean another provision that had the number "
       + "between the day this one was passed and the day it took effect"
-  expect warned(history, 2) == "1 1"
+  expect warned(timeline, 2) == "1 1"
 }
 
 test "so it is for a retroactive amendment, and for a twin that the amendment makes itself" {
@@ -210,24 +210,24 @@ test "so it is for a retroactive amendment, and for a twin that the amendment ma
 
 test "a quote that has only ever fitted one twin picks it out" {
   others: List<Amendment> = each([], [act(1, 2003, `in 1 "Ferries" replace "pay" with "wait"`)])
-  history = Timeline.new(statute(twins), others + [act(2, 2005, `repeal 1 "Tugs"`, passed: 2002)])
-  expect outline(history.last_law()).starts_with("1 Ferries ")
+  timeline = Timeline.new(statute(twins), others + [act(2, 2005, `repeal 1 "Tugs"`, passed: 2002)])
+  expect outline(timeline.last_law()).starts_with("1 Ferries ")
 }
 
 test "a move that keeps its number doesn't set the Clean Water Act aside" {
-  history = harbor_act([enacted(11, "2003-06-01", "renumber 10 as 10 after 11")])
-  edition = Edition.new(history, day("2007-01-01"))
+  timeline = harbor_act([enacted(11, "2003-06-01", "renumber 10 as 10 after 11")])
+  edition = Edition.new(timeline, day("2007-01-01"))
   expect edition.set_aside == [] and outline(edition.law).contains("5A(1) No person shall")
   expect outline(edition.law).contains("a fine of 2,000 crowns")
 }
 
 test "nor does it make that number change hands, or those under it, for a target or a citation" {
   (passed, year) = each((2002, 2005), (2005, 2002))
-  history = Timeline.new(statute(dues), [
+  timeline = Timeline.new(statute(dues), [
     act(1, 2003, each("renumber 1 as 1 after 2", "renumber 1 as 1, 2 as 3")),
     act(2, year, "retitle 1: Fees\nreplace 1(a)\n See [1] and [1(b)].", passed),
   ])
-  expect set_aside(history) == [] and flagged_references(history, "2005-01-01") == []
+  expect set_aside(timeline) == [] and flagged_references(timeline, "2005-01-01") == []
 }
 
 const cross_references = """
@@ -242,20 +242,20 @@ const speed_alone = "restate 1\n Section [3] applies to tugs."
 
 test "a citation doesn't pass by a renumbering, or a correction, that was passed after it" {
   (rewording, fate): (Str, Str) = each((correcting, "untied"), ("", "now 4"))
-  history = Timeline.new(statute(cross_references), [
+  timeline = Timeline.new(statute(cross_references), [
     act(1, 2003, "{shifting}\n{rewording}"),
     act(2, 2005, speed_alone, passed: 2002),
   ])
-  expect flagged_references(history, "2005-01-01") == ["1 cites 3, {fate}"]
+  expect flagged_references(timeline, "2005-01-01") == ["1 cites 3, {fate}"]
 }
 
 test "it does if its own amendment was passed later" {
-  history = Timeline.new(statute(cross_references), [
+  timeline = Timeline.new(statute(cross_references), [
     act(1, 2003, "{shifting}\n{correcting}"),
     act(2, 2005, speed_alone, passed: 2004),
   ])
-  [reference] = references.at_step(history, 2) else panic("expected one reference")
-  expect reference.verdict() is :sound(id) and history.latest(id).heading == "Dues"
+  [reference] = references.at_step(timeline, 2) else panic("expected one reference")
+  expect reference.verdict() is :sound(id) and timeline.latest(id).heading == "Dues"
 }
 
 test "it's flagged in replaced words, and in a provision that's restated just as it stands" {
@@ -267,19 +267,19 @@ test "it's flagged in replaced words, and in a provision that's restated just as
   )
   (revision_passed, flagged): (Int, List<Text>) =
     each((2003, ["1(a) cites 3, untied", "1(a) cites 4, untied"]), (2002, []))
-  history = Timeline.new(statute(cross_references.replace("n 1\n", "n 1\nsection 1(a)\n")), [
+  timeline = Timeline.new(statute(cross_references.replace("n 1\n", "n 1\nsection 1(a)\n")), [
     act(1, 2003, "{shifting}\n{correcting}", revision_passed),
     act(2, 2005, instruction, passed: 2002),
   ])
-  expect flagged_references(history, "2004-01-01") == []
-    and flagged_references(history, "2005-01-01") == flagged
+  expect flagged_references(timeline, "2004-01-01") == []
+    and flagged_references(timeline, "2005-01-01") == flagged
 }
 
 // No. 5 is passed on 2012-06-05, and renumbers 9 as 8 from 2013.
 test "a citation corrects a renumbering just if that was passed by the day that it was" {
   (passed, count) = each(("2011-01-01", 3), ("2012-06-04", 3), ("2012-06-05", 2), ("2012-09-01", 2))
-  history = harbor_act([amendment(11, passed, "2014-01-01", `in 4(3) replace "[9]" with "[8]"`)])
-  flagged = flagged_references(history, "2014-01-01")
+  timeline = harbor_act([amendment(11, passed, "2014-01-01", `in 4(3) replace "[9]" with "[8]"`)])
+  flagged = flagged_references(timeline, "2014-01-01")
   expect flagged.size == count and flagged.has("4(3) cites 8, untied") == (count == 3)
 }
 
@@ -291,20 +291,20 @@ test "nor can it pass as a correction of a citation that a later-passed renumber
     ),
     (`in 3 replace "[1(a)]" with "[1(b)]"`, []),
   )
-  history = Timeline.new(statute("{dues}\nsection 3\n See [1(a)]."), [
+  timeline = Timeline.new(statute("{dues}\nsection 3\n See [1(a)]."), [
     act(1, 2003, meanwhile),
     act(2, 2005, "renumber 1 as 7\nrestate 3\n See [7(b)].", passed: 2002),
   ])
-  expect flagged_references(history, "2005-01-01") == flagged
+  expect flagged_references(timeline, "2005-01-01") == flagged
 }
 
 test "nor by reaching a renumbered twin once its amendment has removed the other" {
   (removed, flagged): (Str, List<Text>) = each(("Dues", ["3 cites 1, untied"]), ("Speed", []))
-  history = Timeline.new(statute(dues), [
+  timeline = Timeline.new(statute(dues), [
     act(1, 2003, "renumber 2 as 1"),
     act(2, 2005, "repeal 1 \"{removed}\"\ninsert 3\n See [1].", passed: 2002),
   ])
-  expect flagged_references(history, "2005-01-01") == flagged
+  expect flagged_references(timeline, "2005-01-01") == flagged
 }
 
 test "a citation keeps a later-passed act's tie if its own amendment writes that number out" {

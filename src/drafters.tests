@@ -28,11 +28,11 @@ fn named(law: Law, target: Target) -> List<Origin> {
 type Replay { law: Law, lines: Map<(Size, Size, Size), Origin> = Map() }
 
 // Applies one instruction of the amendment at `at`.
-fn Replay.apply(edit self, history: Timeline, at: Size, place: Size) {
-  instruction = history.amendments[at].instructions[place]
+fn Replay.apply(edit self, timeline: Timeline, at: Size, place: Size) {
+  instruction = timeline.amendments[at].instructions[place]
   :restate(target, _, _) = instruction else return @law.apply(instruction, at + 1)
   found = @law.provisions.find_where(each => each.answers_to(target))
-  ambiguities = Ambiguities.new(history.turn(at))
+  ambiguities = Ambiguities.new(timeline.turn(at))
   @law.apply(instruction, at + 1, ambiguities.at(place))
   start = found else panic("it was restated")
   for line, provision in @law.provisions[start..@law.end_of(start)].filter(
@@ -43,12 +43,12 @@ fn Replay.apply(edit self, history: Timeline, at: Size, place: Size) {
 }
 
 // Returns none if the chosen amendments can't be applied by themselves.
-fn Replay.new(history: Timeline, is_chosen: fn(Size) -> Bool) -> Replay? {
-  var replay = Replay { law: history.laws[0] }
-  for index, other in history.amendments {
-    if not is_chosen(index) or history.set_asides[index] is not none { continue }
+fn Replay.new(timeline: Timeline, is_chosen: fn(Size) -> Bool) -> Replay? {
+  var replay = Replay { law: timeline.laws[0] }
+  for index, other in timeline.amendments {
+    if not is_chosen(index) or timeline.set_asides[index] is not none { continue }
     for place in 0..other.instructions.size {
-      replay.apply(history, index, place) catch _ { return none }
+      replay.apply(timeline, index, place) catch _ { return none }
     }
   }
 
@@ -60,36 +60,36 @@ fn Replay.is_same(self, mine: Origin, other: Replay, theirs: Origin) -> Bool {
 }
 
 // Replays the amendments that the drafter knew of.
-fn law_at_passing(history: Timeline, at: Size) -> Replay? {
-  own = history.amendments[at]
-  Replay.new(history, index => {
-    other = history.amendments[index]
+fn law_at_passing(timeline: Timeline, at: Size) -> Replay? {
+  own = timeline.amendments[at]
+  Replay.new(timeline, index => {
+    other = timeline.amendments[index]
     max(other.passed, other.effective) <= own.passed
       and (index < at or other.effective > own.effective)
   })
 }
 
-fn expect_meaning_kept(history: Timeline, at: Size) {
-  if history.set_asides[at] is not none { return }
-  var seen = law_at_passing(history, at) else return
-  var actual = Replay.new(history, index => index < at) else panic("they were applied")
-  for place, instruction in history.amendments[at].instructions {
+fn expect_meaning_kept(timeline: Timeline, at: Size) {
+  if timeline.set_asides[at] is not none { return }
+  var seen = law_at_passing(timeline, at) else return
+  var actual = Replay.new(timeline, index => index < at) else panic("they were applied")
+  for place, instruction in timeline.amendments[at].instructions {
     for target in instruction.targets() {
       if named(seen.law, target) is [meant] {
         expect named(actual.law, target) is [found] and seen.is_same(meant, actual, found)
       }
     }
 
-    seen.apply(history, at, place) catch _ { return }
-    actual.apply(history, at, place)
+    seen.apply(timeline, at, place) catch _ { return }
+    actual.apply(timeline, at, place)
   }
 
-  for step in at + 1..=history.amendments.size {
-    for reference in references.at_step(history, step) {
+  for step in at + 1..=timeline.amendments.size {
+    for reference in references.at_step(timeline, step) {
       :sound(id) = reference.verdict() else continue
       if reference.citation.written != at + 1 { continue }
       if named(seen.law, Target { number: reference.citation.number }) is [meant] {
-        expect seen.is_same(meant, actual, origin(history.latest(id)))
+        expect seen.is_same(meant, actual, origin(timeline.latest(id)))
       }
     }
   }
@@ -98,15 +98,15 @@ fn expect_meaning_kept(history: Timeline, at: Size) {
 test "no instruction lands on, and no reference passes for, what its drafter didn't mean" (
   sketches: Sketches,
 ) {
-  history = timeline_of(sketches.filled_in())
-  for at in 0..history.amendments.size { expect_meaning_kept(history, at) }
+  timeline = timeline_of(sketches.filled_in())
+  for at in 0..timeline.amendments.size { expect_meaning_kept(timeline, at) }
 }
 
 test "nor when the amendments keep restating one section" (restatings: Restatings) {
-  history = timeline_of(restatings.filled_in())
-  for at in 0..history.amendments.size {
-    expect_meaning_kept(history, at)
-    expect_flagged_where_meant(history, at)
+  timeline = timeline_of(restatings.filled_in())
+  for at in 0..timeline.amendments.size {
+    expect_meaning_kept(timeline, at)
+    expect_flagged_where_meant(timeline, at)
   }
 }
 
@@ -134,11 +134,11 @@ test "nor when it renumbers a provision while another amendment is shuffling it 
     Order.retitle(name(path), "New"),
     Order.insert([9], :unsaid, Body { name: "z", cites: path }),
   )
-  history = timeline_of([
+  timeline = timeline_of([
     Act { number: 1, passed, effective, orders: [each_shuffle("x"), last] },
     Act { number: 2, passed: 2002, effective: 2002, orders: [each_shuffle("y")] },
   ])
-  for at in 0..2 { expect_meaning_kept(history, at) }
+  for at in 0..2 { expect_meaning_kept(timeline, at) }
 }
 
 // No. 1 names a provision that two others may shuffle. Each of those is law on the day that it's
@@ -161,14 +161,14 @@ fn each_three_way_contest() -> Timeline {
 }
 
 test "nor when two other amendments shuffle it, whichever of them its drafter knew" {
-  history = each_three_way_contest()
-  for at in 0..3 { expect_meaning_kept(history, at) }
+  timeline = each_three_way_contest()
+  for at in 0..3 { expect_meaning_kept(timeline, at) }
 }
 
 test "nor when it cites a number that's only used after it takes effect" {
   citing = Order.replace(name([2]), Body { name: "z", cites: each([4], [4, 1], [1, 3]) })
   (passed, effective) = each((2001, 2003), (2004, 2001))
-  history = timeline_of([
+  timeline = timeline_of([
     Act { number: 1, passed, effective, orders: [citing] },
     Act { number: 2, passed: 2002, effective: 2002, orders: [each_shuffle("w")] },
     Act {
@@ -178,15 +178,15 @@ test "nor when it cites a number that's only used after it takes effect" {
       orders: [each_shuffle("x"), each_shuffle("y")],
     },
   ])
-  for at in 0..3 { expect_meaning_kept(history, at) }
+  for at in 0..3 { expect_meaning_kept(timeline, at) }
 }
 
 // True if an amendment that wasn't law when the one at `at` was passed made `step`, before its
 // turn.
-fn is_unseen(history: Timeline, at: Size, step: Size) -> Bool {
+fn is_unseen(timeline: Timeline, at: Size, step: Size) -> Bool {
   if not 1 <= step <= at { return false }
-  other = history.maker_of(step)
-  max(other.passed, other.effective) > history.amendments[at].passed
+  other = timeline.maker_of(step)
+  max(other.passed, other.effective) > timeline.amendments[at].passed
 }
 
 // Returns the steps at which the provision's number changed.
@@ -197,9 +197,9 @@ fn renumberings(provision: Provision) -> List<Size> {
 }
 
 // True if no other provision had ever had the number that this one was inserted with.
-fn was_first(history: Timeline, provision: Provision) -> Bool {
+fn was_first(timeline: Timeline, provision: Provision) -> Bool {
   first = provision.history[0]
-  history.laws[..first.step + 1].all(law => {
+  timeline.laws[..first.step + 1].all(law => {
     law.provisions.all(each => each.id == provision.id or not each.holds(first.number))
   })
 }
@@ -210,36 +210,36 @@ fn gives_out(instructions: [Instruction], number: Number) -> Bool {
 
 // A number that named nothing for the drafter can only stand for the first provision ever to be
 // inserted with it. And none stands for a provision that was renumbered to it unseen.
-fn expect_no_newcomer(history: Timeline, at: Size) {
-  if history.set_asides[at] is not none { return }
-  instructions = history.amendments[at].instructions
-  seen = Replay.new(history, index => index < at and not is_unseen(history, at, index + 1))
-  var actual = Replay.new(history, index => index < at) else panic("they were applied")
+fn expect_no_newcomer(timeline: Timeline, at: Size) {
+  if timeline.set_asides[at] is not none { return }
+  instructions = timeline.amendments[at].instructions
+  seen = Replay.new(timeline, index => index < at and not is_unseen(timeline, at, index + 1))
+  var actual = Replay.new(timeline, index => index < at) else panic("they were applied")
   var reached = List<(Number, Frozen<Provision>)>()
   for place, instruction in instructions {
     for target in instruction.targets() {
       if target.quote is not none or gives_out(instructions[..place], target.number) { continue }
       found = actual.law.provisions.first_where(each => each.answers_to(target))
         else panic("it was applied")
-      expect not (renumberings(found).last() is some(step) and is_unseen(history, at, step))
+      expect not (renumberings(found).last() is some(step) and is_unseen(timeline, at, step))
       reached.push((target.number, found))
     }
 
-    actual.apply(history, at, place)
+    actual.apply(timeline, at, place)
   }
 
-  for reference in references.at_step(history, at + 1) {
+  for reference in references.at_step(timeline, at + 1) {
     :sound(id) = reference.verdict() else continue
     citation = reference.citation
     if citation.written != at + 1 or citation.is_correction { continue }
     if gives_out(instructions, citation.number) { continue }
-    reached.push((citation.number, history.latest(id)))
+    reached.push((citation.number, timeline.latest(id)))
   }
 
   for (number, provision) in reached {
     if named(seen?.law else return, Target { number }).is_empty() {
-      expect not renumberings(provision).any(step => is_unseen(history, at, step))
-      expect was_first(history, provision)
+      expect not renumberings(provision).any(step => is_unseen(timeline, at, step))
+      expect was_first(timeline, provision)
     }
   }
 }
@@ -249,14 +249,14 @@ test "a number alone never reaches a provision that came by it unseen, but for a
   restatings: Restatings,
 ) {
   for acts in [sketches.filled_in(), restatings.filled_in()] {
-    history = timeline_of(acts)
-    for at in 0..history.amendments.size { expect_no_newcomer(history, at) }
+    timeline = timeline_of(acts)
+    for at in 0..timeline.amendments.size { expect_no_newcomer(timeline, at) }
   }
 }
 
 test "it doesn't when two other amendments shuffle it, whichever of them its drafter knew" {
-  history = each_three_way_contest()
-  for at in 0..3 { expect_no_newcomer(history, at) }
+  timeline = each_three_way_contest()
+  for at in 0..3 { expect_no_newcomer(timeline, at) }
 }
 
 test "nor when it was freed before the day of passing, or by the amendment itself" {
@@ -269,12 +269,12 @@ test "nor when it was freed before the day of passing, or by the amendment itsel
     Order.insert([9], :unsaid, Body { name: "z", cites: path }),
   )
   meanwhile = each(each_shuffle("x"), Order.renumber([(name([3]), 1)]))
-  history = timeline_of([
+  timeline = timeline_of([
     Act { number: 1, passed: 2001, effective: 2001, orders: [before] },
     Act { number: 2, passed: 2003, effective: 2003, orders: [meanwhile] },
     Act { number: 3, passed: 2002, effective: 2004, orders: own + [last] },
   ])
-  expect_no_newcomer(history, 2)
+  expect_no_newcomer(timeline, 2)
 }
 
 // Returns what happens if No. 1 is set aside, and what would if it weren't. No. 3 has the order.
@@ -323,17 +323,17 @@ test "nor does such a drafter's citation pass for another provision" {
 
 // Rule 4. A target names what it did for the drafter. If it named nothing then or at its turn, it
 // names whatever comes to answer to it.
-fn expect_flagged_where_meant(history: Timeline, at: Size) {
-  if history.set_asides[at] is none { return }
-  var seen = law_at_passing(history, at)?.law else return
+fn expect_flagged_where_meant(timeline: Timeline, at: Size) {
+  if timeline.set_asides[at] is none { return }
+  var seen = law_at_passing(timeline, at)?.law else return
   var meant = List<Origin>()
-  for target in history.amendments[at].instructions.flat_map(each => each.targets()) {
-    if named(seen, target).is_empty() and named(history.laws[at], target).is_empty() {
-      meant.append(history.laws[at..].flat_map(law => named(law, target)))
+  for target in timeline.amendments[at].instructions.flat_map(each => each.targets()) {
+    if named(seen, target).is_empty() and named(timeline.laws[at], target).is_empty() {
+      meant.append(timeline.laws[at..].flat_map(law => named(law, target)))
     }
   }
 
-  for instruction in history.amendments[at].instructions {
+  for instruction in timeline.amendments[at].instructions {
     for target in instruction.targets() {
       if named(seen, target) is [only] { meant.push(only) }
     }
@@ -342,9 +342,9 @@ fn expect_flagged_where_meant(history: Timeline, at: Size) {
     seen = seen.after(instruction.before_its_turn(), at + 1) else break
   }
 
-  flags = Flags.new(history, history.amendments.size)
+  flags = Flags.new(timeline, timeline.amendments.size)
   for each in meant {
-    bearers = history.last_law().provisions.filter(provision => origin(provision) == each)
+    bearers = timeline.last_law().provisions.filter(provision => origin(provision) == each)
     expect bearers.is_empty() or flags.among(bearers.map(provision => provision.id)).has(at + 1)
   }
 }
@@ -352,20 +352,20 @@ fn expect_flagged_where_meant(history: Timeline, at: Size) {
 test "a set-aside amendment is flagged on each provision that its drafter meant" (
   sketches: Sketches,
 ) {
-  history = timeline_of(sketches.filled_in())
-  for at in 0..history.amendments.size { expect_flagged_where_meant(history, at) }
+  timeline = timeline_of(sketches.filled_in())
+  for at in 0..timeline.amendments.size { expect_flagged_where_meant(timeline, at) }
 }
 
 test "it is when two other amendments shuffle that provision too" {
-  history = each_three_way_contest()
-  for at in 0..3 { expect_flagged_where_meant(history, at) }
+  timeline = each_three_way_contest()
+  for at in 0..3 { expect_flagged_where_meant(timeline, at) }
 }
 
 // The claims on crossed numbers take these two on trust.
 test "an instruction owns up to each number that it takes away or gives out" (sketches: Sketches) {
-  history = timeline_of(sketches.filled_in())
-  for at, amendment in history.amendments {
-    var law = copy history.laws[at]
+  timeline = timeline_of(sketches.filled_in())
+  for at, amendment in timeline.amendments {
+    var law = copy timeline.laws[at]
     for instruction in amendment.instructions {
       after = law.after(instruction, at + 1) else break
       for provision in after.provisions {
@@ -395,9 +395,9 @@ fn holders_along(law: Law, number: Number) -> Set<(Id, Number)> {
 
 // Owning up to more would set sound amendments aside. It can't know which of two twins it's about.
 test "and to none that it leaves with its only holder" (sketches: Sketches) {
-  history = timeline_of(sketches.filled_in())
-  for at, amendment in history.amendments {
-    var law = copy history.laws[at]
+  timeline = timeline_of(sketches.filled_in())
+  for at, amendment in timeline.amendments {
+    var law = copy timeline.laws[at]
     for instruction in amendment.instructions {
       after = law.after(instruction.before_its_turn(), at + 1) else break
       for number in law.provisions.filter(each => each.is_in_force).map(each => each.number) {

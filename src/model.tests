@@ -1136,17 +1136,17 @@ fn expect_agreement(model: Model, edition: Edition) {
 }
 
 pub fn expect_same_as_model(acts: [Act]) {
-  history = timeline_of(acts)
+  timeline = timeline_of(acts)
   var model = Model.new(), set_aside = List<Int>()
   for year in 2001..=2004 {
-    expect_agreement(model, Edition.new(history, day("{year - 1}-12-31")))
+    expect_agreement(model, Edition.new(timeline, day("{year - 1}-12-31")))
     for act in acts {
       if act.effective == year and not model.enact(act, acts) { set_aside.push(act.number) }
     }
 
-    edition = Edition.new(history, day("{year}-01-01"))
+    edition = Edition.new(timeline, day("{year}-01-01"))
     expect_agreement(model, edition)
-    expect edition.set_aside.map(step => history.maker_of(step).number) == set_aside
+    expect edition.set_aside.map(step => timeline.maker_of(step).number) == set_aside
   }
 }
 
@@ -1221,20 +1221,20 @@ test "so do any three instructions that contend for a number, in one amendment o
 // The flags that an act gets at its own turn are taken from the program, and have their own test
 // below.
 fn expect_same_late_flags(acts: [Act]) {
-  history = timeline_of(acts)
+  timeline = timeline_of(acts)
   var model = Model.new()
   for year in 2001..=2004 {
     for act in acts {
       if act.effective == year { _ = model.enact(act, acts) }
     }
 
-    edition = Edition.new(history, day("{year}-01-01"))
+    edition = Edition.new(timeline, day("{year}-01-01"))
     for order, provision in edition.law.provisions.filter(each => each.is_in_force) {
       at = edition.position(provision.id) else panic("it's in force")
       for step in edition.set_aside {
-        at_turn = history.set_aside_at(step)?.concerns else panic("it was set aside")
+        at_turn = timeline.set_aside_at(step)?.concerns else panic("it was set aside")
         is_concerned = at_turn.has(provision.id)
-          or model.items[order].late_flags.has(history.maker_of(step).number)
+          or model.items[order].late_flags.has(timeline.maker_of(step).number)
         expect edition.set_aside_among([at]).has(step) == (is_concerned or at_turn.is_empty())
         expect not is_concerned or edition.is_flagged(provision.id)
       }
@@ -1277,10 +1277,10 @@ test "so it is if it missed its words, whatever then happens to them and to the 
 
 test "a set-aside amendment's flag never leaves a provision" (sketches: Sketches) {
   acts = sketches.filled_in()
-  history = timeline_of(acts)
-  last = Edition.new(history, day("2004-01-01"))
+  timeline = timeline_of(acts)
+  last = Edition.new(timeline, day("2004-01-01"))
   for year in 2001..2004 {
-    edition = Edition.new(history, day("{year}-01-01"))
+    edition = Edition.new(timeline, day("{year}-01-01"))
     for at, provision in edition.law.provisions {
       flags = last.set_aside_among([last.position(provision.id) else panic("none is removed")])
       expect edition.set_aside_among([at]).all(step => flags.has(step))
@@ -1291,13 +1291,13 @@ test "a set-aside amendment's flag never leaves a provision" (sketches: Sketches
 test "no amendment lands on another provision than its number named when it was passed" (
   sketches: Sketches,
 ) {
-  history = timeline_of(sketches.filled_in())
-  for index, amendment in history.amendments {
-    if history.set_asides[index] is not none { continue }
-    at_passing = history.laws[min(history.step_on(amendment.passed), index)]
+  timeline = timeline_of(sketches.filled_in())
+  for index, amendment in timeline.amendments {
+    if timeline.set_asides[index] is not none { continue }
+    at_passing = timeline.laws[min(timeline.step_on(amendment.passed), index)]
     for target in amendment.instructions[0].targets() {
       then = at_passing.provisions.filter(each => each.answers_to(target)).map(each => each.id)
-      now = history.laws[index].provisions
+      now = timeline.laws[index].provisions
         .filter(each => each.answers_to(target))
         .map(each => each.id)
       expect then.is_empty() or then == now
@@ -1309,11 +1309,11 @@ test "a set-aside amendment is flagged on the page of each provision that it nam
   sketches: Sketches,
 ) {
   acts = sketches.filled_in()
-  history = timeline_of(acts)
-  edition = Edition.new(history, day("2005-01-01"))
+  timeline = timeline_of(acts)
+  edition = Edition.new(timeline, day("2005-01-01"))
   for step in edition.set_aside {
-    targets = history.maker_of(step).instructions.flat_map(each => each.targets())
-    for provision in history.laws[step].provisions {
+    targets = timeline.maker_of(step).instructions.flat_map(each => each.targets())
+    for provision in timeline.laws[step].provisions {
       if not targets.any(target => provision.answers_to(target)) { continue }
       at = edition.position(provision.id) else panic("no provision is removed")
       expect edition.set_aside_among(edition.page_positions(at)).has(step)
@@ -1333,14 +1333,14 @@ test "quoting citations and leaving them as they were makes no difference to the
   section = "section 9\n {quoted} only"
   unquoted = timeline_of(acts, section, `in 9 replace "only" with "only"`)
   for words in [quoted, "[9] {quoted}", "{quoted} [9]"] {
-    history = timeline_of(acts, section, "in 9 replace \"{quoted}\" with \"{words}\"")
-    for year in 2001..=2004 { expect findings(history, year) == findings(unquoted, year) }
+    timeline = timeline_of(acts, section, "in 9 replace \"{quoted}\" with \"{words}\"")
+    for year in 2001..=2004 { expect findings(timeline, year) == findings(unquoted, year) }
   }
 }
 
 // Returns all that's said of each reference, apart from those to section 9.
-fn findings(history: Timeline, year: Int) -> List<(Verdict, Id?)> {
-  references.at_step(history, history.step_on(day("{year}-01-01")))
+fn findings(timeline: Timeline, year: Int) -> List<(Verdict, Id?)> {
+  references.at_step(timeline, timeline.step_on(day("{year}-01-01")))
     .filter(each => "{each.citation.number}" != "9")
     .map(each => (each.verdict(), each.meant))
 }

@@ -52,9 +52,9 @@ test "a delayed replacement changes a provision that had its words when it was p
   others =
     List.filled_by(chosen.size, at => enacted(at + 1, "{2002 + at}-01-01", changes[chosen[at]]))
   probe = amendment(9, "{passed}-01-01", "2010-01-01", "in 1 replace \"{word}\" with \"nothing\"")
-  history = Timeline.new(statute(sections), others + [probe])
-  meant = places_of(word, history.laws[history.step_on(day("{passed}-01-01"))])
-  found = places_of(word, history.laws[chosen.size])
+  timeline = Timeline.new(statute(sections), others + [probe])
+  meant = places_of(word, timeline.laws[timeline.step_on(day("{passed}-01-01"))])
+  found = places_of(word, timeline.laws[chosen.size])
   is_safe = found is [id] and (meant.is_empty() or meant.has(id))
-  expect places_of("nothing", history.last_law()) == if is_safe { found } else { [] }
+  expect places_of("nothing", timeline.last_law()) == if is_safe { found } else { [] }
 }

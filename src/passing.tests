@@ -75,10 +75,10 @@ fn with_probe(acts: Acts, probe: Amendment) -> Timeline {
 
 // Returns every law that could come of the amendments after the one at `at`, if that one isn't
 // made.
-fn outcomes_after(history: Timeline, at: Size) -> List<Law> {
-  var laws: List<Law> = [history.laws[at]]
-  for step in at + 2..=history.amendments.size {
-    laws.append(laws.map(law => amended(law, history.maker_of(step), step)))
+fn outcomes_after(timeline: Timeline, at: Size) -> List<Law> {
+  var laws: List<Law> = [timeline.laws[at]]
+  for step in at + 2..=timeline.amendments.size {
+    laws.append(laws.map(law => amended(law, timeline.maker_of(step), step)))
   }
 
   laws
@@ -87,9 +87,9 @@ fn outcomes_after(history: Timeline, at: Size) -> List<Law> {
 test "a retroactive quote fits no other holder, whichever amendments are set aside" (acts: Acts) {
   for target in probes {
     probe = amendment(9, "2010-01-01", "2002-01-01", "repeal {target}")
-    history = with_probe(acts, probe)
-    if has_two_holders(outcomes_after(history, 0), probe.instructions[0].targets()[0]) {
-      expect history.set_asides[0] is not none
+    timeline = with_probe(acts, probe)
+    if has_two_holders(outcomes_after(timeline, 0), probe.instructions[0].targets()[0]) {
+      expect timeline.set_asides[0] is not none
     }
   }
 }
@@ -97,9 +97,9 @@ test "a retroactive quote fits no other holder, whichever amendments are set asi
 test "a delayed quote fits no other holder on any day between its dates" (acts: Acts) {
   for target in probes {
     probe = amendment(9, "2002-01-01", "2010-01-01", "repeal {target}")
-    history = with_probe(acts, probe)
-    if has_two_holders(history.laws, probe.instructions[0].targets()[0]) {
-      expect history.set_asides[acts.size] is not none
+    timeline = with_probe(acts, probe)
+    if has_two_holders(timeline.laws, probe.instructions[0].targets()[0]) {
+      expect timeline.set_asides[acts.size] is not none
     }
   }
 }
@@ -122,10 +122,10 @@ test "a quote picks out a twin just if it has fitted no other between the two da
   for quoted in [`2 "The owner shines"`, `2 "The owner tows"`, `2(a) "ships"`] {
     delayed = amendment(9, "2002-01-01", "2010-01-01", "repeal {quoted}")
     target = delayed.instructions[0].targets()[0]
-    history = Timeline.new(statute(sections), others + [delayed])
-    is_clear = history.laws[others.size].provisions.any(each => each.answers_to(target))
-      and not has_two_holders(history.laws[1..], target)
-    expect (history.set_asides[others.size] is none) == is_clear
+    timeline = Timeline.new(statute(sections), others + [delayed])
+    is_clear = timeline.laws[others.size].provisions.any(each => each.answers_to(target))
+      and not has_two_holders(timeline.laws[1..], target)
+    expect (timeline.set_asides[others.size] is none) == is_clear
 
     retroactive = amendment(9, "2010-01-01", "2002-01-01", "repeal {quoted}")
     undone = Timeline.new(statute(sections), others + [retroactive])

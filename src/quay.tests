@@ -28,45 +28,45 @@ const typo = `in 1 replace "Sea" with "Read"`
 const duty = "section 4: Master’s duty\n The master’s log and the master's chart."
 
 test "a word is in two places, though only one has a curly apostrophe" {
-  history = quay_act([act(1, 2005, `in 4 replace "master's" with "pilot's"`)], duty)
-  expect history.set_asides[0]?.problem is some(:words_ambiguous(_, "master's", 2))
+  timeline = quay_act([act(1, 2005, `in 4 replace "master's" with "pilot's"`)], duty)
+  expect timeline.set_asides[0]?.problem is some(:words_ambiguous(_, "master's", 2))
 }
 
 test "straight apostrophes find curly ones, and the rest stays as it was typed" {
   instruction = `in 4 "Master's duty" replace "master's log" with "pilot's log"`
-  history = quay_act([act(1, 2005, instruction)], duty)
-  expect set_aside(history) == []
-  expect outline(history.last_law()).ends_with("4 The pilot's log and the master's chart.")
-  expect history.last_law().provisions[5].heading == "Master’s duty"
+  timeline = quay_act([act(1, 2005, instruction)], duty)
+  expect set_aside(timeline) == []
+  expect outline(timeline.last_law()).ends_with("4 The pilot's log and the master's chart.")
+  expect timeline.last_law().provisions[5].heading == "Master’s duty"
 }
 
 test "a retroactive quote that fits both holders settles nothing, though No. 2 would block the swap" {
-  history = quay_act([
+  timeline = quay_act([
     act(1, 2004, "renumber 3(a) as 3(b), 3(b) as 3(a)"),
     act(2, 2005, "repeal 3(a)\nin 1 replace \"See\" with \"Read\"", passed: 2003),
     act(3, 2006, "{the_swap}\nin 1 replace \"See\" with \"Note\""),
     act(4, 2002, `in 2 "The owner" replace "owner" with "master"`, passed: 2010),
   ])
-  expect set_aside(history) == [2, 4]
-  expect warned(history, 4, each("2002-01-01", "2020-01-01")) == "2 3 3(a) 3(b)"
+  expect set_aside(timeline) == [2, 4]
+  expect warned(timeline, 4, each("2002-01-01", "2020-01-01")) == "2 3 3(a) 3(b)"
 }
 
 test "nor does one that fits the holder that a set-aside amendment would have made" {
   change = each(the_swap, "repeal 2\ninsert 2 after 1: Tugs\n The owner tows.")
   (quote, expected): (Str, List<Int>) = each(("The owner", [1, 2]), ("Lights", [1]))
-  history =
+  timeline =
     quay_act([act(1, 2005, "{change}\n{typo}"), act(2, 2002, "repeal 2 \"{quote}\"", passed: 2010)])
-  expect set_aside(history) == expected
+  expect set_aside(timeline) == expected
 }
 
 test "nor does a delayed quote that fits a holder who came and went between its dates" {
   (quote, expected): (Str, List<Int>) = each(("The owner", [3]), ("Berths", []))
-  history = quay_act([
+  timeline = quay_act([
     act(1, 2004, "renumber 1 as 2, 2 as 1"),
     act(2, 2005, "renumber 1 as 3, 3 as 1"),
     act(3, 2006, "repeal 1 \"{quote}\"", passed: 2003),
   ])
-  expect set_aside(history) == expected
+  expect set_aside(timeline) == expected
 }
 
 // No. 1 would have swapped 2 and 3 in 2005, but is set aside.
@@ -74,16 +74,16 @@ fn after_a_failed_swap(others: List<Amendment>) -> Timeline {
   quay_act([act(1, 2005, "{the_swap}\n{typo}")] + others)
 }
 
-fn warning(history: Timeline, number: Int) -> Text {
-  at = history.amendments.find_where(each => each.number == number) else panic("no No. {number}")
-  warnings.set_aside(history, at + 1)
+fn warning(timeline: Timeline, number: Int) -> Text {
+  at = timeline.amendments.find_where(each => each.number == number) else panic("no No. {number}")
+  warnings.set_aside(timeline, at + 1)
 }
 
 test "a number that a set-aside amendment would have given to another provision is ambiguous" {
-  history = after_a_failed_swap([act(2, 2008, "repeal 2", passed: each(2005, 2008, 2010))])
-  expect set_aside(history) == [1, 2]
-  expect warned(history, 2) == "2 3 3(a) 3(b)"
-  expect warning(history, 2)
+  timeline = after_a_failed_swap([act(2, 2008, "repeal 2", passed: each(2005, 2008, 2010))])
+  expect set_aside(timeline) == [1, 2]
+  expect warned(timeline, 2) == "2 3 3(a) 3(b)"
+  expect warning(timeline, 2)
     == "Set aside: No. 2, Act 2, effective 2008-01-01, because it names section 2, and that number "
       + "is in doubt: No. 1 would have given the number 2 to another provision, but was set aside. "
       + "It needs a quote that fits only one provision, such as 2 “Lights” or 3 “Berths”. "
@@ -91,8 +91,8 @@ test "a number that a set-aside amendment would have given to another provision 
 }
 
 test "it isn't for an amendment that was passed earlier than the set-aside one" {
-  history = after_a_failed_swap([act(2, 2008, "repeal 2", passed: 2004)])
-  expect set_aside(history) == [1] and not outline(history.last_law()).contains("shines")
+  timeline = after_a_failed_swap([act(2, 2008, "repeal 2", passed: 2004)])
+  expect set_aside(timeline) == [1] and not outline(timeline.last_law()).contains("shines")
 }
 
 test "the doubt takes in subdivisions and places, and only a quote that fits nothing else settles it" {
@@ -115,24 +115,24 @@ test "a drafter who believed in the swap is told of it, and not just that someth
     (`in 2 replace "moors" with "anchors"`, "it names section 2"),
     (`repeal 2 "Berths"`, "there was no section 2 “Berths” in force"),
   )
-  history = after_a_failed_swap([act(2, 2008, instruction)])
-  expect warning(history, 2).contains("because {opening}, and that number is in doubt: No. 1 ")
-  expect warned(history, 2) == "2 3 3(a) 3(b)"
+  timeline = after_a_failed_swap([act(2, 2008, instruction)])
+  expect warning(timeline, 2).contains("because {opening}, and that number is in doubt: No. 1 ")
+  expect warned(timeline, 2) == "2 3 3(a) 3(b)"
 }
 
 test "the other claimant is flagged, though another instruction is refused first" {
-  history = after_a_failed_swap([act(2, 2008, "{typo}\nrepeal 2")])
-  expect warned(history, 2) == "1 2 3 3(a) 3(b)"
+  timeline = after_a_failed_swap([act(2, 2008, "{typo}\nrepeal 2")])
+  expect warned(timeline, 2) == "1 2 3 3(a) 3(b)"
 }
 
 test "a set-aside insertion raises a doubt, and a quote mustn't fit what it wrote out" {
   (target, applies) = each(("2", false), (`2 "The owner"`, false), (`2 "The owner shines"`, true))
-  history = quay_act([
+  timeline = quay_act([
     act(1, 2005, "repeal 2\ninsert 2 after 1: Tugs\n The owner tows.\n{typo}"),
     act(2, 2008, "in {target} replace \"owner\" with \"master\""),
     act(3, 2006, each("retitle 1: Fees", "repeal 3")),  // With Berths, and without.
   ])
-  expect set_aside(history).has(2) != applies
+  expect set_aside(timeline).has(2) != applies
 }
 
 test "there's a doubt just where a number would have gone to another provision" {
@@ -151,89 +151,89 @@ test "there's a doubt just where a number would have gone to another provision" 
     ("renumber 2 as 7\nrenumber 7 as 2", "repeal 2", true),
     ("renumber 3 as 7, 3(a) as 3(b), 3(b) as 3(a)", "repeal 3(a)", true),
   )
-  history = quay_act([act(1, 2005, "{typo}\n{failed}"), act(2, 2008, later)])
-  expect set_aside(history).has(2) != applies
+  timeline = quay_act([act(1, 2005, "{typo}\n{failed}"), act(2, 2008, later)])
+  expect set_aside(timeline).has(2) != applies
 }
 
 const the_quoted_swap = `renumber 2 "Lights" as 3, 3 "Berths" as 2`
 
 test "the doubt ends when the provision is itself renumbered" {
-  history = after_a_failed_swap([
+  timeline = after_a_failed_swap([
     act(3, 2007, the_quoted_swap),
     act(4, 2008, each("repeal 2", "repeal 2(a)\nrepeal 2")),
   ])
-  expect set_aside(history) == [1]
-  expect outline(history.last_law()) == "1 See 2 and 3. | 3 The owner shines."
+  expect set_aside(timeline) == [1]
+  expect outline(timeline.last_law()) == "1 See 2 and 3. | 3 The owner shines."
 }
 
 test "it doesn't end with a move that keeps the number" {
-  history = after_a_failed_swap([
+  timeline = after_a_failed_swap([
     act(2, 2007, `renumber 2 "Lights" as 2 before 1`),
     act(3, 2008, "repeal 2"),
   ])
-  expect set_aside(history) == [1, 3]
+  expect set_aside(timeline) == [1, 3]
 }
 
 test "nor when its parent is renumbered" {
-  history = quay_act([
+  timeline = quay_act([
     act(1, 2005, "renumber 3(a) as 3(b), 3(b) as 3(a)\n{typo}"),
     act(2, 2006, "renumber 3 as 7"),
     act(3, 2008, "repeal 7(a)"),
   ])
-  expect set_aside(history) == [1, 3]
-  expect warned(history, 3) == "3(a) 3(b)"
-  expect warning(history, 3).contains("such as 7(a) “ships” or 7(b) “boats”.")
+  expect set_aside(timeline) == [1, 3]
+  expect warned(timeline, 3) == "3(a) 3(b)"
+  expect warning(timeline, 3).contains("such as 7(a) “ships” or 7(b) “boats”.")
 }
 
 const fines = "insert 4: Fines\n See [2]."
 
 test "a fresh citation of a provision in doubt is flagged, and an older one isn't" {
-  history = after_a_failed_swap([act(2, 2006, fines)])
-  expect set_aside(history) == [1] and flagged_references(history) == ["4 cites 2, untied"]
-  edition = Edition.new(history, day("2020-01-01"))
-  expect warnings.about_reference(history, edition, edition.flagged[0])
+  timeline = after_a_failed_swap([act(2, 2006, fines)])
+  expect set_aside(timeline) == [1] and flagged_references(timeline) == ["4 cites 2, untied"]
+  edition = Edition.new(timeline, day("2020-01-01"))
+  expect warnings.about_reference(timeline, edition, edition.flagged[0])
     == "Section 2 is “Lights”, which may not be what was meant. When this was written, that number "
       + "was in doubt because No. 1 was set aside, so there's no telling which was meant."
 }
 
 test "it stays flagged after the doubt ends" {
-  history = after_a_failed_swap([
+  timeline = after_a_failed_swap([
     act(2, 2006, fines),
     act(3, 2007, the_quoted_swap),
     act(4, 2008, each("repeal 2", the_swap)),
   ])
-  expect set_aside(history) == [1]
-  expect flagged_references(history, each("2007-01-01", "2020-01-01")).has("4 cites 2, untied")
+  expect set_aside(timeline) == [1]
+  expect flagged_references(timeline, each("2007-01-01", "2020-01-01")).has("4 cites 2, untied")
 }
 
 test "it passes if its amendment was passed earlier, or ends the doubt" {
   citing = each(act(2, 2006, fines, passed: 2004), act(2, 2006, "{fines}\n{the_quoted_swap}"))
-  history = after_a_failed_swap([citing])
-  expect set_aside(history) == [1]
-    and not flagged_references(history).any(each => each.starts_with("4 cites 2"))
+  timeline = after_a_failed_swap([citing])
+  expect set_aside(timeline) == [1]
+    and not flagged_references(timeline).any(each => each.starts_with("4 cites 2"))
 }
 
 test "a doubt doesn't flag a correction, or a citation that's only quoted" {
-  history = quay_act([
+  timeline = quay_act([
     act(1, 2004, "renumber 2 as 5"),
     act(2, 2005, "renumber 5 as 3, 3 as 5\n{typo}"),
     act(3, 2006, `in 1 replace "[2] and [3]" with "[5] or [3]"`),
   ])
-  expect set_aside(history) == [2] and flagged_references(history) == []
+  expect set_aside(timeline) == [2] and flagged_references(timeline) == []
 }
 
 test "a citation of an unused number doesn't wait under a provision in doubt" {
-  history = after_a_failed_swap([
+  timeline = after_a_failed_swap([
     act(2, 2006, "insert 4: Fines\n See [2(a)]."),
     act(3, 2007, "insert 2(a) in 2 \"Lights\"\n lamps."),
   ])
-  expect set_aside(history) == [1] and flagged_references(history) == ["4 cites 2(a), untied"]
+  expect set_aside(timeline) == [1] and flagged_references(timeline) == ["4 cites 2(a), untied"]
 }
 
 test "a retroactive amendment's warning says that the renumbering was itself set aside" {
-  history = after_a_failed_swap([act(2, 2003, "repeal 2", passed: 2008)])
-  expect set_aside(history) == [1, 2]
-  expect warning(history, 2)
+  timeline = after_a_failed_swap([act(2, 2003, "repeal 2", passed: 2008)])
+  expect set_aside(timeline) == [1, 2]
+  expect warning(timeline, 2)
     == "Set aside: No. 2, Act 2, effective 2003-01-01, because it names section 2, and No. 1 would "
       + "have changed what that number means between the day this one was passed and the day it "
       + "took effect, but was set aside. None of it is in this text."
@@ -241,10 +241,10 @@ test "a retroactive amendment's warning says that the renumbering was itself set
 
 test "an amendment that missed its words is flagged on a later holder that has them" {
   (words, later) = each(("moors", "2 3 3(a) 3(b)"), ("boats", "2 3 3(a) 3(b)"), ("sails", "2"))
-  history =
+  timeline =
     quay_act([act(1, 2005, "in 2 replace \"{words}\" with \"anchors\""), act(2, 2008, the_swap)])
-  expect set_aside(history) == [1] and warned(history, 1, "2007-12-31") == "2"
-  expect warned(history, 1, each("2008-01-01", "2020-01-01")) == later
+  expect set_aside(timeline) == [1] and warned(timeline, 1, "2007-12-31") == "2"
+  expect warned(timeline, 1, each("2008-01-01", "2020-01-01")) == later
 }
 
 test "it has to have them when it gets the number" {
@@ -254,11 +254,11 @@ test "it has to have them when it gets the number" {
     ("moors", `in 3 replace "moors" with "sails"`, the_swap, false),
     ("sails", `in 3 replace "moors" with "sails"`, the_swap, true),
   )
-  history = quay_act([
+  timeline = quay_act([
     act(1, 2005, "{each("", "repeal 9\n")}in 2 replace \"{words}\" with \"anchors\""),
     act(2, 2008, first),
     act(3, 2009, second),
   ])
-  expect set_aside(history) == [1]
-  expect warned(history, 1) == if is_flagged { "2 3 3(a) 3(b)" } else { "2" }
+  expect set_aside(timeline) == [1]
+  expect warned(timeline, 1) == if is_flagged { "2 3 3(a) 3(b)" } else { "2" }
 }

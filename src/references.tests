@@ -9,10 +9,10 @@ fn verdicts(wording: Str, groups: [Str]) -> Text {
     amendment(i + 1, "{2001 + i}-01-01", "{2001 + i}-01-01", groups[i])
   })
 
-  history = Timeline.new(statute(sections), amendments)
-  if history.set_asides.any(each => each is not none) { panic("an amendment was set aside") }
-  law = history.laws[groups.size]
-  at_step(history, groups.size)
+  timeline = Timeline.new(statute(sections), amendments)
+  if timeline.set_asides.any(each => each is not none) { panic("an amendment was set aside") }
+  law = timeline.laws[groups.size]
+  at_step(timeline, groups.size)
     .map(reference => match reference.verdict() {
       :sound(id) => heading(law, id)
       :dangling => "dangling"

@@ -209,9 +209,9 @@ fn timeline_of(labels: [Label], groups: [Text], delays: [Delay] = []) -> Timelin
     amendment(i, "{2010 + i - (delays.get(i) else 0)}-01-01", "{2010 + i}-01-01", groups[i])
   })
 
-  history = Timeline.new(statute("{sections}section 9\n {citing}"), amendments)
-  if history.set_asides.any(each => each is not none) { panic("an amendment was set aside") }
-  history
+  timeline = Timeline.new(statute("{sections}section 9\n {citing}"), amendments)
+  if timeline.set_asides.any(each => each is not none) { panic("an amendment was set aside") }
+  timeline
 }
 
 fn references_after(labels: [Label], groups: [Text], delays: [Delay] = []) -> List<Reference> {
@@ -240,15 +240,15 @@ fn expect_no_hindsight(labels: [Label], acts: [Act]) {
   var model = Model.new(labels), groups = List<Text>()
   for index, act in acts {
     groups.push(model.enact(act, index))
-    history = timeline_of(labels, groups, acts.map(each => each.delay))
-    for at, reference in references.at_step(history, groups.size) {
+    timeline = timeline_of(labels, groups, acts.map(each => each.delay))
+    for at, reference in references.at_step(timeline, groups.size) {
       :sound(id) = reference.verdict() else continue
       if model.cites[at].set_down_by != index { continue }
-      passed = history.amendments[index].passed
-      arrivals = history.latest(id).history.filter(mark => {
+      passed = timeline.amendments[index].passed
+      arrivals = timeline.latest(id).history.filter(mark => {
         mark.number == reference.citation.number
           and mark.change != :renumbered(mark.number)
-          and (mark.step == 0 or history.maker_of(mark.step).passed <= passed)
+          and (mark.step == 0 or timeline.maker_of(mark.step).passed <= passed)
       })
 
       expect not arrivals.is_empty()

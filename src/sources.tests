@@ -6,8 +6,8 @@ fn refusal(sources: [Source]) -> Text {
 }
 
 fn text_on(date: Str) -> Text {
-  history = harbor_act()
-  outline(history.laws[history.step_on(day(date))])
+  timeline = harbor_act()
+  outline(timeline.laws[timeline.step_on(day(date))])
 }
 
 test "the order of the files makes no difference" {
@@ -26,9 +26,9 @@ test "there has to be just one statute, and no amendment twice" {
 }
 
 test "the sample's amendments apply in the order they take effect, and two are set aside" {
-  history = harbor_act()
-  expect history.amendments.map(each => each.number) == [1, 3, 2, 4, 5, 6, 7, 8, 9, 10]
-  expect history.set_asides.map(each => each is not none)
+  timeline = harbor_act()
+  expect timeline.amendments.map(each => each.number) == [1, 3, 2, 4, 5, 6, 7, 8, 9, 10]
+  expect timeline.set_asides.map(each => each is not none)
     == [false, false, false, false, false, true, false, false, true, false]
   expect text_on("2004-06-30").contains("section 5 or section 7 is liable to a fine of 200 crowns")
   expect text_on("2004-07-01").contains("section 5 or section 7 is liable to a fine of 500 crowns")

@@ -895,12 +895,12 @@ test "a warning that's on every page keeps no row, even for a late target that h
 }
 
 test "such a warning can still be read if the only row is for a provision that's still to come" {
-  history = Timeline.new(statute("section 1"), [
+  timeline = Timeline.new(statute("section 1"), [
     enacted(1, "2001-01-01", "repeal 1"),
     enacted(2, "2002-01-01", "repeal 99"),
     enacted(3, "2003-01-01", "insert 2\n New"),
   ])
-  var desk = Desk.new(history, "2003-01-01")
+  var desk = Desk.new(timeline, "2003-01-01")
   desk.press("hg2\r" + left)
   expect desk.rows() == ["not yet"] and desk.page().starts_with("! Set aside: No. 2,")
 }
