@@ -25,18 +25,18 @@ test "a target that changes hands between the two dates is ambiguous" {
   expect ending(beside_a_swap("2003-01-01", "2006-01-01", "insert 1A after 1\n New")) == "crossed"
 }
 
-test "it isn't if both dates are on one side of the change" {
+test "a target isn't ambiguous if both dates are on one side of its number's change of hands" {
   expect ending(beside_a_swap("2003-01-01", "2004-12-31", "replace 1\n New"))
     == "2 New | 1 Shine | 3 Moor"
   expect ending(beside_a_swap("2005-01-01", "2005-01-01", "repeal 1")) == "2 Pay | 3 Moor"
 }
 
-test "a quote settles it, and other numbers aren't affected" {
+test "a quote settles a number that changed hands, and other numbers aren't affected" {
   expect ending(beside_a_swap("2003-01-01", "2006-01-01", `repeal 1 "Lights"`)) == "2 Pay | 3 Moor"
   expect ending(beside_a_swap("2003-01-01", "2006-01-01", "repeal 3")) == "2 Pay | 1 Shine"
 }
 
-test "a quote doesn't settle it if it fits both provisions" {
+test "a quote that fits both holders doesn't settle a number that changed hands" {
   (passed, effective) = each(("2003-01-01", "2006-01-01"), ("2006-01-01", "2003-01-01"))
   alike = statute("section 1\n The owner shall pay\nsection 2\n The owner shall shine")
   swap = amendment(1, "2004-01-01", "2005-01-01", "renumber 1 as 2, 2 as 1")
@@ -101,7 +101,7 @@ test "renumbering its parent first doesn't settle a subdivision that changed han
   expect references.at_step(timeline, 2).map(each => each.is_flagged()) == [true, false]
 }
 
-test "nor does another amendment's renumbering of its parent" {
+test "another amendment's renumbering of its parent doesn't settle a subdivision that changed hands" {
   retroactive = each("renumber 2(a) as 2(b), 2(b) as 2(a)", "replace 2\nsection 2(a)\n Oil")
   (instruction, is_set_aside) = each(("repeal 7(a)", true), ("replace 1\n See [7(a)]", false))
   timeline = Timeline.new(
@@ -155,7 +155,7 @@ test "a retroactive drafter may not have counted on a swap back that's set aside
   expect timeline.set_asides[0]?.concerns.has(lights) == true
 }
 
-test "it's flagged on what did get the number, though an earlier swap is set aside" {
+test "a retroactive amendment is flagged on what did get its number, though an earlier swap is set aside" {
   timeline = Timeline.new(statute("{sections}\nsection 4"), [
     amendment(1, "2001-01-01", "2002-01-01", "renumber 1 as 2, 2 as 1"),
     amendment(2, "2001-01-01", "2003-01-01", "renumber 2 as 3, 3 as 2"),

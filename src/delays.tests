@@ -20,7 +20,7 @@ test "a number that was vacant on the day of passing needs a quote if it's since
   expect reason(quoted, 11) is none and not outline(quoted.last_law()).contains("take a pilot")
 }
 
-test "a fresh citation of such a number is flagged" {
+test "a fresh citation is flagged if its number was vacant at passing, and has since been given out" {
   citing = act(11, 2014, "insert 4(2)(d)\n a ferry under section [6].", passed: 2011)
   expect flagged_references(harbor_act([citing]), "2014-01-01") == [
     "4(2)(c) cites 6, repealed",
@@ -30,7 +30,7 @@ test "a fresh citation of such a number is flagged" {
   ]
 }
 
-test "an insertion gives it out too, unless that's the first ever to use the number" {
+test "an insertion makes a vacant number change hands, unless it's the first ever to use the number" {
   dogs = enacted(12, "2011-06-01", "insert 6 after 5A: Dogs\n No dog shall swim.")
   expect reason(harbor_act([act(11, 2012, "repeal 6", passed: 2011), dogs]), 11) is not none
 
@@ -110,7 +110,7 @@ test "words that weren't there on the day of passing are replaced, as by the sam
   expect outline(harbor_act().last_law()).contains("a fine of 2,000 crowns")
 }
 
-test "it goes by the provision that has the words, whatever its number or its parent's" {
+test "whether words have moved goes by the provision that has them, whatever its number or its parent's" {
   as_enacted = "1\nsection 1(a)\n Tugs pay ten crowns.\nsection 1(b)\n Barges pay five crowns."
   (meanwhile, instructions, applies): (Text, Text, Bool) = each(
     ("renumber 1(a) as 1(b), 1(b) as 1(a)", relief, true),
@@ -196,7 +196,7 @@ test "a quote that fitted another holder of the number is ambiguous, whether the
   expect warned(timeline, 2) == "1 1"
 }
 
-test "so it is for a retroactive amendment, and for a twin that the amendment makes itself" {
+test "a quote that fitted a twin is ambiguous if its amendment is retroactive, or makes the twin itself" {
   (sections, meanwhile, quoting): (Str, Str, Amendment) = each(
     (twins, trading_words, act(2, 2002, `repeal 1 "Tugs"`, passed: 2005)),
     (
@@ -221,7 +221,7 @@ test "a move that keeps its number doesn't set the Clean Water Act aside" {
   expect outline(edition.law).contains("a fine of 2,000 crowns")
 }
 
-test "nor does it make that number change hands, or those under it, for a target or a citation" {
+test "a move that keeps its number makes no number change hands, for a target or a citation" {
   (passed, year) = each((2002, 2005), (2005, 2002))
   timeline = Timeline.new(statute(dues), [
     act(1, 2003, each("renumber 1 as 1 after 2", "renumber 1 as 1, 2 as 3")),
@@ -249,7 +249,7 @@ test "a citation doesn't pass by a renumbering, or a correction, that was passed
   expect flagged_references(timeline, "2005-01-01") == ["1 cites 3, {fate}"]
 }
 
-test "it does if its own amendment was passed later" {
+test "a citation keeps the tie of a correction that was passed before its own amendment" {
   timeline = Timeline.new(statute(cross_references), [
     act(1, 2003, "{shifting}\n{correcting}"),
     act(2, 2005, speed_alone, passed: 2004),
@@ -258,7 +258,7 @@ test "it does if its own amendment was passed later" {
   expect reference.verdict() is :sound(id) and timeline.latest(id).heading == "Dues"
 }
 
-test "it's flagged in replaced words, and in a provision that's restated just as it stands" {
+test "a later-passed act's citation is flagged in replaced words, and if it's restated as it stands" {
   words = "Sections [3] and [4] apply to tugs."
   instruction = each(
     `in 1 replace "[3] and [4]" with "[3] or [4]"`,
@@ -283,7 +283,7 @@ test "a citation corrects a renumbering just if that was passed by the day that 
   expect flagged.size == count and flagged.has("4(3) cites 8, untied") == (count == 3)
 }
 
-test "nor can it pass as a correction of a citation that a later-passed renumbering called for" {
+test "a citation can't pass as a correction of one that a later-passed renumbering called for" {
   (meanwhile, flagged): (Str, List<Text>) = each(
     (
       "renumber 1(a) as 1(b), 1(b) as 1(a)\nin 3 replace \"[1(a)]\" with \"[1(b)]\"",
@@ -298,7 +298,7 @@ test "nor can it pass as a correction of a citation that a later-passed renumber
   expect flagged_references(timeline, "2005-01-01") == flagged
 }
 
-test "nor by reaching a renumbered twin once its amendment has removed the other" {
+test "a citation is flagged if it reaches a renumbered twin once its amendment has removed the other" {
   (removed, flagged): (Str, List<Text>) = each(("Dues", ["3 cites 1, untied"]), ("Speed", []))
   timeline = Timeline.new(statute(dues), [
     act(1, 2003, "renumber 2 as 1"),

@@ -102,7 +102,9 @@ test "no instruction lands on, and no reference passes for, what its drafter did
   for at in 0..timeline.amendments.size { expect_meaning_kept(timeline, at) }
 }
 
-test "nor when the amendments keep restating one section" (restatings: Restatings) {
+test "a drafter's meaning is kept, or flagged, when the amendments keep restating one section" (
+  restatings: Restatings,
+) {
   timeline = timeline_of(restatings.filled_in())
   for at in 0..timeline.amendments.size {
     expect_meaning_kept(timeline, at)
@@ -127,7 +129,7 @@ fn each_shuffle(label: Str) -> Order {
 }
 
 // Generated acts seldom reach the same provision in the same few years.
-test "nor when it renumbers a provision while another amendment is shuffling it too" {
+test "a drafter's meaning is kept when the amendment renumbers a provision that another is shuffling" {
   (passed, effective) = each((2001, 2004), (2004, 2001))
   path: List<Int> = each([1, 1], [4], [4, 1])
   last = each(
@@ -160,12 +162,12 @@ fn each_three_way_contest() -> Timeline {
   ])
 }
 
-test "nor when two other amendments shuffle it, whichever of them its drafter knew" {
+test "a drafter's meaning is kept when two other amendments shuffle the target, whichever were known" {
   timeline = each_three_way_contest()
   for at in 0..3 { expect_meaning_kept(timeline, at) }
 }
 
-test "nor when it cites a number that's only used after it takes effect" {
+test "a drafter's meaning is kept when the amendment cites a number that's only used after its turn" {
   citing = Order.replace(name([2]), Body { name: "z", cites: each([4], [4, 1], [1, 3]) })
   (passed, effective) = each((2001, 2003), (2004, 2001))
   timeline = timeline_of([
@@ -254,12 +256,12 @@ test "a number alone never reaches a provision that came by it unseen, but for a
   }
 }
 
-test "it doesn't when two other amendments shuffle it, whichever of them its drafter knew" {
+test "a number alone reaches no newcomer when two other amendments shuffle it, whichever were known" {
   timeline = each_three_way_contest()
   for at in 0..3 { expect_no_newcomer(timeline, at) }
 }
 
-test "nor when it was freed before the day of passing, or by the amendment itself" {
+test "a number alone reaches no newcomer if it was freed before passing, or by the amendment itself" {
   freeing = Order.repeal(Name { path: [1], quote: "The a" })
   (before, own): (Order, List<Order>) =
     each((freeing, []), (Order.retitle(name([2]), "Other"), [freeing]))
@@ -300,7 +302,7 @@ fn each_failed_shuffle(order: Order) -> (Timeline, Timeline) {
 
 fn each_shuffled_path() -> List<Int> { each([1], [3], [1, 1], [3, 1, 1], [7, 2]) }
 
-test "nor when its drafter believed in an amendment that was set aside" {
+test "no instruction lands on the wrong provision when its drafter believed in a set-aside amendment" {
   quote: Text? = each(none, "The")
   (actual, believed) =
     each_failed_shuffle(:retitle(Name { path: each_shuffled_path(), quote }, "New"))
@@ -310,7 +312,7 @@ test "nor when its drafter believed in an amendment that was set aside" {
   }
 }
 
-test "nor does such a drafter's citation pass for another provision" {
+test "no citation passes for the wrong provision when its drafter believed in a set-aside amendment" {
   (actual, believed) =
     each_failed_shuffle(:insert([9], :unsaid, Body { name: "z", cites: each_shuffled_path() }))
   for reference in references.at_step(actual, 3).filter(each => each.citation.written == 3) {
@@ -356,7 +358,7 @@ test "a set-aside amendment is flagged on each provision that its drafter meant"
   for at in 0..timeline.amendments.size { expect_flagged_where_meant(timeline, at) }
 }
 
-test "it is when two other amendments shuffle that provision too" {
+test "a set-aside amendment is flagged on what its drafter meant, though two others shuffle that" {
   timeline = each_three_way_contest()
   for at in 0..3 { expect_flagged_where_meant(timeline, at) }
 }
@@ -394,7 +396,9 @@ fn holders_along(law: Law, number: Number) -> Set<(Id, Number)> {
 }
 
 // Owning up to more would set sound amendments aside. It can't know which of two twins it's about.
-test "and to none that it leaves with its only holder" (sketches: Sketches) {
+test "an instruction owns up to no number that it leaves with its only holder" (
+  sketches: Sketches,
+) {
   timeline = timeline_of(sketches.filled_in())
   for at, amendment in timeline.amendments {
     var law = copy timeline.laws[at]

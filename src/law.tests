@@ -180,7 +180,7 @@ test "taking out a word beside a quotation mark leaves no stray space, whatever 
     == "2 The {opening}{left}{closing} means the port."
 }
 
-test "so a later amendment finds the words as they should read" {
+test "a later amendment finds words whose gap beside a quotation mark has been closed" {
   instructions = """
     repeal 1
     replace 2

@@ -40,7 +40,7 @@ test "the terminal is put back after SIGTERM" {
   expect Terminal.mode is :normal and Signals.exit_signal == :term
 }
 
-test "it says so if there's no terminal" {
+test "the program says so if there's no terminal" {
   Terminal.attached = false
   expect main() == 1 and Log.lines.any(line => line.contains("can't use the terminal"))
 }
@@ -69,7 +69,7 @@ test "a folder stands for the .txt files directly in it, but not for hidden ones
   expect screen.contains("1 [repealed] Part 1") and screen.count("[repealed]") == 1
 }
 
-test "a file that can't be read or understood stops it, since the law would be incomplete" {
+test "a file that can't be read or understood stops the program, since the law would be incomplete" {
   (content, message) = each(
     ("amendment 11: A\nrepeal 4", "act/more.txt:2: expected a line such as “passed: 2001-04-30”"),
     (
@@ -85,7 +85,7 @@ test "a file that can't be read or understood stops it, since the law would be i
   expect main() == 1 and Stdout.out.is_empty()
 }
 
-test "it needs a file, and a real date" {
+test "the program needs a file, and a real date" {
   Env.arguments = if each(true, false) { [] } else { ["act", "--on", "2010-02-30"] }
   expect main() == 2
 }

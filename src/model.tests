@@ -1183,7 +1183,7 @@ fn Aim.narrowed(self) -> Aim {
   Aim { ..self, pick: @pick % 5, quoting }
 }
 
-test "so they do, with the late flags, when the amendments keep restating one section" (
+test "the law and the late flags match the model when the amendments keep restating one section" (
   restatings: Restatings,
 ) {
   acts = restatings.filled_in()
@@ -1207,7 +1207,7 @@ fn each_contest_for_a_number(name: Str) -> Order {
 }
 
 // Generated acts seldom do several things to one number that's being waited for.
-test "so do any three instructions that contend for a number, in one amendment or two" {
+test "any three instructions that contend for a number match the model, in one amendment or two" {
   all: List<Order> = ["x", "y", "z"].map(name => each_contest_for_a_number(name))
   split = each(1..=3)
   var acts: List<Act> = [Act { number: 1, passed: 2001, effective: 2001, orders: all[..split] }]
@@ -1242,7 +1242,7 @@ fn expect_same_late_flags(acts: [Act]) {
   }
 }
 
-test "later on, a set-aside amendment is flagged on just the targets that have come since" (
+test "after its turn, a set-aside amendment is flagged on just the targets that have come since" (
   sketches: Sketches,
 ) {
   expect_same_late_flags(sketches.filled_in())
@@ -1262,7 +1262,7 @@ fn each_contest_for_words(name: Str) -> Order {
 }
 
 // No. 2 is set aside because No. 1 has already replaced the word.
-test "so it is if it missed its words, whatever then happens to them and to the number" {
+test "the late flags for missed words match the model, whatever happens to the words and the number" {
   reword = Order.reword(Name { path: [2] })
   first = each(Order.reword(Name { path: [1, 2] }), Order.retitle(Name { path: [1] }, "Other"))
   all: List<Order> = ["x", "y", "z"].map(name => each_contest_for_words(name))

@@ -5,7 +5,7 @@ test "a number prints as it was written" {
   expect "{number(text)}" == text
 }
 
-test "anything else is refused" {
+test "a text that isn't a well-formed number is refused" {
   text = each("", "(2)", "sic", "4()", "4(2", "4)", "4(2)a", "4 (2)", "4((2))", "§4")
   expect Number.parse(text) is none
 }

@@ -16,7 +16,7 @@ test "the same words may have other shapes, and another closing run" {
   expect words_of(a) == words_of(b)
 }
 
-test "nothing else is ignored" {
+test "words that differ in more than their shapes and closing run aren't the same" {
   (a, b) = each(
     ("\n ferries", "\n Ferries"),
     ("\n tugs and ferries", "\n tugs or ferries"),
@@ -30,7 +30,7 @@ test "nothing else is ignored" {
   expect words_of(a) != words_of(b)
 }
 
-test "one with no words of its own goes by its first subdivision in force" {
+test "a provision with no words of its own goes by its first subdivision in force" {
   below = "\nsection 1(a)\nsection 1(a)(i)\n tugs;\nsection 1(b)\n ferries."
   expect words_of(below) == words_of("\n tugs")
   expect words_of(": Dues{below}") == words_of(": Dues")

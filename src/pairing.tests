@@ -131,7 +131,7 @@ test "a restatement pairs as the model does, and reads as a replacement would" (
 }
 
 // Two lists that are generated apart seldom have the same labels.
-test "so it does if it keeps every label" (
+test "a restatement that keeps every label pairs as the model does, and reads as a replacement would" (
   olds: Sketches,
   edits: [(Pick, Choice, Pick)],
   is_in_doubt: Bool,

@@ -123,7 +123,7 @@ test "an insertion has a place, and may have subdivisions" {
   expect instruction("insert 9\n  Pay.") is :insert(_, :last)
 }
 
-test "the other instructions are read" {
+test "every kind of instruction besides an insertion is read" {
   expect instruction("replace 4\n  Pay.")
     == :replace(named("4"), Passage { head: Draft { number: number("4"), wording: words("Pay.") } })
   expect instruction(`in 4 replace "a ""ship"": [5]" with ""`)

@@ -51,7 +51,7 @@ test "a retroactive quote that fits both holders settles nothing, though No. 2 w
   expect warned(timeline, 4, each("2002-01-01", "2020-01-01")) == "2 3 3(a) 3(b)"
 }
 
-test "nor does one that fits the holder that a set-aside amendment would have made" {
+test "a retroactive quote settles nothing if it fits the holder that a set-aside act would have made" {
   change = each(the_swap, "repeal 2\ninsert 2 after 1: Tugs\n The owner tows.")
   (quote, expected): (Str, List<Int>) = each(("The owner", [1, 2]), ("Lights", [1]))
   timeline =
@@ -59,7 +59,7 @@ test "nor does one that fits the holder that a set-aside amendment would have ma
   expect set_aside(timeline) == expected
 }
 
-test "nor does a delayed quote that fits a holder who came and went between its dates" {
+test "a delayed quote settles nothing if it fits a holder who came and went between its dates" {
   (quote, expected): (Str, List<Int>) = each(("The owner", [3]), ("Berths", []))
   timeline = quay_act([
     act(1, 2004, "renumber 1 as 2, 2 as 1"),
@@ -90,7 +90,7 @@ test "a number that a set-aside amendment would have given to another provision 
       + "None of it is in this text."
 }
 
-test "it isn't for an amendment that was passed earlier than the set-aside one" {
+test "a doubt doesn't affect an amendment that was passed earlier than the set-aside one" {
   timeline = after_a_failed_swap([act(2, 2008, "repeal 2", passed: 2004)])
   expect set_aside(timeline) == [1] and not outline(timeline.last_law()).contains("shines")
 }
@@ -120,7 +120,7 @@ test "a drafter who believed in the swap is told of it, and not just that someth
   expect warned(timeline, 2) == "2 3 3(a) 3(b)"
 }
 
-test "the other claimant is flagged, though another instruction is refused first" {
+test "the other claimant to a number in doubt is flagged, though another instruction is refused first" {
   timeline = after_a_failed_swap([act(2, 2008, "{typo}\nrepeal 2")])
   expect warned(timeline, 2) == "1 2 3 3(a) 3(b)"
 }
@@ -166,7 +166,7 @@ test "the doubt ends when the provision is itself renumbered" {
   expect outline(timeline.last_law()) == "1 See 2 and 3. | 3 The owner shines."
 }
 
-test "it doesn't end with a move that keeps the number" {
+test "a doubt doesn't end with a move that keeps the number" {
   timeline = after_a_failed_swap([
     act(2, 2007, `renumber 2 "Lights" as 2 before 1`),
     act(3, 2008, "repeal 2"),
@@ -174,7 +174,7 @@ test "it doesn't end with a move that keeps the number" {
   expect set_aside(timeline) == [1, 3]
 }
 
-test "nor when its parent is renumbered" {
+test "a subdivision's doubt doesn't end when its parent is renumbered" {
   timeline = quay_act([
     act(1, 2005, "renumber 3(a) as 3(b), 3(b) as 3(a)\n{typo}"),
     act(2, 2006, "renumber 3 as 7"),
@@ -196,7 +196,7 @@ test "a fresh citation of a provision in doubt is flagged, and an older one isn'
       + "was in doubt because No. 1 was set aside, so there's no telling which was meant."
 }
 
-test "it stays flagged after the doubt ends" {
+test "a fresh citation of a provision in doubt stays flagged after the doubt ends" {
   timeline = after_a_failed_swap([
     act(2, 2006, fines),
     act(3, 2007, the_quoted_swap),
@@ -206,7 +206,7 @@ test "it stays flagged after the doubt ends" {
   expect flagged_references(timeline, each("2007-01-01", "2020-01-01")).has("4 cites 2, untied")
 }
 
-test "it passes if its amendment was passed earlier, or ends the doubt" {
+test "a doubt doesn't flag a citation whose amendment was passed earlier, or ends the doubt" {
   citing = each(act(2, 2006, fines, passed: 2004), act(2, 2006, "{fines}\n{the_quoted_swap}"))
   timeline = after_a_failed_swap([citing])
   expect set_aside(timeline) == [1]
@@ -247,7 +247,7 @@ test "an amendment that missed its words is flagged on a later holder that has t
   expect warned(timeline, 1, each("2008-01-01", "2020-01-01")) == later
 }
 
-test "it has to have them when it gets the number" {
+test "a later holder is flagged for missed words just if it has them when it gets the number" {
   (words, first, second, is_flagged) = each(
     ("moors", the_swap, `in 2 replace "moors" with "sails"`, true),
     ("sails", the_swap, `in 2 replace "moors" with "sails"`, false),

@@ -40,7 +40,7 @@ test "a reference is flagged when its number passes to another provision" {
     == "Oil instead of Rate"
 }
 
-test "it's sound again if the number comes back, or the citation is corrected" {
+test "a reference is sound again if its number comes back, or the citation is corrected" {
   swap = "renumber 2 as 3, 3 as 2"
   expect verdicts("[2]", [swap, swap]) == "Dues"
   expect verdicts("[2]", [swap, `in 1 replace "[2]" with "[3]"`]) == "Dues"
@@ -133,7 +133,7 @@ test "a reference can look ahead to an insertion, but not to a renumbering or a 
   expect verdicts("[2(b)]", ["renumber 2 as 3, 3 as 2", "insert 2(b): Oil\n New"]) == "maybe Oil"
 }
 
-test "nor to a renumbering that takes the place of an insertion in the same amendment" {
+test "a reference can't look ahead to a renumbering that displaces an insertion in the same amendment" {
   place = each("before 3", "after 3")
   rest = each("renumber 4 as 3, 3 as 4", "repeal 4\nrenumber 3 as 4")
   expect verdicts("[4]", ["insert 4 {place}: Tugs\n New\n{rest}"]) == "maybe Lights"

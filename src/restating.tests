@@ -136,7 +136,7 @@ test "a citation keeps its flag unless it's corrected, or is in an inserted subd
   expect flagged_references(timeline) == expected
 }
 
-test "so does a citation in the target's own words" {
+test "a citation in a restated target's own words keeps its flag" {
   timeline = quay_act([
     act(1, 2005, "renumber 3 as 4, 4 as 3"),
     act(5, 2010, "restate 2(1)\n Under [3], a vessel pays."),
@@ -194,7 +194,7 @@ test "a was that names nothing, or the same provision as another, sets the amend
     == ["it says of two subdivisions that each was section 2(2)(b)"]
 }
 
-test "so does one that may name a subdivision of the target's twin" {
+test "a was that may name a subdivision of the target's twin sets the amendment aside" {
   (was, expected) = each(
     ("2(1)", "2 provisions answered to section 2(1)"),
     (`2(1) "Tow"`, "section 2(1) “Tow” wasn't under the section 2 “Dues” that it restates"),
@@ -213,7 +213,7 @@ test "a number that stayed with its provision hasn't changed hands, and nor has 
   expect flagged_references(quay_act([restatement(with_yachts()), citing])).is_empty() == applies
 }
 
-test "under a number that changed hands, just one that stayed with its provision hasn't" {
+test "under a number that changed hands, a subdivision's number is safe just if it stayed with it" {
   subdivisions = "section 2(2)\n Half is due for:\nsection 2(2)(a) was 2(2)(a)\n lifeboats;\nsection 2(2)(c)\n tugs."
   (number, applies) = each(("2(2)", false), ("2(2)(a)", true), ("2(2)(c)", false))
   timeline = quay_act([restatement(subdivisions), act(6, 2011, "repeal {number}", passed: 2009)])
@@ -259,7 +259,7 @@ test "for a retroactive amendment, a restatement that's still to come counts as 
   ])).is_empty() == applies
 }
 
-test "its warning doesn't say that a number changed if it stayed" {
+test "a retroactive amendment's warning doesn't say that a restatement changed a number that stayed" {
   (number, verb) = each(("2(2)(a)", "counts as changing"), ("2(2)(b)", "changed"))
   timeline = quay_act([restatement(with_yachts()), act(6, 2008, "repeal {number}", passed: 2012)])
   expect reasons(timeline)[0].starts_with("it names section {number}, and No. 5 {verb} what that")
@@ -267,7 +267,7 @@ test "its warning doesn't say that a number changed if it stayed" {
 
 fn licensed() -> Text { exempting(["lifeboats; or", "licensed ferries."]) }
 
-test "two whose words differ don't pair by a number that changed hands" {
+test "reworded subdivisions don't pair by a number that changed hands" {
   (passed, expected) = each((2010, "~2(2)(b)"), (2004, "-2(2)(b) +2(2)(b)"))
   timeline = quay_act([
     act(1, 2005, "repeal 2(2)(b)\ninsert 2(2)(b)\n tugs."),
@@ -276,7 +276,7 @@ test "two whose words differ don't pair by a number that changed hands" {
   expect set_aside(timeline) == [] and changes(timeline) == expected
 }
 
-test "nor after the amendment has renumbered their section" {
+test "reworded subdivisions don't pair by a number that changed hands, even in a renumbered section" {
   timeline = quay_act([
     act(1, 2005, "repeal 2(2)(b)\ninsert 2(2)(b)\n tugs."),
     act(5, 2010, "renumber 2 as 7\nrestate 7\n{licensed().replace("n 2", "n 7")}", passed: 2004),
@@ -284,7 +284,7 @@ test "nor after the amendment has renumbered their section" {
   expect changes(timeline).ends_with(" #7(2)(a)<2(2)(a) -7(2)(b)<2(2)(b) +7(2)(b)")
 }
 
-test "nor by a number that's in doubt, or that two provisions have" {
+test "reworded subdivisions don't pair by a number that's in doubt, or that two provisions have" {
   earlier = each(
     "renumber 2(2)(a) as 2(2)(b)\nrepeal 9",
     "insert 2: Tugs\nsection 2(2)\nsection 2(2)(b)\n tugs.",
@@ -293,7 +293,7 @@ test "nor by a number that's in doubt, or that two provisions have" {
   expect changes(timeline) == "-2(2)(b) +2(2)(b)"
 }
 
-test "one that's inserted for that reason is a late target for the words that it brings" {
+test "a subdivision that can't pair by its number is a late target for the words that it brings" {
   timeline = quay_act([
     act(1, 2005, "repeal 2(2)(b)\ninsert 2(2)(b)\n tugs."),
     act(2, 2006, `in 2(2)(b) replace "licensed" with "small"`),
@@ -314,7 +314,7 @@ test "a set-aside restatement raises no doubt where it just repeats a subdivisio
   expect applies or reasons(timeline)[1].contains("that number is in doubt: No. 5 ")
 }
 
-test "a repeat has the same words and its own number, and no was is involved" {
+test "a line repeats a subdivision just if it has its words and its number, and no was is involved" {
   free = as_enacted().replace("Nothing is due", "No charge")
   (failed, later, applies) = each(
     ("restate 2 \"Duse\"\n{as_enacted()}", "2(1)", true),
@@ -330,7 +330,7 @@ test "a repeat has the same words and its own number, and no was is involved" {
   expect set_aside(timeline).has(6) != applies
 }
 
-test "it's flagged as a replacement is, and on what a was may have meant" {
+test "a set-aside restatement is flagged as a replacement is, and on what a was may have meant" {
   family = "2 2(1) 2(2) 2(2)(a) 2(2)(b)"
   failed = act(5, 2010, "{each("restate", "replace")} 2\n{with_yachts()}\nrepeal 9")
   expect warned(quay_act([failed]), 5) == family

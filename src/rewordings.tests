@@ -276,7 +276,7 @@ fn each_act(delay: Delay) -> Act {
 }
 
 // Generated acts seldom cite a number while it's changing hands.
-test "nor in any two acts, whether the second was passed before the first, with it or after it" {
+test "no citation passes by a later-passed number in any two acts, whichever was passed first" {
   acts = [each_act(delay: 1), each_act(delay: each(1, 2, 3))]
   expect_no_hindsight([1, 2, 3, 4], acts)
   expect_same_as_model([1, 2, 3, 4], acts)

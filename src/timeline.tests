@@ -25,7 +25,7 @@ test "amendments apply as they take effect, and not as they were passed" {
   expect timeline.first_section_on(each("2005-01-01", "9999-12-31")) == "1 Pay three"
 }
 
-test "those that share a day go by the day passed, and then by number" {
+test "amendments that share a day go by the day passed, and then by number" {
   timeline = timeline_of([
     change(10, "2002-01-01", "2005-01-01", "three", "four"),
     change(9, "2002-01-01", "2005-01-01", "two", "three"),

@@ -200,7 +200,7 @@ test "a missing target is flagged under today's number, and on the provision tha
   expect desk.page().contains("Set aside: No. 6") and desk.page().contains("Ferries")
 }
 
-test "the flag says so if a quote fits both of a number's holders" {
+test "a warning says so if a quote fits both of a number's holders" {
   vague = amendment(11, "2012-01-01", "2014-01-01", `repeal 7 "A"`)
   twin =
     enacted(12, "2000-01-01", "replace 8\n A wreck shall be marked.\nsection 8(2)\n See [8(1)].")
@@ -209,7 +209,7 @@ test "the flag says so if a quote fits both of a number's holders" {
     .contains("it took effect, and the quote fits both provisions. None of it is in this text.")
 }
 
-test "one that names nothing known is flagged on every page" {
+test "a set-aside amendment that names nothing known is flagged on every page" {
   var desk = amended_by("repeal 99")
   desk.press(each("", down))
   expect desk.page().contains("there was no section 99 in force")
@@ -236,7 +236,7 @@ test "a set-aside amendment is flagged on a target that's inserted later" {
   expect not reading("2007-01-01", each("4", "5A(1)"), adding: adding).page().contains("No. 11")
 }
 
-test "so is one whose number was in use, if nothing answered to the quote" {
+test "a set-aside amendment is flagged on its number's later holder, if nothing answered to its quote" {
   adding = [
     enacted(11, "2014-01-01", `repeal 10 "Fuel barges"`),
     enacted(12, "2015-01-01", "renumber 10 as 11\ninsert 10 after 9: Fuel barges\n No smoking"),
@@ -259,7 +259,7 @@ test "a number's former holder is flagged, though another instruction is refused
   expect desk.page().starts_with("! Set aside: No. 11,") and desk.shows("!6 Pilots")
 }
 
-test "the flag stays on a late target when it's renumbered" {
+test "a set-aside amendment's flag stays on a late target when it's renumbered" {
   adding = [spill_reporting_act(), enacted(12, "2008-01-01", "renumber 5A as 5B")]
   expect reading("2009-01-01", "5B(2)", adding: adding).page().starts_with("! Set aside: No. 11,")
 }
@@ -298,7 +298,7 @@ test "a late target's subdivisions are flagged, though they're added or moved ou
   expect desk.shows("(d) Other") and not desk.shows("!  (d) Other")
 }
 
-test "one that's flagged on every page still is after its target arrives" {
+test "an amendment that's flagged on every page still is after its target arrives" {
   adding = [enacted(11, "2010-01-01", "repeal 12"), enacted(12, "2011-01-01", "renumber 1 as 12")]
   desk = reading("2011-01-01", each("12", "2"), adding: adding)
   expect desk.page().starts_with("! Set aside: No. 11,") and desk.shows("!12 Short title")
@@ -583,7 +583,7 @@ const all_keys = [
   "g4\r",
 ]
 
-test "no keys break it, on a screen of any size" (choices: List<u8>, columns: u8, rows: u8) {
+test "no keys break the screen, whatever its size" (choices: List<u8>, columns: u8, rows: u8) {
   var desk = Desk.new(harbor_act(), "2010-01-01", (Int(columns), Int(rows % 50)))
   for choice in choices.first_items(40) {
     desk.press(all_keys[Int(choice) % all_keys.size])
@@ -596,7 +596,7 @@ test "no keys break it, on a screen of any size" (choices: List<u8>, columns: u8
   }
 }
 
-test "nor on a generated statute" (sketches: Sketches, choices: List<u8>) {
+test "no keys break the screen on a generated statute" (sketches: Sketches, choices: List<u8>) {
   var desk = Desk.new(timeline_of(sketches.filled_in()), "2003-01-01", (80, 24))
   for choice in choices.first_items(20) {
     desk.press(all_keys[Int(choice) % all_keys.size])
@@ -865,7 +865,7 @@ test "a set-aside amendment that concerns only a repealed section is counted, an
   expect desk.shows("!6 [repealed] Ferries") and desk.page().starts_with("! Set aside: No. 11,")
 }
 
-test "such a section keeps its row from the amendment's effective date, but its subdivisions don't" {
+test "a repealed section keeps its row from a set-aside amendment's date, but its subdivisions don't" {
   var desk =
     hiding_at("5A(2)", adding: [enacted(11, "2012-01-01", "replace 6\n No ferry shall run.")])
   desk.press("d2011-12-31\r")
@@ -876,7 +876,7 @@ test "such a section keeps its row from the amendment's effective date, but its 
   expect desk.is_on("6 [repealed] Ferries") and desk.page().starts_with("! Set aside: No. 11,")
 }
 
-test "it has its row and a ! even if the amendment concerns just a subdivision" {
+test "a repealed section has its row and a ! if a set-aside amendment concerns just a subdivision" {
   var desk =
     hiding_at("5A(2)", adding: [enacted(11, "2007-01-01", `in 6(2) replace "air" with "sea"`)])
   expect desk.ferry_rows() == "6" and desk.shows("!6 [repealed] Ferries")
@@ -894,7 +894,7 @@ test "a warning that's on every page keeps no row, even for a late target that h
   expect desk.rows().size == 29
 }
 
-test "such a warning can still be read if the only row is for a provision that's still to come" {
+test "a warning that's on every page can be read if the only row is for a provision still to come" {
   timeline = Timeline.new(statute("section 1"), [
     enacted(1, "2001-01-01", "repeal 1"),
     enacted(2, "2002-01-01", "repeal 99"),
