@@ -1,6 +1,7 @@
 import ./flags { Flags }
-import ./helpers { amendment, outline, statute }
+import ./helpers { act, amendment, outline, set_aside, statute, warning }
 import ./references
+import ./statutes { after_a_failed_swap }
 import ./timeline { Timeline }
 
 const sections = "section 1: Dues\n Pay\nsection 2: Lights\n Shine\nsection 3: Berths\n Moor"
@@ -173,4 +174,13 @@ test "giving a number to a twin first doesn't let a quote that fits both of its 
     amendment(2, "2003-01-01", "2006-01-01", "insert 1\n New\nrepeal 1 \"{quote}\""),
   ])
   expect (ending(timeline) != "crossed") == applies
+}
+
+test "a retroactive amendment's warning says that the renumbering was itself set aside" {
+  timeline = after_a_failed_swap([act(2, 2003, "repeal 2", passed: 2008)])
+  expect set_aside(timeline) == [1, 2]
+  expect warning(timeline, 2)
+    == "Set aside: No. 2, Act 2, effective 2003-01-01, because it names section 2, and No. 1 would "
+      + "have changed what that number means between the day this one was passed and the day it "
+      + "took effect, but was set aside. None of it is in this text."
 }

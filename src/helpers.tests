@@ -67,10 +67,18 @@ pub fn set_aside(timeline: Timeline) -> List<Int> {
     .sorted()
 }
 
+fn step_of(timeline: Timeline, number: Int) -> Size {
+  (timeline.amendments.find_where(each => each.number == number) else panic("no No. {number}")) + 1
+}
+
 // Returns why the amendment with this number was set aside, or none if it was applied.
 pub fn reason(timeline: Timeline, number: Int) -> Text? {
-  at = timeline.amendments.find_where(each => each.number == number) else panic("no No. {number}")
-  warnings.reason(timeline, try timeline.set_asides[at]?.problem)
+  warnings.reason(timeline, try timeline.set_aside_at(step_of(timeline, number))?.problem)
+}
+
+// Returns the whole warning of a set-aside amendment.
+pub fn warning(timeline: Timeline, number: Int) -> Text {
+  warnings.set_aside(timeline, step_of(timeline, number))
 }
 
 // Returns the provisions that have a warning of an amendment, by the numbers that they first had.

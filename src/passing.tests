@@ -1,6 +1,7 @@
 // Checks that a quote which fits two holders of a number never settles it, by trying every way that
 // the amendments between the two dates could turn out.
-import ./helpers { amendment, enacted, statute }
+import ./helpers { act, amendment, enacted, set_aside, statute, warned }
+import ./statutes { quay_act, the_swap, typo }
 import ./timeline { Timeline }
 
 const sections = """
@@ -151,4 +152,33 @@ test "a quote still tells two holders apart after more rewordings than could be 
   others.push(enacted(3, "2006-01-01", last_change))
   probe = amendment(9, "2010-01-01", "2002-01-01", "retitle 2 \"{quote}\": Lamps")
   expect (Timeline.new(statute(sections), others + [probe]).set_asides[0] is none) == applies
+}
+
+test "a retroactive quote that fits both holders settles nothing, though No. 2 would block the swap" {
+  timeline = quay_act([
+    act(1, 2004, "renumber 3(a) as 3(b), 3(b) as 3(a)"),
+    act(2, 2005, "repeal 3(a)\nin 1 replace \"See\" with \"Read\"", passed: 2003),
+    act(3, 2006, "{the_swap}\nin 1 replace \"See\" with \"Note\""),
+    act(4, 2002, `in 2 "The owner" replace "owner" with "master"`, passed: 2010),
+  ])
+  expect set_aside(timeline) == [2, 4]
+  expect warned(timeline, 4, each("2002-01-01", "2020-01-01")) == "2 3 3(a) 3(b)"
+}
+
+test "a retroactive quote settles nothing if it fits the holder that a set-aside act would have made" {
+  change = each(the_swap, "repeal 2\ninsert 2 after 1: Tugs\n The owner tows.")
+  (quote, expected): (Str, List<Int>) = each(("The owner", [1, 2]), ("Lights", [1]))
+  timeline =
+    quay_act([act(1, 2005, "{change}\n{typo}"), act(2, 2002, "repeal 2 \"{quote}\"", passed: 2010)])
+  expect set_aside(timeline) == expected
+}
+
+test "a delayed quote settles nothing if it fits a holder who came and went between its dates" {
+  (quote, expected): (Str, List<Int>) = each(("The owner", [3]), ("Berths", []))
+  timeline = quay_act([
+    act(1, 2004, "renumber 1 as 2, 2 as 1"),
+    act(2, 2005, "renumber 1 as 3, 3 as 1"),
+    act(3, 2006, "repeal 1 \"{quote}\"", passed: 2003),
+  ])
+  expect set_aside(timeline) == expected
 }

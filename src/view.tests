@@ -5,7 +5,7 @@ import ./model { Sketches }
 import ./orders { Act, Name, Order, timeline_of }
 import ./provisions { Provision }
 import ./restating {
-  as_enacted, quay_act, restatement, saying, with_half_fares, with_licenses, with_yachts,
+  as_enacted, dues_act, restatement, saying, with_half_fares, with_licenses, with_yachts,
 }
 import ./timeline { Timeline }
 import ./wording
@@ -679,7 +679,7 @@ test "both days' words can be read back from the screen" (
 
 // Returns the page for a provision in 2010, compared with the day before No. 5 restated section 2.
 fn restated_page(subdivisions: Str, number: Str) -> Text {
-  var desk = Desk.new(quay_act([restatement(subdivisions)]), "2010-01-01")
+  var desk = Desk.new(dues_act([restatement(subdivisions)]), "2010-01-01")
   desk.press("c")
   desk.press("g{number}\r")
   desk.page()
@@ -698,7 +698,7 @@ test "a restatement's comparison marks just the words that changed" {
 
 test "o follows a reference to the subdivision that a restatement renumbered" {
   (subdivisions, number) = each((with_yachts(), "2(2)(c)"), (with_half_fares(), "2(3)"))
-  var desk = Desk.new(quay_act([restatement(subdivisions)]), "2020-01-01")
+  var desk = Desk.new(dues_act([restatement(subdivisions)]), "2020-01-01")
   expect desk.page().contains("See 2(1), 2(2)(a) and 2(2)(b)[!].")
   desk.press(shift_tab + "o")
   expect desk.shows("Section {number}") and desk.page().contains("History of {number} ")

@@ -1,83 +1,8 @@
-// Worked cases on one small statute: what's set aside, and where the clerk is told of it.
-import ./acts { Amendment }
+// Worked cases of numbers that a set-aside amendment leaves in doubt.
 import ./edition { Edition }
-import ./helpers { act, day, flagged_references, outline, set_aside, statute, warned }
-import ./timeline { Timeline }
+import ./helpers { act, day, flagged_references, outline, set_aside, warned, warning }
+import ./statutes { after_a_failed_swap, quay_act, the_swap, typo }
 import ./warnings
-
-const sections = """
-  section 1: Dues
-    See [2] and [3].
-  section 2: Lights
-    The owner shines.
-  section 3: Berths
-    The owner moors.
-  section 3(a)
-    ships.
-  section 3(b)
-    boats.
-  """
-
-fn quay_act(amendments: List<Amendment>, more_sections: Str = "") -> Timeline {
-  Timeline.new(statute("{sections}\n{more_sections}"), amendments)
-}
-
-const the_swap = "renumber 2 as 3, 3 as 2"
-const typo = `in 1 replace "Sea" with "Read"`
-
-const duty = "section 4: Master’s duty\n The master’s log and the master's chart."
-
-test "a word is in two places, though only one has a curly apostrophe" {
-  timeline = quay_act([act(1, 2005, `in 4 replace "master's" with "pilot's"`)], duty)
-  expect timeline.set_asides[0]?.problem is some(:words_ambiguous(_, "master's", 2))
-}
-
-test "straight apostrophes find curly ones, and the rest stays as it was typed" {
-  instruction = `in 4 "Master's duty" replace "master's log" with "pilot's log"`
-  timeline = quay_act([act(1, 2005, instruction)], duty)
-  expect set_aside(timeline) == []
-  expect outline(timeline.last_law()).ends_with("4 The pilot's log and the master's chart.")
-  expect timeline.last_law().provisions[5].heading == "Master’s duty"
-}
-
-test "a retroactive quote that fits both holders settles nothing, though No. 2 would block the swap" {
-  timeline = quay_act([
-    act(1, 2004, "renumber 3(a) as 3(b), 3(b) as 3(a)"),
-    act(2, 2005, "repeal 3(a)\nin 1 replace \"See\" with \"Read\"", passed: 2003),
-    act(3, 2006, "{the_swap}\nin 1 replace \"See\" with \"Note\""),
-    act(4, 2002, `in 2 "The owner" replace "owner" with "master"`, passed: 2010),
-  ])
-  expect set_aside(timeline) == [2, 4]
-  expect warned(timeline, 4, each("2002-01-01", "2020-01-01")) == "2 3 3(a) 3(b)"
-}
-
-test "a retroactive quote settles nothing if it fits the holder that a set-aside act would have made" {
-  change = each(the_swap, "repeal 2\ninsert 2 after 1: Tugs\n The owner tows.")
-  (quote, expected): (Str, List<Int>) = each(("The owner", [1, 2]), ("Lights", [1]))
-  timeline =
-    quay_act([act(1, 2005, "{change}\n{typo}"), act(2, 2002, "repeal 2 \"{quote}\"", passed: 2010)])
-  expect set_aside(timeline) == expected
-}
-
-test "a delayed quote settles nothing if it fits a holder who came and went between its dates" {
-  (quote, expected): (Str, List<Int>) = each(("The owner", [3]), ("Berths", []))
-  timeline = quay_act([
-    act(1, 2004, "renumber 1 as 2, 2 as 1"),
-    act(2, 2005, "renumber 1 as 3, 3 as 1"),
-    act(3, 2006, "repeal 1 \"{quote}\"", passed: 2003),
-  ])
-  expect set_aside(timeline) == expected
-}
-
-// No. 1 would have swapped 2 and 3 in 2005, but is set aside.
-fn after_a_failed_swap(others: List<Amendment>) -> Timeline {
-  quay_act([act(1, 2005, "{the_swap}\n{typo}")] + others)
-}
-
-fn warning(timeline: Timeline, number: Int) -> Text {
-  at = timeline.amendments.find_where(each => each.number == number) else panic("no No. {number}")
-  warnings.set_aside(timeline, at + 1)
-}
 
 test "a number that a set-aside amendment would have given to another provision is ambiguous" {
   timeline = after_a_failed_swap([act(2, 2008, "repeal 2", passed: each(2005, 2008, 2010))])
@@ -228,37 +153,4 @@ test "a citation of an unused number doesn't wait under a provision in doubt" {
     act(3, 2007, "insert 2(a) in 2 \"Lights\"\n lamps."),
   ])
   expect set_aside(timeline) == [1] and flagged_references(timeline) == ["4 cites 2(a), untied"]
-}
-
-test "a retroactive amendment's warning says that the renumbering was itself set aside" {
-  timeline = after_a_failed_swap([act(2, 2003, "repeal 2", passed: 2008)])
-  expect set_aside(timeline) == [1, 2]
-  expect warning(timeline, 2)
-    == "Set aside: No. 2, Act 2, effective 2003-01-01, because it names section 2, and No. 1 would "
-      + "have changed what that number means between the day this one was passed and the day it "
-      + "took effect, but was set aside. None of it is in this text."
-}
-
-test "an amendment that missed its words is flagged on a later holder that has them" {
-  (words, later) = each(("moors", "2 3 3(a) 3(b)"), ("boats", "2 3 3(a) 3(b)"), ("sails", "2"))
-  timeline =
-    quay_act([act(1, 2005, "in 2 replace \"{words}\" with \"anchors\""), act(2, 2008, the_swap)])
-  expect set_aside(timeline) == [1] and warned(timeline, 1, "2007-12-31") == "2"
-  expect warned(timeline, 1, each("2008-01-01", "2020-01-01")) == later
-}
-
-test "a later holder is flagged for missed words just if it has them when it gets the number" {
-  (words, first, second, is_flagged) = each(
-    ("moors", the_swap, `in 2 replace "moors" with "sails"`, true),
-    ("sails", the_swap, `in 2 replace "moors" with "sails"`, false),
-    ("moors", `in 3 replace "moors" with "sails"`, the_swap, false),
-    ("sails", `in 3 replace "moors" with "sails"`, the_swap, true),
-  )
-  timeline = quay_act([
-    act(1, 2005, "{each("", "repeal 9\n")}in 2 replace \"{words}\" with \"anchors\""),
-    act(2, 2008, first),
-    act(3, 2009, second),
-  ])
-  expect set_aside(timeline) == [1]
-  expect warned(timeline, 1) == if is_flagged { "2 3 3(a) 3(b)" } else { "2" }
 }

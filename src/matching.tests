@@ -1,0 +1,17 @@
+import ./helpers { act, outline, set_aside }
+import ./statutes { quay_act }
+
+const duty = "section 4: Master’s duty\n The master’s log and the master's chart."
+
+test "a word is in two places, though only one has a curly apostrophe" {
+  timeline = quay_act([act(1, 2005, `in 4 replace "master's" with "pilot's"`)], duty)
+  expect timeline.set_asides[0]?.problem is some(:words_ambiguous(_, "master's", 2))
+}
+
+test "straight apostrophes find curly ones, and the rest stays as it was typed" {
+  instruction = `in 4 "Master's duty" replace "master's log" with "pilot's log"`
+  timeline = quay_act([act(1, 2005, instruction)], duty)
+  expect set_aside(timeline) == []
+  expect outline(timeline.last_law()).ends_with("4 The pilot's log and the master's chart.")
+  expect timeline.last_law().provisions[5].heading == "Master’s duty"
+}
