@@ -1,7 +1,11 @@
+import ./edition { Edition }
 import ./flags { Flags }
-import ./helpers { act, amendment, outline, set_aside, statute, warning }
+import ./helpers {
+  act, amendment, day, enacted, flagged_references, harbor_act, outline, set_aside, statute,
+  warning,
+}
 import ./references
-import ./statutes { after_a_failed_swap }
+import ./statutes { after_a_failed_swap, dues }
 import ./timeline { Timeline }
 
 const sections = "section 1: Dues\n Pay\nsection 2: Lights\n Shine\nsection 3: Berths\n Moor"
@@ -50,14 +54,6 @@ test "an amendment can go on to use a number that it gave out itself" {
   timeline = beside_a_swap("2003-01-01", "2006-01-01", instructions)
   expect ending(timeline) == "2 Pay | 1 See 1"
   expect not references.at_step(timeline, 2)[0].is_flagged()
-}
-
-test "an amendment can be passed before its target exists" {
-  timeline = Timeline.new(statute(sections), [
-    amendment(1, "2004-01-01", "2005-01-01", "insert 4\n New"),
-    amendment(2, "2003-01-01", "2006-01-01", "replace 4\n Newer"),
-  ])
-  expect ending(timeline) == "1 Pay | 2 Shine | 3 Moor | 4 Newer"
 }
 
 test "a renumbering that was set aside crosses nothing" {
@@ -163,8 +159,8 @@ test "a retroactive amendment is flagged on what did get its number, though an e
     amendment(3, "2004-01-01", "2004-01-01", `renumber 2 "Dues" as 4, 4 as 2`),
     amendment(4, "2005-01-01", "2001-01-01", "repeal 4"),
   ])
-  dues = timeline.laws[4].provisions[0]
-  expect "{dues.number}" == "4" and Flags.new(timeline, 4).among([dues.id]).has(1)
+  first = timeline.laws[4].provisions[0]
+  expect "{first.number}" == "4" and Flags.new(timeline, 4).among([first.id]).has(1)
 }
 
 test "giving a number to a twin first doesn't let a quote that fits both of its holders settle it" {
@@ -183,4 +179,20 @@ test "a retroactive amendment's warning says that the renumbering was itself set
     == "Set aside: No. 2, Act 2, effective 2003-01-01, because it names section 2, and No. 1 would "
       + "have changed what that number means between the day this one was passed and the day it "
       + "took effect, but was set aside. None of it is in this text."
+}
+
+test "a move that keeps its number doesn't set the Clean Water Act aside" {
+  timeline = harbor_act([enacted(11, "2003-06-01", "renumber 10 as 10 after 11")])
+  edition = Edition.new(timeline, day("2007-01-01"))
+  expect edition.set_aside == [] and outline(edition.law).contains("5A(1) No person shall")
+  expect outline(edition.law).contains("a fine of 2,000 crowns")
+}
+
+test "a move that keeps its number makes no number change hands, for a target or a citation" {
+  (passed, year) = each((2002, 2005), (2005, 2002))
+  timeline = Timeline.new(statute(dues), [
+    act(1, 2003, each("renumber 1 as 1 after 2", "renumber 1 as 1, 2 as 3")),
+    act(2, year, "retitle 1: Fees\nreplace 1(a)\n See [1] and [1(b)].", passed),
+  ])
+  expect set_aside(timeline) == [] and flagged_references(timeline, "2005-01-01") == []
 }

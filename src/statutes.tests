@@ -27,3 +27,13 @@ pub const typo = `in 1 replace "Sea" with "Read"`
 pub fn after_a_failed_swap(others: List<Amendment>) -> Timeline {
   quay_act([act(1, 2005, "{the_swap}\n{typo}")] + others)
 }
+
+pub const dues = """
+  section 1: Dues
+  section 1(a)
+    Tugs pay ten crowns.
+  section 1(b)
+    Barges pay five crowns.
+  section 2: Speed
+    Slow.
+  """
