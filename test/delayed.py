@@ -1,7 +1,6 @@
 #!/usr/bin/env python3
 """Opens a statute of 10,000 provisions, with three delayed amendments that each reach every section."""
-import time
-from terminal import Program
+from terminal import time_steps
 
 SECTIONS = range(1, 1001)
 FILLER = "The master of a vessel shall give notice to the harbormaster before it is moved. " * 3
@@ -27,14 +26,8 @@ with open("delayed.txt", "w") as file:
     amendment(3, 1960, 1981, [f'in {s}A "Heading {s}" replace "1 crowns" with "nothing"' for s in SECTIONS])
     amendment(4, 1960, 1982, [f'in {s}A "Heading {s}" replace "3 crowns" with "as in [{s}A(4)]"' for s in SECTIONS])
 
-started = time.monotonic()
-with Program("delayed.txt", "--on", "2020-01-01") as program:
-    for name, keys, until in [
-        ("opening", "", "2 amendments set aside"),
-        ("the words that moved", "g7A\r", "because the words"),
-        ("the references", "r", "Section 1A(3):"),
-    ]:
-        program.press(keys, until)
-        print(f"{name}: {time.monotonic() - started:.2f} s")
-        started = time.monotonic()
-    program.quit()
+time_steps("delayed.txt", [
+    ("opening", "", "2 amendments set aside"),
+    ("the words that moved", "g7A\r", "because the words"),
+    ("the references", "r", "Section 1A(3):"),
+])

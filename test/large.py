@@ -1,7 +1,7 @@
 #!/usr/bin/env python3
 """Opens a statute of 10,000 provisions with 2,000 amendments, and tries each screen."""
-import datetime, sys, time
-from terminal import Program
+import datetime, sys
+from terminal import time_steps
 
 SECTIONS = int(sys.argv[1]) if len(sys.argv) > 1 else 1000
 AMENDMENTS = 2 * SECTIONS
@@ -32,20 +32,14 @@ with open("large.txt", "w") as file:
             print(f'in {section}(8) replace "shillings" with "crowns"', file=file)
             print(f"repeal {section}(99)\nrepeal {section + 1}(x{number + 1})", file=file)
 
-started = time.monotonic()
-with Program("large.txt", "--on", "2020-01-01") as program:
-    for name, keys, until in [
-        ("opening", "", f"{AMENDMENTS // 10} amendments set aside"),
-        ("a step back", "\x1b[D\x1b[D", f"version {AMENDMENTS} of"),
-        ("the next change", "n", "{+twelve+}"),
-        ("the references", "r", "is now a different provision"),
-        ("the amendments", "a", f"Act {AMENDMENTS - 1},"),
-        ("a late target", "g7(x6)\r", "Set aside: No. 5,"),
-        ("a target in doubt", "g6(6)\r", "is in doubt"),
-        ("hiding", "h", "repealed hidden"),
-        ("a far section", f"g{SECTIONS}(5)\r", f"Section {SECTIONS}(5)"),
-    ]:
-        program.press(keys, until)
-        print(f"{name}: {time.monotonic() - started:.2f} s")
-        started = time.monotonic()
-    program.quit()
+time_steps("large.txt", [
+    ("opening", "", f"{AMENDMENTS // 10} amendments set aside"),
+    ("a step back", "\x1b[D\x1b[D", f"version {AMENDMENTS} of"),
+    ("the next change", "n", "{+twelve+}"),
+    ("the references", "r", "is now a different provision"),
+    ("the amendments", "a", f"Act {AMENDMENTS - 1},"),
+    ("a late target", "g7(x6)\r", "Set aside: No. 5,"),
+    ("a target in doubt", "g6(6)\r", "is in doubt"),
+    ("hiding", "h", "repealed hidden"),
+    ("a far section", f"g{SECTIONS}(5)\r", f"Section {SECTIONS}(5)"),
+])

@@ -1,7 +1,6 @@
 #!/usr/bin/env python3
 """Hides the repealed half of a section of 10,000 provisions."""
-import time
-from terminal import Program
+from terminal import time_steps
 
 PARTS = 5000
 
@@ -13,15 +12,9 @@ with open("repealed.txt", "w") as file:
     for part in range(1, PARTS + 1):
         print(f"section 1({part})\n  Pay {part} crowns.", file=file)
 
-started = time.monotonic()
-with Program("repealed.txt", "--on", "2020-01-01") as program:
-    for name, keys, until in [
-        ("opening", "", "[Repealed]"),
-        ("hiding", "h", "Pay 1 crowns."),
-        ("the first in force", "\x1b[B", "inserted 1(1)"),
-        ("a comparison", "g1\rc", "[-Pay 1 shillings.-]"),
-    ]:
-        program.press(keys, until)
-        print(f"{name}: {time.monotonic() - started:.2f} s")
-        started = time.monotonic()
-    program.quit()
+time_steps("repealed.txt", [
+    ("opening", "", "[Repealed]"),
+    ("hiding", "h", "Pay 1 crowns."),
+    ("the first in force", "\x1b[B", "inserted 1(1)"),
+    ("a comparison", "g1\rc", "[-Pay 1 shillings.-]"),
+])

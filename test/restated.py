@@ -1,7 +1,7 @@
 #!/usr/bin/env python3
 """Opens a statute of 10,000 provisions, each section of which is restated twice."""
-import datetime, sys, time
-from terminal import Program
+import datetime, sys
+from terminal import time_steps
 
 SECTIONS = int(sys.argv[1]) if len(sys.argv) > 1 else 1000
 PARTS = 10_000 // SECTIONS - 1
@@ -33,14 +33,8 @@ with open("restated.txt", "w") as file:
         if number % 20 == 10:
             print(f"section {section}(x) was {section}(none)\n  {FILLER}", file=file)
 
-started = time.monotonic()
-with Program("restated.txt", "--on", "2020-01-01") as program:
-    for name, keys, until in [
-        ("opening", "", "restated by No. 1; restated by No. 2"),
-        ("the next change", "n", "{+twenty+}"),
-        ("the amendments", "a", f"Act {2 * SECTIONS},"),
-    ]:
-        program.press(keys, until)
-        print(f"{name}: {time.monotonic() - started:.2f} s")
-        started = time.monotonic()
-    program.quit()
+time_steps("restated.txt", [
+    ("opening", "", "restated by No. 1; restated by No. 2"),
+    ("the next change", "n", "{+twenty+}"),
+    ("the amendments", "a", f"Act {2 * SECTIONS},"),
+])

@@ -46,3 +46,15 @@ class Program:
         while self.read(deadline):
             pass
         assert self.child.wait(60) == 0
+
+
+def time_steps(path, steps):
+    """Opens a file in 2020, and prints how long each step takes. A step has a name, the keys to type,
+    and a text to wait for. The first one's time includes starting the program."""
+    started = time.monotonic()
+    with Program(path, "--on", "2020-01-01") as program:
+        for name, keys, until in steps:
+            program.press(keys, until)
+            print(f"{name}: {time.monotonic() - started:.2f} s")
+            started = time.monotonic()
+        program.quit()
