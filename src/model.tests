@@ -766,79 +766,133 @@ fn Model.has_moved_its_word(self, name: Name, seen: Model) -> Bool {
   not earlier.is_empty() and @with_old_word(identity).any(each => not earlier.has(each))
 }
 
-fn Model.after(self, act: Act, all: [Act]) -> Model {
-  var draft = copy self, views = @as_seen_by(act, all) + @since_passing(act)
+// The other versions of the statute that an act's targets are tried on. Each is kept as the act's
+// orders so far would leave it.
+type Views {
+  // The first is the one that its drafter saw.
+  versions: List<Model>,
+  // Every form that a provision could take in the acts that a retroactive one undoes.
+  possible: List<Item>,
+  // The statute at its turn. What the act itself restates is known by its line, whatever that pairs
+  // with in each version.
+  by_lines: Model,
+}
+
+fn Views.new(model: Model, act: Act, all: [Act]) -> Views {
+  versions = model.as_seen_by(act, all) + model.since_passing(act)
   to_come = known_acts_to_come(act, all)
-  var possible = if to_come.any(other => other.changes_a_section_of(act)) {
-    views[0].possibilities(to_come)
+  possible = if to_come.any(other => other.changes_a_section_of(act)) {
+    versions[0].possibilities(to_come)
   } else {
     []
   }
 
-  var arrived = List<Item>()
-  var done = List<Order>()
+  Views { versions, possible, by_lines: model }
+}
 
-  // What the act itself restates is known by its line, whatever that pairs with in each view.
-  var by_lines = copy self
-  for place, order in act.orders {
-    for target in order.targets() {
-      fitted = views.flat_map(view => view.named(target))
-        + possible.filter(item => item.is_named(target)).map(item => item.identity)
-      is_settled =
-        target.quote is not none and fitted.all(meant => by_lines.named(target) == [meant])
-      if not is_settled and @is_crossed(target.path, act.orders[..place], act, all) {
-        fail Refused {}
-      }
-
-      // A quote mustn't have fitted a twin, even if the act has spelled the number out.
-      has_twin = draft.holders(target.path).size > 1 or @holders(target.path).size > 1
-      if target.quote is not none and has_twin and not is_settled { fail Refused {} }
-
-      if draft.is_in_doubt(target, act) { fail Refused {} }
-
-      // A number alone never reaches a provision that was renumbered to it unseen.
-      if target.quote is none and by_lines.was_renumbered_to(target.path, act) { fail Refused {} }
-    }
-
-    if act.passed < act.effective
-        and order is :reword(name)
-        and by_lines.has_moved_its_word(name, views[0]) {
-      fail Refused {}
-    }
-
-    for edit view in views {
-      view.obey(order.to_come()) catch _ {}
-    }
-
-    by_lines.obey(order.to_come())
-    possible = fates_of(possible, order)
-    before = copy draft.items
-    done.push(@with_ambiguous(draft, place, act, all))
-    draft.obey(done[place])
-    draft.note_numbers(before, act)
-    draft.note_arrivals(before)
-    newly = draft.items.filter(item => not before.any(was => was.stands_as(item)))
-    draft.note_words(newly)
-    arrived.append(newly)
+fn Views.obey(edit self, order: Order) {
+  for edit version in @versions {
+    version.obey(order.to_come()) catch _ {}
   }
 
-  draft.note_words(arrived)
+  @by_lines.obey(order.to_come())
+  @possible = fates_of(@possible, order)
+}
 
-  doubted =
-    Set.of(draft.items.map(item => item.cites)).filter(path => draft.leaves_in_doubt(path, act))
-  crossed = Set.of(draft.items.map(item => item.cites)).filter(
-    path => @is_crossed(path, act.orders, act, all) or by_lines.was_renumbered_to(path, act)
+// True if the target has a quote, and it fits no other provision in any of them.
+fn Views.settle(self, target: Name) -> Bool {
+  fitted = @versions.flat_map(version => version.named(target))
+    + @possible.filter(item => item.is_named(target)).map(item => item.identity)
+  target.quote is not none and fitted.all(meant => @by_lines.named(target) == [meant])
+}
+
+// An act that's partway through its turn. The orders in `done` have made `draft` out of `model`.
+type Attempt {
+  model: read Model,
+  act: read Act,
+  all: [Act],
+  views: Views,
+  draft: Model,
+  done: List<Order> = [],
+  // The provisions that those orders have given numbers, with those numbers.
+  arrived: List<Item> = [],
+}
+
+fn Attempt.has_changed_hands(self, target: Name) -> Bool {
+  not @views.settle(target)
+    and @model.is_crossed(target.path, @act.orders[..@done.size], @act, @all)
+}
+
+// This holds even if the act has spelled the number out.
+fn Attempt.has_fitted_a_twin(self, target: Name) -> Bool {
+  has_twin = @draft.holders(target.path).size > 1 or @model.holders(target.path).size > 1
+  target.quote is not none and has_twin and not @views.settle(target)
+}
+
+fn Attempt.is_in_doubt(self, target: Name) -> Bool { @draft.is_in_doubt(target, @act) }
+
+// A number alone never reaches a provision that was renumbered to it unseen.
+fn Attempt.reaches_a_newcomer(self, target: Name) -> Bool {
+  target.quote is none and @views.by_lines.was_renumbered_to(target.path, @act)
+}
+
+fn Attempt.has_lost_its_word(self, order: Order) -> Bool {
+  @act.passed < @act.effective
+    and order is :reword(name)
+    and @views.by_lines.has_moved_its_word(name, @views.versions[0])
+}
+
+// These are the reasons besides those that `Model.obey` finds, such as a missing target.
+fn Attempt.refuses(self, order: Order) -> Bool {
+  @has_lost_its_word(order) or order.targets().any(target => {
+    @has_changed_hands(target)
+      or @has_fitted_a_twin(target)
+      or @is_in_doubt(target)
+      or @reaches_a_newcomer(target)
+  })
+}
+
+fn Attempt.obey(edit self, order: Order) {
+  @views.obey(order)
+  (place, before) = (@done.size, copy @draft.items)
+  @done.push(@model.with_ambiguous(@draft, place, @act, @all))
+  @draft.obey(@done[place])
+  @draft.note_numbers(before, @act)
+  @draft.note_arrivals(before)
+  newly = @draft.items.filter(item => not before.any(was => was.stands_as(item)))
+  @draft.note_words(newly)
+  @arrived.append(newly)
+}
+
+fn Attempt.tie_citations(edit self) {
+  (act, all) = (@act, @all)
+  cited = Set.of(@draft.items.map(item => item.cites))
+  doubted = cited.filter(path => @draft.leaves_in_doubt(path, act))
+  crossed = cited.filter(
+    path => @model.is_crossed(path, act.orders, act, all)
+      or @views.by_lines.was_renumbered_to(path, act)
   )
-  draft.tie_citations(act, crossed, path => {
+  @draft.tie_citations(act, crossed, path => {
     if doubted.has(path) { return Tie.lost }
     if not crossed.has(path) { return none }
     seen = known_acts_to_come(act, all)
       .filter(other => other.orders.any(order => order.gives_out(path) or order.takes_away(path)))
     if seen.last() is some(last) { Tie.waiting(last.number) } else { Tie.lost }
   })
+}
 
+fn Model.after(self, act: Act, all: [Act]) -> Model {
+  var attempt = Attempt { model: self, act, all, views: Views.new(self, act, all), draft: self }
+  for order in act.orders {
+    if attempt.refuses(order) { fail Refused {} }
+    attempt.obey(order)
+  }
+
+  attempt.draft.note_words(attempt.arrived)
+  attempt.tie_citations()
+  var draft = take attempt.draft
   draft.spread_late_flags()
-  draft.applied.push(Act { ..act, orders: done })
+  draft.applied.push(Act { ..act, orders: attempt.done })
   draft.outcomes[act.number] = (replace(edit draft.lost, Set()), replace(edit draft.held, Set()))
   draft
 }
