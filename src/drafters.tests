@@ -4,11 +4,11 @@ import ./acts { Instruction, Target }
 import ./ambiguities { Ambiguities }
 import ./flags { Flags }
 import ./law { Law }
-import ./model { Restatings, Sketches }
 import ./numbers { Number }
 import ./orders { Act, Body, Name, Order, timeline_of }
 import ./provisions { Id, Provision }
 import ./references
+import ./sketches { Restatings, Sketches }
 import ./timeline { Timeline }
 
 // A provision's id depends on what was inserted before it, but where it came from doesn't.
@@ -109,6 +109,23 @@ test "a drafter's meaning is kept, or flagged, when the amendments keep restatin
   for at in 0..timeline.amendments.size {
     expect_meaning_kept(timeline, at)
     expect_flagged_where_meant(timeline, at)
+  }
+}
+
+test "no amendment lands on another provision than its number named when it was passed" (
+  sketches: Sketches,
+) {
+  timeline = timeline_of(sketches.filled_in())
+  for index, amendment in timeline.amendments {
+    if timeline.set_asides[index] is not none { continue }
+    at_passing = timeline.laws[min(timeline.step_on(amendment.passed), index)]
+    for target in amendment.instructions[0].targets() {
+      then = at_passing.provisions.filter(each => each.answers_to(target)).map(each => each.id)
+      now = timeline.laws[index].provisions
+        .filter(each => each.answers_to(target))
+        .map(each => each.id)
+      expect then.is_empty() or then == now
+    }
   }
 }
 

@@ -1,7 +1,7 @@
 import ./law { Law }
-import ./model { Sketches }
 import ./orders { timeline_of }
 import ./provisions { Id }
+import ./sketches { Sketches }
 import ./wording
 
 // Returns the provision and its subdivisions, which are none before it's inserted.

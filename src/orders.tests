@@ -68,6 +68,53 @@ pub fn Order.targets(self) -> List<Name> {
   }
 }
 
+// A restatement whose turn is still to come pairs nothing.
+pub fn Order.to_come(self) -> Order {
+  :restate(name, restatement) = self else return self
+  :restate(name, Restatement { ..restatement, is_to_come: true })
+}
+
+// Returns the old and new numbers of the provisions that it names, where the two differ.
+fn Order.new_paths(self) -> List<(Address, Address)> {
+  paths: List<(Address, Address)> = match self {
+    :move(name, to, _) => [(name.path, to)]
+    :renumber(pairs) => pairs.map(((name, label)) => (name.path, parent(name.path) + [label]))
+    else => []
+  }
+
+  paths.filter(((from, to)) => from != to)
+}
+
+pub fn Order.takes_away(self, path: [Int]) -> Bool {
+  match self {
+    :replace(name, _) | :restate(name, _) => is_under(path, name.path) and path != name.path
+    :repeal(name) => is_under(path, name.path)
+    :renumber(_) | :move(_, _, _) => @new_paths().any(((from, _)) => is_under(path, from))
+    :insert(_, _, _) | :reword(_) | :retitle(_, _) => false
+  }
+}
+
+pub fn Order.gives_out(self, path: [Int]) -> Bool {
+  match self {
+    :insert(at, _, _) => is_under(path, at)
+    :replace(name, body) => body.has_part and is_under(path, name.path + [1])
+    :restate(_, restatement) => restatement.lines[1..].any(line => is_under(path, line.path))
+    :renumber(_) | :move(_, _, _) => @new_paths().any(((_, to)) => is_under(path, to))
+    :repeal(_) | :reword(_) | :retitle(_, _) => false
+  }
+}
+
+pub fn Order.spells_out(self, path: [Int]) -> Bool {
+  match self {
+    :insert(at, _, body) => path == at or body.has_part and path == at + [1]
+    :replace(name, body) => body.has_part and path == name.path + [1]
+    :restate(_, restatement) => restatement.lines[1..].any(line => line.path == path)
+    :move(_, _, _) => @new_paths().any(((_, to)) => path == to)
+    :renumber(_) => not @takes_away(parent(path)) and @new_paths().any(((_, to)) => path == to)
+    :repeal(_) | :reword(_) | :retitle(_, _) => false
+  }
+}
+
 fn Name.text(self) -> Text {
   if @quote is some(quote) { "{written(@path)} \"{quote}\"" } else { written(@path) }
 }

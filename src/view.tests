@@ -1,12 +1,12 @@
 // A Session runs the view with no terminal.
 import ./acts { Amendment, Statute }
 import ./helpers { amendment, day, enacted, harbor_act, statute }
-import ./model { Sketches }
 import ./orders { Act, Name, Order, timeline_of }
 import ./provisions { Provision }
 import ./restating {
   as_enacted, dues_act, restatement, saying, with_half_fares, with_licenses, with_yachts,
 }
+import ./sketches { Sketches }
 import ./timeline { Timeline }
 import ./wording
 

@@ -1,5 +1,5 @@
-import ./model { Sketches }
 import ./orders { timeline_of }
+import ./sketches { Sketches }
 
 test "a warning never says that a set-aside amendment acted, or that an applied one didn't" (
   sketches: Sketches,
