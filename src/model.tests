@@ -2,6 +2,7 @@
 import ./edition { Edition }
 import ./helpers { day }
 import ./model/state { Model }
+import ./model/turns { enact }
 import ./orders { Act, Body, Name, Order, timeline_of, written }
 import ./provisions { Id }
 import ./sketches { Restatings, Sketches }
@@ -36,7 +37,7 @@ fn expect_same_as_model(acts: [Act]) {
   for year in 2001..=2004 {
     expect_agreement(model, Edition.new(timeline, day("{year - 1}-12-31")))
     for act in acts {
-      if act.effective == year and not model.enact(act, acts) { set_aside.push(act.number) }
+      if act.effective == year and not enact(edit model, act, acts) { set_aside.push(act.number) }
     }
 
     edition = Edition.new(timeline, day("{year}-01-01"))
@@ -93,7 +94,7 @@ fn expect_same_late_flags(acts: [Act]) {
   var model = Model.new()
   for year in 2001..=2004 {
     for act in acts {
-      if act.effective == year { _ = model.enact(act, acts) }
+      if act.effective == year { _ = enact(edit model, act, acts) }
     }
 
     edition = Edition.new(timeline, day("{year}-01-01"))

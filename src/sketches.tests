@@ -1,5 +1,6 @@
 // Generates amendments to the statute in orders.tests.
 import ./model/state { Model, items_of }
+import ./model/turns { enact }
 import ./orders { Act, Address, Body, Line, Name, Order, Place, Restatement, parent }
 
 // A random number seldom names anything in a deep statute. So what's generated is a sketch, whose
@@ -190,7 +191,7 @@ pub fn Sketches.filled_in(self) -> List<Act> {
       act.orders.push(order)
     }
 
-    _ = model.enact(act, [])
+    _ = enact(edit model, act, [])
   }
 
   acts
