@@ -132,11 +132,6 @@ pub fn Edition.set_aside_among(self, positions: [Size]) -> List<Step> {
   @flags.among(positions.map(at => @law.provisions[at].id))
 }
 
-// True if the tree should mark the provision.
-pub fn Edition.is_flagged(self, id: Id) -> Bool {
-  @flags.single_out(id) or @is_twin(id) or @references_from(id).any(each => each.is_flagged())
-}
-
 // True if another provision in force has the same number.
 pub fn Edition.is_twin(self, id: Id) -> Bool { @twins.has(id) }
 

@@ -185,14 +185,14 @@ pub fn Flags.among(self, ids: [Id]) -> List<Step> {
   turns
 }
 
-// True if an amendment concerns this provision in particular.
-pub fn Flags.single_out(self, id: Id) -> Bool { @placed.has(id) }
+// True if a set-aside amendment concerns this provision, even one whose warning is on every page.
+pub fn Flags.has_concern(self, id: Id) -> Bool { @placed.has(id) }
 
 // True if the warning of this amendment is on every page.
 pub spec fn Flags.is_everywhere(self, turn: Step) -> Bool { @unplaced.has(turn) }
 
 // True if the provision has a warning that isn't on every page.
-pub fn Flags.depend_on(self, id: Id) -> Bool {
+pub fn Flags.has_concern_not_on_every_page(self, id: Id) -> Bool {
   claim result == any turn: Step { @warns(id, turn) and not @is_everywhere(turn) }
 
   @placed.get(id) is some(turns) and turns.any(turn => not @unplaced.has(turn))

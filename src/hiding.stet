@@ -18,7 +18,7 @@ pub fn keeps_a_warning(app: App, at: Size) -> Bool {
   app.hides_repealed
     and not law.provisions[at].is_in_force
     and law.provisions[at].number.depth() == 0
-    and law.provisions[at..law.end_of(at)].any(each => flags.depend_on(each.id))
+    and law.provisions[at..law.end_of(at)].any(each => flags.has_concern_not_on_every_page(each.id))
 }
 
 // Says of each of the day's provisions, in order, whether it's shown. Those above a shown one are
@@ -40,7 +40,9 @@ pub fn shown(app: App) -> List<Bool> {
   // Rule 4 in NOTES.md: a section is shown if it or a subdivision has a warning of its own.
   claim every at, section in app.edition.law.provisions {
     every each in app.edition.law.provisions[at..app.edition.law.end_of(at)] {
-      if section.number.depth() == 0 and app.edition.flags.depend_on(each.id) { result[at] }
+      if section.number.depth() == 0 and app.edition.flags.has_concern_not_on_every_page(each.id) {
+        result[at]
+      }
     }
   }
 

@@ -1,4 +1,5 @@
 // Compares the program with the plain model in model/, on generated amendments.
+import ./app { App }
 import ./edition { Edition }
 import ./helpers { day }
 import ./model/state { Model }
@@ -6,6 +7,7 @@ import ./model/turns { enact }
 import ./orders { Act, Body, Name, Order, timeline_of, written }
 import ./provisions { Id }
 import ./sketches { Restatings, Sketches }
+import ./tree { Tree }
 import ./wording
 
 fn expect_agreement(model: Model, edition: Edition) {
@@ -97,7 +99,8 @@ fn expect_same_late_flags(acts: [Act]) {
       if act.effective == year { _ = enact(edit model, act, acts) }
     }
 
-    edition = Edition.new(timeline, day("{year}-01-01"))
+    app = App.new(timeline, day("{year}-01-01"), day("{year}-01-01"))
+    (edition, tree) = (app.edition, Tree.new(app))
     for order, provision in edition.law.provisions.filter(each => each.is_in_force) {
       at = edition.position(provision.id) else panic("it's in force")
       for step in edition.set_aside {
@@ -105,7 +108,7 @@ fn expect_same_late_flags(acts: [Act]) {
         is_concerned = at_turn.has(provision.id)
           or model.items[order].late_flags.has(timeline.maker_of(step).number)
         expect edition.set_aside_among([at]).has(step) == (is_concerned or at_turn.is_empty())
-        expect not is_concerned or edition.is_flagged(provision.id)
+        expect not is_concerned or tree.is_flagged(app, at)
       }
     }
   }

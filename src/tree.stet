@@ -66,10 +66,17 @@ pub fn Tree.id(self, app: App, row: Size) -> Id {
 // No row has room for more than this many tokens of wording.
 const preview_tokens = 40
 
+// True if the row has a `!`.
+pub fn Tree.is_flagged(self, app: App, row: Size) -> Bool {
+  (edition, id) = (app.edition, @id(app, row))
+  edition.flags.has_concern(id)
+    or edition.is_twin(id)
+    or edition.references_from(id).any(each => each.is_flagged())
+    or @positions[row] is some(at) and hiding.keeps_a_warning(app, at)
+}
+
 pub fn Tree.runs(self, app: App, row: Size) -> List<Run> {
-  is_flagged = app.edition.is_flagged(@id(app, row))
-    or @positions[row] is some(position) and hiding.keeps_a_warning(app, position)
-  flag = if is_flagged { "!" } else { " " }
+  flag = if @is_flagged(app, row) { "!" } else { " " }
   var runs: List<Run> = [Run { text: flag, style: warning }]
   if app.baseline is some(baseline) {
     difference = if @positions[row] is some(at) {
