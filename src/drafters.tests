@@ -250,7 +250,7 @@ fn expect_no_newcomer(timeline: Timeline, at: Size) {
   for reference in references.at_step(timeline, at + 1) {
     :sound(id) = reference.verdict() else continue
     citation = reference.citation
-    if citation.written != at + 1 or citation.is_correction { continue }
+    if citation.written != at + 1 or citation.kind is :correction { continue }
     if gives_out(instructions, citation.number) { continue }
     reached.push((citation.number, timeline.latest(id)))
   }

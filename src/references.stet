@@ -42,9 +42,9 @@ pub fn Reference.is_flagged(self) -> Bool { @verdict() is not :sound(_) }
 
 // Rule 5 in NOTES.md: `meant` is the provision that the citation was written for.
 pub spec fn is_tied(citation: Citation, meant: Id?, timeline: Timeline, step: Step) -> Bool {
-  Citation { number, written, is_correction, is_untied } = citation
+  Citation { number, written, kind } = citation
   if not written <= step <= timeline.amendments.size { return false }
-  if is_untied { return meant is none }
+  if kind is :untied { return meant is none }
   then = timeline.laws[written].holders(number)
   if then.is_empty() {
     return if meant is some(id) {
@@ -55,7 +55,7 @@ pub spec fn is_tied(citation: Citation, meant: Id?, timeline: Timeline, step: St
   }
 
   is_in_doubt = written > 0
-    and not is_correction
+    and kind is not :correction
     and (timeline.timings[written - 1].crossed_citations.has(number)
       or timeline.doubted_citations[written - 1].has(number))
   meant == if is_in_doubt { none } else { sole(then) }
@@ -202,9 +202,9 @@ fn Register.written_for(self, citation: Citation) -> Id? {
 
   proof same_holders(@timeline, citation.written, @step, citation.number)
   proof holders_had_arrived(@law, @step, citation.number, citation.written)
-  Citation { number, written, is_correction, is_untied } = citation
-  if is_untied { return none }
-  if written > 0 and not is_correction {
+  Citation { number, written, kind } = citation
+  if kind is :untied { return none }
+  if written > 0 and kind is not :correction {
     if @timeline.doubted_citations[written - 1].has(number) { return none }
     timing = @timeline.timings[written - 1]
     if timing.crossed_citations.has(number)
@@ -263,7 +263,7 @@ fn Register.corrected(self, citation: Citation, step: Step) -> Number? {
 fn Register.as_drafted(self, citation: Citation, step: Step) -> Citation {
   if not @was_passed_after(citation.written, step) { return citation }
   if not @timeline.timings[step - 1].crossed_citations.has(citation.number) { return citation }
-  Citation { number: citation.number, written: step, is_untied: true }
+  Citation { number: citation.number, written: step, kind: :untied }
 }
 
 // Returns one for each citation in the provision's wording.

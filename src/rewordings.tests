@@ -252,7 +252,7 @@ fn expect_no_hindsight(labels: [Label], acts: [Act]) {
       })
 
       expect not arrivals.is_empty()
-      expect not reference.citation.is_correction or arrivals.any(mark => mark.step > 0)
+      expect reference.citation.kind is not :correction or arrivals.any(mark => mark.step > 0)
     }
   }
 }

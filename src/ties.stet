@@ -3,15 +3,12 @@
 import ./numbers { Number }
 import ./wording { Step }
 
-// A citation is tied to the provision that had its number at step `written`. A correction is known
-// to mean that one, even if the number was changing hands. There's no telling for one that's
-// untied.
-pub data Citation {
-  number: Number,
-  written: Step,
-  is_correction: Bool = false,
-  is_untied: Bool = false,
-}
+// A citation is tied to the provision that had its number at step `written`.
+pub data Citation { number: Number, written: Step, kind: Kind = :ordinary }
+
+// A correction is known to mean that provision, even if the number was changing hands. There's no
+// telling for one that's untied.
+pub type Kind = ordinary | correction | untied
 
 // A citation in the old words. If the provision that it was written for is left as the only one
 // with some other number, that's `corrected`.
@@ -46,9 +43,12 @@ pub fn after_splice(quoted: [Quoted], numbers: [Number], step: Step) -> List<Cit
 
   corrections = rewording.corrections()
   List.filled_by(numbers.size, at => {
-    is_correction = corrections.has(at)
-    if not is_correction and rewording.origin(at) is some(from) { return quoted[from].citation }
-    Citation { number: numbers[at], written: step, is_correction }
+    if corrections.has(at) {
+      return Citation { number: numbers[at], written: step, kind: :correction }
+    }
+
+    if rewording.origin(at) is some(from) { return quoted[from].citation }
+    Citation { number: numbers[at], written: step }
   })
 }
 
