@@ -5,8 +5,8 @@ import ./edition { Edition }
 import ./numbers { Number }
 import ./provisions { Id }
 import ./references { Reference }
+import ./steps { Step }
 import ./timeline { Timeline }
-import ./wording { Step }
 
 pub type Screen = reading | references | amendments
 

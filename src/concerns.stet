@@ -6,9 +6,9 @@ import ./law { Law, Problem }
 import ./missed_words { Miss }
 import ./numbers { Number }
 import ./provisions { Id, Mark, Provision }
+import ./steps { Step }
 import ./timing { Timing }
 import ./trials { Trial }
-import ./wording { Step }
 
 pub data SetAside {
   problem: Problem,

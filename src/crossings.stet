@@ -4,10 +4,10 @@ import ./acts { Amendment, is_undone_by }
 import ./law { Law }
 import ./numbers { Number }
 import ./passing { Mention }
+import ./steps { Step }
 import ./tracing { former_numbers, numbers_behind }
 import ./turns { Turn }
 import ./vacancies
-import ./wording { Step }
 
 // True if the amendment took the number away when it was applied at `step`, which left the law as
 // `after`. A restatement doesn't take one that stays with its provision.

@@ -9,7 +9,8 @@ import ./numbers { Number }
 import ./outlines { Outline, Words }
 import ./prospects { Prospects }
 import ./provisions { Id, Provision }
-import ./wording { Step }
+import ./steps { Step }
+import ./wording
 
 // What one set-aside amendment leaves in doubt.
 pub type Doubt {

@@ -5,8 +5,8 @@ import ./law { Law, ids_differ }
 import ./numbers { Number }
 import ./provisions { Id, Provision }
 import ./references { Reference, are_all_of, at_step, is_checked }
+import ./steps { Step }
 import ./timeline { Timeline }
-import ./wording { Step }
 
 pub type Edition {
   pub readonly day: Date,

@@ -5,8 +5,8 @@ part proofs/flags
 import ./concerns
 import ./numbers { Number }
 import ./provisions { Id }
+import ./steps { Step }
 import ./timeline { Timeline, history_is_true, sizes_grow }
-import ./wording { Step }
 
 pub type Flags {
   // Those that named nothing that the law had a trace of at their turn.

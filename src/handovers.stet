@@ -1,7 +1,7 @@
 // Which numbers one amendment's restatements took from their provisions, and which they left.
 import ./numbers { Number }
 import ./provisions { Id }
-import ./wording { Step }
+import ./steps { Step }
 
 pub data Holding { id: Id, number: Number }
 

@@ -4,7 +4,8 @@ import ./handovers { Handovers, Holding }
 import ./numbers { Number }
 import ./provisions { Id, Mark, Provision }
 import ./restating { Fate, Plan }
-import ./wording { Step, Token, Wording }
+import ./steps { Step }
+import ./wording { Token, Wording }
 
 // Provisions are in reading order, with subdivisions after their parent. One that's repealed stays
 // in its place, with no wording. Each is Frozen so that the steps can share it.

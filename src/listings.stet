@@ -4,8 +4,9 @@ import ./app { App }
 import ./history
 import ./lines { Line, muted, note, plain, strong, warning }
 import ./references { Reference }
+import ./steps { Step }
 import ./warnings
-import ./wording { Step }
+import ./wording
 
 // How many tokens to quote on each side of a citation.
 const context_tokens = 14

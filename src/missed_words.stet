@@ -6,8 +6,9 @@ import ./concerns { LateConcern, SetAside }
 import ./law { Law, Problem }
 import ./numbers { Number }
 import ./provisions { Id }
+import ./steps { Step }
 import ./turns { Turn }
-import ./wording { Step }
+import ./wording
 
 // The amendment that was set aside at `turn` didn't find `words` under `number`.
 pub data Miss { turn: Step, number: Number, words: Phrase }

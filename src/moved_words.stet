@@ -4,9 +4,10 @@ import ./acts { Phrase, Target }
 import ./law { Law, MovedWords, Problem }
 import ./passing
 import ./provisions { Provision }
+import ./steps { Step }
 import ./trials { Trial }
 import ./turns { Turn }
-import ./wording { Step }
+import ./wording
 
 // Refuses each instruction whose words have moved, by its position.
 pub fn refusals(turn: Turn) -> Map<Size, Problem> {

@@ -8,9 +8,9 @@ import ./lines { Line, line, muted, note, plain, strong, warning }
 import ./markup { renumbered_style }
 import ./provisions { Provision }
 import ./redline { Hunk }
+import ./steps { Step }
 import ./timeline { Timeline }
 import ./warnings
-import ./wording { Step }
 
 const indent_per_level = 4
 

@@ -5,9 +5,9 @@ import ./law { Law, Origin }
 import ./numbers { Number }
 import ./prospects { Prospects }
 import ./provisions { Mark }
+import ./steps { Step }
 import ./trials { Trial }
 import ./turns { Turn }
-import ./wording { Step }
 
 // A target, and the position of its instruction in an amendment.
 pub type Mention = (Size, Target)

@@ -1,7 +1,8 @@
 // One section or subdivision, and each way that it can be changed.
 import ./acts { Draft, Target }
 import ./numbers { Number }
-import ./wording { Step, Wording }
+import ./steps { Step }
+import ./wording { Wording }
 
 // A provision keeps its id for life, whatever happens to its number.
 pub type Id = distinct Size

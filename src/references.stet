@@ -4,9 +4,10 @@ part proofs/references
 import ./law { Law, ids_differ, tally }
 import ./numbers { Number }
 import ./provisions { Id, Mark, Provision }
+import ./steps { Step }
 import ./ties { Citation, Quoted }
 import ./timeline { Timeline }
-import ./wording { Step }
+import ./wording
 
 pub data Reference {
   // The provision whose wording has it, and how many citations come before it there.

@@ -1,7 +1,7 @@
 // Decides which of the citations in an amendment's new words are the ones that it quoted, which are
 // corrections, and which are new.
 import ./numbers { Number }
-import ./wording { Step }
+import ./steps { Step }
 
 // A citation is tied to the provision that had its number at step `written`.
 pub data Citation { number: Number, written: Step, kind: Kind = :ordinary }

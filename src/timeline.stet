@@ -8,9 +8,9 @@ import ./law { Law, Problem }
 import ./missed_words
 import ./numbers { Number }
 import ./provisions { Id, Provision }
+import ./steps { Step }
 import ./timing { Timing }
 import ./turns { Turn }
-import ./wording { Step }
 
 pub type Timeline {
   pub readonly title: Text,

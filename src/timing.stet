@@ -16,10 +16,10 @@ import ./law { Origin, Problem }
 import ./moved_words
 import ./numbers { Number }
 import ./passing { Mention }
+import ./steps { Step }
 import ./tracing { former_numbers, numbers_behind }
 import ./turns { Turn }
 import ./twins
-import ./wording { Step }
 
 pub data Timing {
   refusals: Refusals = Refusals {},

@@ -12,7 +12,7 @@ import ./acts { Amendment, Instruction }
 import ./ambiguities { Ambiguities }
 import ./law { Law, Problem }
 import ./numbers { Number }
-import ./wording { Step }
+import ./steps { Step }
 
 pub type Trial {
   instructions: [Instruction],

@@ -5,8 +5,8 @@ import ./concerns { SetAside }
 import ./law { Law }
 import ./numbers { Number }
 import ./provisions { Mark, Provision }
+import ./steps { Step }
 import ./trials { Trial }
-import ./wording { Step }
 
 pub type Turn {
   // All of them, in the order that they apply. It's the turn of the one at `at`.

@@ -7,9 +7,10 @@ import ./law { InDoubt, MovedWords, Problem }
 import ./numbers { Number }
 import ./provisions { Id, Provision }
 import ./references { Reference }
+import ./steps { Step }
 import ./ties { Citation }
 import ./timeline { Timeline }
-import ./wording { Step }
+import ./wording
 
 pub fn reason(timeline: Timeline, problem: Problem) -> Text {
   match problem {

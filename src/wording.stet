@@ -2,9 +2,6 @@
 import unicode
 import ./numbers { Number }
 
-// How many amendments have had their turn. The statute as enacted is step 0.
-pub type Step = Size
-
 // A word is a run of letters and digits, or one sign of punctuation.
 pub type Token = word(Text) | space | paragraph_break | citation(Number)
 
