@@ -5,12 +5,12 @@ import time { Date }
 import ./acts { Amendment, Draft, Instruction, Passage, Target }
 import ./concerns { SetAside }
 import ./law { InDoubt, Law, Problem }
+import ./matching
 import ./numbers { Number }
 import ./outlines { Outline, Words }
 import ./prospects { Prospects }
 import ./provisions { Id, Provision }
 import ./steps { Step }
-import ./wording
 
 // What one set-aside amendment leaves in doubt.
 pub type Doubt {
@@ -180,7 +180,7 @@ spec fn Doubt.covers(self, law: Law, at: Int) -> Bool {
 // True if the quote fits a provision that the amendment wrote out, other than this one.
 fn Doubt.wrote_another(self, quote: Str, id: Id) -> Bool {
   @written.any(
-    each => each.id != id and wording.fits(quote, each.draft.heading, each.draft.wording)
+    each => each.id != id and matching.fits(quote, each.draft.heading, each.draft.wording)
   )
 }
 
@@ -229,7 +229,7 @@ pub fn Doubts.cover(self, law: Law, at: Size) -> Bool {
 
 fn fits_another(quote: Str, id: Id, law: Law) -> Bool {
   law.provisions.any(each => {
-    each.is_in_force and each.id != id and wording.fits(quote, each.heading, each.wording)
+    each.is_in_force and each.id != id and matching.fits(quote, each.heading, each.wording)
   })
 }
 
@@ -314,7 +314,7 @@ const suggested_tokens = 24
 // Returns a short way to name the provision at `at`, with a quote that fits nothing else.
 fn Doubts.suggestion(self, law: Law, at: Size) -> Target? {
   (provision, over) = (law.provisions[at], @over(law, at))
-  quotes = [provision.heading] + wording.openings(provision.wording.first_items(suggested_tokens))
+  quotes = [provision.heading] + matching.openings(provision.wording.first_items(suggested_tokens))
   quote = try quotes.first_where(each => {
     not each.is_empty()
       and not over.any(doubt => doubt.wrote_another(each, provision.id))

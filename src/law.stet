@@ -1,6 +1,7 @@
 // The statute as it stands at one step, and what each instruction does to it.
 import ./acts { Draft, Instruction, Passage, Phrase, Place, Statute, Target, Was }
 import ./handovers { Handovers, Holding }
+import ./matching
 import ./numbers { Number }
 import ./provisions { Id, Mark, Provision }
 import ./restating { Fate, Plan }
@@ -223,7 +224,7 @@ spec fn Law.extent_of(self, target: Target) -> (Int, Int) {
 }
 
 spec fn times_among(provisions: [Frozen<Provision>], words: [Token]) -> Int {
-  provisions.sum(provision => wording.times_in(provision.wording, words))
+  provisions.sum(provision => matching.times_in(provision.wording, words))
 }
 
 spec fn Law.has_words_once(self, target: Target, words: [Token]) -> Bool {
@@ -415,7 +416,7 @@ fn Law.reword(edit self, target: Target, before: Phrase, after: Wording, step: S
   for at in first..@end_of(first) {
     invariant found.size == times_among(@provisions[first..at], before)
 
-    found.append(wording.occurrences(@provisions[at].wording, before).map(start => (at, start)))
+    found.append(matching.occurrences(@provisions[at].wording, before).map(start => (at, start)))
   }
 
   words = wording.plain_text(before)

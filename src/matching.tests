@@ -1,5 +1,6 @@
 import ./helpers { act, outline, set_aside }
 import ./statutes { quay_act }
+import ./wording { parse }
 
 const duty = "section 4: Master’s duty\n The master’s log and the master's chart."
 
@@ -14,4 +15,11 @@ test "straight apostrophes find curly ones, and the rest stays as it was typed" 
   expect set_aside(timeline) == []
   expect outline(timeline.last_law()).ends_with("4 The pilot's log and the master's chart.")
   expect timeline.last_law().provisions[5].heading == "Master’s duty"
+}
+
+test "a phrase is found only as whole words, and each time that it's there" {
+  expect occurrences(parse("tonnage of a ton"), parse("ton")) == [6]
+  expect occurrences(parse("a a a"), parse("a a")) == [0, 2]
+  expect occurrences(parse("a"), parse("a b")) == []
+  expect occurrences(parse("7 or [7]"), parse("[7]")) == [4]
 }

@@ -4,11 +4,11 @@ import ./acts { Amendment, Phrase }
 import ./ambiguities { Ambiguities }
 import ./concerns { LateConcern, SetAside }
 import ./law { Law, Problem }
+import ./matching
 import ./numbers { Number }
 import ./provisions { Id }
 import ./steps { Step }
 import ./turns { Turn }
-import ./wording
 
 // The amendment that was set aside at `turn` didn't find `words` under `number`.
 pub data Miss { turn: Step, number: Number, words: Phrase }
@@ -84,7 +84,7 @@ fn with_words(
     for at in law.positions_of(miss.number) {
       family = law.provisions[at..law.end_of(at)]
       if newcomers.has((family[0].id, miss.number))
-          and family.any(each => not wording.occurrences(each.wording, miss.words).is_empty()) {
+          and family.any(each => not matching.occurrences(each.wording, miss.words).is_empty()) {
         found.push((family[0].id, LateConcern { turn: miss.turn, since: step }))
       }
     }

@@ -2,6 +2,7 @@
 // passing, and turned up in another under the same target. Either may have been meant.
 import ./acts { Phrase, Target }
 import ./law { Law, MovedWords, Problem }
+import ./matching
 import ./passing
 import ./provisions { Provision }
 import ./steps { Step }
@@ -48,6 +49,6 @@ fn moved(target: Target, words: Phrase, seen: Law, law: Law, before: Step) -> Mo
 // Returns those that have the words, of the provision at `start` and its subdivisions.
 fn holders(words: Phrase, law: Law, start: Size) -> List<Frozen<Provision>> {
   law.provisions[start..law.end_of(start)].filter(
-    each => not wording.occurrences(each.wording, words).is_empty()
+    each => not matching.occurrences(each.wording, words).is_empty()
   )
 }

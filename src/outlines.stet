@@ -1,5 +1,6 @@
 // A provision and its subdivisions as a tree, with the words by which a restatement knows each.
 import ./acts { Draft }
+import ./matching
 import ./numbers { Number }
 import ./provisions { Provision }
 import ./wording { Token, Wording }
@@ -8,7 +9,10 @@ import ./wording { Token, Wording }
 pub data Words { heading: Wording, wording: Wording }
 
 fn Words.new(heading: Str, tokens: [Token]) -> Words {
-  Words { heading: wording.essence(wording.of_heading(heading)), wording: wording.essence(tokens) }
+  Words {
+    heading: matching.essence(wording.of_heading(heading)),
+    wording: matching.essence(tokens),
+  }
 }
 
 fn Words.is_empty(self) -> Bool { @heading.is_empty() and @wording.is_empty() }

@@ -1,8 +1,10 @@
 // Follows one provision through instructions that may never be carried out. It doesn't look at the
 // rest of the law, so nothing there can stop it. Where the outcome depends on that, it keeps both.
 import ./acts { Draft, Instruction, Phrase, Target }
+import ./matching
 import ./numbers { Number }
 import ./provisions { Provision }
+import ./spacing
 import ./wording { Token, Wording }
 
 // One way that it could come to stand. If `is_cut`, just the start of its wording is known.
@@ -84,13 +86,13 @@ fn Prospects.may_be_in(self, way: Way, target: Target) -> Bool {
   if way.number != target.number { return way.number.is_within(target.number) }
   quote = target.quote else return true
   words = @words_of(way)
-  wording.fits(quote, way.heading, words) or way.is_cut and wording.goes_on_from(quote, words)
+  matching.fits(quote, way.heading, words) or way.is_cut and matching.goes_on_from(quote, words)
 }
 
 // A quote on a number above its own may be there to pick out its parent's twin.
 fn Prospects.must_be_in(self, way: Way, target: Target) -> Bool {
   quote = target.quote else return way.number.is_within(target.number)
-  way.number == target.number and wording.fits(quote, way.heading, @words_of(way))
+  way.number == target.number and matching.fits(quote, way.heading, @words_of(way))
 }
 
 fn Prospects.after(edit self, way: Way, instruction: Instruction) -> List<Way> {
@@ -129,9 +131,9 @@ fn Prospects.renumbered(self, way: Way, pairs: [(Target, Number)]) -> List<Way> 
 
 fn Prospects.reworded(edit self, way: Way, before: Phrase, after: Wording) -> List<Way> {
   words = @words_of(way)
-  found = wording.occurrences(words, before)
+  found = matching.occurrences(words, before)
   if found is [start] {
-    return [@with_words(way, wording.spliced(words, start, start + before.size, after))]
+    return [@with_words(way, spacing.spliced(words, start, start + before.size, after))]
   }
 
   if not found.is_empty() or not way.is_cut { return [way] }
@@ -139,8 +141,8 @@ fn Prospects.reworded(edit self, way: Way, before: Phrase, after: Wording) -> Li
   // The words may start here, and end in the part that was cut off.
   var results = List<Wording>()
   for start in max(words.size - before.size, 0)..words.size {
-    if wording.occurrences(before, words[start..]).has(0) {
-      results.push(wording.spliced(words, start, words.size, after))
+    if matching.occurrences(before, words[start..]).has(0) {
+      results.push(spacing.spliced(words, start, words.size, after))
     }
   }
 

@@ -1,6 +1,8 @@
 // One section or subdivision, and each way that it can be changed.
 import ./acts { Draft, Target }
+import ./matching
 import ./numbers { Number }
+import ./spacing
 import ./steps { Step }
 import ./wording { Wording }
 
@@ -90,7 +92,7 @@ pub fn Provision.answers_to(self, target: Target) -> Bool {
 
   if not @is_in_force or @number != target.number { return false }
   quote = target.quote else return true
-  wording.fits(quote, @heading, @wording)
+  matching.fits(quote, @heading, @wording)
 }
 
 // Returns none if it wasn't in force at that step.
@@ -180,7 +182,7 @@ pub fn Provision.reword(edit self, start: Size, end: Size, words: Wording, step:
     numbers: wording.citations(words),
   }))
 
-  @wording = wording.spliced(@wording, start, end, words)
+  @wording = spacing.spliced(@wording, start, end, words)
   @history.push(Mark { step, change: :reworded, number: @number })
 }
 
