@@ -13,6 +13,19 @@ test "the tree is beside the wording of the day" {
   expect desk.page().contains("dues of 6 crowns for each ton")
 }
 
+const readme: Str = embed "../README.md"
+
+test "README.md's example shows the page that it says" {
+  var desk = Desk.new(harbor_act(), "2003-06-30", (80, 24))
+  desk.press("g4(1)\r")
+  rows = desk.frame.text()
+    .lines()
+    .filter_map(line => Text((try line.cut_text("││ ").1).trim_suffix("│").trim_end()))
+  expect readme.contains("```\n{rows.join("\n").trim_end()}\n```")
+  desk.press("c")
+  expect desk.page().contains("dues of [-4-]\{+6+} crowns")
+}
+
 test "Left and Right step between effective dates, and stop at the ends" {
   var desk = reading("2003-06-30", "4(1)")
   desk.press(left)
